@@ -1,0 +1,31 @@
+# Notes
+
+## Open questions
+- **Who may join?** The server has to work with no settings, so anyone who confirms an email address can join, and then read every shared entry. An employer will probably want invitations only: set `anyone_may_join` to false in share/joining.stet.
+- **Are these the right milestones?** The brief names three. There are six here, in a fixed order, and two may fall on one day. Someone who signs a lease from abroad records the day that they moved in.
+- **Who is an "earlier mover"?** Anyone else who has written at that stage, even if they began their move after the reader did.
+
+## Rules that always hold
+Who may do what:
+- A visitor can only join, sign in or reset a password.
+- A mover keeps one diary, reads what others share, says that an entry helped, and reports one that seems out of date.
+- A coordinator can also mark a shared entry as outdated, lift that mark, dismiss reports, and invite or disable movers. An admin can also give out roles.
+
+The rules:
+1. Entries by one writer between the same two milestones keep their order for every reader, however the dates are stretched.
+2. An entry stays between the same two milestones for every reader, at the same proportion of the way.
+3. Only its owner can change a diary, its dates or its entries. A coordinator or an admin can't.
+4. An entry that's withdrawn or marked outdated leaves everyone else's timeline.
+5. Nobody but its writer can read an entry that's private or withdrawn, not even a coordinator.
+6. Only a coordinator can mark an entry as outdated, or lift the mark. Editing or sharing it again doesn't lift it.
+7. A diary's milestones are in order, and the ones that have happened come first.
+8. No entry, and no milestone that has happened, is dated in the future.
+9. Nobody thanks or reports in someone else's name.
+
+## Other rules
+- An entry that's written on a milestone's day belongs to the stage that begins on it.
+- Before the first milestone and after the last there's nothing to stretch between, so an entry keeps its distance in days.
+- A stretched date is rounded down to a whole day.
+- A milestone that's only planned counts as tomorrow at the earliest. So nobody, reader or writer, moves on to a stage until they say that they've reached it.
+- Entries that a writer gave the same date stay in the order that they were added.
+- Dates are in the years 2000 to 2099.
