@@ -1,18 +1,70 @@
 // What the screens share.
+import avatar { Avatar }
+import icons { Icon }
+import router
+import widgets/dialog
+import widgets/menus
+import widgets/toasts
+import ../../src/account
 import ./sign_in { SignInAgain }
 
-// Goes around every screen.
+// Goes around every screen, including the sign-in form.
 pub view Layout(children: view()) {
   <title>"A Step Ahead"</title>
   if Server.session_ended { <SignInAgain/> }
 
-  // Put any header in here too. An invisible screen keeps its typing and its scroll position.
-  <div class.signed-out={Server.session_ended}>
-    <main class="flow narrow">children()</main>
-  </div>
+  // An invisible screen keeps its typing and its scroll position.
+  <div class.signed-out={Server.session_ended}>children()</div>
 
   // The last title wins, and the screen's may be private.
   if Server.session_ended { <title>"Sign in again"</title> }
+}
+
+// Goes around the small forms that need no account.
+pub view Narrow(children: view()) in Layout { <main class="flow narrow">children()</main> }
+
+// Goes around the screens that need an account.
+pub view Shell(children: view()) in Layout {
+  live name = await Server.account.my_name()
+  live is_coordinator = await Server.account.is_staff()
+
+  // This is how a withdrawn entry leaves a timeline that's already open.
+  task live { await Server.follow_changes() }
+
+  <div class="shell">
+    <header>
+      <a class="brand" href="/"><Icon name={icons.footprints}/>"A Step Ahead"</a>
+      <nav>
+        <NavLink section="" href="/"><Icon name={icons.map_pin}/>"Today"</NavLink>
+      </nav>
+      <AccountMenu name={@name} is_coordinator={@is_coordinator}/>
+    </header>
+    <main class="flow">children()</main>
+  </div>
+  <dialog.ConfirmDialog/>
+  <toasts.ToastList/>
+}
+
+view NavLink(section: Str, children: view(), ...a) {
+  live is_current = (router.segments().first() else "") == section
+
+  <a aria-current={if @is_current { "page" }} ...>
+    children()
+  </a>
+}
+
+view AccountMenu(name: Str, is_coordinator: Bool) {
+  <div class="row">
+    <menus.Menu class="ghost" aria-label="Account menu">
+      view label() {
+        <Avatar name={name}/>
+        <span class="wide-only account-name">{name}</span>
+      }
+      <menus.MenuLink href="/account">"Your account"</menus.MenuLink>
+      if is_coordinator { <menus.MenuLink href="/people">"People"</menus.MenuLink> }
+      <menus.MenuItem on.click={Server.sign_out("/")}>"Sign out"</menus.MenuItem>
+    </menus.Menu>
+  </div>
 }
 
 // An input and its label. If what's typed is refused, Stet puts the reason after the label, inside

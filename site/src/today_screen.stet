@@ -1,8 +1,8 @@
 // The first screen, which says where a mover is now.
 import ../../src/diary
-import ./layout { Layout }
+import ./layout { Shell }
 
-view TodayScreen() at "/" in Layout {
+view TodayScreen() at "/" in Shell {
   live mine = await Server.diary.mine()
 
   if @mine is some(mine) {
@@ -10,5 +10,4 @@ view TodayScreen() at "/" in Layout {
   } else {
     <p class="empty">"You haven't started a diary yet."</p>
   }
-  <button on.click={Server.sign_out("/")}>"Sign out"</button>
 }
