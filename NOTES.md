@@ -29,3 +29,4 @@ The rules:
 - A milestone that's only planned counts as tomorrow at the earliest. So nobody, reader or writer, moves on to a stage until they say that they've reached it.
 - Entries that a writer gave the same date stay in the order that they were added.
 - Dates are in the years 2000 to 2099.
+- "Today" is each person's own, by the clock of the device on which they last opened the app.

@@ -12,11 +12,15 @@ import ./roles { Role }
 pub type UserName = Text
   where not it.is_blank() and it.char_count() <= 100, "Enter a name of up to 100 characters."
 
+// In minutes. These are the furthest that any time zone is from UTC.
+pub type UtcOffset = Int where -12 * 60 <= it <= 14 * 60
+
 pub data Diary { profile: Profile, journey: Journey }
 
 pub type State {
   // By user id. Show these to others, and not email addresses.
   pub names: store.Table<Text, UserName> = store.Table(),
+  pub utc_offsets: store.Table<Text, UtcOffset> = store.Table(),   // by user id
   pub diaries: store.Table<Text, Private<Diary>> = store.Table(),  // by user id
 }
 
@@ -43,13 +47,16 @@ pub State is saved_state.Stored {
   // This runs after every change, whichever mutation, job or sign-up made it. If a rule is broken,
   // nothing is saved.
   fn rules(before: State, after: State, edit tx: saved_state.Tx) {
-    State { names, diaries } = after
+    State { names, utc_offsets, diaries } = after
 
     only_own_name = names.all_changes(before.names, (member_id, _, _) => member_id == tx.user_id)
     tx.guard_rule(
       "only a coordinator can set someone else's name",
       only_own_name or tx.role >= Role.coordinator.rank(),
     )
+
+    only_own_clock = utc_offsets.all_changes(before.utc_offsets, (id, _, _) => id == tx.user_id)
+    tx.guard_rule("nobody sets someone else's clock", only_own_clock)
 
     only_own_diary = diaries.all_changes(before.diaries, (owner_id, _, _) => owner_id == tx.user_id)
     kept_own_diary = tx.keeps_rule("only its owner can change a diary or its dates", only_own_diary)

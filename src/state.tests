@@ -30,3 +30,8 @@ test "only its owner can change a diary or its dates" {
   expect not is_allowed("bo", role, current => current.diaries.put("ann", moved))
   expect not is_allowed("bo", role, current => current.diaries.remove("ann"))
 }
+
+test "nobody sets someone else's clock" {
+  expect is_allowed("ann", current => current.utc_offsets.put("ann", 60))
+  expect not is_allowed("bo", current => current.utc_offsets.put("ann", 60))
+}

@@ -1,11 +1,13 @@
 // What the screens share.
 import avatar { Avatar }
 import icons { Icon }
+import locale
 import router
 import widgets/dialog
 import widgets/menus
 import widgets/toasts
 import ../../src/account
+import ../../src/clock { UtcOffset }
 import ./sign_in { SignInAgain }
 
 // Goes around every screen, including the sign-in form.
@@ -27,9 +29,25 @@ pub view Narrow(children: view()) in Layout { <main class="flow narrow">children
 pub view Shell(children: view()) in Layout {
   live name = await Server.account.my_name()
   live is_coordinator = await Server.account.is_staff()
+  live saved_offset = await Server.clock.utc_offset()
 
   // This is how a withdrawn entry leaves a timeline that's already open.
   task live { await Server.follow_changes() }
+
+  // This runs once for each visit, so two devices in different zones don't keep undoing each other.
+  task report_clock {
+    offset = locale.utc_offset(Clock.now()) else return
+    minutes = UtcOffset.of(offset.ms() / 60_000) else return
+    if minutes != @saved_offset { await Server.clock.set_utc_offset(minutes) }
+  }
+
+  task refresh_at_midnight {
+    loop {
+      day = locale.local_date(Clock.now())
+      await sleep(1m)
+      if locale.local_date(Clock.now()) != day { Server.refresh() }
+    }
+  }
 
   <div class="shell">
     <header>

@@ -1,0 +1,25 @@
+import test_tabs { open_blank_tab }
+import server/scenarios { wait }
+import ./account { joined, sign_in_by_form }
+import ./main { play }
+import ./samples { day }
+
+fn open_in_zone(name: Str, zone: Str) {
+  tab = open_blank_tab(browser: zone)
+  tab.set_time_zone(zone)
+  tab.visit("/")
+  sign_in_by_form(tab, name, "a-password")
+}
+
+test "today follows the clock of the device that a mover last opened" with scenarios, test_tabs {
+  play(() => {
+    (ann, bo) = (joined("ann"), joined("bo"))
+    wait(9h)  // It's now 18:00 in UTC, and 02:00 the next day in Manila.
+    open_in_zone("ann", "Asia/Manila")
+    expect ann.send(Server.clock.today()) == day("2027-03-02")
+    expect bo.send(Server.clock.today()) == day("2027-03-01")
+
+    open_in_zone("ann", "America/Vancouver")
+    expect ann.send(Server.clock.today()) == day("2027-03-01")
+  })
+}
