@@ -15,3 +15,18 @@ pub fn are_in_order(dates: [Day]) -> Bool {
 
 // The date of the latest milestone that has happened.
 pub fn Journey.last_reached(self) -> Day? { @dates[..Int(@stage)].last() }
+
+const usual_days_from_arrival = [-150, -120, -45, 0, 30, 120]
+
+// A first guess at the dates, for someone to correct.
+pub fn usual_dates(arrival: time.Date) -> List<Day> {
+  usual_days_from_arrival.map(days => nearest_day(arrival.day_number() + days))
+}
+
+fn nearest_day(number: Int) -> Day {
+  first = time.Date { year: 2000, month: 1, day: 1 }
+  last = time.Date { year: 2099, month: 12, day: 31 }
+  Day(time.Date.from_day_number(number.clamp(first.day_number(), last.day_number())))
+}
+
+expect "{usual_dates(time.Date { year: 2000, month: 1, day: 2 })[0]}" == "2000-01-01"

@@ -21,3 +21,8 @@ pub table Stage | title: Str {
   settling      | "Settling in"
   living        | "Life in Canada"
 }
+
+pub fn Milestone.stage_before(self) -> Stage { Stage.all[Int(self)] }
+pub fn Milestone.stage_after(self) -> Stage { Stage.all[Int(self) + 1] }
+
+pub fn Stage.is_past(self, milestone: Milestone) -> Bool { Int(milestone) < Int(self) }

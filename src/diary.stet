@@ -1,14 +1,45 @@
 // A mover's own diary: where they're going, and their dates.
-import server/backend { User }
-import ../share/journey { Journey }
+import calls { Edit }
+import time
+import server/backend { Now, User }
+import server/private_rows { Private }
+import ../share/journey { are_in_order, Day, Journey }
+import ../share/milestones { Milestone, milestone_count, Stage }
 import ../share/profile { Profile }
 import ./access
-import ./state { State }
+import ./clock
+import ./state { Diary, State }
 
-pub data MyDiary { profile: Profile, journey: Journey }
+// A diary as its form has it. The dates may be out of order, so that a refusal can say which one.
+pub data Details { profile: Profile, dates: List<Day>, stage: Stage }
 
 // Gives none until they've started one.
-export query mine(user: User, db: State) -> MyDiary? {
-  diary = try access.own_diary(db, user)
-  MyDiary { profile: diary.profile, journey: diary.journey }
+export query mine(user: User, db: State) -> Details? { access.own_diary(db, user).map(details_of) }
+
+// Starts a diary, or changes it. A form that was opened before there was one can't replace it.
+export mutation save(user: User, edit db: State, now: Now, change: Edit<Details?>) -> Details? {
+  details = change.over(mine(user, db)) else fail calls.invalid("Fill in your dates.")
+  journey = checked_journey(details.dates, details.stage, clock.today_for(db, user.id, now))
+  db.diaries.put(user.id, Private(user.id, Diary { profile: details.profile, journey }))
+  details
+}
+
+fn details_of(diary: Diary) -> Details {
+  Details { profile: diary.profile, dates: diary.journey.dates, stage: diary.journey.stage }
+}
+
+fn checked_journey(dates: [Day], stage: Stage, today: time.Date) -> Journey {
+  if dates.size != milestone_count { fail calls.invalid("Give a date for each milestone.") }
+  for i, date in dates {
+    if i > 0 and date < dates[i - 1] {
+      previous = Milestone.all[i - 1].title
+      fail calls.invalid("This can't come before “{previous}”.", field: "dates[{i}]")
+    }
+
+    if i < Int(stage) and date > today {
+      fail calls.invalid("This is in the future, so it can't have happened.", field: "dates[{i}]")
+    }
+  }
+
+  Journey { dates, stage }
 }

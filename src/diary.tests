@@ -1,11 +1,82 @@
-import test_tabs
-import server/scenarios { anonymous }
+import test_tabs { css }
+import server/scenarios { TestClient, anonymous }
 import ./account { joined }
 import ./main { play }
+import ./samples { days, every_month, sample_profile }
 
-test "a newcomer has no diary, and a visitor can't ask" with scenarios, test_tabs {
+pub fn set_dates(who: TestClient, dates: Str, stage: Stage, profile: Profile = sample_profile()) {
+  details = Details { profile, dates: days(dates), stage }
+  _ = who.send(Server.diary.save(Edit.of(who.send(Server.diary.mine()), details)))
+}
+
+// Someone who has joined and started a diary.
+pub fn mover(
+  name: Str,
+  dates: Str,
+  stage: Stage,
+  profile: Profile = sample_profile(),
+) -> TestClient {
+  who = joined(name)
+  set_dates(who, dates, stage, profile: profile)
+  who
+}
+
+test "a newcomer starts a diary from one rough date" with scenarios, test_tabs {
   play(() => {
-    expect joined("ann").open_tab("/").is_visible("You haven't started a diary yet.")
+    ann = joined("ann")
+    tab = ann.open_tab("/")
+    tab.type("When do you arrive in Canada, or when did you?", "2027-05-01")
+    tab.click("Continue")
+    expect tab.is_checked("Applied has happened") and not tab.is_checked("Permit has happened")
+    tab.type("Felt settled", "2027-12-24")
+    tab.type("Moving from", "Lagos")
+    tab.type("Moving to", "Calgary")
+    tab.type("Province or territory", "Alberta")
+    tab.type("Who's moving", "Moving alone")
+    tab.click("Start my diary")
+
+    expect tab.texts(css("h1")) == ["Waiting for the permit"]
+    dates = days("2026-12-02 2027-01-01 2027-03-17 2027-05-01 2027-05-31 2027-12-24")
+    expect ann.send(Server.diary.mine())
+      == Details { profile: sample_profile(), dates, stage: :waiting }
+  })
+}
+
+test "the form says which date is out of order, or can't have happened" with scenarios, test_tabs {
+  play(() => {
+    tab = mover("ann", every_month, :waiting).open_tab("/dates")
+    tab.type("Arrived in Canada", "2026-09-30")
+    tab.click("Save")
+    expect tab.has_text(css(".milestone.stage-landing"), "This can't come before “Got the permit”.")
+
+    tab.type("Arrived in Canada", "2026-10-01")
+    tab.type("Felt settled", "2027-03-02")
+    tab.click("Settled has happened")
+    expect tab.is_checked("Arrival has happened")
+    tab.click("Save")
+    expect tab.has_text(css(".milestone.stage-living"), "This is in the future")
+
+    tab.click("Settled has happened")
+    tab.click("Save")
+    expect tab.texts(css("h1")) == ["Settling in"]
+  })
+}
+
+test "a form that's out of date doesn't replace newer dates" with scenarios {
+  play(() => {
+    ann = mover("ann", every_month, :waiting)
+    seen = ann.send(Server.diary.mine())
+    set_dates(ann, every_month, :landing)
+    expect ann.send(Server.diary.save(Edit.of(seen, seen))) fails _
+    expect ann.send(Server.diary.save(Edit.of(none, seen))) fails _
+    expect ann.send(Server.diary.mine())?.stage == Stage.landing
+  })
+}
+
+test "the server refuses too few dates, and a visitor" with scenarios {
+  play(() => {
+    expect mover("ann", "2027-01-01 2027-02-01", :waiting) fails e
+      and e.message == "Give a date for each milestone."
     expect anonymous().send(Server.diary.mine()) fails e and e.kind is :signed_out
   })
 }

@@ -1,5 +1,6 @@
 // What the server saves, and the rules that it follows. Rows are held in memory, and each change is
 // synced to a log on disk before the reply is sent.
+import time
 import server/members
 import server/private_rows { Private }
 import server/saved_state
@@ -61,5 +62,15 @@ pub State is saved_state.Stored {
     only_own_diary = diaries.all_changes(before.diaries, (owner_id, _, _) => owner_id == tx.user_id)
     kept_own_diary = tx.keeps_rule("only its owner can change a diary or its dates", only_own_diary)
     proved require kept_own_diary
+
+    // The mutations go by the mover's own clock, and this by the furthest ahead that one can be.
+    latest_today = time.date(tx.now + 14h)
+    nothing_reached_early = diaries.all_changes(before.diaries, (_, _, stored) => {
+      row = stored else return true
+      reached = row.read(private_rows.read_as(row.owner))?.journey.last_reached() else return true
+      reached <= latest_today
+    })
+
+    tx.guard_rule("a milestone in the future hasn't happened", nothing_reached_early)
   }
 }

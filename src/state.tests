@@ -1,6 +1,7 @@
 // These tests break each rule in `State.rules` on purpose. The mutations never do, so nothing else
 // would notice if a rule were weakened or removed.
-import ./samples { every_month, journey_of, sample_profile }
+import ../share/milestones { Stage }
+import ./samples { day, every_month, journey_of, sample_profile }
 
 fn sample_diary() -> Diary {
   Diary { profile: sample_profile(), journey: journey_of(every_month, :waiting) }
@@ -11,7 +12,7 @@ fn sample_diary() -> Diary {
 fn is_allowed(user_id: Str, role: Int = 0, make_edit: fn(edit State)) -> Bool {
   var before = State {}
   before.diaries.insert("ann", Private("ann", sample_diary()))
-  var after = copy before, tx = saved_state.fake_tx(user_id, Moment.epoch(), role)
+  var after = copy before, tx = saved_state.fake_tx(user_id, day("2027-03-01").start_of_day(), role)
   make_edit(edit after)
   saved_state.run_rules(before, after, edit tx)
   tx.broken_rule is none  // It's an Error, whose text() is the rule's message, or else its name.
@@ -34,4 +35,11 @@ test "only its owner can change a diary or its dates" {
 test "nobody sets someone else's clock" {
   expect is_allowed("ann", current => current.utc_offsets.put("ann", 60))
   expect not is_allowed("bo", current => current.utc_offsets.put("ann", 60))
+}
+
+test "a milestone in the future hasn't happened" {
+  dates = "2027-01-01 2027-02-01 2027-03-01 2027-03-02 2027-04-01 2027-05-01"
+  stage = each(Stage.packing, Stage.landing)
+  diary = Private("ann", Diary { ..sample_diary(), journey: journey_of(dates, stage) })
+  expect is_allowed("ann", current => current.diaries.put("ann", diary)) == (stage is :packing)
 }

@@ -2,12 +2,13 @@
 // import that file here.
 import calls { CallError }
 import site
-import ./layout { Layout }
 import ./account_screen
-import ./today_screen
-import ./welcome { Welcome }
+import ./dates_screen
+import ./layout { Layout }
 import ./people_screen
 import ./reset_screens
+import ./today_screen
+import ./welcome { Welcome }
 
 const config = site.Config {}
 

@@ -78,6 +78,7 @@ view AccountMenu(name: Str, is_coordinator: Bool) {
         <Avatar name={name}/>
         <span class="wide-only account-name">{name}</span>
       }
+      <menus.MenuLink href="/dates">"Your move and dates"</menus.MenuLink>
       <menus.MenuLink href="/account">"Your account"</menus.MenuLink>
       if is_coordinator { <menus.MenuLink href="/people">"People"</menus.MenuLink> }
       <menus.MenuItem on.click={Server.sign_out("/")}>"Sign out"</menus.MenuItem>
