@@ -40,6 +40,7 @@ view DatesScreen(arrival: Day? = none) at "/dates" in Shell {
           "Tick what has happened. For the rest, your best plan will do."
         </p>
         for milestone in Milestone.all {
+          // allow(old-index): A milestone always has the same place in the list.
           <MilestoneFields
             milestone={milestone}
             date={edit @draft.dates[Int(milestone)]}
