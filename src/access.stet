@@ -1,8 +1,9 @@
 // Who may see and do what. Queries and mutations get their rows from these functions, and don't
 // test the user themselves.
+import calls
 import server/backend { User }
 import server/private_rows { Private }
-import ./state { Diary, State }
+import ./state { Diary, Entry, State }
 
 // Returns none if the row is someone else's.
 pub fn own<T>(user: User, stored: Private<T>) -> read T? {
@@ -16,4 +17,21 @@ pub fn own<T>(user: User, stored: Private<T>) -> read T? {
 pub fn own_diary(db: State, user: User) -> Diary? {
   stored = try db.diaries.get(user.id)
   own(user, stored)
+}
+
+// Someone else's entry gets the same answer as one that doesn't exist.
+pub fn own_entry(db: State, user: User, id: Str) -> Entry {
+  if db.entries.get(id) is some(stored) and own(user, stored) is some(entry) { return entry }
+  fail calls.not_found("That entry isn't in your diary.")
+}
+
+// By id.
+pub fn own_entries(db: State, user: User) -> Map<Text, Entry> {
+  var entries = Map<Text, Entry>()
+  for row in db.entries.all_with_key(it => it.writer, user.id) {
+    stored = row.value()
+    if own(user, stored) is some(entry) { entries[row.key()] = entry }
+  }
+
+  entries
 }

@@ -3,6 +3,7 @@ import server/scenarios { anonymous }
 import server/two_worlds
 import ./account { joined, signed_in }
 import ./diary { set_dates }
+import ./entries { write }
 import ./main { play }
 import ./people { invited }
 import ./samples { every_month, sample_profile }
@@ -50,6 +51,7 @@ fn set_up_users(name: Str) -> Customer {
     (invited("clerk-{name}", :coordinator), invited("left-{name}", :coordinator))
   for who in [copy user, copy leaver] {
     set_dates(who, every_month, :living, profile: Profile { ..sample_profile(), origin: name })
+    _ = write(who, "2026-09-10", "A secret of {name}", is_shared: false)
   }
 
   Customer {

@@ -3,6 +3,7 @@ import time
 import ../share/journey { Day, Journey }
 import ../share/milestones { Stage }
 import ../share/profile { Profile }
+import ../share/writing { Writing }
 
 pub const every_month = "2026-08-01 2026-09-01 2026-10-01 2026-11-01 2026-12-01 2027-01-01"
 
@@ -16,4 +17,8 @@ pub fn journey_of(dates: Str, stage: Stage) -> Journey { Journey { dates: days(d
 
 pub fn sample_profile() -> Profile {
   Profile { origin: "Lagos", city: "Calgary", province: :alberta, household: :alone }
+}
+
+pub fn writing_of(date: Str, title: Str) -> Writing {
+  Writing { date: day(date), topic: :everyday, title, body: "About {title}." }
 }

@@ -7,6 +7,7 @@ import server/saved_state
 import server/store
 import ../share/journey { Journey }
 import ../share/profile { Profile }
+import ../share/writing { Writing }
 import ./roles { Role }
 
 // A form shows the message that follows each `where`.
@@ -18,11 +19,21 @@ pub type UtcOffset = Int where -12 * 60 <= it <= 14 * 60
 
 pub data Diary { profile: Profile, journey: Journey }
 
+// An entry that isn't shared is private, whether it began that way or was withdrawn.
+pub data Entry { writing: Writing, is_shared: Bool }
+
+pub data EntryIndexes { writer: store.Index<Text> }
+
+pub EntryIndexes is store.Indexes<Text, Private<Entry>> {
+  fn add_keys(edit self, _id: Text, stored: Private<Entry>) { @writer.add(stored.owner) }
+}
+
 pub type State {
   // By user id. Show these to others, and not email addresses.
   pub names: store.Table<Text, UserName> = store.Table(),
   pub utc_offsets: store.Table<Text, UtcOffset> = store.Table(),   // by user id
   pub diaries: store.Table<Text, Private<Diary>> = store.Table(),  // by user id
+  pub entries: store.Table<Text, Private<Entry>, store.InMemory, EntryIndexes> = store.Table(),
 }
 
 pub State is store.Tables
@@ -48,7 +59,7 @@ pub State is saved_state.Stored {
   // This runs after every change, whichever mutation, job or sign-up made it. If a rule is broken,
   // nothing is saved.
   fn rules(before: State, after: State, edit tx: saved_state.Tx) {
-    State { names, utc_offsets, diaries } = after
+    State { names, utc_offsets, diaries, entries } = after
 
     only_own_name = names.all_changes(before.names, (member_id, _, _) => member_id == tx.user_id)
     tx.guard_rule(
@@ -63,6 +74,11 @@ pub State is saved_state.Stored {
     kept_own_diary = tx.keeps_rule("only its owner can change a diary or its dates", only_own_diary)
     proved require kept_own_diary
 
+    only_own_entries = entries.all_old_rows(before.entries, row => row.owner == tx.user_id)
+      and entries.all_new_values(before.entries, row => row.owner, id => id == tx.user_id)
+    kept_own_entries = tx.keeps_rule("only its writer can change an entry", only_own_entries)
+    proved require kept_own_entries
+
     // The mutations go by the mover's own clock, and this by the furthest ahead that one can be.
     latest_today = time.date(tx.now + 14h)
     nothing_reached_early = diaries.all_changes(before.diaries, (_, _, stored) => {
@@ -72,5 +88,27 @@ pub State is saved_state.Stored {
     })
 
     tx.guard_rule("a milestone in the future hasn't happened", nothing_reached_early)
+
+    nothing_written_early = entries.all_new_values(
+      before.entries,
+      row => row.read(private_rows.read_as(row.owner))?.writing.date,
+      written => written is some(date) and date <= latest_today,
+    )
+    tx.guard_rule("no entry is dated in the future", nothing_written_early)
+  }
+
+  fn invariants(before: State, after: State, edit checks: saved_state.Checks) {
+    State { diaries, entries, .. } = after
+
+    entries_have_diaries = entries.all_new_values(
+      before.entries,
+      row => row.owner,
+      id => diaries.has(id),
+    )
+      and diaries.all_changes(before.diaries, (id, _, _) => {
+        diaries.has(id) or entries.count_by(it => it.writer, id) == 0
+      })
+
+    checks.guard_rule("an entry's writer has dates to place it by", entries_have_diaries)
   }
 }

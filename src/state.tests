@@ -1,17 +1,23 @@
 // These tests break each rule in `State.rules` on purpose. The mutations never do, so nothing else
 // would notice if a rule were weakened or removed.
 import ../share/milestones { Stage }
-import ./samples { day, every_month, journey_of, sample_profile }
+import ./samples { day, every_month, journey_of, sample_profile, writing_of }
 
 fn sample_diary() -> Diary {
   Diary { profile: sample_profile(), journey: journey_of(every_month, :waiting) }
 }
 
-// Returns whether the rules let `user_id` make this edit, starting from a State in which Ann has
-// a diary.
+fn entry_by(writer: Str, date: Str = "2026-09-10") -> Private<Entry> {
+  Private(writer, Entry { writing: writing_of(date, "Photos"), is_shared: true })
+}
+
+// Returns whether the rules let `user_id` make this edit, starting from a State in which Ann and Bo
+// have diaries, and Ann has written entry 1.
 fn is_allowed(user_id: Str, role: Int = 0, make_edit: fn(edit State)) -> Bool {
   var before = State {}
   before.diaries.insert("ann", Private("ann", sample_diary()))
+  before.diaries.insert("bo", Private("bo", sample_diary()))
+  before.entries.insert("1", entry_by("ann"))
   var after = copy before, tx = saved_state.fake_tx(user_id, day("2027-03-01").start_of_day(), role)
   make_edit(edit after)
   saved_state.run_rules(before, after, edit tx)
@@ -29,7 +35,7 @@ test "only its owner can change a diary or its dates" {
   role = each(Role.all).rank()
   expect is_allowed("ann", role, current => current.diaries.put("ann", moved))
   expect not is_allowed("bo", role, current => current.diaries.put("ann", moved))
-  expect not is_allowed("bo", role, current => current.diaries.remove("ann"))
+  expect not is_allowed("ann", role, current => current.diaries.remove("bo"))
 }
 
 test "nobody sets someone else's clock" {
@@ -42,4 +48,24 @@ test "a milestone in the future hasn't happened" {
   stage = each(Stage.packing, Stage.landing)
   diary = Private("ann", Diary { ..sample_diary(), journey: journey_of(dates, stage) })
   expect is_allowed("ann", current => current.diaries.put("ann", diary)) == (stage is :packing)
+}
+
+test "only its writer can change an entry" {
+  role = each(Role.all).rank()
+  expect is_allowed("ann", role, current => current.entries.put("2", entry_by("ann")))
+  expect is_allowed("ann", role, current => current.entries.remove("1"))
+  expect not is_allowed("bo", role, current => current.entries.put("2", entry_by("ann")))
+  expect not is_allowed("bo", role, current => current.entries.put("1", entry_by("bo")))
+  expect not is_allowed("bo", role, current => current.entries.remove("1"))
+}
+
+test "no entry is dated in the future" {
+  expect is_allowed("ann", current => current.entries.put("1", entry_by("ann", "2027-03-01")))
+  expect not is_allowed("ann", current => current.entries.put("1", entry_by("ann", "2027-03-02")))
+}
+
+test "an entry's writer has dates to place it by" {
+  expect is_allowed("bo", current => current.diaries.remove("bo"))
+  expect not is_allowed("ann", current => current.diaries.remove("ann"))
+  expect not is_allowed("cy", current => current.entries.put("2", entry_by("cy")))
 }

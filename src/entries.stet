@@ -1,0 +1,79 @@
+// A mover's own entries.
+import calls { Edit, Seen }
+import time
+import server/backend { Now, Tx, User }
+import server/private_rows { Private }
+import ../share/writing { Writing }
+import ./access
+import ./clock
+import ./state { Entry, State }
+
+pub data OwnEntry { key id: Text, writing: Writing, is_shared: Bool }
+
+// Gives the newest first.
+export query mine(user: User, db: State) -> List<OwnEntry> {
+  entries = access.own_entries(db, user).map((id, entry) => shown(id, entry))
+  entries.sorted_by(entry => (entry.writing.date, entry.id[..])).reversed()
+}
+
+export query one(user: User, db: State, id: Text) -> OwnEntry {
+  shown(id, access.own_entry(db, user, id))
+}
+
+export mutation add(
+  user: User,
+  edit db: State,
+  edit tx: Tx,
+  writing: Writing,
+  is_shared: Bool,
+) -> Text {
+  if access.own_diary(db, user) is none { fail calls.invalid("Add your dates before you write.") }
+  check_date(writing, clock.today_for(db, user.id, tx.now))
+  id = tx.new_id()
+  db.entries.insert(id, Private(user.id, Entry { writing, is_shared }))
+  id
+}
+
+export mutation update(
+  user: User,
+  edit db: State,
+  now: Now,
+  id: Text,
+  change: Edit<Writing>,
+) -> Writing {
+  saved = access.own_entry(db, user, id)
+  writing = change.over(saved.writing)
+  if writing.date != saved.writing.date { check_date(writing, clock.today_for(db, user.id, now)) }
+  db.entries.put(id, Private(user.id, Entry { ..saved, writing }))
+  writing
+}
+
+// This takes only an id, so that nothing can stand in the way of taking an entry back.
+export mutation withdraw(user: User, edit db: State, id: Text) {
+  saved = access.own_entry(db, user, id)
+  db.entries.put(id, Private(user.id, Entry { ..saved, is_shared: false }))
+}
+
+// The entry may have been rewritten on another device, in words that weren't meant for others.
+export mutation share(user: User, edit db: State, seen: Seen<OwnEntry>) {
+  id = seen.value.id
+  saved = access.own_entry(db, user, id)
+  seen.check_unchanged(shown(id, saved))
+  db.entries.put(id, Private(user.id, Entry { ..saved, is_shared: true }))
+}
+
+export mutation delete(user: User, edit db: State, seen: Seen<OwnEntry>) {
+  id = seen.value.id
+  seen.check_unchanged(shown(id, access.own_entry(db, user, id)))
+  db.entries.remove(id)
+}
+
+fn shown(id: Text, entry: Entry) -> OwnEntry {
+  OwnEntry { id, writing: entry.writing, is_shared: entry.is_shared }
+}
+
+fn check_date(writing: Writing, today: time.Date) {
+  if writing.date > today {
+    fail calls.invalid("An entry can't be dated in the future.", field: "date")
+  }
+}
