@@ -26,3 +26,14 @@ pub fn Milestone.stage_before(self) -> Stage { Stage.all[Int(self)] }
 pub fn Milestone.stage_after(self) -> Stage { Stage.all[Int(self) + 1] }
 
 pub fn Stage.is_past(self, milestone: Milestone) -> Bool { Int(milestone) < Int(self) }
+
+// A question to get a writer started.
+pub table Stage.prompt(self) -> Str {
+  :deciding  => "What's pulling you toward the move, and what's holding you back?"
+  :paperwork => "Which document was hardest to get, and how did you get it?"
+  :waiting   => "What are you doing while you wait, and what have you heard so far?"
+  :packing   => "What are you taking, selling or leaving, and what did you nearly forget?"
+  :landing   => "What surprised you today, and what do you wish you'd known yesterday?"
+  :settling  => "What's starting to feel normal, and what's still strange?"
+  :living    => "Looking back, what would you tell someone who is a step behind you?"
+}

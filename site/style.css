@@ -27,6 +27,23 @@ h2 { font-size: 1.4rem }
 .stage-settling { --stage: light-dark(#5a8228, #a2cc68) }
 .stage-living { --stage: light-dark(#a24d78, #ec9bc3) }
 
+/* A column that's narrow enough to read. */
+.reading { display: flex; flex-direction: column; gap: 1rem; width: 100%; max-width: 46rem; margin-inline: auto }
+.reading > header { display: flex; flex-wrap: wrap; align-items: center; gap: .5rem }
+.reading > header > hgroup { flex: 1 1 14rem }
+
+.stage-heading { display: flex; align-items: center; gap: .6rem; margin-top: 1rem; font-family: var(--font-heading) }
+.stage-heading::before { content: ""; width: 1.5rem; height: .4rem; border-radius: 1rem; background: var(--stage) }
+
+/* Entries */
+.entry { display: flex; flex-direction: column; gap: .5rem; min-width: 0; overflow-wrap: anywhere }
+.entry.hidden-entry { border-style: dashed; border-color: var(--input); background: none; box-shadow: none }
+.entry-title { font-family: var(--font-heading); font-size: 1.3rem; line-height: 1.25 }
+.entry-body { font-family: var(--font-heading); font-size: 1.1rem; line-height: 1.55; white-space: pre-wrap }
+.entry-facts { display: flex; flex-wrap: wrap; align-items: center; gap: .25rem .6rem; color: var(--muted-foreground); font-size: .875rem }
+.entry-actions { display: flex; flex-wrap: wrap; align-items: center; gap: .25rem; margin: 0 -.6rem -.4rem }
+.entry-actions > .ghost { color: var(--muted-foreground) }
+
 /* Signing in */
 .sign-in { width: 100%; max-width: 24rem; margin-inline: auto }
 .signed-out { visibility: hidden }

@@ -6,6 +6,7 @@ import server/private_rows { Private }
 import ../share/journey { are_in_order, Day, Journey }
 import ../share/milestones { Milestone, milestone_count, Stage }
 import ../share/profile { Profile }
+import ../share/stretch { Course, course_of }
 import ./access
 import ./clock
 import ./state { Diary, State }
@@ -15,6 +16,15 @@ pub data Details { profile: Profile, dates: List<Day>, stage: Stage }
 
 // Gives none until they've started one.
 export query mine(user: User, db: State) -> Details? { access.own_diary(db, user).map(details_of) }
+
+// How far a mover has come.
+pub data Progress { journey: Journey, course: Course, today: time.Date }
+
+export query progress(user: User, db: State, now: Now) -> Progress? {
+  diary = try access.own_diary(db, user)
+  today = clock.today_for(db, user.id, now)
+  Progress { journey: diary.journey, course: course_of(diary.journey, today), today }
+}
 
 // Starts a diary, or changes it. A form that was opened before there was one can't replace it.
 export mutation save(user: User, edit db: State, now: Now, change: Edit<Details?>) -> Details? {

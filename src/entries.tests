@@ -1,3 +1,4 @@
+import test_tabs { css }
 import server/scenarios { TestClient, kill, start }
 import ../share/writing { Topic }
 import ./account { joined, signed_in }
@@ -82,5 +83,71 @@ test "a screen that's out of date can't share or delete newer words" with scenar
     expect ann.send(Server.entries.share(seen)) fails e and e.message.contains("changed")
     expect ann.send(Server.entries.delete(seen)) fails e and e.message.contains("changed")
     expect not ann.send(Server.entries.one(id)).is_shared
+  })
+}
+
+// ## Through the page
+
+test "a mover writes, edits, withdraws, shares and deletes an entry" with scenarios, test_tabs {
+  play(() => {
+    tab = mover("ann", every_month, :living).open_tab("/diary")
+    expect tab.is_visible("0 entries, 0 shared")
+    tab.click("Write an entry")
+    expect tab.value("Date") == "2027-03-01"
+    tab.type("Title", "Snow")
+    tab.type("Your entry", "It squeaks.")
+    tab.press_in("Title", "enter")
+    expect tab.address() == "/write"
+    tab.click("Share with other movers")
+    expect tab.is_visible("It squeaks.") and tab.is_visible("1 entry, 1 shared")
+
+    tab.click("Edit Snow")
+    tab.type("Title", " ")
+    tab.click("Save")
+    expect tab.is_visible("Give it a title of up to 120 characters.")
+    tab.type("Title", "Ice")
+    tab.click("Save")
+
+    tab.click("Withdraw Ice")
+    expect tab.is_visible("Only you can see this") and tab.is_visible("1 entry, 0 shared")
+    tab.click("Share Ice")
+    expect not tab.is_visible("Only you can see this")
+    tab.click("Delete Ice")
+    tab.click(css("dialog button", text: "Delete"))
+    expect tab.is_visible("0 entries, 0 shared")
+  })
+}
+
+test "a private entry outlasts a reload and a lost reply" with scenarios, test_tabs {
+  play(() => {
+    ann = mover("ann", every_month, :living)
+    tab = ann.open_tab("/write")
+    tab.type("Title", "Homesick")
+    tab.type("Your entry", "Not for the others.")
+    tab.reload()
+    tab.set_network(:lost_reply(1))
+    tab.click("Keep it private")
+    test_tabs.wait(10s)
+    expect ann.send(Server.entries.mine()).map(it => (it.writing.body, it.is_shared))
+      == [("Not for the others.", false)]
+  })
+}
+
+test "a diary lists its entries by stage, newest first" with scenarios, test_tabs {
+  play(() => {
+    ann = mover("ann", every_month, :living)
+    _ = write(ann, "2026-09-30", "Medical")
+    _ = write(ann, "2026-07-04", "Should we?")
+    _ = write(ann, "2026-10-01", "Approved")
+    _ = write(ann, "2026-09-02", "Biometrics")
+    expect ann.open_tab("/diary").texts(css("main h2, main h3")) == [
+      "Packing up",
+      "Approved",
+      "Waiting for the permit",
+      "Medical",
+      "Biometrics",
+      "Deciding",
+      "Should we?",
+    ]
   })
 }

@@ -4,11 +4,13 @@ import calls { CallError }
 import site
 import ./account_screen
 import ./dates_screen
+import ./diary_screen
 import ./layout { Layout }
 import ./people_screen
 import ./reset_screens
 import ./today_screen
 import ./welcome { Welcome }
+import ./write_screens
 
 const config = site.Config {}
 

@@ -1,5 +1,6 @@
 // What the screens share.
 import avatar { Avatar }
+import drafts
 import icons { Icon }
 import locale
 import router
@@ -54,10 +55,14 @@ pub view Shell(children: view()) in Layout {
       <a class="brand" href="/"><Icon name={icons.footprints}/>"A Step Ahead"</a>
       <nav>
         <NavLink section="" href="/"><Icon name={icons.map_pin}/>"Today"</NavLink>
+        <NavLink section="diary" href="/diary"><Icon name={icons.notebook_pen}/>"My diary"</NavLink>
       </nav>
       <AccountMenu name={@name} is_coordinator={@is_coordinator}/>
     </header>
-    <main class="flow">children()</main>
+    <main class="flow">
+      children()
+      <drafts.UnsavedDrafts/>
+    </main>
   </div>
   <dialog.ConfirmDialog/>
   <toasts.ToastList/>

@@ -1,0 +1,109 @@
+// A mover's own diary, newest first, under the stage that each entry falls in.
+import calls
+import icons { Icon }
+import locale
+import widgets/dialog
+import widgets/toasts
+import ../../share/milestones { Stage }
+import ../../share/stretch { Course }
+import ../../src/diary
+import ../../src/entries { OwnEntry }
+import ./entry_text { EntryText, StageHeading }
+import ./layout { Shell }
+import ./start_diary { StartDiary }
+
+view DiaryScreen() at "/diary" in Shell {
+  live progress = await Server.diary.progress()
+  live mine = await Server.entries.mine()
+
+  <title>"My diary"</title>
+  if @progress is some(progress) {
+    <div class="reading">
+      <header>
+        <hgroup>
+          <h1>"My diary"</h1>
+          <p>
+            "{@mine.size.with_noun("entry", "entries")}, {@mine.count(it => it.is_shared)} shared"
+          </p>
+        </hgroup>
+        <a class="button ghost" href="/dates"><Icon name={icons.calendar}/>"My dates"</a>
+        <a class="button primary" href="/write"><Icon name={icons.pen_line}/>"Write an entry"</a>
+      </header>
+      if @mine.is_empty() {
+        <p class="empty">"Nothing here yet. {progress.journey.stage.prompt()}"</p>
+      }
+      for stage in reverse Stage.all {
+        <StageEntries stage={stage} course={progress.course} all={@mine}/>
+      }
+    </div>
+  } else {
+    <StartDiary/>
+  }
+}
+
+view StageEntries(stage: Stage, course: Course, all: List<OwnEntry>) {
+  live here = all.filter(entry => course.stage_at(entry.writing.date.day_number()) == stage)
+
+  if not @here.is_empty() {
+    <StageHeading stage={stage}/>
+    for entry in @here { <OwnEntryCard entry={entry} stage={stage}/> }
+  }
+}
+
+view OwnEntryCard(entry: OwnEntry, stage: Stage) {
+  live title = entry.writing.title
+  live decision = calls.deciding_on(entry)
+
+  fn withdraw() {
+    await Server.entries.withdraw(entry.id)
+    toasts.show("Withdrawn. It has left everyone else's timeline.")
+  }
+
+  fn delete() {
+    question = "Delete “{@title}”?"
+    if await dialog.confirm(
+      question,
+      "This can't be undone.",
+      accept: "Delete",
+      is_destructive: true,
+    ) {
+      await Server.entries.delete(@decision.seen)
+    }
+  }
+
+  <article class="card entry stage-{stage.name}" class.hidden-entry={not entry.is_shared}>
+    <p class="entry-facts">
+      <span>{locale.date(entry.writing.date, :long)}</span>
+      <span class="badge">{entry.writing.topic.title}</span>
+      if not entry.is_shared {
+        <span class="badge private"><Icon name={icons.lock}/>"Only you can see this"</span>
+      }
+    </p>
+    <EntryText writing={entry.writing}/>
+    <div class="entry-actions">
+      <a class="button ghost small" href="/diary/{entry.id}" aria-label="Edit {@title}">
+        <Icon name={icons.pencil}/>
+        "Edit"
+      </a>
+      if entry.is_shared {
+        <button class="ghost small" aria-label="Withdraw {@title}" on.click={await withdraw()}>
+          <Icon name={icons.eye_off}/>
+          "Withdraw"
+        </button>
+      } else {
+        <button
+          class="ghost small"
+          aria-label="Share {@title}"
+          on.click={await Server.entries.share(@decision.seen)}
+        >
+          <Icon name={icons.eye}/>
+          "Share"
+        </button>
+      }
+      <button class="ghost small end" aria-label="Delete {@title}" on.click={await delete()}>
+        <Icon name={icons.trash}/>
+        "Delete"
+      </button>
+    </div>
+  </article>
+}

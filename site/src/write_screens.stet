@@ -1,0 +1,123 @@
+// The forms that add an entry and edit one.
+import drafts
+import editing { Draft }
+import router
+import ../../share/journey { Day }
+import ../../share/writing { Topic, Writing }
+import ../../src/diary { Progress }
+import ../../src/entries
+import ./layout { Field, Shell }
+import ./start_diary { StartDiary }
+
+view WriteScreen() at "/write" in Shell {
+  live progress = await Server.diary.progress()
+
+  <title>"Write an entry"</title>
+  if @progress is some(progress) { <NewEntryForm progress={progress}/> } else { <StartDiary/> }
+}
+
+view NewEntryForm(progress: Progress) {
+  var draft = Draft<Writing>.blank().preset((edit new) => {
+    if Day.of(progress.today) is some(today) { new.date.set(today) }
+    new.topic.set(:everyday)
+  })
+
+  <div class="reading">
+    <hgroup><h1>"Write an entry"</h1><p>{progress.journey.stage.prompt()}</p></hgroup>
+    <form
+      class="card"
+      edits={edit @draft}
+      key={1}
+      on.submit={
+        _ = await Server.entries.add(form)
+        form.reset()
+        router.push("/diary")
+      }
+    >
+      <WritingFields writing={edit @draft}/>
+      <drafts.Autosave name="new entry"/>
+      <footer>
+        <button class="primary" name="is_shared" value="true">"Share with other movers"</button>
+        <button name="is_shared" value="false">"Keep it private"</button>
+        <button
+          type="button"
+          class="ghost"
+          on.click={
+            form.reset()
+            router.push("/diary")
+          }
+        >
+          "Discard"
+        </button>
+      </footer>
+    </form>
+  </div>
+}
+
+view EditScreen(id: Text) at "/diary/{id}" in Shell {
+  live entry = await Server.entries.one(id)
+  var draft = Draft.of(@entry.writing)
+
+  <title>"Edit an entry"</title>
+  <div class="reading">
+    <hgroup>
+      <h1>"Edit an entry"</h1>
+      <p>
+        if @entry.is_shared { "This entry is shared." } else { "Only you can see this entry." }
+      </p>
+    </hgroup>
+    <form
+      class="card"
+      edits={edit @draft}
+      key={id}
+      on.submit={
+        await Server.entries.update(id, form)
+        router.push("/diary")
+      }
+    >
+      <WritingFields writing={edit @draft}/>
+      <drafts.Autosave name="entry"/>
+      <footer>
+        <button class="primary">"Save"</button>
+        <button
+          type="button"
+          on.click={
+            form.reset()
+            router.push("/diary")
+          }
+        >
+          "Cancel"
+        </button>
+      </footer>
+    </form>
+  </div>
+}
+
+view WritingFields(edit writing: Draft<Writing>) {
+  // Enter would press the first button, and share an entry that wasn't finished.
+  <div class="stack" on.keydown.enter={event.prevent_default()}>
+    <div class="columns" style.--column-width="12rem">
+      <Field label="Date" type="date" value={edit @writing.date} required/>
+      <label>
+        "Topic"
+        <select value={edit @writing.topic}>
+          for topic in Topic.all {
+            <option value={topic.name}>{topic.title}</option>
+          }
+        </select>
+      </label>
+    </div>
+    <Field label="Title" value={edit @writing.title} required autofocus/>
+  </div>
+  <div>
+    <label>
+      "Your entry"
+      <textarea
+        class="entry-body"
+        style.min-height="14rem"
+        value={edit @writing.body}
+        required
+      ></textarea>
+    </label>
+  </div>
+}
