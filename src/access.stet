@@ -35,3 +35,6 @@ pub fn own_entries(db: State, user: User) -> Map<Text, Entry> {
 
   entries
 }
+
+// An entry that's on someone's timeline. This is the only way that they get another's diary.
+pub data Readable { id: Text, writer_id: Text, entry: Entry, diary: Diary }
