@@ -1,5 +1,6 @@
 // Merges many writers' entries into one reader's timeline.
 import time { DayNumber }
+import ../share/milestones { Stage }
 import ../share/stretch { Course, stretch, stretch_keeps_order }
 import ./access { Readable }
 
@@ -10,6 +11,8 @@ pub fn Written.day(self) -> DayNumber { @source.entry.writing.date.day_number() 
 
 // `day` is the reader's.
 pub data Placed { written: Written, day: Int }
+
+pub fn Placed.stage(self) -> Stage { @written.course.stage_at(@written.day()) }
 
 pub fn line_up(entries: [Written], reader: Course) -> List<Placed> {
   // No entry is lost or repeated, and each is on the day that matches its own.

@@ -1,0 +1,111 @@
+import calls { Seen }
+import server/scenarios { TestClient, wait }
+import ./account { joined }
+import ./diary { mover, set_dates }
+import ./entries { as_seen, write }
+import ./main { play }
+import ./samples { sample_profile }
+
+// Ann waited 20 days for her permit, and Bo 100. Cy is on day 28 of a planned 60.
+pub const anns_dates = "2026-01-01 2026-02-01 2026-02-21 2026-04-02 2026-04-12 2026-08-01"
+pub const bos_dates = "2026-03-01 2026-05-01 2026-08-09 2026-08-19 2026-10-18 2027-01-01"
+pub const cys_dates = "2027-01-01 2027-02-01 2027-04-02 2027-05-02 2027-06-01 2027-09-01"
+
+// Each entry's title and the reader's date for it, for the whole move.
+pub fn timeline(reader: TestClient, filter: Filter = Filter {}) -> List<Text> {
+  Stage.all.flat_map(stage => {
+    page = reader.send(Server.timeline.stage_page(stage, filter, none)) else panic("no diary")
+    page.cards.map(card => Text("{card.your_date} {card.writing.title}"))
+  })
+}
+
+test "two journeys are lined up by their milestones, on the reader's dates" with scenarios {
+  play(() => {
+    (ann, bo) = (mover("ann", anns_dates, :living), mover("bo", bos_dates, :living))
+    _ = write(ann, "2026-02-16", "Ann at 75%")
+    _ = write(ann, "2026-02-06", "Ann at 25%")
+    _ = write(bo, "2026-06-20", "Bo at 50%")
+    _ = write(bo, "2026-02-19", "Bo ten days before")
+    _ = write(bo, "2026-08-19", "Bo lands")
+    expect timeline(mover("cy", cys_dates, :waiting)) == [
+      "2026-12-22 Bo ten days before",
+      "2027-02-16 Ann at 25%",
+      "2027-03-03 Bo at 50%",
+      "2027-03-18 Ann at 75%",
+      "2027-05-02 Bo lands",
+    ]
+    expect joined("di").send(Server.timeline.stage_page(none, Filter {}, none)) is none
+  })
+}
+
+test "an entry moves when its writer's or its reader's dates do" with scenarios {
+  play(() => {
+    (ann, cy) = (mover("ann", anns_dates, :living), mover("cy", cys_dates, :waiting))
+    _ = write(ann, "2026-02-06", "Medical")
+    set_dates(ann, anns_dates.replace("02-21", "02-11"), :living)
+    expect timeline(cy) == ["2027-03-03 Medical"]
+    set_dates(cy, cys_dates.replace("04-02", "03-13"), :waiting)
+    expect timeline(cy) == ["2027-02-21 Medical"]
+  })
+}
+
+test "entries keep their order for a reader who passed the stage in a day" with scenarios {
+  play(() => {
+    bo = mover("bo", bos_dates, :living)
+    for (date, title) in [("08-01", "4"), ("05-02", "1"), ("06-01", "2"), ("06-01", "3")] {
+      _ = write(bo, "2026-{date}", title)
+    }
+
+    cy = mover("cy", cys_dates.replace("04-02", "02-01"), :packing)
+    expect timeline(cy) == ["2027-02-01 1", "2027-02-01 2", "2027-02-01 3", "2027-02-01 4"]
+  })
+}
+
+test "what's written while a permit is overdue is still about the wait" with scenarios {
+  play(() => {
+    late = mover("bo", bos_dates, :waiting)
+    _ = write(late, "2027-03-01", "Still nothing")
+    expect timeline(mover("cy", cys_dates, :waiting)) == ["2027-04-01 Still nothing"]
+  })
+}
+
+test "a withdrawn entry leaves everyone's timeline but its writer's" with scenarios {
+  play(() => {
+    (ann, cy) = (mover("ann", anns_dates, :living), mover("cy", cys_dates, :waiting))
+    id = write(ann, "2026-02-06", "Medical")
+    ann.send(Server.entries.withdraw(id))
+    expect timeline(cy).is_empty() and timeline(ann) == ["2026-02-06 Medical"]
+    ann.send(Server.entries.share(as_seen(ann, id)))
+    expect timeline(cy) == ["2027-02-16 Medical"]
+  })
+}
+
+test "a reader filters by topic, province and words" with scenarios {
+  play(() => {
+    montreal = Profile { ..sample_profile(), city: "Montréal", province: :quebec }
+    ann = mover("ann", anns_dates, :living, profile: montreal)
+    _ = write(ann, "2026-04-02", "Signing a lease", topic: :housing)
+    _ = write(mover("bo", bos_dates, :living), "2026-08-21", "A bank account", topic: :money)
+    cy = mover("cy", cys_dates, :waiting)
+    (lease, bank) = ("2027-05-02 Signing a lease", "2027-05-03 A bank account")
+    expect timeline(cy, filter: Filter { topic: :housing }) == [lease]
+    expect timeline(cy, filter: Filter { only_my_province: true }) == [bank]
+    expect timeline(cy, filter: Filter { search: " LEASE montreal" }) == [lease]
+    expect timeline(cy, filter: Filter { search: "lease calgary" }).is_empty()
+  })
+}
+
+test "a long stage opens at the page that has today" with scenarios {
+  play(() => {
+    (bo, cy) = (mover("bo", bos_dates, :living), mover("cy", cys_dates, :waiting))
+    for i in 1..=27 { _ = write(bo, "2026-05-02", "Early {i}") }
+    _ = write(bo, "2026-08-01", "Late")
+
+    opened = cy.send(Server.timeline.stage_page(none, Filter {}, none)) else panic("no diary")
+    expect opened.cards.map(card => card.writing.title) == ["Early 26", "Early 27", "Late"]
+    expect (opened.page, opened.page_count) == (2, 2) and opened.cards_before_today == 2
+
+    first = cy.send(Server.timeline.stage_page(none, Filter {}, -5)) else panic("no diary")
+    expect first.cards.size == 25 and first.cards_before_today is none
+  })
+}
