@@ -1,6 +1,6 @@
 // One person's dates for the milestones.
 import time
-import ./milestones { milestone_count, Stage }
+import ./milestones { Milestone, milestone_count, Stage }
 
 pub type Day = time.Date where 2000 <= it.year <= 2099, "Enter a date from 2000 to 2099."
 
@@ -12,6 +12,8 @@ pub fn are_in_order(dates: [Day]) -> Bool {
   dates.size == milestone_count
     and dates[0] <= dates[1] <= dates[2] <= dates[3] <= dates[4] <= dates[5]
 }
+
+pub fn Journey.date_of(self, milestone: Milestone) -> Day { @dates[Int(milestone)] }
 
 // The date of the latest milestone that has happened.
 pub fn Journey.last_reached(self) -> Day? { @dates[..Int(@stage)].last() }

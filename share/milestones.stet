@@ -25,6 +25,9 @@ pub table Stage | title: Str {
 pub fn Milestone.stage_before(self) -> Stage { Stage.all[Int(self)] }
 pub fn Milestone.stage_after(self) -> Stage { Stage.all[Int(self) + 1] }
 
+pub fn Stage.first_milestone(self) -> Milestone? { Milestone.all.get(Int(self) - 1) }
+pub fn Stage.next_milestone(self) -> Milestone? { Milestone.all.get(Int(self)) }
+
 pub fn Stage.is_past(self, milestone: Milestone) -> Bool { Int(milestone) < Int(self) }
 
 // A question to get a writer started.

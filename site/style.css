@@ -12,7 +12,7 @@
 }
 
 h1 { font-size: 2rem }
-h2 { font-size: 1.4rem }
+h2 { font-family: var(--font-heading); font-size: 1.4rem }
 .shell > main { max-width: 70rem }
 .brand { font-family: var(--font-heading); font-size: 1.2rem }
 .account-name { max-width: 10rem; overflow: hidden; text-overflow: ellipsis }
@@ -32,13 +32,14 @@ h2 { font-size: 1.4rem }
 .reading > header { display: flex; flex-wrap: wrap; align-items: center; gap: .5rem }
 .reading > header > hgroup { flex: 1 1 14rem }
 
-.stage-heading { display: flex; align-items: center; gap: .6rem; margin-top: 1rem; font-family: var(--font-heading) }
+.stage-heading { display: flex; align-items: center; gap: .6rem; margin-block: 1rem 0 }
 .stage-heading::before { content: ""; width: 1.5rem; height: .4rem; border-radius: 1rem; background: var(--stage) }
 
 /* Entries */
 .entry { display: flex; flex-direction: column; gap: .5rem; min-width: 0; overflow-wrap: anywhere }
+.entry > * { margin-block: 0 }
 .entry.hidden-entry { border-style: dashed; border-color: var(--input); background: none; box-shadow: none }
-.entry-title { font-family: var(--font-heading); font-size: 1.3rem; line-height: 1.25 }
+.entry-title { font-family: var(--font-heading); margin-top: .25rem; font-size: 1.3rem; line-height: 1.25 }
 .entry-body { font-family: var(--font-heading); font-size: 1.1rem; line-height: 1.55; white-space: pre-wrap }
 .entry-facts { display: flex; flex-wrap: wrap; align-items: center; gap: .25rem .6rem; color: var(--muted-foreground); font-size: .875rem }
 .entry-actions { display: flex; flex-wrap: wrap; align-items: center; gap: .25rem; margin: 0 -.6rem -.4rem }

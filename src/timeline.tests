@@ -1,5 +1,5 @@
-import calls { Seen }
-import server/scenarios { TestClient, wait }
+import test_tabs { css, wait }
+import server/scenarios { TestClient }
 import ./account { joined }
 import ./diary { mover, set_dates }
 import ./entries { as_seen, write }
@@ -107,5 +107,45 @@ test "a long stage opens at the page that has today" with scenarios {
 
     first = cy.send(Server.timeline.stage_page(none, Filter {}, -5)) else panic("no diary")
     expect first.cards.size == 25 and first.cards_before_today is none
+  })
+}
+
+// ## Through the page
+
+test "the timeline shows a stage's entries on the reader's dates" with scenarios, test_tabs {
+  play(() => {
+    (ann, bo) = (mover("ann", anns_dates, :living), mover("bo", bos_dates, :living))
+    _ = write(ann, "2026-02-06", "Medical", topic: :health)
+    _ = write(bo, "2026-06-20", "Halfway")
+    _ = write(bo, "2026-08-19", "Landed")
+    tab = mover("cy", cys_dates, :waiting).open_tab("/timeline")
+    expect tab.texts(css(".rail .date")) == ["Feb 1", "Feb 16", "Mar 1", "Mar 3", "Apr 2"]
+    expect tab.texts(css(".rail h3, .rail .today strong")) == ["Medical", "You are here", "Halfway"]
+    expect tab.texts(css(".position")) == ["Day 6 of 20", "Day 51 of 100"]
+    expect tab.texts(css(".byline strong")) == ["ann", "bo"]
+    expect tab.texts(css(".stage-tab small")) == [
+      "0 entries", "0 entries", "2 entries · now", "0 entries", "1 entry", "0 entries", "0 entries",
+    ]
+
+    tab.type("Topic", "Health")
+    expect tab.texts(css("h3")) == ["Medical"]
+    tab.type("Topic", "Every topic")
+    tab.click(css("[role=tab]", showing: "Finding a home"))
+    expect tab.texts(css("h3")) == ["Landed"] and not tab.is_visible("You are here")
+    tab.type("Search", "moose")
+    wait(1s)
+    expect tab.texts(css("h3")).is_empty()
+  })
+}
+
+test "a withdrawn entry leaves a timeline that's already open" with scenarios, test_tabs {
+  play(() => {
+    ann = mover("ann", anns_dates, :living)
+    _ = write(ann, "2026-02-06", "Medical")
+    tab = mover("cy", cys_dates, :waiting).open_tab("/timeline")
+    expect tab.is_visible("Medical")
+    ann.open_tab("/diary").click("Withdraw Medical")
+    wait(3s)
+    expect not tab.is_visible("Medical")
   })
 }

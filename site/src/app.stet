@@ -8,6 +8,7 @@ import ./diary_screen
 import ./layout { Layout }
 import ./people_screen
 import ./reset_screens
+import ./timeline_screen
 import ./today_screen
 import ./welcome { Welcome }
 import ./write_screens

@@ -1,3 +1,4 @@
+form { max-width: none }
 .columns { align-items: start }
 
 .milestone {

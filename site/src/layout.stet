@@ -55,6 +55,7 @@ pub view Shell(children: view()) in Layout {
       <a class="brand" href="/"><Icon name={icons.footprints}/>"A Step Ahead"</a>
       <nav>
         <NavLink section="" href="/"><Icon name={icons.map_pin}/>"Today"</NavLink>
+        <NavLink section="timeline" href="/timeline"><Icon name={icons.route}/>"Timeline"</NavLink>
         <NavLink section="diary" href="/diary"><Icon name={icons.notebook_pen}/>"My diary"</NavLink>
       </nav>
       <AccountMenu name={@name} is_coordinator={@is_coordinator}/>

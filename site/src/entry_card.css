@@ -1,0 +1,6 @@
+.byline { display: flex; flex-wrap: wrap; align-items: center; gap: .25rem .6rem; margin-bottom: .25rem }
+.byline > div { display: grid; flex: 1 1 11rem; line-height: 1.3 }
+.byline small { color: var(--muted-foreground) }
+
+.meter { width: 3.5rem; height: .35rem; overflow: hidden; border-radius: 1rem; background: color-mix(in srgb, var(--stage) 22%, transparent) }
+.meter > span { display: block; min-width: .35rem; height: 100%; background: var(--stage) }

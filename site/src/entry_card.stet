@@ -1,0 +1,40 @@
+// An entry as it's shown on a reader's timeline.
+import avatar { Avatar }
+import icons { Icon }
+import locale
+import ../../src/cards { Card }
+import ./entry_text { EntryText }
+import ./wording
+
+pub view EntryCard(card: Card) {
+  live profile = card.profile
+
+  <article
+    class="card entry stage-{card.position.stage.name}"
+    class.hidden-entry={not card.is_shared}
+  >
+    <div class="byline">
+      <Avatar name={card.writer}/>
+      <div>
+        <strong>
+          if card.is_own { "You" } else { {card.writer} }
+        </strong>
+        <small>"{@profile.route()} · {@profile.household.title}"</small>
+      </div>
+      <span class="badge">{card.writing.topic.title}</span>
+    </div>
+    <EntryText writing={card.writing}/>
+    <p class="entry-facts">
+      if card.position.length is some(length) {
+        <span class="meter">
+          <span style.width="{card.position.elapsed * 100 / length}%"></span>
+        </span>
+      }
+      <span class="position">{wording.position(card.position)}</span>
+      <span>"· Written {locale.date(card.writing.date, :month_and_year)}"</span>
+      if not card.is_shared {
+        <span class="badge"><Icon name={icons.lock}/>"Only you can see this"</span>
+      }
+    </p>
+  </article>
+}

@@ -1,0 +1,22 @@
+// Sentences that several screens use.
+import ../../share/stretch { Position }
+
+pub fn days(count: Int) -> Text { count.with_noun("day", "days") }
+
+pub fn position(at: Position) -> Text {
+  if at.length is some(length) { return "Day {at.elapsed + 1} of {length}" }
+  if at.elapsed < 0 { return "{days(-at.elapsed)} before accepting" }
+  if at.elapsed == 0 {
+    "The day of feeling settled"
+  } else {
+    "{days(at.elapsed)} after feeling settled"
+  }
+}
+
+expect position(Position { stage: :waiting, elapsed: 0, length: 20 }) == "Day 1 of 20"
+
+expect position(Position { stage: :deciding, elapsed: -1, length: none })
+  == "1 day before accepting"
+
+expect position(Position { stage: :living, elapsed: 3, length: none })
+  == "3 days after feeling settled"
