@@ -6,7 +6,8 @@ import server/private_rows { Private }
 import ../share/journey { are_in_order, Day, Journey }
 import ../share/milestones { Milestone, milestone_count, Stage }
 import ../share/profile { Profile }
-import ../share/stretch { Course, course_of }
+import ../share/progress { Progress }
+import ../share/stretch { course_of }
 import ./access
 import ./clock
 import ./state { Diary, State }
@@ -16,9 +17,6 @@ pub data Details { profile: Profile, dates: List<Day>, stage: Stage }
 
 // Gives none until they've started one.
 export query mine(user: User, db: State) -> Details? { access.own_diary(db, user).map(details_of) }
-
-// How far a mover has come.
-pub data Progress { journey: Journey, course: Course, today: time.Date }
 
 export query progress(user: User, db: State, now: Now) -> Progress? {
   diary = try access.own_diary(db, user)

@@ -3,13 +3,13 @@ import text_search
 import server/backend { Now, User }
 import ../share/milestones { Stage }
 import ../share/profile { Profile }
+import ../share/progress { Progress }
 import ../share/writing { Topic }
 import ./access
 import ./access { Readable }
 import ./account
 import ./cards { Card, card, timeline_of }
 import ./diary
-import ./diary { Progress }
 import ./line_up { Placed }
 import ./state { State }
 

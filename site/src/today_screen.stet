@@ -1,10 +1,79 @@
-// The first screen, which says where a mover is now.
-import ../../src/diary
+// The first screen: where the reader is, what others wrote there, and what's coming next.
+import icons { Icon }
+import locale
+import time
+import ../../share/progress { Progress }
+import ../../src/cards { Card }
+import ../../src/today
+import ./entry_card { EntryCard }
 import ./layout { Shell }
 import ./start_diary { StartDiary }
+import ./track { Track }
+import ./wording
 
 view TodayScreen() at "/" in Shell {
-  live mine = await Server.diary.mine()
+  live reading = await Server.today.reading()
 
-  if @mine is some(mine) { <h1>{mine.stage.title}</h1> } else { <StartDiary/> }
+  if @reading is some(reading) {
+    <WhereYouAre progress={reading.progress}/>
+    <div class="columns">
+      <div class="stack present">
+        <hgroup>
+          <h2>"At your stage"</h2><p>"What others wrote on the way to this point."</p>
+        </hgroup>
+        <Cards cards={reading.present} today={reading.progress.today}>
+          "Nobody has written from here yet. Your entry could be the one that the next mover reads."
+        </Cards>
+      </div>
+      <div class="stack coming">
+        <hgroup><h2>"Coming next"</h2><p>"What they ran into a step ahead of you."</p></hgroup>
+        <Cards cards={reading.coming} today={reading.progress.today}>
+          "Nobody has written from further ahead yet."
+        </Cards>
+      </div>
+    </div>
+    <p class="more"><a href="/timeline">"See your whole timeline"</a></p>
+  } else {
+    <StartDiary/>
+  }
+}
+
+view WhereYouAre(progress: Progress) {
+  live stage = progress.journey.stage
+
+  <div class="card stack where">
+    <div class="row">
+      <hgroup><h1>{@stage.title}</h1><p class="summary">{summary(progress)}</p></hgroup>
+      <a class="button primary" href="/write"><Icon name={icons.pen_line}/>"Write an entry"</a>
+    </div>
+    <Track progress={progress}/>
+  </div>
+}
+
+fn summary(progress: Progress) -> Text {
+  journey = progress.journey
+  position = progress.position()
+  next = journey.stage.next_milestone() else return "{wording.position(position)}."
+  days_left = time.days_between(progress.today, journey.date_of(next))
+  plan = if days_left < 0 {
+    "was planned for {locale.date(journey.date_of(next))}"
+  } else {
+    "should come {wording.when(days_left).lower_ascii()}"
+  }
+
+  day = if journey.stage is :deciding { "" } else { "Day {position.elapsed + 1}. " }
+  "{day}Your next milestone {plan}."
+}
+
+// `children` is what to say if there are none.
+view Cards(cards: List<Card>, today: time.Date, children: view()) {
+  if cards.is_empty() { <p class="empty">children()</p> }
+  for card in cards {
+    <div class="dated stage-{card.position.stage.name}">
+      <p class="when">
+        "{wording.when(time.days_between(today, card.your_date))} for you · {card.position.stage.title}"
+      </p>
+      <EntryCard card={card}/>
+    </div>
+  }
 }

@@ -3,6 +3,16 @@ import ../../share/stretch { Position }
 
 pub fn days(count: Int) -> Text { count.with_noun("day", "days") }
 
+// Names a day by how far it is from today.
+pub fn when(days_ahead: Int) -> Text {
+  match days_ahead {
+    -1 => "Yesterday"
+    0 => "Today"
+    1 => "Tomorrow"
+    else => if days_ahead < 0 { "{days(-days_ahead)} ago" } else { "In {days(days_ahead)}" }
+  }
+}
+
 pub fn position(at: Position) -> Text {
   if at.length is some(length) { return "Day {at.elapsed + 1} of {length}" }
   if at.elapsed < 0 { return "{days(-at.elapsed)} before accepting" }

@@ -3,8 +3,9 @@ import drafts
 import editing { Draft }
 import router
 import ../../share/journey { Day }
+import ../../share/progress { Progress }
 import ../../share/writing { Topic, Writing }
-import ../../src/diary { Progress }
+import ../../src/diary
 import ../../src/entries
 import ./layout { Field, Shell }
 import ./start_diary { StartDiary }

@@ -1,0 +1,13 @@
+// How far a mover has come.
+import time
+import ./journey { Journey }
+import ./stretch { Course, Position }
+
+pub data Progress { journey: Journey, course: Course, today: time.Date }
+
+// Someone who flies west can record a milestone and then live the day before it again. They're
+// still at the start of the new stage.
+pub fn Progress.position(self) -> Position {
+  reached = @journey.last_reached() else @today
+  @course.position_of(max(@today.day_number(), reached.day_number()))
+}

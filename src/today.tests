@@ -1,0 +1,65 @@
+import test_tabs { css }
+import server/scenarios { wait }
+import ./diary { mover }
+import ./entries { write }
+import ./main { play }
+import ./timeline { anns_dates, bos_dates, cys_dates }
+
+test "today has the nearest entries on each side, by other people" with scenarios, test_tabs {
+  play(() => {
+    (bo, cy) = (mover("bo", bos_dates, :living), mover("cy", cys_dates, :waiting))
+    _ = write(cy, "2027-03-01", "My own")
+
+    // Each of Bo's ten days is six of Cy's, and Cy is on day 28.
+    for (date, title) in [
+      ("05-01", "0"), ("05-11", "10"), ("05-21", "20"), ("05-31", "30"), ("06-17", "47"),
+      ("06-20", "50"), ("07-30", "90"), ("08-09", "Permit"), ("08-19", "Landed"), ("10-18", "Home"),
+    ] {
+      _ = write(bo, "2026-{date}", title)
+    }
+
+    tab = cy.open_tab("/")
+    expect tab.texts(css(".summary")) == ["Day 29. Your next milestone should come in 32 days."]
+    expect tab.attribute(css(".pin"), "aria-label") == "You are here, 46% of the way"
+    expect tab.texts(css(".track small")) == ["Jan 1", "Feb 1", "Apr 2", "May 2", "Jun 1", "Sep 1"]
+    expect tab.texts(css(".track .reached strong")) == ["Accepted", "Applied"]
+    expect tab.texts(css(".present h3")) == ["10", "20", "30", "47"]
+    expect tab.texts(css(".coming h3")) == ["50", "90", "Permit", "Landed"]
+    expect tab.texts(css(".present .when")).map(text => Text(text.cut_text(" for").0))
+      == ["22 days ago", "16 days ago", "10 days ago", "Today"]
+    expect tab.texts(css(".coming .when"))[2] == "In 32 days for you · Packing up"
+  })
+}
+
+test "an earlier stage isn't shown as the present one" with scenarios, test_tabs {
+  play(() => {
+    _ = write(mover("ann", anns_dates, :living), "2026-01-31", "Forms")
+    tab = mover("cy", cys_dates, :waiting).open_tab("/")
+    expect tab.count(css("article")) == 0 and tab.count(css(".empty")) == 2
+  })
+}
+
+test "a reader whose planned date passes stays at their stage" with scenarios, test_tabs {
+  play(() => {
+    bo = mover("bo", bos_dates, :living)
+    _ = write(bo, "2026-08-08", "Any day now")
+    _ = write(bo, "2026-08-09", "It came")
+    cy = mover("cy", cys_dates.replace("04-02", "03-02"), :waiting)
+    wait(72h)
+    tab = cy.open_tab("/")
+    expect tab.texts(css(".summary"))
+      == ["Day 32. Your next milestone was planned for Mar 2, 2027."]
+    expect tab.texts(css(".present h3")) == ["Any day now"]
+    expect tab.texts(css(".coming .when")) == ["Tomorrow for you · Packing up"]
+  })
+}
+
+test "the first and last stages have summaries of their own" with scenarios, test_tabs {
+  play(() => {
+    settled = mover("bo", bos_dates, :living).open_tab("/")
+    expect settled.texts(css(".summary")) == ["59 days after feeling settled."]
+    dates = "2027-03-02 2027-04-01 2027-05-01 2027-06-01 2027-07-01 2027-08-01"
+    undecided = mover("di", dates, :deciding).open_tab("/")
+    expect undecided.texts(css(".summary")) == ["Your next milestone should come tomorrow."]
+  })
+}
