@@ -30,3 +30,4 @@ The rules:
 - Entries that a writer gave the same date stay in the order that they were added.
 - Dates are in the years 2000 to 2099.
 - "Today" is each person's own, by the clock of the device on which they last opened the app.
+- When a milestone is reached late, any later plan that it overtook moves up to that date.

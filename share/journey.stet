@@ -18,6 +18,16 @@ pub fn Journey.date_of(self, milestone: Milestone) -> Day { @dates[Int(milestone
 // The date of the latest milestone that has happened.
 pub fn Journey.last_reached(self) -> Day? { @dates[..Int(@stage)].last() }
 
+pub fn Journey.reaching(self, milestone: Milestone, date: Day) -> Journey {
+  require @stage.next_milestone() == milestone
+  require (@last_reached() else date) <= date
+
+  var dates = copy @dates
+  dates[Int(milestone)] = date
+  for edit planned in dates[Int(milestone)..] { planned = max(planned, date) }
+  Journey { dates, stage: milestone.stage_after() }
+}
+
 const usual_days_from_arrival = [-150, -120, -45, 0, 30, 120]
 
 // A first guess at the dates, for someone to correct.

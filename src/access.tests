@@ -1,12 +1,14 @@
+import calls { Seen }
 import server/access_test { Customer }
 import server/scenarios { anonymous }
 import server/two_worlds
 import ./account { joined, signed_in }
+import ./diary
 import ./diary { set_dates }
 import ./entries { write }
 import ./main { play }
 import ./people { invited }
-import ./samples { every_month, sample_profile }
+import ./samples { day, every_month, journey_of, sample_profile }
 import ../share/profile { Profile }
 
 // This fails if a user can see or change what's another's, or use what's only for staff. It finds
@@ -50,7 +52,8 @@ fn set_up_users(name: Str) -> Customer {
   ((clerk, _), (leaver, leaver_id)) =
     (invited("clerk-{name}", :coordinator), invited("left-{name}", :coordinator))
   for who in [copy user, copy leaver] {
-    set_dates(who, every_month, :living, profile: Profile { ..sample_profile(), origin: name })
+    set_dates(who, every_month, :waiting, profile: Profile { ..sample_profile(), origin: name })
+    who.send(Server.diary.reach(Seen.of(journey_of(every_month, :waiting)), day("2026-10-01")))
     _ = write(who, "2026-09-10", "A secret of {name}", is_shared: false)
   }
 

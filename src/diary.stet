@@ -1,9 +1,9 @@
 // A mover's own diary: where they're going, and their dates.
-import calls { Edit }
+import calls { Edit, Seen }
 import time
 import server/backend { Now, User }
 import server/private_rows { Private }
-import ../share/journey { are_in_order, Day, Journey }
+import ../share/journey { Day, Journey }
 import ../share/milestones { Milestone, milestone_count, Stage }
 import ../share/profile { Profile }
 import ../share/progress { Progress }
@@ -32,6 +32,27 @@ export mutation save(user: User, edit db: State, now: Now, change: Edit<Details?
   details
 }
 
+// Records that the next milestone has happened. Any later plan that it overtook moves up to its
+// date.
+export mutation reach(user: User, edit db: State, now: Now, seen: Seen<Journey>, date: Day) {
+  diary = access.own_diary(db, user) else fail calls.invalid("Add your dates first.")
+  seen.check_unchanged(diary.journey)
+  milestone = diary.journey.stage.next_milestone()
+    else fail calls.invalid("You've already reached every milestone.")
+
+  if date > clock.today_for(db, user.id, now) { fail calls.invalid(not_yet, field: "date") }
+  if diary.journey.last_reached() is some(last) and date < last {
+    fail calls.invalid(too_early(Milestone.all[Int(milestone) - 1]), field: "date")
+  }
+
+  journey = diary.journey.reaching(milestone, date)
+  db.diaries.put(user.id, Private(user.id, Diary { ..diary, journey }))
+}
+
+const not_yet = "This is in the future, so it can't have happened."
+
+fn too_early(previous: Milestone) -> Text { "This can't come before “{previous.title}”." }
+
 fn details_of(diary: Diary) -> Details {
   Details { profile: diary.profile, dates: diary.journey.dates, stage: diary.journey.stage }
 }
@@ -40,13 +61,10 @@ fn checked_journey(dates: [Day], stage: Stage, today: time.Date) -> Journey {
   if dates.size != milestone_count { fail calls.invalid("Give a date for each milestone.") }
   for i, date in dates {
     if i > 0 and date < dates[i - 1] {
-      previous = Milestone.all[i - 1].title
-      fail calls.invalid("This can't come before “{previous}”.", field: "dates[{i}]")
+      fail calls.invalid(too_early(Milestone.all[i - 1]), field: "dates[{i}]")
     }
 
-    if i < Int(stage) and date > today {
-      fail calls.invalid("This is in the future, so it can't have happened.", field: "dates[{i}]")
-    }
+    if i < Int(stage) and date > today { fail calls.invalid(not_yet, field: "dates[{i}]") }
   }
 
   Journey { dates, stage }

@@ -2,7 +2,7 @@ import test_tabs { css }
 import server/scenarios { TestClient, anonymous }
 import ./account { joined }
 import ./main { play }
-import ./samples { days, every_month, sample_profile }
+import ./samples { day, days, every_month, journey_of, sample_profile }
 
 pub fn set_dates(who: TestClient, dates: Str, stage: Stage, profile: Profile = sample_profile()) {
   details = Details { profile, dates: days(dates), stage }
@@ -78,5 +78,59 @@ test "the server refuses too few dates, and a visitor" with scenarios {
     expect mover("ann", "2027-01-01 2027-02-01", :waiting) fails e
       and e.message == "Give a date for each milestone."
     expect anonymous().send(Server.diary.mine()) fails e and e.kind is :signed_out
+  })
+}
+
+test "reaching a milestone late moves up the plans that it overtook" with scenarios, test_tabs {
+  play(() => {
+    ann = mover(
+      "ann",
+      "2026-12-01 2027-01-01 2027-02-01 2027-02-15 2027-04-01 2027-08-01",
+      :waiting,
+    )
+    tab = ann.open_tab("/")
+    expect tab.has_text(css(".alert"), "Plans slip.")
+    tab.click("I've got my permit")
+    for (date, refusal) in [
+      ("2027-03-02", "This is in the future, so it can't have happened."),
+      ("2026-12-31", "This can't come before “Applied for a permit”."),
+    ] {
+      tab.type("When did it happen?", date)
+      tab.click("Save")
+      expect tab.is_visible(refusal)
+    }
+
+    tab.type("When did it happen?", "2027-02-20")
+    tab.click("Save")
+    expect tab.texts(css("h1")) == ["Packing up"] and tab.count(css("dialog")) == 0
+    expect ann.send(Server.diary.mine())?.dates
+      == days("2026-12-01 2027-01-01 2027-02-20 2027-02-20 2027-04-01 2027-08-01")
+  })
+}
+
+test "one milestone that's announced on two devices doesn't count as two" with scenarios {
+  play(() => {
+    ann = mover("ann", every_month, :settling)
+    seen = Seen.of(journey_of(every_month, :settling))
+    ann.send(Server.diary.reach(seen, day("2027-01-01")))
+    expect ann.send(Server.diary.reach(seen, day("2027-01-02"))) fails e
+      and e.message.contains("changed")
+
+    finished = Seen.of(journey_of(every_month, :living))
+    expect ann.send(Server.diary.reach(finished, day("2027-01-02"))) fails e
+      and e.message == "You've already reached every milestone."
+  })
+}
+
+test "a mover who flies back into yesterday is on the new stage's first day" with scenarios {
+  play(() => {
+    ann = mover(
+      "ann",
+      "2026-12-01 2027-01-01 2027-02-01 2027-03-01 2027-04-01 2027-08-01",
+      :landing,
+    )
+    ann.send(Server.clock.set_utc_offset(-10 * 60))
+    position = ann.send(Server.diary.progress())?.position() else panic("no diary")
+    expect position.stage is :landing and position.elapsed == 0
   })
 }

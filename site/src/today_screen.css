@@ -7,4 +7,4 @@
 .dated { display: grid; gap: .35rem }
 .when { display: flex; align-items: center; gap: .5rem; margin: 0; color: var(--muted-foreground); font-size: .875rem }
 .when::before { content: ""; flex: none; width: .55rem; height: .55rem; border-radius: 50%; background: var(--stage) }
-.more { text-align: center }
+.more { max-width: none; text-align: center }

@@ -7,6 +7,7 @@ import ../../src/cards { Card }
 import ../../src/today
 import ./entry_card { EntryCard }
 import ./layout { Shell }
+import ./reach_milestone { ReachMilestone }
 import ./start_diary { StartDiary }
 import ./track { Track }
 import ./wording
@@ -44,9 +45,21 @@ view WhereYouAre(progress: Progress) {
   <div class="card stack where">
     <div class="row">
       <hgroup><h1>{@stage.title}</h1><p class="summary">{summary(progress)}</p></hgroup>
+      if @stage.next_milestone() is some(next) {
+        <ReachMilestone key={next} milestone={next} progress={progress}/>
+      }
       <a class="button primary" href="/write"><Icon name={icons.pen_line}/>"Write an entry"</a>
     </div>
     <Track progress={progress}/>
+    if @stage.next_milestone() is some(next) and progress.journey.date_of(next) < progress.today {
+      <p class="alert warning">
+        <span>
+          "Plans slip. You'll stay at this stage until you say that you've moved on, and entries will fit better if you "
+          <a href="/dates">"update your dates"</a>
+          "."
+        </span>
+      </p>
+    }
   </div>
 }
 

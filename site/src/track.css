@@ -1,6 +1,6 @@
 .track { --stop: 1.5rem; display: grid; grid-template-columns: repeat(6, minmax(0, 1fr)); margin: .5rem 0 0; padding: 0; list-style: none }
 li { position: relative; display: grid; justify-items: center; align-content: start; margin: 0; line-height: 1.35; text-align: center }
-small { color: var(--muted-foreground) }
+small { color: var(--muted-foreground); font-size: .9em }
 
 .stop { display: grid; place-items: center; width: var(--stop); height: var(--stop); margin-bottom: .4rem; border: 2px dashed var(--stage); border-radius: 50% }
 .reached .stop { border-style: solid; background: var(--stage); color: var(--card) }
