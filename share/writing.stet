@@ -18,4 +18,8 @@ pub type Title = Text
 pub type Body = Text
   where not it.is_blank() and it.char_count() <= 5_000, "Write up to 5,000 characters."
 
+// A few words about an entry, from someone other than its writer.
+pub type Note = Text
+  where not it.is_blank() and it.char_count() <= 500, "Say what's changed, in up to 500 characters."
+
 pub data Writing { date: Day, topic: Topic, title: Title, body: Body }

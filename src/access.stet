@@ -1,9 +1,11 @@
 // Who may see and do what. Queries and mutations get their rows from these functions, and don't
 // test the user themselves.
 import calls
-import server/backend { User }
+import server/backend { Staff, User }
 import server/private_rows { Private }
 import ./state { Diary, Entry, State }
+
+// ## One's own diary
 
 // Returns none if the row is someone else's.
 pub fn own<T>(user: User, stored: Private<T>) -> read T? {
@@ -36,36 +38,68 @@ pub fn own_entries(db: State, user: User) -> Map<Text, Entry> {
   entries
 }
 
-// An entry that's on someone's timeline. This is the only way that they get another's diary.
+// ## Other people's entries
+
+// An entry with its writer's diary. Nobody gets another's diary in any other way, so someone who
+// shares no entries shares no dates.
 pub data Readable { id: Text, writer_id: Text, entry: Entry, diary: Diary }
 
-// What a row holds, for claims to speak of.
-spec fn inside<T>(stored: Private<T>?) -> T? {
-  row = try stored
-  row.read(private_rows.read_as(row.owner))
-}
-
-// `found` is an entry as it's saved, and it's either the user's own or shared.
+// Either it's the user's own, or it's shared and isn't marked outdated.
 pub spec fn is_on_timeline(db: State, user: User, found: Readable) -> Bool {
-  db.entries.row(found.id)?.owner == found.writer_id
-    and identical(inside(db.entries.row(found.id)), some(found.entry))
-    and identical(inside(db.diaries.row(found.writer_id)), some(found.diary))
-    and (found.writer_id == user.id or found.entry.is_shared)
+  is_saved(db, found)
+    and (found.writer_id == user.id or (found.entry.is_shared and db.marks.row(found.id) is none))
 }
 
 pub fn readable(db: State, user: User, id: Str) -> Readable? {
   claim if result is some(found) { found.id == id and is_on_timeline(db, user, found) }
 
-  stored = try db.entries.get(id)
-  reader = private_rows.read_as(stored.owner)
-  entry = try stored.read(reader)
-  if stored.owner != user.id and not entry.is_shared { return none }
-  stored_diary = try db.diaries.get(stored.owner)
-  Readable { id, writer_id: stored.owner, entry, diary: try stored_diary.read(reader) }
+  found = try unwrapped(db, id)
+  if found.writer_id == user.id { return found }
+  if found.entry.is_shared and not db.marks.has(id) { found } else { none }
 }
 
 pub fn readable_entries(db: State, user: User) -> List<Readable> {
   claim every found in result { is_on_timeline(db, user, found) }
 
   db.entries.all().keys().filter_map(id => readable(db, user, id))
+}
+
+// A coordinator also sees the entries that are marked outdated, but never one that's private.
+pub fn reviewable(db: State, _staff: Staff, id: Str) -> Readable? {
+  claim if result is some(found) { is_saved(db, found) and found.entry.is_shared }
+
+  found = try unwrapped(db, id)
+  if found.entry.is_shared { found } else { none }
+}
+
+pub fn reviewable_entries(db: State, staff: Staff) -> List<Readable> {
+  db.entries.all().keys().filter_map(id => reviewable(db, staff, id))
+}
+
+pub fn entry_to_review(db: State, staff: Staff, id: Str) -> Readable {
+  reviewable(db, staff, id) else fail calls.not_found("That entry is no longer shared.")
+}
+
+// This checks nothing, so main.stet only lets `readable` and `reviewable` reach it.
+fn unwrapped(db: State, id: Str) -> Readable? {
+  stored = try db.entries.get(id)
+  stored_diary = try db.diaries.get(stored.owner)
+  reader = private_rows.read_as(stored.owner)
+  Readable {
+    id,
+    writer_id: stored.owner,
+    entry: try stored.read(reader),
+    diary: try stored_diary.read(reader),
+  }
+}
+
+spec fn is_saved(db: State, found: Readable) -> Bool {
+  db.entries.row(found.id)?.owner == found.writer_id
+    and identical(inside(db.entries.row(found.id)), some(found.entry))
+    and identical(inside(db.diaries.row(found.writer_id)), some(found.diary))
+}
+
+spec fn inside<T>(stored: Private<T>?) -> T? {
+  row = try stored
+  row.read(private_rows.read_as(row.owner))
 }

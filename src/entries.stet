@@ -43,8 +43,9 @@ export mutation update(
 ) -> Writing {
   saved = access.own_entry(db, user, id)
   writing = change.over(saved.writing)
+  if writing == saved.writing { return writing }
   if writing.date != saved.writing.date { check_date(writing, clock.today_for(db, user.id, now)) }
-  db.entries.put(id, Private(user.id, Entry { ..saved, writing }))
+  db.entries.put(id, Private(user.id, Entry { ..saved, writing, revision: saved.revision + 1 }))
   writing
 }
 
@@ -66,6 +67,7 @@ export mutation delete(user: User, edit db: State, seen: Seen<OwnEntry>) {
   id = seen.value.id
   seen.check_unchanged(shown(id, access.own_entry(db, user, id)))
   db.entries.remove(id)
+  db.marks.remove(id)
 }
 
 fn shown(id: Text, entry: Entry) -> OwnEntry {

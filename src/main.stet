@@ -17,8 +17,14 @@ import ./people
 import ./routes
 import ./state { database }
 
-// Only these can look inside a saved diary, and each has a claim about whom it does that for.
-claim never uses private_rows.read_as except [access.own, access.readable, state.State.rules]
+// Only these can look inside a saved diary or entry. Those in access.stet have claims about whom
+// they do that for.
+claim never uses private_rows.read_as except [
+  access.own,
+  access.readable,
+  access.reviewable,
+  state.State.rules,
+]
 
 fn main() {
   system.private_file_modes()  // so that this machine's other users can't read what it saves

@@ -8,6 +8,7 @@ import ./diary
 import ./entries
 import ./people
 import ./reset
+import ./review
 import ./state { database }
 import ./timeline
 import ./today
@@ -27,6 +28,7 @@ pub fn add(edit router: backend.Router) {
   entries.add_routes(edit router)
   people.add_routes(edit router)
   reset.add_routes(edit router)
+  review.add_routes(edit router)
   timeline.add_routes(edit router)
   today.add_routes(edit router)
   backend.add_sign_out(edit router, database)

@@ -7,7 +7,7 @@ import server/saved_state
 import server/store
 import ../share/journey { Journey }
 import ../share/profile { Profile }
-import ../share/writing { Writing }
+import ../share/writing { Note, Writing }
 import ./roles { Role }
 
 // A form shows the message that follows each `where`.
@@ -19,8 +19,9 @@ pub type UtcOffset = Int where -12 * 60 <= it <= 14 * 60
 
 pub data Diary { profile: Profile, journey: Journey }
 
-// An entry that isn't shared is private, whether it began that way or was withdrawn.
-pub data Entry { writing: Writing, is_shared: Bool }
+// An entry that isn't shared is private, whether it began that way or was withdrawn. `revision`
+// goes up whenever its writing changes.
+pub data Entry { writing: Writing, is_shared: Bool, revision: Int = 1 }
 
 pub data EntryIndexes { writer: store.Index<Text> }
 
@@ -28,12 +29,16 @@ pub EntryIndexes is store.Indexes<Text, Private<Entry>> {
   fn add_keys(edit self, _id: Text, stored: Private<Entry>) { @writer.add(stored.owner) }
 }
 
+// Says that an entry is outdated. It's kept apart from the entry, which only its writer can change.
+pub data Mark { reason: Note, coordinator_id: Text, marked_at: Moment, revision: Int }
+
 pub type State {
   // By user id. Show these to others, and not email addresses.
   pub names: store.Table<Text, UserName> = store.Table(),
   pub utc_offsets: store.Table<Text, UtcOffset> = store.Table(),   // by user id
   pub diaries: store.Table<Text, Private<Diary>> = store.Table(),  // by user id
   pub entries: store.Table<Text, Private<Entry>, store.InMemory, EntryIndexes> = store.Table(),
+  pub marks: store.Table<Text, Mark> = store.Table(),  // by entry id
 }
 
 pub State is store.Tables
@@ -59,13 +64,12 @@ pub State is saved_state.Stored {
   // This runs after every change, whichever mutation, job or sign-up made it. If a rule is broken,
   // nothing is saved.
   fn rules(before: State, after: State, edit tx: saved_state.Tx) {
-    State { names, utc_offsets, diaries, entries } = after
+    State { names, utc_offsets, diaries, entries, marks } = after
+
+    is_coordinator = tx.role >= Role.coordinator.rank()
 
     only_own_name = names.all_changes(before.names, (member_id, _, _) => member_id == tx.user_id)
-    tx.guard_rule(
-      "only a coordinator can set someone else's name",
-      only_own_name or tx.role >= Role.coordinator.rank(),
-    )
+    tx.guard_rule("only a coordinator can set someone else's name", only_own_name or is_coordinator)
 
     only_own_clock = utc_offsets.all_changes(before.utc_offsets, (id, _, _) => id == tx.user_id)
     tx.guard_rule("nobody sets someone else's clock", only_own_clock)
@@ -78,6 +82,16 @@ pub State is saved_state.Stored {
       and entries.all_new_values(before.entries, row => row.owner, id => id == tx.user_id)
     kept_own_entries = tx.keeps_rule("only its writer can change an entry", only_own_entries)
     proved require kept_own_entries
+
+    only_coordinators_mark = marks.all_changes(before.marks, (id, _, mark) => {
+      is_coordinator or (mark is none and not entries.has(id))
+    })
+
+    kept_marks = tx.keeps_rule(
+      "only a coordinator can mark an entry, and the mark lasts until one lifts it",
+      only_coordinators_mark,
+    )
+    proved require kept_marks
 
     // The mutations go by the mover's own clock, and this by the furthest ahead that one can be.
     latest_today = time.date(tx.now + 14h)
@@ -98,7 +112,7 @@ pub State is saved_state.Stored {
   }
 
   fn invariants(before: State, after: State, edit checks: saved_state.Checks) {
-    State { diaries, entries, .. } = after
+    State { diaries, entries, marks, .. } = after
 
     entries_have_diaries = entries.all_new_values(
       before.entries,
@@ -110,5 +124,11 @@ pub State is saved_state.Stored {
       })
 
     checks.guard_rule("an entry's writer has dates to place it by", entries_have_diaries)
+
+    marks_have_entries = marks.all_changes(
+      before.marks,
+      (id, _, mark) => mark is none or entries.has(id),
+    ) and entries.all_changes(before.entries, (id, _, _) => entries.has(id) or not marks.has(id))
+    checks.guard_rule("a mark goes with its entry", marks_have_entries)
   }
 }

@@ -11,13 +11,22 @@ fn entry_by(writer: Str, date: Str = "2026-09-10") -> Private<Entry> {
   Private(writer, Entry { writing: writing_of(date, "Photos"), is_shared: true })
 }
 
+const sample_mark = Mark {
+  reason: "Old.",
+  coordinator_id: "kim",
+  marked_at: Moment.epoch(),
+  revision: 1,
+}
+
 // Returns whether the rules let `user_id` make this edit, starting from a State in which Ann and Bo
-// have diaries, and Ann has written entry 1.
+// have diaries, and Ann has written two entries, of which one is marked outdated.
 fn is_allowed(user_id: Str, role: Int = 0, make_edit: fn(edit State)) -> Bool {
   var before = State {}
   before.diaries.insert("ann", Private("ann", sample_diary()))
   before.diaries.insert("bo", Private("bo", sample_diary()))
   before.entries.insert("1", entry_by("ann"))
+  before.entries.insert("marked", entry_by("ann"))
+  before.marks.insert("marked", sample_mark)
   var after = copy before, tx = saved_state.fake_tx(user_id, day("2027-03-01").start_of_day(), role)
   make_edit(edit after)
   saved_state.run_rules(before, after, edit tx)
@@ -68,4 +77,20 @@ test "an entry's writer has dates to place it by" {
   expect is_allowed("bo", current => current.diaries.remove("bo"))
   expect not is_allowed("ann", current => current.diaries.remove("ann"))
   expect not is_allowed("cy", current => current.entries.put("2", entry_by("cy")))
+}
+
+test "only a coordinator can mark an entry, and the mark lasts until one lifts it" {
+  role = each(Role.all)
+  may = role is not :mover
+  expect is_allowed("ann", role.rank(), current => current.marks.put("1", sample_mark)) == may
+  expect is_allowed("ann", role.rank(), current => current.marks.remove("marked")) == may
+}
+
+test "a mark goes with its entry" {
+  expect not is_allowed("ann", current => current.entries.remove("marked"))
+  expect not is_allowed("kim", Role.admin.rank(), current => current.marks.put("9", sample_mark))
+  expect is_allowed("ann", current => {
+    current.entries.remove("marked")
+    current.marks.remove("marked")
+  })
 }

@@ -1,0 +1,102 @@
+// What coordinators do: look over the shared entries, and mark the advice that's outdated.
+import calls { Seen }
+import time
+import server/backend { Now, Staff }
+import ../share/milestones { Stage }
+import ../share/profile { Profile }
+import ../share/stretch { course_of }
+import ../share/writing { Note, Topic, Writing }
+import ./access
+import ./access { Readable }
+import ./account
+import ./clock
+import ./state { Mark, State }
+
+// `revised` is an outdated entry that its writer has edited since it was marked.
+pub type Status = revised | outdated | current
+
+pub data Listed {
+  key id: Text,
+  title: Text,
+  writer: Text,
+  stage: Stage,
+  topic: Topic,
+  date: time.Date,
+  status: Status,
+}
+
+export query list(staff: Staff, db: State, now: Now) -> List<Listed> {
+  access.reviewable_entries(db, staff).map(found => {
+    writing = found.entry.writing
+    course = course_of(found.diary.journey, clock.today_for(db, found.writer_id, now))
+    Listed {
+      id: found.id,
+      title: writing.title,
+      writer: account.name_of(db, found.writer_id),
+      stage: course.stage_at(writing.date.day_number()),
+      topic: writing.topic,
+      date: writing.date,
+      status: status_of(db, found),
+    }
+  })
+}
+
+pub data ShownMark { reason: Text, coordinator: Text, marked_at: Moment }
+
+// All that a coordinator's decision depends on.
+pub data Case {
+  key id: Text,
+  writing: Writing,
+  writer: Text,
+  profile: Profile,
+  status: Status,
+  mark: ShownMark?,
+}
+
+export query one(staff: Staff, db: State, id: Text) -> Case {
+  case_of(db, access.entry_to_review(db, staff, id))
+}
+
+// Marking a revised entry again says that it's still outdated.
+export mutation mark_outdated(
+  staff: Staff,
+  edit db: State,
+  now: Now,
+  seen: Seen<Case>,
+  reason: Note,
+) {
+  found = unchanged(db, staff, seen)
+  mark = Mark { reason, coordinator_id: staff.id, marked_at: now, revision: found.entry.revision }
+  db.marks.put(found.id, mark)
+}
+
+export mutation mark_current(staff: Staff, edit db: State, seen: Seen<Case>) {
+  found = unchanged(db, staff, seen)
+  db.marks.remove(found.id)
+}
+
+fn unchanged(db: State, staff: Staff, seen: Seen<Case>) -> Readable {
+  found = access.entry_to_review(db, staff, seen.value.id)
+  seen.check_unchanged(case_of(db, found))
+  found
+}
+
+fn case_of(db: State, found: Readable) -> Case {
+  Case {
+    id: found.id,
+    writing: found.entry.writing,
+    writer: account.name_of(db, found.writer_id),
+    profile: found.diary.profile,
+    status: status_of(db, found),
+    mark: db.marks.get(found.id).map(mark => ShownMark {
+      reason: mark.reason,
+      coordinator: account.name_of(db, mark.coordinator_id),
+      marked_at: mark.marked_at,
+    }),
+  }
+}
+
+fn status_of(db: State, found: Readable) -> Status {
+  mark = db.marks.get(found.id) else return :current
+  if mark.revision == found.entry.revision { :outdated } else { :revised }
+}

@@ -1,0 +1,92 @@
+import server/scenarios { TestClient, kill, start }
+import ./diary { mover, set_dates }
+import ./entries { as_seen, retitle, write }
+import ./main { play }
+import ./people { invited }
+import ./timeline { anns_dates, cys_dates, timeline }
+import ./today
+
+pub fn case_seen_by(coordinator: TestClient, id: Text) -> Seen<Case> {
+  Seen.of(coordinator.send(Server.review.one(id)))
+}
+
+pub fn mark(coordinator: TestClient, id: Text, reason: Str = "The fee has changed.") {
+  coordinator.send(Server.review.mark_outdated(case_seen_by(coordinator, id), reason))
+}
+
+// A writer, a reader, a coordinator, and the id of the writer's entry "Fees".
+pub fn cast() -> (TestClient, TestClient, TestClient, Text) {
+  ann = mover("ann", anns_dates, :living)
+  id = write(ann, "2026-02-06", "Fees")
+  (ann, mover("cy", cys_dates, :waiting), invited("kim", :coordinator).0, id)
+}
+
+test "an outdated entry leaves everyone's timeline but its writer's" with scenarios {
+  play(() => {
+    (ann, cy, kim, id) = cast()
+    set_dates(kim, cys_dates, :waiting)
+    mark(kim, id)
+    kill()
+    start([])
+    expect timeline(cy).is_empty() and timeline(kim).is_empty()
+    expect cy.send(Server.today.reading())?.present.size == 0
+    expect timeline(ann) == ["2026-02-06 Fees"]
+
+    kim.send(Server.review.mark_current(case_seen_by(kim, id)))
+    expect timeline(cy) == ["2027-02-16 Fees"]
+    expect cy.send(Server.today.reading())?.present.size == 1
+  })
+}
+
+test "a writer can't lift a mark by editing or sharing again" with scenarios {
+  play(() => {
+    (ann, cy, kim, id) = cast()
+    mark(kim, id)
+    ann.send(Server.entries.withdraw(id))
+    ann.send(Server.entries.share(as_seen(ann, id)))
+    retitle(ann, id, "Fees")
+    expect kim.send(Server.review.one(id)).status is :outdated
+    retitle(ann, id, "Fees, corrected")
+    expect kim.send(Server.review.one(id)).status is :revised and timeline(cy).is_empty()
+
+    mark(kim, id, "Still the old fee.")
+    expect kim.send(Server.review.one(id)).status is :outdated
+    ann.send(Server.entries.delete(as_seen(ann, id)))
+    expect kim.send(Server.review.list()).is_empty()
+  })
+}
+
+test "a mover can't review, even their own entry" with scenarios {
+  play(() => {
+    (ann, cy, kim, id) = cast()
+    seen = case_seen_by(kim, id)
+    for who in [ann, cy] {
+      expect who.send(Server.review.list()) fails e and e.kind is :forbidden
+      expect who.send(Server.review.mark_outdated(seen, "No.")) fails e and e.kind is :forbidden
+      expect who.send(Server.review.mark_current(seen)) fails e and e.kind is :forbidden
+    }
+  })
+}
+
+test "a coordinator can't read or mark an entry once it's withdrawn" with scenarios {
+  play(() => {
+    (ann, _, kim, id) = cast()
+    seen = case_seen_by(kim, id)
+    ann.send(Server.entries.withdraw(id))
+    expect kim.send(Server.review.list()).is_empty()
+    expect kim.send(Server.review.one(id)) fails e and e.kind is :not_found
+    expect kim.send(Server.review.mark_outdated(seen, "Old.")) fails e and e.kind is :not_found
+  })
+}
+
+test "a coordinator can't decide on words that they haven't seen" with scenarios {
+  play(() => {
+    (ann, cy, kim, id) = cast()
+    mark(kim, id)
+    retitle(ann, id, "Fees, corrected")
+    seen = case_seen_by(kim, id)
+    retitle(ann, id, "Fees, wrong again")
+    expect kim.send(Server.review.mark_current(seen)) fails e and e.message.contains("changed")
+    expect timeline(cy).is_empty()
+  })
+}
