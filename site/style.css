@@ -42,6 +42,8 @@ h2 { font-family: var(--font-heading); font-size: 1.4rem }
 .entry-title { font-family: var(--font-heading); margin-top: .25rem; font-size: 1.3rem; line-height: 1.25 }
 .entry-body { font-family: var(--font-heading); font-size: 1.1rem; line-height: 1.55; white-space: pre-wrap }
 .entry-facts { display: flex; flex-wrap: wrap; align-items: center; gap: .25rem .6rem; color: var(--muted-foreground); font-size: .875rem }
+.alert.note { display: grid; grid-template-columns: minmax(0, 1fr); gap: .4rem; overflow-wrap: anywhere }
+.alert.note > * { margin: 0 }
 .entry-actions { display: flex; flex-wrap: wrap; align-items: center; gap: .25rem; margin: 0 -.6rem -.4rem }
 .entry-actions > .ghost { color: var(--muted-foreground) }
 

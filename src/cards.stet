@@ -39,6 +39,7 @@ pub data Card {
   your_date: time.Date,
   is_own: Bool,
   is_shared: Bool,
+  is_outdated: Bool,
 }
 
 pub fn card(db: State, user: User, placed: Placed) -> Card {
@@ -52,5 +53,6 @@ pub fn card(db: State, user: User, placed: Placed) -> Card {
     your_date: time.Date.from_day_number(placed.day),
     is_own: source.writer_id == user.id,
     is_shared: source.entry.is_shared,
+    is_outdated: db.marks.has(source.id),
   }
 }

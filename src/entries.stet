@@ -10,10 +10,20 @@ import ./state { Entry, State }
 
 pub data OwnEntry { key id: Text, writing: Writing, is_shared: Bool }
 
+pub data Outdated { reason: Text, is_revised: Bool }
+
+// An entry, with what others have said about it.
+pub data Listed { entry: OwnEntry, outdated: Outdated? }
+
 // Gives the newest first.
-export query mine(user: User, db: State) -> List<OwnEntry> {
-  entries = access.own_entries(db, user).map((id, entry) => shown(id, entry))
-  entries.sorted_by(entry => (entry.writing.date, entry.id[..])).reversed()
+export query mine(user: User, db: State) -> List<Listed> {
+  listed = access.own_entries(db, user).map((id, entry) => Listed {
+    entry: shown(id, entry),
+    outdated: db.marks.get(id)
+      .map(mark => Outdated { reason: mark.reason, is_revised: entry.is_revised_since(mark) }),
+  })
+
+  listed.sorted_by(it => (it.entry.writing.date, it.entry.id[..])).reversed()
 }
 
 export query one(user: User, db: State, id: Text) -> OwnEntry {

@@ -34,7 +34,7 @@ test "an entry is added once, even if it's sent again after the server is killed
     kill()
     start([])
     expect write(same_call, "2026-09-10", "Photos") == id
-    expect ann.send(Server.entries.mine()).map(entry => entry.id) == [id]
+    expect ann.send(Server.entries.mine()).map(it => it.entry.id) == [id]
   })
 }
 
@@ -128,7 +128,7 @@ test "a private entry outlasts a reload and a lost reply" with scenarios, test_t
     tab.set_network(:lost_reply(1))
     tab.click("Keep it private")
     test_tabs.wait(10s)
-    expect ann.send(Server.entries.mine()).map(it => (it.writing.body, it.is_shared))
+    expect ann.send(Server.entries.mine()).map(it => (it.entry.writing.body, it.entry.is_shared))
       == [("Not for the others.", false)]
   })
 }

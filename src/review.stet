@@ -1,5 +1,6 @@
 // What coordinators do: look over the shared entries, and mark the advice that's outdated.
 import calls { Seen }
+import fields
 import time
 import server/backend { Now, Staff }
 import ../share/milestones { Stage }
@@ -24,6 +25,8 @@ pub data Listed {
   date: time.Date,
   status: Status,
 }
+
+pub Listed is fields.Fields
 
 export query list(staff: Staff, db: State, now: Now) -> List<Listed> {
   access.reviewable_entries(db, staff).map(found => {
@@ -98,5 +101,5 @@ fn case_of(db: State, found: Readable) -> Case {
 
 fn status_of(db: State, found: Readable) -> Status {
   mark = db.marks.get(found.id) else return :current
-  if mark.revision == found.entry.revision { :outdated } else { :revised }
+  if found.entry.is_revised_since(mark) { :revised } else { :outdated }
 }

@@ -1,3 +1,4 @@
+import test_tabs { css, wait }
 import server/scenarios { TestClient, kill, start }
 import ./diary { mover, set_dates }
 import ./entries { as_seen, retitle, write }
@@ -88,5 +89,40 @@ test "a coordinator can't decide on words that they haven't seen" with scenarios
     retitle(ann, id, "Fees, wrong again")
     expect kim.send(Server.review.mark_current(seen)) fails e and e.message.contains("changed")
     expect timeline(cy).is_empty()
+  })
+}
+
+// ## Through the page
+
+test "a coordinator marks an entry, its writer revises it, and it comes back"
+    with scenarios, test_tabs {
+  play(() => {
+    (ann, cy, kim, _) = cast()
+    _ = write(ann, "2026-01-05", "Forms")
+    (writer, reader, office) = (ann.open_tab("/diary"), cy.open_tab("/"), kim.open_tab("/"))
+    expect not reader.is_visible("Review")
+    office.click("Review")
+    expect office.texts(css("tbody tr:first-child td"))
+      == ["Forms", "ann", "Gathering papers", "Everyday life", "Jan 5, 2026", "Current"]
+    office.click("Fees")
+    office.type(css("textarea"), "It costs more now.")
+    office.click("Mark as outdated")
+    wait(3s)
+    expect office.texts(css(".stats dd")) == ["0", "1", "1"]
+    expect not reader.is_visible("Fees")
+    expect writer.has_text(css(".note"), "It costs more now.")
+
+    writer.click("Edit Fees")
+    writer.type("Your entry", "It costs $155.")
+    writer.click("Save")
+    wait(3s)
+    expect writer.has_text(css(".note"), "You've revised it.")
+    expect office.texts(css(".stats dd")) == ["1", "1", "1"]
+    expect office.texts(css("tbody a")) == ["Fees", "Forms"]
+
+    office.click("Fees")
+    office.click("Lift the mark")
+    wait(3s)
+    expect reader.is_visible("It costs $155.")
   })
 }

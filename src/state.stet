@@ -32,6 +32,8 @@ pub EntryIndexes is store.Indexes<Text, Private<Entry>> {
 // Says that an entry is outdated. It's kept apart from the entry, which only its writer can change.
 pub data Mark { reason: Note, coordinator_id: Text, marked_at: Moment, revision: Int }
 
+pub fn Entry.is_revised_since(self, mark: Mark) -> Bool { @revision != mark.revision }
+
 pub type State {
   // By user id. Show these to others, and not email addresses.
   pub names: store.Table<Text, UserName> = store.Table(),

@@ -3,11 +3,13 @@
 import calls { CallError }
 import site
 import ./account_screen
+import ./case_screen
 import ./dates_screen
 import ./diary_screen
 import ./layout { Layout }
 import ./people_screen
 import ./reset_screens
+import ./review_screen
 import ./timeline_screen
 import ./today_screen
 import ./welcome { Welcome }

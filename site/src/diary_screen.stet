@@ -7,7 +7,7 @@ import widgets/toasts
 import ../../share/milestones { Stage }
 import ../../share/stretch { Course }
 import ../../src/diary
-import ../../src/entries { OwnEntry }
+import ../../src/entries { Listed, Outdated }
 import ./entry_text { EntryText, StageHeading }
 import ./layout { Shell }
 import ./start_diary { StartDiary }
@@ -23,7 +23,7 @@ view DiaryScreen() at "/diary" in Shell {
         <hgroup>
           <h1>"My diary"</h1>
           <p>
-            "{@mine.size.with_noun("entry", "entries")}, {@mine.count(it => it.is_shared)} shared"
+            "{@mine.size.with_noun("entry", "entries")}, {@mine.count(it => it.entry.is_shared)} shared"
           </p>
         </hgroup>
         <a class="button ghost" href="/dates"><Icon name={icons.calendar}/>"My dates"</a>
@@ -41,21 +41,22 @@ view DiaryScreen() at "/diary" in Shell {
   }
 }
 
-view StageEntries(stage: Stage, course: Course, all: List<OwnEntry>) {
-  live here = all.filter(entry => course.stage_at(entry.writing.date.day_number()) == stage)
+view StageEntries(stage: Stage, course: Course, all: List<Listed>) {
+  live here = all.filter(it => course.stage_at(it.entry.writing.date.day_number()) == stage)
 
   if not @here.is_empty() {
     <StageHeading stage={stage}/>
-    for entry in @here { <OwnEntryCard entry={entry} stage={stage}/> }
+    for listed in @here key listed.entry.id { <OwnEntryCard listed={listed}/> }
   }
 }
 
-view OwnEntryCard(entry: OwnEntry, stage: Stage) {
-  live title = entry.writing.title
-  live decision = calls.deciding_on(entry)
+view OwnEntryCard(listed: Listed) {
+  live entry = listed.entry
+  live title = @entry.writing.title
+  live decision = calls.deciding_on(@entry)
 
   fn withdraw() {
-    await Server.entries.withdraw(entry.id)
+    await Server.entries.withdraw(@entry.id)
     toasts.show("Withdrawn. It has left everyone else's timeline.")
   }
 
@@ -71,21 +72,25 @@ view OwnEntryCard(entry: OwnEntry, stage: Stage) {
     }
   }
 
-  <article class="card entry stage-{stage.name}" class.hidden-entry={not entry.is_shared}>
+  <article
+    class="card entry"
+    class.hidden-entry={not @entry.is_shared or listed.outdated is not none}
+  >
     <p class="entry-facts">
-      <span>{locale.date(entry.writing.date, :long)}</span>
-      <span class="badge">{entry.writing.topic.title}</span>
-      if not entry.is_shared {
-        <span class="badge private"><Icon name={icons.lock}/>"Only you can see this"</span>
+      <span>{locale.date(@entry.writing.date, :long)}</span>
+      <span class="badge">{@entry.writing.topic.title}</span>
+      if not @entry.is_shared {
+        <span class="badge"><Icon name={icons.lock}/>"Only you can see this"</span>
       }
     </p>
-    <EntryText writing={entry.writing}/>
+    <EntryText writing={@entry.writing}/>
+    if listed.outdated is some(outdated) { <OutdatedNotice outdated={outdated}/> }
     <div class="entry-actions">
-      <a class="button ghost small" href="/diary/{entry.id}" aria-label="Edit {@title}">
+      <a class="button ghost small" href="/diary/{@entry.id}" aria-label="Edit {@title}">
         <Icon name={icons.pencil}/>
         "Edit"
       </a>
-      if entry.is_shared {
+      if @entry.is_shared {
         <button class="ghost small" aria-label="Withdraw {@title}" on.click={await withdraw()}>
           <Icon name={icons.eye_off}/>
           "Withdraw"
@@ -106,4 +111,17 @@ view OwnEntryCard(entry: OwnEntry, stage: Stage) {
       </button>
     </div>
   </article>
+}
+
+view OutdatedNotice(outdated: Outdated) {
+  <div class="alert warning note">
+    <p><strong>"A coordinator marked this as outdated. "</strong>{outdated.reason}</p>
+    <p>
+      if outdated.is_revised {
+        "You've revised it. It stays off other timelines until a coordinator lifts the mark."
+      } else {
+        "It has left other timelines. If you edit it, a coordinator will look again."
+      }
+    </p>
+  </div>
 }

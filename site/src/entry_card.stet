@@ -11,7 +11,7 @@ pub view EntryCard(card: Card) {
 
   <article
     class="card entry stage-{card.position.stage.name}"
-    class.hidden-entry={not card.is_shared}
+    class.hidden-entry={not card.is_shared or card.is_outdated}
   >
     <div class="byline">
       <Avatar name={card.writer}/>
@@ -35,6 +35,7 @@ pub view EntryCard(card: Card) {
       if not card.is_shared {
         <span class="badge"><Icon name={icons.lock}/>"Only you can see this"</span>
       }
+      if card.is_outdated { <span class="badge warning">"Marked outdated"</span> }
     </p>
   </article>
 }

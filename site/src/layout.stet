@@ -57,6 +57,11 @@ pub view Shell(children: view()) in Layout {
         <NavLink section="" href="/"><Icon name={icons.map_pin}/>"Today"</NavLink>
         <NavLink section="timeline" href="/timeline"><Icon name={icons.route}/>"Timeline"</NavLink>
         <NavLink section="diary" href="/diary"><Icon name={icons.notebook_pen}/>"My diary"</NavLink>
+        if @is_coordinator {
+          <NavLink section="review" href="/review">
+            <Icon name={icons.clipboard_check}/>"Review"
+          </NavLink>
+        }
       </nav>
       <AccountMenu name={@name} is_coordinator={@is_coordinator}/>
     </header>

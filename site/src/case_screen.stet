@@ -1,0 +1,80 @@
+// One entry, for a coordinator to decide on.
+import calls
+import icons { Icon }
+import locale
+import router
+import widgets/toasts
+import ../../src/review { Case }
+import ./entry_text { EntryText }
+import ./layout { Shell }
+import ./review_screen { StatusBadge }
+
+view CaseScreen(id: Text) at "/review/{id}" in Shell {
+  live case = await Server.review.one(id)
+
+  <title>"Review an entry"</title>
+  <div class="reading">
+    <header>
+      <hgroup><h1>"Review an entry"</h1></hgroup>
+      <a class="button ghost" href="/review"><Icon name={icons.arrow_left}/>"All entries"</a>
+    </header>
+    <article class="card entry">
+      <p class="entry-facts">
+        <StatusBadge status={@case.status}/>
+        "{@case.writer} · {@case.profile.route()}, {@case.profile.province.title} · {locale.date(@case.writing.date)}"
+      </p>
+      <EntryText writing={@case.writing}/>
+    </article>
+    if @case.mark is some(mark) {
+      <div class="alert warning note">
+        <p>
+          <strong>
+            "{mark.coordinator} marked this on {locale.moment_date(mark.marked_at)}. "
+          </strong>
+          {mark.reason}
+        </p>
+        if @case.status is :revised { <p>"Its writer has revised it since."</p> }
+      </div>
+    }
+    <DecisionForm case={@case}/>
+  </div>
+}
+
+view DecisionForm(case: Case) {
+  live decision = calls.deciding_on(case)
+
+  fn mark_current() {
+    await Server.review.mark_current(@decision.seen)
+    finish("It's on everyone's timeline.")
+  }
+
+  <form
+    class="card"
+    on.submit={
+      await Server.review.mark_outdated(@decision.seen, form)
+      form.reset()
+      finish("It's hidden from everyone else's timeline.")
+    }
+  >
+    <div>
+      <label>
+        "What's out of date?"
+        <textarea name="reason" rows="3" required></textarea>
+        <small>"The writer sees this, and can revise the entry for you to look at again."</small>
+      </label>
+    </div>
+    <footer>
+      <button class="primary">
+        if case.mark is none { "Mark as outdated" } else { "Keep it marked" }
+      </button>
+      if case.mark is not none {
+        <button type="button" on.click={await mark_current()}>"Lift the mark"</button>
+      }
+    </footer>
+  </form>
+}
+
+fn finish(outcome: Str) {
+  toasts.show(outcome, kind: :success)
+  router.push("/review")
+}
