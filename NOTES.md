@@ -31,3 +31,4 @@ The rules:
 - Dates are in the years 2000 to 2099.
 - "Today" is each person's own, by the clock of the device on which they last opened the app.
 - When a milestone is reached late, any later plan that it overtook moves up to that date.
+- A report hides nothing by itself. Only coordinators see it, and marking the entry or finding it accurate clears its reports.

@@ -64,6 +64,14 @@ pub fn readable_entries(db: State, user: User) -> List<Readable> {
   db.entries.all().keys().filter_map(id => readable(db, user, id))
 }
 
+pub fn check_may_respond(db: State, user: User, id: Str) {
+  found = readable(db, user, id) else fail no_longer_shared()
+  if found.writer_id == user.id { fail calls.forbidden("That's your own entry.") }
+}
+
+// An entry that's private or hidden gets the same answer as one that doesn't exist.
+fn no_longer_shared() -> calls.CallError { calls.not_found("That entry is no longer shared.") }
+
 // A coordinator also sees the entries that are marked outdated, but never one that's private.
 pub fn reviewable(db: State, _staff: Staff, id: Str) -> Readable? {
   claim if result is some(found) { is_saved(db, found) and found.entry.is_shared }
@@ -77,7 +85,7 @@ pub fn reviewable_entries(db: State, staff: Staff) -> List<Readable> {
 }
 
 pub fn entry_to_review(db: State, staff: Staff, id: Str) -> Readable {
-  reviewable(db, staff, id) else fail calls.not_found("That entry is no longer shared.")
+  reviewable(db, staff, id) else fail no_longer_shared()
 }
 
 // This checks nothing, so main.stet only lets `readable` and `reviewable` reach it.

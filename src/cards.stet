@@ -40,6 +40,7 @@ pub data Card {
   is_own: Bool,
   is_shared: Bool,
   is_outdated: Bool,
+  is_reported: Bool,  // by this reader
 }
 
 pub fn card(db: State, user: User, placed: Placed) -> Card {
@@ -54,5 +55,6 @@ pub fn card(db: State, user: User, placed: Placed) -> Card {
     is_own: source.writer_id == user.id,
     is_shared: source.entry.is_shared,
     is_outdated: db.marks.has(source.id),
+    is_reported: db.reports.has((source.id, user.id)),
   }
 }

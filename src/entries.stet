@@ -78,6 +78,7 @@ export mutation delete(user: User, edit db: State, seen: Seen<OwnEntry>) {
   seen.check_unchanged(shown(id, access.own_entry(db, user, id)))
   db.entries.remove(id)
   db.marks.remove(id)
+  _ = db.reports.remove_range(:under(id))
 }
 
 fn shown(id: Text, entry: Entry) -> OwnEntry {

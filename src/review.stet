@@ -14,7 +14,7 @@ import ./clock
 import ./state { Mark, State }
 
 // `revised` is an outdated entry that its writer has edited since it was marked.
-pub type Status = revised | outdated | current
+pub type Status = reported | revised | outdated | current
 
 pub data Listed {
   key id: Text,
@@ -46,6 +46,8 @@ export query list(staff: Staff, db: State, now: Now) -> List<Listed> {
 
 pub data ShownMark { reason: Text, coordinator: Text, marked_at: Moment }
 
+pub data ShownReport { reader: Text, note: Text }
+
 // All that a coordinator's decision depends on.
 pub data Case {
   key id: Text,
@@ -54,6 +56,7 @@ pub data Case {
   profile: Profile,
   status: Status,
   mark: ShownMark?,
+  reports: List<ShownReport>,
 }
 
 export query one(staff: Staff, db: State, id: Text) -> Case {
@@ -71,11 +74,14 @@ export mutation mark_outdated(
   found = unchanged(db, staff, seen)
   mark = Mark { reason, coordinator_id: staff.id, marked_at: now, revision: found.entry.revision }
   db.marks.put(found.id, mark)
+  _ = db.reports.remove_range(:under(found.id))
 }
 
+// Lifts the mark, or dismisses the reports.
 export mutation mark_current(staff: Staff, edit db: State, seen: Seen<Case>) {
   found = unchanged(db, staff, seen)
   db.marks.remove(found.id)
+  _ = db.reports.remove_range(:under(found.id))
 }
 
 fn unchanged(db: State, staff: Staff, seen: Seen<Case>) -> Readable {
@@ -96,10 +102,14 @@ fn case_of(db: State, found: Readable) -> Case {
       coordinator: account.name_of(db, mark.coordinator_id),
       marked_at: mark.marked_at,
     }),
+    reports: db.reports.all()
+      .under(found.id)
+      .map(row => ShownReport { reader: account.name_of(db, row.key().1), note: row.value() }),
   }
 }
 
 fn status_of(db: State, found: Readable) -> Status {
+  if db.reports.count_under(found.id) > 0 { return :reported }
   mark = db.marks.get(found.id) else return :current
   if found.entry.is_revised_since(mark) { :revised } else { :outdated }
 }

@@ -8,6 +8,7 @@ import ./diary
 import ./entries
 import ./people
 import ./reset
+import ./responses
 import ./review
 import ./state { database }
 import ./timeline
@@ -28,6 +29,7 @@ pub fn add(edit router: backend.Router) {
   entries.add_routes(edit router)
   people.add_routes(edit router)
   reset.add_routes(edit router)
+  responses.add_routes(edit router)
   review.add_routes(edit router)
   timeline.add_routes(edit router)
   today.add_routes(edit router)

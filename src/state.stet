@@ -40,7 +40,8 @@ pub type State {
   pub utc_offsets: store.Table<Text, UtcOffset> = store.Table(),   // by user id
   pub diaries: store.Table<Text, Private<Diary>> = store.Table(),  // by user id
   pub entries: store.Table<Text, Private<Entry>, store.InMemory, EntryIndexes> = store.Table(),
-  pub marks: store.Table<Text, Mark> = store.Table(),  // by entry id
+  pub marks: store.Table<Text, Mark> = store.Table(),            // by entry id
+  pub reports: store.Table<(Text, Text), Note> = store.Table(),  // by entry id and reader
 }
 
 pub State is store.Tables
@@ -66,7 +67,7 @@ pub State is saved_state.Stored {
   // This runs after every change, whichever mutation, job or sign-up made it. If a rule is broken,
   // nothing is saved.
   fn rules(before: State, after: State, edit tx: saved_state.Tx) {
-    State { names, utc_offsets, diaries, entries, marks } = after
+    State { names, utc_offsets, diaries, entries, marks, reports } = after
 
     is_coordinator = tx.role >= Role.coordinator.rank()
 
@@ -95,6 +96,12 @@ pub State is saved_state.Stored {
     )
     proved require kept_marks
 
+    only_own_reports = reports.all_changes(before.reports, ((id, reader_id), _, report) => {
+      reader_id == tx.user_id or (report is none and (is_coordinator or not entries.has(id)))
+    })
+
+    tx.guard_rule("nobody reports in someone else's name", only_own_reports)
+
     // The mutations go by the mover's own clock, and this by the furthest ahead that one can be.
     latest_today = time.date(tx.now + 14h)
     nothing_reached_early = diaries.all_changes(before.diaries, (_, _, stored) => {
@@ -114,7 +121,7 @@ pub State is saved_state.Stored {
   }
 
   fn invariants(before: State, after: State, edit checks: saved_state.Checks) {
-    State { diaries, entries, marks, .. } = after
+    State { diaries, entries, marks, reports, .. } = after
 
     entries_have_diaries = entries.all_new_values(
       before.entries,
@@ -132,5 +139,15 @@ pub State is saved_state.Stored {
       (id, _, mark) => mark is none or entries.has(id),
     ) and entries.all_changes(before.entries, (id, _, _) => entries.has(id) or not marks.has(id))
     checks.guard_rule("a mark goes with its entry", marks_have_entries)
+
+    reports_have_entries = reports.all_changes(
+      before.reports,
+      ((id, _), _, report) => report is none or entries.has(id),
+    )
+      and entries.all_changes(
+        before.entries,
+        (id, _, _) => entries.has(id) or reports.count_under(id) == 0,
+      )
+    checks.guard_rule("reports go with their entry", reports_have_entries)
   }
 }

@@ -19,7 +19,8 @@ const sample_mark = Mark {
 }
 
 // Returns whether the rules let `user_id` make this edit, starting from a State in which Ann and Bo
-// have diaries, and Ann has written two entries, of which one is marked outdated.
+// have diaries, and Ann has written two entries, of which one is marked outdated. Cy has reported
+// that one.
 fn is_allowed(user_id: Str, role: Int = 0, make_edit: fn(edit State)) -> Bool {
   var before = State {}
   before.diaries.insert("ann", Private("ann", sample_diary()))
@@ -27,6 +28,7 @@ fn is_allowed(user_id: Str, role: Int = 0, make_edit: fn(edit State)) -> Bool {
   before.entries.insert("1", entry_by("ann"))
   before.entries.insert("marked", entry_by("ann"))
   before.marks.insert("marked", sample_mark)
+  before.reports.insert(("marked", "cy"), "Old.")
   var after = copy before, tx = saved_state.fake_tx(user_id, day("2027-03-01").start_of_day(), role)
   make_edit(edit after)
   saved_state.run_rules(before, after, edit tx)
@@ -86,11 +88,24 @@ test "only a coordinator can mark an entry, and the mark lasts until one lifts i
   expect is_allowed("ann", role.rank(), current => current.marks.remove("marked")) == may
 }
 
-test "a mark goes with its entry" {
-  expect not is_allowed("ann", current => current.entries.remove("marked"))
+test "a mark and reports go with their entry" {
+  expect not is_allowed("bo", current => current.reports.put(("9", "bo"), "Old."))
   expect not is_allowed("kim", Role.admin.rank(), current => current.marks.put("9", sample_mark))
-  expect is_allowed("ann", current => {
+
+  left_behind = each("nothing", "mark", "report")
+  is_deleted = is_allowed("ann", current => {
     current.entries.remove("marked")
-    current.marks.remove("marked")
+    if left_behind != "mark" { current.marks.remove("marked") }
+    if left_behind != "report" { current.reports.remove(("marked", "cy")) }
   })
+
+  expect is_deleted == (left_behind == "nothing")
+}
+
+test "nobody reports in someone else's name" {
+  coordinator = Role.coordinator.rank()
+  expect is_allowed("bo", current => current.reports.put(("1", "bo"), "Old."))
+  expect not is_allowed("bo", coordinator, current => current.reports.put(("1", "cy"), "Old."))
+  expect is_allowed("bo", coordinator, current => current.reports.remove(("marked", "cy")))
+  expect not is_allowed("ann", current => current.reports.remove(("marked", "cy")))
 }

@@ -36,6 +36,11 @@ view CaseScreen(id: Text) at "/review/{id}" in Shell {
         if @case.status is :revised { <p>"Its writer has revised it since."</p> }
       </div>
     }
+    for i, report in @case.reports key i {
+      <div class="alert warning note">
+        <p><strong>"{report.reader} reported this. "</strong>{report.note}</p>
+      </div>
+    }
     <DecisionForm case={@case}/>
   </div>
 }
@@ -67,8 +72,10 @@ view DecisionForm(case: Case) {
       <button class="primary">
         if case.mark is none { "Mark as outdated" } else { "Keep it marked" }
       </button>
-      if case.mark is not none {
-        <button type="button" on.click={await mark_current()}>"Lift the mark"</button>
+      if case.status is not :current {
+        <button type="button" on.click={await mark_current()}>
+          if case.mark is none { "It's still accurate" } else { "Lift the mark" }
+        </button>
       }
     </footer>
   </form>

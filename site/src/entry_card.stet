@@ -4,6 +4,7 @@ import icons { Icon }
 import locale
 import ../../src/cards { Card }
 import ./entry_text { EntryText }
+import ./responses { ReportButton }
 import ./wording
 
 pub view EntryCard(card: Card) {
@@ -37,5 +38,8 @@ pub view EntryCard(card: Card) {
       }
       if card.is_outdated { <span class="badge warning">"Marked outdated"</span> }
     </p>
+    if not card.is_own {
+      <div class="entry-actions"><ReportButton card={card}/></div>
+    }
   </article>
 }

@@ -16,8 +16,13 @@ view ReviewScreen() at "/review" in Shell {
     <p>"Rules, fees and forms change. Mark the advice that would now mislead someone."</p>
   </hgroup>
   <dl class="stats">
-    <div><dt>"Waiting for you"</dt><dd>"{@listed.count(row => row.status is :revised)}"</dd></div>
-    <div><dt>"On timelines"</dt><dd>"{@listed.count(row => row.status is :current)}"</dd></div>
+    <div>
+      <dt>"Waiting for you"</dt>
+      <dd>"{@listed.count(row => row.status is :reported | :revised)}"</dd>
+    </div>
+    <div>
+      <dt>"On timelines"</dt><dd>"{@listed.count(row => row.status is :reported | :current)}"</dd>
+    </div>
     <div>
       <dt>"Hidden as outdated"</dt>
       <dd>"{@listed.count(row => row.status is :outdated | :revised)}"</dd>
@@ -56,13 +61,18 @@ fn columns() -> List<data_table.Column> {
 }
 
 table label(status: Status) -> Str {
+  :reported => "Reported"
   :revised  => "Revised"
   :outdated => "Outdated"
   :current  => "Current"
 }
 
 pub view StatusBadge(status: Status) {
-  <span class="badge" class.warning={status is :revised} class.danger={status is :outdated}>
+  <span
+    class="badge"
+    class.warning={status is :reported | :revised}
+    class.danger={status is :outdated}
+  >
     {label(status)}
   </span>
 }

@@ -1,0 +1,50 @@
+// The buttons under someone else's entry.
+import icons { Icon }
+import widgets/dialog
+import widgets/toasts
+import ../../src/cards { Card }
+import ../../src/responses
+
+pub view ReportButton(card: Card) {
+  var is_asking = false
+
+  if card.is_reported {
+    <span class="badge end">"Reported"</span>
+  } else {
+    <button
+      class="ghost small end"
+      aria-label="Report {card.writing.title} as out of date"
+      on.click={@is_asking = true}
+    >
+      <Icon name={icons.clock_alert}/>
+      "Out of date?"
+    </button>
+  }
+  if @is_asking {
+    <ReportDialog card={card} on.close={@is_asking = false}/>
+  }
+}
+
+view ReportDialog(card: Card, on.close) {
+  <dialog.Dialog aria-label="Report an entry" on.close={on.close()}>
+    <h2>"Is this out of date?"</h2>
+    <p class="muted">
+      "A coordinator will look at “{card.writing.title}”. Only coordinators see your name and note."
+    </p>
+    <form
+      on.submit={
+        await Server.responses.report(card.id, form)
+        toasts.show("Thank you. A coordinator will take a look.", kind: :success)
+        on.close()
+      }
+    >
+      <div>
+        <label>"What's changed?" <textarea name="note" rows="3" required></textarea></label>
+      </div>
+      <footer>
+        <button class="primary">"Send to the coordinators"</button>
+        <button type="button" on.click={on.close()}>"Cancel"</button>
+      </footer>
+    </form>
+  </dialog.Dialog>
+}

@@ -1,0 +1,11 @@
+// What a reader can say about someone else's entry.
+import server/backend { User }
+import ../share/writing { Note }
+import ./access
+import ./state { State }
+
+// Asks the coordinators to look at an entry. A second report by the same reader replaces the first.
+export mutation report(user: User, edit db: State, id: Text, note: Note) {
+  access.check_may_respond(db, user, id)
+  db.reports.put((id, user.id), note)
+}
