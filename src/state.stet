@@ -1,5 +1,7 @@
 // What the server saves, and the rules that it follows. Rows are held in memory, and each change is
 // synced to a log on disk before the reply is sent.
+part rules
+
 import time
 import server/members
 import server/private_rows { Private }
@@ -67,87 +69,37 @@ pub State is saved_state.Stored {
   // This runs after every change, whichever mutation, job or sign-up made it. If a rule is broken,
   // nothing is saved.
   fn rules(before: State, after: State, edit tx: saved_state.Tx) {
-    State { names, utc_offsets, diaries, entries, marks, reports } = after
+    // A new table won't compile until it's listed here, so that nobody forgets to give it a rule.
+    State { names: _, utc_offsets: _, diaries: _, entries: _, marks: _, reports: _ } = after
 
-    is_coordinator = tx.role >= Role.coordinator.rank()
+    kept_diary = tx.keeps_rule(
+      "only its owner can change a diary or its dates",
+      after.only_own_diary(before, tx),
+    )
+    proved require kept_diary
 
-    only_own_name = names.all_changes(before.names, (member_id, _, _) => member_id == tx.user_id)
-    tx.guard_rule("only a coordinator can set someone else's name", only_own_name or is_coordinator)
-
-    only_own_clock = utc_offsets.all_changes(before.utc_offsets, (id, _, _) => id == tx.user_id)
-    tx.guard_rule("nobody sets someone else's clock", only_own_clock)
-
-    only_own_diary = diaries.all_changes(before.diaries, (owner_id, _, _) => owner_id == tx.user_id)
-    kept_own_diary = tx.keeps_rule("only its owner can change a diary or its dates", only_own_diary)
-    proved require kept_own_diary
-
-    only_own_entries = entries.all_old_rows(before.entries, row => row.owner == tx.user_id)
-      and entries.all_new_values(before.entries, row => row.owner, id => id == tx.user_id)
-    kept_own_entries = tx.keeps_rule("only its writer can change an entry", only_own_entries)
-    proved require kept_own_entries
-
-    only_coordinators_mark = marks.all_changes(before.marks, (id, _, mark) => {
-      is_coordinator or (mark is none and not entries.has(id))
-    })
+    kept_entries =
+      tx.keeps_rule("only its writer can change an entry", after.only_own_entries(before, tx))
+    proved require kept_entries
 
     kept_marks = tx.keeps_rule(
       "only a coordinator can mark an entry, and the mark lasts until one lifts it",
-      only_coordinators_mark,
+      after.only_coordinators_mark(before, tx),
     )
     proved require kept_marks
 
-    only_own_reports = reports.all_changes(before.reports, ((id, reader_id), _, report) => {
-      reader_id == tx.user_id or (report is none and (is_coordinator or not entries.has(id)))
-    })
-
-    tx.guard_rule("nobody reports in someone else's name", only_own_reports)
-
-    // The mutations go by the mover's own clock, and this by the furthest ahead that one can be.
-    latest_today = time.date(tx.now + 14h)
-    nothing_reached_early = diaries.all_changes(before.diaries, (_, _, stored) => {
-      row = stored else return true
-      reached = row.read(private_rows.read_as(row.owner))?.journey.last_reached() else return true
-      reached <= latest_today
-    })
-
-    tx.guard_rule("a milestone in the future hasn't happened", nothing_reached_early)
-
-    nothing_written_early = entries.all_new_values(
-      before.entries,
-      row => row.read(private_rows.read_as(row.owner))?.writing.date,
-      written => written is some(date) and date <= latest_today,
+    tx.guard_rule("only a coordinator can set someone else's name", after.only_own_name(before, tx))
+    tx.guard_rule("nobody sets someone else's clock", after.only_own_clock(before, tx))
+    tx.guard_rule("nobody reports in someone else's name", after.only_own_reports(before, tx))
+    tx.guard_rule(
+      "no milestone is reached in the future",
+      after.nothing_reached_early(before, tx.now),
     )
-    tx.guard_rule("no entry is dated in the future", nothing_written_early)
+    tx.guard_rule("no entry is dated in the future", after.nothing_written_early(before, tx.now))
   }
 
   fn invariants(before: State, after: State, edit checks: saved_state.Checks) {
-    State { diaries, entries, marks, reports, .. } = after
-
-    entries_have_diaries = entries.all_new_values(
-      before.entries,
-      row => row.owner,
-      id => diaries.has(id),
-    )
-      and diaries.all_changes(before.diaries, (id, _, _) => {
-        diaries.has(id) or entries.count_by(it => it.writer, id) == 0
-      })
-
-    checks.guard_rule("an entry's writer has dates to place it by", entries_have_diaries)
-
-    marks_have_entries = marks.all_changes(
-      before.marks,
-      (id, _, mark) => mark is none or entries.has(id),
-    ) and entries.all_changes(before.entries, (id, _, _) => entries.has(id) or not marks.has(id))
-    checks.guard_rule("a mark goes with its entry", marks_have_entries)
-
-    reports_have_entries = reports.all_changes(
-      before.reports,
-      ((id, _), _, report) => report is none or entries.has(id),
-    )
-      and entries.all_changes(
-        before.entries,
-        (id, _, _) => entries.has(id) or reports.count_under(id) == 0,
-      )
-    checks.guard_rule("reports go with their entry", reports_have_entries)
+    checks.guard_rule("an entry's writer has dates", after.entries_have_diaries(before))
+    checks.guard_rule("what's said about an entry goes with it", after.remarks_have_entries(before))
   }
 }

@@ -54,7 +54,7 @@ test "nobody sets someone else's clock" {
   expect not is_allowed("bo", current => current.utc_offsets.put("ann", 60))
 }
 
-test "a milestone in the future hasn't happened" {
+test "no milestone is reached in the future" {
   dates = "2027-01-01 2027-02-01 2027-03-01 2027-03-02 2027-04-01 2027-05-01"
   stage = each(Stage.packing, Stage.landing)
   diary = Private("ann", Diary { ..sample_diary(), journey: journey_of(dates, stage) })

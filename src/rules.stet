@@ -1,0 +1,74 @@
+// The tests behind `State.rules` and `State.invariants`. Each is given the State after a change,
+// and looks only at the rows that differ from `before`.
+part of state
+
+// ## Who may change what
+
+fn is_coordinator(tx: saved_state.Tx) -> Bool { tx.role >= Role.coordinator.rank() }
+
+fn State.only_own_name(self, before: State, tx: saved_state.Tx) -> Bool {
+  is_coordinator(tx) or @names.all_changes(before.names, (id, _, _) => id == tx.user_id)
+}
+
+fn State.only_own_clock(self, before: State, tx: saved_state.Tx) -> Bool {
+  @utc_offsets.all_changes(before.utc_offsets, (id, _, _) => id == tx.user_id)
+}
+
+fn State.only_own_diary(self, before: State, tx: saved_state.Tx) -> Bool {
+  @diaries.all_changes(before.diaries, (id, _, _) => id == tx.user_id)
+}
+
+fn State.only_own_entries(self, before: State, tx: saved_state.Tx) -> Bool {
+  @entries.all_old_rows(before.entries, row => row.owner == tx.user_id)
+    and @entries.all_new_values(before.entries, row => row.owner, id => id == tx.user_id)
+}
+
+fn State.only_coordinators_mark(self, before: State, tx: saved_state.Tx) -> Bool {
+  @marks.all_changes(before.marks, (id, _, mark) => {
+    is_coordinator(tx) or (mark is none and not @entries.has(id))
+  })
+}
+
+fn State.only_own_reports(self, before: State, tx: saved_state.Tx) -> Bool {
+  @reports.all_changes(before.reports, ((id, reader_id), _, report) => {
+    reader_id == tx.user_id or (report is none and (is_coordinator(tx) or not @entries.has(id)))
+  })
+}
+
+// ## Dates
+
+// The mutations go by the mover's own clock, and the rules by the furthest ahead that one can be.
+fn latest_today(now: Moment) -> time.Date { time.date(now + 14h) }
+
+fn State.nothing_reached_early(self, before: State, now: Moment) -> Bool {
+  @diaries.all_new_values(
+    before.diaries,
+    row => row.read(private_rows.read_as(row.owner))?.journey.last_reached(),
+    reached => reached is none or (reached is some(date) and date <= latest_today(now)),
+  )
+}
+
+fn State.nothing_written_early(self, before: State, now: Moment) -> Bool {
+  @entries.all_new_values(
+    before.entries,
+    row => row.read(private_rows.read_as(row.owner))?.writing.date,
+    written => written is some(date) and date <= latest_today(now),
+  )
+}
+
+// ## Rows that refer to others
+
+fn State.entries_have_diaries(self, before: State) -> Bool {
+  @entries.all_new_values(before.entries, row => row.owner, id => @diaries.has(id))
+    and @diaries.all_changes(before.diaries, (id, _, _) => {
+      @diaries.has(id) or @entries.count_by(it => it.writer, id) == 0
+    })
+}
+
+fn State.remarks_have_entries(self, before: State) -> Bool {
+  @marks.all_changes(before.marks, (id, _, mark) => mark is none or @entries.has(id))
+    and @reports.all_changes(before.reports, ((id, _), _, note) => note is none or @entries.has(id))
+    and @entries.all_changes(before.entries, (id, _, _) => @entries.has(id) or not @has_remarks(id))
+}
+
+fn State.has_remarks(self, id: Str) -> Bool { @marks.has(id) or @reports.count_under(id) > 0 }
