@@ -46,6 +46,8 @@ h2 { font-family: var(--font-heading); font-size: 1.4rem }
 .alert.note > * { margin: 0 }
 .entry-actions { display: flex; flex-wrap: wrap; align-items: center; gap: .25rem; margin: 0 -.6rem -.4rem }
 .entry-actions > .ghost { color: var(--muted-foreground) }
+.entry-actions > .helped[aria-pressed=true] { background: none; color: var(--here) }
+.helped[aria-pressed=true] > svg { fill: currentColor }
 
 /* Signing in */
 .sign-in { width: 100%; max-width: 24rem; margin-inline: auto }

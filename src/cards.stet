@@ -40,6 +40,8 @@ pub data Card {
   is_own: Bool,
   is_shared: Bool,
   is_outdated: Bool,
+  thanks: Int,
+  is_thanked: Bool,   // by this reader
   is_reported: Bool,  // by this reader
 }
 
@@ -55,6 +57,8 @@ pub fn card(db: State, user: User, placed: Placed) -> Card {
     is_own: source.writer_id == user.id,
     is_shared: source.entry.is_shared,
     is_outdated: db.marks.has(source.id),
+    thanks: db.thanks.count_under(source.id),
+    is_thanked: db.thanks.has((source.id, user.id)),
     is_reported: db.reports.has((source.id, user.id)),
   }
 }

@@ -13,12 +13,13 @@ pub data OwnEntry { key id: Text, writing: Writing, is_shared: Bool }
 pub data Outdated { reason: Text, is_revised: Bool }
 
 // An entry, with what others have said about it.
-pub data Listed { entry: OwnEntry, outdated: Outdated? }
+pub data Listed { entry: OwnEntry, outdated: Outdated?, thanks: Int }
 
 // Gives the newest first.
 export query mine(user: User, db: State) -> List<Listed> {
   listed = access.own_entries(db, user).map((id, entry) => Listed {
     entry: shown(id, entry),
+    thanks: db.thanks.count_under(id),
     outdated: db.marks.get(id)
       .map(mark => Outdated { reason: mark.reason, is_revised: entry.is_revised_since(mark) }),
   })
@@ -79,6 +80,7 @@ export mutation delete(user: User, edit db: State, seen: Seen<OwnEntry>) {
   db.entries.remove(id)
   db.marks.remove(id)
   _ = db.reports.remove_range(:under(id))
+  _ = db.thanks.remove_range(:under(id))
 }
 
 fn shown(id: Text, entry: Entry) -> OwnEntry {

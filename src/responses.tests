@@ -1,6 +1,6 @@
-import test_tabs { css, wait }
+import test_tabs { css, in_row, wait }
 import server/scenarios
-import ./entries { as_seen }
+import ./entries { as_seen, write }
 import ./main { play }
 import ./review { case_seen_by, cast, mark }
 
@@ -36,16 +36,34 @@ test "a report isn't dismissed unread, and a mark settles it" with scenarios {
   })
 }
 
-test "only someone else's entry that's on the reader's timeline can be reported" with scenarios {
+test "only someone else's entry that's on the reader's timeline takes a response" with scenarios {
   play(() => {
     (ann, cy, kim, id) = cast()
-    reporting = Server.responses.report(id, "Old.")
-    expect ann.send(reporting) fails e and e.kind is :forbidden
-    cy.send(reporting)
+    response = each(Server.responses.report(id, "Old."), Server.responses.set_helped(id, true))
+    expect ann.send(response) fails e and e.kind is :forbidden
+    cy.send(response)
     ann.send(Server.entries.withdraw(id))
-    expect cy.send(reporting) fails e and e.message == "That entry is no longer shared."
+    expect cy.send(response) fails e and e.message == "That entry is no longer shared."
 
     ann.send(Server.entries.delete(as_seen(ann, id)))
-    expect kim.send(reporting) fails e and e.message == "That entry is no longer shared."
+    expect kim.send(response) fails e and e.message == "That entry is no longer shared."
+  })
+}
+
+test "each reader's thanks count once, and find the entry again" with scenarios, test_tabs {
+  play(() => {
+    (ann, cy, kim, id) = cast()
+    _ = write(ann, "2026-02-07", "Photos")
+    for _ in 0..2 { kim.send(Server.responses.set_helped(id, true)) }
+
+    reader = cy.open_tab("/timeline")
+    reader.click(in_row("Fees", "This helped · 1"))
+    expect reader.texts(css(".helped")) == ["This helped · 2", "This helped"]
+    expect ann.open_tab("/diary").texts(css(".badge.success")) == ["Helped 2 people"]
+
+    reader.click("Only those that helped me")
+    expect reader.texts(css("h3")) == ["Fees"]
+    reader.click("This helped · 2")
+    expect reader.texts(css("h3")).is_empty()
   })
 }

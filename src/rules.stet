@@ -35,6 +35,12 @@ fn State.only_own_reports(self, before: State, tx: saved_state.Tx) -> Bool {
   })
 }
 
+fn State.only_own_thanks(self, before: State, tx: saved_state.Tx) -> Bool {
+  @thanks.all_changes(before.thanks, ((id, reader_id), _, given) => {
+    reader_id == tx.user_id or (given is none and not @entries.has(id))
+  })
+}
+
 // ## Dates
 
 // The mutations go by the mover's own clock, and the rules by the furthest ahead that one can be.
@@ -68,7 +74,10 @@ fn State.entries_have_diaries(self, before: State) -> Bool {
 fn State.remarks_have_entries(self, before: State) -> Bool {
   @marks.all_changes(before.marks, (id, _, mark) => mark is none or @entries.has(id))
     and @reports.all_changes(before.reports, ((id, _), _, note) => note is none or @entries.has(id))
+    and @thanks.all_changes(before.thanks, ((id, _), _, given) => given is none or @entries.has(id))
     and @entries.all_changes(before.entries, (id, _, _) => @entries.has(id) or not @has_remarks(id))
 }
 
-fn State.has_remarks(self, id: Str) -> Bool { @marks.has(id) or @reports.count_under(id) > 0 }
+fn State.has_remarks(self, id: Str) -> Bool {
+  @marks.has(id) or @reports.count_under(id) > 0 or @thanks.count_under(id) > 0
+}

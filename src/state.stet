@@ -42,8 +42,9 @@ pub type State {
   pub utc_offsets: store.Table<Text, UtcOffset> = store.Table(),   // by user id
   pub diaries: store.Table<Text, Private<Diary>> = store.Table(),  // by user id
   pub entries: store.Table<Text, Private<Entry>, store.InMemory, EntryIndexes> = store.Table(),
-  pub marks: store.Table<Text, Mark> = store.Table(),            // by entry id
-  pub reports: store.Table<(Text, Text), Note> = store.Table(),  // by entry id and reader
+  pub marks: store.Table<Text, Mark> = store.Table(),             // by entry id
+  pub reports: store.Table<(Text, Text), Note> = store.Table(),   // by entry id and reader
+  pub thanks: store.Table<(Text, Text), Moment> = store.Table(),  // by entry id and reader
 }
 
 pub State is store.Tables
@@ -70,7 +71,8 @@ pub State is saved_state.Stored {
   // nothing is saved.
   fn rules(before: State, after: State, edit tx: saved_state.Tx) {
     // A new table won't compile until it's listed here, so that nobody forgets to give it a rule.
-    State { names: _, utc_offsets: _, diaries: _, entries: _, marks: _, reports: _ } = after
+    State { names: _, utc_offsets: _, diaries: _, entries: _, marks: _, reports: _, thanks: _ } =
+      after
 
     kept_diary = tx.keeps_rule(
       "only its owner can change a diary or its dates",
@@ -91,6 +93,7 @@ pub State is saved_state.Stored {
     tx.guard_rule("only a coordinator can set someone else's name", after.only_own_name(before, tx))
     tx.guard_rule("nobody sets someone else's clock", after.only_own_clock(before, tx))
     tx.guard_rule("nobody reports in someone else's name", after.only_own_reports(before, tx))
+    tx.guard_rule("nobody thanks in someone else's name", after.only_own_thanks(before, tx))
     tx.guard_rule(
       "no milestone is reached in the future",
       after.nothing_reached_early(before, tx.now),

@@ -19,8 +19,8 @@ const sample_mark = Mark {
 }
 
 // Returns whether the rules let `user_id` make this edit, starting from a State in which Ann and Bo
-// have diaries, and Ann has written two entries, of which one is marked outdated. Cy has reported
-// that one.
+// have diaries, and Ann has written two entries, of which one is marked outdated. Cy has thanked
+// for and reported that one.
 fn is_allowed(user_id: Str, role: Int = 0, make_edit: fn(edit State)) -> Bool {
   var before = State {}
   before.diaries.insert("ann", Private("ann", sample_diary()))
@@ -29,6 +29,7 @@ fn is_allowed(user_id: Str, role: Int = 0, make_edit: fn(edit State)) -> Bool {
   before.entries.insert("marked", entry_by("ann"))
   before.marks.insert("marked", sample_mark)
   before.reports.insert(("marked", "cy"), "Old.")
+  before.thanks.insert(("marked", "cy"), Moment.epoch())
   var after = copy before, tx = saved_state.fake_tx(user_id, day("2027-03-01").start_of_day(), role)
   make_edit(edit after)
   saved_state.run_rules(before, after, edit tx)
@@ -88,15 +89,16 @@ test "only a coordinator can mark an entry, and the mark lasts until one lifts i
   expect is_allowed("ann", role.rank(), current => current.marks.remove("marked")) == may
 }
 
-test "a mark and reports go with their entry" {
+test "what's said about an entry goes with it" {
   expect not is_allowed("bo", current => current.reports.put(("9", "bo"), "Old."))
   expect not is_allowed("kim", Role.admin.rank(), current => current.marks.put("9", sample_mark))
 
-  left_behind = each("nothing", "mark", "report")
+  left_behind = each("nothing", "mark", "report", "thanks")
   is_deleted = is_allowed("ann", current => {
     current.entries.remove("marked")
     if left_behind != "mark" { current.marks.remove("marked") }
     if left_behind != "report" { current.reports.remove(("marked", "cy")) }
+    if left_behind != "thanks" { current.thanks.remove(("marked", "cy")) }
   })
 
   expect is_deleted == (left_behind == "nothing")
@@ -108,4 +110,11 @@ test "nobody reports in someone else's name" {
   expect not is_allowed("bo", coordinator, current => current.reports.put(("1", "cy"), "Old."))
   expect is_allowed("bo", coordinator, current => current.reports.remove(("marked", "cy")))
   expect not is_allowed("ann", current => current.reports.remove(("marked", "cy")))
+}
+
+test "nobody thanks in someone else's name" {
+  role = each(Role.all).rank()
+  expect is_allowed("bo", role, current => current.thanks.put(("1", "bo"), Moment.epoch()))
+  expect not is_allowed("bo", role, current => current.thanks.put(("1", "cy"), Moment.epoch()))
+  expect not is_allowed("bo", role, current => current.thanks.remove(("marked", "cy")))
 }

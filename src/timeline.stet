@@ -13,7 +13,12 @@ import ./diary
 import ./line_up { Placed }
 import ./state { State }
 
-pub data Filter { search: Text = "", topic: Topic? = none, only_my_province: Bool = false }
+pub data Filter {
+  search: Text = "",
+  topic: Topic? = none,
+  only_my_province: Bool = false,
+  only_thanked: Bool = false,
+}
 
 pub data StagePage {
   progress: Progress,
@@ -41,7 +46,7 @@ export query stage_page(
   shown_stage = stage else progress.journey.stage
 
   var found = timeline_of(db, user, now, progress.course)
-  found.retain(placed => filter.passes(db, placed.written.source, profile))
+  found.retain(placed => filter.passes(db, user, placed.written.source, profile))
   counts = Stage.all.map(each_stage => Int(found.count(placed => placed.stage() == each_stage)))
   found.retain(placed => placed.stage() == shown_stage)
 
@@ -70,10 +75,11 @@ export query stage_page(
 
 fn page_count_for(entries: Size) -> Size { max(1, entries.ceil_div(page_size)) }
 
-fn Filter.passes(self, db: State, source: Readable, reader: Profile) -> Bool {
+fn Filter.passes(self, db: State, user: User, source: Readable, reader: Profile) -> Bool {
   (writing, profile) = (source.entry.writing, source.diary.profile)
   if @topic is some(topic) and topic != writing.topic { return false }
   if @only_my_province and profile.province != reader.province { return false }
+  if @only_thanked and not db.thanks.has((source.id, user.id)) { return false }
   if @search.is_blank() { return true }
 
   writer = account.name_of(db, source.writer_id)

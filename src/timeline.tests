@@ -121,7 +121,7 @@ test "the timeline shows a stage's entries on the reader's dates" with scenarios
     tab = mover("cy", cys_dates, :waiting).open_tab("/timeline")
     expect tab.texts(css(".rail .date")) == ["Feb 1", "Feb 16", "Mar 1", "Mar 3", "Apr 2"]
     expect tab.texts(css(".rail h3, .rail .today strong")) == ["Medical", "You are here", "Halfway"]
-    expect tab.texts(css(".position")) == ["Day 6 of 20", "Day 51 of 100"]
+    expect tab.texts(css(".position")) == ["Day 6 of their 20", "Day 51 of their 100"]
     expect tab.texts(css(".byline strong")) == ["ann", "bo"]
     expect tab.texts(css(".stage-tab small")) == [
       "0 entries", "0 entries", "2 entries · now", "0 entries", "1 entry", "0 entries", "0 entries",

@@ -79,6 +79,11 @@ view OwnEntryCard(listed: Listed) {
     <p class="entry-facts">
       <span>{locale.date(@entry.writing.date, :long)}</span>
       <span class="badge">{@entry.writing.topic.title}</span>
+      if listed.thanks > 0 {
+        <span class="badge success">
+          <Icon name={icons.heart}/>"Helped {listed.thanks.with_noun("person", "people")}"
+        </span>
+      }
       if not @entry.is_shared {
         <span class="badge"><Icon name={icons.lock}/>"Only you can see this"</span>
       }

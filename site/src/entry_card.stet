@@ -4,7 +4,7 @@ import icons { Icon }
 import locale
 import ../../src/cards { Card }
 import ./entry_text { EntryText }
-import ./responses { ReportButton }
+import ./responses { HelpedButton, ReportButton }
 import ./wording
 
 pub view EntryCard(card: Card) {
@@ -31,7 +31,9 @@ pub view EntryCard(card: Card) {
           <span style.width="{card.position.elapsed * 100 / length}%"></span>
         </span>
       }
-      <span class="position">{wording.position(card.position)}</span>
+      <span class="position">
+        {wording.position(card.position, whose: if card.is_own { "your" } else { "their" })}
+      </span>
       <span>"· Written {locale.date(card.writing.date, :month_and_year)}"</span>
       if not card.is_shared {
         <span class="badge"><Icon name={icons.lock}/>"Only you can see this"</span>
@@ -39,7 +41,7 @@ pub view EntryCard(card: Card) {
       if card.is_outdated { <span class="badge warning">"Marked outdated"</span> }
     </p>
     if not card.is_own {
-      <div class="entry-actions"><ReportButton card={card}/></div>
+      <div class="entry-actions"><HelpedButton card={card}/><ReportButton card={card}/></div>
     }
   </article>
 }

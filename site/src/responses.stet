@@ -5,6 +5,22 @@ import widgets/toasts
 import ../../src/cards { Card }
 import ../../src/responses
 
+pub view HelpedButton(card: Card) {
+  // A press shows at once, and goes back by itself if the server refuses it.
+  live is_thanked =
+    Server.responses.set_helped.pending_for(card.id)?.has_helped else card.is_thanked
+  live count = card.thanks - Int(card.is_thanked) + Int(@is_thanked)
+
+  <button
+    class="ghost small helped"
+    aria-pressed={@is_thanked}
+    on.click={Server.responses.set_helped(card.id, not @is_thanked)}
+  >
+    <Icon name={icons.heart}/>
+    if @count == 0 { "This helped" } else { "This helped · {@count}" }
+  </button>
+}
+
 pub view ReportButton(card: Card) {
   var is_asking = false
 

@@ -16,11 +16,17 @@ view TimelineScreen(
   edit search: Text = "",
   edit topic: Topic? = none,
   edit only_my_province: Bool = false,
+  edit only_thanked: Bool = false,
   edit page: Int? = none,
 ) at "/timeline" in Shell {
   live found = await Server.timeline.stage_page(
     @stage,
-    Filter { search: @search, topic: @topic, only_my_province: @only_my_province },
+    Filter {
+      search: @search,
+      topic: @topic,
+      only_my_province: @only_my_province,
+      only_thanked: @only_thanked,
+    },
     @page,
   )
 
@@ -39,6 +45,9 @@ view TimelineScreen(
         }
       </select>
       <label><input type="checkbox" checked={edit @only_my_province}/>"Only my province"</label>
+      <label>
+        <input type="checkbox" checked={edit @only_thanked}/>"Only those that helped me"
+      </label>
     </div>
     <tabs.Tabs
       id="stages"

@@ -13,8 +13,8 @@ pub fn when(days_ahead: Int) -> Text {
   }
 }
 
-pub fn position(at: Position) -> Text {
-  if at.length is some(length) { return "Day {at.elapsed + 1} of {length}" }
+pub fn position(at: Position, whose: Str = "their") -> Text {
+  if at.length is some(length) { return "Day {at.elapsed + 1} of {whose} {length}" }
   if at.elapsed < 0 { return "{days(-at.elapsed)} before accepting" }
   if at.elapsed == 0 {
     "The day of feeling settled"
@@ -23,7 +23,7 @@ pub fn position(at: Position) -> Text {
   }
 }
 
-expect position(Position { stage: :waiting, elapsed: 0, length: 20 }) == "Day 1 of 20"
+expect position(Position { stage: :waiting, elapsed: 0, length: 20 }) == "Day 1 of their 20"
 
 expect position(Position { stage: :deciding, elapsed: -1, length: none })
   == "1 day before accepting"
