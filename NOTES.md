@@ -32,3 +32,4 @@ The rules:
 - "Today" is each person's own, by the clock of the device on which they last opened the app.
 - When a milestone is reached late, any later plan that it overtook moves up to that date.
 - A report hides nothing by itself. Only coordinators see it, and marking the entry or finding it accurate clears its reports.
+- Other people see a mover's name, places and dates only while one of their entries is shared. How long a stage usually takes is worked out from those movers who have finished it.

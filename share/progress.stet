@@ -1,6 +1,7 @@
 // How far a mover has come.
 import time
 import ./journey { Journey }
+import ./milestones { Stage }
 import ./stretch { Course, Position }
 
 pub data Progress { journey: Journey, course: Course, today: time.Date }
@@ -11,3 +12,5 @@ pub fn Progress.position(self) -> Position {
   reached = @journey.last_reached() else @today
   @course.position_of(max(@today.day_number(), reached.day_number()))
 }
+
+pub fn Progress.has_finished(self, stage: Stage) -> Bool { Int(stage) < Int(@journey.stage) }

@@ -28,6 +28,8 @@ pub fn course_of(journey: Journey, today: time.Date) -> Course {
 
 pub fn Course.day_of(self, milestone: Milestone) -> DayNumber { @days[Int(milestone)] }
 
+pub fn Course.total_days(self) -> Int { @day_of(:settled) - @day_of(:offer) }
+
 // A milestone's own day belongs to the stage that begins on it.
 pub fn Course.stage_at(self, day: Int) -> Stage {
   claim every i in 0..milestone_count { (@days[i] <= day) == (i < Int(result)) }

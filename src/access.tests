@@ -19,6 +19,11 @@ test "each route keeps users apart" with scenarios {
   access_test.run(play, set_up_users, [
     :shared("/_calls/account/join"),
     :shared("/_calls/reset/*"),
+
+    // These show shared entries and their writers to every mover.
+    :shared_reply("/_calls/movers/*"),
+    :shared_reply("/_calls/timeline/*"),
+    :shared_reply("/_calls/today/*"),
   ])
 }
 

@@ -2,12 +2,12 @@
 import time
 import server/backend { User }
 import ../share/profile { Profile }
-import ../share/stretch { Course, course_of, Position }
+import ../share/stretch { Course, Position }
 import ../share/writing { Writing }
 import ./access
 import ./access { Readable }
 import ./account
-import ./clock
+import ./diary
 import ./line_up { line_up, Placed, Written }
 import ./state { State }
 
@@ -26,13 +26,13 @@ pub fn timeline_of(db: State, user: User, now: Moment, reader: Course) -> List<P
 }
 
 fn with_course(db: State, source: Readable, now: Moment) -> Written {
-  today = clock.today_for(db, source.writer_id, now)
-  Written { source, course: course_of(source.diary.journey, today) }
+  Written { source, course: diary.progress_of(db, source.writer_id, source.diary, now).course }
 }
 
 pub data Card {
   key id: Text,
   writing: Writing,
+  writer_id: Text,
   writer: Text,
   profile: Profile,
   position: Position,  // in the writer's move
@@ -50,6 +50,7 @@ pub fn card(db: State, user: User, placed: Placed) -> Card {
   Card {
     id: source.id,
     writing: source.entry.writing,
+    writer_id: source.writer_id,
     writer: account.name_of(db, source.writer_id),
     profile: source.diary.profile,
     position: course.position_of(placed.written.day()),

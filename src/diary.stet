@@ -19,8 +19,11 @@ pub data Details { profile: Profile, dates: List<Day>, stage: Stage }
 export query mine(user: User, db: State) -> Details? { access.own_diary(db, user).map(details_of) }
 
 export query progress(user: User, db: State, now: Now) -> Progress? {
-  diary = try access.own_diary(db, user)
-  today = clock.today_for(db, user.id, now)
+  progress_of(db, user.id, try access.own_diary(db, user), now)
+}
+
+pub fn progress_of(db: State, owner_id: Str, diary: Diary, now: Moment) -> Progress {
+  today = clock.today_for(db, owner_id, now)
   Progress { journey: diary.journey, course: course_of(diary.journey, today), today }
 }
 

@@ -5,12 +5,11 @@ import time
 import server/backend { Now, Staff }
 import ../share/milestones { Stage }
 import ../share/profile { Profile }
-import ../share/stretch { course_of }
 import ../share/writing { Note, Topic, Writing }
 import ./access
 import ./access { Readable }
 import ./account
-import ./clock
+import ./diary
 import ./state { Mark, State }
 
 // `revised` is an outdated entry that its writer has edited since it was marked.
@@ -31,7 +30,7 @@ pub Listed is fields.Fields
 export query list(staff: Staff, db: State, now: Now) -> List<Listed> {
   access.reviewable_entries(db, staff).map(found => {
     writing = found.entry.writing
-    course = course_of(found.diary.journey, clock.today_for(db, found.writer_id, now))
+    course = diary.progress_of(db, found.writer_id, found.diary, now).course
     Listed {
       id: found.id,
       title: writing.title,

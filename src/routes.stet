@@ -6,6 +6,7 @@ import ./account_mail
 import ./clock
 import ./diary
 import ./entries
+import ./movers
 import ./people
 import ./reset
 import ./responses
@@ -27,6 +28,7 @@ pub fn add(edit router: backend.Router) {
   clock.add_routes(edit router)
   diary.add_routes(edit router)
   entries.add_routes(edit router)
+  movers.add_routes(edit router)
   people.add_routes(edit router)
   reset.add_routes(edit router)
   responses.add_routes(edit router)

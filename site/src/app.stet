@@ -7,6 +7,8 @@ import ./case_screen
 import ./dates_screen
 import ./diary_screen
 import ./layout { Layout }
+import ./mover_screen
+import ./movers_screen
 import ./people_screen
 import ./reset_screens
 import ./review_screen

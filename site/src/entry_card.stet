@@ -2,6 +2,7 @@
 import avatar { Avatar }
 import icons { Icon }
 import locale
+import time
 import ../../src/cards { Card }
 import ./entry_text { EntryText }
 import ./responses { HelpedButton, ReportButton }
@@ -18,7 +19,7 @@ pub view EntryCard(card: Card) {
       <Avatar name={card.writer}/>
       <div>
         <strong>
-          if card.is_own { "You" } else { {card.writer} }
+          if card.is_own { "You" } else { <a href="/movers/{card.writer_id}">{card.writer}</a> }
         </strong>
         <small>"{@profile.route()} · {@profile.household.title}"</small>
       </div>
@@ -44,4 +45,14 @@ pub view EntryCard(card: Card) {
       <div class="entry-actions"><HelpedButton card={card}/><ReportButton card={card}/></div>
     }
   </article>
+}
+
+// A card under a line that says when it falls for the reader.
+pub view DatedCard(card: Card, today: time.Date) {
+  live when = wording.when(time.days_between(today, card.your_date))
+
+  <div class="dated stage-{card.position.stage.name}">
+    <p class="when">"{@when} for you · {card.position.stage.title}"</p>
+    <EntryCard card={card}/>
+  </div>
 }

@@ -7,6 +7,7 @@ import router
 import widgets/dialog
 import widgets/menus
 import widgets/toasts
+import widgets/tooltips
 import ../../src/account
 import ../../src/clock { UtcOffset }
 import ./sign_in { SignInAgain }
@@ -56,6 +57,7 @@ pub view Shell(children: view()) in Layout {
       <nav>
         <NavLink section="" href="/"><Icon name={icons.map_pin}/>"Today"</NavLink>
         <NavLink section="timeline" href="/timeline"><Icon name={icons.route}/>"Timeline"</NavLink>
+        <NavLink section="movers" href="/movers"><Icon name={icons.users}/>"Movers"</NavLink>
         <NavLink section="diary" href="/diary"><Icon name={icons.notebook_pen}/>"My diary"</NavLink>
         if @is_coordinator {
           <NavLink section="review" href="/review">
@@ -72,6 +74,7 @@ pub view Shell(children: view()) in Layout {
   </div>
   <dialog.ConfirmDialog/>
   <toasts.ToastList/>
+  <tooltips.Tooltips/>
 }
 
 view NavLink(section: Str, children: view(), ...a) {

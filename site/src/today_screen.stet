@@ -5,7 +5,7 @@ import time
 import ../../share/progress { Progress }
 import ../../src/cards { Card }
 import ../../src/today
-import ./entry_card { EntryCard }
+import ./entry_card { DatedCard }
 import ./layout { Shell }
 import ./reach_milestone { ReachMilestone }
 import ./start_diary { StartDiary }
@@ -81,12 +81,5 @@ fn summary(progress: Progress) -> Text {
 // `children` is what to say if there are none.
 view Cards(cards: List<Card>, today: time.Date, children: view()) {
   if cards.is_empty() { <p class="empty">children()</p> }
-  for card in cards {
-    <div class="dated stage-{card.position.stage.name}">
-      <p class="when">
-        "{wording.when(time.days_between(today, card.your_date))} for you · {card.position.stage.title}"
-      </p>
-      <EntryCard card={card}/>
-    </div>
-  }
+  for card in cards { <DatedCard card={card} today={today}/> }
 }

@@ -1,0 +1,10 @@
+.stage-bar { display: flex; height: 1.6rem; overflow: hidden }
+.stage-bar > div { container-type: inline-size; display: grid; flex: none; place-items: center; background: var(--stage); box-shadow: inset -1px 0 var(--card); color: var(--card); font-size: .8rem; font-weight: 600 }
+.stage-bar > .planned { background: color-mix(in srgb, var(--stage) 28%, var(--card)); color: var(--foreground); font-weight: 400 }
+
+/* A number that was cut off would read as a smaller one. */
+@container (width < 1.5rem) { .stage-bar span { display: none } }
+
+.legend { display: flex; flex-wrap: wrap; gap: .25rem 1rem; margin: 0; padding: 0; color: var(--muted-foreground); font-size: .85rem; list-style: none }
+.legend > li { display: flex; align-items: center; gap: .35rem; margin: 0 }
+.legend > li:not(.plain)::before { content: ""; width: .7rem; height: .7rem; border-radius: 2px; background: var(--stage) }

@@ -1,0 +1,41 @@
+// One person's move as a bar, with a piece for each stage between two milestones.
+import ../../share/milestones { Stage }
+import ../../share/progress { Progress }
+import ./wording
+
+// The whole width stands for `scale` days. A stage that isn't finished is drawn lighter.
+pub view StageBar(progress: Progress, scale: Int) {
+  live description = Stage.all.filter_map(stage => describe(progress, stage)).join(". ")
+
+  <div class="stage-bar" role="img" aria-label={@description}>
+    for stage in Stage.all {
+      length = progress.course.length(stage) else continue
+      <div
+        class="stage-{stage.name}"
+        class.planned={not progress.has_finished(stage)}
+        data-tip={describe(progress, stage)}
+        style.width="{percent(length, scale)}%"
+      >
+        <span>"{length}"</span>
+      </div>
+    }
+  </div>
+}
+
+pub fn percent(days: Int, whole: Int) -> F64 {
+  (F64(days) * 100.0 / F64(max(whole, 1))).round_to(2)
+}
+
+fn describe(progress: Progress, stage: Stage) -> Text? {
+  length = wording.days(try progress.course.length(stage))
+  "{stage.title}: {length}{if progress.has_finished(stage) { "" } else { " planned" }}"
+}
+
+pub view StageLegend() {
+  <ul class="legend">
+    for stage in Stage.all if stage is not :deciding | :living {
+      <li class="stage-{stage.name}">{stage.title}</li>
+    }
+    <li class="plain">"Numbers are days. Pale stages aren't finished."</li>
+  </ul>
+}

@@ -1,0 +1,61 @@
+import test_tabs { css }
+import server/scenarios
+import ./diary { mover }
+import ./entries { write }
+import ./entries
+import ./main { play }
+import ./timeline { anns_dates, bos_dates, cys_dates }
+
+test "movers who share are listed, and only finished stages set the pace"
+    with scenarios, test_tabs {
+  play(() => {
+    tab = mover("cy", cys_dates, :waiting).open_tab("/movers")
+    expect tab.is_visible("Other movers appear here once they've shared an entry.")
+
+    ann = mover("ann", anns_dates, :living)
+    for is_shared in [true, true, false] { _ = write(ann, "2026-02-06", "A", is_shared: is_shared) }
+    _ = write(mover("bo", bos_dates, :settling), "2026-05-06", "B")
+    dis_dates = "2026-12-01 2026-12-11 2027-04-01 2027-05-01 2027-06-01 2027-07-01"
+    _ = write(mover("di", dis_dates, :waiting), "2027-01-01", "D")
+    _ = write(mover("shy", anns_dates, :living), "2026-02-06", "S", is_shared: false)
+
+    tab.reload()
+    expect tab.texts(css(".who strong")) == ["You", "di", "bo", "ann"]
+    expect tab.texts(css(".who small"))[3] == "Lagos → Calgary · 2 entries"
+    expect tab.texts(css(".paces .figure"))
+      == ["31 days", "60 days", "25 days", "35 days", "111 days"]
+    expect tab.texts(css(".paces dd:last-child"))[..2]
+      == ["The median of 3, from 10 to 61", "The median of 2, from 20 to 100"]
+
+    // Bo's move is the longest. His last plan has passed, so it runs to tomorrow: 366 days in all.
+    // The piece for his 10 days of packing is too narrow to show its number.
+    expect tab.texts(css(".moves li:nth-child(3) .stage-bar span")) == ["61", "100", "60", "135"]
+    expect tab.attribute(css(".moves li:nth-child(3) .stage-packing"), "data-tip")
+      == "Packing up: 10 days"
+    expect tab.count(css(".moves li:nth-child(3) .planned")) == 1
+    expect tab.attribute(css(".moves li:nth-child(4) .stage-waiting"), "style") is some(style)
+      and style.contains("5.46%")
+  })
+}
+
+test "a mover's page draws each entry from their day to the reader's" with scenarios, test_tabs {
+  play(() => {
+    ann = mover("ann", anns_dates, :living)
+    ids = [write(ann, "2026-02-06", "Medical"), write(ann, "2026-08-11", "Looking back")]
+    _ = write(mover("bo", bos_dates, :living), "2026-05-06", "Not Ann's")
+    tab = mover("cy", cys_dates, :waiting).open_tab("/movers")
+    tab.click("ann")
+    expect tab.texts(css("h3")) == ["Medical", "Looking back"]
+    expect tab.texts(css("figure > p")) == ["ann · 212 days", "You · 243 days"]
+
+    // It's 36 days into Ann's 212, and 46 into Cy's 243.
+    line = css("figure line")
+    expect tab.attribute(line, "x1") == "16.98%" and tab.attribute(line, "x2") == "18.93%"
+    expect tab.attribute(css("polygon.stage-waiting"), "points")
+      == "14.62,0 24.06,0 37.45,100 12.76,100"
+
+    for id in ids { ann.send(Server.entries.withdraw(id)) }
+    tab.reload()
+    expect tab.is_visible("This mover isn't sharing any entries.")
+  })
+}
