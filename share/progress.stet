@@ -1,10 +1,14 @@
-// How far a mover has come.
+// How far a mover has come, as of some day.
 import time
 import ./journey { Journey }
 import ./milestones { Stage }
-import ./stretch { Course, Position }
+import ./stretch { Course, course_of, Position }
 
 pub data Progress { journey: Journey, course: Course, today: time.Date }
+
+pub fn Progress.new(journey: Journey, today: time.Date) -> Progress {
+  Progress { journey, course: course_of(journey, today), today }
+}
 
 // Someone who flies west can record a milestone and then live the day before it again. They're
 // still at the start of the new stage.

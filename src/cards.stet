@@ -2,17 +2,17 @@
 import time
 import server/backend { User }
 import ../share/profile { Profile }
+import ../share/progress { Progress }
 import ../share/stretch { Course, Position }
 import ../share/writing { Writing }
 import ./access
 import ./access { Readable }
 import ./account
-import ./diary
 import ./line_up { line_up, Placed, Written }
 import ./state { State }
 
 // Every screen that shows other people's entries to a mover gets them from here.
-pub fn timeline_of(db: State, user: User, now: Moment, reader: Course) -> List<Placed> {
+pub fn timeline_of(db: State, user: User, reader: Course) -> List<Placed> {
   claim every placed in result { access.is_on_timeline(db, user, placed.written.source) }
 
   claim every j in 0..result.size {
@@ -22,11 +22,35 @@ pub fn timeline_of(db: State, user: User, now: Moment, reader: Course) -> List<P
     }
   }
 
-  line_up(access.readable_entries(db, user).map(source => with_course(db, source, now)), reader)
+  entries = access.readable_entries(db, user)
+  latest = latest_dates(entries)
+  written = entries.map(source => Written {
+    source,
+    course: if source.writer_id == user.id {
+      copy reader
+    } else {
+      writers_progress(source, latest).course
+    },
+  })
+
+  line_up(written, reader)
 }
 
-fn with_course(db: State, source: Readable, now: Moment) -> Written {
-  Written { source, course: diary.progress_of(db, source.writer_id, source.diary, now).course }
+// The date of each writer's latest entry, by their id.
+pub fn latest_dates(entries: [Readable]) -> Map<Text, time.Date> {
+  var latest = Map<Text, time.Date>()
+  for found in entries {
+    date = found.entry.writing.date
+    latest[found.writer_id] = max(date, latest.get(found.writer_id) else date)
+  }
+
+  latest
+}
+
+// Another person's move is taken as it stood when they last wrote. If it went by today, a diary
+// that was left with a milestone unticked would have that stage grow for ever.
+pub fn writers_progress(source: Readable, latest: Map<Text, time.Date>) -> Progress {
+  Progress(source.diary.journey, latest.get(source.writer_id) else panic("every writer has a date"))
 }
 
 pub data Card {

@@ -7,7 +7,6 @@ import ../share/journey { Day, Journey }
 import ../share/milestones { Milestone, milestone_count, Stage }
 import ../share/profile { Profile }
 import ../share/progress { Progress }
-import ../share/stretch { course_of }
 import ./access
 import ./clock
 import ./state { Diary, State }
@@ -19,12 +18,8 @@ pub data Details { profile: Profile, dates: List<Day>, stage: Stage }
 export query mine(user: User, db: State) -> Details? { access.own_diary(db, user).map(details_of) }
 
 export query progress(user: User, db: State, now: Now) -> Progress? {
-  progress_of(db, user.id, try access.own_diary(db, user), now)
-}
-
-pub fn progress_of(db: State, owner_id: Str, diary: Diary, now: Moment) -> Progress {
-  today = clock.today_for(db, owner_id, now)
-  Progress { journey: diary.journey, course: course_of(diary.journey, today), today }
+  diary = try access.own_diary(db, user)
+  Progress(diary.journey, clock.today_for(db, user.id, now))
 }
 
 // Starts a diary, or changes it. A form that was opened before there was one can't replace it.

@@ -5,10 +5,11 @@ import ../share/milestones { Stage }
 import ../share/profile { Profile }
 import ../share/progress { Progress }
 import ./access
+import ./access { Readable }
 import ./account
-import ./cards { Card, card, timeline_of }
+import ./cards { Card, card, latest_dates, timeline_of, writers_progress }
 import ./diary
-import ./state { Diary, State }
+import ./state { State }
 
 pub data Mover { key id: Text, name: Text, profile: Profile, progress: Progress, entries: Int }
 
@@ -18,18 +19,9 @@ pub data Pace { key stage: Stage, movers: Int, shortest: Int, median: Int, longe
 pub data Roster { others: List<Mover>, paces: List<Pace> }
 
 // Those who accepted most recently come first, since their advice is freshest.
-export query roster(user: User, db: State, now: Now) -> Roster {
-  var by_id = Map<Text, Mover>()
-  for found in access.readable_entries(db, user) {
-    if found.writer_id == user.id { continue }
-    if not by_id.has(found.writer_id) {
-      by_id[found.writer_id] = mover_of(db, found.writer_id, found.diary, now)
-    }
-
-    if edit by_id.get(found.writer_id) is some(mover) { mover.entries += 1 }
-  }
-
-  others = by_id.values().sorted_by(mover => -mover.progress.course.day_of(:offer))
+export query roster(user: User, db: State) -> Roster {
+  entries = access.readable_entries(db, user).filter(found => found.writer_id != user.id)
+  others = movers_of(db, entries).sorted_by(mover => -mover.progress.course.day_of(:offer))
   Roster { paces: Stage.all.filter_map(stage => pace_of(stage, others)), others }
 }
 
@@ -38,24 +30,33 @@ pub data Story { mover: Mover, reader: Progress, cards: List<Card> }
 // Gives none if the reader has no dates.
 export query story(user: User, db: State, now: Now, id: Text) -> Story? {
   reader = try diary.progress(user, db, now)
-  var theirs = timeline_of(db, user, now, reader.course)
-  theirs.retain(placed => placed.written.source.writer_id == id)
-  first = theirs.first() else fail calls.not_found("This mover isn't sharing any entries.")
-  Story {
-    mover: Mover { ..mover_of(db, id, first.written.source.diary, now), entries: theirs.size },
-    reader,
-    cards: theirs.map(placed => card(db, user, placed)),
+  if id == user.id {
+    fail calls.not_found("That's you. Your entries are in My diary.")
   }
+
+  var theirs = timeline_of(db, user, reader.course)
+  theirs.retain(placed => placed.written.source.writer_id == id)
+  [mover] = movers_of(db, theirs.map(placed => placed.written.source))
+    else fail calls.not_found("This mover isn't sharing any entries.")
+
+  Story { mover, reader, cards: theirs.map(placed => card(db, user, placed)) }
 }
 
-fn mover_of(db: State, id: Str, saved: Diary, now: Moment) -> Mover {
-  Mover {
-    id,
-    name: account.name_of(db, id),
-    profile: saved.profile,
-    progress: diary.progress_of(db, id, saved, now),
-    entries: 0,
+// The writers of these entries.
+fn movers_of(db: State, entries: [Readable]) -> List<Mover> {
+  latest = latest_dates(entries)
+  var by_id = Map<Text, Mover>()
+  for found in entries {
+    id = found.writer_id
+    if edit by_id.get(id) is some(mover) {
+      mover.entries += 1
+    } else {
+      (name, progress) = (account.name_of(db, id), writers_progress(found, latest))
+      by_id[id] = Mover { id, name, profile: found.diary.profile, progress, entries: 1 }
+    }
   }
+
+  by_id.values()
 }
 
 // A stage that's still going on, or only planned, says nothing about how long it really takes.

@@ -27,14 +27,14 @@ test "movers who share are listed, and only finished stages set the pace"
     expect tab.texts(css(".paces dd:last-child"))[..2]
       == ["The median of 3, from 10 to 61", "The median of 2, from 20 to 100"]
 
-    // Bo's move is the longest. His last plan has passed, so it runs to tomorrow: 366 days in all.
+    // Bo's move is the longest. It's 306 days, with his last stage as he planned it.
     // The piece for his 10 days of packing is too narrow to show its number.
-    expect tab.texts(css(".moves li:nth-child(3) .stage-bar span")) == ["61", "100", "60", "135"]
+    expect tab.texts(css(".moves li:nth-child(3) .stage-bar span")) == ["61", "100", "60", "75"]
     expect tab.attribute(css(".moves li:nth-child(3) .stage-packing"), "data-tip")
       == "Packing up: 10 days"
     expect tab.count(css(".moves li:nth-child(3) .planned")) == 1
     expect tab.attribute(css(".moves li:nth-child(4) .stage-waiting"), "style") is some(style)
-      and style.contains("5.46%")
+      and style.contains("6.54%")
   })
 }
 

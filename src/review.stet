@@ -5,11 +5,11 @@ import time
 import server/backend { Now, Staff }
 import ../share/milestones { Stage }
 import ../share/profile { Profile }
+import ../share/stretch { course_of }
 import ../share/writing { Note, Topic, Writing }
 import ./access
 import ./access { Readable }
 import ./account
-import ./diary
 import ./state { Mark, State }
 
 // `revised` is an outdated entry that its writer has edited since it was marked.
@@ -27,10 +27,10 @@ pub data Listed {
 
 pub Listed is fields.Fields
 
-export query list(staff: Staff, db: State, now: Now) -> List<Listed> {
+export query list(staff: Staff, db: State) -> List<Listed> {
   access.reviewable_entries(db, staff).map(found => {
     writing = found.entry.writing
-    course = diary.progress_of(db, found.writer_id, found.diary, now).course
+    course = course_of(found.diary.journey, writing.date)
     Listed {
       id: found.id,
       title: writing.title,

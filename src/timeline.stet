@@ -45,7 +45,7 @@ export query stage_page(
   profile = (try access.own_diary(db, user)).profile
   shown_stage = stage else progress.journey.stage
 
-  var found = timeline_of(db, user, now, progress.course)
+  var found = timeline_of(db, user, progress.course)
   found.retain(placed => filter.passes(db, user, placed.written.source, profile))
   counts = Stage.all.map(each_stage => Int(found.count(placed => placed.stage() == each_stage)))
   found.retain(placed => placed.stage() == shown_stage)

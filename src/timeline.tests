@@ -69,6 +69,16 @@ test "what's written while a permit is overdue is still about the wait" with sce
   })
 }
 
+test "a diary that was left with its plans unticked stays as it was planned" with scenarios {
+  play(() => {
+    bo = mover("bo", bos_dates, :waiting)
+    _ = write(bo, "2026-06-20", "Halfway")
+    _ = write(bo, "2027-03-01", "Just for me", is_shared: false)
+    expect timeline(mover("cy", cys_dates, :waiting)) == ["2027-03-03 Halfway"]
+    expect timeline(bo) == ["2026-06-20 Halfway", "2027-03-01 Just for me"]
+  })
+}
+
 test "a withdrawn entry leaves everyone's timeline but its writer's" with scenarios {
   play(() => {
     (ann, cy) = (mover("ann", anns_dates, :living), mover("cy", cys_dates, :waiting))

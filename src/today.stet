@@ -14,7 +14,7 @@ export query reading(user: User, db: State, now: Now) -> Reading? {
   progress = try diary.progress(user, db, now)
   (stage, today) = (progress.journey.stage, progress.today.day_number())
 
-  var others = timeline_of(db, user, now, progress.course)
+  var others = timeline_of(db, user, progress.course)
   others.retain(placed => placed.written.source.writer_id != user.id)
   present = others.filter(placed => placed.stage() == stage and placed.day <= today)
   coming = others.filter(placed => Int(placed.stage()) >= Int(stage) and placed.day > today)
