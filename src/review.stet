@@ -1,12 +1,8 @@
-// What coordinators do: look over the shared entries, and mark the advice that's outdated.
+// What coordinators do: decide whether an entry's advice is outdated.
 import calls { Seen }
-import fields
-import time
 import server/backend { Now, Staff }
-import ../share/milestones { Stage }
 import ../share/profile { Profile }
-import ../share/stretch { course_of }
-import ../share/writing { Note, Topic, Writing }
+import ../share/writing { Note, Writing }
 import ./access
 import ./access { Readable }
 import ./account
@@ -14,34 +10,6 @@ import ./state { Mark, State }
 
 // `revised` is an outdated entry that its writer has edited since it was marked.
 pub type Status = reported | revised | outdated | current
-
-pub data Listed {
-  key id: Text,
-  title: Text,
-  writer: Text,
-  stage: Stage,
-  topic: Topic,
-  date: time.Date,
-  status: Status,
-}
-
-pub Listed is fields.Fields
-
-export query list(staff: Staff, db: State) -> List<Listed> {
-  access.reviewable_entries(db, staff).map(found => {
-    writing = found.entry.writing
-    course = course_of(found.diary.journey, writing.date)
-    Listed {
-      id: found.id,
-      title: writing.title,
-      writer: account.name_of(db, found.writer_id),
-      stage: course.stage_at(writing.date.day_number()),
-      topic: writing.topic,
-      date: writing.date,
-      status: status_of(db, found),
-    }
-  })
-}
 
 pub data ShownMark { reason: Text, coordinator: Text, marked_at: Moment }
 
@@ -107,7 +75,7 @@ fn case_of(db: State, found: Readable) -> Case {
   }
 }
 
-fn status_of(db: State, found: Readable) -> Status {
+pub fn status_of(db: State, found: Readable) -> Status {
   if db.reports.count_under(found.id) > 0 { return :reported }
   mark = db.marks.get(found.id) else return :current
   if found.entry.is_revised_since(mark) { :revised } else { :outdated }

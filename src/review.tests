@@ -4,6 +4,7 @@ import ./diary { mover, set_dates }
 import ./entries { as_seen, retitle, write }
 import ./main { play }
 import ./people { invited }
+import ./review_list { titles }
 import ./timeline { anns_dates, cys_dates, timeline }
 import ./today
 
@@ -53,7 +54,7 @@ test "a writer can't lift a mark by editing or sharing again" with scenarios {
     mark(kim, id, "Still the old fee.")
     expect kim.send(Server.review.one(id)).status is :outdated
     ann.send(Server.entries.delete(as_seen(ann, id)))
-    expect kim.send(Server.review.list()).is_empty()
+    expect titles(kim).is_empty()
   })
 }
 
@@ -62,7 +63,7 @@ test "a mover can't review, even their own entry" with scenarios {
     (ann, cy, kim, id) = cast()
     seen = case_seen_by(kim, id)
     for who in [ann, cy] {
-      expect who.send(Server.review.list()) fails e and e.kind is :forbidden
+      expect titles(who) fails e and e.kind is :forbidden
       expect who.send(Server.review.mark_outdated(seen, "No.")) fails e and e.kind is :forbidden
       expect who.send(Server.review.mark_current(seen)) fails e and e.kind is :forbidden
     }
@@ -74,7 +75,7 @@ test "a coordinator can't read or mark an entry once it's withdrawn" with scenar
     (ann, _, kim, id) = cast()
     seen = case_seen_by(kim, id)
     ann.send(Server.entries.withdraw(id))
-    expect kim.send(Server.review.list()).is_empty()
+    expect titles(kim).is_empty()
     expect kim.send(Server.review.one(id)) fails e and e.kind is :not_found
     expect kim.send(Server.review.mark_outdated(seen, "Old.")) fails e and e.kind is :not_found
   })

@@ -11,6 +11,7 @@ import ./people
 import ./reset
 import ./responses
 import ./review
+import ./review_list
 import ./state { database }
 import ./timeline
 import ./today
@@ -33,6 +34,7 @@ pub fn add(edit router: backend.Router) {
   reset.add_routes(edit router)
   responses.add_routes(edit router)
   review.add_routes(edit router)
+  review_list.add_routes(edit router)
   timeline.add_routes(edit router)
   today.add_routes(edit router)
   backend.add_sign_out(edit router, database)

@@ -1,5 +1,4 @@
 // Everyone's entries on the reader's own dates, a stage at a time.
-import text_search
 import server/backend { Now, User }
 import ../share/milestones { Stage }
 import ../share/profile { Profile }
@@ -7,10 +6,10 @@ import ../share/progress { Progress }
 import ../share/writing { Topic }
 import ./access
 import ./access { Readable }
-import ./account
 import ./cards { Card, card, timeline_of }
 import ./diary
 import ./line_up { Placed }
+import ./search
 import ./state { State }
 
 pub data Filter {
@@ -80,9 +79,5 @@ fn Filter.passes(self, db: State, user: User, source: Readable, reader: Profile)
   if @topic is some(topic) and topic != writing.topic { return false }
   if @only_my_province and profile.province != reader.province { return false }
   if @only_thanked and not db.thanks.has((source.id, user.id)) { return false }
-  if @search.is_blank() { return true }
-
-  writer = account.name_of(db, source.writer_id)
-  text = text_search.fold("{writing.title} {writing.body} {writer} {profile.route()}")
-  text_search.fold(@search).words().list().all(word => text.contains(word))
+  search.matches(db, source, @search)
 }

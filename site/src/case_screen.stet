@@ -83,5 +83,5 @@ view DecisionForm(case: Case) {
 
 fn finish(outcome: Str) {
   toasts.show(outcome, kind: :success)
-  router.push("/review")
+  router.return_to("/review")
 }

@@ -1,14 +1,45 @@
 // The coordinators' table of shared entries. Those that need a decision come first.
 import locale
-import extra/data_table { DataTable, FilterOption }
+import extra/data_table { DataTable, FilterOption, Query }
 import ../../share/milestones { Stage }
 import ../../share/writing { Topic }
-import ../../src/review { Listed, Status }
+import ../../src/review { Status }
+import ../../src/review_list
 import ./layout { Shell }
 
-view ReviewScreen() at "/review" in Shell {
-  live listed = await Server.review.list()
-  live table = data_table.table(@listed, row => row.id, columns(), default_sort: "status,date")
+view ReviewScreen(
+  edit search: Text = "",
+  edit filter: Text = "",
+  edit sort: Text = "",
+  edit page: Int = 1,
+  edit page_size: Int = 25,
+) at "/review" in Shell {
+  live query = Query {
+    search: @search,
+    filter: @filter,
+    sort: @sort,
+    page: @page,
+    page_size: @page_size,
+  }
+
+  live found = await Server.review_list.overview(Query {
+    search: @search,
+    filter: @filter,
+    sort: @sort,
+    page: @page,
+    page_size: @page_size,
+  })
+
+  live table = data_table.table(
+    @found.page.rows,
+    row => row.id,
+    columns(),
+    @query,
+    default_sort: "status",
+    server_total: @found.page.total,
+    is_loading: @found.page.query != @query,
+    on.query: (@search, @filter, @sort, @page, @page_size) = value.parts(),
+  )
 
   <title>"Review"</title>
   <hgroup>
@@ -16,19 +47,11 @@ view ReviewScreen() at "/review" in Shell {
     <p>"Rules, fees and forms change. Mark the advice that would now mislead someone."</p>
   </hgroup>
   <dl class="stats">
-    <div>
-      <dt>"Waiting for you"</dt>
-      <dd>"{@listed.count(row => row.status is :reported | :revised)}"</dd>
-    </div>
-    <div>
-      <dt>"On timelines"</dt><dd>"{@listed.count(row => row.status is :reported | :current)}"</dd>
-    </div>
-    <div>
-      <dt>"Hidden as outdated"</dt>
-      <dd>"{@listed.count(row => row.status is :outdated | :revised)}"</dd>
-    </div>
+    <div><dt>"Waiting for you"</dt><dd>"{@found.waiting}"</dd></div>
+    <div><dt>"On timelines"</dt><dd>"{@found.shown}"</dd></div>
+    <div><dt>"Hidden as outdated"</dt><dd>"{@found.hidden}"</dd></div>
   </dl>
-  if @listed.is_empty() {
+  if @found.shown + @found.hidden == 0 {
     <p class="empty">"Nobody has shared an entry yet."</p>
   } else {
     <DataTable table={@table} label="Shared entries">

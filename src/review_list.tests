@@ -1,0 +1,37 @@
+import test_tabs { css, wait }
+import server/scenarios { TestClient }
+import ../share/writing { Writing }
+import ./diary { mover }
+import ./entries { write }
+import ./main { play }
+import ./review { cast, mark }
+import ./samples { writing_of }
+import ./timeline { bos_dates }
+
+pub fn titles(coordinator: TestClient, query: Query = Query {}) -> List<Text> {
+  coordinator.send(Server.review_list.overview(query)).page.rows.map(row => row.title)
+}
+
+test "the table is searched, filtered, sorted and paged" with scenarios, test_tabs {
+  play(() => {
+    (ann, _, kim, _) = cast()
+    bo = mover("bo", bos_dates, :living)
+    mark(kim, write(bo, "2026-08-20", "rent", topic: :housing))
+    _ = ann.send(
+      Server.entries.add(Writing { ..writing_of("2026-01-05", "Scans"), body: "It's $85." }, true)
+    )
+
+    expect titles(kim) == ["rent", "Scans", "Fees"]
+    expect titles(kim, Query { sort: "title" }) == ["Fees", "rent", "Scans"]
+    expect titles(kim, Query { sort: "-date" }) == ["rent", "Fees", "Scans"]
+    expect titles(kim, Query { sort: "stage" }) == ["Scans", "Fees", "rent"]
+    expect titles(kim, Query { filter: "stage:waiting,stage:landing" }) == ["rent", "Fees"]
+    expect titles(kim, Query { filter: "topic:everyday,status:outdated" }).is_empty()
+    expect titles(kim, Query { page: 2, page_size: 2 }) == ["Fees"]
+
+    tab = kim.open_tab("/review")
+    tab.type(css("input[type=search]"), "$85")
+    wait(2s)
+    expect tab.texts(css("tbody a")) == ["Scans"] and tab.texts(css(".stats dd")) == ["0", "2", "1"]
+  })
+}

@@ -1,0 +1,15 @@
+// Finding entries by what someone typed.
+import text_search
+import ./access { Readable }
+import ./account
+import ./state { State }
+
+// Whether each typed word is in the entry, its writer's name or their route. Case and accents don't
+// matter.
+pub fn matches(db: State, found: Readable, typed: Str) -> Bool {
+  if typed.is_blank() { return true }
+
+  (writing, writer) = (found.entry.writing, account.name_of(db, found.writer_id))
+  text = text_search.fold("{writing.title} {writing.body} {writer} {found.diary.profile.route()}")
+  text_search.fold(typed).words().list().all(word => text.contains(word))
+}
