@@ -1,39 +1,109 @@
-import calls { Seen }
+import calls { Edit, Seen }
 import server/access_test { Customer }
-import server/scenarios { anonymous }
+import server/scenarios { TestClient, anonymous }
 import server/two_worlds
+import ../share/profile { Profile }
+import ../share/writing { Writing }
 import ./account { joined, signed_in }
 import ./diary
-import ./diary { set_dates }
+import ./diary { Details, set_dates }
+import ./entries
 import ./entries { write }
 import ./main { play }
+import ./movers
 import ./people { invited }
-import ./samples { day, every_month, journey_of, sample_profile }
-import ../share/profile { Profile }
+import ./responses
+import ./review { mark }
+import ./samples { day, days, every_month, journey_of, sample_profile, writing_of }
 
-// This fails if a user can see or change what's another's, or use what's only for staff. It finds
-// each export by itself, so keep it when you replace the example. If the app is meant to share
-// something, list that here.
+// This fails if a user can see or change what's another's, or use what's only for coordinators. It
+// finds each export by itself.
 test "each route keeps users apart" with scenarios {
   set_time_limit(5m)
   access_test.run(play, set_up_users, [
     :shared("/_calls/account/join"),
     :shared("/_calls/reset/*"),
 
-    // These show shared entries and their writers to every mover.
-    :shared_reply("/_calls/movers/*"),
+    // These are about shared entries and their writers. The tests below check what they keep back.
+    :shared("/_calls/movers/*"),
     :shared_reply("/_calls/timeline/*"),
     :shared_reply("/_calls/today/*"),
+    :shared_input("/_calls/responses/*", "id"),
   ])
 }
 
-// The test above lets a `:shared` route send anything. This one plays a scene twice, changing only
-// a secret, and fails if any route then sends an outsider something different. Copy it for each
-// thing that your app hides, such as a private title or a bid.
-test "only staff can tell what a member's email address is" with scenarios {
+// ## Secrets
+// Each of these plays a scene twice, changing only a secret, and fails if any route then sends an
+// outsider something different.
+
+test "nobody can tell what a withdrawn entry says, not even a coordinator" with scenarios {
   set_time_limit(5m)
   two_worlds.run(play, worlds => {
-    (admin, (bo, _)) = (signed_in("admin"), invited("bo"))
+    (ann, cy, admin) = (active(joined("ann")), active(invited("cy").0), active(signed_in("admin")))
+    id = write(ann, "2026-09-10", "Photos")
+    ann.send(Server.entries.withdraw(id))
+    _ = worlds.secretly_either(
+      owner: ann,
+      outsiders: [cy, admin, anonymous()],
+      () => ann.post_call(rewriting(id, "2026-09-11", "Homesick")),
+      () => ann.post_call(rewriting(id, "2027-02-20", "Happy")),
+    )
+  })
+}
+
+test "no other mover can tell what an outdated entry says" with scenarios {
+  set_time_limit(5m)
+  two_worlds.run(play, worlds => {
+    (ann, cy) = (active(invited("ann").0), active(invited("cy").0))
+    id = write(ann, "2026-09-10", "Photos")
+    mark(signed_in("admin"), id)
+    _ = worlds.secretly_either(
+      owner: ann,
+      outsiders: [cy, anonymous()],
+      () => ann.post_call(rewriting(id, "2026-09-11", "Fees")),
+      () => ann.post_call(rewriting(id, "2027-02-20", "Forms")),
+    )
+  })
+}
+
+test "nobody can tell the dates of a mover who shares no entries" with scenarios {
+  set_time_limit(5m)
+  two_worlds.run(play, worlds => {
+    (ann, cy, admin) = (joined("ann"), active(invited("cy").0), active(signed_in("admin")))
+    set_dates(ann, every_month, :waiting)
+    _ = write(ann, "2026-09-10", "Photos", is_shared: false)
+    was = ann.send(Server.diary.mine())
+    now = Details {
+      profile: sample_profile(),
+      dates: days(every_month.replace("-01", "-02")),
+      stage: :living,
+    }
+
+    _ = worlds.secretly(
+      owner: ann,
+      outsiders: [cy, admin, anonymous()],
+      () => ann.post_call(Server.diary.save(Edit.of(was, now))),
+    )
+  })
+}
+
+test "a writer can't tell that their entry has been reported" with scenarios {
+  set_time_limit(5m)
+  two_worlds.run(play, worlds => {
+    (ann, cy) = (active(invited("ann").0), active(invited("cy").0))
+    id = write(ann, "2026-09-10", "Photos")
+    _ = worlds.secretly(
+      owner: cy,
+      outsiders: [ann, anonymous()],
+      () => cy.post_call(Server.responses.report(id, "That's wrong.")),
+    )
+  })
+}
+
+test "only coordinators can tell what a mover's email address is" with scenarios {
+  set_time_limit(5m)
+  two_worlds.run(play, worlds => {
+    (admin, bo) = (active(signed_in("admin")), active(invited("bo").0))
     _ = worlds.secretly_either(
       owner: admin,
       outsiders: [bo, anonymous()],
@@ -42,6 +112,20 @@ test "only staff can tell what a member's email address is" with scenarios {
     )
   })
 }
+
+// Has someone start a diary and use it, so that the tests learn how to make those calls.
+fn active(who: TestClient, origin: Str = "Lagos") -> TestClient {
+  set_dates(who, every_month, :waiting, profile: Profile { ..sample_profile(), origin })
+  who.send(Server.diary.reach(Seen.of(journey_of(every_month, :waiting)), day("2026-10-01")))
+  _ = write(who, "2026-10-10", "Packing")
+  copy who
+}
+
+fn rewriting(id: Text, date: Str, title: Str) -> calls.ExportCall<Writing> {
+  Server.entries.update(id, Edit.of(writing_of("2026-09-10", "Photos"), writing_of(date, title)))
+}
+
+// ## The access test's users
 
 // List what a lower role may use after `except`, so that a route that's added later is refused too.
 const only_for_admins = """
@@ -57,10 +141,13 @@ fn set_up_users(name: Str) -> Customer {
   ((clerk, _), (leaver, leaver_id)) =
     (invited("clerk-{name}", :coordinator), invited("left-{name}", :coordinator))
   for who in [copy user, copy leaver] {
-    set_dates(who, every_month, :waiting, profile: Profile { ..sample_profile(), origin: name })
-    who.send(Server.diary.reach(Seen.of(journey_of(every_month, :waiting)), day("2026-10-01")))
-    _ = write(who, "2026-09-10", "A secret of {name}", is_shared: false)
+    _ = write(active(who, origin: name), "2026-09-10", "A secret of {name}", is_shared: false)
   }
+
+  shared_id = write(leaver, "2026-09-11", "Photos")
+  user.send(Server.responses.set_helped(shared_id, true))
+  user.send(Server.responses.report(shared_id, "Wrong, says {name}"))
+  _ = user.send(Server.movers.story(leaver_id))
 
   Customer {
     people: [user],
