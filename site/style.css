@@ -37,7 +37,7 @@ h2 { font-family: var(--font-heading); font-size: 1.4rem }
 
 /* Entries */
 .entry { display: flex; flex-direction: column; gap: .5rem; min-width: 0; overflow-wrap: anywhere }
-.entry > * { margin-block: 0 }
+.entry > * { max-width: none; margin-block: 0 }
 .entry.hidden-entry { border-style: dashed; border-color: var(--input); background: none; box-shadow: none }
 .entry-title { font-family: var(--font-heading); margin-top: .25rem; font-size: 1.3rem; line-height: 1.25 }
 .entry-body { font-family: var(--font-heading); font-size: 1.1rem; line-height: 1.55; white-space: pre-wrap }

@@ -103,6 +103,7 @@ test "reaching a milestone late moves up the plans that it overtook" with scenar
     tab.type("When did it happen?", "2027-02-20")
     tab.click("Save")
     expect tab.texts(css("h1")) == ["Packing up"] and tab.count(css("dialog")) == 0
+    expect tab.is_visible("Congratulations! Your timeline has moved on.")
     expect ann.send(Server.diary.mine())?.dates
       == days("2026-12-01 2027-01-01 2027-02-20 2027-02-20 2027-04-01 2027-08-01")
   })

@@ -24,8 +24,8 @@ test "movers who share are listed, and only finished stages set the pace"
     expect tab.texts(css(".who small"))[3] == "Lagos → Calgary · 2 entries"
     expect tab.texts(css(".paces .figure"))
       == ["31 days", "60 days", "25 days", "35 days", "111 days"]
-    expect tab.texts(css(".paces dd:last-child"))[..2]
-      == ["The median of 3, from 10 to 61", "The median of 2, from 20 to 100"]
+    expect tab.texts(css(".paces dd:not(.figure)"))[..4]
+      == ["Median of 3 movers", "Between 10 and 61", "Median of 2 movers", "Between 20 and 100"]
 
     // Bo's move is the longest. It's 306 days, with his last stage as he planned it.
     // The piece for his 10 days of packing is too narrow to show its number.

@@ -33,7 +33,7 @@ view DatesScreen(arrival: Day? = none) at "/dates" in Shell {
     }
   >
     <div class="columns">
-      <div class="card stack wide">
+      <div class="card stack">
         <h2>"Milestones"</h2>
         <p class="muted">
           if @saved is none { "These dates are only a guess, so correct them. " }

@@ -1,5 +1,5 @@
 .byline { display: flex; flex-wrap: wrap; align-items: center; gap: .25rem .6rem; margin-bottom: .25rem }
-.byline > div { display: grid; flex: 1 1 11rem; line-height: 1.3 }
+.byline > div { display: grid; flex: 1 1 15rem; line-height: 1.3 }
 .byline a { color: inherit; text-decoration: none }
 .byline a:hover { text-decoration: underline }
 .byline small { color: var(--muted-foreground) }
@@ -10,3 +10,5 @@
 .dated { display: grid; gap: .35rem }
 .when { display: flex; align-items: center; gap: .5rem; margin: 0; color: var(--muted-foreground); font-size: .875rem }
 .when::before { content: ""; flex: none; width: .55rem; height: .55rem; border-radius: 50%; background: var(--stage) }
+
+.position { margin-inline-end: auto }

@@ -35,7 +35,7 @@ pub view EntryCard(card: Card) {
       <span class="position">
         {wording.position(card.position, whose: if card.is_own { "your" } else { "their" })}
       </span>
-      <span>"· Written {locale.date(card.writing.date, :month_and_year)}"</span>
+      <span>"Written {locale.date(card.writing.date, :month_and_year)}"</span>
       if not card.is_shared {
         <span class="badge"><Icon name={icons.lock}/>"Only you can see this"</span>
       }

@@ -40,13 +40,12 @@ view PaceFigure(pace: Pace) {
   <div class="stage-{pace.stage.name}">
     <dt>{pace.stage.title}</dt>
     <dd class="figure">{wording.days(pace.median)}</dd>
-    <dd>
-      if pace.movers == 1 {
-        "From one mover"
-      } else {
-        "The median of {pace.movers}, from {pace.shortest} to {pace.longest}"
-      }
-    </dd>
+    if pace.movers == 1 {
+      <dd>"From one mover"</dd>
+    } else {
+      <dd>"Median of {pace.movers} movers"</dd>
+      <dd>"Between {pace.shortest} and {pace.longest}"</dd>
+    }
   </div>
 }
 

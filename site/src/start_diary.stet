@@ -2,9 +2,12 @@
 import icons { Icon }
 import router
 import ../../share/journey { Day }
+import ../../src/account
 import ./layout { Field }
 
 pub view StartDiary() {
+  live is_coordinator = Server.account.is_staff()
+
   <div class="card stack start-diary">
     <Icon name={icons.plane_landing}/>
     <h1>"Start with your own move"</h1>
@@ -20,6 +23,9 @@ pub view StartDiary() {
       />
       <button class="primary">"Continue"</button>
     </form>
+    if @is_coordinator == true {
+      <p class="muted">"Not moving yourself? " <a href="/review">"Go and review entries"</a> "."</p>
+    }
   </div>
 }
 

@@ -1,4 +1,4 @@
-figure { display: grid; margin: 0 }
+figure { display: grid; margin: 1rem 0 2rem }
 figure > * { margin-block: 0 }
 figure > p { padding-block: .5rem; color: var(--muted-foreground) }
 strong { color: var(--foreground) }
@@ -9,5 +9,6 @@ line { stroke: var(--foreground); stroke-width: 1.25; opacity: .45 }
 circle { fill: var(--foreground); stroke: var(--card); stroke-width: 1.5 }
 g:hover > line { stroke-width: 2.5; opacity: 1 }
 
-.yours { position: relative }
-.pin { position: absolute; bottom: -.5rem; width: .9rem; height: .9rem; border-radius: 50%; background: var(--here); outline: 2px solid var(--card); translate: -50% 0 }
+.yours { position: relative; margin-bottom: 1.1rem }
+.pin { position: absolute; top: 100%; display: grid; justify-items: center; color: var(--here); font-size: .8rem; font-weight: 600; line-height: 1.2; translate: -50% 0 }
+.pin::before { content: ""; border: .4rem solid transparent; border-top: 0; border-bottom: .5rem solid }

@@ -35,11 +35,7 @@ pub view StretchDiagram(writer: Str, theirs: Progress, yours: Progress, cards: L
     <div class="yours">
       <StageBar progress={yours} scale={yours.course.total_days()}/>
       if yours.position().length is not none {
-        <span
-          class="pin"
-          style.left="{across(yours.course, @today)}%"
-          data-tip="You are here"
-        ></span>
+        <span class="pin" style.left="{across(yours.course, @today)}%">"Today"</span>
       }
     </div>
     <p><strong>"You"</strong>" · {wording.days(yours.course.total_days())}"</p>

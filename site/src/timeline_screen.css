@@ -19,11 +19,20 @@
 h2 { display: flex; flex-wrap: wrap; align-items: center; gap: .6rem; margin: 0; font-size: 1.25rem; line-height: 1.6rem }
 h2 > .badge { font-family: var(--font-sans) }
 .today, .today .date { color: var(--here); font-weight: 600; line-height: 1.6rem }
+.today { scroll-margin-block: 40vh }
 .rail > .today::before { background: var(--here) }
 .rail > .gap::before { content: none }
 .gap > p { grid-column: -2 }
 
+/* Every stage stays in sight, so that nobody has to guess that the row scrolls. */
+@media (width < 60rem) {
+  .stage-tabs { display: grid; grid-template-columns: repeat(4, minmax(0, 1fr)); gap: 0 .5rem }
+  .stage-tabs > :global([role=tab]) { align-items: start; white-space: normal }
+  .stage-tab, .stage-tab small { font-size: .8rem; line-height: 1.25 }
+}
+
 @media (width < 40rem) {
+  .filters > input { flex-grow: 1 }
   .rail { --line: .5rem }
   .rail > li { --top: .8rem; grid-template-columns: minmax(0, 1fr); padding-inline-start: 1.6rem }
   .date { text-align: start }

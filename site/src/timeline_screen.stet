@@ -1,4 +1,5 @@
 // Everyone's entries on the reader's own dates, a stage at a time.
+import icons { Icon }
 import locale
 import time
 import extra/data_table/pagination { Pagination }
@@ -32,10 +33,17 @@ view TimelineScreen(
 
   <title>"Timeline"</title>
   if @found is some(found) {
-    <hgroup>
-      <h1>"Your timeline"</h1>
-      <p>"Everyone's entries, stretched to fit your own dates."</p>
-    </hgroup>
+    <header>
+      <hgroup>
+        <h1>"Your timeline"</h1>
+        <p>"Everyone's entries, stretched to fit your own dates."</p>
+      </hgroup>
+      if found.cards_before_today is some(count) and count > 0 {
+        <button on.click={Window.scroll_into_view("today")}>
+          <Icon name={icons.arrow_down}/>"Jump to today"
+        </button>
+      }
+    </header>
     <div class="row filters" on.input={@page = none}>
       <input type="search" aria-label="Search" placeholder="Search entries" value={edit @search}/>
       <select aria-label="Topic" value={edit @topic}>
@@ -129,7 +137,9 @@ view MilestoneStop(milestone: Milestone, journey: Journey, today: time.Date) {
 }
 
 view TodayStop(today: time.Date) {
-  <li class="today"><RailDate date={today} today={today}/><strong>"You are here"</strong></li>
+  <li id="today" class="today">
+    <RailDate date={today} today={today}/><strong>"You are here"</strong>
+  </li>
 }
 
 view RailDate(date: time.Date, today: time.Date) {
