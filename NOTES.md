@@ -33,3 +33,5 @@ The rules:
 - When a milestone is reached late, any later plan that it overtook moves up to that date.
 - A report hides nothing by itself. Only coordinators see it, and marking the entry or finding it accurate clears its reports.
 - Other people see a mover's name, places and dates only while one of their entries is shared. How long a stage usually takes is worked out from those movers who have finished it.
+- A search looks for every word among its first 200 bytes, ignoring case and accents.
+- Disabling an account leaves its shared entries in place.

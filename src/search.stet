@@ -4,6 +4,9 @@ import ./access { Readable }
 import ./account
 import ./state { State }
 
+// In bytes. The rest is ignored, so that a pasted book can't keep the server busy.
+const longest_search = 200
+
 // Whether each typed word is in the entry, its writer's name or their route. Case and accents don't
 // matter.
 pub fn matches(db: State, found: Readable, typed: Str) -> Bool {
@@ -11,5 +14,8 @@ pub fn matches(db: State, found: Readable, typed: Str) -> Bool {
 
   (writing, writer) = (found.entry.writing, account.name_of(db, found.writer_id))
   text = text_search.fold("{writing.title} {writing.body} {writer} {found.diary.profile.route()}")
-  text_search.fold(typed).words().list().all(word => text.contains(word))
+  text_search.fold(typed.first_bytes(longest_search))
+    .words()
+    .list()
+    .all(word => text.contains(word))
 }
