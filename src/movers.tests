@@ -54,6 +54,9 @@ test "a mover's page draws each entry from their day to the reader's" with scena
     expect tab.attribute(css("polygon.stage-waiting"), "points")
       == "14.62,0 24.06,0 37.45,100 12.76,100"
 
+    // Today is 59 days into Cy's.
+    expect tab.attribute(css("figure .pin"), "style")?.contains("24.28%") == true
+
     for id in ids { ann.send(Server.entries.withdraw(id)) }
     tab.reload()
     expect tab.is_visible("This mover isn't sharing any entries.")

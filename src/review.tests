@@ -151,6 +151,7 @@ test "a coordinator marks an entry, its writer revises it, and it comes back"
     expect office.texts(css(".stats dd")) == ["0", "1", "1"]
     expect not reader.is_visible("Fees")
     expect writer.has_text(css(".note"), "It costs more now.")
+    expect ann.open_tab("/timeline?stage=waiting").is_visible("Marked outdated")
 
     writer.click("Edit Fees")
     writer.type("Your entry", "It costs $155.")

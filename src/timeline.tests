@@ -65,7 +65,9 @@ test "what's written while a permit is overdue is still about the wait" with sce
   play(() => {
     late = mover("bo", bos_dates, :waiting)
     _ = write(late, "2027-03-01", "Still nothing")
-    expect timeline(mover("cy", cys_dates, :waiting)) == ["2027-04-01 Still nothing"]
+    _ = write(late, "2026-06-20", "Day 50 of what is now 305")
+    expect timeline(mover("cy", cys_dates, :waiting))
+      == ["2027-02-10 Day 50 of what is now 305", "2027-04-01 Still nothing"]
   })
 }
 
@@ -132,6 +134,9 @@ test "the timeline shows a stage's entries on the reader's dates" with scenarios
     expect tab.texts(css(".rail .date")) == ["Feb 1", "Feb 16", "Mar 1", "Mar 3", "Apr 2"]
     expect tab.texts(css(".rail h3, .rail .today strong")) == ["Medical", "You are here", "Halfway"]
     expect tab.texts(css(".position")) == ["Day 6 of their 20", "Day 51 of their 100"]
+    expect tab.texts(css(".position + span")) == ["Written February 2026", "Written June 2026"]
+    expect tab.count(css(`.meter > [style*="25%"]`)) == 1
+    expect tab.texts(css(".milestone .badge")) == ["Planned"]
     expect tab.texts(css(".byline strong")) == ["ann", "bo"]
     expect tab.texts(css(".stage-tab small")) == [
       "0 entries", "0 entries", "2 entries · now", "0 entries", "1 entry", "0 entries", "0 entries",
@@ -157,5 +162,29 @@ test "a withdrawn entry leaves a timeline that's already open" with scenarios, t
     ann.open_tab("/diary").click("Withdraw Medical")
     wait(3s)
     expect not tab.is_visible("Medical")
+  })
+}
+
+test "today comes after today's entries, and a passed plan is overdue" with scenarios, test_tabs {
+  play(() => {
+    late = mover("bo", bos_dates, :waiting)
+    _ = write(late, "2027-03-01", "Still nothing")
+    tab = late.open_tab("/timeline")
+    expect tab.texts(css(".rail h3, .rail .today strong")) == ["Still nothing", "You are here"]
+    expect tab.texts(css(".milestone .badge")) == ["Overdue"]
+  })
+}
+
+test "a long stage has pages, and a new filter starts at today's" with scenarios, test_tabs {
+  play(() => {
+    bo = mover("bo", bos_dates, :living)
+    for i in 1..=27 { _ = write(bo, "2026-08-01", "Late {i}") }
+    tab = mover("cy", cys_dates, :waiting).open_tab("/timeline")
+    expect tab.texts(css(".milestone .date")) == ["Feb 1"]
+    tab.click(css("main nav button", text: "2"))
+    expect tab.texts(css("h3")) == ["Late 26", "Late 27"]
+    expect tab.texts(css(".milestone .date")) == ["Apr 2"]
+    tab.type("Topic", "Everyday life")
+    expect tab.count(css("h3")) == 25
   })
 }

@@ -23,6 +23,10 @@ test "today has the nearest entries on each side, by other people" with scenario
     expect tab.attribute(css(".pin"), "aria-label") == "You are here, 46% of the way"
     expect tab.texts(css(".track small")) == ["Jan 1", "Feb 1", "Apr 2", "May 2", "Jun 1", "Sep 1"]
     expect tab.texts(css(".track .reached strong")) == ["Accepted", "Applied"]
+    for (stage, width) in [("paperwork", ": 100%"), ("waiting", ": 46%"), ("packing", ": 0%")] {
+      expect tab.attribute(css(".track .stage-{stage} .done"), "style")?.contains(width) == true
+    }
+
     expect tab.texts(css(".present h3")) == ["10", "20", "30", "47"]
     expect tab.texts(css(".coming h3")) == ["50", "90", "Permit", "Landed"]
     expect tab.texts(css(".present .when")).map(text => Text(text.cut_text(" for").0))
