@@ -17,7 +17,7 @@ The rules:
 3. Only its owner can change a diary, its dates or its entries. A coordinator or an admin can't.
 4. An entry that's withdrawn or marked outdated leaves everyone else's timeline.
 5. Nobody but its writer can read an entry that's private or withdrawn, not even a coordinator.
-6. Only a coordinator can mark an entry as outdated, or lift the mark. Editing or sharing it again doesn't lift it.
+6. Only a coordinator can mark an entry as outdated, or lift the mark. Its writer still sees it, with the reason. Editing or sharing it again doesn't lift it.
 7. A diary's milestones are in order, and the ones that have happened come first.
 8. No entry, and no milestone that has happened, is dated in the future.
 9. Nobody thanks or reports in someone else's name.
