@@ -11,7 +11,7 @@ import ./state { Diary, Entry, State }
 pub fn own<T>(user: User, stored: Private<T>) -> read T? {
   from stored
 
-  claim if result is not none { stored.owner == user.id }
+  claim (result is not none) == (stored.owner == user.id)
 
   stored.read(private_rows.read_as(user.id))
 }
@@ -45,12 +45,17 @@ pub fn own_entries(db: State, user: User) -> Map<Text, Entry> {
 pub data Readable { id: Text, writer_id: Text, entry: Entry, diary: Diary }
 
 // Either it's the user's own, or it's shared and isn't marked outdated.
+pub spec fn may_read(db: State, user: User, id: Str) -> Bool {
+  saved(db, id) is some(found)
+    and (found.writer_id == user.id or (found.entry.is_shared and db.marks.row(id) is none))
+}
+
 pub spec fn is_on_timeline(db: State, user: User, found: Readable) -> Bool {
-  is_saved(db, found)
-    and (found.writer_id == user.id or (found.entry.is_shared and db.marks.row(found.id) is none))
+  is_saved(db, found) and may_read(db, user, found.id)
 }
 
 pub fn readable(db: State, user: User, id: Str) -> Readable? {
+  claim (result is not none) == may_read(db, user, id)
   claim if result is some(found) { found.id == id and is_on_timeline(db, user, found) }
 
   found = try unwrapped(db, id)
@@ -60,11 +65,20 @@ pub fn readable(db: State, user: User, id: Str) -> Readable? {
 
 pub fn readable_entries(db: State, user: User) -> List<Readable> {
   claim every found in result { is_on_timeline(db, user, found) }
+  claim every id: Text {
+    if may_read(db, user, id) {
+      any found in result { found.id == id }
+    }
+  }
+
+  claim result.all_distinct(found => found.id)
 
   db.entries.all().keys().filter_map(id => readable(db, user, id))
 }
 
 pub fn check_may_respond(db: State, user: User, id: Str) {
+  claim succeeds == (may_read(db, user, id) and db.entries.row(id)?.owner != user.id)
+
   found = readable(db, user, id) else fail no_longer_shared()
   if found.writer_id == user.id { fail calls.forbidden("That's your own entry.") }
 }
@@ -73,18 +87,39 @@ pub fn check_may_respond(db: State, user: User, id: Str) {
 fn no_longer_shared() -> calls.CallError { calls.not_found("That entry is no longer shared.") }
 
 // A coordinator also sees the entries that are marked outdated, but never one that's private.
+pub spec fn may_review(db: State, id: Str) -> Bool {
+  saved(db, id) is some(found) and found.entry.is_shared
+}
+
 pub fn reviewable(db: State, _staff: Staff, id: Str) -> Readable? {
-  claim if result is some(found) { is_saved(db, found) and found.entry.is_shared }
+  claim (result is not none) == may_review(db, id)
+  claim if result is some(found) {
+    found.id == id and is_saved(db, found) and found.entry.is_shared
+  }
 
   found = try unwrapped(db, id)
   if found.entry.is_shared { found } else { none }
 }
 
 pub fn reviewable_entries(db: State, staff: Staff) -> List<Readable> {
+  claim every found in result { is_saved(db, found) and found.entry.is_shared }
+  claim every id: Text {
+    if may_review(db, id) {
+      any found in result { found.id == id }
+    }
+  }
+
+  claim result.size == saved_ids(db).count(id => may_review(db, id))
+
   db.entries.all().keys().filter_map(id => reviewable(db, staff, id))
 }
 
 pub fn entry_to_review(db: State, staff: Staff, id: Str) -> Readable {
+  claim succeeds == may_review(db, id)
+  claim if succeeds {
+    result.id == id and is_saved(db, result) and result.entry.is_shared
+  }
+
   reviewable(db, staff, id) else fail no_longer_shared()
 }
 
@@ -101,10 +136,27 @@ fn unwrapped(db: State, id: Str) -> Readable? {
   }
 }
 
-spec fn is_saved(db: State, found: Readable) -> Bool {
-  db.entries.row(found.id)?.owner == found.writer_id
-    and identical(inside(db.entries.row(found.id)), some(found.entry))
-    and identical(inside(db.diaries.row(found.writer_id)), some(found.diary))
+// ## What's saved, for claims to compare with
+
+pub spec fn saved_ids(db: State) -> List<Text> { db.entries.entries().map(((id, _)) => id) }
+
+// The entry that has this id, with its writer's diary.
+pub spec fn saved(db: State, id: Str) -> Readable? {
+  writer_id = (try db.entries.row(id)).owner
+  Readable {
+    id,
+    writer_id,
+    entry: try inside(db.entries.row(id)),
+    diary: try diary_of(db, writer_id),
+  }
+}
+
+pub spec fn is_saved(db: State, found: Readable) -> Bool {
+  identical(saved(db, found.id), some(found))
+}
+
+pub spec fn diary_of(db: State, user_id: Str) -> Diary? {
+  if db.diaries.row(user_id)?.owner == user_id { inside(db.diaries.row(user_id)) } else { none }
 }
 
 spec fn inside<T>(stored: Private<T>?) -> T? {

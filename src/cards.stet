@@ -33,6 +33,14 @@ pub fn timeline_of(db: State, user: User, reader: Course) -> List<Placed> {
     },
   })
 
+  prove every first in written {
+    every second in written {
+      if first.source.writer_id == second.source.writer_id {
+        identical(first.course, second.course)
+      }
+    }
+  }
+
   line_up(written, reader)
 }
 

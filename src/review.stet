@@ -27,6 +27,14 @@ pub data Case {
 }
 
 export query one(staff: Staff, db: State, id: Text) -> Case {
+  // A coordinator can open every shared entry, and no other.
+  claim succeeds == access.may_review(db, id)
+  claim if succeeds {
+    access.saved(db, id) is some(found)
+      and (result.id, result.writing, result.profile)
+        == (id, found.entry.writing, found.diary.profile)
+  }
+
   case_of(db, access.entry_to_review(db, staff, id))
 }
 
@@ -38,6 +46,10 @@ export mutation mark_outdated(
   seen: Seen<Case>,
   reason: Note,
 ) {
+  claim if succeeds { access.may_review(old db, seen.value.id) }
+  claim if succeeds { db.marks.row(seen.value.id)?.reason == reason }
+  claim db.marks.differs_only_at(old db.marks, seen.value.id)
+
   found = unchanged(db, staff, seen)
   mark = Mark { reason, coordinator_id: staff.id, marked_at: now, revision: found.entry.revision }
   db.marks.put(found.id, mark)
@@ -46,6 +58,10 @@ export mutation mark_outdated(
 
 // Lifts the mark, or dismisses the reports.
 export mutation mark_current(staff: Staff, edit db: State, seen: Seen<Case>) {
+  claim if succeeds { access.may_review(old db, seen.value.id) }
+  claim if succeeds { db.marks.row(seen.value.id) is none }
+  claim db.marks.differs_only_at(old db.marks, seen.value.id)
+
   found = unchanged(db, staff, seen)
   db.marks.remove(found.id)
   _ = db.reports.remove_range(:under(found.id))

@@ -30,15 +30,25 @@ pub Listed is fields.Fields
 pub data Overview { page: ServerPage<Listed>, waiting: Int, shown: Int, hidden: Int }
 
 export query overview(staff: Staff, db: State, query: Query) -> Overview {
+  // Each row is of a shared entry, whatever was searched for.
+  claim succeeds and every row in result.page.rows { lists_shared_entry(db, row) }
+
+  // The totals count each shared entry once, and no private one.
+  claim succeeds
+    and result.shown + result.hidden == access.saved_ids(db).count(id => access.may_review(db, id))
+
   entries = access.reviewable_entries(db, staff)
   statuses = entries.map(found => status_of(db, found))
 
   var rows =
     entries.filter(found => search.matches(db, found, query.search)).map(found => listed(db, found))
+  prove every row in rows { lists_shared_entry(db, row) }
   keep_chosen(edit rows, query.filter_values("stage"), row => row.stage.name)
   keep_chosen(edit rows, query.filter_values("topic"), row => row.topic.name)
   keep_chosen(edit rows, query.filter_values("status"), row => row.status.name)
+  prove every row in rows { lists_shared_entry(db, row) }
   sort(edit rows, query.order("status"))
+  prove every row in rows { lists_shared_entry(db, row) }
 
   Overview {
     page: query.page_of(rows),
@@ -48,7 +58,18 @@ export query overview(staff: Staff, db: State, query: Query) -> Overview {
   }
 }
 
+spec fn lists_shared_entry(db: State, row: Listed) -> Bool {
+  opaque
+  access.saved(db, row.id) is some(found)
+    and found.entry.is_shared
+    and row.title == found.entry.writing.title
+    and row.topic == found.entry.writing.topic
+    and row.date == found.entry.writing.date
+}
+
 fn listed(db: State, found: Readable) -> Listed {
+  claim if access.is_saved(db, found) and found.entry.is_shared { lists_shared_entry(db, result) }
+
   writing = found.entry.writing
   Listed {
     id: found.id,
@@ -67,10 +88,12 @@ fn keep_chosen(edit rows: List<Listed>, chosen: [Text], name_of: fn(Listed) -> T
 
 // Among equals the oldest comes first, since it's the likeliest to be out of date.
 fn sort(edit rows: List<Listed>, order: data_table.Sort) {
+  claim is_permutation(rows, old rows)
+
   rows.sort_by(row => row.date)
   match order.field {
-    "title" => text_order.sort_by(edit rows, row => row.title)
-    "writer" => text_order.sort_by(edit rows, row => row.writer)
+    "title" => sort_by_text(edit rows, row => row.title)
+    "writer" => sort_by_text(edit rows, row => row.writer)
     "stage" => rows.sort_by(row => Int(row.stage))
     "topic" => rows.sort_by(row => row.topic.title)
     "status" => rows.sort_by(row => Int(row.status))
@@ -78,4 +101,11 @@ fn sort(edit rows: List<Listed>, order: data_table.Sort) {
   }
 
   if order.is_descending { rows.reverse() }
+}
+
+// The library's sort doesn't say that it keeps the same rows, so this does.
+fn sort_by_text(edit rows: List<Listed>, text_of: fn(Listed) -> Text) {
+  claim is_permutation(rows, old rows)
+
+  text_order.sort_by(edit rows, text_of)
 }
