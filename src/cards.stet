@@ -9,22 +9,54 @@ import ./access
 import ./access { Readable }
 import ./account
 import ./line_up { line_up, Placed, Written }
+import ./promises
 import ./state { State }
 
 // Every screen that shows other people's entries to a mover gets them from here.
 pub fn timeline_of(db: State, user: User, reader: Course) -> List<Placed> {
-  claim every placed in result { access.is_on_timeline(db, user, placed.written.source) }
-
-  claim every j in 0..result.size {
-    every i in 0..j {
-      (first, second) = (result[i].written, result[j].written)
-      if first.source.writer_id == second.source.writer_id { first.day() <= second.day() }
+  // It has every entry that the user may read and no other, each on the day that matches its own.
+  claim every placed in result { promises.is_well_placed(db, user, reader, placed) }
+  claim every id: Text {
+    if access.may_read(db, user, id) {
+      any placed in result { placed.written.source.id == id }
     }
   }
 
+  claim promises.is_in_order(result)
+
+  timeline = line_up(with_courses(db, user, reader), reader)
+  prove every placed in timeline { promises.is_well_placed(db, user, reader, placed) }
+  prove every j in 0..timeline.size {
+    every i in 0..j { promises.may_precede(timeline[i], timeline[j]) }
+  } by {
+    promises.one_writer_has_one_course(db, user, reader, timeline[i], timeline[j])
+  }
+
+  timeline
+}
+
+// The entries that the user may read, each with the milestones to stretch it from.
+fn with_courses(db: State, user: User, reader: Course) -> List<Written> {
+  claim every written in result {
+    access.is_on_timeline(db, user, written.source)
+      and identical(written.course, promises.writers_course(db, user, reader, written.source))
+  }
+
+  claim every id: Text {
+    if access.may_read(db, user, id) {
+      any written in result { written.source.id == id }
+    }
+  }
+
+  claim result.all_distinct(written => written.source.id)
+
   entries = access.readable_entries(db, user)
   latest = latest_dates(entries)
-  written = entries.map(source => Written {
+  prove every found in entries {
+    latest.get(found.writer_id) == promises.last_written(db, user, found.writer_id)
+  }
+
+  entries.map(source => Written {
     source,
     course: if source.writer_id == user.id {
       copy reader
@@ -32,20 +64,20 @@ pub fn timeline_of(db: State, user: User, reader: Course) -> List<Placed> {
       writers_progress(source, latest).course
     },
   })
-
-  prove every first in written {
-    every second in written {
-      if first.source.writer_id == second.source.writer_id {
-        identical(first.course, second.course)
-      }
-    }
-  }
-
-  line_up(written, reader)
 }
 
 // The date of each writer's latest entry, by their id.
 pub fn latest_dates(entries: [Readable]) -> Map<Text, time.Date> {
+  claim every found in entries {
+    result.get(found.writer_id) is some(date) and found.entry.writing.date <= date
+  }
+
+  claim every writer_id, date in result {
+    any found in entries {
+      found.writer_id == writer_id and found.entry.writing.date == date
+    }
+  }
+
   var latest = Map<Text, time.Date>()
   for found in entries {
     date = found.entry.writing.date

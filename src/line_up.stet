@@ -4,7 +4,7 @@ import ../share/milestones { Stage }
 import ../share/stretch { Course, stretch, stretch_keeps_order }
 import ./access { Readable }
 
-// An entry, with its writer's milestones as they stand today.
+// An entry, with the milestones that it's stretched from.
 pub data Written { source: Readable, course: Course }
 
 pub fn Written.day(self) -> DayNumber { @source.entry.writing.date.day_number() }
@@ -21,8 +21,14 @@ pub fn line_up(entries: [Written], reader: Course) -> List<Placed> {
     placed.day == stretch(placed.written.day(), placed.written.course, reader)
   }
 
+  claim if entries.all_distinct(entry => entry.source.id) {
+    result.all_distinct(placed => placed.written.source.id)
+  }
+
   // The timeline runs forward.
-  claim every i in 1..result.size { result[i - 1].day <= result[i].day }
+  claim every j in 0..result.size {
+    every i in 0..j { result[i].day <= result[j].day }
+  }
 
   // One writer's entries keep their order, even if they're squeezed into a single day. Ids grow,
   // so those with the same date are in the order that they were added.
@@ -55,7 +61,7 @@ pub fn line_up(entries: [Written], reader: Course) -> List<Placed> {
   placed
 }
 
-spec fn keeps_order(first: Written, second: Written) -> Bool {
+pub spec fn keeps_order(first: Written, second: Written) -> Bool {
   if identical(first.course, second.course) {
     first.day() < second.day()
       or (first.day() == second.day() and first.source.id <= second.source.id)

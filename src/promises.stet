@@ -1,0 +1,101 @@
+// The words that the claims about timelines use. They're written from NOTES.md, in terms of what's
+// saved. None of this runs, so keep it apart from the code that it judges.
+import time
+import server/backend { User }
+import ../share/journey { Day }
+import ../share/stretch { Course, course_of, stretch }
+import ./access { is_on_timeline, may_read, Readable, saved, saved_ids }
+import ./line_up { keeps_order, Placed }
+import ./state { State }
+
+// ## Where an entry lands
+
+// The date of this entry, if it's that writer's and the user may read it.
+pub spec fn date_if_by(db: State, user: User, writer_id: Str, id: Str) -> Day? {
+  found = try saved(db, id)
+  if may_read(db, user, id) and found.writer_id == writer_id {
+    found.entry.writing.date
+  } else {
+    none
+  }
+}
+
+// The date of the writer's latest entry that the user may read.
+pub spec fn last_written(db: State, user: User, writer_id: Str) -> Day? {
+  opaque
+
+  claim every id: Text {
+    if date_if_by(db, user, writer_id, id) is some(date) { result is some(last) and date <= last }
+  }
+
+  claim if result is not none {
+    any id: Text { date_if_by(db, user, writer_id, id) == result }
+  }
+
+  latest_of(saved_ids(db).filter_map(id => date_if_by(db, user, writer_id, id)))
+}
+
+spec fn latest_of(dates: [Day]) -> Day? {
+  claim every date in dates { result is some(latest) and date <= latest }
+  claim if result is some(latest) { dates.has(latest) }
+
+  last = try dates.last()
+  if latest_of(dates[..dates.size - 1]) is some(other) and other > last { other } else { last }
+}
+
+// The milestones that an entry is stretched from. Someone else's are their saved dates, as those
+// stood when they last wrote.
+pub spec fn writers_course(db: State, user: User, reader: Course, found: Readable) -> Course {
+  if found.writer_id == user.id { return reader }
+  course_of(
+    found.diary.journey,
+    last_written(db, user, found.writer_id) else found.entry.writing.date,
+  )
+}
+
+// The user may read the entry, and it's on their day that matches the writer's.
+pub spec fn is_well_placed(db: State, user: User, reader: Course, placed: Placed) -> Bool {
+  opaque
+  (source, course) = (placed.written.source, placed.written.course)
+  is_on_timeline(db, user, source)
+    and identical(course, writers_course(db, user, reader, source))
+    and placed.day == stretch(source.entry.writing.date.day_number(), course, reader)
+}
+
+// ## Order
+
+// Whether `first` may come before `second`. A timeline runs forward, and one writer's entries go by
+// date, and then by id, which is the order that they were added. So none can come twice.
+pub spec fn may_precede(first: Placed, second: Placed) -> Bool {
+  opaque
+  (a, b) = (first.written.source, second.written.source)
+  first.day <= second.day
+    and if a.writer_id == b.writer_id {
+      (a.entry.writing.date, a.id) < (b.entry.writing.date, b.id)
+    }
+}
+
+pub spec fn is_in_order(timeline: [Placed]) -> Bool {
+  every j in 0..timeline.size {
+    every i in 0..j { may_precede(timeline[i], timeline[j]) }
+  }
+}
+
+// All of a writer's entries are stretched from the same milestones, so `line_up` keeps their order.
+pub proof fn one_writer_has_one_course(
+  db: State,
+  user: User,
+  reader: Course,
+  first: Placed,
+  second: Placed,
+) {
+  require is_well_placed(db, user, reader, first), is_well_placed(db, user, reader, second)
+  require first.written.source.id != second.written.source.id
+  require first.day <= second.day, keeps_order(first.written, second.written)
+  claim may_precede(first, second)
+
+  (a, b) = (first.written.source, second.written.source)
+  prove if a.writer_id == b.writer_id { identical(first.written.course, second.written.course) }
+  time.epoch_day_is_monotonic(a.entry.writing.date, b.entry.writing.date)
+  time.epoch_day_is_monotonic(b.entry.writing.date, a.entry.writing.date)
+}
