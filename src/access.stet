@@ -17,6 +17,8 @@ pub fn own<T>(user: User, stored: Private<T>) -> read T? {
 }
 
 pub fn own_diary(db: State, user: User) -> Diary? {
+  claim identical(result, diary_of(db, user.id))
+
   stored = try db.diaries.get(user.id)
   own(user, stored)
 }

@@ -14,15 +14,13 @@ import ./state { State }
 
 // Every screen that shows other people's entries to a mover gets them from here.
 pub fn timeline_of(db: State, user: User, reader: Course) -> List<Placed> {
-  // It has every entry that the user may read and no other, each on the day that matches its own.
-  claim every placed in result { promises.is_well_placed(db, user, reader, placed) }
+  // It has every entry that the user may read and no other, in order, and each on the right day.
+  claim promises.is_part_of_timeline(db, user, reader, result)
   claim every id: Text {
     if access.may_read(db, user, id) {
       any placed in result { placed.written.source.id == id }
     }
   }
-
-  claim promises.is_in_order(result)
 
   timeline = line_up(with_courses(db, user, reader), reader)
   prove every placed in timeline { promises.is_well_placed(db, user, reader, placed) }
@@ -109,7 +107,30 @@ pub data Card {
   is_reported: Bool,  // by this reader
 }
 
-pub fn card(db: State, user: User, placed: Placed) -> Card {
+// This is the only function that makes cards. Its callers have to prove that they've kept the
+// timeline's order, and added nothing to it.
+pub fn cards_for(db: State, user: User, reader: Course, part: [Placed]) -> List<Card> {
+  proved require promises.is_part_of_timeline(db, user, reader, part)
+  claim result.size == part.size and every i in 0..part.size { promises.shows(result[i], part[i]) }
+  claim promises.are_true_cards(db, user, reader, result)
+
+  cards = part.map(placed => card(db, user, reader, placed))
+  prove every j in 0..cards.size {
+    every i in 0..j { promises.card_may_precede(cards[i], cards[j]) }
+  } by {
+    promises.cards_keep_order(cards[i], cards[j], part[i], part[j])
+  }
+
+  cards
+}
+
+fn card(db: State, user: User, _reader: Course, placed: Placed) -> Card {
+  claim promises.shows(result, placed)
+  claim if promises.is_well_placed(db, user, _reader, placed) {
+    promises.is_true_card(db, user, _reader, result)
+  }
+
+  proof time.date_round_trip_from_day(placed.day)
   Written { source, course } = placed.written
   Card {
     id: source.id,

@@ -9,6 +9,7 @@ import ../share/profile { Profile }
 import ../share/progress { Progress }
 import ./access
 import ./clock
+import ./promises
 import ./state { Diary, State }
 
 // A diary as its form has it. The dates may be out of order, so that a refusal can say which one.
@@ -18,6 +19,9 @@ pub data Details { profile: Profile, dates: List<Day>, stage: Stage }
 export query mine(user: User, db: State) -> Details? { access.own_diary(db, user).map(details_of) }
 
 export query progress(user: User, db: State, now: Now) -> Progress? {
+  claim succeeds and (result is none) == (access.diary_of(db, user.id) is none)
+  claim succeeds and if result is some(found) { promises.is_own_progress(db, user, now, found) }
+
   diary = try access.own_diary(db, user)
   Progress(diary.journey, clock.today_for(db, user.id, now))
 }

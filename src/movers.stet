@@ -7,8 +7,9 @@ import ../share/progress { Progress }
 import ./access
 import ./access { Readable }
 import ./account
-import ./cards { Card, card, latest_dates, timeline_of, writers_progress }
+import ./cards { Card, cards_for, latest_dates, timeline_of, writers_progress }
 import ./diary
+import ./promises
 import ./state { State }
 
 pub data Mover { key id: Text, name: Text, profile: Profile, progress: Progress, entries: Int }
@@ -29,6 +30,11 @@ pub data Story { mover: Mover, reader: Progress, cards: List<Card> }
 
 // Gives none if the reader has no dates.
 export query story(user: User, db: State, now: Now, id: Text) -> Story? {
+  claim if succeeds and result is some(sent) {
+    promises.is_own_progress(db, user, now, sent.reader)
+      and promises.are_true_cards(db, user, sent.reader.course, sent.cards)
+  }
+
   reader = try diary.progress(user, db, now)
   if id == user.id {
     fail calls.not_found("That's you. Your entries are in My diary.")
@@ -39,7 +45,7 @@ export query story(user: User, db: State, now: Now, id: Text) -> Story? {
   [mover] = movers_of(db, theirs.map(placed => placed.written.source))
     else fail calls.not_found("This mover isn't sharing any entries.")
 
-  Story { mover, reader, cards: theirs.map(placed => card(db, user, placed)) }
+  Story { mover, reader, cards: cards_for(db, user, reader.course, theirs) }
 }
 
 // The writers of these entries.

@@ -3,8 +3,11 @@
 import time
 import server/backend { User }
 import ../share/journey { Day }
+import ../share/progress { Progress }
 import ../share/stretch { Course, course_of, stretch }
-import ./access { is_on_timeline, may_read, Readable, saved, saved_ids }
+import ./access { diary_of, is_on_timeline, may_read, Readable, saved, saved_ids }
+import ./cards { Card }
+import ./clock
 import ./line_up { keeps_order, Placed }
 import ./state { State }
 
@@ -81,6 +84,35 @@ pub spec fn is_in_order(timeline: [Placed]) -> Bool {
   }
 }
 
+// What any part of a reader's timeline promises.
+pub spec fn is_part_of_timeline(db: State, user: User, reader: Course, part: [Placed]) -> Bool {
+  opaque
+  is_in_order(part) and every placed in part { is_well_placed(db, user, reader, placed) }
+}
+
+pub proof fn filter_is_part(
+  db: State,
+  user: User,
+  reader: Course,
+  part: [Placed],
+  keep: fn(Placed) -> Bool,
+) {
+  require is_part_of_timeline(db, user, reader, part)
+  claim is_part_of_timeline(db, user, reader, part.filter(keep))
+}
+
+pub proof fn slice_is_part(
+  db: State,
+  user: User,
+  reader: Course,
+  part: [Placed],
+  from: Int,
+  to: Int,
+) {
+  require is_part_of_timeline(db, user, reader, part), 0 <= from <= to <= part.size
+  claim is_part_of_timeline(db, user, reader, part[from..to])
+}
+
 // All of a writer's entries are stretched from the same milestones, so `line_up` keeps their order.
 pub proof fn one_writer_has_one_course(
   db: State,
@@ -98,4 +130,59 @@ pub proof fn one_writer_has_one_course(
   prove if a.writer_id == b.writer_id { identical(first.written.course, second.written.course) }
   time.epoch_day_is_monotonic(a.entry.writing.date, b.entry.writing.date)
   time.epoch_day_is_monotonic(b.entry.writing.date, a.entry.writing.date)
+}
+
+// ## What a reader is sent
+
+// These are the user's own saved dates, as they stand today.
+pub spec fn is_own_progress(db: State, user: User, now: Moment, progress: Progress) -> Bool {
+  diary_of(db, user.id) is some(diary)
+    and identical(progress.journey, diary.journey)
+    and progress.today == clock.today_for(db, user.id, now)
+    and identical(progress.course, course_of(diary.journey, progress.today))
+}
+
+// The card is of an entry that the user may read, as it's saved, and on their day that matches the
+// writer's.
+pub spec fn is_true_card(db: State, user: User, reader: Course, card: Card) -> Bool {
+  opaque
+  found = saved(db, card.id) else return false
+  (course, day) = (writers_course(db, user, reader, found), found.entry.writing.date.day_number())
+  may_read(db, user, card.id)
+    and (card.writer_id, card.profile) == (found.writer_id, found.diary.profile)
+    and (card.writing, card.is_shared) == (found.entry.writing, found.entry.is_shared)
+    and card.is_own == (found.writer_id == user.id)
+    and card.is_outdated == (db.marks.row(card.id) is not none)
+    and card.position == course.position_of(day)
+    and card.your_date.day_number() == stretch(day, course, reader)
+}
+
+pub spec fn card_may_precede(first: Card, second: Card) -> Bool {
+  opaque
+  first.your_date.day_number() <= second.your_date.day_number()
+    and if first.writer_id == second.writer_id {
+      (first.writing.date, first.id) < (second.writing.date, second.id)
+    }
+}
+
+// What every list of cards promises.
+pub spec fn are_true_cards(db: State, user: User, reader: Course, cards: [Card]) -> Bool {
+  opaque
+  every j in 0..cards.size {
+    is_true_card(db, user, reader, cards[j])
+      and every i in 0..j { card_may_precede(cards[i], cards[j]) }
+  }
+}
+
+// The card shows this place on the timeline.
+pub spec fn shows(card: Card, placed: Placed) -> Bool {
+  source = placed.written.source
+  (card.id, card.writer_id, card.writing) == (source.id, source.writer_id, source.entry.writing)
+    and card.your_date.day_number() == placed.day
+    and card.position.stage == placed.stage()
+}
+
+pub proof fn cards_keep_order(first: Card, second: Card, earlier: Placed, later: Placed) {
+  require shows(first, earlier), shows(second, later), may_precede(earlier, later)
+  claim card_may_precede(first, second)
 }

@@ -6,9 +6,10 @@ import ../share/progress { Progress }
 import ../share/writing { Topic }
 import ./access
 import ./access { Readable }
-import ./cards { Card, card, timeline_of }
+import ./cards { Card, cards_for, timeline_of }
 import ./diary
 import ./line_up { Placed }
+import ./promises
 import ./search
 import ./state { State }
 
@@ -40,14 +41,23 @@ export query stage_page(
   filter: Filter,
   page: Int?,
 ) -> StagePage? {
+  claim succeeds and (result is none) == (access.diary_of(db, user.id) is none)
+  claim succeeds
+    and if result is some(sent) {
+      promises.is_own_progress(db, user, now, sent.progress)
+        and promises.are_true_cards(db, user, sent.progress.course, sent.cards)
+    }
+
   progress = try diary.progress(user, db, now)
   profile = (try access.own_diary(db, user)).profile
   shown_stage = stage else progress.journey.stage
 
   var found = timeline_of(db, user, progress.course)
   found.retain(placed => filter.passes(db, user, placed.written.source, profile))
+  prove promises.is_part_of_timeline(db, user, progress.course, found)
   counts = Stage.all.map(each_stage => Int(found.count(placed => placed.stage() == each_stage)))
   found.retain(placed => placed.stage() == shown_stage)
+  prove promises.is_part_of_timeline(db, user, progress.course, found)
 
   // Today's marker goes after the entries that land on today.
   passed = found.count(placed => placed.day <= progress.today.day_number())
@@ -60,12 +70,14 @@ export query stage_page(
   page_count = page_count_for(found.size)
   number = (page else page_of_today else 1).clamp(1, page_count)
   first = (number - 1) * page_size
+  end = min(first + page_size, found.size)
+  proof promises.slice_is_part(db, user, progress.course, found, first, end)
 
   StagePage {
     progress,
     stage: shown_stage,
     counts,
-    cards: found[first..min(first + page_size, found.size)].map(placed => card(db, user, placed)),
+    cards: cards_for(db, user, progress.course, found[first..end]),
     cards_before_today: if page_of_today == number { some(passed - first) } else { none },
     page: number,
     page_count,
