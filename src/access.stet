@@ -52,6 +52,19 @@ pub spec fn may_read(db: State, user: User, id: Str) -> Bool {
     and (found.writer_id == user.id or (found.entry.is_shared and db.marks.row(id) is none))
 }
 
+pub spec fn all_readable(db: State, user: User) -> List<Readable> {
+  opaque
+
+  claim every found in result { is_on_timeline(db, user, found) }
+  claim every id: Text {
+    if may_read(db, user, id) {
+      any found in result { found.id == id }
+    }
+  }
+
+  saved_ids(db).filter_map(id => if may_read(db, user, id) { saved(db, id) } else { none })
+}
+
 pub spec fn is_on_timeline(db: State, user: User, found: Readable) -> Bool {
   is_saved(db, found) and may_read(db, user, found.id)
 }
@@ -74,8 +87,15 @@ pub fn readable_entries(db: State, user: User) -> List<Readable> {
   }
 
   claim result.all_distinct(found => found.id)
+  claim identical(result, all_readable(db, user))
 
-  db.entries.all().keys().filter_map(id => readable(db, user, id))
+  ids = db.entries.all().keys()
+  prove identical(ids, saved_ids(db))
+  prove every id in ids {
+    identical(readable(db, user, id), if may_read(db, user, id) { saved(db, id) } else { none })
+  }
+
+  ids.filter_map(id => readable(db, user, id))
 }
 
 pub fn check_may_respond(db: State, user: User, id: Str) {

@@ -22,6 +22,8 @@ pub fn timeline_of(db: State, user: User, reader: Course) -> List<Placed> {
     }
   }
 
+  claim is_permutation(result.map(placed => placed.written.source), access.all_readable(db, user))
+
   timeline = line_up(with_courses(db, user, reader), reader)
   prove every placed in timeline { promises.is_well_placed(db, user, reader, placed) }
   prove every j in 0..timeline.size {
@@ -47,6 +49,7 @@ fn with_courses(db: State, user: User, reader: Course) -> List<Written> {
   }
 
   claim result.all_distinct(written => written.source.id)
+  claim identical(result.map(written => written.source), access.all_readable(db, user))
 
   entries = access.readable_entries(db, user)
   latest = latest_dates(entries)
@@ -112,6 +115,10 @@ pub data Card {
 pub fn cards_for(db: State, user: User, reader: Course, part: [Placed]) -> List<Card> {
   proved require promises.is_part_of_timeline(db, user, reader, part)
   claim result.size == part.size and every i in 0..part.size { promises.shows(result[i], part[i]) }
+  claim every placed in part {
+    any card in result { promises.shows(card, placed) }
+  }
+
   claim promises.are_true_cards(db, user, reader, result)
 
   cards = part.map(placed => card(db, user, reader, placed))

@@ -1,14 +1,17 @@
 // The words that the claims about timelines use. They're written from NOTES.md, in terms of what's
 // saved. None of this runs, so keep it apart from the code that it judges.
+part lemmas
+
 import time
 import server/backend { User }
-import ../share/journey { Day }
+import ../share/journey { Day, Journey }
 import ../share/progress { Progress }
 import ../share/stretch { Course, course_of, stretch }
 import ./access { diary_of, is_on_timeline, may_read, Readable, saved, saved_ids }
 import ./cards { Card }
 import ./clock
 import ./line_up { keeps_order, Placed }
+import ./movers { Mover }
 import ./state { State }
 
 // ## Where an entry lands
@@ -90,56 +93,12 @@ pub spec fn is_part_of_timeline(db: State, user: User, reader: Course, part: [Pl
   is_in_order(part) and every placed in part { is_well_placed(db, user, reader, placed) }
 }
 
-pub proof fn filter_is_part(
-  db: State,
-  user: User,
-  reader: Course,
-  part: [Placed],
-  keep: fn(Placed) -> Bool,
-) {
-  require is_part_of_timeline(db, user, reader, part)
-  claim is_part_of_timeline(db, user, reader, part.filter(keep))
-}
-
-pub proof fn slice_is_part(
-  db: State,
-  user: User,
-  reader: Course,
-  part: [Placed],
-  from: Int,
-  to: Int,
-) {
-  require is_part_of_timeline(db, user, reader, part), 0 <= from <= to <= part.size
-  claim is_part_of_timeline(db, user, reader, part[from..to])
-}
-
-// All of a writer's entries are stretched from the same milestones, so `line_up` keeps their order.
-pub proof fn one_writer_has_one_course(
-  db: State,
-  user: User,
-  reader: Course,
-  first: Placed,
-  second: Placed,
-) {
-  require is_well_placed(db, user, reader, first), is_well_placed(db, user, reader, second)
-  require first.written.source.id != second.written.source.id
-  require first.day <= second.day, keeps_order(first.written, second.written)
-  claim may_precede(first, second)
-
-  (a, b) = (first.written.source, second.written.source)
-  prove if a.writer_id == b.writer_id { identical(first.written.course, second.written.course) }
-  time.epoch_day_is_monotonic(a.entry.writing.date, b.entry.writing.date)
-  time.epoch_day_is_monotonic(b.entry.writing.date, a.entry.writing.date)
-}
-
 // ## What a reader is sent
 
 // These are the user's own saved dates, as they stand today.
 pub spec fn is_own_progress(db: State, user: User, now: Moment, progress: Progress) -> Bool {
   diary_of(db, user.id) is some(diary)
-    and identical(progress.journey, diary.journey)
-    and progress.today == clock.today_for(db, user.id, now)
-    and identical(progress.course, course_of(diary.journey, progress.today))
+    and is_progress_on(diary.journey, clock.today_for(db, user.id, now), progress)
 }
 
 // The card is of an entry that the user may read, as it's saved, and on their day that matches the
@@ -174,15 +133,47 @@ pub spec fn are_true_cards(db: State, user: User, reader: Course, cards: [Card])
   }
 }
 
+// Everyone who wrote one of these entries is listed once, and nobody else is.
+pub spec fn are_writers_of(movers: [Mover], entries: [Readable]) -> Bool {
+  movers.all_distinct(mover => mover.id)
+    and (every mover in movers { is_writer_of(mover, entries) })
+    and every found in entries {
+      any mover in movers { mover.id == found.writer_id }
+    }
+}
+
+// The mover wrote some of these entries, and their figures come from those alone.
+pub spec fn is_writer_of(mover: Mover, entries: [Readable]) -> Bool {
+  describes_writer(mover, entries)
+    and mover.entries == entries.count(found => found.writer_id == mover.id)
+}
+
+// It has their saved profile, and their dates as those stood at the latest of these entries.
+pub spec fn describes_writer(mover: Mover, entries: [Readable]) -> Bool {
+  as_of = mover.progress.today
+  (every found in entries {
+    found.writer_id != mover.id or found.entry.writing.date <= as_of
+  })
+    and (any found in entries {
+      found.writer_id == mover.id and found.entry.writing.date == as_of
+    })
+    and any found in entries {
+      found.writer_id == mover.id
+        and found.diary.profile == mover.profile
+        and is_progress_on(found.diary.journey, as_of, mover.progress)
+    }
+}
+
+pub spec fn is_progress_on(journey: Journey, day: time.Date, progress: Progress) -> Bool {
+  identical(progress.journey, journey)
+    and progress.today == day
+    and identical(progress.course, course_of(journey, day))
+}
+
 // The card shows this place on the timeline.
 pub spec fn shows(card: Card, placed: Placed) -> Bool {
   source = placed.written.source
   (card.id, card.writer_id, card.writing) == (source.id, source.writer_id, source.entry.writing)
     and card.your_date.day_number() == placed.day
     and card.position.stage == placed.stage()
-}
-
-pub proof fn cards_keep_order(first: Card, second: Card, earlier: Placed, later: Placed) {
-  require shows(first, earlier), shows(second, later), may_precede(earlier, later)
-  claim card_may_precede(first, second)
 }
