@@ -17,6 +17,8 @@ pub fn course_of(journey: Journey, today: time.Date) -> Course {
     result.days[i] == if i < Int(journey.stage) { day } else { max(day, today.day_number() + 1) }
   }
 
+  claim identical(result, course_on(journey, today))
+
   tomorrow = DayNumber(today.day_number() + 1)
   days: List<DayNumber> = List.filled_by(milestone_count, i => {
     day = journey.dates[i].day_number()
@@ -24,6 +26,31 @@ pub fn course_of(journey: Journey, today: time.Date) -> Course {
   })
 
   Course { days }
+}
+
+// What `course_of` gives, for claims. That would panic on the calendar's last day, and this can't.
+pub spec fn course_on(journey: Journey, today: time.Date) -> Course {
+  opaque
+
+  claim every i in 0..milestone_count { result.days[i] == counts_as(journey, i, today) }
+
+  Course {
+    days: [
+      counts_as(journey, 0, today),
+      counts_as(journey, 1, today),
+      counts_as(journey, 2, today),
+      counts_as(journey, 3, today),
+      counts_as(journey, 4, today),
+      counts_as(journey, 5, today),
+    ],
+  }
+}
+
+spec fn counts_as(journey: Journey, index: Int, today: time.Date) -> DayNumber {
+  require 0 <= index < milestone_count
+
+  day = journey.dates[index].day_number()
+  if index < Int(journey.stage) { day } else { max(day, min(today.day_number() + 1, 2_932_896)) }
 }
 
 pub fn Course.day_of(self, milestone: Milestone) -> DayNumber { @days[Int(milestone)] }

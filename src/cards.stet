@@ -22,6 +22,12 @@ pub fn timeline_of(db: State, user: User, reader: Course) -> List<Placed> {
     }
   }
 
+  claim every placed: Placed {
+    if promises.is_well_placed(db, user, reader, placed) {
+      any other in result { identical(other, placed) }
+    }
+  }
+
   claim is_permutation(result.map(placed => placed.written.source), access.all_readable(db, user))
 
   timeline = line_up(with_courses(db, user, reader), reader)

@@ -48,6 +48,49 @@ pub proof fn cards_keep_order(first: Card, second: Card, earlier: Placed, later:
   claim card_may_precede(first, second)
 }
 
+// If one of a writer's entries lands on an earlier day than another, it was written earlier.
+pub proof fn earlier_cards_come_first(
+  db: State,
+  user: User,
+  reader: Course,
+  earlier: [Card],
+  later: [Card],
+) {
+  require are_true_cards(db, user, reader, earlier), are_true_cards(db, user, reader, later)
+  claim every first in earlier {
+    every second in later {
+      if first.your_date.day_number() < second.your_date.day_number() {
+        card_may_precede(first, second)
+      }
+    }
+  } by {
+    earlier_card_comes_first(db, user, reader, first, second)
+  }
+}
+
+proof fn earlier_card_comes_first(
+  db: State,
+  user: User,
+  reader: Course,
+  first: Card,
+  second: Card,
+) {
+  require is_true_card(db, user, reader, first), is_true_card(db, user, reader, second)
+  claim if first.your_date.day_number() < second.your_date.day_number() {
+    card_may_precede(first, second)
+  }
+
+  if saved(db, first.id) is some(found) {
+    stretch_keeps_order(
+      second.writing.date.day_number(),
+      first.writing.date.day_number(),
+      writers_course(db, user, reader, found),
+      reader,
+    )
+    time.epoch_day_is_monotonic(first.writing.date, second.writing.date)
+  }
+}
+
 pub proof fn others_dont_matter(mover: Mover, entries: [Readable], keep: fn(Readable) -> Bool) {
   require is_writer_of(mover, entries.filter(keep))
   require every found in entries { found.writer_id != mover.id or keep(found) }

@@ -6,7 +6,7 @@ import time
 import server/backend { User }
 import ../share/journey { Day, Journey }
 import ../share/progress { Progress }
-import ../share/stretch { Course, course_of, stretch }
+import ../share/stretch { Course, course_on, stretch, stretch_keeps_order }
 import ./access { diary_of, is_on_timeline, may_read, Readable, saved, saved_ids }
 import ./cards { Card }
 import ./clock
@@ -53,7 +53,7 @@ spec fn latest_of(dates: [Day]) -> Day? {
 // stood when they last wrote.
 pub spec fn writers_course(db: State, user: User, reader: Course, found: Readable) -> Course {
   if found.writer_id == user.id { return reader }
-  course_of(
+  course_on(
     found.diary.journey,
     last_written(db, user, found.writer_id) else found.entry.writing.date,
   )
@@ -167,7 +167,7 @@ pub spec fn describes_writer(mover: Mover, entries: [Readable]) -> Bool {
 pub spec fn is_progress_on(journey: Journey, day: time.Date, progress: Progress) -> Bool {
   identical(progress.journey, journey)
     and progress.today == day
-    and identical(progress.course, course_of(journey, day))
+    and identical(progress.course, course_on(journey, day))
 }
 
 // The card shows this place on the timeline.

@@ -3,6 +3,7 @@ import server/backend { Now, User }
 import ../share/milestones { Stage }
 import ../share/profile { Profile }
 import ../share/progress { Progress }
+import ../share/stretch { Course }
 import ../share/writing { Topic }
 import ./access
 import ./access { Readable }
@@ -48,13 +49,25 @@ export query stage_page(
         and promises.are_true_cards(db, user, sent.progress.course, sent.cards)
     }
 
+  // It's the stage and the page that were asked for, and the pages share out all that's found.
+  claim succeeds
+    and if result is some(sent) {
+      sent.stage == (stage else sent.progress.journey.stage)
+        and if page is some(asked) and 1 <= asked <= sent.page_count { sent.page == asked }
+    }
+
+  claim if succeeds
+      and result is some(sent)
+      and access.diary_of(db, user.id) is some(own)
+      and filtered_timeline(db, user, sent.progress.course, filter, own.profile) returns found {
+    is_page_of(sent, found)
+  }
+
   progress = try diary.progress(user, db, now)
   profile = (try access.own_diary(db, user)).profile
   shown_stage = stage else progress.journey.stage
 
-  var found = timeline_of(db, user, progress.course)
-  found.retain(placed => filter.passes(db, user, placed.written.source, profile))
-  prove promises.is_part_of_timeline(db, user, progress.course, found)
+  var found = filtered_timeline(db, user, progress.course, filter, profile)
   counts = Stage.all.map(each_stage => Int(found.count(placed => placed.stage() == each_stage)))
   found.retain(placed => placed.stage() == shown_stage)
   prove promises.is_part_of_timeline(db, user, progress.course, found)
@@ -84,12 +97,114 @@ export query stage_page(
   }
 }
 
+// The counts are of these entries, and the cards are the page's share of those in its stage.
+spec fn is_page_of(sent: StagePage, found: [Placed]) -> Bool {
+  in_stage = found.filter(placed => placed.stage() == sent.stage)
+  skipped = (sent.page - 1) * 25
+  sent.counts.size == Stage.all.size
+    and (every i, stage in Stage.all {
+      sent.counts[i] == found.count(placed => placed.stage() == stage)
+    })
+    and sent.page_count == max(1, (in_stage.size + 24) / 25)
+    and 1 <= sent.page <= sent.page_count
+    and sent.cards.size == min(25, in_stage.size - skipped)
+    and every i, card in sent.cards { promises.shows(card, in_stage[skipped + i]) }
+}
+
+fn filtered_timeline(
+  db: State,
+  user: User,
+  reader: Course,
+  filter: Filter,
+  profile: Profile,
+) -> List<Placed> {
+  claim promises.is_part_of_timeline(db, user, reader, result)
+
+  // With no filter, nothing is left out.
+  claim if filter == Filter {} {
+    every id: Text {
+      if access.may_read(db, user, id) {
+        any placed in result { placed.written.source.id == id }
+      }
+    }
+  }
+
+  var timeline = timeline_of(db, user, reader)
+  timeline.retain(placed => filter.passes(db, user, placed.written.source, profile))
+  timeline
+}
+
 fn page_count_for(entries: Size) -> Size { max(1, entries.ceil_div(page_size)) }
 
 fn Filter.passes(self, db: State, user: User, source: Readable, reader: Profile) -> Bool {
+  claim if self == Filter {} { result }
+
   (writing, profile) = (source.entry.writing, source.diary.profile)
   if @topic is some(topic) and topic != writing.topic { return false }
   if @only_my_province and profile.province != reader.province { return false }
   if @only_thanked and not db.thanks.has((source.id, user.id)) { return false }
   search.matches(db, source, @search)
+}
+
+// ## Across pages
+
+// One writer's entries keep their order from each page to the next, and none is on two.
+pub proof fn pages_keep_order(
+  user: User,
+  db: State,
+  now: Now,
+  stage: Stage?,
+  filter: Filter,
+  one: Int?,
+  other: Int?,
+) {
+  claim if stage_page(user, db, now, stage, filter, one) returns some(earlier)
+      and stage_page(user, db, now, stage, filter, other) returns some(later)
+      and earlier.page < later.page {
+    every first in earlier.cards {
+      every second in later.cards { promises.card_may_precede(first, second) }
+    }
+  }
+
+  if stage_page(user, db, now, stage, filter, one) returns some(a)
+      and stage_page(user, db, now, stage, filter, other) returns some(b)
+      and a.page < b.page
+      and access.diary_of(db, user.id) is some(own) {
+    prove identical(a.progress.course, b.progress.course)
+    later_page_follows(
+      db,
+      user,
+      a.progress.course,
+      filtered_timeline(db, user, a.progress.course, filter, own.profile),
+      a,
+      b,
+    )
+  }
+}
+
+proof fn later_page_follows(
+  db: State,
+  user: User,
+  reader: Course,
+  found: [Placed],
+  earlier: StagePage,
+  later: StagePage,
+) {
+  require promises.is_part_of_timeline(db, user, reader, found)
+  require is_page_of(earlier, found),
+    is_page_of(later, found),
+    earlier.stage == later.stage,
+    earlier.page < later.page
+  claim every i in 0..earlier.cards.size {
+    every j in 0..later.cards.size { promises.card_may_precede(earlier.cards[i], later.cards[j]) }
+  } by {
+    in_stage = found.filter(placed => placed.stage() == earlier.stage)
+    promises.filter_is_part(db, user, reader, found, placed => placed.stage() == earlier.stage)
+    promises.cards_keep_order(
+      earlier.cards[i],
+      later.cards[j],
+      in_stage[(earlier.page - 1) * 25 + i],
+      in_stage[(later.page - 1) * 25 + j],
+    )
+  }
 }
