@@ -26,7 +26,7 @@ The rules:
 - An entry that's written on a milestone's day belongs to the stage that begins on it.
 - Before the first milestone and after the last there's nothing to stretch between, so an entry keeps its distance in days.
 - A stretched date is rounded down to a whole day.
-- Nobody moves on to a stage until they say that they've reached it. A reader's planned milestone counts as tomorrow at the earliest, and another writer's as the day after their latest entry that the reader can see.
+- Nobody moves on to a stage until they say that they've reached it. A planned milestone counts, at the earliest, as the day after that mover's latest entry that the reader can see. The reader's own is also never before tomorrow.
 - Entries that a writer gave the same date stay in the order that they were added.
 - Dates are in the years 2000 to 2099.
 - "Today" is each person's own, by the clock of the device on which they last opened the app.

@@ -78,6 +78,17 @@ pub fn Course.length(self, stage: Stage) -> Int? {
 pub data Position { stage: Stage, elapsed: Int, length: Int? }
 
 pub fn Course.position_of(self, day: DayNumber) -> Position {
+  spec passed = Int(@stage_at(day))
+  claim Int(result.stage) == passed
+  claim result.elapsed == day - @days[max(passed - 1, 0)]
+  claim if 0 < passed < milestone_count {
+    result.length is some(length)
+      and length == @days[passed] - @days[passed - 1]
+      and 0 <= result.elapsed < length
+  } else {
+    result.length is none
+  }
+
   stage = @stage_at(day)
   Position { stage, elapsed: day - @anchor(stage), length: @length(stage) }
 }

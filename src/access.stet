@@ -3,6 +3,8 @@
 import calls
 import server/backend { Staff, User }
 import server/private_rows { Private }
+import ../share/journey { Day }
+import ./promises
 import ./state { Diary, Entry, State }
 
 // ## One's own diary
@@ -38,6 +40,30 @@ pub fn own_entries(db: State, user: User) -> Map<Text, Entry> {
   }
 
   entries
+}
+
+pub fn latest_own_date(db: State, user: User) -> Day? {
+  claim if diary_of(db, user.id) is not none { result == promises.last_written(db, user, user.id) }
+
+  ids = db.entries.all_with_key(it => it.writer, user.id).keys()
+  dates = ids.filter_map(id => own_date(db, user, id))
+  prove if diary_of(db, user.id) is not none {
+    every id: Text {
+      if promises.date_if_by(db, user, user.id, id) is some(date) {
+        ids.has(id) and dates.has(date)
+      }
+    }
+  }
+
+  dates.max()
+}
+
+fn own_date(db: State, user: User, id: Str) -> Day? {
+  claim if diary_of(db, user.id) is not none {
+    result == promises.date_if_by(db, user, user.id, id)
+  }
+
+  try db.entries.read(id, stored => own(user, stored)?.writing.date)
 }
 
 // ## Other people's entries

@@ -7,6 +7,7 @@ import ../share/journey { Day, Journey }
 import ../share/milestones { Milestone, milestone_count, Stage }
 import ../share/profile { Profile }
 import ../share/progress { Progress }
+import ../share/stretch { course_of }
 import ./access
 import ./clock
 import ./promises
@@ -23,7 +24,12 @@ export query progress(user: User, db: State, now: Now) -> Progress? {
   claim succeeds and if result is some(found) { promises.is_own_progress(db, user, now, found) }
 
   diary = try access.own_diary(db, user)
-  Progress(diary.journey, clock.today_for(db, user.id, now))
+  today = clock.today_for(db, user.id, now)
+
+  // Someone who flies west can write an entry and then live the day before it again. Their plans
+  // have to stay after that entry too, or it would jump to a stage that they haven't reached.
+  as_of = max(today, access.latest_own_date(db, user) else today)
+  Progress { journey: diary.journey, course: course_of(diary.journey, as_of), today }
 }
 
 // Starts a diary, or changes it. A form that was opened before there was one can't replace it.

@@ -131,3 +131,15 @@ pub proof fn only_one_writer(movers: [Mover], entries: [Readable], id: Str, all:
     others_dont_matter(movers[0], all, found => found.writer_id == id)
   }
 }
+
+// Up to the day that a course is taken on, only the milestones that have happened are behind you.
+proof fn plans_stay_ahead(journey: Journey, date: Day, as_of: time.Date) {
+  require date <= as_of
+  claim every i in 0..milestone_count {
+    (course_on(journey, as_of).days[i] <= date.day_number())
+      == (i < Int(journey.stage) and journey.dates[i] <= date)
+  } by {
+    time.epoch_day_is_monotonic(as_of, date)
+    time.epoch_day_is_monotonic(date, journey.dates[i])
+  }
+}

@@ -5,6 +5,7 @@ part lemmas
 import time
 import server/backend { User }
 import ../share/journey { Day, Journey }
+import ../share/milestones { milestone_count }
 import ../share/progress { Progress }
 import ../share/stretch { Course, course_on, stretch, stretch_keeps_order }
 import ./access { diary_of, is_on_timeline, may_read, Readable, saved, saved_ids }
@@ -95,10 +96,15 @@ pub spec fn is_part_of_timeline(db: State, user: User, reader: Course, part: [Pl
 
 // ## What a reader is sent
 
-// These are the user's own saved dates, as they stand today.
+// These are the user's own saved dates, as they stand today, or at their latest entry if that's
+// later.
 pub spec fn is_own_progress(db: State, user: User, now: Moment, progress: Progress) -> Bool {
+  today = clock.today_for(db, user.id, now)
+  as_of = max(today, last_written(db, user, user.id) else today)
   diary_of(db, user.id) is some(diary)
-    and is_progress_on(diary.journey, clock.today_for(db, user.id, now), progress)
+    and identical(progress.journey, diary.journey)
+    and identical(progress.course, course_on(diary.journey, as_of))
+    and progress.today == today
 }
 
 // The card is of an entry that the user may read, as it's saved, and on their day that matches the
@@ -160,14 +166,9 @@ pub spec fn describes_writer(mover: Mover, entries: [Readable]) -> Bool {
     and any found in entries {
       found.writer_id == mover.id
         and found.diary.profile == mover.profile
-        and is_progress_on(found.diary.journey, as_of, mover.progress)
+        and identical(mover.progress.journey, found.diary.journey)
+        and identical(mover.progress.course, course_on(found.diary.journey, as_of))
     }
-}
-
-pub spec fn is_progress_on(journey: Journey, day: time.Date, progress: Progress) -> Bool {
-  identical(progress.journey, journey)
-    and progress.today == day
-    and identical(progress.course, course_on(journey, day))
 }
 
 // The card shows this place on the timeline.
@@ -176,4 +177,39 @@ pub spec fn shows(card: Card, placed: Placed) -> Bool {
   (card.id, card.writer_id, card.writing) == (source.id, source.writer_id, source.entry.writing)
     and card.your_date.day_number() == placed.day
     and card.position.stage == placed.stage()
+}
+
+// ## The harm that mustn't happen
+
+// Nobody is told that an entry came before a milestone if it came after it, or the other way round.
+// That depends only on what its writer has really done, and not on the reader, a plan or a clock.
+pub proof fn no_entry_crosses_a_milestone(
+  db: State,
+  user: User,
+  now: Moment,
+  reader: Progress,
+  card: Card,
+  journey: Journey,
+) {
+  require is_own_progress(db, user, now, reader), is_true_card(db, user, reader.course, card)
+  require diary_of(db, card.writer_id) is some(diary) and identical(diary.journey, journey)
+  claim every i in 0..milestone_count {
+    (landed, yours) = (card.your_date.day_number(), reader.course.days[i])
+    if i < Int(journey.stage) and journey.dates[i] <= card.writing.date {
+      i < Int(card.position.stage) and landed >= yours
+    } else {
+      i >= Int(card.position.stage) and landed <= yours
+    }
+  }
+
+  // A reader's own entry is on the date that they gave it.
+  claim if card.is_own { card.your_date == card.writing.date }
+
+  prove date_if_by(db, user, card.writer_id, card.id) == some(card.writing.date)
+
+  if saved(db, card.id) is some(found) and last_written(db, user, card.writer_id) is some(latest) {
+    as_of = if card.is_own { max(reader.today, latest) } else { latest }
+    prove identical(writers_course(db, user, reader.course, found), course_on(journey, as_of))
+    plans_stay_ahead(journey, card.writing.date, as_of)
+  }
 }

@@ -5,6 +5,7 @@ import ./diary { mover, set_dates }
 import ./entries { as_seen, write }
 import ./main { play }
 import ./samples { sample_profile }
+import ./clock
 
 // Ann waited 20 days for her permit, and Bo 100. Cy is on day 28 of a planned 60.
 pub const anns_dates = "2026-01-01 2026-02-01 2026-02-21 2026-04-02 2026-04-12 2026-08-01"
@@ -78,6 +79,18 @@ test "a diary that was left with its plans unticked stays as it was planned" wit
     _ = write(bo, "2027-03-01", "Just for me", is_shared: false)
     expect timeline(mover("cy", cys_dates, :waiting)) == ["2027-03-03 Halfway"]
     expect timeline(bo) == ["2026-06-20 Halfway", "2027-03-01 Just for me"]
+  })
+}
+
+test "an entry stays in its stage for a writer who then flies back into yesterday" with scenarios {
+  play(() => {
+    (ann, cy) = (mover("ann", anns_dates, :packing), mover("cy", cys_dates, :waiting))
+    _ = write(ann, "2027-03-01", "At the gate")
+    ann.send(Server.clock.set_utc_offset(-10 * 60))
+    for reader in [ann, cy] {
+      page = reader.send(Server.timeline.stage_page(Stage.packing, Filter {}, none))
+      expect page?.counts == [0, 0, 0, 1, 0, 0, 0]
+    }
   })
 }
 
