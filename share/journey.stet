@@ -16,11 +16,20 @@ pub fn are_in_order(dates: [Day]) -> Bool {
 pub fn Journey.date_of(self, milestone: Milestone) -> Day { @dates[Int(milestone)] }
 
 // The date of the latest milestone that has happened.
-pub fn Journey.last_reached(self) -> Day? { @dates[..Int(@stage)].last() }
+pub fn Journey.last_reached(self) -> Day? {
+  claim every i in 0..Int(@stage) { result is some(last) and @dates[i] <= last }
+
+  @dates[..Int(@stage)].last()
+}
 
 pub fn Journey.reaching(self, milestone: Milestone, date: Day) -> Journey {
   require @stage.next_milestone() == milestone
   require (@last_reached() else date) <= date
+  claim Int(result.stage) == Int(@stage) + 1 and result.last_reached() == date
+
+  // Earlier milestones stay as they were, and a later plan only moves if this one overtook it.
+  claim every i in 0..Int(milestone) { result.dates[i] == @dates[i] }
+  claim every i in Int(milestone) + 1..milestone_count { result.dates[i] == max(@dates[i], date) }
 
   var dates = copy @dates
   dates[Int(milestone)] = date

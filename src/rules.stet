@@ -64,6 +64,11 @@ fn State.nothing_written_early(self, before: State, now: Moment) -> Bool {
 
 // ## Rows that refer to others
 
+// A diary with any other owner couldn't be read, and its entries would vanish from every timeline.
+fn State.diaries_match_owners(self, before: State) -> Bool {
+  @diaries.all_changes(before.diaries, (id, _, diary) => diary is none or diary?.owner == id)
+}
+
 fn State.entries_have_diaries(self, before: State) -> Bool {
   @entries.all_new_values(before.entries, row => row.owner, id => @diaries.has(id))
     and @diaries.all_changes(before.diaries, (id, _, _) => {

@@ -90,19 +90,48 @@ pub State is saved_state.Stored {
     )
     proved require kept_marks
 
-    tx.guard_rule("only a coordinator can set someone else's name", after.only_own_name(before, tx))
-    tx.guard_rule("nobody sets someone else's clock", after.only_own_clock(before, tx))
-    tx.guard_rule("nobody reports in someone else's name", after.only_own_reports(before, tx))
-    tx.guard_rule("nobody thanks in someone else's name", after.only_own_thanks(before, tx))
-    tx.guard_rule(
+    kept_names = tx.keeps_rule(
+      "only a coordinator can set someone else's name",
+      after.only_own_name(before, tx),
+    )
+    proved require kept_names
+
+    kept_clocks =
+      tx.keeps_rule("nobody sets someone else's clock", after.only_own_clock(before, tx))
+    proved require kept_clocks
+
+    kept_reports =
+      tx.keeps_rule("nobody reports in someone else's name", after.only_own_reports(before, tx))
+    proved require kept_reports
+
+    kept_thanks =
+      tx.keeps_rule("nobody thanks in someone else's name", after.only_own_thanks(before, tx))
+    proved require kept_thanks
+
+    kept_milestones = tx.keeps_rule(
       "no milestone is reached in the future",
       after.nothing_reached_early(before, tx.now),
     )
-    tx.guard_rule("no entry is dated in the future", after.nothing_written_early(before, tx.now))
+    proved require kept_milestones
+
+    kept_dates =
+      tx.keeps_rule("no entry is dated in the future", after.nothing_written_early(before, tx.now))
+    proved require kept_dates
   }
 
   fn invariants(before: State, after: State, edit checks: saved_state.Checks) {
-    checks.guard_rule("an entry's writer has dates", after.entries_have_diaries(before))
-    checks.guard_rule("what's said about an entry goes with it", after.remarks_have_entries(before))
+    kept_owners =
+      checks.keeps_rule("a diary is saved under its owner's id", after.diaries_match_owners(before))
+    proved require kept_owners
+
+    kept_writers =
+      checks.keeps_rule("an entry's writer has dates", after.entries_have_diaries(before))
+    proved require kept_writers
+
+    kept_remarks = checks.keeps_rule(
+      "what's said about an entry goes with it",
+      after.remarks_have_entries(before),
+    )
+    proved require kept_remarks
   }
 }

@@ -50,6 +50,11 @@ test "only its owner can change a diary or its dates" {
   expect not is_allowed("ann", role, current => current.diaries.remove("bo"))
 }
 
+test "a diary is saved under its owner's id" {
+  expect is_allowed("cy", current => current.diaries.put("cy", Private("cy", sample_diary())))
+  expect not is_allowed("cy", current => current.diaries.put("cy", Private("bo", sample_diary())))
+}
+
 test "nobody sets someone else's clock" {
   expect is_allowed("ann", current => current.utc_offsets.put("ann", 60))
   expect not is_allowed("bo", current => current.utc_offsets.put("ann", 60))
