@@ -27,6 +27,9 @@ pub fn own_diary(db: State, user: User) -> Diary? {
 
 // Someone else's entry gets the same answer as one that doesn't exist.
 pub fn own_entry(db: State, user: User, id: Str) -> Entry {
+  claim succeeds == (db.entries.row(id)?.owner == user.id)
+  claim if succeeds { identical(entry_of(db, id), some(result)) }
+
   if db.entries.get(id) is some(stored) and own(user, stored) is some(entry) { return entry }
   fail calls.not_found("That entry isn't in your diary.")
 }
@@ -76,6 +79,13 @@ pub data Readable { id: Text, writer_id: Text, entry: Entry, diary: Diary }
 pub spec fn may_read(db: State, user: User, id: Str) -> Bool {
   saved(db, id) is some(found)
     and (found.writer_id == user.id or (found.entry.is_shared and db.marks.row(id) is none))
+}
+
+// Nobody but its writer, if it still exists, may read the entry.
+pub spec fn is_hidden(db: State, id: Str) -> Bool {
+  every user: User {
+    db.entries.row(id)?.owner == user.id or not may_read(db, user, id)
+  }
 }
 
 pub spec fn all_readable(db: State, user: User) -> List<Readable> {
@@ -191,17 +201,14 @@ pub spec fn saved_ids(db: State) -> List<Text> { db.entries.entries().map(((id, 
 // The entry that has this id, with its writer's diary.
 pub spec fn saved(db: State, id: Str) -> Readable? {
   writer_id = (try db.entries.row(id)).owner
-  Readable {
-    id,
-    writer_id,
-    entry: try inside(db.entries.row(id)),
-    diary: try diary_of(db, writer_id),
-  }
+  Readable { id, writer_id, entry: try entry_of(db, id), diary: try diary_of(db, writer_id) }
 }
 
 pub spec fn is_saved(db: State, found: Readable) -> Bool {
   identical(saved(db, found.id), some(found))
 }
+
+pub spec fn entry_of(db: State, id: Str) -> Entry? { inside(db.entries.row(id)) }
 
 pub spec fn diary_of(db: State, user_id: Str) -> Diary? {
   if db.diaries.row(user_id)?.owner == user_id { inside(db.diaries.row(user_id)) } else { none }

@@ -34,6 +34,12 @@ export query progress(user: User, db: State, now: Now) -> Progress? {
 
 // Starts a diary, or changes it. A form that was opened before there was one can't replace it.
 export mutation save(user: User, edit db: State, now: Now, change: Edit<Details?>) -> Details? {
+  claim if succeeds {
+    access.diary_of(db, user.id) is some(diary) and details_of(diary) == result
+  }
+
+  claim if succeeds { has_no_future_milestone(db, user, now) }
+
   details = change.over(mine(user, db)) else fail calls.invalid("Fill in your dates.")
   journey = checked_journey(details.dates, details.stage, clock.today_for(db, user.id, now))
   db.diaries.put(user.id, Private(user.id, Diary { profile: details.profile, journey }))
@@ -43,6 +49,9 @@ export mutation save(user: User, edit db: State, now: Now, change: Edit<Details?
 // Records that the next milestone has happened. Any later plan that it overtook moves up to its
 // date.
 export mutation reach(user: User, edit db: State, now: Now, seen: Seen<Journey>, date: Day) {
+  claim if succeeds { access.diary_of(db, user.id)?.journey.last_reached() == date }
+  claim if succeeds { has_no_future_milestone(db, user, now) }
+
   diary = access.own_diary(db, user) else fail calls.invalid("Add your dates first.")
   seen.check_unchanged(diary.journey)
   milestone = diary.journey.stage.next_milestone()
@@ -57,6 +66,12 @@ export mutation reach(user: User, edit db: State, now: Now, seen: Seen<Journey>,
   db.diaries.put(user.id, Private(user.id, Diary { ..diary, journey }))
 }
 
+// By the user's own clock, where `State.rules` goes by the furthest ahead that one can be.
+spec fn has_no_future_milestone(db: State, user: User, now: Moment) -> Bool {
+  journey = access.diary_of(db, user.id)?.journey else return false
+  every i in 0..Int(journey.stage) { journey.dates[i] <= clock.today_for(db, user.id, now) }
+}
+
 const not_yet = "This is in the future, so it can't have happened."
 
 fn too_early(previous: Milestone) -> Text { "This can't come before “{previous.title}”." }
@@ -66,6 +81,12 @@ fn details_of(diary: Diary) -> Details {
 }
 
 fn checked_journey(dates: [Day], stage: Stage, today: time.Date) -> Journey {
+  claim succeeds
+    == (dates.size == milestone_count
+      and (every i in 1..dates.size { dates[i - 1] <= dates[i] })
+      and every i in 0..Int(stage) { dates[i] <= today })
+  claim if succeeds { result.dates == dates and result.stage == stage }
+
   if dates.size != milestone_count { fail calls.invalid("Give a date for each milestone.") }
   for i, date in dates {
     if i > 0 and date < dates[i - 1] {

@@ -28,6 +28,8 @@ export query mine(user: User, db: State) -> List<Listed> {
 }
 
 export query one(user: User, db: State, id: Text) -> OwnEntry {
+  claim succeeds == (db.entries.row(id)?.owner == user.id)
+
   shown(id, access.own_entry(db, user, id))
 }
 
@@ -38,6 +40,15 @@ export mutation add(
   writing: Writing,
   is_shared: Bool,
 ) -> Text {
+  // It takes any entry that isn't in the writer's future, and shares it only if they asked.
+  claim succeeds
+    == (access.diary_of(old db, user.id) is not none
+      and writing.date <= clock.today_for(old db, user.id, old tx.now))
+  claim if succeeds {
+    access.entry_of(db, result) == Entry { writing, is_shared }
+      and db.entries.differs_only_at(old db.entries, result)
+  }
+
   if access.own_diary(db, user) is none { fail calls.invalid("Add your dates before you write.") }
   check_date(writing, clock.today_for(db, user.id, tx.now))
   id = tx.new_id()
@@ -52,6 +63,14 @@ export mutation update(
   id: Text,
   change: Edit<Writing>,
 ) -> Writing {
+  // Editing never shares an entry or lifts its mark, even if its writer is a coordinator.
+  claim access.entry_of(db, id)?.is_shared == access.entry_of(old db, id)?.is_shared
+  claim identical(db.marks, old db.marks) and db.entries.differs_only_at(old db.entries, id)
+  claim if succeeds { access.entry_of(db, id)?.writing == result }
+  claim if succeeds and access.entry_of(old db, id)?.writing.date != result.date {
+    result.date <= clock.today_for(db, user.id, now)
+  }
+
   saved = access.own_entry(db, user, id)
   writing = change.over(saved.writing)
   if writing == saved.writing { return writing }
@@ -62,12 +81,26 @@ export mutation update(
 
 // This takes only an id, so that nothing can stand in the way of taking an entry back.
 export mutation withdraw(user: User, edit db: State, id: Text) {
+  claim succeeds == ((old db).entries.row(id)?.owner == user.id)
+  claim if succeeds { access.is_hidden(db, id) and not access.may_review(db, id) }
+  claim access.entry_of(db, id)?.writing == access.entry_of(old db, id)?.writing
+  claim identical(db.marks, old db.marks) and db.entries.differs_only_at(old db.entries, id)
+
   saved = access.own_entry(db, user, id)
   db.entries.put(id, Private(user.id, Entry { ..saved, is_shared: false }))
 }
 
 // The entry may have been rewritten on another device, in words that weren't meant for others.
 export mutation share(user: User, edit db: State, seen: Seen<OwnEntry>) {
+  claim if succeeds {
+    access.entry_of(db, seen.value.id) is some(entry)
+      and entry.is_shared
+      and entry.writing == seen.value.writing
+  }
+
+  claim identical(db.marks, old db.marks)
+    and db.entries.differs_only_at(old db.entries, seen.value.id)
+
   id = seen.value.id
   saved = access.own_entry(db, user, id)
   seen.check_unchanged(shown(id, saved))
@@ -75,6 +108,10 @@ export mutation share(user: User, edit db: State, seen: Seen<OwnEntry>) {
 }
 
 export mutation delete(user: User, edit db: State, seen: Seen<OwnEntry>) {
+  claim if succeeds { db.entries.row(seen.value.id) is none }
+  claim db.entries.differs_only_at(old db.entries, seen.value.id)
+    and db.marks.differs_only_at(old db.marks, seen.value.id)
+
   id = seen.value.id
   seen.check_unchanged(shown(id, access.own_entry(db, user, id)))
   db.entries.remove(id)

@@ -1,6 +1,6 @@
 // What coordinators do: decide whether an entry's advice is outdated.
 import calls { Seen }
-import server/backend { Now, Staff }
+import server/backend { Now, Staff, User }
 import ../share/profile { Profile }
 import ../share/writing { Note, Writing }
 import ./access
@@ -47,7 +47,10 @@ export mutation mark_outdated(
   reason: Note,
 ) {
   claim if succeeds { access.may_review(old db, seen.value.id) }
-  claim if succeeds { db.marks.row(seen.value.id)?.reason == reason }
+  claim if succeeds {
+    db.marks.row(seen.value.id)?.reason == reason and access.is_hidden(db, seen.value.id)
+  }
+
   claim db.marks.differs_only_at(old db.marks, seen.value.id)
 
   found = unchanged(db, staff, seen)
@@ -59,7 +62,10 @@ export mutation mark_outdated(
 // Lifts the mark, or dismisses the reports.
 export mutation mark_current(staff: Staff, edit db: State, seen: Seen<Case>) {
   claim if succeeds { access.may_review(old db, seen.value.id) }
-  claim if succeeds { db.marks.row(seen.value.id) is none }
+  claim if succeeds {
+    every user: User { access.may_read(db, user, seen.value.id) }
+  }
+
   claim db.marks.differs_only_at(old db.marks, seen.value.id)
 
   found = unchanged(db, staff, seen)
