@@ -1,5 +1,7 @@
 // Who may see and do what. Queries and mutations get their rows from these functions, and don't
 // test the user themselves.
+part saved_rows
+
 import calls
 import server/backend { Staff, User }
 import server/private_rows { Private }
@@ -86,19 +88,6 @@ pub spec fn is_hidden(db: State, id: Str) -> Bool {
   every user: User {
     db.entries.row(id)?.owner == user.id or not may_read(db, user, id)
   }
-}
-
-pub spec fn all_readable(db: State, user: User) -> List<Readable> {
-  opaque
-
-  claim every found in result { is_on_timeline(db, user, found) }
-  claim every id: Text {
-    if may_read(db, user, id) {
-      any found in result { found.id == id }
-    }
-  }
-
-  saved_ids(db).filter_map(id => if may_read(db, user, id) { saved(db, id) } else { none })
 }
 
 pub spec fn is_on_timeline(db: State, user: User, found: Readable) -> Bool {
@@ -192,29 +181,4 @@ fn unwrapped(db: State, id: Str) -> Readable? {
     entry: try stored.read(reader),
     diary: try stored_diary.read(reader),
   }
-}
-
-// ## What's saved, for claims to compare with
-
-pub spec fn saved_ids(db: State) -> List<Text> { db.entries.entries().map(((id, _)) => id) }
-
-// The entry that has this id, with its writer's diary.
-pub spec fn saved(db: State, id: Str) -> Readable? {
-  writer_id = (try db.entries.row(id)).owner
-  Readable { id, writer_id, entry: try entry_of(db, id), diary: try diary_of(db, writer_id) }
-}
-
-pub spec fn is_saved(db: State, found: Readable) -> Bool {
-  identical(saved(db, found.id), some(found))
-}
-
-pub spec fn entry_of(db: State, id: Str) -> Entry? { inside(db.entries.row(id)) }
-
-pub spec fn diary_of(db: State, user_id: Str) -> Diary? {
-  if db.diaries.row(user_id)?.owner == user_id { inside(db.diaries.row(user_id)) } else { none }
-}
-
-spec fn inside<T>(stored: Private<T>?) -> T? {
-  row = try stored
-  row.read(private_rows.read_as(row.owner))
 }

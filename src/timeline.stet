@@ -111,7 +111,7 @@ spec fn is_page_of(sent: StagePage, found: [Placed]) -> Bool {
     and every i, card in sent.cards { promises.shows(card, in_stage[skipped + i]) }
 }
 
-fn filtered_timeline(
+pub fn filtered_timeline(
   db: State,
   user: User,
   reader: Course,
@@ -136,7 +136,7 @@ fn filtered_timeline(
 
 fn page_count_for(entries: Size) -> Size { max(1, entries.ceil_div(page_size)) }
 
-fn Filter.passes(self, db: State, user: User, source: Readable, reader: Profile) -> Bool {
+pub fn Filter.passes(self, db: State, user: User, source: Readable, reader: Profile) -> Bool {
   claim if self == Filter {} { result }
 
   (writing, profile) = (source.entry.writing, source.diary.profile)

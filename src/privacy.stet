@@ -1,0 +1,188 @@
+// Proves that no timeline gives away anything about a hidden entry, even through a count, an order
+// or a refusal. Nothing calls this code.
+import calls
+import error
+import server/backend { Now, User }
+import server/private_rows { Private }
+import ../share/milestones { Stage }
+import ../share/profile { Profile }
+import ../share/stretch { Course }
+import ./access
+import ./access { all_readable, may_read, saved }
+import ./cards
+import ./diary
+import ./movers
+import ./promises
+import ./state { Entry, State }
+import ./timeline
+import ./timeline { Filter }
+import ./today
+
+// The two differ only in entries that the user may not read, which either may lack, and in the
+// diaries of other people who have none that the user may.
+spec fn differ_in_secret(db: State, other: State, user: User) -> Bool {
+  identical(other, State { ..db, entries: other.entries, diaries: other.diaries })
+    and identical(access.diary_of(db, user.id), access.diary_of(other, user.id))
+    and every id: Text {
+      if may_read(db, user, id) or may_read(other, user, id) {
+        identical(saved(db, id), saved(other, id))
+      }
+    }
+}
+
+// This shows that the claims below cover adding, rewriting and deleting a hidden entry.
+pub fn a_hidden_entry_is_a_secret(
+  edit db: State,
+  user: User,
+  id: Str,
+  entry: Private<Entry>?,
+) -> ProofOnly<Bool> {
+  claim result
+
+  spec before = db
+  if entry is some(stored) { db.entries.put(id, stored) } else { db.entries.remove(id) }
+  proof_only(
+    may_read(before, user, id) or may_read(db, user, id) or differ_in_secret(before, db, user)
+  )
+}
+
+// ## Each query gives the same reply
+// Only `story` can refuse, since the others claim to succeed. So only its refusals are compared.
+
+pub proof fn page_keeps_secrets(
+  db: State,
+  other: State,
+  user: User,
+  now: Now,
+  stage: Stage?,
+  filter: Filter,
+  page: Int?,
+) {
+  require differ_in_secret(db, other, user)
+  claim if timeline.stage_page(user, db, now, stage, filter, page) returns a
+      and timeline.stage_page(user, other, now, stage, filter, page) returns b {
+    identical(a, b)
+  }
+
+  same_progress(db, other, user, now)
+  if diary.progress(user, db, now) returns some(progress) {
+    same_timeline(db, other, user, progress.course)
+    if access.diary_of(db, user.id) is some(own) {
+      same_filtered(db, other, user, progress.course, filter, own.profile)
+    }
+  }
+}
+
+pub proof fn reading_keeps_secrets(db: State, other: State, user: User, now: Now) {
+  require differ_in_secret(db, other, user)
+  claim if today.reading(user, db, now) returns a and today.reading(user, other, now) returns b {
+    identical(a, b)
+  }
+
+  same_progress(db, other, user, now)
+  if diary.progress(user, db, now) returns some(progress) {
+    same_timeline(db, other, user, progress.course)
+  }
+}
+
+pub proof fn roster_keeps_secrets(db: State, other: State, user: User) {
+  require differ_in_secret(db, other, user)
+  claim if movers.roster(user, db) returns a and movers.roster(user, other) returns b {
+    identical(a, b)
+  }
+
+  same_entries(db, other, user)
+}
+
+pub proof fn story_keeps_secrets(db: State, other: State, user: User, now: Now, id: Text) {
+  require differ_in_secret(db, other, user)
+  claim if story_or_refusal(user, db, now, id) returns a
+      and story_or_refusal(user, other, now, id) returns b {
+    identical(a, b)
+  }
+
+  same_progress(db, other, user, now)
+  if diary.progress(user, db, now) returns some(progress) {
+    same_timeline(db, other, user, progress.course)
+  }
+}
+
+type Outcome = replied(movers.Story?) | refused(calls.CallError) | broke(error.Error)
+
+fn story_or_refusal(user: User, db: State, now: Now, id: Text) -> Outcome {
+  :replied(movers.story(user, db, now, id) catch failure {
+    return match failure {
+      calls.CallError(refusal) => :refused(refusal)
+      error.Error(fault) => :broke(fault)
+    }
+  })
+}
+
+// ## Steps
+
+proof fn same_entries(db: State, other: State, user: User) {
+  require differ_in_secret(db, other, user)
+  claim identical(all_readable(db, user), all_readable(other, user))
+
+  (a, b) = (all_readable(db, user), all_readable(other, user))
+  prove every id: Text { may_read(db, user, id) == may_read(other, user, id) }
+  prove every x in a {
+    any y in b { identical(x, y) }
+  }
+
+  prove every y in b {
+    any x in a { identical(x, y) }
+  }
+
+  same_members_sorted(a, b, (x, y) => x.id < y.id)
+}
+
+proof fn same_timeline(db: State, other: State, user: User, reader: Course) {
+  require differ_in_secret(db, other, user)
+  claim identical(cards.timeline_of(db, user, reader), cards.timeline_of(other, user, reader))
+
+  same_entries(db, other, user)
+}
+
+proof fn same_filtered(
+  db: State,
+  other: State,
+  user: User,
+  reader: Course,
+  filter: Filter,
+  profile: Profile,
+) {
+  require differ_in_secret(db, other, user)
+  claim if timeline.filtered_timeline(db, user, reader, filter, profile) returns a
+      and timeline.filtered_timeline(other, user, reader, filter, profile) returns b {
+    identical(a, b)
+  }
+
+  same_timeline(db, other, user, reader)
+  if timeline.filtered_timeline(db, user, reader, filter, profile) returns _
+      and timeline.filtered_timeline(other, user, reader, filter, profile) returns _ {
+    prove every placed in cards.timeline_of(db, user, reader) {
+      filter.passes(db, user, placed.written.source, profile)
+        == filter.passes(other, user, placed.written.source, profile)
+    }
+
+    filter_same(
+      cards.timeline_of(db, user, reader),
+      placed => filter.passes(db, user, placed.written.source, profile),
+      placed => filter.passes(other, user, placed.written.source, profile),
+    )
+  }
+}
+
+proof fn same_progress(db: State, other: State, user: User, now: Now) {
+  require differ_in_secret(db, other, user)
+  claim if diary.progress(user, db, now) returns a and diary.progress(user, other, now) returns b {
+    identical(a, b)
+  }
+
+  prove every id: Text {
+    promises.date_if_by(db, user, user.id, id) == promises.date_if_by(other, user, user.id, id)
+  }
+
+  prove promises.last_written(db, user, user.id) == promises.last_written(other, user, user.id)
+}
