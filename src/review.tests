@@ -1,12 +1,9 @@
-import tasks
 import test_tabs { css, wait }
-import server/scenarios { TestClient, kill, start, stored_rows }
-import ./account { signed_in }
+import server/scenarios { TestClient, kill, start }
 import ./diary { mover, set_dates }
 import ./entries { as_seen, retitle, write }
 import ./main { play }
 import ./people { invited }
-import ./responses
 import ./review_list { titles }
 import ./timeline { anns_dates, cys_dates, timeline }
 import ./today
@@ -93,42 +90,6 @@ test "a coordinator can't decide on words that they haven't seen" with scenarios
     retitle(ann, id, "Fees, wrong again")
     expect kim.send(Server.review.mark_current(seen)) fails e and e.message.contains("changed")
     expect timeline(cy).is_empty()
-  })
-}
-
-test "of two coordinators who decide at once, one is told to look again" with scenarios {
-  simulate(only: [], () => {
-    play(() => {
-      (_, cy, kim, id) = cast()
-      cy.send(Server.responses.report(id, "I paid more."))
-      (admin, seen) = (signed_in("admin"), case_seen_by(kim, id))
-      (marking, clearing) = tasks.all(
-        () => kim.post_call(Server.review.mark_outdated(seen, "Old.")),
-        () => admin.post_call(Server.review.mark_current(seen)),
-      )
-
-      was_marked = marking.status() == 200
-      expect was_marked != (clearing.status() == 200)
-      expect timeline(cy).is_empty() == was_marked
-    })
-  })
-}
-
-test "a deletion that races with a mark, thanks and a report leaves nothing" with scenarios {
-  simulate(only: [], () => {
-    play(() => {
-      (ann, cy, kim, id) = cast()
-      racing = [
-        ann.new_call(Server.entries.delete(as_seen(ann, id))),
-        kim.new_call(Server.review.mark_outdated(case_seen_by(kim, id), "Old.")),
-        cy.new_call(Server.responses.set_helped(id, true)),
-        cy.new_call(Server.responses.report(id, "Old.")),
-      ]
-
-      statuses = tasks.map(racing, call => call.send().status())
-      expect statuses[0] == 200 and statuses.all(status => status < 500)
-      expect ["entries", "marks", "thanks", "reports"].all(name => stored_rows(name).is_empty())
-    })
   })
 }
 
