@@ -125,6 +125,7 @@ pub fn readable_entries(db: State, user: User) -> List<Readable> {
 
 pub fn check_may_respond(db: State, user: User, id: Str) {
   claim succeeds == (may_read(db, user, id) and db.entries.row(id)?.owner != user.id)
+  claim if fails refusal and not may_read(db, user, id) { identical(refusal, no_longer_shared()) }
 
   found = readable(db, user, id) else fail no_longer_shared()
   if found.writer_id == user.id { fail calls.forbidden("That's your own entry.") }
@@ -163,6 +164,7 @@ pub fn reviewable_entries(db: State, staff: Staff) -> List<Readable> {
 
 pub fn entry_to_review(db: State, staff: Staff, id: Str) -> Readable {
   claim succeeds == may_review(db, id)
+  claim if fails refusal { identical(refusal, no_longer_shared()) }
   claim if succeeds {
     result.id == id and is_saved(db, result) and result.entry.is_shared
   }

@@ -8,7 +8,7 @@ import ./account { joined, signed_in }
 import ./diary
 import ./diary { Details, set_dates }
 import ./entries
-import ./entries { write }
+import ./entries { as_seen, write }
 import ./main { play }
 import ./movers
 import ./people { invited }
@@ -47,6 +47,20 @@ test "nobody can tell what a withdrawn entry says, not even a coordinator" with 
       outsiders: [cy, admin, anonymous()],
       () => ann.post_call(rewriting(id, "2026-09-11", "Homesick")),
       () => ann.post_call(rewriting(id, "2027-02-20", "Happy")),
+    )
+  })
+}
+
+test "nobody can tell whether a mover has a private entry" with scenarios {
+  set_time_limit(5m)
+  two_worlds.run(play, worlds => {
+    (ann, cy, admin) = (invited("ann").0, active(invited("cy").0), active(signed_in("admin")))
+    set_dates(ann, every_month, :waiting)
+    seen = as_seen(ann, write(ann, "2026-09-10", "Photos", is_shared: false))
+    _ = worlds.secretly(
+      owner: ann,
+      outsiders: [cy, admin, anonymous()],
+      () => ann.post_call(Server.entries.delete(seen)),
     )
   })
 }

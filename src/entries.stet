@@ -17,6 +17,12 @@ pub data Listed { entry: OwnEntry, outdated: Outdated?, thanks: Int }
 
 // Gives the newest first.
 export query mine(user: User, db: State) -> List<Listed> {
+  // It's the timeline's order backward, so of two with one date, the last added comes first.
+  claim succeeds and every i in 1..result.size {
+    (above, below) = (result[i - 1].entry, result[i].entry)
+    (above.writing.date, above.id) >= (below.writing.date, below.id)
+  }
+
   listed = access.own_entries(db, user).map((id, entry) => Listed {
     entry: shown(id, entry),
     thanks: db.thanks.count_under(id),

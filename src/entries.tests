@@ -1,10 +1,11 @@
 import test_tabs { css }
-import server/scenarios { TestClient, kill, start }
+import server/scenarios { TestClient, kill, move_clock, start }
 import ../share/writing { Topic }
 import ./account { joined, signed_in }
 import ./diary { mover }
 import ./main { play }
 import ./samples { every_month, writing_of }
+import ./timeline { timeline }
 
 // Adds an entry, and returns its id.
 pub fn write(
@@ -35,6 +36,25 @@ test "an entry is added once, even if it's sent again after the server is killed
     start([])
     expect write(same_call, "2026-09-10", "Photos") == id
     expect ann.send(Server.entries.mine()).map(it => it.entry.id) == [id]
+  })
+}
+
+// Timelines go by id for this, which the store promises to make in order.
+test "entries with one date stay in the order that they were added, even if the clock goes back"
+    with scenarios {
+  play(() => {
+    (ann, bo) = (mover("ann", every_month, :living), mover("bo", every_month, :living))
+    first = write(ann, "2026-09-10", "Morning")
+    kill()
+    move_clock(-1h)
+    start([])
+    for title in ["Noon", "Evening"] { _ = write(ann, "2026-09-10", title) }
+    retitle(ann, first, "Sunrise")
+    ann.send(Server.entries.withdraw(first))
+    ann.send(Server.entries.share(as_seen(ann, first)))
+    expect timeline(bo) == ["2026-09-10 Sunrise", "2026-09-10 Noon", "2026-09-10 Evening"]
+    expect ann.send(Server.entries.mine()).map(it => it.entry.writing.title)
+      == ["Evening", "Noon", "Sunrise"]
   })
 }
 

@@ -120,6 +120,29 @@ test "a reader filters by topic, province and words" with scenarios {
   })
 }
 
+test "a search finds a writer's name, and only looks at its first 200 bytes" with scenarios {
+  play(() => {
+    _ = write(mover("ann", anns_dates, :living), "2026-02-06", "Medical")
+    _ = write(mover("yusuf", bos_dates, :living), "2026-06-20", "Medical")
+    cy = mover("cy", cys_dates, :waiting)
+    expect timeline(cy, filter: Filter { search: "yusuf" }) == ["2027-03-03 Medical"]
+
+    // Neither entry has a Z.
+    expect timeline(cy, filter: Filter { search: "medical".pad_end(199) + "z" }).is_empty()
+    expect timeline(cy, filter: Filter { search: "medical".pad_end(200) + "z" }).size == 2
+  })
+}
+
+test "today's marker ends a page that today's entries fill" with scenarios {
+  play(() => {
+    (bo, cy) = (mover("bo", bos_dates, :living), mover("cy", cys_dates, :waiting))
+    for i in 1..=25 { _ = write(bo, "2026-05-02", "Early {i}") }
+    _ = write(bo, "2026-08-01", "Late")
+    opened = cy.send(Server.timeline.stage_page(none, Filter {}, none)) else panic("no diary")
+    expect (opened.page, opened.page_count) == (1, 2) and opened.cards_before_today == 25
+  })
+}
+
 test "a long stage opens at the page that has today" with scenarios {
   play(() => {
     (bo, cy) = (mover("bo", bos_dates, :living), mover("cy", cys_dates, :waiting))
