@@ -116,8 +116,8 @@ pub data Card {
   is_reported: Bool,  // by this reader
 }
 
-// This is the only function that makes cards. Its callers have to prove that they've kept the
-// timeline's order, and added nothing to it.
+// Every screen gets its cards from here, so each has to prove that it has kept the timeline's
+// order, and added nothing to it.
 pub fn cards_for(db: State, user: User, reader: Course, part: [Placed]) -> List<Card> {
   proved require promises.is_part_of_timeline(db, user, reader, part)
   claim result.size == part.size and every i in 0..part.size { promises.shows(result[i], part[i]) }

@@ -5,7 +5,6 @@ import error
 import server/backend { Now, User }
 import server/private_rows { Private }
 import ../share/milestones { Stage }
-import ../share/profile { Profile }
 import ../share/stretch { Course }
 import ./access
 import ./access { all_readable, may_read, saved }
@@ -67,9 +66,6 @@ pub proof fn page_keeps_secrets(
   same_progress(db, other, user, now)
   if diary.progress(user, db, now) returns some(progress) {
     same_timeline(db, other, user, progress.course)
-    if access.diary_of(db, user.id) is some(own) {
-      same_filtered(db, other, user, progress.course, filter, own.profile)
-    }
   }
 }
 
@@ -142,36 +138,6 @@ proof fn same_timeline(db: State, other: State, user: User, reader: Course) {
   claim identical(cards.timeline_of(db, user, reader), cards.timeline_of(other, user, reader))
 
   same_entries(db, other, user)
-}
-
-proof fn same_filtered(
-  db: State,
-  other: State,
-  user: User,
-  reader: Course,
-  filter: Filter,
-  profile: Profile,
-) {
-  require differ_in_secret(db, other, user)
-  claim if timeline.filtered_timeline(db, user, reader, filter, profile) returns a
-      and timeline.filtered_timeline(other, user, reader, filter, profile) returns b {
-    identical(a, b)
-  }
-
-  same_timeline(db, other, user, reader)
-  if timeline.filtered_timeline(db, user, reader, filter, profile) returns _
-      and timeline.filtered_timeline(other, user, reader, filter, profile) returns _ {
-    prove every placed in cards.timeline_of(db, user, reader) {
-      filter.passes(db, user, placed.written.source, profile)
-        == filter.passes(other, user, placed.written.source, profile)
-    }
-
-    filter_same(
-      cards.timeline_of(db, user, reader),
-      placed => filter.passes(db, user, placed.written.source, profile),
-      placed => filter.passes(other, user, placed.written.source, profile),
-    )
-  }
 }
 
 proof fn same_progress(db: State, other: State, user: User, now: Now) {

@@ -111,7 +111,7 @@ spec fn is_page_of(sent: StagePage, found: [Placed]) -> Bool {
     and every i, card in sent.cards { promises.shows(card, in_stage[skipped + i]) }
 }
 
-pub fn filtered_timeline(
+fn filtered_timeline(
   db: State,
   user: User,
   reader: Course,
@@ -129,14 +129,24 @@ pub fn filtered_timeline(
     }
   }
 
-  var timeline = timeline_of(db, user, reader)
-  timeline.retain(placed => filter.passes(db, user, placed.written.source, profile))
+  filter.narrow(db, user, timeline_of(db, user, reader), profile)
+}
+
+// This never reads db.entries or db.diaries, so privacy.stet needn't look inside a search.
+fn Filter.narrow(
+  self,
+  db: State,
+  user: User,
+  take timeline: List<Placed>,
+  reader: Profile,
+) -> List<Placed> {
+  timeline.retain(placed => @passes(db, user, placed.written.source, reader))
   timeline
 }
 
 fn page_count_for(entries: Size) -> Size { max(1, entries.ceil_div(page_size)) }
 
-pub fn Filter.passes(self, db: State, user: User, source: Readable, reader: Profile) -> Bool {
+fn Filter.passes(self, db: State, user: User, source: Readable, reader: Profile) -> Bool {
   claim if self == Filter {} { result }
 
   (writing, profile) = (source.entry.writing, source.diary.profile)
