@@ -143,7 +143,6 @@ fn card(db: State, user: User, _reader: Course, placed: Placed) -> Card {
     promises.is_true_card(db, user, _reader, result)
   }
 
-  proof time.date_round_trip_from_day(placed.day)
   Written { source, course } = placed.written
   Card {
     id: source.id,

@@ -1,29 +1,6 @@
 // Steps in the proofs about timelines. You can skip these: promises.stet says what the claims mean.
 part of promises
 
-pub proof fn filter_is_part(
-  db: State,
-  user: User,
-  reader: Course,
-  part: [Placed],
-  keep: fn(Placed) -> Bool,
-) {
-  require is_part_of_timeline(db, user, reader, part)
-  claim is_part_of_timeline(db, user, reader, part.filter(keep))
-}
-
-pub proof fn slice_is_part(
-  db: State,
-  user: User,
-  reader: Course,
-  part: [Placed],
-  from: Int,
-  to: Int,
-) {
-  require is_part_of_timeline(db, user, reader, part), 0 <= from <= to <= part.size
-  claim is_part_of_timeline(db, user, reader, part[from..to])
-}
-
 // All of a writer's entries are stretched from the same milestones, so `line_up` keeps their order.
 pub proof fn one_writer_has_one_course(
   db: State,
@@ -39,8 +16,6 @@ pub proof fn one_writer_has_one_course(
 
   (a, b) = (first.written.source, second.written.source)
   prove if a.writer_id == b.writer_id { identical(first.written.course, second.written.course) }
-  time.epoch_day_is_monotonic(a.entry.writing.date, b.entry.writing.date)
-  time.epoch_day_is_monotonic(b.entry.writing.date, a.entry.writing.date)
 }
 
 pub proof fn cards_keep_order(first: Card, second: Card, earlier: Placed, later: Placed) {
@@ -102,15 +77,6 @@ proof fn order_doesnt_matter(mover: Mover, entries: [Readable], reordered: [Read
   claim is_writer_of(mover, reordered)
 }
 
-pub proof fn filter_by_writer(timeline: [Placed], id: Str) {
-  claim identical(
-    timeline
-      .filter(placed => placed.written.source.writer_id == id)
-      .map(placed => placed.written.source),
-    timeline.map(placed => placed.written.source).filter(found => found.writer_id == id),
-  )
-}
-
 pub proof fn only_one_writer(movers: [Mover], entries: [Readable], id: Str, all: [Readable]) {
   require are_writers_of(movers, entries)
   require is_permutation(entries, all.filter(found => found.writer_id == id))
@@ -119,12 +85,8 @@ pub proof fn only_one_writer(movers: [Mover], entries: [Readable], id: Str, all:
     mover.id == id and mover.entries == entries.size and is_writer_of(mover, all)
   }
 
-  prove every found in entries { found.writer_id == id }
   prove every mover in movers { mover.id == id }
   prove if movers.size > 1 { movers[0].id == movers[1].id }
-  prove if entries.size > 0 {
-    any mover in movers { mover.id == entries[0].writer_id }
-  }
 
   if movers.size > 0 {
     order_doesnt_matter(movers[0], entries, all.filter(found => found.writer_id == id))
@@ -138,8 +100,5 @@ proof fn plans_stay_ahead(journey: Journey, date: Day, as_of: time.Date) {
   claim every i in 0..milestone_count {
     (course_on(journey, as_of).days[i] <= date.day_number())
       == (i < Int(journey.stage) and journey.dates[i] <= date)
-  } by {
-    time.epoch_day_is_monotonic(as_of, date)
-    time.epoch_day_is_monotonic(date, journey.dates[i])
   }
 }

@@ -113,7 +113,6 @@ fn timeline_by(db: State, user: User, reader: Course, writer_id: Str) -> List<Pl
   )
 
   var timeline = timeline_of(db, user, reader)
-  proof promises.filter_by_writer(timeline, writer_id)
   timeline.retain(placed => placed.written.source.writer_id == writer_id)
   timeline
 }

@@ -146,9 +146,5 @@ proof fn same_progress(db: State, other: State, user: User, now: Now) {
     identical(a, b)
   }
 
-  prove every id: Text {
-    promises.date_if_by(db, user, user.id, id) == promises.date_if_by(other, user, user.id, id)
-  }
-
   prove promises.last_written(db, user, user.id) == promises.last_written(other, user, user.id)
 }

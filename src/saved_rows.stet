@@ -65,10 +65,5 @@ proof fn ids_stay_sorted(db: State, user: User, ids: [Text]) {
     prove every found in readable_among(db, user, earlier) {
       earlier.has(found.id) and found.id < last
     }
-
-    prove identical(
-      readable_among(db, user, ids),
-      readable_among(db, user, earlier) + readable_among(db, user, [last]),
-    )
   }
 }

@@ -84,7 +84,6 @@ export query stage_page(
   number = (page else page_of_today else 1).clamp(1, page_count)
   first = (number - 1) * page_size
   end = min(first + page_size, found.size)
-  proof promises.slice_is_part(db, user, progress.course, found, first, end)
 
   StagePage {
     progress,
@@ -180,7 +179,6 @@ pub proof fn pages_keep_order(
       and stage_page(user, db, now, stage, filter, other) returns some(b)
       and a.page < b.page
       and access.diary_of(db, user.id) is some(own) {
-    prove identical(a.progress.course, b.progress.course)
     later_page_follows(
       db,
       user,
@@ -209,7 +207,6 @@ proof fn later_page_follows(
     every j in 0..later.cards.size { promises.card_may_precede(earlier.cards[i], later.cards[j]) }
   } by {
     in_stage = found.filter(placed => placed.stage() == earlier.stage)
-    promises.filter_is_part(db, user, reader, found, placed => placed.stage() == earlier.stage)
     promises.cards_keep_order(
       earlier.cards[i],
       later.cards[j],

@@ -28,10 +28,12 @@ export query reading(user: User, db: State, now: Now) -> Reading? {
     and if result is some(sent) {
       (stage, today) = (sent.progress.journey.stage, sent.progress.today.day_number())
       (every card in sent.present {
-        not card.is_own and card.position.stage == stage and card.your_date.day_number() <= today
+        card.writer_id != user.id
+          and card.position.stage == stage
+          and card.your_date.day_number() <= today
       })
         and (every card in sent.coming {
-          not card.is_own
+          card.writer_id != user.id
             and Int(card.position.stage) >= Int(stage)
             and card.your_date.day_number() > today
         })
@@ -86,9 +88,7 @@ fn first_cards(db: State, user: User, reader: Course, part: [Placed]) -> List<Ca
 
   claim every placed in part { is_shown_or_too_late(placed, result) }
 
-  end = min(part.size, cards_in_each_list)
-  proof promises.slice_is_part(db, user, reader, part, 0, end)
-  cards_for(db, user, reader, part[..end])
+  cards_for(db, user, reader, part[..min(part.size, cards_in_each_list)])
 }
 
 fn last_cards(db: State, user: User, reader: Course, part: [Placed]) -> List<Card> {
@@ -101,11 +101,8 @@ fn last_cards(db: State, user: User, reader: Course, part: [Placed]) -> List<Car
   claim every placed in part { is_shown_or_too_early(placed, result) }
 
   first = max(0, part.size - cards_in_each_list)
-  proof promises.slice_is_part(db, user, reader, part, first, part.size)
   cards = cards_for(db, user, reader, part[first..])
-  prove every i in 0..first { promises.may_precede(part[i], part[first]) }
   prove every i in 0..first { is_shown_or_too_early(part[i], cards) }
-  prove every i in first..part.size { promises.shows(cards[i - first], part[i]) }
   cards
 }
 
