@@ -38,6 +38,8 @@ pub fn own_entry(db: State, user: User, id: Str) -> Entry {
 
 // By id.
 pub fn own_entries(db: State, user: User) -> Map<Text, Entry> {
+  claim every id: Text { result.has(id) == (db.entries.row(id)?.owner == user.id) }
+
   var entries = Map<Text, Entry>()
   for row in db.entries.all_with_key(it => it.writer, user.id) {
     stored = row.value()
@@ -132,7 +134,7 @@ pub fn check_may_respond(db: State, user: User, id: Str) {
 }
 
 // An entry that's private or hidden gets the same answer as one that doesn't exist.
-fn no_longer_shared() -> calls.CallError { calls.not_found("That entry is no longer shared.") }
+pub fn no_longer_shared() -> calls.CallError { calls.not_found("That entry is no longer shared.") }
 
 // A coordinator also sees the entries that are marked outdated, but never one that's private.
 pub spec fn may_review(db: State, id: Str) -> Bool {

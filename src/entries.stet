@@ -17,6 +17,10 @@ pub data Listed { entry: OwnEntry, outdated: Outdated?, thanks: Int }
 
 // Gives the newest first.
 export query mine(user: User, db: State) -> List<Listed> {
+  claim succeeds and every id: Text {
+    (db.entries.row(id)?.owner == user.id) == any listed in result { listed.entry.id == id }
+  }
+
   // It's the timeline's order backward, so of two with one date, the last added comes first.
   claim succeeds and every i in 1..result.size {
     (above, below) = (result[i - 1].entry, result[i].entry)

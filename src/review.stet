@@ -27,8 +27,12 @@ pub data Case {
 }
 
 export query one(staff: Staff, db: State, id: Text) -> Case {
-  // A coordinator can open every shared entry, and no other.
+  // A coordinator can open every shared entry. Any other is refused as if it didn't exist.
   claim succeeds == access.may_review(db, id)
+  claim if fails {
+    fails calls.CallError(refusal) and identical(refusal, access.no_longer_shared())
+  }
+
   claim if succeeds {
     access.saved(db, id) is some(found)
       and (result.id, result.writing, result.profile)
