@@ -18,21 +18,40 @@ It's written in Stet, and needs Node 22.15 or later.
 It starts with no settings and no data, and anyone can join. To have an admin, set ADMIN_EMAIL and ADMIN_PASSWORD. The admin makes coordinators under People, in the account menu, and can demote or disable other admins.
 
 ## What's proved, and what's only tested
-These are proved, taking Stet's store on trust:
-- A day is stretched to the same proportion of the way between the same two milestones, rounded down to a day, and never crosses a milestone. Which dates stand in for a plan that has passed is only tested.
-- On the timeline that the server builds for a reader, one writer's entries are in the order of their dates.
-- That timeline never has someone else's entry that's private, withdrawn or marked outdated, and an entry that's fetched for review is never private. That a timeline has every entry that it should is only tested.
+The proofs go from what's saved to what the server's queries return. They take Stet's store and sign-in on trust, and say nothing of a call that panics. **All of the page is only tested,** and so is working out each person's "today" from their clock.
+
+**What Today, Timeline and a mover's page are sent.** It's proved that:
+- Each entry is the reader's own, or is shared and not marked outdated, and has its saved words.
+- One writer's entries are in the order of their dates, and none comes twice. That holds from page to page of a stage, and across Today's two lists. Those with the same date go by id. That ids follow the order of adding is the store's promise, and is only tested here.
+- Each is stretched from its writer's saved milestones, to the same proportion of the way between the reader's, rounded down to a day. It never crosses a milestone, and the reader's own stay on their own dates.
+- With no filter, Timeline's pages have every entry that the reader may read, and a mover's page has all of those by that mover. Today only leaves out someone else's entry from the reader's stage, or from ahead, if four that are at least as near have filled its list.
+
+My diary is proved to list all of the user's own entries and no others, newest first. Which entries a filter or a search keeps is only tested. So are today's marker, the page that opens first, and a card's name and thanks.
+
+**Movers.** It's proved to list just the other people who have an entry that the reader may read, with their saved dates and the number of those entries. The shortest and longest times for a stage come from those of them who have finished it. The median, the names, the order, and that every such stage gets its figures are only tested.
+
+**Secrets.** It's proved that the replies for those four screens don't depend on what a hidden entry says, on whether it exists, or on the diary of someone who shares nothing. That covers counts, order, searches and refusals. It doesn't cover how long a reply takes, or the marks, thanks and reports on a hidden entry.
+
+For Review, it's proved that a coordinator can open every shared entry, that a private one gets the same refusal as a missing one, and that no private entry is in the table's rows, or counted in the shown and hidden totals when they're added up. The table's search, filters, order and count of matches are only tested. Tests also check that no route at all gives away a hidden entry, a report, an email address or the dates of someone who shares nothing.
+
+**Changes.** These are proved of every route, and also checked on every change:
 - Nobody but its owner changes a diary, its dates or its entries.
 - Only a coordinator or an admin marks an entry as outdated. The mark stays until one of them lifts it, or the entry is deleted.
+- Nobody thanks or reports in another's name, and a deleted entry leaves no mark, thanks or report behind.
+- No entry or reached milestone is given a date that's still to come in every time zone.
 
-These are checked on every change, and tested: milestones are in order, no entry or reached milestone is in the future, and nobody thanks or reports in another's name.
+Of today's mutations, it's also proved that:
+- They refuse a new date that's in the future by the mover's own clock, unless it's a plan.
+- A writer can always withdraw an entry, and anyone with a diary can add one that's dated today or earlier. That other valid changes are accepted, and that those from a stale screen aren't, is only tested.
+- Withdrawing or marking an entry hides it from every other mover, and lifting a mark shows it again.
+- Editing never shares an entry, and neither editing nor sharing lifts a mark.
 
-The rest is only tested. That includes filtering and paging a timeline, picking today's entries, the figures about movers, and all of the page. Tests also check that no reply gives away a hidden entry, a report, or the dates of someone who shares nothing.
+That a diary's milestones are in order is checked at run time, by their type. Races on one entry are tested against a model, in about 700 simulated runs, and in all 840 orders of any four of the seven things that people can do to it.
 
 Each timeline is worked out from all the entries. With 10,000 of them, that took 30 to 60 ms (test/large.mjs).
 
 ## Reading the code
-NOTES.md has the rules. share/stretch.stet does the stretching, src/line_up.stet the ordering, and src/cards.stet builds a reader's timeline. src/state.stet has the saved data and its rules, and src/access.stet says who may see what. The screens are in site/src/.
+NOTES.md has the rules. share/stretch.stet does the stretching, src/line_up.stet the ordering, and src/cards.stet builds a reader's timeline. src/state.stet has the saved data and its rules, and src/access.stet says who may see what. The screens are in site/src/. Each query has its claims at its top, src/promises.stet defines the words that they use, and src/privacy.stet has those about secrets.
 
 The page uses Stet's look, data table, pagination, tabs, menus, dialogs, toasts, tooltips and drafts. It leaves out these parts:
 - combobox, since its longest list has 13 provinces, and a select does for that.
