@@ -138,6 +138,18 @@ test "a mover writes, edits, withdraws, shares and deletes an entry" with scenar
   })
 }
 
+test "Enter doesn't share an entry while Shift is still down from a question mark"
+    with scenarios, test_tabs {
+  play(() => {
+    ann = mover("ann", every_month, :living)
+    tab = ann.open_tab("/write")
+    tab.type("Your entry", "Not for the others.")
+    tab.type("Title", "Why did I come?")
+    tab.press_in("Title", "shift+enter")
+    expect ann.send(Server.entries.mine()).is_empty()
+  })
+}
+
 test "a private entry outlasts a reload and a lost reply" with scenarios, test_tabs {
   play(() => {
     ann = mover("ann", every_month, :living)
