@@ -150,6 +150,23 @@ test "Enter doesn't share an entry while Shift is still down from a question mar
   })
 }
 
+test "no key in a field sends an entry, whether it's new or edited" with scenarios, test_tabs {
+  is_new = each(true, false)
+  field = each("Date", "Topic", "Title", "Your entry")
+  play(() => {
+    ann = mover("ann", every_month, :living)
+    id = write(ann, "2026-09-10", "Photos")
+    saved = ann.send(Server.entries.mine())
+    tab = if is_new { ann.open_tab("/write") } else { ann.open_tab("/diary/{id}") }
+    tab.type("Title", "Unfinished")
+    tab.type("Your entry", "Not for the others.")
+    for held in ["", "shift+", "ctrl+", "alt+", "meta+", "ctrl+shift+"] {
+      tab.press_in(field, "{held}enter")
+      expect ann.send(Server.entries.mine()) == saved
+    }
+  })
+}
+
 test "a private entry outlasts a reload and a lost reply" with scenarios, test_tabs {
   play(() => {
     ann = mover("ann", every_month, :living)
