@@ -95,8 +95,9 @@ view EditScreen(id: Text) at "/diary/{id}" in Shell {
 }
 
 view WritingFields(edit writing: Draft<Writing>) {
-  // Enter would press the first button, and share an entry that wasn't finished.
-  <div class="stack" on.keydown.enter={event.prevent_default()}>
+  // Enter would press the first button, and share an entry that wasn't finished. So would
+  // Shift+Enter, which `on.keydown.enter` doesn't hear.
+  <div class="stack" on.keydown={if event.key == "Enter" { event.prevent_default() }}>
     <div class="columns" style.--column-width="12rem">
       <Field label="Date" type="date" value={edit @writing.date} required/>
       <label>
