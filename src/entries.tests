@@ -182,6 +182,33 @@ test "a private entry outlasts a reload and a lost reply" with scenarios, test_t
   })
 }
 
+test "words typed into a private entry aren't published because it was shared meanwhile"
+    with scenarios, test_tabs {
+  is_save_late = each(false, true)
+  play(() => {
+    (ann, bo) = (mover("ann", every_month, :living), mover("bo", every_month, :living))
+    id = write(ann, "2026-09-10", "Photos", is_shared: false)
+    laptop = ann.open_tab("/diary/{id}")
+    laptop.type("Title", "What I really think")
+    if is_save_late {
+      laptop.set_network(:late_request(5s))
+      laptop.click("Save")
+    }
+
+    ann.send(Server.entries.share(as_seen(ann, id)))
+    test_tabs.wait(1s)
+    if not is_save_late { laptop.click("Save") }
+    test_tabs.wait(20s)
+    expect timeline(bo) == ["2026-09-10 Photos"]
+
+    // Now that she has been told, she can go ahead.
+    laptop.set_network(:ok)
+    expect laptop.is_visible("This entry is shared.")
+    laptop.click("Save")
+    expect timeline(bo) == ["2026-09-10 What I really think"]
+  })
+}
+
 test "a diary lists its entries by stage, newest first" with scenarios, test_tabs {
   play(() => {
     ann = mover("ann", every_month, :living)
