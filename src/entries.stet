@@ -66,13 +66,20 @@ export mutation add(
   id
 }
 
+// `is_shared` is what the writer was told as they typed.
 export mutation update(
   user: User,
   edit db: State,
   now: Now,
   id: Text,
+  is_shared: Seen<Bool>,
   change: Edit<Writing>,
 ) -> Writing {
+  // Words that were typed as private are never shown to anyone else, not even a coordinator.
+  claim if succeeds and not is_shared.value {
+    access.is_hidden(db, id) and not access.may_review(db, id)
+  }
+
   // Editing never shares an entry or lifts its mark, even if its writer is a coordinator.
   claim access.entry_of(db, id)?.is_shared == access.entry_of(old db, id)?.is_shared
   claim identical(db.marks, old db.marks) and db.entries.differs_only_at(old db.entries, id)

@@ -23,8 +23,9 @@ pub fn as_seen(writer: TestClient, id: Text) -> Seen<OwnEntry> {
 }
 
 pub fn retitle(writer: TestClient, id: Text, title: Str) {
-  saved = copy writer.send(Server.entries.one(id)).writing
-  _ = writer.send(Server.entries.update(id, Edit.of(saved, Writing { ..saved, title })))
+  saved = writer.send(Server.entries.one(id))
+  change = Edit.of(saved.writing, Writing { ..saved.writing, title })
+  _ = writer.send(Server.entries.update(id, Seen.of(saved.is_shared), change))
 }
 
 test "an entry is added once, even if it's sent again after the server is killed" with scenarios {
@@ -67,7 +68,8 @@ test "an entry needs a diary, and a date that has come" with scenarios {
     expect write(ann, "2027-03-02", "Tomorrow") fails e and e.message.contains("in the future")
     id = write(ann, "2027-03-01", "Today")
     change = Edit.of(writing_of("2027-03-01", "Today"), writing_of("2027-03-02", "Today"))
-    expect ann.send(Server.entries.update(id, change)) fails e and e.message.contains("the future")
+    expect ann.send(Server.entries.update(id, Seen.of(true), change)) fails e
+      and e.message.contains("the future")
 
     ann.send(Server.clock.set_utc_offset(-10 * 60))  // It's still February in Honolulu.
     expect write(ann, "2027-03-01", "Too soon") fails e and e.kind is :invalid
@@ -83,7 +85,8 @@ test "nobody else can change an entry, not even an admin" with scenarios {
     change = Edit.of(seen.value.writing, writing_of("2026-09-10", "Mine now"))
     for other in [mover("bo", every_month, :living), signed_in("admin")] {
       expect other.send(Server.entries.one(id)) fails e and e.kind is :not_found
-      expect other.send(Server.entries.update(id, change)) fails e and e.kind is :not_found
+      expect other.send(Server.entries.update(id, Seen.of(true), change)) fails e
+        and e.kind is :not_found
       expect other.send(Server.entries.withdraw(id)) fails e and e.kind is :not_found
       expect other.send(Server.entries.share(seen)) fails e and e.kind is :not_found
       expect other.send(Server.entries.delete(seen)) fails e and e.kind is :not_found

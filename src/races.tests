@@ -1,6 +1,6 @@
 // Several people act on one entry at once, each from a screen that was drawn beforehand. A
 // simulation only gets through about ten orders for each case, so these tests have many cases.
-import calls { Edit }
+import calls { Edit, Seen }
 import tasks
 import server/scenarios { Call, TestClient, stored_rows }
 import ./account { signed_in }
@@ -29,7 +29,7 @@ fn People.prepare(self, act: Act, id: Text) -> Call {
     :withdraw => @writer.new_call(Server.entries.withdraw(id))
     :rewrite => {
       change = Edit.of(writing_of("2026-02-06", "Fees"), writing_of("2026-02-06", "New fees"))
-      @writer.new_call(Server.entries.update(id, change))
+      @writer.new_call(Server.entries.update(id, Seen.of(true), change))
     }
     :mark =>
       @coordinator.new_call(Server.review.mark_outdated(case_seen_by(@coordinator, id), "Old."))

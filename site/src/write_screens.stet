@@ -1,4 +1,5 @@
 // The forms that add an entry and edit one.
+import calls
 import drafts
 import editing { Draft }
 import router
@@ -57,6 +58,7 @@ view NewEntryForm(progress: Progress) {
 
 view EditScreen(id: Text) at "/diary/{id}" in Shell {
   live entry = await Server.entries.one(id)
+  live sharing = calls.deciding_on(@entry.is_shared)
   var draft = Draft.of(@entry.writing)
 
   <title>"Edit an entry"</title>
@@ -72,7 +74,7 @@ view EditScreen(id: Text) at "/diary/{id}" in Shell {
       edits={edit @draft}
       key={id}
       on.submit={
-        await Server.entries.update(id, form)
+        await Server.entries.update(id, @sharing.seen, form)
         router.push("/diary")
       }
     >
