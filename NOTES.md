@@ -31,6 +31,7 @@ The rules:
 - Dates are in the years 2000 to 2099.
 - "Today" is each person's own, by the clock of the device on which they last opened the app.
 - When a milestone is reached late, any later plan that it overtook moves up to that date.
+- An edit to a private entry is refused if the entry has been shared meanwhile. Saving again shares the new words.
 - A report hides nothing by itself. Only coordinators see it, and marking the entry or finding it accurate clears its reports.
 - Other people see a mover's name, places and dates only while one of their entries is shared. How long a stage usually takes is worked out from those movers who have finished it.
 - A search looks for every word among its first 200 bytes, ignoring case and accents.

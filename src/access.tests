@@ -136,7 +136,11 @@ fn active(who: TestClient, origin: Str = "Lagos") -> TestClient {
 }
 
 fn rewriting(id: Text, date: Str, title: Str) -> calls.ExportCall<Writing> {
-  Server.entries.update(id, Seen.of(true), Edit.of(writing_of("2026-09-10", "Photos"), writing_of(date, title)))
+  Server.entries.update(
+    id,
+    Seen.of(true),
+    Edit.of(writing_of("2026-09-10", "Photos"), writing_of(date, title)),
+  )
 }
 
 // ## The access test's users

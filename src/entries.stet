@@ -66,7 +66,7 @@ export mutation add(
   id
 }
 
-// `is_shared` is what the writer was told as they typed.
+// `is_shared` is what the writer was told as they typed. It may have been shared on another device.
 export mutation update(
   user: User,
   edit db: State,
@@ -89,6 +89,7 @@ export mutation update(
   }
 
   saved = access.own_entry(db, user, id)
+  if saved.is_shared { is_shared.check_unchanged(true) }
   writing = change.over(saved.writing)
   if writing == saved.writing { return writing }
   if writing.date != saved.writing.date { check_date(writing, clock.today_for(db, user.id, now)) }
