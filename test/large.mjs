@@ -1,68 +1,94 @@
 #!/usr/bin/env node
-// Fills the built server with 10,000 entries, including the largest that's allowed, and checks that
-// each screen's query still gives the right answer. It prints how long they take.
+// Fills the built server with 10,000 of the largest entries that are allowed, and checks that each
+// screen's query still gives the right answer. It prints how long they take.
 import assert from "node:assert/strict";
 import { spawn } from "node:child_process";
 import { randomUUID } from "node:crypto";
 import { setTimeout as sleep } from "node:timers/promises";
 
 const { PROGRAM, URL } = process.env;
-const entryCount = 10_000;
-const login = { email: "admin@example.com", password: "a-long-password" };
-const env = { ...process.env, ADMIN_EMAIL: login.email, ADMIN_PASSWORD: login.password };
-const server = spawn(PROGRAM, { env, stdio: "ignore", timeout: 300_000 });
-let cookie = "";
+const writerCount = 5;
+const entriesEach = 2_000;
+const entryCount = writerCount * entriesEach;
+const password = "a-long-password";
+const env = { ...process.env, ADMIN_EMAIL: "admin@example.com", ADMIN_PASSWORD: password, SMTP: "log" };
+const server = spawn(PROGRAM, { env, stdio: ["ignore", "ignore", "pipe"], timeout: 300_000 });
 
-async function call(name, args = {}) {
-  const reply = await fetch(`${URL}/_calls/${name}`, {
-    method: "POST",
-    headers: { "content-type": "application/json", "idempotency-key": randomUUID(), origin: URL, cookie },
-    body: JSON.stringify(args),
-  });
-  const text = await reply.text();
-  assert.ok(reply.ok, `${name}: ${reply.status} ${text}`);
-  cookie = reply.headers.getSetCookie().map((line) => line.split(";")[0]).join("; ") || cookie;
-  return text ? JSON.parse(text) : null;
+// The server prints its mail here.
+let log = "";
+server.stderr.on("data", (text) => (log += text));
+
+class Client {
+  cookie = "";
+
+  async call(name, args = {}) {
+    const reply = await fetch(`${URL}/_calls/${name}`, {
+      method: "POST",
+      headers: { "content-type": "application/json", "idempotency-key": randomUUID(), origin: URL, cookie: this.cookie },
+      body: JSON.stringify(args),
+    });
+    const text = await reply.text();
+    assert.ok(reply.ok, `${name}: ${reply.status} ${text}`);
+    this.cookie = reply.headers.getSetCookie().map((line) => line.split(";")[0]).join("; ") || this.cookie;
+    return text ? JSON.parse(text) : null;
+  }
+
+  async timed(name, args) {
+    const start = performance.now();
+    const result = await this.call(name, args);
+    console.log(`${name}: ${Math.round(performance.now() - start)} ms`);
+    return result;
+  }
 }
 
-async function timed(name, args) {
-  const start = performance.now();
-  const result = await call(name, args);
-  console.log(`${name}: ${Math.round(performance.now() - start)} ms`);
-  return result;
-}
-
-async function waitForServer() {
+async function waitFor(what, find) {
   for (let tries = 0; tries < 300; tries++) {
-    if (await fetch(`${URL}/healthz`).then((reply) => reply.ok, () => false)) return;
+    const found = await find();
+    if (found) return found;
     await sleep(100);
   }
-  assert.fail("the server didn't start");
+  assert.fail(`${what} didn't come`);
 }
 
-function addEntry(number) {
+// Someone who has joined and started a diary.
+async function mover(name) {
+  const who = new Client();
+  const account = { name, email: `${name}@example.com`, password };
+  log = "";
+  await who.call("account/join", account);
+  const [code] = await waitFor("the code", () => log.match(/(?<=mail: +)\w{4}-\w{4}-\w{4}/));
+  await who.call("account/join", { ...account, code });
+
+  const profile = { origin: "Lagos", city: "Calgary", province: "alberta", household: "alone" };
+  const dates = ["01", "02", "04", "05", "06", "07"].map((month) => `2025-${month}-01`);
+  await who.call("diary/save", { change: { was: null, now: { profile, dates, stage: "living" } } });
+  return who;
+}
+
+function addEntry(writer, number) {
   const date = `2025-03-${String(1 + (number % 28)).padStart(2, "0")}`;
-  const body = number === 0 ? "🍁".repeat(5_000) : "Bring the letter on paper. ".repeat(25);
+  const body = "🍁".repeat(4_999) + (number === 0 ? "🦫" : "🍁");
   const writing = { date, topic: "permits", title: `Entry ${number}`, body };
-  return call("entries/add", { writing, is_shared: true });
+  return writer.call("entries/add", { writing, is_shared: true });
 }
 
 try {
-  await waitForServer();
-  await call("account/sign_in", login);
-  const profile = { origin: "Lagos", city: "Calgary", province: "alberta", household: "alone" };
-  const dates = ["01", "02", "04", "05", "06", "07"].map((month) => `2025-${month}-01`);
-  await call("diary/save", { change: { was: null, now: { profile, dates, stage: "living" } } });
+  await waitFor("the server", () => fetch(`${URL}/healthz`).then((reply) => reply.ok, () => false));
+  const admin = new Client();
+  await admin.call("account/sign_in", { email: env.ADMIN_EMAIL, password });
+  const reader = await mover("reader");
+  const writers = [];
+  for (let i = 0; i < writerCount; i++) writers.push(await mover(`writer${i}`));
   for (let first = 0; first < entryCount; first += 10) {
-    await Promise.all(Array.from({ length: 10 }, (_, i) => addEntry(first + i)));
+    await Promise.all(Array.from({ length: 10 }, (_, i) => addEntry(writers[i % writerCount], first + i)));
   }
 
-  const everything = await timed("timeline/stage_page", { stage: "waiting", filter: {} });
+  const everything = await reader.timed("timeline/stage_page", { stage: "waiting", filter: {} });
   assert.deepEqual(everything.counts, [0, 0, entryCount, 0, 0, 0, 0]);
-  const found = await timed("timeline/stage_page", { stage: "waiting", filter: { search: "🍁" } });
+  const found = await reader.timed("timeline/stage_page", { stage: "waiting", filter: { search: "🦫" } });
   assert.deepEqual(found.cards.map((card) => card.writing.title), ["Entry 0"]);
-  assert.equal((await timed("review_list/overview", { query: {} })).shown, entryCount);
-  assert.equal((await timed("today/reading")).present.length, 0);
+  assert.equal((await admin.timed("review_list/overview", { query: {} })).shown, entryCount);
+  assert.equal((await reader.timed("today/reading")).present.length, 0);
 } finally {
   server.kill();
 }
