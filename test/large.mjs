@@ -1,9 +1,10 @@
 #!/usr/bin/env node
 // Fills the built server with 10,000 of the largest entries that are allowed, and checks that each
-// screen's query still gives the right answer. It prints how long they take.
+// screen's query still gives the right answer, also after a restart. It prints how long they take.
 import assert from "node:assert/strict";
 import { spawn } from "node:child_process";
 import { randomUUID } from "node:crypto";
+import { once } from "node:events";
 import { setTimeout as sleep } from "node:timers/promises";
 
 const { PROGRAM, URL } = process.env;
@@ -12,11 +13,8 @@ const entriesEach = 2_000;
 const entryCount = writerCount * entriesEach;
 const password = "a-long-password";
 const env = { ...process.env, ADMIN_EMAIL: "admin@example.com", ADMIN_PASSWORD: password, SMTP: "log" };
-const server = spawn(PROGRAM, { env, stdio: ["ignore", "ignore", "pipe"], timeout: 300_000 });
-
-// The server prints its mail here.
-let log = "";
-server.stderr.on("data", (text) => (log += text));
+let server;
+let log = ""; // The server prints its mail here.
 
 class Client {
   cookie = "";
@@ -34,9 +32,9 @@ class Client {
   }
 
   async timed(name, args) {
-    const start = performance.now();
+    const began = performance.now();
     const result = await this.call(name, args);
-    console.log(`${name}: ${Math.round(performance.now() - start)} ms`);
+    console.log(`${name}: ${Math.round(performance.now() - began)} ms`);
     return result;
   }
 }
@@ -48,6 +46,12 @@ async function waitFor(what, find) {
     await sleep(100);
   }
   assert.fail(`${what} didn't come`);
+}
+
+async function start() {
+  server = spawn(PROGRAM, { env, stdio: ["ignore", "ignore", "pipe"], timeout: 300_000 });
+  server.stderr.on("data", (text) => (log += text));
+  await waitFor("the server", () => fetch(`${URL}/healthz`).then((reply) => reply.ok, () => false));
 }
 
 // Someone who has joined and started a diary.
@@ -72,8 +76,26 @@ function addEntry(writer, number) {
   return writer.call("entries/add", { writing, is_shared: true });
 }
 
+async function checkEveryScreen(reader, writer, admin) {
+  assert.equal((await reader.timed("today/reading")).present.length, 0);
+
+  const everything = await reader.timed("timeline/stage_page", { stage: "waiting", filter: {} });
+  assert.deepEqual(everything.counts, [0, 0, entryCount, 0, 0, 0, 0]);
+  const found = await reader.timed("timeline/stage_page", { stage: "waiting", filter: { search: "🦫" } });
+  assert.deepEqual(found.cards.map((card) => card.writing.title), ["Entry 0"]);
+
+  const { others } = await reader.timed("movers/roster");
+  assert.deepEqual(others.map((other) => other.entries), Array(writerCount).fill(entriesEach));
+  assert.equal((await reader.timed("movers/story", { id: others[0].id })).cards.length, entriesEach);
+  assert.equal((await writer.timed("entries/mine")).length, entriesEach);
+
+  assert.equal((await admin.timed("review_list/overview", { query: {} })).shown, entryCount);
+  const { page } = await admin.timed("review_list/overview", { query: { search: "🦫" } });
+  assert.deepEqual(page.rows.map((row) => row.title), ["Entry 0"]);
+}
+
 try {
-  await waitFor("the server", () => fetch(`${URL}/healthz`).then((reply) => reply.ok, () => false));
+  await start();
   const admin = new Client();
   await admin.call("account/sign_in", { email: env.ADMIN_EMAIL, password });
   const reader = await mover("reader");
@@ -83,12 +105,12 @@ try {
     await Promise.all(Array.from({ length: 10 }, (_, i) => addEntry(writers[i % writerCount], first + i)));
   }
 
-  const everything = await reader.timed("timeline/stage_page", { stage: "waiting", filter: {} });
-  assert.deepEqual(everything.counts, [0, 0, entryCount, 0, 0, 0, 0]);
-  const found = await reader.timed("timeline/stage_page", { stage: "waiting", filter: { search: "🦫" } });
-  assert.deepEqual(found.cards.map((card) => card.writing.title), ["Entry 0"]);
-  assert.equal((await admin.timed("review_list/overview", { query: {} })).shown, entryCount);
-  assert.equal((await reader.timed("today/reading")).present.length, 0);
+  await checkEveryScreen(reader, writers[0], admin);
+
+  server.kill();
+  await once(server, "exit");
+  await start();
+  await checkEveryScreen(reader, writers[0], admin);
 } finally {
   server.kill();
 }
