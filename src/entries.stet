@@ -55,14 +55,14 @@ export mutation add(
     == (access.diary_of(old db, user.id) is not none
       and writing.date <= clock.today_for(old db, user.id, old tx.now))
   claim if succeeds {
-    access.entry_of(db, result) == Entry { writing, is_shared }
+    access.entry_of(db, result) == Entry { writing: Frozen.of(writing), is_shared }
       and db.entries.differs_only_at(old db.entries, result)
   }
 
   if access.own_diary(db, user) is none { fail calls.invalid("Add your dates before you write.") }
   check_date(writing, clock.today_for(db, user.id, tx.now))
   id = tx.new_id()
-  db.entries.insert(id, Private(user.id, Entry { writing, is_shared }))
+  db.entries.insert(id, Private(user.id, Entry { writing: Frozen.of(writing), is_shared }))
   id
 }
 
@@ -91,9 +91,10 @@ export mutation update(
   saved = access.own_entry(db, user, id)
   if saved.is_shared { is_shared.check_unchanged(true) }
   writing = change.over(saved.writing)
-  if writing == saved.writing { return writing }
+  if writing == saved.writing.value { return writing }
   if writing.date != saved.writing.date { check_date(writing, clock.today_for(db, user.id, now)) }
-  db.entries.put(id, Private(user.id, Entry { ..saved, writing, revision: saved.revision + 1 }))
+  revised = Entry { ..saved, writing: Frozen.of(writing), revision: saved.revision + 1 }
+  db.entries.put(id, Private(user.id, revised))
   writing
 }
 

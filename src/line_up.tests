@@ -8,7 +8,7 @@ fn course(days: [Int]) -> Course { Course { days: days.map(day_number) } }
 
 fn written(id: Text, days: Int, writer: Course) -> Written {
   date = time.Date.from_day_number(day_number(days))
-  entry = Entry { writing: writing_of("{date}", id), is_shared: true }
+  entry = Entry { writing: Frozen.of(writing_of("{date}", id)), is_shared: true }
   diary = Diary { profile: sample_profile(), journey: journey_of(every_month, :living) }
   Written { source: Readable { id, writer_id: "ann", entry, diary }, course: writer }
 }

@@ -22,8 +22,9 @@ pub type UtcOffset = Int where -12 * 60 <= it <= 14 * 60
 pub data Diary { profile: Profile, journey: Journey }
 
 // An entry that isn't shared is private, whether it began that way or was withdrawn. `revision`
-// goes up whenever its writing changes.
-pub data Entry { writing: Writing, is_shared: Bool, revision: Int = 1 }
+// goes up whenever its writing changes. A timeline holds every entry at once, so the writing is
+// Frozen. Copies of it would soon fill a request's memory.
+pub data Entry { writing: Frozen<Writing>, is_shared: Bool, revision: Int = 1 }
 
 pub data EntryIndexes { writer: store.Index<Text> }
 

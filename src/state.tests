@@ -8,7 +8,7 @@ fn sample_diary() -> Diary {
 }
 
 fn entry_by(writer: Str, date: Str = "2026-09-10") -> Private<Entry> {
-  Private(writer, Entry { writing: writing_of(date, "Photos"), is_shared: true })
+  Private(writer, Entry { writing: Frozen.of(writing_of(date, "Photos")), is_shared: true })
 }
 
 const sample_mark = Mark {
