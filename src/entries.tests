@@ -77,6 +77,26 @@ test "an entry needs a diary, and a date that has come" with scenarios {
   })
 }
 
+test "a diary takes an entry a day for five years, and is full at 2,000" with scenarios {
+  set_time_limit(2m)
+  play(() => {
+    (ann, bo) = (mover("ann", every_month, :living), mover("bo", every_month, :living))
+    ids = List.filled_by(2_000, i => write(ann, "2026-09-10", "Day {i}", is_shared: i % 2 == 0))
+    for is_shared in [true, false] {
+      expect write(ann, "2026-09-10", "Too many", is_shared: is_shared) fails e
+        and e.message == "A diary holds up to 2,000 entries. Delete one to make room."
+    }
+
+    // Nothing else is held up, and deleting one makes room.
+    _ = write(bo, "2026-09-10", "Photos")
+    retitle(ann, ids[0], "The first day")
+    ann.send(Server.entries.withdraw(ids[0]))
+    ann.send(Server.entries.share(as_seen(ann, ids[1])))
+    ann.send(Server.entries.delete(as_seen(ann, ids[2])))
+    _ = write(ann, "2026-09-10", "One more")
+  })
+}
+
 test "nobody else can change an entry, not even an admin" with scenarios {
   play(() => {
     ann = mover("ann", every_month, :living)
