@@ -62,6 +62,17 @@ fn State.nothing_written_early(self, before: State, now: Moment) -> Bool {
   )
 }
 
+// ## Size
+
+// Only a diary that gains an entry is counted, so one that was larger already can still be edited.
+fn State.diaries_have_room(self, before: State) -> Bool {
+  @entries.all_new_values(
+    before.entries,
+    row => row.owner,
+    id => @entries.count_by(it => it.writer, id) <= most_entries_in_a_diary,
+  )
+}
+
 // ## Rows that refer to others
 
 // A diary with any other owner couldn't be read, and its entries would vanish from every timeline.

@@ -26,6 +26,9 @@ pub data Diary { profile: Profile, journey: Journey }
 // Frozen. Copies of it would soon fill a request's memory.
 pub data Entry { writing: Frozen<Writing>, is_shared: Bool, revision: Int = 1 }
 
+// Every timeline is worked out from all the entries, so one writer mustn't be able to swamp them.
+pub const most_entries_in_a_diary = 2_000
+
 pub data EntryIndexes { writer: store.Index<Text> }
 
 pub EntryIndexes is store.Indexes<Text, Private<Entry>> {
@@ -84,6 +87,10 @@ pub State is saved_state.Stored {
     kept_entries =
       tx.keeps_rule("only its writer can change an entry", after.only_own_entries(before, tx))
     proved require kept_entries
+
+    kept_sizes =
+      tx.keeps_rule("a full diary takes no more entries", after.diaries_have_room(before))
+    proved require kept_sizes
 
     kept_marks = tx.keeps_rule(
       "only a coordinator can mark an entry, and the mark lasts until one lifts it",

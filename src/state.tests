@@ -76,6 +76,15 @@ test "only its writer can change an entry" {
   expect not is_allowed("bo", role, current => current.entries.remove("1"))
 }
 
+test "a full diary takes no more entries" {
+  total = each(2_000, 2_001)
+  is_added = is_allowed("ann", current => {
+    for i in 2..total { current.entries.put("new {i}", entry_by("ann")) }
+  })
+
+  expect is_added == (total == 2_000)
+}
+
 test "no entry is dated in the future" {
   expect is_allowed("ann", current => current.entries.put("1", entry_by("ann", "2027-03-01")))
   expect not is_allowed("ann", current => current.entries.put("1", entry_by("ann", "2027-03-02")))
