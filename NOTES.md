@@ -28,6 +28,7 @@ The rules:
 - A stretched date is rounded down to a whole day.
 - Nobody moves on to a stage until they say that they've reached it. A planned milestone counts, at the earliest, as the day after that mover's latest entry that the reader can see. The reader's own is also never before tomorrow.
 - Entries that a writer gave the same date stay in the order that they were added.
+- A diary holds up to 2,000 entries, shared or not.
 - Dates are in the years 2000 to 2099.
 - "Today" is each person's own, by the clock of the device on which they last opened the app.
 - When a milestone is reached late, any later plan that it overtook moves up to that date.

@@ -38,11 +38,12 @@ For Review, it's proved that a coordinator can open every shared entry, that a p
 - Nobody but its owner changes a diary, its dates or its entries.
 - Only a coordinator or an admin marks an entry as outdated. The mark stays until one of them lifts it, or the entry is deleted.
 - Nobody thanks or reports in another's name, and a deleted entry leaves no mark, thanks or report behind.
+- No diary grows past 2,000 entries.
 - No entry or reached milestone is given a date that's still to come in every time zone.
 
 Of today's mutations, it's also proved that:
 - They refuse a new date that's in the future by the mover's own clock, unless it's a plan.
-- A writer can always withdraw an entry, and anyone with a diary can add one that's dated today or earlier. That other valid changes are accepted, and that those from a stale screen aren't, is only tested.
+- A writer can always withdraw an entry, and anyone with room in their diary can add one that's dated today or earlier. That other valid changes are accepted, and that those from a stale screen aren't, is only tested.
 - Withdrawing or marking an entry hides it from every other mover, and lifting a mark shows it again.
 - Editing never shares an entry, and neither editing nor sharing lifts a mark.
 

@@ -6,7 +6,7 @@ import server/private_rows { Private }
 import ../share/writing { Writing }
 import ./access
 import ./clock
-import ./state { Entry, State }
+import ./state { Entry, most_entries_in_a_diary, State }
 
 pub data OwnEntry { key id: Text, writing: Writing, is_shared: Bool }
 
@@ -50,9 +50,11 @@ export mutation add(
   writing: Writing,
   is_shared: Bool,
 ) -> Text {
-  // It takes any entry that isn't in the writer's future, and shares it only if they asked.
+  // While there's room, it takes any entry that isn't in the writer's future. It shares it only if
+  // they asked.
   claim succeeds
     == (access.diary_of(old db, user.id) is not none
+      and (old db).entries.count_by(it => it.writer, user.id) < 2_000
       and writing.date <= clock.today_for(old db, user.id, old tx.now))
   claim if succeeds {
     access.entry_of(db, result) == Entry { writing: Frozen.of(writing), is_shared }
@@ -60,6 +62,11 @@ export mutation add(
   }
 
   if access.own_diary(db, user) is none { fail calls.invalid("Add your dates before you write.") }
+  if db.entries.count_by(it => it.writer, user.id) >= most_entries_in_a_diary {
+    limit = most_entries_in_a_diary.with_commas()
+    fail calls.invalid("A diary holds up to {limit} entries. Delete one to make room.")
+  }
+
   check_date(writing, clock.today_for(db, user.id, tx.now))
   id = tx.new_id()
   db.entries.insert(id, Private(user.id, Entry { writing: Frozen.of(writing), is_shared }))
