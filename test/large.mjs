@@ -94,6 +94,17 @@ async function checkEveryScreen(reader, writer, admin) {
   assert.deepEqual(page.rows.map((row) => row.title), ["Entry 0"]);
 }
 
+// What comes after a search's first 200 bytes is ignored, so it mustn't add to the time.
+async function checkLongSearch(who, name, argsFor, piece) {
+  const times = [];
+  for (const bytes of [400, 1_900_000]) {
+    const began = performance.now();
+    await who.call(name, argsFor(piece.repeat(bytes / Buffer.byteLength(piece))));
+    times.push(Math.round(performance.now() - began));
+  }
+  assert.ok(times[1] < 3 * times[0] + 2_000, `${name} took ${times.join(" and then ")} ms for ${JSON.stringify(piece)}`);
+}
+
 try {
   await start();
   const admin = new Client();
@@ -106,6 +117,7 @@ try {
   }
 
   await checkEveryScreen(reader, writers[0], admin);
+  await checkLongSearch(reader, "timeline/stage_page", (search) => ({ filter: { search } }), " ");
 
   server.kill();
   await once(server, "exit");
