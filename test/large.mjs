@@ -94,15 +94,26 @@ async function checkEveryScreen(reader, writer, admin) {
   assert.deepEqual(page.rows.map((row) => row.title), ["Entry 0"]);
 }
 
-// What comes after a search's first 200 bytes is ignored, so it mustn't add to the time.
-async function checkLongSearch(who, name, argsFor, piece) {
+// Only the start of a search, a filter or an order is read, so the rest mustn't add to the time.
+async function checkLongText(who, name, argsFor, pieceFor) {
   const times = [];
-  for (const bytes of [400, 1_900_000]) {
+  for (const bytes of [2_000, 1_900_000]) {
+    const text = Array.from({ length: bytes / Buffer.byteLength(pieceFor(0)) }, (_, i) => pieceFor(i)).join("");
     const began = performance.now();
-    await who.call(name, argsFor(piece.repeat(bytes / Buffer.byteLength(piece))));
+    await who.call(name, argsFor(text));
     times.push(Math.round(performance.now() - began));
   }
-  assert.ok(times[1] < 3 * times[0] + 2_000, `${name} took ${times.join(" and then ")} ms for ${JSON.stringify(piece)}`);
+  assert.ok(times[1] < 3 * times[0] + 2_000, `${name} took ${times.join(" and then ")} ms for "${pieceFor(0)}"`);
+}
+
+async function checkLongTexts(reader, admin) {
+  for (const piece of [" ", "\u200b", "\u0301", "entry "]) {
+    await checkLongText(reader, "timeline/stage_page", (search) => ({ filter: { search } }), () => piece);
+    await checkLongText(admin, "review_list/overview", (search) => ({ query: { search } }), () => piece);
+  }
+  for (const field of ["filter", "sort"]) {
+    await checkLongText(admin, "review_list/overview", (text) => ({ query: { [field]: text } }), (i) => `stage:${1e6 + i},`);
+  }
 }
 
 try {
@@ -117,7 +128,7 @@ try {
   }
 
   await checkEveryScreen(reader, writers[0], admin);
-  await checkLongSearch(reader, "timeline/stage_page", (search) => ({ filter: { search } }), " ");
+  await checkLongTexts(reader, admin);
 
   server.kill();
   await once(server, "exit");
