@@ -37,24 +37,36 @@ export query overview(staff: Staff, db: State, query: Query) -> Overview {
   claim succeeds
     and result.shown + result.hidden == access.saved_ids(db).count(id => access.may_review(db, id))
 
+  asked = shortened(query)
   entries = access.reviewable_entries(db, staff)
   statuses = entries.map(found => status_of(db, found))
 
   var rows =
-    entries.filter(found => search.matches(db, found, query.search)).map(found => listed(db, found))
+    entries.filter(found => search.matches(db, found, asked.search)).map(found => listed(db, found))
   prove every row in rows { lists_shared_entry(db, row) }
-  keep_chosen(edit rows, query.filter_values("stage"), row => row.stage.name)
-  keep_chosen(edit rows, query.filter_values("topic"), row => row.topic.name)
-  keep_chosen(edit rows, query.filter_values("status"), row => row.status.name)
+  keep_chosen(edit rows, asked.filter_values("stage"), row => row.stage.name)
+  keep_chosen(edit rows, asked.filter_values("topic"), row => row.topic.name)
+  keep_chosen(edit rows, asked.filter_values("status"), row => row.status.name)
   prove every row in rows { lists_shared_entry(db, row) }
-  sort(edit rows, query.order("status"))
+  sort(edit rows, asked.order("status"))
   prove every row in rows { lists_shared_entry(db, row) }
 
   Overview {
-    page: query.page_of(rows),
+    page: asked.page_of(rows),
     waiting: statuses.count(status => status is :reported | :revised),
     shown: statuses.count(status => status is :reported | :current),
     hidden: statuses.count(status => status is :revised | :outdated),
+  }
+}
+
+// In bytes. Ticking every choice takes about 300, and a far longer list is slow to read.
+const longest_list = 1_000
+
+fn shortened(query: Query) -> Query {
+  Query {
+    ..query,
+    filter: query.filter.first_bytes(longest_list),
+    sort: query.sort.first_bytes(longest_list),
   }
 }
 

@@ -10,12 +10,10 @@ const longest_search = 200
 // Whether each typed word is in the entry, its writer's name or their route. Case and accents don't
 // matter.
 pub fn matches(db: State, found: Readable, typed: Str) -> Bool {
-  if typed.is_blank() { return true }
+  wanted = typed.first_bytes(longest_search)
+  if wanted.is_blank() { return true }
 
   (writing, writer) = (found.entry.writing, account.name_of(db, found.writer_id))
   text = text_search.fold("{writing.title} {writing.body} {writer} {found.diary.profile.route()}")
-  text_search.fold(typed.first_bytes(longest_search))
-    .words()
-    .list()
-    .all(word => text.contains(word))
+  text_search.fold(wanted).words().list().all(word => text.contains(word))
 }
