@@ -1,5 +1,6 @@
 import test_tabs { css }
 import server/scenarios { TestClient, anonymous }
+import ../share/stretch { Position }
 import ./account { joined }
 import ./main { play }
 import ./samples { day, days, every_month, journey_of, sample_profile }
@@ -133,5 +134,25 @@ test "a mover who flies back into yesterday is on the new stage's first day" wit
     ann.send(Server.clock.set_utc_offset(-10 * 60))
     position = ann.send(Server.diary.progress())?.position() else panic("no diary")
     expect position.stage is :landing and position.elapsed == 0
+  })
+}
+
+test "a mover who flies back into yesterday can still change their plans" with scenarios {
+  play(() => {
+    dates = "2026-12-01 2027-01-01 2027-02-01 2027-03-01 2027-04-01 2027-08-01"
+    ann = mover("ann", dates, :landing)
+    ann.send(Server.clock.set_utc_offset(-10 * 60))
+    set_dates(ann, dates.replace("04-01", "03-15"), :landing)
+    expect ann.send(Server.diary.mine())?.dates == days(dates.replace("04-01", "03-15"))
+  })
+}
+
+test "a mover who flies back into yesterday doesn't pass their overdue plans" with scenarios {
+  play(() => {
+    ann = mover("ann", every_month, :packing)
+    ann.send(Server.diary.reach(Seen.of(journey_of(every_month, :packing)), day("2027-03-01")))
+    ann.send(Server.clock.set_utc_offset(-10 * 60))
+    expect ann.send(Server.diary.progress())?.position()
+      == Position { stage: :landing, elapsed: 0, length: 1 }
   })
 }
