@@ -23,6 +23,9 @@ export query progress(user: User, db: State, now: Now) -> Progress? {
   claim succeeds and (result is none) == (access.diary_of(db, user.id) is none)
   claim succeeds and if result is some(found) { promises.is_own_progress(db, user, now, found) }
 
+  // Whatever their clock and their plans say, they're in the stage that they said they'd reached.
+  claim succeeds and if result is some(found) { found.position().stage == found.journey.stage }
+
   diary = try access.own_diary(db, user)
   today = clock.today_for(db, user.id, now)
 

@@ -156,3 +156,29 @@ test "a mover who flies back into yesterday doesn't pass their overdue plans" wi
       == Position { stage: :landing, elapsed: 0, length: 1 }
   })
 }
+
+test "a save is only refused for a milestone that it newly puts in the future" with scenarios {
+  saved_stage = each(Stage.all)
+  play(() => {
+    // Every milestone is on March 1, which is tomorrow once they've flown.
+    saved = Details {
+      profile: sample_profile(),
+      dates: days("2027-03-01 ".repeat(6)),
+      stage: saved_stage,
+    }
+
+    ann = joined("ann")
+    for stage in Stage.all {
+      for moved_back in 0..=milestone_count {
+        ann.send(Server.clock.set_utc_offset(0))
+        _ = ann.send(Server.diary.save(Edit.of(ann.send(Server.diary.mine()), saved)))
+        ann.send(Server.clock.set_utc_offset(-10 * 60))
+
+        dates = days("2027-02-28 ".repeat(moved_back) + "2027-03-01 ".repeat(6 - moved_back))
+        reply = ann.post_call(Server.diary.save(Edit.of(saved, Details { ..saved, dates, stage })))
+        expect reply.status()
+          == if Int(stage) <= max(Int(saved_stage), moved_back) { 200 } else { 400 }
+      }
+    }
+  })
+}
