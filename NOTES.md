@@ -19,14 +19,14 @@ The rules:
 5. Nobody but its writer can read an entry that's private or withdrawn, not even a coordinator.
 6. Only a coordinator can mark an entry as outdated, or lift the mark. Its writer still sees it, with the reason. Editing or sharing it again doesn't lift it.
 7. A diary's milestones are in order, and the ones that have happened come first.
-8. No entry, and no milestone that has happened, is dated in the future.
+8. No entry, and no milestone that has happened, is given a date in the future. One that's already saved can keep its date after a flight west.
 9. Nobody thanks or reports in someone else's name.
 
 ## Other rules
 - An entry that's written on a milestone's day belongs to the stage that begins on it.
 - Before the first milestone and after the last there's nothing to stretch between, so an entry keeps its distance in days.
 - A stretched date is rounded down to a whole day.
-- Nobody moves on to a stage until they say that they've reached it. A planned milestone counts, at the earliest, as the day after that mover's latest entry that the reader can see. The reader's own is also never before tomorrow.
+- Nobody moves on to a stage until they say that they've reached it. A planned milestone counts, at the earliest, as the day after that mover's latest entry that the reader can see. The reader's own is also after today, and after their last milestone.
 - Entries that a writer gave the same date stay in the order that they were added.
 - A diary holds up to 2,000 entries, shared or not.
 - Dates are in the years 2000 to 2099.

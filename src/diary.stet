@@ -29,9 +29,10 @@ export query progress(user: User, db: State, now: Now) -> Progress? {
   diary = try access.own_diary(db, user)
   today = clock.today_for(db, user.id, now)
 
-  // Someone who flies west can write an entry and then live the day before it again. Their plans
-  // have to stay after that entry too, or it would jump to a stage that they haven't reached.
-  as_of = max(today, access.latest_own_date(db, user) else today)
+  // Someone who flies west can write an entry or reach a milestone, and then live the day before it
+  // again. Their plans have to stay after that too, or they'd jump to a stage that's still ahead.
+  written = access.latest_own_date(db, user) else today
+  as_of = max(today, max(written, diary.journey.last_reached() else today))
   Progress { journey: diary.journey, course: course_of(diary.journey, as_of), today }
 }
 
@@ -41,10 +42,11 @@ export mutation save(user: User, edit db: State, now: Now, change: Edit<Details?
     access.diary_of(db, user.id) is some(diary) and details_of(diary) == result
   }
 
-  claim if succeeds { has_no_future_milestone(db, user, now) }
+  claim if succeeds { adds_no_future_milestone(old db, db, user, now) }
 
   details = change.over(mine(user, db)) else fail calls.invalid("Fill in your dates.")
-  journey = checked_journey(details.dates, details.stage, clock.today_for(db, user.id, now))
+  today = clock.today_for(db, user.id, now)
+  journey = checked_journey(details.dates, details.stage, today, already_reached(db, user, now))
   db.diaries.put(user.id, Private(user.id, Diary { profile: details.profile, journey }))
   details
 }
@@ -75,6 +77,32 @@ spec fn has_no_future_milestone(db: State, user: User, now: Moment) -> Bool {
   every i in 0..Int(journey.stage) { journey.dates[i] <= clock.today_for(db, user.id, now) }
 }
 
+// Any that's in the future was already saved as reached, on that date.
+spec fn adds_no_future_milestone(before: State, db: State, user: User, now: Moment) -> Bool {
+  journey = access.diary_of(db, user.id)?.journey else return false
+  every i in 0..Int(journey.stage) {
+    journey.dates[i] <= clock.today_for(db, user.id, now)
+      or (access.diary_of(before, user.id) is some(was)
+        and i < Int(was.journey.stage)
+        and was.journey.dates[i] == journey.dates[i])
+  }
+}
+
+// The dates of the milestones that the user has recorded. After a flight west, some may be ahead of
+// their own today, and those can stay.
+fn already_reached(db: State, user: User, now: Moment) -> List<Day> {
+  claim every date in result { date <= state.latest_today(now) }
+  claim every i, date in result {
+    access.diary_of(db, user.id) is some(was)
+      and i < Int(was.journey.stage)
+      and was.journey.dates[i] == date
+  }
+
+  journey = access.own_diary(db, user)?.journey else return []
+  last = journey.last_reached() else return []
+  if last <= state.latest_today(now) { journey.dates[..Int(journey.stage)] } else { [] }
+}
+
 const not_yet = "This is in the future, so it can't have happened."
 
 fn too_early(previous: Milestone) -> Text { "This can't come before “{previous.title}”." }
@@ -83,11 +111,11 @@ fn details_of(diary: Diary) -> Details {
   Details { profile: diary.profile, dates: diary.journey.dates, stage: diary.journey.stage }
 }
 
-fn checked_journey(dates: [Day], stage: Stage, today: time.Date) -> Journey {
+fn checked_journey(dates: [Day], stage: Stage, today: time.Date, reached: [Day]) -> Journey {
   claim succeeds
     == (dates.size == milestone_count
       and (every i in 1..dates.size { dates[i - 1] <= dates[i] })
-      and every i in 0..Int(stage) { dates[i] <= today })
+      and every i in 0..Int(stage) { dates[i] <= today or reached.get(i) == dates[i] })
   claim if succeeds { result.dates == dates and result.stage == stage }
 
   if dates.size != milestone_count { fail calls.invalid("Give a date for each milestone.") }
@@ -96,7 +124,9 @@ fn checked_journey(dates: [Day], stage: Stage, today: time.Date) -> Journey {
       fail calls.invalid(too_early(Milestone.all[i - 1]), field: "dates[{i}]")
     }
 
-    if i < Int(stage) and date > today { fail calls.invalid(not_yet, field: "dates[{i}]") }
+    if i < Int(stage) and date > today and reached.get(i) != date {
+      fail calls.invalid(not_yet, field: "dates[{i}]")
+    }
   }
 
   Journey { dates, stage }

@@ -96,13 +96,14 @@ pub spec fn is_part_of_timeline(db: State, user: User, reader: Course, part: [Pl
 
 // ## What a reader is sent
 
-// These are the user's own saved dates, as they stand today, or at their latest entry if that's
-// later.
+// These are the user's own saved dates, as they stand today, or at their latest entry or
+// milestone if that's later.
 pub spec fn is_own_progress(db: State, user: User, now: Moment, progress: Progress) -> Bool {
   today = clock.today_for(db, user.id, now)
-  as_of = max(today, last_written(db, user, user.id) else today)
-  diary_of(db, user.id) is some(diary)
-    and identical(progress.journey, diary.journey)
+  diary = diary_of(db, user.id) else return false
+  written = last_written(db, user, user.id) else today
+  as_of = max(today, max(written, diary.journey.last_reached() else today))
+  identical(progress.journey, diary.journey)
     and identical(progress.course, course_on(diary.journey, as_of))
     and progress.today == today
 }
@@ -208,7 +209,8 @@ pub proof fn no_entry_crosses_a_milestone(
   prove date_if_by(db, user, card.writer_id, card.id) == some(card.writing.date)
 
   if saved(db, card.id) is some(found) and last_written(db, user, card.writer_id) is some(latest) {
-    as_of = if card.is_own { max(reader.today, latest) } else { latest }
+    reached = journey.last_reached() else reader.today
+    as_of = if card.is_own { max(reader.today, max(latest, reached)) } else { latest }
     prove identical(writers_course(db, user, reader.course, found), course_on(journey, as_of))
     plans_stay_ahead(journey, card.writing.date, as_of)
   }

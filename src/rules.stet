@@ -44,7 +44,7 @@ fn State.only_own_thanks(self, before: State, tx: saved_state.Tx) -> Bool {
 // ## Dates
 
 // The mutations go by the mover's own clock, and the rules by the furthest ahead that one can be.
-fn latest_today(now: Moment) -> time.Date { time.date(now + 14h) }
+pub fn latest_today(now: Moment) -> time.Date { time.date(now + 14h) }
 
 fn State.nothing_reached_early(self, before: State, now: Moment) -> Bool {
   @diaries.all_new_values(
