@@ -1,6 +1,6 @@
 import test_tabs { open_blank_tab }
 import server/scenarios { wait }
-import ./account { joined, sign_in_by_form }
+import ./account { joined, sign_in_by_form, signed_in }
 import ./main { play }
 import ./samples { day }
 
@@ -21,5 +21,17 @@ test "today follows the clock of the device that a mover last opened" with scena
 
     open_in_zone("ann", "America/Vancouver")
     expect ann.send(Server.clock.today()) == day("2027-03-01")
+  })
+}
+
+test "today follows a change of the clocks in a tab that stays open" with scenarios, test_tabs {
+  play(() => {
+    _ = joined("ann")
+    wait(309h + 55m)  // Toronto's clocks go forward in five minutes, at 07:00 UTC on March 14.
+    open_in_zone("ann", "America/Toronto")
+    ann = signed_in("ann")
+    expect ann.send(Server.clock.utc_offset()) == -5 * 60
+    wait(7m)
+    expect ann.send(Server.clock.utc_offset()) == -4 * 60
   })
 }
