@@ -1,25 +1,26 @@
-import test_tabs { open_blank_tab }
+import test_tabs { BrowserTab, open_blank_tab }
 import server/scenarios { wait }
 import ./account { joined, sign_in_by_form, signed_in }
 import ./main { play }
 import ./samples { day }
 
-fn open_in_zone(name: Str, zone: Str) {
+fn open_in_zone(name: Str, zone: Str) -> BrowserTab {
   tab = open_blank_tab(browser: zone)
   tab.set_time_zone(zone)
   tab.visit("/")
   sign_in_by_form(tab, name, "a-password")
+  tab
 }
 
 test "today follows the clock of the device that a mover last opened" with scenarios, test_tabs {
   play(() => {
     (ann, bo) = (joined("ann"), joined("bo"))
     wait(9h)  // It's now 18:00 in UTC, and 02:00 the next day in Manila.
-    open_in_zone("ann", "Asia/Manila")
+    _ = open_in_zone("ann", "Asia/Manila")
     expect ann.send(Server.clock.today()) == day("2027-03-02")
     expect bo.send(Server.clock.today()) == day("2027-03-01")
 
-    open_in_zone("ann", "America/Vancouver")
+    _ = open_in_zone("ann", "America/Vancouver")
     expect ann.send(Server.clock.today()) == day("2027-03-01")
   })
 }
@@ -28,10 +29,31 @@ test "today follows a change of the clocks in a tab that stays open" with scenar
   play(() => {
     _ = joined("ann")
     wait(309h + 55m)  // Toronto's clocks go forward in five minutes, at 07:00 UTC on March 14.
-    open_in_zone("ann", "America/Toronto")
+    _ = open_in_zone("ann", "America/Toronto")
     ann = signed_in("ann")
     expect ann.send(Server.clock.utc_offset()) == -5 * 60
     wait(7m)
     expect ann.send(Server.clock.utc_offset()) == -4 * 60
+  })
+}
+
+test "a device reports each change of its clock once, even if it was offline then"
+    with scenarios, test_tabs {
+  is_offline = each(false, true)
+  play(() => {
+    _ = joined("ann")
+    wait(309h + 55m)
+    tab = open_in_zone("ann", "America/Toronto")
+    ann = signed_in("ann")
+    if is_offline { tab.set_network(:offline) }
+    wait(8m)
+    tab.set_network(:ok)
+    wait(2m)
+    expect ann.send(Server.clock.utc_offset()) == -4 * 60
+
+    // It doesn't undo what another device has said since.
+    ann.send(Server.clock.set_utc_offset(8 * 60))
+    wait(3m)
+    expect ann.send(Server.clock.utc_offset()) == 8 * 60
   })
 }
