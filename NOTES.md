@@ -30,7 +30,7 @@ The rules:
 - Entries that a writer gave the same date stay in the order that they were added.
 - A diary holds up to 2,000 entries, shared or not.
 - Dates are in the years 2000 to 2099.
-- "Today" is each person's own, by the clock of the device on which they last opened the app.
+- "Today" is each person's own, by the clock of the device on which they last opened the app, or whose time zone has since changed with it open.
 - When a milestone is reached late, any later plan that it overtook moves up to that date.
 - An edit to a private entry is refused if the entry has been shared meanwhile. Saving again shares the new words.
 - A report hides nothing by itself. Only coordinators see it, and marking the entry or finding it accurate clears its reports.

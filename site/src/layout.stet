@@ -36,11 +36,20 @@ pub view Shell(children: view()) in Layout {
   // This is how a withdrawn entry leaves a timeline that's already open.
   task live { await Server.follow_changes() }
 
-  // This runs once for each visit, so two devices in different zones don't keep undoing each other.
+  // A device only reports when it's opened or its own clock changes, so two in different zones don't
+  // keep undoing each other. One that's offline, as after a flight, tries again.
   task report_clock {
-    offset = locale.utc_offset(Clock.now()) else return
-    minutes = UtcOffset.of(offset.ms() / 60_000) else return
-    if minutes != @saved_offset { await Server.clock.set_utc_offset(minutes) }
+    var reported: UtcOffset? = none
+    loop {
+      if device_offset() is some(minutes) and minutes != reported {
+        reported = minutes
+        if minutes != @saved_offset {
+          await Server.clock.set_utc_offset(minutes) catch _ { reported = none }
+        }
+      }
+
+      await sleep(1m)
+    }
   }
 
   task refresh_at_midnight {
@@ -75,6 +84,10 @@ pub view Shell(children: view()) in Layout {
   <dialog.ConfirmDialog/>
   <toasts.ToastList/>
   <tooltips.Tooltips/>
+}
+
+fn device_offset() -> UtcOffset? {
+  UtcOffset.of((try locale.utc_offset(Clock.now())).ms() / 60_000)
 }
 
 view NavLink(section: Str, children: view(), ...a) {
