@@ -43,6 +43,33 @@ test "a newcomer starts a diary from one rough date" with scenarios, test_tabs {
   })
 }
 
+test "the dates form outlasts a reload, until it's saved or canceled" with scenarios, test_tabs {
+  is_new = each(true, false)
+  is_saved = each(true, false)
+  play(() => {
+    ann = if is_new { joined("ann") } else { mover("ann", every_month, :waiting) }
+    tab = ann.open_tab("/dates?arrival=2027-05-01")
+    tab.type("Got the permit", "2027-02-14")
+    tab.type("Arrived in Canada", "2027-05-02")
+    tab.type("Moved into a home", "2027-06-03")
+    tab.type("Felt settled", "2027-12-24")
+    tab.click("Permit has happened")
+    tab.type("Moving from", "Abuja")
+    tab.type("Moving to", "Halifax")
+    tab.type("Province or territory", "Nova Scotia")
+    tab.type("Who's moving", "With children")
+    tab.reload()
+    expect tab.value("Felt settled") == "2027-12-24" and tab.value("Moving from") == "Abuja"
+    expect tab.is_checked("Permit has happened")
+
+    tab.click(if not is_saved { "Cancel" } else if is_new { "Start my diary" } else { "Save" })
+    expect (ann.send(Server.diary.mine())?.stage == Stage.packing) == is_saved
+    tab.visit("/dates?arrival=2027-05-01")
+    expect (tab.value("Moving from") == "Abuja") == is_saved
+    expect not tab.screen().contains("hasn't been saved")
+  })
+}
+
 test "the form says which date is out of order, or can't have happened" with scenarios, test_tabs {
   play(() => {
     tab = mover("ann", every_month, :waiting).open_tab("/dates")
