@@ -1,4 +1,5 @@
 // The form that starts a diary, and later changes its dates.
+import drafts
 import editing { Draft }
 import router
 import time
@@ -50,11 +51,12 @@ view DatesScreen(arrival: Day? = none) at "/dates" in Shell {
       </div>
       <ProfileFields profile={edit @draft.profile}/>
     </div>
+    <drafts.Autosave name="dates"/>
     <footer>
       <button class="primary">
         if @saved is none { "Start my diary" } else { "Save" }
       </button>
-      <button type="button" on.click={router.push("/")}>"Cancel"</button>
+      <button type="button" on.click={form.reset(); router.push("/")}>"Cancel"</button>
     </footer>
   </form>
 }
