@@ -1,4 +1,4 @@
-import test_tabs { css }
+import test_tabs { css, wait }
 import server/scenarios
 import ./diary { mover }
 import ./entries { write }
@@ -60,5 +60,19 @@ test "a mover's page draws each entry from their day to the reader's" with scena
     for id in ids { ann.send(Server.entries.withdraw(id)) }
     tab.reload()
     expect tab.is_visible("This mover isn't sharing any entries.")
+  })
+}
+
+test "the keyboard can find the length of a stage that's too narrow for its number"
+    with scenarios, test_tabs {
+  play(() => {
+    _ = write(mover("bo", bos_dates, :settling), "2026-05-06", "B")
+    tab = mover("cy", cys_dates, :waiting).open_tab("/movers")
+    tab.press_in("bo", "tab")
+    wait(1s)
+    expect tab.texts(css("[role=tooltip]")) == [
+      "Gathering papers: 61 days. Waiting for the permit: 100 days. Packing up: 10 days. "
+        + "Finding a home: 60 days. Settling in: 75 days planned",
+    ]
   })
 }
