@@ -7,7 +7,8 @@ import ./wording
 pub view StageBar(progress: Progress, scale: Int) {
   live description = Stage.all.filter_map(stage => describe(progress, stage)).join(". ")
 
-  <div class="stage-bar" role="img" aria-label={@description}>
+  // A narrow piece has no room for its number, so the keyboard's focus shows them all.
+  <div class="stage-bar" role="img" aria-label={@description} tabindex="0" data-tip={@description}>
     for stage in Stage.all {
       length = progress.course.length(stage) else continue
       <div
