@@ -128,3 +128,21 @@ test "a coordinator marks an entry, its writer revises it, and it comes back"
     expect reader.is_visible("It costs $155.")
   })
 }
+
+test "a writer is only told to wait for a coordinator who can see the entry"
+    with scenarios, test_tabs {
+  is_shared = each(true, false)
+  play(() => {
+    (ann, _, kim, id) = cast()
+    mark(kim, id)
+    if not is_shared { ann.send(Server.entries.withdraw(id)) }
+    tab = ann.open_tab("/diary")
+    expect tab.has_text(css(".note"), "a coordinator will look again") == is_shared
+
+    retitle(ann, id, "Fees, corrected")
+    wait(3s)
+    expect titles(kim).has("Fees, corrected") == is_shared
+    expect tab.has_text(css(".note"), "until a coordinator lifts the mark") == is_shared
+    expect tab.has_text(css(".note"), "share it") == not is_shared
+  })
+}
