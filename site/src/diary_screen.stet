@@ -89,7 +89,7 @@ view OwnEntryCard(listed: Listed) {
       }
     </p>
     <EntryText writing={@entry.writing}/>
-    if listed.outdated is some(outdated) { <OutdatedNotice outdated={outdated}/> }
+    if listed.outdated is some(outdated) { <OutdatedNotice outdated={outdated} is_shared={@entry.is_shared}/> }
     <div class="entry-actions">
       <a class="button ghost small" href="/diary/{@entry.id}" aria-label="Edit {@title}">
         <Icon name={icons.pencil}/>
@@ -118,11 +118,13 @@ view OwnEntryCard(listed: Listed) {
   </article>
 }
 
-view OutdatedNotice(outdated: Outdated) {
+view OutdatedNotice(outdated: Outdated, is_shared: Bool) {
   <div class="alert warning note">
     <p><strong>"A coordinator marked this as outdated. "</strong>{outdated.reason}</p>
     <p>
-      if outdated.is_revised {
+      if not is_shared {
+        "Coordinators can't see it while it's private. Once you've revised it, share it for them to look again."
+      } else if outdated.is_revised {
         "You've revised it. It stays off other timelines until a coordinator lifts the mark."
       } else {
         "It has left other timelines. If you edit it, a coordinator will look again."
