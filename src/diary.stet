@@ -89,7 +89,7 @@ spec fn adds_no_future_milestone(before: State, db: State, user: User, now: Mome
 }
 
 // The dates of the milestones that the user has recorded. After a flight west, some may be ahead of
-// their own today, and those can stay.
+// their own today. Those can stay, as long as `State.rules` would still allow them.
 fn already_reached(db: State, user: User, now: Moment) -> List<Day> {
   claim every date in result { date <= state.latest_today(now) }
   claim every i, date in result {

@@ -82,7 +82,7 @@ export mutation update(
   is_shared: Seen<Bool>,
   change: Edit<Writing>,
 ) -> Writing {
-  // Words that were typed as private are never shown to anyone else, not even a coordinator.
+  // Words that were typed as private are saved as private, so not even a coordinator can read them.
   claim if succeeds and not is_shared.value {
     access.is_hidden(db, id) and not access.may_review(db, id)
   }

@@ -56,7 +56,15 @@ view DatesScreen(arrival: Day? = none) at "/dates" in Shell {
       <button class="primary">
         if @saved is none { "Start my diary" } else { "Save" }
       </button>
-      <button type="button" on.click={form.reset(); router.push("/")}>"Cancel"</button>
+      <button
+        type="button"
+        on.click={
+          form.reset()
+          router.push("/")
+        }
+      >
+        "Cancel"
+      </button>
     </footer>
   </form>
 }

@@ -89,7 +89,9 @@ view OwnEntryCard(listed: Listed) {
       }
     </p>
     <EntryText writing={@entry.writing}/>
-    if listed.outdated is some(outdated) { <OutdatedNotice outdated={outdated} is_shared={@entry.is_shared}/> }
+    if listed.outdated is some(outdated) {
+      <OutdatedNotice outdated={outdated} is_shared={@entry.is_shared}/>
+    }
     <div class="entry-actions">
       <a class="button ghost small" href="/diary/{@entry.id}" aria-label="Edit {@title}">
         <Icon name={icons.pencil}/>

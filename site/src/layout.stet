@@ -36,8 +36,8 @@ pub view Shell(children: view()) in Layout {
   // This is how a withdrawn entry leaves a timeline that's already open.
   task live { await Server.follow_changes() }
 
-  // A device only reports when it's opened or its own clock changes, so two in different zones don't
-  // keep undoing each other. One that's offline, as after a flight, tries again.
+  // A device only reports when it's opened or its own clock changes, so two in different zones
+  // don't keep undoing each other. One that's offline, as after a flight, tries again.
   task report_clock {
     var reported: UtcOffset? = none
     loop {
