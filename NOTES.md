@@ -1,7 +1,10 @@
 # Notes
 
 ## Open questions
-- **Who may join?** The server has to work with no settings, so anyone who confirms an email address can join, and then read every shared entry. An employer will probably want invitations only: set `anyone_may_join` to false in share/joining.stet.
+- **Who may join?** The server has to work with no settings, so anyone who confirms an email address can join, and then read every shared entry. An employer will probably want invitations only: set `anyone_may_join` to false in share/joining.stet. Until then, someone with about 70 addresses could also post enough entries to stop every timeline (README.md has the figures).
+- **Should staff be able to remove someone's entries?** Only a writer can. Disabling an account leaves its entries, and a coordinator can only mark them one at a time, which keeps them in Review. A writer can also get around a mark by posting the same words as a new entry.
+- **Should a coordinator review their own entries?** They can now, so they see who reported one, and can lift another coordinator's mark on it. The alternative is to leave those to the other coordinators, of whom there may be none.
+- **Is 2,000 entries enough for one diary?** The brief has no limit. This one keeps a single account from swamping everyone's timelines, and allows an entry a day for over five years. It's `most_entries_in_a_diary` in src/state.stet.
 - **Are these the right milestones?** The brief names three. There are six here, in a fixed order, and two may fall on one day. Someone who signs a lease from abroad records the day that they moved in.
 - **Who is an "earlier mover"?** Anyone else who has written at that stage, even if they began their move after the reader did.
 

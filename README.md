@@ -26,13 +26,13 @@ The proofs go from what's saved to what the server's queries return. They take S
 - Each is stretched from its writer's saved milestones, to the same proportion of the way between the reader's, rounded down to a day. It never crosses a milestone, and the reader's own stay on their own dates.
 - With no filter, Timeline's pages have every entry that the reader may read, and a mover's page has all of those by that mover. Today only leaves out someone else's entry from the reader's stage, or from ahead, if four that are at least as near have filled its list.
 
-My diary is proved to list all of the user's own entries and no others, newest first. Which entries a filter or a search keeps is only tested. So are today's marker, the page that opens first, and a card's name and thanks.
+A reader is proved to be in the stage that they last said they'd reached, whatever their clock or their plans say. My diary is proved to list all of the user's own entries and no others, newest first. Which entries a filter or a search keeps is only tested. So are today's marker, the page that opens first, and a card's name and thanks.
 
 **Movers.** It's proved to list just the other people who have an entry that the reader may read, with their saved dates and the number of those entries. The shortest and longest times for a stage come from those of them who have finished it. The median, the names, the order, and that every such stage gets its figures are only tested.
 
 **Secrets.** It's proved that the replies for those four screens don't depend on what a hidden entry says, on whether it exists, or on the diary of someone who shares nothing. That covers counts, order, searches and refusals. It doesn't cover how long a reply takes, or the marks, thanks and reports on a hidden entry.
 
-For Review, it's proved that a coordinator can open every shared entry, that a private one gets the same refusal as a missing one, and that no private entry is in the table's rows, or counted in the shown and hidden totals when they're added up. The table's search, filters, order and count of matches are only tested. Tests also check that no route at all gives away a hidden entry, a report, an email address or the dates of someone who shares nothing.
+For Review, it's proved that a coordinator can open every shared entry, that a private one gets the same refusal as a missing one, and that no private entry is in the table's rows, or counted in the shown and hidden totals when they're added up. The table's search, filters and order, its count of matches and each total by itself are only tested. Tests also check that no route at all gives away a hidden entry, a report, an email address or the dates of someone who shares nothing.
 
 **Changes.** These are proved of every route, and also checked on every change:
 - Nobody but its owner changes a diary, its dates or its entries.
@@ -42,14 +42,16 @@ For Review, it's proved that a coordinator can open every shared entry, that a p
 - No entry or reached milestone is given a date that's still to come in every time zone.
 
 Of today's mutations, it's also proved that:
-- They refuse a new date that's in the future by the mover's own clock, unless it's a plan.
+- They refuse a new date that's in the future by the mover's own clock, unless it's a plan. A date that's already saved can stay.
 - A writer can always withdraw an entry, and anyone with room in their diary can add one that's dated today or earlier. That other valid changes are accepted, and that those from a stale screen aren't, is only tested.
 - Withdrawing or marking an entry hides it from every other mover, and lifting a mark shows it again.
 - Editing never shares an entry, and neither editing nor sharing lifts a mark.
+- An edit from a screen that calls the entry private is never saved into one that's shared.
 
 That a diary's milestones are in order is checked at run time, by their type. Races on one entry are tested against a model, in about 700 simulated runs, and in all 840 orders of any four of the seven things that people can do to it.
 
-Each timeline is worked out from all the entries. With 10,000 of them, that took 30 to 60 ms (test/large.mjs).
+## How much it holds
+Each timeline is worked out from all the entries, and again every few seconds while it's on a screen. With 10,000 of the largest entries, that took 15 to 30 ms, and a search took 500 ms (test/large.mjs). With 120,000 short ones it took 325 ms. At 160,000, Today and Review failed for everyone, at the server's limit on one request's memory.
 
 ## Reading the code
 NOTES.md has the rules. share/stretch.stet does the stretching, src/line_up.stet the ordering, and src/cards.stet builds a reader's timeline. src/state.stet has the saved data and its rules, and src/access.stet says who may see what. The screens are in site/src/. Each query has its claims at its top, src/promises.stet defines the words that they use, and src/privacy.stet has those about secrets.
