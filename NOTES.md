@@ -1,18 +1,13 @@
 # Notes
 
 ## Open questions
-- **Who may join?** The server has to work with no settings, so anyone who confirms an email address can join, and then read every shared entry. An employer will probably want invitations only: set `anyone_may_join` to false in share/joining.stet. Until then, someone with about 70 addresses could also post enough entries to stop every timeline (README.md has the figures).
-- **Should staff be able to remove someone's entries?** Only a writer can. Disabling an account leaves its entries, and a coordinator can only mark them one at a time, which keeps them in Review. A writer can also get around a mark by posting the same words as a new entry.
-- **Should a coordinator review their own entries?** They can now, so they see who reported one, and can lift another coordinator's mark on it. The alternative is to leave those to the other coordinators, of whom there may be none.
-- **Is 2,000 entries enough for one diary?** The brief has no limit. This one keeps a single account from swamping everyone's timelines, and allows an entry a day for over five years. It's `most_entries_in_a_diary` in src/state.stet.
-- **Are these the right milestones?** The brief names three. There are six here, in a fixed order, and two may fall on one day. Someone who signs a lease from abroad records the day that they moved in.
-- **Who is an "earlier mover"?** Anyone else who has written at that stage, even if they began their move after the reader did.
+None.
 
 ## Rules that always hold
 Who may do what:
-- A visitor can only join, sign in or reset a password.
-- A mover keeps one diary, reads what others share, says that an entry helped, and reports one that seems out of date.
-- A coordinator can also mark a shared entry as outdated, lift that mark, dismiss reports, and invite or disable movers. An admin can also give out roles.
+- A visitor can only sign in, reset a password, or join while anyone may.
+- A mover keeps one diary, reads what others share, says that an entry helped, and reports one that seems out of date. Anyone can change their own name.
+- A coordinator can also mark a shared entry as outdated, lift that mark, dismiss reports, and invite or disable movers. An admin can also give out roles, and choose who may join.
 
 The rules:
 1. Entries by one writer between the same two milestones keep their order for every reader, however the dates are stretched.
@@ -24,8 +19,12 @@ The rules:
 7. A diary's milestones are in order, and the ones that have happened come first.
 8. No entry, and no milestone that has happened, is given a date in the future. One that's already saved can keep its date after a flight west.
 9. Nobody thanks or reports in someone else's name.
+10. While joining is by invitation only, nobody joins without an invitation, and only an admin can change that choice. ADMIN_EMAIL still adds an admin.
+11. Only staff can tell that someone else has reported an entry.
 
 ## Other rules
+- There are six milestones, in a fixed order, and two may fall on one day.
+- An "earlier mover" is anyone else who has written at that stage, even if they began their move after the reader did.
 - An entry that's written on a milestone's day belongs to the stage that begins on it.
 - Before the first milestone and after the last there's nothing to stretch between, so an entry keeps its distance in days.
 - A stretched date is rounded down to a whole day.
@@ -36,7 +35,10 @@ The rules:
 - "Today" is each person's own, by the clock of the device on which they last opened the app, or whose time zone has since changed with it open.
 - When a milestone is reached late, any later plan that it overtook moves up to that date.
 - An edit to a private entry is refused if the entry has been shared meanwhile. Saving again shares the new words.
-- A report hides nothing by itself. Only coordinators see it, and marking the entry or finding it accurate clears its reports.
+- A report hides nothing by itself. Marking the entry or finding it accurate clears its reports.
 - Other people see a mover's name, places and dates only while one of their entries is shared. How long a stage usually takes is worked out from those movers who have finished it.
 - A search looks for every word among its first 200 bytes, ignoring case and accents.
 - Disabling an account leaves its shared entries in place.
+- Staff can't remove an entry. Words that are posted again are a new entry, with no mark.
+- A server starts by letting anyone with an email address join. While it's by invitation only, no code to join is mailed or accepted, even one that was asked for earlier. A code that hasn't expired works again if joining is reopened.
+- A name isn't blank, and has up to 100 characters. A new one shows wherever the old one did, even on earlier marks and reports.
