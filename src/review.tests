@@ -1,5 +1,6 @@
 import test_tabs { css, wait }
 import server/scenarios { TestClient, kill, start }
+import ./account { signed_in }
 import ./diary { mover, set_dates }
 import ./entries { as_seen, retitle, write }
 import ./main { play }
@@ -7,6 +8,7 @@ import ./people { invited }
 import ./review_list { titles }
 import ./timeline { anns_dates, cys_dates, timeline }
 import ./today
+import ./responses
 
 pub fn case_seen_by(coordinator: TestClient, id: Text) -> Seen<Case> {
   Seen.of(coordinator.send(Server.review.one(id)))
@@ -90,6 +92,36 @@ test "a coordinator can't decide on words that they haven't seen" with scenarios
     retitle(ann, id, "Fees, wrong again")
     expect kim.send(Server.review.mark_current(seen)) fails e and e.message.contains("changed")
     expect timeline(cy).is_empty()
+  })
+}
+
+test "a coordinator's own entry is left to other staff" with scenarios, test_tabs {
+  play(() => {
+    (kim, admin) = (invited("kim", :coordinator).0, signed_in("admin"))
+    set_dates(kim, anns_dates, :living)
+    id = write(kim, "2026-02-06", "Fees")
+    _ = write(mover("ann", anns_dates, :living), "2026-01-05", "Photos")
+    cy = mover("cy", cys_dates, :waiting)
+    cy.send(Server.responses.report(id, "I paid more."))
+
+    (kims, admins) = (kim.open_tab("/review"), admin.open_tab("/review"))
+    expect kims.texts(css("tbody a")) == ["Photos"]
+    expect kims.texts(css(".stats dd")) == ["0", "1", "0"]
+    expect admins.texts(css("tbody a")) == ["Fees", "Photos"]
+    expect admins.texts(css(".stats dd")) == ["1", "2", "0"]
+    admins.click("Fees")
+    expect admins.texts(css(".note")) == ["cy reported this. I paid more."]
+
+    mark(admin, id, "It's 155 now.")
+    wait(3s)
+    expect kims.texts(css(".stats dd")) == ["0", "1", "0"]
+    lifting = Server.review.mark_current(case_seen_by(admin, id))
+    expect kim.send(lifting) fails e and e.message == "That entry is no longer shared."
+    expect timeline(cy) == ["2027-01-05 Photos"]
+    expect kim.open_tab("/diary").has_text(css(".note"), "It's 155 now.")
+
+    admin.send(lifting)
+    expect timeline(cy) == ["2027-01-05 Photos", "2027-02-16 Fees"]
   })
 }
 
