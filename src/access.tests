@@ -14,6 +14,7 @@ import ./movers
 import ./people { invited }
 import ./responses
 import ./review { mark }
+import ./roles { Role }
 import ./samples { day, days, every_month, journey_of, sample_profile, writing_of }
 
 // This fails if a user can see or change what's another's, or use what's only for coordinators. It
@@ -101,10 +102,11 @@ test "nobody can tell the dates of a mover who shares no entries" with scenarios
   })
 }
 
-test "a writer can't tell that their entry has been reported" with scenarios {
+test "a writer can't tell that their entry has been reported, whatever their role" with scenarios {
   set_time_limit(5m)
+  role = each(Role.all)
   two_worlds.run(play, worlds => {
-    (ann, cy) = (active(invited("ann").0), active(invited("cy").0))
+    (ann, cy) = (active(invited("ann", role).0), active(invited("cy").0))
     id = write(ann, "2026-09-10", "Photos")
     _ = worlds.secretly(
       owner: cy,

@@ -33,6 +33,9 @@ export query one(staff: Staff, db: State, id: Text) -> Case {
     fails calls.CallError(refusal) and identical(refusal, access.no_longer_shared())
   }
 
+  // Nobody reads the reports on their own entry.
+  claim if db.entries.row(id)?.owner == staff.id { fails }
+
   claim if succeeds {
     access.saved(db, id) is some(found)
       and (result.id, result.writing, result.profile)

@@ -29,6 +29,15 @@ fn State.only_coordinators_mark(self, before: State, tx: saved_state.Tx) -> Bool
   })
 }
 
+// Deleting an entry takes its mark and its reports with it, which judges nothing.
+fn State.nobody_judges_own_entry(self, before: State, tx: saved_state.Tx) -> Bool {
+  @marks.all_changes(before.marks, (id, _, _) => @entries.get(id)?.owner != tx.user_id)
+    and @reports.all_changes(
+      before.reports,
+      ((id, _), _, _) => @entries.get(id)?.owner != tx.user_id,
+    )
+}
+
 fn State.only_own_reports(self, before: State, tx: saved_state.Tx) -> Bool {
   @reports.all_changes(before.reports, ((id, reader_id), _, report) => {
     reader_id == tx.user_id or (report is none and (is_coordinator(tx) or not @entries.has(id)))

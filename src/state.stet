@@ -98,6 +98,12 @@ pub State is saved_state.Stored {
     )
     proved require kept_marks
 
+    kept_judges = tx.keeps_rule(
+      "nobody marks their own entry, lifts its mark or dismisses its reports",
+      after.nobody_judges_own_entry(before, tx),
+    )
+    proved require kept_judges
+
     kept_names = tx.keeps_rule(
       "only a coordinator can set someone else's name",
       after.only_own_name(before, tx),

@@ -99,8 +99,15 @@ test "an entry's writer has dates to place it by" {
 test "only a coordinator can mark an entry, and the mark lasts until one lifts it" {
   role = each(Role.all)
   may = role is not :mover
-  expect is_allowed("ann", role.rank(), current => current.marks.put("1", sample_mark)) == may
-  expect is_allowed("ann", role.rank(), current => current.marks.remove("marked")) == may
+  expect is_allowed("bo", role.rank(), current => current.marks.put("1", sample_mark)) == may
+  expect is_allowed("bo", role.rank(), current => current.marks.remove("marked")) == may
+}
+
+test "nobody marks their own entry, lifts its mark or dismisses its reports" {
+  role = each(Role.all).rank()
+  expect not is_allowed("ann", role, current => current.marks.put("1", sample_mark))
+  expect not is_allowed("ann", role, current => current.marks.remove("marked"))
+  expect not is_allowed("ann", role, current => current.reports.remove(("marked", "cy")))
 }
 
 test "what's said about an entry goes with it" {
