@@ -20,7 +20,8 @@ The rules:
 8. No entry, and no milestone that has happened, is given a date in the future. One that's already saved can keep its date after a flight west.
 9. Nobody thanks or reports in someone else's name.
 10. While joining is by invitation only, nobody joins without an invitation, and only an admin can change that choice. ADMIN_EMAIL still adds an admin.
-11. Only staff can tell that someone else has reported an entry.
+11. Nobody marks their own entry, lifts its mark, or dismisses or sees the reports on it, whatever their role.
+12. Only staff can tell that someone else has reported an entry.
 
 ## Other rules
 - There are six milestones, in a fixed order, and two may fall on one day.
@@ -39,6 +40,7 @@ The rules:
 - Other people see a mover's name, places and dates only while one of their entries is shared. How long a stage usually takes is worked out from those movers who have finished it.
 - A search looks for every word among its first 200 bytes, ignoring case and accents.
 - Disabling an account leaves its shared entries in place.
+- Review treats a coordinator's or an admin's own entries as missing. Reports on them wait for other staff, even if there are none yet.
 - Staff can't remove an entry. Words that are posted again are a new entry, with no mark.
 - A server starts by letting anyone with an email address join. While it's by invitation only, no code to join is mailed or accepted, even one that was asked for earlier. A code that hasn't expired works again if joining is reopened.
 - A name isn't blank, and has up to 100 characters. A new one shows wherever the old one did, even on earlier marks and reports.

@@ -136,36 +136,37 @@ pub fn check_may_respond(db: State, user: User, id: Str) {
 // An entry that's private or hidden gets the same answer as one that doesn't exist.
 pub fn no_longer_shared() -> calls.CallError { calls.not_found("That entry is no longer shared.") }
 
-// A coordinator also sees the entries that are marked outdated, but never one that's private.
-pub spec fn may_review(db: State, id: Str) -> Bool {
-  saved(db, id) is some(found) and found.entry.is_shared
+// A coordinator also reviews the entries that are marked outdated, but never one that's private,
+// or their own.
+pub spec fn may_review(db: State, staff: Staff, id: Str) -> Bool {
+  saved(db, id) is some(found) and found.entry.is_shared and found.writer_id != staff.id
 }
 
-pub fn reviewable(db: State, _staff: Staff, id: Str) -> Readable? {
-  claim (result is not none) == may_review(db, id)
+pub fn reviewable(db: State, staff: Staff, id: Str) -> Readable? {
+  claim (result is not none) == may_review(db, staff, id)
   claim if result is some(found) {
     found.id == id and is_saved(db, found) and found.entry.is_shared
   }
 
   found = try unwrapped(db, id)
-  if found.entry.is_shared { found } else { none }
+  if found.entry.is_shared and found.writer_id != staff.id { found } else { none }
 }
 
 pub fn reviewable_entries(db: State, staff: Staff) -> List<Readable> {
-  claim every found in result { is_saved(db, found) and found.entry.is_shared }
+  claim every found in result { is_saved(db, found) and may_review(db, staff, found.id) }
   claim every id: Text {
-    if may_review(db, id) {
+    if may_review(db, staff, id) {
       any found in result { found.id == id }
     }
   }
 
-  claim result.size == saved_ids(db).count(id => may_review(db, id))
+  claim result.size == saved_ids(db).count(id => may_review(db, staff, id))
 
   db.entries.all().keys().filter_map(id => reviewable(db, staff, id))
 }
 
 pub fn entry_to_review(db: State, staff: Staff, id: Str) -> Readable {
-  claim succeeds == may_review(db, id)
+  claim succeeds == may_review(db, staff, id)
   claim if fails refusal { identical(refusal, no_longer_shared()) }
   claim if succeeds {
     result.id == id and is_saved(db, result) and result.entry.is_shared

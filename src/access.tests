@@ -11,7 +11,7 @@ import ./entries
 import ./entries { as_seen, write }
 import ./main { play }
 import ./movers
-import ./people { invited }
+import ./people { id_of, invited }
 import ./responses
 import ./review { mark }
 import ./roles { Role }
@@ -108,6 +108,13 @@ test "a writer can't tell that their entry has been reported, whatever their rol
   two_worlds.run(play, worlds => {
     (ann, cy) = (active(invited("ann", role).0), active(invited("cy").0))
     id = write(ann, "2026-09-10", "Photos")
+
+    // This teaches the test how staff make these calls.
+    if role is not :mover {
+      ann.send(Server.people.invite("Di", "di@example.com", :mover))
+      ann.send(Server.people.withdraw(id_of(ann, "di")))
+    }
+
     _ = worlds.secretly(
       owner: cy,
       outsiders: [ann, anonymous()],

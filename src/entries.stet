@@ -1,7 +1,7 @@
 // A mover's own entries.
 import calls { Edit, Seen }
 import time
-import server/backend { Now, Tx, User }
+import server/backend { Now, Staff, Tx, User }
 import server/private_rows { Private }
 import ../share/writing { Writing }
 import ./access
@@ -84,7 +84,7 @@ export mutation update(
 ) -> Writing {
   // Words that were typed as private are saved as private, so not even a coordinator can read them.
   claim if succeeds and not is_shared.value {
-    access.is_hidden(db, id) and not access.may_review(db, id)
+    access.is_hidden(db, id) and every staff: Staff { not access.may_review(db, staff, id) }
   }
 
   // Editing never shares an entry or lifts its mark, even if its writer is a coordinator.
@@ -108,7 +108,10 @@ export mutation update(
 // This takes only an id, so that nothing can stand in the way of taking an entry back.
 export mutation withdraw(user: User, edit db: State, id: Text) {
   claim succeeds == ((old db).entries.row(id)?.owner == user.id)
-  claim if succeeds { access.is_hidden(db, id) and not access.may_review(db, id) }
+  claim if succeeds {
+    access.is_hidden(db, id) and every staff: Staff { not access.may_review(db, staff, id) }
+  }
+
   claim access.entry_of(db, id)?.writing == access.entry_of(old db, id)?.writing
   claim identical(db.marks, old db.marks) and db.entries.differs_only_at(old db.entries, id)
 

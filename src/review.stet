@@ -1,6 +1,6 @@
 // What coordinators do: decide whether an entry's advice is outdated.
 import calls { Seen }
-import server/backend { Now, Staff, User }
+import server/backend { Staff, Tx, User }
 import ../share/profile { Profile }
 import ../share/writing { Note, Writing }
 import ./access
@@ -27,8 +27,9 @@ pub data Case {
 }
 
 export query one(staff: Staff, db: State, id: Text) -> Case {
-  // A coordinator can open every shared entry. Any other is refused as if it didn't exist.
-  claim succeeds == access.may_review(db, id)
+  // A coordinator can open every entry that someone else shares. Any other is refused as if it
+  // didn't exist.
+  claim succeeds == access.may_review(db, staff, id)
   claim if fails {
     fails calls.CallError(refusal) and identical(refusal, access.no_longer_shared())
   }
@@ -49,38 +50,47 @@ export query one(staff: Staff, db: State, id: Text) -> Case {
 export mutation mark_outdated(
   staff: Staff,
   edit db: State,
-  now: Now,
+  edit tx: Tx,
   seen: Seen<Case>,
   reason: Note,
 ) {
-  claim if succeeds { access.may_review(old db, seen.value.id) }
+  claim if succeeds { access.may_review(old db, staff, seen.value.id) }
   claim if succeeds {
     db.marks.row(seen.value.id)?.reason == reason and access.is_hidden(db, seen.value.id)
   }
 
   claim db.marks.differs_only_at(old db.marks, seen.value.id)
 
-  found = unchanged(db, staff, seen)
-  mark = Mark { reason, coordinator_id: staff.id, marked_at: now, revision: found.entry.revision }
+  found = unchanged(db, tx, staff, seen)
+  mark = Mark {
+    reason,
+    coordinator_id: staff.id,
+    marked_at: tx.now,
+    revision: found.entry.revision,
+  }
+
   db.marks.put(found.id, mark)
   _ = db.reports.remove_range(:under(found.id))
 }
 
 // Lifts the mark, or dismisses the reports.
-export mutation mark_current(staff: Staff, edit db: State, seen: Seen<Case>) {
-  claim if succeeds { access.may_review(old db, seen.value.id) }
+export mutation mark_current(staff: Staff, edit db: State, edit tx: Tx, seen: Seen<Case>) {
+  claim if succeeds { access.may_review(old db, staff, seen.value.id) }
   claim if succeeds {
     every user: User { access.may_read(db, user, seen.value.id) }
   }
 
   claim db.marks.differs_only_at(old db.marks, seen.value.id)
 
-  found = unchanged(db, staff, seen)
+  found = unchanged(db, tx, staff, seen)
   db.marks.remove(found.id)
   _ = db.reports.remove_range(:under(found.id))
 }
 
-fn unchanged(db: State, staff: Staff, seen: Seen<Case>) -> Readable {
+fn unchanged(db: State, tx: Tx, staff: Staff, seen: Seen<Case>) -> Readable {
+  // The store's rules go by `tx.user_id`, and their proofs don't know that it's the caller's.
+  require staff.id == tx.user_id
+
   found = access.entry_to_review(db, staff, seen.value.id)
   seen.check_unchanged(case_of(db, found))
   found

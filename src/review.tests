@@ -1,4 +1,5 @@
 import test_tabs { css, wait }
+import extra/data_table { Query }
 import server/scenarios { TestClient, kill, start }
 import ./account { signed_in }
 import ./diary { mover, set_dates }
@@ -123,6 +124,33 @@ test "a coordinator's own entry is left to other staff" with scenarios, test_tab
     admin.send(lifting)
     expect timeline(cy) == ["2027-01-05 Photos", "2027-02-16 Fees"]
   })
+}
+
+test "to its writer, an entry is missing from Review, even if there's no other staff"
+    with scenarios, test_tabs {
+  play(() => {
+    (admin, cy) = (signed_in("admin"), mover("cy", cys_dates, :waiting))
+    set_dates(admin, anns_dates, :living)
+    (id, other_id) = (write(admin, "2026-02-06", "Fees"), write(cy, "2027-02-06", "Gone"))
+    other = admin.send(Server.review.one(other_id))
+    cy.send(Server.entries.delete(as_seen(cy, other_id)))
+    cy.send(Server.responses.report(id, "I paid more."))
+
+    expect admin.open_tab("/review").is_visible("Nobody else has shared an entry yet.")
+    expect admin.send(Server.review_list.overview(Query { search: "Fees" })).page.total == 0
+    for case in [Case { ..other, id }, copy other] {
+      seen = Seen.of(case)
+      expect admin.send(Server.review.one(case.id)) fails e and is_missing(e)
+      expect admin.send(Server.review.mark_outdated(seen, "Old.")) fails e and is_missing(e)
+      expect admin.send(Server.review.mark_current(seen)) fails e and is_missing(e)
+    }
+
+    expect invited("kim", :coordinator).0.send(Server.review.one(id)).status is :reported
+  })
+}
+
+fn is_missing(refusal: calls.CallError) -> Bool {
+  refusal.kind is :not_found and refusal.message == "That entry is no longer shared."
 }
 
 // ## Through the page

@@ -26,30 +26,32 @@ pub data Listed {
 
 pub Listed is fields.Fields
 
-// The totals are of every shared entry, whatever the query.
+// The totals are of every entry that someone else shares, whatever the query.
 pub data Overview { page: ServerPage<Listed>, waiting: Int, shown: Int, hidden: Int }
 
 export query overview(staff: Staff, db: State, query: Query) -> Overview {
-  // Each row is of a shared entry, whatever was searched for.
-  claim succeeds and every row in result.page.rows { lists_shared_entry(db, row) }
+  // Each row is of an entry that someone else shares, whatever was searched for.
+  claim succeeds and every row in result.page.rows { lists_reviewable(db, staff, row) }
 
-  // The totals count each shared entry once, and no private one.
+  // The totals count each of those once, and none that's private or the coordinator's own.
   claim succeeds
-    and result.shown + result.hidden == access.saved_ids(db).count(id => access.may_review(db, id))
+    and result.shown + result.hidden
+      == access.saved_ids(db).count(id => access.may_review(db, staff, id))
 
   asked = shortened(query)
   entries = access.reviewable_entries(db, staff)
   statuses = entries.map(found => status_of(db, found))
 
-  var rows =
-    entries.filter(found => search.matches(db, found, asked.search)).map(found => listed(db, found))
-  prove every row in rows { lists_shared_entry(db, row) }
+  var rows = entries
+    .filter(found => search.matches(db, found, asked.search))
+    .map(found => listed(db, staff, found))
+  prove every row in rows { lists_reviewable(db, staff, row) }
   keep_chosen(edit rows, asked.filter_values("stage"), row => row.stage.name)
   keep_chosen(edit rows, asked.filter_values("topic"), row => row.topic.name)
   keep_chosen(edit rows, asked.filter_values("status"), row => row.status.name)
-  prove every row in rows { lists_shared_entry(db, row) }
+  prove every row in rows { lists_reviewable(db, staff, row) }
   sort(edit rows, asked.order("status"))
-  prove every row in rows { lists_shared_entry(db, row) }
+  prove every row in rows { lists_reviewable(db, staff, row) }
 
   Overview {
     page: asked.page_of(rows),
@@ -70,17 +72,19 @@ fn shortened(query: Query) -> Query {
   }
 }
 
-spec fn lists_shared_entry(db: State, row: Listed) -> Bool {
+spec fn lists_reviewable(db: State, staff: Staff, row: Listed) -> Bool {
   opaque
   access.saved(db, row.id) is some(found)
-    and found.entry.is_shared
+    and access.may_review(db, staff, row.id)
     and row.title == found.entry.writing.title
     and row.topic == found.entry.writing.topic
     and row.date == found.entry.writing.date
 }
 
-fn listed(db: State, found: Readable) -> Listed {
-  claim if access.is_saved(db, found) and found.entry.is_shared { lists_shared_entry(db, result) }
+fn listed(db: State, _staff: Staff, found: Readable) -> Listed {
+  claim if access.is_saved(db, found) and access.may_review(db, _staff, found.id) {
+    lists_reviewable(db, _staff, result)
+  }
 
   writing = found.entry.writing
   Listed {

@@ -52,7 +52,7 @@ view ReviewScreen(
     <div><dt>"Hidden as outdated"</dt><dd>"{@found.hidden}"</dd></div>
   </dl>
   if @found.shown + @found.hidden == 0 {
-    <p class="empty">"Nobody has shared an entry yet."</p>
+    <p class="empty">"Nobody else has shared an entry yet."</p>
   } else {
     <DataTable table={@table} label="Shared entries">
       view cell(row, field) {
