@@ -67,3 +67,25 @@ test "each reader's thanks count once, and find the entry again" with scenarios,
     expect reader.texts(css("h3")).is_empty()
   })
 }
+
+// ## A report that's being typed
+
+test "a report outlasts its card being pushed off Today" with scenarios, test_tabs {
+  play(() => {
+    (ann, cy, kim, id) = cast()
+    for day in ["07", "08", "09"] { _ = write(ann, "2026-02-{day}", day) }
+    tab = cy.open_tab("/")
+    expect tab.texts(css(".present h3")) == ["Fees", "07", "08", "09"]
+    tab.click("Report Fees as out of date")
+    tab.type("What's changed?", "The fee is now 155")
+
+    _ = write(ann, "2026-02-10", "10")
+    wait(10s)
+    expect tab.texts(css(".present h3")) == ["07", "08", "09", "10"]
+    expect tab.value("What's changed?") == "The fee is now 155"
+    tab.click("Send to the coordinators")
+    expect not tab.is_visible("What's changed?")
+    expect kim.open_tab("/review/{id}").texts(css(".note"))
+      == ["cy reported this. The fee is now 155"]
+  })
+}
