@@ -1,8 +1,10 @@
 import test_tabs { css, in_row, wait }
-import server/scenarios
+import server/scenarios { stored_rows }
+import ./diary { set_dates }
 import ./entries { as_seen, write }
 import ./main { play }
 import ./review { case_seen_by, cast, mark }
+import ./timeline { anns_dates }
 
 test "a reader reports an entry, and a coordinator finds it still accurate"
     with scenarios, test_tabs {
@@ -87,5 +89,58 @@ test "a report outlasts its card being pushed off Today" with scenarios, test_ta
     expect not tab.is_visible("What's changed?")
     expect kim.open_tab("/review/{id}").texts(css(".note"))
       == ["cy reported this. The fee is now 155"]
+  })
+}
+
+// If it's her only entry, Ann's whole page goes with it.
+test "on every screen, a report stays open whatever becomes of its card" with scenarios, test_tabs {
+  screen = each("Today", "Timeline", "Ann's page")
+  fate = each("withdrawn", "marked", "deleted", "shared again", "moved to another stage")
+  is_only_entry = each(true, false)
+  play(() => {
+    (ann, cy, kim, id) = cast()
+    if not is_only_entry { _ = write(ann, "2026-02-07", "Photos") }
+    tab = cy.open_tab(if screen == "Timeline" { "/timeline" } else { "/" })
+    if screen == "Ann's page" { tab.click(in_row("Fees", "ann")) }
+    tab.click("Report Fees as out of date")
+    tab.type("What's changed?", "I paid more.")
+
+    match fate {
+      "withdrawn" | "shared again" => ann.send(Server.entries.withdraw(id))
+      "marked" => mark(kim, id)
+      "deleted" => ann.send(Server.entries.delete(as_seen(ann, id)))
+      else => set_dates(ann, anns_dates.replace("02-01", "02-20"), :living)
+    }
+
+    wait(10s)
+    if fate == "shared again" { ann.send(Server.entries.share(as_seen(ann, id))) }
+    wait(10s)
+    expect tab.value("What's changed?") == "I paid more."
+
+    tab.click("Send to the coordinators")
+    if fate is "shared again" | "moved to another stage" {
+      expect tab.is_visible("Thank you. A coordinator will take a look.")
+      expect kim.send(Server.review.one(id)).reports.map(it => it.note) == ["I paid more."]
+    } else {
+      expect tab.has_text(css("dialog"), "That entry is no longer shared.")
+      expect tab.value("What's changed?") == "I paid more." and stored_rows("reports").is_empty()
+    }
+  })
+}
+
+test "a report that's canceled, or left by going back, isn't carried to another card"
+    with scenarios, test_tabs {
+  goes_back = each(false, true)
+  play(() => {
+    (ann, cy, _, _) = cast()
+    _ = write(ann, "2026-02-07", "Photos")
+    tab = cy.open_tab("/")
+    tab.click("Timeline")
+    tab.click("Report Fees as out of date")
+    tab.type("What's changed?", "I paid more.")
+    if goes_back { tab.back() } else { tab.click("Cancel") }
+    expect not tab.is_visible("What's changed?")
+    tab.click("Report Photos as out of date")
+    expect tab.has_text(css("dialog"), "“Photos”") and tab.value("What's changed?") == ""
   })
 }
