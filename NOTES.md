@@ -41,6 +41,7 @@ The rules:
 - A search looks for every word among its first 200 bytes, ignoring case and accents.
 - Disabling an account leaves its shared entries in place.
 - Review treats a coordinator's or an admin's own entries as missing. Reports on them wait for other staff, even if there are none yet.
+- A report that's being typed stays open if its card, or its mover's page, goes. Leaving the screen closes it.
 - Staff can't remove an entry. Words that are posted again are a new entry, with no mark.
 - A server starts by letting anyone with an email address join. While it's by invitation only, no code to join is mailed or accepted, even one that was asked for earlier. A code that hasn't expired works again if joining is reopened.
 - A name isn't blank, and has up to 100 characters. A new one shows wherever the old one did, even on earlier marks and reports.

@@ -10,6 +10,7 @@ import widgets/toasts
 import widgets/tooltips
 import ../../src/account
 import ../../src/clock { UtcOffset }
+import ./responses { OpenReport }
 import ./sign_in { SignInAgain }
 
 // Goes around every screen, including the sign-in form.
@@ -18,7 +19,11 @@ pub view Layout(children: view()) {
   if Server.session_ended { <SignInAgain/> }
 
   // An invisible screen keeps its typing and its scroll position.
-  <div class.signed-out={Server.session_ended}>children()</div>
+  <div class.signed-out={Server.session_ended}>
+    children()
+    <OpenReport/>
+    <toasts.ToastList/>
+  </div>
 
   // The last title wins, and the screen's may be private.
   if Server.session_ended { <title>"Sign in again"</title> }
@@ -82,7 +87,6 @@ pub view Shell(children: view()) in Layout {
     </main>
   </div>
   <dialog.ConfirmDialog/>
-  <toasts.ToastList/>
   <tooltips.Tooltips/>
 }
 

@@ -1,5 +1,6 @@
 // The buttons under someone else's entry.
 import icons { Icon }
+import router
 import widgets/dialog
 import widgets/toasts
 import ../../src/cards { Card }
@@ -21,23 +22,34 @@ pub view HelpedButton(card: Card) {
   </button>
 }
 
-pub view ReportButton(card: Card) {
-  var is_asking = false
+// The card that's being reported. It may leave its list while the reader types, or its whole screen
+// may go, so the layout draws the dialog.
+var reporting: Card? = none
 
+pub view ReportButton(card: Card) {
   if card.is_reported {
     <span class="badge end">"Reported"</span>
   } else {
     <button
       class="ghost small end"
       aria-label="Report {card.writing.title} as out of date"
-      on.click={@is_asking = true}
+      on.click={@reporting = card}
     >
       <Icon name={icons.clock_alert}/>
       "Out of date?"
     </button>
   }
-  if @is_asking {
-    <ReportDialog card={card} on.close={@is_asking = false}/>
+}
+
+pub view OpenReport() {
+  task close_on_leaving {
+    restart on router.segments()
+
+    @reporting = none
+  }
+
+  if @reporting is some(card) {
+    <ReportDialog key={card.id} card={card} on.close={@reporting = none}/>
   }
 }
 
