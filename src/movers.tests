@@ -76,3 +76,18 @@ test "the keyboard can find the length of a stage that's too narrow for its numb
     ]
   })
 }
+
+// ## Long moves
+
+test "a move of over 730 days is shown as cut, with its total" with scenarios, test_tabs {
+  play(() => {
+    first_three = "2023-01-01 2023-03-01 2024-09-01"
+    bo = mover("bo", "{first_three} 2025-01-10 2025-03-01 2026-03-01", :living)
+    di = mover("di", "{first_three} 2024-12-31 2024-12-31 2024-12-31", :living)
+    for who in [bo, di] { _ = write(who, "2023-02-01", "Forms") }
+
+    tab = mover("cy", cys_dates, :waiting).open_tab("/movers")
+    expect tab.texts(css(".moves li:has(.stage-bar.cut) strong")) == ["bo"]
+    expect tab.texts(css(".moves .total")) == ["1,155 days in all, cut off at 730"]
+  })
+}
