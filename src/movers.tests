@@ -1,9 +1,11 @@
 import test_tabs { css, wait }
+import time
 import server/scenarios
 import ./diary { mover }
 import ./entries { write }
 import ./entries
 import ./main { play }
+import ./samples { day }
 import ./timeline { anns_dates, bos_dates, cys_dates }
 
 test "movers who share are listed, and only finished stages set the pace"
@@ -90,4 +92,41 @@ test "a move of over 730 days is shown as cut, with its total" with scenarios, t
     expect tab.texts(css(".moves li:has(.stage-bar.cut) strong")) == ["bo"]
     expect tab.texts(css(".moves .total")) == ["1,155 days in all, cut off at 730"]
   })
+}
+
+test "any bar, even the reader's own, either has the whole move or gives its total"
+    with scenarios, test_tabs {
+  lengths = each([
+    [0, 0, 0, 0, 729],
+    [146, 146, 146, 146, 146],
+    [146, 146, 146, 146, 147],
+    [730, 0, 0, 0, 1],
+    [700, 1_500, 0, 10, 10],
+    [9_000, 1, 1, 1, 1],
+  ])
+  is_own = each(true, false)
+  play(() => {
+    dates = milestones_after("2000-01-01", lengths)
+    _ = write(mover("bo", if is_own { bos_dates } else { dates }, :living), "2026-05-06", "B")
+    tab = mover("cy", if is_own { dates } else { bos_dates }, :living).open_tab("/movers")
+    row = ".moves li:nth-child({if is_own { 1 } else { 2 }})"
+    total = lengths.sum()
+    expect tab.count(css(".stage-bar.cut")) == Int(total > 730)
+    expect tab.has_text(css(row), "{total.with_commas()} days") == (total > 730)
+
+    // No piece, and so no number, is hidden past the end, and both bars are to one scale.
+    expect not tab.overflows_horizontally(css(".stage-bar"))
+    [first, second] = tab.bounding_boxes(css(".stage-bar")) else panic("not two bars")
+    expect first.width == second.width
+  })
+}
+
+fn milestones_after(first: Str, lengths: [Int]) -> Text {
+  var date: time.Date = day(first), dates = Text(first)
+  for length in lengths {
+    date = date.plus_days(length) else panic("out of range")
+    dates.add(" {date}")
+  }
+
+  dates
 }
