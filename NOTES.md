@@ -38,6 +38,7 @@ The rules:
 - An edit to a private entry is refused if the entry has been shared meanwhile. Saving again shares the new words.
 - A report hides nothing by itself. Marking the entry or finding it accurate clears its reports.
 - Other people see a mover's name, places and dates only while one of their entries is shared. How long a stage usually takes is worked out from those movers who have finished it.
+- On Movers, a bar stops at 730 days. A longer one is shown as cut, with its total.
 - A search looks for every word among its first 200 bytes, ignoring case and accents.
 - Disabling an account leaves its shared entries in place.
 - Review treats a coordinator's or an admin's own entries as missing. Reports on them wait for other staff, even if there are none yet.

@@ -3,22 +3,40 @@ import ../../share/milestones { Stage }
 import ../../share/progress { Progress }
 import ./wording
 
-// The whole width stands for `scale` days. A stage that isn't finished is drawn lighter.
+// The whole width stands for `scale` days, and a longer move is shown as cut. A stage that isn't
+// finished is drawn lighter.
 pub view StageBar(progress: Progress, scale: Int) {
   live description = Stage.all.filter_map(stage => describe(progress, stage)).join(". ")
+  live course = progress.course
+  live is_cut = @course.total_days() > scale
 
-  // A narrow piece has no room for its number, so the keyboard's focus shows them all.
-  <div class="stage-bar" role="img" aria-label={@description} tabindex="0" data-tip={@description}>
-    for stage in Stage.all {
-      length = progress.course.length(stage) else continue
-      <div
-        class="stage-{stage.name}"
-        class.planned={not progress.has_finished(stage)}
-        data-tip={describe(progress, stage)}
-        style.width="{percent(length, scale)}%"
-      >
-        <span>"{length}"</span>
-      </div>
+  <div>
+    // A narrow piece has no room for its number, so the keyboard's focus shows them all.
+    <div
+      class="stage-bar"
+      class.cut={@is_cut}
+      role="img"
+      aria-label={@description}
+      tabindex="0"
+      data-tip={@description}
+    >
+      for stage in Stage.all {
+        first = stage.first_milestone() else continue
+        length = @course.length(stage) else continue
+        room = scale - (@course.day_of(first) - @course.day_of(:offer))
+        if room <= 0 { continue }
+        <div
+          class="stage-{stage.name}"
+          class.planned={not progress.has_finished(stage)}
+          data-tip={describe(progress, stage)}
+          style.width="{percent(min(length, room), scale)}%"
+        >
+          <span>"{length}"</span>
+        </div>
+      }
+    </div>
+    if @is_cut {
+      <p class="total">"{wording.days(@course.total_days())} in all, cut off at {scale}"</p>
     }
   </div>
 }
