@@ -1,12 +1,17 @@
 // Whatever people type has to wrap, even if it's one word of the greatest length that's allowed.
-import test_tabs { css }
-import server/scenarios
+import test_tabs { BrowserTab, css, wait }
+import server/scenarios { TestClient }
+import ../share/profile { Profile }
+import ../share/writing { Writing }
 import ./account { signed_in }
 import ./diary { mover, set_dates }
 import ./entries { write }
 import ./main { play }
 import ./people { invited }
+import ./review { mark }
+import ./samples { sample_profile, writing_of }
 import ./timeline { anns_dates, cys_dates }
+import ./responses
 
 fn word(length: Size) -> Text { "W".repeat(length) }
 
@@ -29,4 +34,55 @@ test "a long name and title leave Review's columns in view, and fit a phone"
       expect not phone.overflows_horizontally(css("html"))
     }
   })
+}
+
+test "the longest word in every field fits every screen, dialog and tip" with scenarios, test_tabs {
+  set_time_limit(2m)
+  width = each(390, 900, 1_280)
+  play(() => {
+    profile = Profile { ..sample_profile(), origin: word(60), city: word(60) }
+    (ann, ann_id) = invited(word(60).lower_ascii(), full_name: word(100))
+    (kim, _) = invited("kim", :admin, full_name: word(100))
+    set_dates(ann, anns_dates, :living, profile: profile)
+    set_dates(kim, cys_dates, :waiting, profile: profile)
+    (id, own_id) = (write_longest(ann, "2026-02-06"), write_longest(kim, "2027-02-06"))
+    marked_id = write_longest(ann, "2026-02-07")
+    mark(kim, marked_id, word(500))
+    mark(signed_in("admin"), own_id, word(500))
+    invited("cy", full_name: word(100)).0.send(Server.responses.report(id, word(500)))
+
+    tab = kim.open_tab("/")
+    tab.resize(width, 800)
+    for path in [
+      "/timeline", "/movers", "/diary/{own_id}", "/dates", "/account", "/people", "/review",
+      "/review/{id}", "/review/{marked_id}", "/", "/movers/{ann_id}",
+    ] {
+      tab.visit(path)
+      expect_to_fit(tab, width)
+    }
+
+    tab.hover(css("figure circle:last-child"))
+    wait(1s)
+    expect tab.texts(css("[role=tooltip]")) == [word(120)]
+    expect_to_fit(tab, width)
+    tab.click("Report {word(120)} as out of date")
+    expect_to_fit(tab, width)
+    tab.click("Cancel")
+
+    tab.visit("/diary")
+    expect_to_fit(tab, width)
+    tab.click("Delete {word(120)}")
+    expect_to_fit(tab, width)
+  })
+}
+
+fn write_longest(who: TestClient, date: Str) -> Text {
+  who.send(Server.entries.add(Writing { ..writing_of(date, word(120)), body: word(5_000) }, true))
+}
+
+// A page that doesn't scroll could still be hiding text, so this measures the text's boxes too.
+fn expect_to_fit(tab: BrowserTab, width: Int) {
+  boxes = css("h1, h2, h3, p, td, .list > li, dialog, [role=tooltip]")
+  expect not tab.overflows_horizontally(css("html")) and not tab.overflows_horizontally(boxes)
+  expect tab.bounding_boxes(boxes).all(box => box.x >= 0.0 and box.x + box.width <= F64(width))
 }
