@@ -11,11 +11,18 @@
   --here: light-dark(#c0341d, #ff8a70);
 }
 
+/* A name or a title can be one long word, such as a web address. The least widths keep ordinary
+   words whole. */
+main, dialog, [role=tooltip] { overflow-wrap: anywhere }
+td.wrap { min-width: 8rem }
+.list > li > div { min-width: min(14rem, 100%) }
+
 h1 { font-size: 2rem }
 h2 { font-family: var(--font-heading); font-size: 1.4rem }
 .shell > main { max-width: 70rem }
 .brand { font-family: var(--font-heading); font-size: 1.2rem }
 .account-name { max-width: 10rem; overflow: hidden; text-overflow: ellipsis }
+@media (width < 62rem) { .account-name { display: none } }
 .short-form { max-width: 30rem }
 
 /* Each stage has the same color wherever it's drawn. */
@@ -36,13 +43,13 @@ h2 { font-family: var(--font-heading); font-size: 1.4rem }
 .stage-heading::before { content: ""; width: 1.5rem; height: .4rem; border-radius: 1rem; background: var(--stage) }
 
 /* Entries */
-.entry { display: flex; flex-direction: column; gap: .5rem; min-width: 0; overflow-wrap: anywhere }
+.entry { display: flex; flex-direction: column; gap: .5rem; min-width: 0 }
 .entry > * { max-width: none; margin-block: 0 }
 .entry.hidden-entry { border-style: dashed; border-color: var(--input); background: none; box-shadow: none }
 .entry-title { font-family: var(--font-heading); margin-top: .25rem; font-size: 1.3rem; line-height: 1.25 }
 .entry-body { font-family: var(--font-heading); font-size: 1.1rem; line-height: 1.55; white-space: pre-wrap }
 .entry-facts { display: flex; flex-wrap: wrap; align-items: center; gap: .25rem .6rem; color: var(--muted-foreground); font-size: .875rem }
-.alert.note { display: grid; grid-template-columns: minmax(0, 1fr); gap: .4rem; overflow-wrap: anywhere }
+.alert.note { display: grid; grid-template-columns: minmax(0, 1fr); gap: .4rem }
 .alert.note > * { margin: 0 }
 .entry-actions { display: flex; flex-wrap: wrap; align-items: center; gap: .25rem; margin: 0 -.6rem -.4rem }
 .entry-actions > .ghost { color: var(--muted-foreground) }

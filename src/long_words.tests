@@ -38,7 +38,7 @@ test "a long name and title leave Review's columns in view, and fit a phone"
 
 test "the longest word in every field fits every screen, dialog and tip" with scenarios, test_tabs {
   set_time_limit(2m)
-  width = each(390, 900, 1_280)
+  width = each(390, 820, 1_280)
   play(() => {
     profile = Profile { ..sample_profile(), origin: word(60), city: word(60) }
     (ann, ann_id) = invited(word(60).lower_ascii(), full_name: word(100))

@@ -107,7 +107,7 @@ view AccountMenu(name: Str, is_coordinator: Bool) {
     <menus.Menu class="ghost" aria-label="Account menu">
       view label() {
         <Avatar name={name}/>
-        <span class="wide-only account-name">{name}</span>
+        <span class="account-name">{name}</span>
       }
       <menus.MenuLink href="/dates">"Your move and dates"</menus.MenuLink>
       <menus.MenuLink href="/account">"Your account"</menus.MenuLink>

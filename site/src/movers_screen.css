@@ -7,7 +7,7 @@
 .moves > li { display: grid; grid-template-columns: 18rem minmax(0, 1fr); align-items: center; gap: .5rem 1rem; margin: 0; padding-block: .75rem; border-top: 1px solid var(--border) }
 @media (width < 48rem) { .moves > li { grid-template-columns: minmax(0, 1fr) } }
 
-.who { display: flex; align-items: center; gap: .6rem; overflow-wrap: anywhere }
+.who { display: flex; align-items: center; gap: .6rem }
 .who > div { display: grid; line-height: 1.3 }
 .who small { color: var(--muted-foreground) }
 .own::before { content: ""; width: .9rem; height: .9rem; margin-inline: .675rem; border-radius: 50%; background: var(--here) }

@@ -75,7 +75,7 @@ fn columns() -> List<data_table.Column> {
   statuses = Status.all.map(status => FilterOption { value: status.name, label: label(status) })
   [
     data_table.column("title", "Entry", cell_class: "wrap"),
-    data_table.column("writer", "Writer"),
+    data_table.column("writer", "Writer", cell_class: "wrap"),
     data_table.column("stage", "Stage", options: stages),
     data_table.column("topic", "Topic", options: topics),
     data_table.column("date", "Written"),

@@ -1,4 +1,4 @@
-.stage-bar { display: flex; height: 1.6rem; overflow: hidden }
+.stage-bar { display: flex; height: 1.6rem; overflow: hidden; white-space: nowrap }
 .stage-bar > div { container-type: inline-size; display: grid; flex: none; place-items: center; background: var(--stage); box-shadow: inset -1px 0 var(--card); color: var(--card); font-size: .8rem; font-weight: 600 }
 .stage-bar > .planned { background: color-mix(in srgb, var(--stage) 28%, var(--card)); color: var(--foreground); font-weight: 400 }
 

@@ -10,5 +10,5 @@ circle { fill: var(--foreground); stroke: var(--card); stroke-width: 1.5 }
 g:hover > line { stroke-width: 2.5; opacity: 1 }
 
 .yours { position: relative; margin-bottom: 1.1rem }
-.pin { position: absolute; top: 100%; display: grid; justify-items: center; color: var(--here); font-size: .8rem; font-weight: 600; line-height: 1.2; translate: -50% 0 }
+.pin { position: absolute; top: 100%; display: grid; justify-items: center; color: var(--here); font-size: .8rem; font-weight: 600; line-height: 1.2; white-space: nowrap; translate: -50% 0 }
 .pin::before { content: ""; border: .4rem solid transparent; border-top: 0; border-bottom: .5rem solid }

@@ -1,4 +1,4 @@
-.track { --stop: 1.5rem; display: grid; grid-template-columns: repeat(6, minmax(0, 1fr)); margin: .5rem 0 0; padding: 0; list-style: none }
+.track { --stop: 1.5rem; display: grid; grid-template-columns: repeat(6, minmax(0, 1fr)); margin: .5rem 0 0; padding: 0; list-style: none; overflow-wrap: normal }
 li { position: relative; display: grid; justify-items: center; align-content: start; margin: 0; line-height: 1.35; text-align: center }
 small { color: var(--muted-foreground); font-size: .9em }
 
