@@ -1,10 +1,9 @@
 // Joining, signing in, and a user's own account.
-import calls
+import error
 import server/backend { Password, Session, User }
-import ../share/joining { anyone_may_join }
 import ./account_mail
 import ./roles { Role }
-import ./state { database, State }
+import ./state { database, Joining, State }
 
 pub type UserName = state.UserName
 
@@ -14,6 +13,8 @@ export query my_name(user: User, db: State) -> Text { name_of(db, user.id) }
 
 export query is_staff(user: User) -> Bool { user.role >= Role.coordinator.rank() }
 export query is_admin(user: User) -> Bool { user.role >= Role.admin.rank() }
+
+export query joining(_user: User?, db: State) -> Joining by anyone { db.joining }
 
 // The page calls this twice: the first call mails a code, and the second brings it. Without that, a
 // stranger could take someone's address, and be given their records by staff who go by it. The
@@ -28,11 +29,16 @@ export mutation join(
 ) by anyone {
   safe to repeat
 
-  if not anyone_may_join { fail calls.forbidden("You need an invitation to join.") }
+  check_anyone_may_join(database.state())
   account_mail.check_can_send()
   backend.sign_up_with_code(edit session, email, password, code, database, (draft, user) => {
+    check_anyone_may_join(draft.state)  // An admin may have chosen while the password was hashed.
     draft.state.names.insert(user.id, name)
   })
+}
+
+fn check_anyone_may_join(db: State) {
+  if db.joining is not :anyone { fail error.forbidden("You need an invitation to join.") }
 }
 
 export mutation sign_in(edit session: Session, email: Text, password: Password) by anyone {

@@ -12,7 +12,7 @@ import ./account { UserName }
 import ./account_mail
 import ./roles
 import ./roles { Role }
-import ./state { database, State }
+import ./state { database, Joining, State }
 
 // If the role went to whoever joined first, a stranger could take over a new server. If no admin
 // can sign in, a new ADMIN_EMAIL adds another, who can then disable the old ones.
@@ -47,6 +47,11 @@ export query list(staff: Staff) -> List<Person> {
     may_change: member.role < staff.role
       or (member.role == staff.role and staff.role >= Role.admin.rank() and member.id != staff.id),
   })
+}
+
+export mutation set_joining(_: Staff, edit db: State, edit tx: Tx, joining: Joining) {
+  roles.check_at_least(tx.role, :admin)
+  db.joining = joining
 }
 
 // Adds a member, and mails them a link. Until they've used it, inviting them again sends a new one.

@@ -38,8 +38,8 @@ pub fn add(edit router: backend.Router) {
   timeline.add_routes(edit router)
   today.add_routes(edit router)
   backend.add_sign_out(edit router, database)
-  router.background(() => account_mail.send_codes(database))
-  router.background(() => account_mail.send_links(database))
+  router.background(() => account_mail.send_codes())
+  router.background(() => account_mail.send_links())
 }
 
 // Says who sent each request.

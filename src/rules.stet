@@ -10,6 +10,17 @@ fn State.only_own_name(self, before: State, tx: saved_state.Tx) -> Bool {
   is_coordinator(tx) or @names.all_changes(before.names, (id, _, _) => id == tx.user_id)
 }
 
+fn State.only_admins_choose_joining(self, before: State, tx: saved_state.Tx) -> Bool {
+  @joining == before.joining or tx.role >= Role.admin.rank()
+}
+
+// Every account is given a name as it's made. ADMIN_EMAIL's counts as added by that admin.
+fn State.newcomers_are_invited(self, before: State, tx: saved_state.Tx) -> Bool {
+  before.joining is :anyone
+    or is_coordinator(tx)
+    or @names.all_changes(before.names, (_, old_name, _) => old_name is not none)
+}
+
 fn State.only_own_clock(self, before: State, tx: saved_state.Tx) -> Bool {
   @utc_offsets.all_changes(before.utc_offsets, (id, _, _) => id == tx.user_id)
 }

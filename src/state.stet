@@ -40,7 +40,12 @@ pub data Mark { reason: Note, coordinator_id: Text, marked_at: Moment, revision:
 
 pub fn Entry.is_revised_since(self, mark: Mark) -> Bool { @revision != mark.revision }
 
+// Whether people can create their own accounts, or staff have to invite each of them.
+pub type Joining = anyone | invitation_only
+
 pub type State {
+  pub joining: Joining = :anyone,
+
   // By user id. Show these to others, and not email addresses.
   pub names: store.Table<Text, UserName> = store.Table(),
   pub utc_offsets: store.Table<Text, UtcOffset> = store.Table(),   // by user id
@@ -75,8 +80,16 @@ pub State is saved_state.Stored {
   // nothing is saved.
   fn rules(before: State, after: State, edit tx: saved_state.Tx) {
     // A new table won't compile until it's listed here, so that nobody forgets to give it a rule.
-    State { names: _, utc_offsets: _, diaries: _, entries: _, marks: _, reports: _, thanks: _ } =
-      after
+    State {
+      joining: _,
+      names: _,
+      utc_offsets: _,
+      diaries: _,
+      entries: _,
+      marks: _,
+      reports: _,
+      thanks: _,
+    } = after
 
     kept_diary = tx.keeps_rule(
       "only its owner can change a diary or its dates",
@@ -109,6 +122,18 @@ pub State is saved_state.Stored {
       after.only_own_name(before, tx),
     )
     proved require kept_names
+
+    kept_choice = tx.keeps_rule(
+      "only an admin chooses who may join",
+      after.only_admins_choose_joining(before, tx),
+    )
+    proved require kept_choice
+
+    kept_invitations = tx.keeps_rule(
+      "while joining is by invitation only, only staff add people",
+      after.newcomers_are_invited(before, tx),
+    )
+    proved require kept_invitations
 
     kept_clocks =
       tx.keeps_rule("nobody sets someone else's clock", after.only_own_clock(before, tx))

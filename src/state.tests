@@ -21,8 +21,14 @@ const sample_mark = Mark {
 // Returns whether the rules let `user_id` make this edit, starting from a State in which Ann and Bo
 // have diaries, and Ann has written two entries, of which one is marked outdated. Cy has thanked
 // for and reported that one.
-fn is_allowed(user_id: Str, role: Int = 0, make_edit: fn(edit State)) -> Bool {
-  var before = State {}
+fn is_allowed(
+  user_id: Str,
+  role: Int = 0,
+  joining: Joining = :anyone,
+  make_edit: fn(edit State),
+) -> Bool {
+  var before = State { joining }
+  before.names.insert("bo", "Bo")
   before.diaries.insert("ann", Private("ann", sample_diary()))
   before.diaries.insert("bo", Private("bo", sample_diary()))
   before.entries.insert("1", entry_by("ann"))
@@ -40,6 +46,25 @@ test "only a coordinator can set someone else's name" {
   expect is_allowed("ann", current => current.names.put("ann", "Ann"))
   expect not is_allowed("bo", current => current.names.put("ann", "Ann"))
   expect is_allowed("bo", Role.coordinator.rank(), current => current.names.put("ann", "Ann"))
+}
+
+test "only an admin chooses who may join" {
+  (role, was, now) = (each(Role.all), each(Joining.all), each(Joining.all))
+  expect is_allowed("bo", role.rank(), joining: was, current => { current.joining = now })
+    == (role is :admin or now == was)
+}
+
+test "while joining is by invitation only, only staff add people" {
+  joining = each(Joining.all)
+  expect is_allowed("eve", joining: joining, current => current.names.put("eve", "Eve"))
+    == (joining is :anyone)
+  expect is_allowed(
+    "bo",
+    Role.coordinator.rank(),
+    joining: joining,
+    current => current.names.put("eve", "Eve"),
+  )
+  expect is_allowed("bo", joining: joining, current => current.names.put("bo", "Bob"))
 }
 
 test "only its owner can change a diary or its dates" {

@@ -129,10 +129,12 @@ try {
 
   await checkEveryScreen(reader, writers[0], admin);
   await checkLongTexts(reader, admin);
+  await admin.timed("people/set_joining", { joining: "invitation_only" });
 
   server.kill();
   await once(server, "exit");
   await start();
+  assert.equal(await new Client().timed("account/joining"), "invitation_only");
   await checkEveryScreen(reader, writers[0], admin);
 } finally {
   server.kill();

@@ -3,17 +3,20 @@
 import ../../src/account
 import ../../src/people { Person }
 import ../../src/roles { Role }
+import ../../src/state { Joining }
 import ./layout { Field, Shell }
 
 view PeopleScreen() at "/people" in Shell {
   live everyone = await Server.people.list()
   live is_admin = await Server.account.is_admin()
+  live joining = await Server.account.joining()
 
   <title>"People"</title>
   <h1>"People"</h1>
   <ul class="list">
     for person in @everyone { <PersonRow person={person} is_admin={@is_admin}/> }
   </ul>
+  if @is_admin { <JoiningChoice chosen={@joining}/> }
   <h2>"Invite someone"</h2>
   <form
     class="card short-form"
@@ -37,6 +40,25 @@ view PeopleScreen() at "/people" in Shell {
     }
     <button class="primary">"Invite"</button>
   </form>
+}
+
+view JoiningChoice(chosen: Joining) {
+  <h2 id="who-may-join">"Who may join"</h2>
+  <div class="segmented" role="group" aria-labelledby="who-may-join">
+    for joining in Joining.all {
+      <button aria-pressed={joining == chosen} on.click={await Server.people.set_joining(joining)}>
+        {label(joining)}
+      </button>
+    }
+  </div>
+  <p class="muted">
+    "Whoever joins can read every shared entry. Those who have already joined stay."
+  </p>
+}
+
+table label(joining: Joining) -> Str {
+  :anyone          => "Anyone with an email address"
+  :invitation_only => "Invitation only"
 }
 
 view PersonRow(person: Person, is_admin: Bool) {

@@ -1,10 +1,10 @@
 // Signing in and joining. Either one loads the page afresh, at the same address.
 import calls
-import ../../share/joining { anyone_may_join }
 import ../../src/account
 import ./layout { Field }
 
 pub view SignInForm() {
+  live joining = Server.account.joining()
   var is_joining = false
 
   <div class="card stack sign-in">
@@ -28,10 +28,12 @@ pub view SignInForm() {
         <a href="/forgot-password" rel="external">"Forgot your password?"</a>
       </form>
     }
-    if anyone_may_join {
+    if @is_joining or @joining is some(:anyone) {
       <button on.click={@is_joining = not @is_joining}>
         if @is_joining { "Back" } else { "Create an account" }
       </button>
+    } else if @joining is some(:invitation_only) {
+      <p class="muted">"Joining is by invitation. Ask your coordinator for one."</p>
     }
   </div>
 }
@@ -44,6 +46,7 @@ view JoinForm() {
     skip if running
 
     await Server.account.join(name, email, password, code) catch error {
+      if error.kind is :forbidden { Server.refresh() }  // Joining may have been closed.
       if error.kind is :uncertain and code is not none {
         fail calls.invalid("Your account may have been created. If you can't sign in, try again.")
       }
