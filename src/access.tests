@@ -141,6 +141,8 @@ fn active(who: TestClient, origin: Str = "Lagos") -> TestClient {
   set_dates(who, every_month, :waiting, profile: Profile { ..sample_profile(), origin })
   who.send(Server.diary.reach(Seen.of(journey_of(every_month, :waiting)), day("2026-10-01")))
   _ = write(who, "2026-10-10", "Packing")
+  name = who.send(Server.account.my_name())
+  _ = who.send(Server.account.rename(Edit.of(name, "{name} Roy")))
   copy who
 }
 

@@ -1,4 +1,5 @@
 // Joining, signing in, and a user's own account.
+import calls { Edit }
 import error
 import server/backend { Password, Session, User }
 import ./account_mail
@@ -9,7 +10,20 @@ pub type UserName = state.UserName
 
 pub fn name_of(db: State, user_id: Str) -> Text { db.names.get(user_id) else "" }
 
-export query my_name(user: User, db: State) -> Text { name_of(db, user.id) }
+export query my_name(user: User, db: State) -> UserName { saved_name(db, user) }
+
+export mutation rename(user: User, edit db: State, change: Edit<UserName>) -> UserName {
+  claim if succeeds { db.names.row(user.id) == result }
+  claim db.names.differs_only_at(old db.names, user.id)
+
+  name = change.over(saved_name(db, user))
+  db.names.put(user.id, name)
+  name
+}
+
+fn saved_name(db: State, user: User) -> UserName {
+  db.names.get(user.id) else panic("every account is given a name")
+}
 
 export query is_staff(user: User) -> Bool { user.role >= Role.coordinator.rank() }
 export query is_admin(user: User) -> Bool { user.role >= Role.admin.rank() }

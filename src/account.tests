@@ -1,9 +1,15 @@
 // Scenes get their users from `joined`, `signed_in` and `join_by_form`, and from people.tests.
-import test_tabs { BrowserTab, open_tab }
+import test_tabs { BrowserTab, css, open_tab }
 import server/scenarios {
-  Checkpoint, Reply, TestClient, anonymous, as_user, becomes_true, checkpoint, last_as_reply,
+  Checkpoint, Reply, TestClient, anonymous, as_user, becomes_true, checkpoint, kill, last_as_reply,
+  start,
 }
 import ./main { play }
+import ./movers
+import ./people
+import ./responses
+import ./review { cast, mark }
+import ./today
 
 // `Server.FILE.NAME(…)` makes the call that the page would. A client's `send` sends it and returns
 // the result, or fails as it would on the page. `post_call` returns the whole reply.
@@ -83,5 +89,56 @@ test "someone joins by the form, and signing out clears every tab" with scenario
     expect not other.is_visible("People")
     other.click("Sign out")
     expect tab.is_visible("Sign in") and not tab.is_visible("Today")
+  })
+}
+
+// ## Names
+
+test "the admin changes their name, within the limits" with scenarios, test_tabs {
+  play(() => {
+    ((_, _, kim, id), admin) = (cast(), signed_in("admin"))
+    mark(admin, id)
+    tab = admin.open_tab("/account")
+    expect tab.value("Name") == "Admin"
+    tab.type("Name", "Dana Roy")
+    tab.click("Change name")
+    expect tab.texts(css(".account-name")) == ["Dana Roy"]
+
+    for name in [Text("  "), "a".repeat(101)] {
+      tab.type("Name", name)
+      tab.click("Change name")
+      expect tab.is_visible("Enter a name of up to 100 characters.")
+      expect admin.post("/_calls/account/rename", rename_json("Dana Roy", name)).status() == 400
+    }
+
+    kill()
+    start([])
+    expect admin.send(Server.account.my_name()) == "Dana Roy"
+    expect kim.open_tab("/people").has_text(css(".list"), "Dana Roy (admin@example.com)")
+    expect kim.open_tab("/review/{id}").has_text(css(".note"), "Dana Roy marked this")
+
+    longest = "é".repeat(100)
+    expect admin.post("/_calls/account/rename", rename_json("Dana Roy", longest)).status() == 200
+  })
+}
+
+fn rename_json(was: Str, now: Str) -> Text {
+  `{"change":{"was":"WAS","now":"NOW"}}`.replace("WAS", was).replace("NOW", now)
+}
+
+test "a new name shows on earlier entries and reports, and an invitation can't undo it"
+    with scenarios {
+  play(() => {
+    (ann, cy, kim, id) = cast()
+    cy.send(Server.responses.report(id, "Old."))
+    _ = ann.send(Server.account.rename(Edit.of("ann", "Anne")))
+    _ = cy.send(Server.account.rename(Edit.of("cy", "Cyrus")))
+    expect ann.send(Server.account.rename(Edit.of("ann", "From an old tab"))) fails _
+    expect kim.send(Server.people.invite("ann", "ann@example.com", :mover)) fails _
+
+    expect cy.send(Server.today.reading())?.present.map(card => card.writer) == ["Anne"]
+    expect cy.send(Server.movers.roster()).others.map(mover => mover.name) == ["Anne"]
+    case = kim.send(Server.review.one(id))
+    expect case.writer == "Anne" and case.reports.map(report => report.reader) == ["Cyrus"]
   })
 }

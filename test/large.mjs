@@ -129,6 +129,7 @@ try {
 
   await checkEveryScreen(reader, writers[0], admin);
   await checkLongTexts(reader, admin);
+  await writers[0].timed("account/rename", { change: { was: "writer0", now: "🍁".repeat(100) } });
   await admin.timed("people/set_joining", { joining: "invitation_only" });
 
   server.kill();
