@@ -1,8 +1,10 @@
 import test_tabs { BrowserTab, open_blank_tab }
 import server/scenarios { wait }
 import ./account { joined, sign_in_by_form, signed_in }
+import ./diary { mover }
+import ./entries { write }
 import ./main { play }
-import ./samples { day }
+import ./samples { day, every_month }
 
 fn open_in_zone(name: Str, zone: Str) -> BrowserTab {
   tab = open_blank_tab(browser: zone)
@@ -55,5 +57,28 @@ test "a device reports each change of its clock once, even if it was offline the
     ann.send(Server.clock.set_utc_offset(8 * 60))
     wait(3m)
     expect ann.send(Server.clock.utc_offset()) == 8 * 60
+  })
+}
+
+test "the date turns at midnight in India and Newfoundland, which are half an hour off"
+    with scenarios, test_tabs {
+  play(() => {
+    (_, _) = (mover("ann", every_month, :living), joined("bo"))
+    open_in_zone("ann", "Asia/Kolkata").close()
+    open_in_zone("bo", "America/St_Johns").close()
+    (ann, bo) = (signed_in("ann"), signed_in("bo"))
+    expect ann.send(Server.clock.utc_offset()) == 330 and bo.send(Server.clock.utc_offset()) == -210
+
+    wait(9h + 15m)  // 18:15 UTC
+    expect ann.send(Server.clock.today()) == day("2027-03-01")
+    expect write(ann, "2027-03-02", "Early") fails e and e.message.contains("in the future")
+    wait(30m)
+    expect ann.send(Server.clock.today()) == day("2027-03-02")
+    _ = write(ann, "2027-03-02", "Early")
+
+    wait(8h + 30m)  // 03:15 UTC
+    expect bo.send(Server.clock.today()) == day("2027-03-01")
+    wait(30m)
+    expect bo.send(Server.clock.today()) == day("2027-03-02")
   })
 }
