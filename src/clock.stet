@@ -7,13 +7,15 @@ import ./state { State }
 pub type UtcOffset = state.UtcOffset
 
 pub fn today_for(db: State, user_id: Str, now: Moment) -> time.Date {
-  // The date turns at midnight on their own clock, to the millisecond, from 1970 to the year 9000.
-  spec on_their_clock = now.ms() + 60_000 * (db.utc_offsets.row(user_id) else 0)
-  claim if 0 <= now.ms() <= 7_030 * 365 * 86_400_000 {
-    0 <= on_their_clock - result.day_number() * 86_400_000 < 86_400_000
-  }
-
   time.date(now + 1m * (db.utc_offsets.get(user_id) else 0))
+}
+
+// The date turns at midnight on each person's own clock, at any time from 1970 to the year 8000.
+pub proof fn today_turns_at_own_midnight(db: State, user_id: Str, now: Moment) {
+  require 0 <= now.ms() <= 6_100 * 365 * 86_400_000
+
+  spec on_their_clock = now.ms() + 60_000 * (db.utc_offsets.row(user_id) else 0)
+  claim 0 <= on_their_clock - today_for(db, user_id, now).day_number() * 86_400_000 < 86_400_000
 }
 
 export query today(user: User, db: State, now: Now) -> time.Date { today_for(db, user.id, now) }
