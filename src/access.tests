@@ -123,6 +123,19 @@ test "a writer can't tell that their entry has been reported, whatever their rol
   })
 }
 
+test "no other reader can tell that an entry has been reported" with scenarios {
+  set_time_limit(5m)
+  two_worlds.run(play, worlds => {
+    (ann, bo, cy) = (active(invited("ann").0), active(invited("bo").0), active(invited("cy").0))
+    id = write(ann, "2026-10-11", "Photos")
+    _ = worlds.secretly(
+      owner: cy,
+      outsiders: [bo],
+      () => cy.post_call(Server.responses.report(id, "That's wrong.")),
+    )
+  })
+}
+
 test "only coordinators can tell what a mover's email address is" with scenarios {
   set_time_limit(5m)
   two_worlds.run(play, worlds => {

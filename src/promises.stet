@@ -109,7 +109,7 @@ pub spec fn is_own_progress(db: State, user: User, now: Moment, progress: Progre
 }
 
 // The card is of an entry that the user may read, as it's saved, and on their day that matches the
-// writer's.
+// writer's. It only tells them of a report that they made.
 pub spec fn is_true_card(db: State, user: User, reader: Course, card: Card) -> Bool {
   opaque
   found = saved(db, card.id) else return false
@@ -119,6 +119,7 @@ pub spec fn is_true_card(db: State, user: User, reader: Course, card: Card) -> B
     and (card.writing, card.is_shared) == (found.entry.writing, found.entry.is_shared)
     and card.is_own == (found.writer_id == user.id)
     and card.is_outdated == (db.marks.row(card.id) is not none)
+    and card.is_reported == (db.reports.row((card.id, user.id)) is not none)
     and card.position == course.position_of(day)
     and card.your_date.day_number() == stretch(day, course, reader)
 }

@@ -1,10 +1,10 @@
 import test_tabs { css, in_row, wait }
 import server/scenarios { stored_rows }
-import ./diary { set_dates }
+import ./diary { mover, set_dates }
 import ./entries { as_seen, write }
 import ./main { play }
 import ./review { case_seen_by, cast, mark }
-import ./timeline { anns_dates }
+import ./timeline { anns_dates, cys_dates }
 
 test "a reader reports an entry, and a coordinator finds it still accurate"
     with scenarios, test_tabs {
@@ -24,6 +24,26 @@ test "a reader reports an entry, and a coordinator finds it still accurate"
     wait(3s)
     expect office.texts(css(".stats dd")) == ["0", "1", "0"]
     expect reader.is_visible("Fees") and not reader.is_visible("Reported")
+  })
+}
+
+test "one reader's report doesn't show to another, who can send their own"
+    with scenarios, test_tabs {
+  play(() => {
+    (_, cy, kim, id) = cast()
+    other = mover("bo", cys_dates, :waiting).open_tab("/")
+    card_before = other.texts(css("article"))
+    cy.send(Server.responses.report(id, "I paid more."))
+    wait(3s)
+    expect cy.open_tab("/").is_visible("Reported")
+    expect other.texts(css("article")) == card_before
+      and other.has_text(css("article"), "Out of date?")
+
+    other.click("Report Fees as out of date")
+    other.type("What's changed?", "So did I.")
+    other.click("Send to the coordinators")
+    expect kim.open_tab("/review/{id}").texts(css(".note")).sorted()
+      == ["bo reported this. So did I.", "cy reported this. I paid more."]
   })
 }
 
