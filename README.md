@@ -6,7 +6,7 @@ A shared diary for employees who are moving to Canada. Each records six mileston
 - **Timeline** has every entry on your dates, to search and filter.
 - **Movers** compares how long each stage took, and draws how one move is stretched onto yours.
 - **My diary** is where you write. An entry can be shared, kept private or withdrawn.
-- **Review** is where coordinators go through readers' reports and mark advice as outdated.
+- **Review** is where coordinators go through readers' reports and mark advice as outdated. Their own entries are left to other staff.
 
 ## Starting it
 It's written in Stet, and needs Node 22.15 or later.
@@ -15,13 +15,14 @@ It's written in Stet, and needs Node 22.15 or later.
     stet test --scripts    # runs the tests, and then the built server
     stet prove             # proves the claims
 
-It starts with no settings and no data, and anyone can join. To have an admin, set ADMIN_EMAIL and ADMIN_PASSWORD. The admin makes coordinators under People, in the account menu, and can demote or disable other admins.
+It starts with no settings and no data, and anyone can join. To have an admin, set ADMIN_EMAIL and ADMIN_PASSWORD. Under People, in the account menu, the admin can make joining by invitation only, make coordinators, and demote or disable other admins. Anyone can change their own name under Your account.
 
 ## What's proved, and what's only tested
-The proofs go from what's saved to what the server's queries return. They take Stet's store and sign-in on trust, and say nothing of a call that panics. **All of the page is only tested,** and so is working out each person's "today" from their clock.
+The proofs go from what's saved to what the server's queries return. They take Stet's store and sign-in on trust, and say nothing of a call that panics. **All of the page is only tested,** including how it reports a device's clock. Given that report, each person's "today" is proved to turn at their own midnight.
 
 **What Today, Timeline and a mover's page are sent.** It's proved that:
 - Each entry is the reader's own, or is shared and not marked outdated, and has its saved words.
+- A card says "Reported" just if this reader has a report waiting on it, whoever else has.
 - One writer's entries are in the order of their dates, and none comes twice. That holds from page to page of a stage, and across Today's two lists. Those with the same date go by id. That ids follow the order of adding is the store's promise, and is only tested here.
 - Each is stretched from its writer's saved milestones, to the same proportion of the way between the reader's, rounded down to a day. It never crosses a milestone, and the reader's own stay on their own dates.
 - With no filter, Timeline's pages have every entry that the reader may read, and a mover's page has all of those by that mover. Today only leaves out someone else's entry from the reader's stage, or from ahead, if four that are at least as near have filled its list.
@@ -30,13 +31,15 @@ A reader is proved to be in the stage that they last said they'd reached, whatev
 
 **Movers.** It's proved to list just the other people who have an entry that the reader may read, with their saved dates and the number of those entries. The shortest and longest times for a stage come from those of them who have finished it. The median, the names, the order, and that every such stage gets its figures are only tested.
 
-**Secrets.** It's proved that the replies for those four screens don't depend on what a hidden entry says, on whether it exists, or on the diary of someone who shares nothing. That covers counts, order, searches and refusals. It doesn't cover how long a reply takes, or the marks, thanks and reports on a hidden entry.
+**Secrets.** It's proved that the replies for those four screens don't depend on what a hidden entry says, on whether it exists, or on the diary of someone who shares nothing. That covers counts, order, searches and refusals. It doesn't cover how long a reply takes, or the marks, thanks and reports on a hidden entry. That nothing else in a reply gives away someone's report is only tested.
 
-For Review, it's proved that a coordinator can open every shared entry, that a private one gets the same refusal as a missing one, and that no private entry is in the table's rows, or counted in the shown and hidden totals when they're added up. The table's search, filters and order, its count of matches and each total by itself are only tested. Tests also check that no route at all gives away a hidden entry, a report, an email address or the dates of someone who shares nothing.
+For Review, it's proved that a coordinator can open every entry that someone else shares, that a private one or their own gets the same refusal as a missing one, and that neither is in the table's rows, or counted in the shown and hidden totals when they're added up. The table's search, filters and order, its count of matches and each total by itself are only tested. Tests also check that no route at all gives away a hidden entry, a report (even to a writer who is staff), an email address or the dates of someone who shares nothing.
 
 **Changes.** These are proved of every route, and also checked on every change:
 - Nobody but its owner changes a diary, its dates or its entries.
 - Only a coordinator or an admin marks an entry as outdated. The mark stays until one of them lifts it, or the entry is deleted.
+- Nobody marks their own entry, lifts its mark or dismisses its reports, whatever their role. For Review's two mutations, the proof rests on a check, on every call, that the store has the same caller as they do.
+- Only an admin changes who may join. While it's by invitation only, nobody but staff adds to the list of names, which joining does. That every new account gets a name, that no code is mailed, and that the choice survives a restart are only tested.
 - Nobody thanks or reports in another's name, and a deleted entry leaves no mark, thanks or report behind.
 - No diary grows past 2,000 entries.
 - No entry or reached milestone is given a date that's still to come in every time zone.
@@ -45,13 +48,14 @@ Of today's mutations, it's also proved that:
 - They refuse a new date that's in the future by the mover's own clock, unless it's a plan. A date that's already saved can stay.
 - A writer can always withdraw an entry, and anyone with room in their diary can add one that's dated today or earlier. That other valid changes are accepted, and that those from a stale screen aren't, is only tested.
 - Withdrawing or marking an entry hides it from every other mover, and lifting a mark shows it again.
+- Changing your name saves it, and changes nobody else's.
 - Editing never shares an entry, and neither editing nor sharing lifts a mark.
 - An edit from a screen that calls the entry private is never saved into one that's shared.
 
 That a diary's milestones are in order is checked at run time, by their type. Races on one entry are tested against a model, in about 700 simulated runs, and in all 840 orders of any four of the seven things that people can do to it.
 
 ## How much it holds
-Each timeline is worked out from all the entries, and again every few seconds while it's on a screen. With 10,000 of the largest entries, that took 15 to 30 ms, and a search took 500 ms (test/large.mjs). With 120,000 short ones it took 325 ms. At 160,000, Today and Review failed for everyone, at the server's limit on one request's memory.
+Each timeline is worked out from all the entries, and again every few seconds while it's on a screen. With 10,000 of the largest entries, that took 15 to 30 ms, and a search took 500 ms (test/large.mjs). With 120,000 short ones it took 325 ms. At 160,000, Today and Review failed for everyone, at the server's limit on one request's memory. About 70 full diaries could do that, so choose "Invitation only" for a server that strangers can reach.
 
 ## Reading the code
 NOTES.md has the rules. share/stretch.stet does the stretching, src/line_up.stet the ordering, and src/cards.stet builds a reader's timeline. src/state.stet has the saved data and its rules, and src/access.stet says who may see what. The screens are in site/src/. Each query has its claims at its top, src/promises.stet defines the words that they use, and src/privacy.stet has those about secrets.
