@@ -1,12 +1,12 @@
 # Notes
 
 ## Open questions
-None.
+- A deadline can be added "once". That's taken to mean that a list has it once at a time, so a to-do that was removed, or made one's own, can be added again from its card. Should it be once for good?
 
 ## Rules that always hold
 Who may do what:
 - A visitor can only sign in, reset a password, or join while anyone may.
-- A mover keeps one diary, reads what others share, says that an entry helped, and reports one that seems out of date. Anyone can change their own name.
+- A mover keeps one diary, reads what others share, says that an entry helped, and reports one that seems out of date. They also keep one to-do list. Anyone can change their own name.
 - A coordinator can also mark a shared entry as outdated, lift that mark, dismiss reports, and invite or disable movers. An admin can also give out roles, and choose who may join.
 
 The rules:
@@ -22,6 +22,9 @@ The rules:
 10. While joining is by invitation only, nobody joins without an invitation, and only an admin can change that choice. ADMIN_EMAIL still adds an admin.
 11. Nobody marks their own entry, lifts its mark, or dismisses or sees the reports on it, whatever their role.
 12. Only staff can tell that someone else has reported an entry.
+13. A due date is exactly its number of days from the reader's own milestone, whatever the writer's dates.
+14. Only its owner can see or change a to-do list, or tell what they've added or dismissed. Staff can't, and nothing that anyone else does moves a to-do's date.
+15. A list and its suggestions give away nothing of an entry that's off their owner's timeline, beyond the milestone and days that they'd added.
 
 ## Other rules
 - There are six milestones, in a fixed order, and two may fall on one day.
@@ -39,10 +42,21 @@ The rules:
 - A report hides nothing by itself. Marking the entry or finding it accurate clears its reports.
 - Other people see a mover's name, places and dates only while one of their entries is shared. How long a stage usually takes is worked out from those movers who have finished it.
 - On Movers, a bar stops at 730 days. A longer one is shown as cut, with its total.
-- A search looks for every word among its first 200 bytes, ignoring case and accents.
+- A search looks for every word among its first 200 bytes, ignoring case and accents. It looks in a deadline's task too.
 - Disabling an account leaves its shared entries in place.
 - Review treats a coordinator's or an admin's own entries as missing. Reports on them wait for other staff, even if there are none yet.
 - A report that's being typed stays open if its card, or its mover's page, goes. Leaving the screen closes it.
 - Staff can't remove an entry. Words that are posted again are a new entry, with no mark.
 - A server starts by letting anyone with an email address join. While it's by invitation only, no code to join is mailed or accepted, even one that was asked for earlier. A code that hasn't expired works again if joining is reopened.
 - A name isn't blank, and has up to 100 characters. A new one shows wherever the old one did, even on earlier marks and reports.
+
+Deadlines and to-dos:
+- An entry can have one deadline: a task of up to 120 characters that isn't blank, a milestone, 0 to 365 days before or after it, and one province or all of Canada. It's part of the entry's words, so changing it revises the entry.
+- A due date is counted from the day that the reader's timeline uses for the milestone, so a late plan counts as tomorrow. It's "estimated" until they've reached the milestone.
+- Anyone who has dates can add the deadline from any card, unless that deadline has changed since they saw it. Adding one that's already on the list changes nothing.
+- A list holds 200 to-dos, done or not. They're Overdue (before today), Due soon (today to 14 days ahead), Later or Done, and go by due date and then in the order that they were added.
+- A to-do from an entry shows its present task, and keeps the milestone and days that were added. If the writer changes those, it offers the new date, and taking that keeps the tick. An offer that has changed since it was seen is refused. 0 days before is the same as 0 days after.
+- If the entry is off the timeline or has no deadline, its to-do only says "This advice is no longer available". Only then can it be given a task, which makes it one's own for good. One's own entry never leaves one's timeline until it's deleted.
+- Suggestions are other people's deadlines that are due from 7 days ago to 30 days ahead, for the reader's province or all of Canada. They go by due date, then by most thanks, and then in the order that the entries were added. To do shows 50 at first, and more on request.
+- An entry whose deadline was ever added or dismissed isn't suggested again, even if that deadline changes.
+- Today shows the first five overdue or due-soon to-dos and the first five suggestions, and how many more there are.
