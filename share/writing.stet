@@ -1,4 +1,5 @@
 // What a mover writes in an entry.
+import ./deadlines { Deadline }
 import ./journey { Day }
 
 pub table Topic | title: Str {
@@ -22,4 +23,4 @@ pub type Body = Text
 pub type Note = Text
   where not it.is_blank() and it.char_count() <= 500, "Say what's changed, in up to 500 characters."
 
-pub data Writing { date: Day, topic: Topic, title: Title, body: Body }
+pub data Writing { date: Day, topic: Topic, title: Title, body: Body, deadline: Deadline? = none }

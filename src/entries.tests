@@ -2,6 +2,7 @@ import test_tabs { css }
 import server/scenarios { TestClient, kill, move_clock, start }
 import ../share/writing { Topic }
 import ./account { joined, signed_in }
+import ./deadlines { fill_in }
 import ./diary { mover }
 import ./main { play }
 import ./samples { every_month, writing_of }
@@ -175,7 +176,8 @@ test "Enter doesn't share an entry while Shift is still down from a question mar
 
 test "no key in a field sends an entry, whether it's new or edited" with scenarios, test_tabs {
   is_new = each(true, false)
-  field = each("Date", "Topic", "Title", "Your entry")
+  field =
+    each("Date", "Topic", "Title", "Your entry", "It has a deadline", "Task", "Days", "Milestone")
   play(() => {
     ann = mover("ann", every_month, :living)
     id = write(ann, "2026-09-10", "Photos")
@@ -183,6 +185,8 @@ test "no key in a field sends an entry, whether it's new or edited" with scenari
     tab = if is_new { ann.open_tab("/write") } else { ann.open_tab("/diary/{id}") }
     tab.type("Title", "Unfinished")
     tab.type("Your entry", "Not for the others.")
+    tab.click("It has a deadline")
+    fill_in(tab, "Give biometrics", "30")
     for held in ["", "shift+", "ctrl+", "alt+", "meta+", "ctrl+shift+"] {
       tab.press_in(field, "{held}enter")
       expect ann.send(Server.entries.mine()) == saved

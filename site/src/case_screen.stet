@@ -5,6 +5,7 @@ import locale
 import router
 import widgets/toasts
 import ../../src/review { Case }
+import ./deadline_box { DeadlineBox }
 import ./entry_text { EntryText }
 import ./layout { Shell }
 import ./review_screen { StatusBadge }
@@ -24,6 +25,7 @@ view CaseScreen(id: Text) at "/review/{id}" in Shell {
         "{@case.writer} · {@case.profile.route()}, {@case.profile.province.title} · {locale.date(@case.writing.date)}"
       </p>
       <EntryText writing={@case.writing}/>
+      if @case.writing.deadline is some(deadline) { <DeadlineBox deadline={deadline}/> }
     </article>
     if @case.mark is some(mark) {
       <div class="alert warning note">

@@ -8,6 +8,7 @@ import ../../share/milestones { Stage }
 import ../../share/stretch { Course }
 import ../../src/diary
 import ../../src/entries { Listed, Outdated }
+import ./deadline_box { DeadlineBox }
 import ./entry_text { EntryText, StageHeading }
 import ./layout { Shell }
 import ./start_diary { StartDiary }
@@ -89,6 +90,7 @@ view OwnEntryCard(listed: Listed) {
       }
     </p>
     <EntryText writing={@entry.writing}/>
+    if @entry.writing.deadline is some(deadline) { <DeadlineBox deadline={deadline}/> }
     if listed.outdated is some(outdated) {
       <OutdatedNotice outdated={outdated} is_shared={@entry.is_shared}/>
     }

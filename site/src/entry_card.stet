@@ -4,6 +4,7 @@ import icons { Icon }
 import locale
 import time
 import ../../src/cards { Card }
+import ./deadline_box { DeadlineBox }
 import ./entry_text { EntryText }
 import ./responses { HelpedButton, ReportButton }
 import ./wording
@@ -26,6 +27,7 @@ pub view EntryCard(card: Card) {
       <span class="badge">{card.writing.topic.title}</span>
     </div>
     <EntryText writing={card.writing}/>
+    if card.writing.deadline is some(deadline) { <DeadlineBox deadline={deadline}/> }
     <p class="entry-facts">
       if card.position.length is some(length) {
         <span class="meter">

@@ -1,4 +1,6 @@
 // Sentences that several screens use.
+import ../../share/deadlines { Deadline, Timing }
+import ../../share/milestones { Milestone }
 import ../../share/stretch { Position }
 
 pub fn days(count: Int) -> Text { count.with_noun("day", "days") }
@@ -22,6 +24,28 @@ pub fn position(at: Position, whose: Str = "their") -> Text {
     "{days(at.elapsed)} after feeling settled"
   }
 }
+
+// A milestone, as it's named after "30 days before".
+pub table event(milestone: Milestone) -> Str {
+  :offer       => "accepting the move"
+  :application => "applying"
+  :permit      => "getting the permit"
+  :arrival     => "arrival"
+  :home        => "moving into a home"
+  :settled     => "feeling settled"
+}
+
+pub fn timing(of: Timing) -> Text {
+  if of.days == 0 { return "On the day of {event(of.milestone)}" }
+  "{days(of.days)} {of.side.name} {event(of.milestone)}"
+}
+
+pub fn terms(deadline: Deadline) -> Text {
+  "{timing(deadline.timing)} · {deadline.province?.title else "All of Canada"}"
+}
+
+expect timing(Timing { days: 1, side: :before, milestone: :arrival }) == "1 day before arrival"
+expect timing(Timing { days: 0, side: :before, milestone: :arrival }) == "On the day of arrival"
 
 expect position(Position { stage: :waiting, elapsed: 0, length: 20 }) == "Day 1 of their 20"
 

@@ -4,10 +4,12 @@ import drafts
 import editing { Draft }
 import router
 import ../../share/journey { Day }
+import ../../share/profile { Province }
 import ../../share/progress { Progress }
 import ../../share/writing { Topic, Writing }
 import ../../src/diary
 import ../../src/entries
+import ./deadline_fields { TimingFields }
 import ./layout { Field, Shell }
 import ./start_diary { StartDiary }
 
@@ -97,9 +99,7 @@ view EditScreen(id: Text) at "/diary/{id}" in Shell {
 }
 
 view WritingFields(edit writing: Draft<Writing>) {
-  // Enter would press the first button, and share an entry that wasn't finished. So would
-  // Shift+Enter, which `on.keydown.enter` doesn't hear.
-  <div class="stack" on.keydown={if event.key == "Enter" { event.prevent_default() }}>
+  <WithoutEnter>
     <div class="columns" style.--column-width="12rem">
       <Field label="Date" type="date" value={edit @writing.date} required/>
       <label>
@@ -112,7 +112,7 @@ view WritingFields(edit writing: Draft<Writing>) {
       </label>
     </div>
     <Field label="Title" value={edit @writing.title} required autofocus/>
-  </div>
+  </WithoutEnter>
   <div>
     <label>
       "Your entry"
@@ -124,4 +124,26 @@ view WritingFields(edit writing: Draft<Writing>) {
       ></textarea>
     </label>
   </div>
+  <WithoutEnter>
+    <label><input type="checkbox" checked={edit @writing.deadline}/>"It has a deadline"</label>
+    if @writing.deadline.is_on() {
+      <Field label="Task" value={edit @writing.deadline.task} placeholder="Give biometrics" required/>
+      <TimingFields timing={edit @writing.deadline.timing}/>
+      <label>
+        "Where it applies"
+        <select value={edit @writing.deadline.province}>
+          <option value="">"All of Canada"</option>
+          for province in Province.all {
+            <option value={province.name}>{province.title}</option>
+          }
+        </select>
+      </label>
+    }
+  </WithoutEnter>
+}
+
+// Enter would press the first button, and share an entry that wasn't finished. So would
+// Shift+Enter, which `on.keydown.enter` doesn't hear.
+view WithoutEnter(children: view()) {
+  <div class="stack" on.keydown={if event.key == "Enter" { event.prevent_default() }}>children()</div>
 }

@@ -1,0 +1,153 @@
+// An entry's deadline, and the people and helpers that the tests of to-dos share.
+import calls { Edit, Seen }
+import test_tabs { BrowserTab, css }
+import server/scenarios { TestClient }
+import ../share/deadlines { Deadline, Timing }
+import ../share/profile { Province }
+import ../share/writing { Writing }
+import ./account { signed_in }
+import ./diary { mover }
+import ./entries
+import ./main { play }
+import ./review { mark }
+import ./review_list
+import ./samples { writing_of }
+import ./timeline { Filter, timeline }
+
+// Ann waited 40 days for her permit. Cy is on day 19 of a planned 100, and Bo's is a month late.
+pub const ann_reached = "2026-01-05 2026-01-25 2026-03-06 2026-04-10 2026-05-02 2026-08-01"
+pub const cy_plans = "2027-01-10 2027-02-10 2027-05-21 2027-07-01 2027-08-01 2027-11-01"
+pub const bo_plans = "2026-10-01 2026-11-01 2027-02-01 2027-06-01 2027-07-01 2027-10-01"
+
+pub fn ann_cy_and_bo() -> (TestClient, TestClient, TestClient) {
+  (
+    mover("ann", ann_reached, :living),
+    mover("cy", cy_plans, :waiting),
+    mover("bo", bo_plans, :waiting),
+  )
+}
+
+pub fn after_applying(days: Int) -> Timing {
+  Timing { days, side: :after, milestone: :application }
+}
+
+pub fn deadline_of(task: Str, days: Int, province: Province? = none) -> Deadline {
+  Deadline { task, timing: after_applying(days), province }
+}
+
+// Adds an entry that has a deadline, and returns its id.
+pub fn advise(writer: TestClient, title: Str, deadline: Deadline, is_shared: Bool = true) -> Text {
+  writer.send(
+    Server.entries.add(Writing { ..writing_of("2026-02-14", title), deadline }, is_shared)
+  )
+}
+
+pub fn fingerprints(ann: TestClient) -> Text {
+  advise(ann, "Fingerprints", deadline_of("Give biometrics", 30))
+}
+
+pub fn set_deadline(writer: TestClient, id: Text, deadline: Deadline?) {
+  saved = writer.send(Server.entries.one(id))
+  change = Edit.of(saved.writing, Writing { ..saved.writing, deadline })
+  _ = writer.send(Server.entries.update(id, Seen.of(saved.is_shared), change))
+}
+
+// Fills in the form for a deadline or a to-do.
+pub fn fill_in(
+  tab: BrowserTab,
+  task: Str,
+  days: Str,
+  side: Str = "after",
+  milestone: Str = "applying",
+) {
+  tab.type("Task", task)
+  tab.type("Days", days)
+  tab.type("Before or after", side)
+  tab.type("Milestone", milestone)
+}
+
+test "a writer gives an entry a deadline, changes it and takes it off" with scenarios, test_tabs {
+  play(() => {
+    tab = mover("ann", ann_reached, :living).open_tab("/write")
+    tab.type("Title", "Fingerprints")
+    tab.type("Your entry", "The queue was long.")
+    tab.click("It has a deadline")
+    fill_in(tab, "Give biometrics", "30")
+    tab.click("Share with other movers")
+    expect tab.texts(css(".deadline strong")) == ["Give biometrics"]
+    expect tab.texts(css(".terms")) == ["30 days after applying · All of Canada"]
+
+    tab.click("Edit Fingerprints")
+    fill_in(tab, "Book a hotel", "7", side: "before", milestone: "arrival")
+    tab.type("Where it applies", "Quebec")
+    tab.click("Save")
+    expect tab.texts(css(".terms")) == ["7 days before arrival · Quebec"]
+
+    tab.click("Edit Fingerprints")
+    tab.type("Where it applies", "All of Canada")
+    tab.click("Save")
+    expect tab.texts(css(".terms")) == ["7 days before arrival · All of Canada"]
+
+    tab.click("Edit Fingerprints")
+    tab.click("It has a deadline")
+    tab.click("Save")
+    expect tab.is_visible("The queue was long.") and tab.count(css(".deadline")) == 0
+  })
+}
+
+// Each is a task, its days, and what the form says if it refuses them.
+pub fn at_the_limits() -> List<(Text, Text, Text?)> {
+  (bad_task, bad_days) = ("Say what to do, in up to 120 characters.", "Enter from 0 to 365 days.")
+  [
+    (" ", "30", bad_task),
+    ("é".repeat(121), "30", bad_task),
+    ("Go", "366", bad_days),
+    ("Go", "-1", bad_days),
+    ("Go", "0", none),
+    ("é".repeat(120), "365", none),
+  ]
+}
+
+test "a deadline's task and days have limits" with scenarios, test_tabs {
+  ((task, days, refusal), side) = (each(at_the_limits()), each("before", "after"))
+  play(() => {
+    ann = mover("ann", ann_reached, :living)
+    tab = ann.open_tab("/write")
+    tab.type("Title", "Fingerprints")
+    tab.type("Your entry", "The queue was long.")
+    tab.click("It has a deadline")
+    fill_in(tab, task, days, side: side)
+    tab.click("Keep it private")
+    if refusal is some(message) { expect tab.is_visible(message) }
+    expect ann.send(Server.entries.mine()).size == Int(refusal is none)
+
+    // The server doesn't rely on the form.
+    timing = "\{\"days\":{days},\"side\":\"{side}\",\"milestone\":\"application\"}"
+    words = `"date":"2026-02-14","topic":"work","title":"A","body":"B"`
+    writing = "\{{words},\"deadline\":\{\"task\":\"{task}\",\"timing\":{timing}}}"
+    reply = ann.post("/_calls/entries/add", "\{\"writing\":{writing},\"is_shared\":true}")
+    expect reply.status() == if refusal is none { 200 } else { 400 }
+  })
+}
+
+test "a deadline is searched, reviewed and revised with its entry's other words"
+    with scenarios, test_tabs {
+  play(() => {
+    (ann, cy, _) = ann_cy_and_bo()
+    id = fingerprints(ann)
+    _ = advise(ann, "Medical", deadline_of("See a doctor", 30))
+    expect timeline(cy, filter: Filter { search: "biometrics" }) == ["2027-04-01 Fingerprints"]
+
+    admin = signed_in("admin")
+    office = admin.open_tab("/review/{id}")
+    expect office.texts(css(".deadline strong, .terms"))
+      == ["Give biometrics", "30 days after applying · All of Canada"]
+    mark(admin, id)
+    expect admin.send(Server.review.one(id)).status is :outdated
+
+    set_deadline(ann, id, deadline_of("Give biometrics", 25))
+    office.reload()
+    expect office.is_visible("Its writer has revised it since.")
+    expect office.texts(css(".terms")) == ["25 days after applying · All of Canada"]
+  })
+}
