@@ -6,11 +6,11 @@ import ../share/deadlines { Deadline, Timing }
 import ../share/profile { Province }
 import ../share/writing { Writing }
 import ./account { signed_in }
-import ./diary { mover }
+import ./diary { mover, set_dates }
 import ./entries
 import ./main { play }
+import ./people { id_of }
 import ./review { mark }
-import ./review_list
 import ./samples { writing_of }
 import ./timeline { Filter, timeline }
 
@@ -149,5 +149,38 @@ test "a deadline is searched, reviewed and revised with its entry's other words"
     office.reload()
     expect office.is_visible("Its writer has revised it since.")
     expect office.texts(css(".terms")) == ["25 days after applying · All of Canada"]
+  })
+}
+
+test "every card has the reader's own due date, wherever the entry is stretched to"
+    with scenarios, test_tabs {
+  play(() => {
+    (ann, cy, bo) = ann_cy_and_bo()
+    _ = fingerprints(ann)
+    expect timeline(cy) == ["2027-04-01 Fingerprints"]
+    for path in ["/", "/timeline", "/movers/{id_of(signed_in("admin"), "ann")}"] {
+      expect cy.open_tab(path).texts(css("article .due")) == ["Due Mar 12, 2027"]
+    }
+
+    expect bo.open_tab("/timeline").texts(css("article .due")) == ["Due Dec 1, 2026"]
+    expect ann.open_tab("/diary").texts(css("article .due")) == ["Due Feb 24, 2026"]
+
+    set_dates(ann, ann_reached.replace("03-06", "02-24"), :living)
+    expect timeline(cy) == ["2027-04-17 Fingerprints"]
+    expect cy.open_tab("/timeline").texts(css("article .due")) == ["Due Mar 12, 2027"]
+  })
+}
+
+test "a due date is estimated until its milestone is reached" with scenarios, test_tabs {
+  play(() => {
+    (ann, cy, bo) = ann_cy_and_bo()
+    timing = Timing { days: 3, side: :before, milestone: :permit }
+    _ = advise(ann, "Medical", Deadline { task: "See a doctor", timing, province: none })
+    expect cy.open_tab("/timeline").texts(css(".due")) == ["Due May 18, 2027 (estimated)"]
+
+    // Bo's permit is late, so it counts as tomorrow.
+    expect bo.open_tab("/timeline").texts(css(".due")) == ["Due Feb 27, 2027 (estimated)"]
+    set_dates(bo, bo_plans, :packing)
+    expect bo.open_tab("/timeline?stage=waiting").texts(css(".due")) == ["Due Jan 29, 2027"]
   })
 }

@@ -5,7 +5,7 @@ import locale
 import widgets/dialog
 import widgets/toasts
 import ../../share/milestones { Stage }
-import ../../share/stretch { Course }
+import ../../share/progress { Progress }
 import ../../src/diary
 import ../../src/entries { Listed, Outdated }
 import ./deadline_box { DeadlineBox }
@@ -34,7 +34,7 @@ view DiaryScreen() at "/diary" in Shell {
         <p class="empty">"Nothing here yet. {progress.journey.stage.prompt()}"</p>
       }
       for stage in reverse Stage.all {
-        <StageEntries stage={stage} course={progress.course} all={@mine}/>
+        <StageEntries stage={stage} progress={progress} all={@mine}/>
       }
     </div>
   } else {
@@ -42,16 +42,16 @@ view DiaryScreen() at "/diary" in Shell {
   }
 }
 
-view StageEntries(stage: Stage, course: Course, all: List<Listed>) {
-  live here = all.filter(it => course.stage_at(it.entry.writing.date.day_number()) == stage)
+view StageEntries(stage: Stage, progress: Progress, all: List<Listed>) {
+  live here = all.filter(it => progress.course.stage_at(it.entry.writing.date.day_number()) == stage)
 
   if not @here.is_empty() {
     <StageHeading stage={stage}/>
-    for listed in @here key listed.entry.id { <OwnEntryCard listed={listed}/> }
+    for listed in @here key listed.entry.id { <OwnEntryCard listed={listed} progress={progress}/> }
   }
 }
 
-view OwnEntryCard(listed: Listed) {
+view OwnEntryCard(listed: Listed, progress: Progress) {
   live entry = listed.entry
   live title = @entry.writing.title
   live decision = calls.deciding_on(@entry)
@@ -90,7 +90,7 @@ view OwnEntryCard(listed: Listed) {
       }
     </p>
     <EntryText writing={@entry.writing}/>
-    if @entry.writing.deadline is some(deadline) { <DeadlineBox deadline={deadline}/> }
+    if @entry.writing.deadline is some(deadline) { <DeadlineBox deadline={deadline} reader={progress}/> }
     if listed.outdated is some(outdated) {
       <OutdatedNotice outdated={outdated} is_shared={@entry.is_shared}/>
     }

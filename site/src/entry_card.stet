@@ -3,13 +3,14 @@ import avatar { Avatar }
 import icons { Icon }
 import locale
 import time
+import ../../share/progress { Progress }
 import ../../src/cards { Card }
 import ./deadline_box { DeadlineBox }
 import ./entry_text { EntryText }
 import ./responses { HelpedButton, ReportButton }
 import ./wording
 
-pub view EntryCard(card: Card) {
+pub view EntryCard(card: Card, reader: Progress) {
   live profile = card.profile
 
   <article
@@ -27,7 +28,7 @@ pub view EntryCard(card: Card) {
       <span class="badge">{card.writing.topic.title}</span>
     </div>
     <EntryText writing={card.writing}/>
-    if card.writing.deadline is some(deadline) { <DeadlineBox deadline={deadline}/> }
+    if card.writing.deadline is some(deadline) { <DeadlineBox deadline={deadline} reader={reader}/> }
     <p class="entry-facts">
       if card.position.length is some(length) {
         <span class="meter">
@@ -50,11 +51,11 @@ pub view EntryCard(card: Card) {
 }
 
 // A card under a line that says when it falls for the reader.
-pub view DatedCard(card: Card, today: time.Date) {
-  live when = wording.when(time.days_between(today, card.your_date))
+pub view DatedCard(card: Card, reader: Progress) {
+  live when = wording.when(time.days_between(reader.today, card.your_date))
 
   <div class="dated stage-{card.position.stage.name}">
     <p class="when">"{@when} for you · {card.position.stage.title}"</p>
-    <EntryCard card={card}/>
+    <EntryCard card={card} reader={reader}/>
   </div>
 }

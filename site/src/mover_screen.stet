@@ -24,7 +24,7 @@ view MoverScreen(id: Text) at "/movers/{id}" in Shell {
       cards={story.cards}
     />
     <div class="reading">
-      for card in story.cards { <DatedCard card={card} today={story.reader.today}/> }
+      for card in story.cards { <DatedCard card={card} reader={story.reader}/> }
     </div>
   } else {
     <StartDiary/>

@@ -22,13 +22,13 @@ view TodayScreen() at "/" in Shell {
         <hgroup>
           <h2>"At your stage"</h2><p>"What others wrote on the way to this point."</p>
         </hgroup>
-        <Cards cards={reading.present} today={reading.progress.today}>
+        <Cards cards={reading.present} reader={reading.progress}>
           "Nobody has written from here yet. Your entry could be the one that the next mover reads."
         </Cards>
       </div>
       <div class="stack coming">
         <hgroup><h2>"Coming next"</h2><p>"What they ran into a step ahead of you."</p></hgroup>
-        <Cards cards={reading.coming} today={reading.progress.today}>
+        <Cards cards={reading.coming} reader={reading.progress}>
           "Nobody has written from further ahead yet."
         </Cards>
       </div>
@@ -79,7 +79,7 @@ fn summary(progress: Progress) -> Text {
 }
 
 // `children` is what to say if there are none.
-view Cards(cards: List<Card>, today: time.Date, children: view()) {
+view Cards(cards: List<Card>, reader: Progress, children: view()) {
   if cards.is_empty() { <p class="empty">children()</p> }
-  for card in cards { <DatedCard card={card} today={today}/> }
+  for card in cards { <DatedCard card={card} reader={reader}/> }
 }

@@ -1,5 +1,6 @@
 // Sentences that several screens use.
-import ../../share/deadlines { Deadline, Timing }
+import locale
+import ../../share/deadlines { Deadline, Due, Timing }
 import ../../share/milestones { Milestone }
 import ../../share/stretch { Position }
 
@@ -42,6 +43,10 @@ pub fn timing(of: Timing) -> Text {
 
 pub fn terms(deadline: Deadline) -> Text {
   "{timing(deadline.timing)} · {deadline.province?.title else "All of Canada"}"
+}
+
+pub fn due(on: Due) -> Text {
+  "Due {locale.date(on.date)}{if on.is_estimated { " (estimated)" } else { "" }}"
 }
 
 expect timing(Timing { days: 1, side: :before, milestone: :arrival }) == "1 day before arrival"
