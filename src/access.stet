@@ -7,7 +7,7 @@ import server/backend { Staff, User }
 import server/private_rows { Private }
 import ../share/journey { Day }
 import ./promises
-import ./state { Diary, Entry, State }
+import ./state { Diary, Entry, State, Todo }
 
 // ## One's own diary
 
@@ -72,6 +72,21 @@ fn own_date(db: State, user: User, id: Str) -> Day? {
 
   try db.entries.read(id, stored => own(user, stored)?.writing.date)
 }
+
+// ## One's own to-dos
+
+// In the order that they were added.
+pub fn own_todos(db: State, user: User) -> List<Todo> {
+  stored = db.todo_lists.get(user.id) else return []
+  own(user, stored)?.todos else []
+}
+
+// This only looks in the user's own list, so someone else's is the same as one that doesn't exist.
+pub fn own_todo(db: State, user: User, id: Str) -> Todo {
+  own_todos(db, user).first_where(todo => todo.id == id) else fail not_on_list()
+}
+
+pub fn not_on_list() -> calls.CallError { calls.not_found("That to-do isn't on your list.") }
 
 // ## Other people's entries
 

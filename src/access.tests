@@ -9,6 +9,7 @@ import ./diary
 import ./diary { Details, set_dates }
 import ./entries
 import ./entries { as_seen, write }
+import ./entry_deadlines { after_applying }
 import ./main { play }
 import ./movers
 import ./people { id_of, invited }
@@ -16,6 +17,7 @@ import ./responses
 import ./review { mark }
 import ./roles { Role }
 import ./samples { day, days, every_month, journey_of, sample_profile, writing_of }
+import ./todos { jot, Plan }
 
 // This fails if a user can see or change what's another's, or use what's only for coordinators. It
 // finds each export by itself.
@@ -156,6 +158,13 @@ fn active(who: TestClient, origin: Str = "Lagos") -> TestClient {
   _ = write(who, "2026-10-10", "Packing")
   name = who.send(Server.account.my_name())
   _ = who.send(Server.account.rename(Edit.of(name, "{name} Roy")))
+  plan = Plan { task: "Pack, says {name}", timing: after_applying(30) }
+  _ = who.send(
+    Server.todos.update(
+      jot(who, plan.task, 30),
+      Edit.of(plan, Plan { ..plan, timing: after_applying(20) }),
+    )
+  )
   copy who
 }
 

@@ -2,7 +2,7 @@ import test_tabs { css }
 import server/scenarios { TestClient, kill, move_clock, start }
 import ../share/writing { Topic }
 import ./account { joined, signed_in }
-import ./deadlines { fill_in }
+import ./entry_deadlines { fill_in }
 import ./diary { mover }
 import ./main { play }
 import ./samples { every_month, writing_of }

@@ -18,8 +18,8 @@ import ./privacy  // so that its claims are proved
 import ./routes
 import ./state { database }
 
-// Only these can look inside a saved diary or entry. Those in access.stet have claims about whom
-// they do that for.
+// Only these can look inside a saved diary, entry or to-do list. Those in access.stet have claims
+// about whom they do that for.
 claim never uses private_rows.read_as except [
   access.own,
   access.readable,

@@ -15,6 +15,8 @@ import ./review_list
 import ./state { database }
 import ./timeline
 import ./today
+import ./todo_list
+import ./todos
 
 // To keep one user from filling the server, add `calls_per_tenant` (`stet doc OVERLOAD`).
 pub fn config() -> http.Config {
@@ -37,6 +39,8 @@ pub fn add(edit router: backend.Router) {
   review_list.add_routes(edit router)
   timeline.add_routes(edit router)
   today.add_routes(edit router)
+  todo_list.add_routes(edit router)
+  todos.add_routes(edit router)
   backend.add_sign_out(edit router, database)
   router.background(() => account_mail.send_codes())
   router.background(() => account_mail.send_links())

@@ -61,6 +61,10 @@ fn State.only_own_thanks(self, before: State, tx: saved_state.Tx) -> Bool {
   })
 }
 
+fn State.only_own_list(self, before: State, tx: saved_state.Tx) -> Bool {
+  @todo_lists.all_changes(before.todo_lists, (id, _, _) => id == tx.user_id)
+}
+
 // ## Dates
 
 // The mutations go by the mover's own clock, and the rules by the furthest ahead that one can be.
@@ -98,6 +102,10 @@ fn State.diaries_have_room(self, before: State) -> Bool {
 // A diary with any other owner couldn't be read, and its entries would vanish from every timeline.
 fn State.diaries_match_owners(self, before: State) -> Bool {
   @diaries.all_changes(before.diaries, (id, _, diary) => diary is none or diary?.owner == id)
+}
+
+fn State.lists_match_owners(self, before: State) -> Bool {
+  @todo_lists.all_changes(before.todo_lists, (id, _, list) => list is none or list?.owner == id)
 }
 
 fn State.entries_have_diaries(self, before: State) -> Bool {

@@ -7,6 +7,7 @@ import server/members
 import server/private_rows { Private }
 import server/saved_state
 import server/store
+import ../share/deadlines { Task, Timing }
 import ../share/journey { Journey }
 import ../share/profile { Profile }
 import ../share/writing { Note, Writing }
@@ -40,6 +41,22 @@ pub data Mark { reason: Note, coordinator_id: Text, marked_at: Moment, revision:
 
 pub fn Entry.is_revised_since(self, mark: Mark) -> Bool { @revision != mark.revision }
 
+pub type Source = own(task: Task)
+
+// Its due date isn't saved, since that follows its owner's milestones.
+pub data Todo { id: Text, source: Source, timing: Timing, is_done: Bool = false }
+
+pub fn Todo.own_task(self) -> Task? {
+  match @source {
+    :own(task) => task
+  }
+}
+
+pub const most_todos = 200
+
+// In the order that they were added.
+pub data TodoList { todos: List<Todo> } where todos.size <= most_todos
+
 // Whether people can create their own accounts, or staff have to invite each of them.
 pub type Joining = anyone | invitation_only
 
@@ -51,9 +68,10 @@ pub type State {
   pub utc_offsets: store.Table<Text, UtcOffset> = store.Table(),   // by user id
   pub diaries: store.Table<Text, Private<Diary>> = store.Table(),  // by user id
   pub entries: store.Table<Text, Private<Entry>, store.InMemory, EntryIndexes> = store.Table(),
-  pub marks: store.Table<Text, Mark> = store.Table(),             // by entry id
-  pub reports: store.Table<(Text, Text), Note> = store.Table(),   // by entry id and reader
-  pub thanks: store.Table<(Text, Text), Moment> = store.Table(),  // by entry id and reader
+  pub marks: store.Table<Text, Mark> = store.Table(),                    // by entry id
+  pub reports: store.Table<(Text, Text), Note> = store.Table(),          // by entry id and reader
+  pub thanks: store.Table<(Text, Text), Moment> = store.Table(),         // by entry id and reader
+  pub todo_lists: store.Table<Text, Private<TodoList>> = store.Table(),  // by user id
 }
 
 pub State is store.Tables
@@ -89,6 +107,7 @@ pub State is saved_state.Stored {
       marks: _,
       reports: _,
       thanks: _,
+      todo_lists: _,
     } = after
 
     kept_diary = tx.keeps_rule(
@@ -147,6 +166,10 @@ pub State is saved_state.Stored {
       tx.keeps_rule("nobody thanks in someone else's name", after.only_own_thanks(before, tx))
     proved require kept_thanks
 
+    kept_lists =
+      tx.keeps_rule("only its owner can change a to-do list", after.only_own_list(before, tx))
+    proved require kept_lists
+
     kept_milestones = tx.keeps_rule(
       "no milestone is reached in the future",
       after.nothing_reached_early(before, tx.now),
@@ -162,6 +185,12 @@ pub State is saved_state.Stored {
     kept_owners =
       checks.keeps_rule("a diary is saved under its owner's id", after.diaries_match_owners(before))
     proved require kept_owners
+
+    kept_list_owners = checks.keeps_rule(
+      "a to-do list is saved under its owner's id",
+      after.lists_match_owners(before),
+    )
+    proved require kept_list_owners
 
     kept_writers =
       checks.keeps_rule("an entry's writer has dates", after.entries_have_diaries(before))

@@ -20,7 +20,7 @@ const sample_mark = Mark {
 
 // Returns whether the rules let `user_id` make this edit, starting from a State in which Ann and Bo
 // have diaries, and Ann has written two entries, of which one is marked outdated. Cy has thanked
-// for and reported that one.
+// for and reported that one, and has a to-do list.
 fn is_allowed(
   user_id: Str,
   role: Int = 0,
@@ -36,6 +36,7 @@ fn is_allowed(
   before.marks.insert("marked", sample_mark)
   before.reports.insert(("marked", "cy"), "Old.")
   before.thanks.insert(("marked", "cy"), Moment.epoch())
+  before.todo_lists.insert("cy", Private("cy", TodoList { todos: [] }))
   var after = copy before, tx = saved_state.fake_tx(user_id, day("2027-03-01").start_of_day(), role)
   make_edit(edit after)
   saved_state.run_rules(before, after, edit tx)
@@ -163,4 +164,13 @@ test "nobody thanks in someone else's name" {
   expect is_allowed("bo", role, current => current.thanks.put(("1", "bo"), Moment.epoch()))
   expect not is_allowed("bo", role, current => current.thanks.put(("1", "cy"), Moment.epoch()))
   expect not is_allowed("bo", role, current => current.thanks.remove(("marked", "cy")))
+}
+
+test "only its owner can change a to-do list, which is saved under their id" {
+  role = each(Role.all).rank()
+  (anns, bos) = (Private("ann", TodoList { todos: [] }), Private("bo", TodoList { todos: [] }))
+  expect is_allowed("ann", role, current => current.todo_lists.put("ann", anns))
+  expect not is_allowed("bo", role, current => current.todo_lists.put("ann", anns))
+  expect not is_allowed("bo", role, current => current.todo_lists.remove("cy"))
+  expect not is_allowed("ann", role, current => current.todo_lists.put("ann", bos))
 }

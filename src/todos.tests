@@ -1,0 +1,156 @@
+import server/scenarios { TestClient, kill, start, wait }
+import ./account { joined, signed_in }
+import ./entry_deadlines { after_applying, ann_cy_and_bo, bo_plans, cy_plans }
+import ./diary { mover, set_dates }
+import ./main { play }
+import ./samples { day, journey_of }
+import ./todo_list { Listed }
+import ./clock
+
+// Adds a to-do that's due so many days after applying, and returns its id.
+pub fn jot(who: TestClient, task: Str, days: Int) -> Text {
+  who.send(Server.todos.write(Plan { task, timing: after_applying(days) }))
+}
+
+pub fn todos_of(who: TestClient) -> List<Listed> {
+  (who.send(Server.todo_list.mine()) else panic("no diary")).todos
+}
+
+// A line for each to-do, with "~" before a date that's estimated.
+pub fn agenda(who: TestClient) -> List<Text> {
+  todos_of(who).map(todo => {
+    task = match todo.about {
+      :own(task) => task
+    }
+
+    Text("{todo.group.name} {if todo.due.is_estimated { "~" } else { "" }}{todo.due.date} {task}")
+  })
+}
+
+// The ticket's five to-dos for Cy. This returns their ids.
+pub fn jot_a_to_e(cy: TestClient) -> List<Text> {
+  before_arrival = Timing { days: 108, side: :before, milestone: :arrival }
+  [
+    jot(cy, "A", 18),
+    jot(cy, "B", 19),
+    jot(cy, "C", 33),
+    jot(cy, "D", 34),
+    cy.send(Server.todos.write(Plan { task: "E", timing: before_arrival })),
+  ]
+}
+
+test "to-dos are grouped by due date, follow their milestones, and outlast a restart"
+    with scenarios {
+  play(() => {
+    cy = mover("cy", cy_plans, :waiting)
+    ids = jot_a_to_e(cy)
+    expect agenda(cy) == [
+      "overdue 2027-02-28 A", "due_soon 2027-03-01 B", "due_soon 2027-03-15 C",
+      "due_soon ~2027-03-15 E", "later 2027-03-16 D",
+    ]
+
+    cy.send(Server.todos.set_done(ids[0], true))
+    set_dates(cy, cy_plans.replace("07-01", "07-11"), :waiting)
+    afterward: List<Text> = [
+      "done 2027-02-28 A", "due_soon 2027-03-01 B", "due_soon 2027-03-15 C",
+      "later 2027-03-16 D", "later ~2027-03-25 E",
+    ]
+
+    expect agenda(cy) == afterward
+    kill()
+    start([])
+    expect agenda(cy) == afterward
+  })
+}
+
+test "a to-do slips with a late milestone, until that's reached" with scenarios {
+  play(() => {
+    bo = mover("bo", bo_plans, :waiting)
+    timing = Timing { days: 10, side: :after, milestone: :permit }
+    _ = bo.send(Server.todos.write(Plan { task: "Book a flight", timing }))
+    expect agenda(bo) == ["due_soon ~2027-03-12 Book a flight"]
+    wait(24h)
+    expect agenda(bo) == ["due_soon ~2027-03-13 Book a flight"]
+    bo.send(Server.diary.reach(Seen.of(journey_of(bo_plans, :waiting)), day("2027-02-15")))
+    expect agenda(bo) == ["overdue 2027-02-25 Book a flight"]
+  })
+}
+
+test "a to-do is overdue by its owner's own today" with scenarios {
+  play(() => {
+    cy = mover("cy", cy_plans, :waiting)
+    _ = jot(cy, "A", 18)
+    cy.send(Server.clock.set_utc_offset(-10 * 60))  // It's still February in Honolulu.
+    expect agenda(cy) == ["due_soon 2027-02-28 A"]
+  })
+}
+
+test "an edit keeps a to-do's tick and its turn, and a stale screen can't undo it" with scenarios {
+  play(() => {
+    cy = mover("cy", cy_plans, :waiting)
+    (first, second) = (jot(cy, "A", 40), jot(cy, "B", 30))
+    cy.send(Server.todos.set_done(first, true))
+    change = Edit.of(
+      Plan { task: "A", timing: after_applying(40) },
+      Plan { task: "Z", timing: after_applying(30) },
+    )
+    _ = cy.send(Server.todos.update(first, change))
+    expect agenda(cy) == ["done 2027-03-12 Z", "due_soon 2027-03-12 B"]
+
+    stale = Edit.of(
+      Plan { task: "A", timing: after_applying(40) },
+      Plan { task: "A", timing: after_applying(1) },
+    )
+    expect cy.send(Server.todos.update(first, stale)) fails e and e.message.contains("changed")
+    expect cy.send(Server.todos.remove(first, Seen.of(some("A")))) fails e
+      and e.message.contains("changed")
+    cy.send(Server.todos.set_done(first, false))
+    cy.send(Server.todos.remove(second, Seen.of(some("B"))))
+    expect agenda(cy) == ["due_soon 2027-03-12 Z"]
+  })
+}
+
+test "a list needs dates, and holds 200 to-dos, done or not" with scenarios {
+  play(() => {
+    di = joined("di")
+    expect jot(di, "A", 1) fails e and e.message == "Add your dates first."
+    expect di.send(Server.todo_list.mine()) is none
+
+    (_, cy, bo) = ann_cy_and_bo()
+    ids = List.filled_by(200, i => jot(cy, "Task {i}", 30))
+    for id in ids { cy.send(Server.todos.set_done(id, true)) }
+    expect jot(cy, "Too many", 30) fails e
+      and e.message == "A list holds up to 200 to-dos, done or not. Remove one to make room."
+    expect todos_of(cy).map(todo => todo.id) == ids
+
+    _ = jot(bo, "Pack", 30)
+    cy.send(Server.todos.remove(ids[0], Seen.of(some("Task 0"))))
+    _ = jot(cy, "One more", 30)
+  })
+}
+
+test "someone else's to-do is answered for as one that doesn't exist, even to an admin"
+    with scenarios {
+  play(() => {
+    (ann, cy, bo) = ann_cy_and_bo()
+    (id, gone) = (jot(cy, "Pack", 30), jot(bo, "Pack", 30))
+    bo.send(Server.todos.remove(gone, Seen.of(some("Pack"))))
+    plan = Plan { task: "Pack", timing: after_applying(30) }
+    for other in [ann, bo, signed_in("admin")] {
+      answers = [copy id, copy gone].map(
+        target => [
+          other.post_call(Server.todos.set_done(target, true)),
+          other.post_call(Server.todos.update(target, Edit.of(plan, Plan {
+            ..plan,
+            task: "Mine",
+          }))),
+          other.post_call(Server.todos.remove(target, Seen.of(some("Pack")))),
+        ].map(reply => (reply.status(), copy reply.body))
+      )
+
+      expect answers[0] == answers[1] and answers[0].all(((status, _)) => status == 404)
+    }
+
+    expect agenda(cy) == ["due_soon 2027-03-12 Pack"]
+  })
+}
