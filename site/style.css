@@ -56,6 +56,17 @@ h2 { font-family: var(--font-heading); font-size: 1.4rem }
 .entry-actions > .helped[aria-pressed=true] { background: none; color: var(--here) }
 .helped[aria-pressed=true] > svg { fill: currentColor }
 
+/* A card of to-dos or suggestions. Each row has its words and then its buttons. */
+.tasks { display: flex; flex-direction: column; gap: .6rem; min-width: 0 }
+.tasks > *, .tasks p { max-width: none; margin-block: 0 }
+.tasks > ul { padding: 0; list-style: none }
+.tasks li { display: flex; align-items: start; gap: .5rem; margin: 0; padding-block: .7rem; border-top: 1px solid var(--border) }
+.tasks li:last-child { padding-bottom: 0 }
+.tasks li > :first-child { display: grid; flex: 1; gap: .15rem; min-width: 0 }
+.tasks li p { color: var(--muted-foreground); font-size: .875rem }
+.task { font-size: 1rem; font-weight: 600 }
+.task-buttons { display: flex; flex: none; gap: .25rem }
+
 /* Signing in */
 .sign-in { width: 100%; max-width: 24rem; margin-inline: auto }
 .signed-out { visibility: hidden }

@@ -26,7 +26,9 @@ fn listed(progress: Progress, todo: Todo) -> Listed {
   due = todo.timing.due_for(progress)
   Listed {
     id: todo.id,
-    about: match todo.source { :own(task) => :own(task) },
+    about: match todo.source {
+      :own(task) => :own(task)
+    },
     timing: todo.timing,
     due,
     group: group_of(todo.is_done, time.days_between(progress.today, due.date)),

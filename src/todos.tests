@@ -1,6 +1,9 @@
+import test_tabs { css }
 import server/scenarios { TestClient, kill, start, wait }
 import ./account { joined, signed_in }
-import ./entry_deadlines { after_applying, ann_cy_and_bo, bo_plans, cy_plans }
+import ./entry_deadlines {
+  after_applying, ann_cy_and_bo, at_the_limits, bo_plans, cy_plans, fill_in,
+}
 import ./diary { mover, set_dates }
 import ./main { play }
 import ./samples { day, journey_of }
@@ -152,5 +155,94 @@ test "someone else's to-do is answered for as one that doesn't exist, even to an
     }
 
     expect agenda(cy) == ["due_soon 2027-03-12 Pack"]
+  })
+}
+
+// ## Through the page
+
+test "To do has each group's to-dos with their dates, and a tick moves one"
+    with scenarios, test_tabs {
+  play(() => {
+    expect joined("di").open_tab("/todo").texts(css("h1")) == ["Start with your own move"]
+
+    cy = mover("cy", cy_plans, :waiting)
+    _ = jot_a_to_e(cy)
+    tab = cy.open_tab("/")
+    tab.click("To do")
+    expect tab.texts(css(".tasks h2, .task"))
+      == ["Overdue", "A", "Due soon", "B", "C", "E", "Later", "D"]
+    expect tab.texts(css(".todo .due")) == [
+      "Due Feb 28, 2027",
+      "Due Mar 1, 2027",
+      "Due Mar 15, 2027",
+      "Due Mar 15, 2027 (estimated)",
+      "Due Mar 16, 2027",
+    ]
+
+    tab.click("A")
+    expect tab.texts(css(".tasks h2, .task"))
+      == ["Due soon", "B", "C", "E", "Later", "D", "Done", "A"]
+    expect tab.is_checked("A") and not tab.is_checked("B")
+    tab.click("A")
+    expect tab.texts(css(".group-overdue .task")) == ["A"]
+  })
+}
+
+test "a mover writes, edits and removes a to-do" with scenarios, test_tabs {
+  play(() => {
+    tab = mover("cy", cy_plans, :waiting).open_tab("/todo")
+    expect tab.count(css(".empty")) == 1 and tab.count(css(".tasks")) == 0
+    tab.click("Write a to-do")
+    fill_in(tab, "Sell the car", "14", side: "before", milestone: "arrival")
+    tab.click("Save")
+    expect tab.texts(css(".todo p")) == ["Due Jun 17, 2027 (estimated) · 14 days before arrival"]
+
+    tab.click("Edit Sell the car")
+    tab.type("Task", "Sell the bike")
+    tab.type("Days", "1")
+    tab.click("Save")
+    expect tab.texts(css(".todo p")) == ["Due Jun 30, 2027 (estimated) · 1 day before arrival"]
+
+    tab.click("Write a to-do")
+    expect tab.value("Task") == ""
+    tab.click("Cancel")
+    tab.click("Remove Sell the bike")
+    tab.click(css("dialog button", text: "Remove"))
+    expect tab.count(css(".todo")) == 0
+  })
+}
+
+test "a half-typed edit stays open if its to-do moves or goes" with scenarios, test_tabs {
+  play(() => {
+    cy = mover("cy", cy_plans, :waiting)
+    id = jot(cy, "Pack", 30)
+    tab = cy.open_tab("/todo")
+    tab.click("Edit Pack")
+    tab.type("Task", "Pack the b")
+    cy.send(Server.todos.set_done(id, true))
+    test_tabs.wait(2s)
+    expect tab.count(css(".group-done")) == 1 and tab.value("Task") == "Pack the b"
+    cy.send(Server.todos.remove(id, Seen.of(some("Pack"))))
+    test_tabs.wait(2s)
+    tab.click("Save")
+    expect tab.is_visible("That to-do isn't on your list.") and tab.value("Task") == "Pack the b"
+  })
+}
+
+test "a to-do's task and days have limits" with scenarios, test_tabs {
+  ((task, days, refusal), side) = (each(at_the_limits()), each("before", "after"))
+  play(() => {
+    cy = mover("cy", cy_plans, :waiting)
+    tab = cy.open_tab("/todo")
+    tab.click("Write a to-do")
+    fill_in(tab, task, days, side: side)
+    tab.click("Save")
+    if refusal is some(message) { expect tab.is_visible(message) }
+    expect todos_of(cy).size == Int(refusal is none)
+
+    // The server doesn't rely on the form.
+    timing = "\{\"days\":{days},\"side\":\"{side}\",\"milestone\":\"application\"}"
+    reply = cy.post("/_calls/todos/write", "\{\"plan\":\{\"task\":\"{task}\",\"timing\":{timing}}}")
+    expect reply.status() == if refusal is none { 200 } else { 400 }
   })
 }

@@ -14,6 +14,7 @@ import ./reset_screens
 import ./review_screen
 import ./timeline_screen
 import ./today_screen
+import ./todo_screen
 import ./welcome { Welcome }
 import ./write_screens
 

@@ -2,3 +2,6 @@
 .deadline > :global(svg) { margin-top: .2rem; color: var(--primary-text) }
 .deadline p { margin: 0 }
 .terms { color: var(--muted-foreground); font-size: .875rem }
+.lines { display: grid; gap: .4rem }
+.yours { display: flex; flex-wrap: wrap; align-items: center; justify-content: space-between; gap: .4rem .75rem }
+.due { font-weight: 600 }

@@ -4,14 +4,22 @@ import ../../share/deadlines { Deadline }
 import ../../share/progress { Progress }
 import ./wording
 
-// Staff who review it aren't its readers, and may have no dates.
-pub view DeadlineBox(deadline: Deadline, reader: Progress? = none) {
+pub view DeadlineBox(deadline: Deadline, children: view()) {
   <div class="deadline">
     <Icon name={icons.calendar_clock}/>
-    <div>
-      <p><span class="sr-only">"Deadline: "</span><strong>{deadline.task}</strong></p>
-      <p class="terms">{wording.terms(deadline)}</p>
-      if reader is some(progress) { <p class="due">{wording.due(deadline.timing.due_for(progress))}</p> }
+    <div class="lines">
+      <div>
+        <p><span class="sr-only">"Deadline: "</span><strong>{deadline.task}</strong></p>
+        <p class="terms">{wording.terms(deadline)}</p>
+      </div>
+      children()
     </div>
   </div>
+}
+
+// On a card, it also has the reader's own date.
+pub view YourDeadline(deadline: Deadline, reader: Progress) {
+  <DeadlineBox deadline={deadline}>
+    <div class="yours"><p class="due">{wording.due(deadline.timing.due_for(reader))}</p></div>
+  </DeadlineBox>
 }

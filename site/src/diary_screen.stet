@@ -8,7 +8,7 @@ import ../../share/milestones { Stage }
 import ../../share/progress { Progress }
 import ../../src/diary
 import ../../src/entries { Listed, Outdated }
-import ./deadline_box { DeadlineBox }
+import ./deadline_box { YourDeadline }
 import ./entry_text { EntryText, StageHeading }
 import ./layout { Shell }
 import ./start_diary { StartDiary }
@@ -43,7 +43,8 @@ view DiaryScreen() at "/diary" in Shell {
 }
 
 view StageEntries(stage: Stage, progress: Progress, all: List<Listed>) {
-  live here = all.filter(it => progress.course.stage_at(it.entry.writing.date.day_number()) == stage)
+  live here =
+    all.filter(it => progress.course.stage_at(it.entry.writing.date.day_number()) == stage)
 
   if not @here.is_empty() {
     <StageHeading stage={stage}/>
@@ -90,7 +91,9 @@ view OwnEntryCard(listed: Listed, progress: Progress) {
       }
     </p>
     <EntryText writing={@entry.writing}/>
-    if @entry.writing.deadline is some(deadline) { <DeadlineBox deadline={deadline} reader={progress}/> }
+    if @entry.writing.deadline is some(deadline) {
+      <YourDeadline deadline={deadline} reader={progress}/>
+    }
     if listed.outdated is some(outdated) {
       <OutdatedNotice outdated={outdated} is_shared={@entry.is_shared}/>
     }

@@ -5,7 +5,7 @@ import locale
 import time
 import ../../share/progress { Progress }
 import ../../src/cards { Card }
-import ./deadline_box { DeadlineBox }
+import ./deadline_box { YourDeadline }
 import ./entry_text { EntryText }
 import ./responses { HelpedButton, ReportButton }
 import ./wording
@@ -28,7 +28,9 @@ pub view EntryCard(card: Card, reader: Progress) {
       <span class="badge">{card.writing.topic.title}</span>
     </div>
     <EntryText writing={card.writing}/>
-    if card.writing.deadline is some(deadline) { <DeadlineBox deadline={deadline} reader={reader}/> }
+    if card.writing.deadline is some(deadline) {
+      <YourDeadline deadline={deadline} reader={reader}/>
+    }
     <p class="entry-facts">
       if card.position.length is some(length) {
         <span class="meter">

@@ -66,6 +66,7 @@ pub view Shell(children: view()) in Layout {
       <a class="brand" href="/"><Icon name={icons.footprints}/>"A Step Ahead"</a>
       <nav>
         <NavLink section="" href="/"><Icon name={icons.map_pin}/>"Today"</NavLink>
+        <NavLink section="todo" href="/todo"><Icon name={icons.list_checks}/>"To do"</NavLink>
         <NavLink section="timeline" href="/timeline"><Icon name={icons.route}/>"Timeline"</NavLink>
         <NavLink section="movers" href="/movers"><Icon name={icons.users}/>"Movers"</NavLink>
         <NavLink section="diary" href="/diary"><Icon name={icons.notebook_pen}/>"My diary"</NavLink>

@@ -102,7 +102,10 @@ view Rail(found: StagePage) {
     }
     for i, card in found.cards {
       if found.cards_before_today == i { <TodayStop today={@today}/> }
-      <li><RailDate date={card.your_date} today={@today}/><EntryCard card={card} reader={found.progress}/></li>
+      <li>
+        <RailDate date={card.your_date} today={@today}/>
+        <EntryCard card={card} reader={found.progress}/>
+      </li>
     }
     if found.cards_before_today == found.cards.size { <TodayStop today={@today}/> }
     if found.cards.is_empty() {

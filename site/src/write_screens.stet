@@ -127,7 +127,12 @@ view WritingFields(edit writing: Draft<Writing>) {
   <WithoutEnter>
     <label><input type="checkbox" checked={edit @writing.deadline}/>"It has a deadline"</label>
     if @writing.deadline.is_on() {
-      <Field label="Task" value={edit @writing.deadline.task} placeholder="Give biometrics" required/>
+      <Field
+        label="Task"
+        value={edit @writing.deadline.task}
+        placeholder="Give biometrics"
+        required
+      />
       <TimingFields timing={edit @writing.deadline.timing}/>
       <label>
         "Where it applies"
@@ -145,5 +150,7 @@ view WritingFields(edit writing: Draft<Writing>) {
 // Enter would press the first button, and share an entry that wasn't finished. So would
 // Shift+Enter, which `on.keydown.enter` doesn't hear.
 view WithoutEnter(children: view()) {
-  <div class="stack" on.keydown={if event.key == "Enter" { event.prevent_default() }}>children()</div>
+  <div class="stack" on.keydown={if event.key == "Enter" { event.prevent_default() }}>
+    children()
+  </div>
 }

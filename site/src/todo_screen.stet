@@ -1,0 +1,79 @@
+// The reader's to-do list.
+import icons { Icon }
+import ../../src/todo_list { Group, Listed }
+import ../../src/todos { Plan }
+import ./layout { Shell }
+import ./start_diary { StartDiary }
+import ./todo_dialogs { EditDialog, WriteDialog }
+import ./todo_row { own_task, RemoveButton, TodoRow }
+
+// An edit can outlast its row, which may move to another group, so the screen draws the dialog.
+type Open = closed | writing | editing(Listed)
+
+view TodoScreen() at "/todo" in Shell {
+  live agenda = await Server.todo_list.mine()
+  var open = Open.closed
+
+  <title>"To do"</title>
+  if @agenda is some(agenda) {
+    <div class="reading">
+      <header>
+        <hgroup><h1>"To do"</h1><p>"On your own dates. Only you can see this list."</p></hgroup>
+        <button class="primary" on.click={@open = :writing}>
+          <Icon name={icons.plus}/>"Write a to-do"
+        </button>
+      </header>
+      if agenda.todos.is_empty() {
+        <p class="empty">"Nothing to do yet. Write a to-do, or add the deadline from an entry."</p>
+      }
+      for group in Group.all {
+        <TodoGroup group={group} all={agenda.todos} on.edit={@open = :editing(value)}/>
+      }
+    </div>
+    match @open {
+      :closed => {}
+      :writing => <WriteDialog on.close={@open = :closed}/>
+      :editing(was) => {
+        todo = agenda.todos.first_where(it => it.id == was.id) else was
+        if own_task(todo.about) is some(task) {
+          <EditDialog
+            id={todo.id}
+            plan={Plan { task, timing: todo.timing }}
+            on.close={@open = :closed}
+          />
+        }
+      }
+    }
+  } else {
+    <StartDiary/>
+  }
+}
+
+table heading(group: Group) -> Str {
+  :overdue  => "Overdue"
+  :due_soon => "Due soon"
+  :later    => "Later"
+  :done     => "Done"
+}
+
+view TodoGroup(group: Group, all: List<Listed>, on.edit: Listed) {
+  live here = all.filter(todo => todo.group == group)
+
+  if not @here.is_empty() {
+    <div class="card tasks group-{group.name}">
+      <h2>{heading(group)}</h2>
+      <ul>
+        for todo in @here {
+          <TodoRow todo={todo}>
+            if own_task(todo.about) is some(task) {
+              <button class="ghost icon small" aria-label="Edit {task}" on.click={on.edit(todo)}>
+                <Icon name={icons.pencil}/>
+              </button>
+            }
+            <RemoveButton todo={todo}/>
+          </TodoRow>
+        }
+      </ul>
+    </div>
+  }
+}
