@@ -29,6 +29,7 @@ test "each route keeps users apart" with scenarios {
 
     // These are about shared entries and their writers. The tests below check what they keep back.
     :shared("/_calls/movers/*"),
+    :shared_input("/_calls/single_entry/open", "id"),
     :shared_reply("/_calls/timeline/*"),
     :shared_reply("/_calls/today/*"),
     :shared_input("/_calls/responses/*", "id"),

@@ -12,6 +12,7 @@ import ./reset
 import ./responses
 import ./review
 import ./review_list
+import ./single_entry
 import ./state { database }
 import ./timeline
 import ./today
@@ -37,6 +38,7 @@ pub fn add(edit router: backend.Router) {
   responses.add_routes(edit router)
   review.add_routes(edit router)
   review_list.add_routes(edit router)
+  single_entry.add_routes(edit router)
   timeline.add_routes(edit router)
   today.add_routes(edit router)
   todo_list.add_routes(edit router)

@@ -6,6 +6,7 @@ import ./account_screen
 import ./case_screen
 import ./dates_screen
 import ./diary_screen
+import ./entry_screen
 import ./layout { Layout }
 import ./mover_screen
 import ./movers_screen
