@@ -28,6 +28,11 @@ pub fn Timing.due_for(self, reader: Progress) -> Due {
   }
 }
 
+// No days before a milestone is the same as none after it.
+pub fn Timing.is_same_as(self, other: Timing) -> Bool {
+  @milestone == other.milestone and @days_after() == other.days_after()
+}
+
 fn Timing.days_after(self) -> Int {
   if @side is :after { @days } else { -@days }
 }

@@ -5,6 +5,7 @@ part saved_rows
 import calls
 import server/backend { Staff, User }
 import server/private_rows { Private }
+import ../share/deadlines { Deadline }
 import ../share/journey { Day }
 import ./promises
 import ./state { Diary, Entry, State, Todo }
@@ -138,6 +139,13 @@ pub fn readable_entries(db: State, user: User) -> List<Readable> {
   }
 
   ids.filter_map(id => readable(db, user, id))
+}
+
+// The entry that a to-do is from, while that's on the user's timeline and has a deadline.
+pub fn advice_for(db: State, user: User, todo: Todo) -> (Readable, Deadline)? {
+  found = try readable(db, user, try todo.entry_id())
+  deadline = try copy found.entry.writing.deadline
+  (found, deadline)
 }
 
 pub fn check_may_respond(db: State, user: User, id: Str) {

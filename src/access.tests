@@ -9,7 +9,7 @@ import ./diary
 import ./diary { Details, set_dates }
 import ./entries
 import ./entries { as_seen, write }
-import ./entry_deadlines { after_applying }
+import ./entry_deadlines { after_applying, deadline_of, fingerprints, set_deadline }
 import ./main { play }
 import ./movers
 import ./people { id_of, invited }
@@ -17,7 +17,8 @@ import ./responses
 import ./review { mark }
 import ./roles { Role }
 import ./samples { day, days, every_month, journey_of, sample_profile, writing_of }
-import ./todos { jot, Plan }
+import ./todo_list { add }
+import ./todos { jot, Plan, todos_of }
 
 // This fails if a user can see or change what's another's, or use what's only for coordinators. It
 // finds each export by itself.
@@ -33,6 +34,7 @@ test "each route keeps users apart" with scenarios {
     :shared_reply("/_calls/timeline/*"),
     :shared_reply("/_calls/today/*"),
     :shared_input("/_calls/responses/*", "id"),
+    :shared_input("/_calls/todos/add", "entry_id"),
   ])
 }
 
@@ -169,6 +171,19 @@ fn active(who: TestClient, origin: Str = "Lagos") -> TestClient {
   copy who
 }
 
+// Leaves the reader with a to-do that has taken a new date, and one whose advice has gone.
+fn follow_advice(reader: TestClient, writer: TestClient) {
+  (changed, gone) = (fingerprints(writer), fingerprints(writer))
+  for id in [copy changed, copy gone] { add(reader, id) }
+  set_deadline(writer, changed, deadline_of("Book biometrics", 25))
+  for todo in todos_of(reader)
+      .filter(it => it.about is :advice(advice) and advice.entry_id == changed) {
+    reader.send(Server.todos.take_new_date(todo.id, Seen.of(after_applying(25))))
+  }
+
+  set_deadline(writer, gone, none)
+}
+
 fn rewriting(id: Text, date: Str, title: Str) -> calls.ExportCall<Writing> {
   Server.entries.update(
     id,
@@ -200,6 +215,7 @@ fn set_up_users(name: Str) -> Customer {
   user.send(Server.responses.set_helped(shared_id, true))
   user.send(Server.responses.report(shared_id, "Wrong, says {name}"))
   _ = user.send(Server.movers.story(leaver_id))
+  follow_advice(user, leaver)
 
   Customer {
     people: [user],

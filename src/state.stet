@@ -41,15 +41,18 @@ pub data Mark { reason: Note, coordinator_id: Text, marked_at: Moment, revision:
 
 pub fn Entry.is_revised_since(self, mark: Mark) -> Bool { @revision != mark.revision }
 
-pub type Source = own(task: Task)
+// A to-do from an entry keeps none of its words, so they can't outlast it. The entry may be gone.
+pub type Source = own(task: Task) | entry(id: Text)
 
 // Its due date isn't saved, since that follows its owner's milestones.
 pub data Todo { id: Text, source: Source, timing: Timing, is_done: Bool = false }
 
 pub fn Todo.own_task(self) -> Task? {
-  match @source {
-    :own(task) => task
-  }
+  if @source is :own(task) { task } else { none }
+}
+
+pub fn Todo.entry_id(self) -> Text? {
+  if @source is :entry(id) { id } else { none }
 }
 
 pub const most_todos = 200

@@ -2,9 +2,9 @@
 import calls { Edit, Seen }
 import server/backend { Tx, User }
 import server/private_rows { Private }
-import ../share/deadlines { Task, Timing }
+import ../share/deadlines { Deadline, Task, Timing }
 import ./access
-import ./state { most_todos, Source, State, Todo, TodoList }
+import ./state { most_todos, State, Todo, TodoList }
 
 // A to-do in the mover's own words, as its form has it.
 pub data Plan { task: Task, timing: Timing }
@@ -33,6 +33,42 @@ export mutation remove(user: User, edit db: State, id: Text, own_task: Seen<Task
   own_task.check_unchanged(access.own_todo(db, user, id).own_task())
   save(edit db, user, access.own_todos(db, user).filter(todo => todo.id != id))
 }
+
+// ## To-dos from entries
+
+// Adding one that's already on the list, as from a second screen, changes nothing.
+export mutation add(user: User, edit db: State, edit tx: Tx, entry_id: Text, seen: Seen<Deadline>) {
+  found = access.readable(db, user, entry_id) else fail access.no_longer_shared()
+  deadline =
+    found.entry.writing.deadline else fail calls.invalid("That entry no longer has a deadline.")
+  seen.check_unchanged(deadline)
+  if access.own_todos(db, user).any(todo => todo.entry_id() == entry_id) { return }
+  append(edit db, user, Todo { id: tx.new_id(), source: :entry(entry_id), timing: deadline.timing })
+}
+
+export mutation take_new_date(user: User, edit db: State, id: Text, offered: Seen<Timing>) {
+  saved = access.own_todo(db, user, id)
+  (_, deadline) = access.advice_for(db, user, saved)
+    else fail calls.invalid("This advice is no longer available.")
+  offered.check_unchanged(deadline.timing)
+  put(edit db, user, Todo { ..saved, timing: deadline.timing })
+}
+
+// Gives a task to a to-do whose advice has gone. It no longer follows its entry after that.
+export mutation make_own(user: User, edit db: State, id: Text, task: Task) {
+  saved = access.own_todo(db, user, id)
+  if saved.own_task() is not none {
+    fail calls.invalid("You've already given this to-do a task.")
+  }
+
+  if access.advice_for(db, user, saved) is not none {
+    fail calls.invalid("This advice is available again, so the to-do has its task back.")
+  }
+
+  put(edit db, user, Todo { ..saved, source: :own(task) })
+}
+
+// ## Saving
 
 fn append(edit db: State, user: User, todo: Todo) {
   if access.own_diary(db, user) is none { fail calls.invalid("Add your dates first.") }

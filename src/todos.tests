@@ -23,7 +23,10 @@ pub fn todos_of(who: TestClient) -> List<Listed> {
 pub fn agenda(who: TestClient) -> List<Text> {
   todos_of(who).map(todo => {
     task = match todo.about {
-      :own(task) => task
+      :own(task) => Text(task)
+      :advice(advice) =>
+        "{advice.task}{advice.offer.map(offer => Text(", or {offer.due.date}")) else ""}"
+      :unavailable => "(unavailable)"
     }
 
     Text("{todo.group.name} {if todo.due.is_estimated { "~" } else { "" }}{todo.due.date} {task}")

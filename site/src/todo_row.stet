@@ -34,13 +34,13 @@ pub view TodoRow(todo: Listed, children: view()) {
 fn name_of(about: About) -> Text {
   match about {
     :own(task) => task
+    :advice(advice) => advice.task
+    :unavailable => "This advice is no longer available"
   }
 }
 
 pub fn own_task(about: About) -> Task? {
-  match about {
-    :own(task) => task
-  }
+  if about is :own(task) { task } else { none }
 }
 
 pub view RemoveButton(todo: Listed) {

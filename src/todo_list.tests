@@ -1,0 +1,168 @@
+// To-dos that come from entries, and what happens to them when the advice changes.
+import calls { Edit, Seen }
+import server/scenarios { TestClient }
+import ../share/deadlines { Deadline }
+import ./account { signed_in }
+import ./diary { set_dates }
+import ./entries { as_seen }
+import ./entry_deadlines {
+  advise, after_applying, ann_cy_and_bo, ann_reached, deadline_of, fingerprints, set_deadline,
+}
+import ./main { play }
+import ./review { case_seen_by, mark }
+import ./single_entry
+import ./todos { agenda, jot, Plan, todos_of }
+
+fn deadline_seen_by(reader: TestClient, entry_id: Text) -> Seen<Deadline> {
+  opened = reader.send(Server.single_entry.open(entry_id)) else panic("no diary")
+  Seen.of(opened.card.writing.deadline else panic("no deadline"))
+}
+
+// Adds an entry's deadline, as its card has it now.
+pub fn add(reader: TestClient, entry_id: Text) {
+  reader.send(Server.todos.add(entry_id, deadline_seen_by(reader, entry_id)))
+}
+
+fn first_id(who: TestClient) -> Text { copy todos_of(who)[0].id }
+
+test "a deadline is on a list once, and its writer's dates don't move it" with scenarios {
+  play(() => {
+    (ann, cy, _) = ann_cy_and_bo()
+    id = fingerprints(ann)
+    add(cy, id)
+    add(cy, id)
+    set_dates(ann, ann_reached.replace("03-06", "02-24"), :living)
+    expect agenda(cy) == ["due_soon 2027-03-12 Give biometrics"]
+
+    // Adding it again neither unticks it nor takes a new date, until it has been removed.
+    cy.send(Server.todos.set_done(first_id(cy), true))
+    set_deadline(ann, id, deadline_of("Give biometrics", 25))
+    add(cy, id)
+    expect agenda(cy) == ["done 2027-03-12 Give biometrics, or 2027-03-07"]
+    cy.send(Server.todos.remove(first_id(cy), Seen.of(none)))
+    add(cy, id)
+    expect agenda(cy) == ["due_soon 2027-03-07 Give biometrics"]
+  })
+}
+
+test "a to-do has its entry's present task, and only offers its new date" with scenarios {
+  play(() => {
+    (ann, cy, bo) = ann_cy_and_bo()
+    id = fingerprints(ann)
+    seen_by_bo = deadline_seen_by(bo, id)
+    add(cy, id)
+    set_deadline(ann, id, deadline_of("Book biometrics", 25))
+    expect agenda(cy) == ["due_soon 2027-03-12 Book biometrics, or 2027-03-07"]
+
+    todo = first_id(cy)
+    cy.send(Server.todos.set_done(todo, true))
+    expect cy.send(Server.todos.take_new_date(todo, Seen.of(after_applying(26)))) fails e
+      and e.message.contains("changed")
+    cy.send(Server.todos.take_new_date(todo, Seen.of(after_applying(25))))
+    expect agenda(cy) == ["done 2027-03-07 Book biometrics"]
+
+    expect bo.send(Server.todos.add(id, seen_by_bo)) fails e and e.message.contains("changed")
+    expect agenda(bo).is_empty()
+  })
+}
+
+test "a new milestone is offered even on the same date, but a new side of no days isn't"
+    with scenarios {
+  play(() => {
+    (ann, cy, _) = ann_cy_and_bo()
+    id = advise(ann, "Fees", deadline_of("Pay", 0))
+    add(cy, id)
+    for (timing, offer) in [
+      (Timing { days: 0, side: :before, milestone: :application }, Text("")),
+      (Timing { days: 31, side: :after, milestone: :offer }, ", or 2027-02-10"),
+    ] {
+      set_deadline(ann, id, Deadline { task: "Pay", timing, province: :yukon })
+      expect agenda(cy) == ["overdue 2027-02-10 Pay{offer}"]
+    }
+  })
+}
+
+test "a to-do is the same whyever its advice has gone, and has it back if it returns"
+    with scenarios {
+  play(() => {
+    ((ann, cy, _), admin) = (ann_cy_and_bo(), signed_in("admin"))
+    id = fingerprints(ann)
+    add(cy, id)
+    ann.send(Server.entries.withdraw(id))
+    set_deadline(ann, id, deadline_of("Give biometrics", 5))
+    expect agenda(cy) == ["due_soon 2027-03-12 (unavailable)"]
+    while_withdrawn = all_that_shows(cy, id)
+
+    ann.send(Server.entries.share(as_seen(ann, id)))
+    expect agenda(cy) == ["due_soon 2027-03-12 Give biometrics, or 2027-02-15"]
+    mark(admin, id)
+    expect all_that_shows(cy, id) == while_withdrawn
+
+    admin.send(Server.review.mark_current(case_seen_by(admin, id)))
+    set_deadline(ann, id, none)
+    expect all_that_shows(cy, id)[..3] == while_withdrawn[..3]
+
+    ann.send(Server.entries.delete(as_seen(ann, id)))
+    expect all_that_shows(cy, id) == while_withdrawn
+    cy.send(Server.todos.make_own(first_id(cy), "Call the visa office"))
+    expect agenda(cy) == ["due_soon 2027-03-12 Call the visa office"]
+  })
+}
+
+// The replies about a list, and then those to guesses at an entry's deadline.
+fn all_that_shows(who: TestClient, entry_id: Text) -> List<(Int, Text)> {
+  [
+    who.post_call(Server.todo_list.mine()),
+    who.post_call(Server.todo_list.added_entries()),
+    who.post_call(Server.todos.take_new_date(first_id(who), Seen.of(after_applying(5)))),
+    who.post_call(Server.todos.add(entry_id, Seen.of(deadline_of("Give biometrics", 5)))),
+    who.post_call(Server.todos.add(entry_id, Seen.of(deadline_of("Give biometrics", 6)))),
+  ].map(reply => (Int(reply.status()), copy reply.body))
+}
+
+test "a to-do only takes one's own words while its advice is gone, and then keeps them"
+    with scenarios {
+  play(() => {
+    (ann, cy, _) = ann_cy_and_bo()
+    id = fingerprints(ann)
+    add(cy, id)
+    todo = first_id(cy)
+    plan = Plan { task: "Give biometrics", timing: after_applying(30) }
+    expect cy.send(Server.todos.update(todo, Edit.of(plan, Plan { ..plan, task: "Mine" }))) fails e
+      and e.kind is :invalid
+    expect cy.send(Server.todos.make_own(todo, "Mine")) fails e
+      and e.message.contains("available again")
+
+    cy.send(Server.todos.set_done(todo, true))
+    ann.send(Server.entries.withdraw(id))
+    cy.send(Server.todos.make_own(todo, "Call"))
+    expect cy.send(Server.todos.make_own(todo, "Stale")) fails e and e.message.contains("already")
+    set_deadline(ann, id, deadline_of("Book biometrics", 25))
+    ann.send(Server.entries.share(as_seen(ann, id)))
+    expect agenda(cy) == ["done 2027-03-12 Call"]
+  })
+}
+
+test "one's own private or outdated entry can be added, and stays available" with scenarios {
+  play(() => {
+    (ann, cy, _) = ann_cy_and_bo()
+    (private, marked) =
+      (advise(ann, "Fees", deadline_of("Pay", 1), is_shared: false), fingerprints(ann))
+    mark(signed_in("admin"), marked)
+    for id in [copy private, copy marked] { add(ann, id) }
+    expect agenda(ann) == ["overdue 2026-01-26 Pay", "overdue 2026-02-24 Give biometrics"]
+    expect cy.send(Server.todos.add(private, Seen.of(deadline_of("Pay", 1)))) fails e
+      and e.kind is :not_found
+  })
+}
+
+test "a full list takes no more deadlines" with scenarios {
+  play(() => {
+    (ann, cy, _) = ann_cy_and_bo()
+    (first, second) = (fingerprints(ann), fingerprints(ann))
+    add(cy, first)
+    for i in 1..200 { _ = jot(cy, "Task {i}", 30) }
+    expect add(cy, second) fails e and e.message.contains("up to 200")
+    add(cy, first)
+  })
+}
