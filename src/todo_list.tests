@@ -1,5 +1,6 @@
 // To-dos that come from entries, and what happens to them when the advice changes.
 import calls { Edit, Seen }
+import test_tabs { css, wait }
 import server/scenarios { TestClient }
 import ../share/deadlines { Deadline }
 import ./account { signed_in }
@@ -9,6 +10,7 @@ import ./entry_deadlines {
   advise, after_applying, ann_cy_and_bo, ann_reached, deadline_of, fingerprints, set_deadline,
 }
 import ./main { play }
+import ./people { id_of }
 import ./review { case_seen_by, mark }
 import ./single_entry
 import ./todos { agenda, jot, Plan, todos_of }
@@ -164,5 +166,75 @@ test "a full list takes no more deadlines" with scenarios {
     for i in 1..200 { _ = jot(cy, "Task {i}", 30) }
     expect add(cy, second) fails e and e.message.contains("up to 200")
     add(cy, first)
+  })
+}
+
+// ## Through the page
+
+test "a deadline can be added from any card, which then says so" with scenarios, test_tabs {
+  screen = each("/", "/timeline", "/movers", "/entries", "/diary")
+  play(() => {
+    (ann, cy, _) = ann_cy_and_bo()
+    id = advise(ann, "Fingerprints", deadline_of("Give biometrics", 30, province: :ontario))
+    tab = match screen {
+      "/" => cy.open_tab("/")
+      "/timeline" => cy.open_tab("/timeline")
+      "/movers" => cy.open_tab("/movers/{id_of(signed_in("admin"), "ann")}")
+      "/entries" => cy.open_tab("/entries/{id}")
+      else => ann.open_tab("/diary")
+    }
+
+    tab.click("Add to my list: Give biometrics")
+    expect tab.texts(css(".deadline button, .deadline a")) == ["On your list"]
+    tab.click("On your list")
+    expect tab.texts(css(".todo .task, .source")) == ["Give biometrics", "Fingerprints · ann"]
+    tab.click("Fingerprints")
+    expect tab.is_visible("About Fingerprints.")
+  })
+}
+
+test "a deadline that changes under the reader's eyes takes a second press"
+    with scenarios, test_tabs {
+  play(() => {
+    (ann, cy, _) = ann_cy_and_bo()
+    id = fingerprints(ann)
+    tab = cy.open_tab("/timeline")
+    set_deadline(ann, id, deadline_of("Give biometrics", 25))
+    wait(2s)
+    tab.click("Add to my list: Give biometrics")
+    expect agenda(cy).is_empty()
+    tab.click("Add to my list: Give biometrics")
+    expect agenda(cy) == ["due_soon 2027-03-07 Give biometrics"]
+  })
+}
+
+test "an open list offers the new date, and then says that the advice has gone"
+    with scenarios, test_tabs {
+  play(() => {
+    (ann, cy, _) = ann_cy_and_bo()
+    id = fingerprints(ann)
+    add(cy, id)
+    tab = cy.open_tab("/todo")
+    set_deadline(ann, id, deadline_of("Book biometrics", 25))
+    wait(2s)
+    expect tab.texts(css(".todo .task, .todo .due, .offer p")) == [
+      "Book biometrics",
+      "Due Mar 12, 2027",
+      "The writer has changed this deadline. It's now 25 days after applying.",
+    ]
+
+    tab.click("Book biometrics")
+    tab.click("Move to Mar 7, 2027")
+    expect tab.texts(css(".group-done .due")) == ["Due Mar 7, 2027"]
+      and tab.count(css(".offer")) == 0
+
+    ann.send(Server.entries.withdraw(id))
+    wait(2s)
+    expect tab.texts(css(".group-done .task, .group-done p"))
+      == ["This advice is no longer available", "Due Mar 7, 2027 · 25 days after applying"]
+    tab.click(css("button[aria-label='Give it a task']"))
+    tab.type("Task", "Call the visa office")
+    tab.click("Save")
+    expect agenda(cy) == ["done 2027-03-07 Call the visa office"] and tab.count(css("dialog")) == 0
   })
 }

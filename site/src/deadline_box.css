@@ -3,5 +3,5 @@
 .deadline p { margin: 0 }
 .terms { color: var(--muted-foreground); font-size: .875rem }
 .lines { display: grid; gap: .4rem }
-.yours { display: flex; flex-wrap: wrap; align-items: center; justify-content: space-between; gap: .4rem .75rem }
+.yours { display: flex; flex-wrap: wrap; align-items: center; justify-content: space-between; gap: .4rem .75rem; min-height: 2rem }
 .due { font-weight: 600 }

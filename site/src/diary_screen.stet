@@ -92,7 +92,7 @@ view OwnEntryCard(listed: Listed, progress: Progress) {
     </p>
     <EntryText writing={@entry.writing}/>
     if @entry.writing.deadline is some(deadline) {
-      <YourDeadline deadline={deadline} reader={progress}/>
+      <YourDeadline entry_id={@entry.id} deadline={deadline} reader={progress}/>
     }
     if listed.outdated is some(outdated) {
       <OutdatedNotice outdated={outdated} is_shared={@entry.is_shared}/>

@@ -29,7 +29,7 @@ pub view EntryCard(card: Card, reader: Progress) {
     </div>
     <EntryText writing={card.writing}/>
     if card.writing.deadline is some(deadline) {
-      <YourDeadline deadline={deadline} reader={reader}/>
+      <YourDeadline entry_id={card.id} deadline={deadline} reader={reader}/>
     }
     <p class="entry-facts">
       if card.position.length is some(length) {

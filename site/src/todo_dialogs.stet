@@ -41,9 +41,29 @@ pub view EditDialog(id: Text, plan: Plan, on.close) {
   </dialog.Dialog>
 }
 
+pub view MakeOwnDialog(id: Text, on.close) {
+  <dialog.Dialog aria-label="Give it a task" on.close={on.close()}>
+    <h2>"Give it a task"</h2>
+    <p class="muted">"It keeps its date, and stays your own even if the advice comes back."</p>
+    <form
+      on.submit={
+        await Server.todos.make_own(id, form)
+        on.close()
+      }
+    >
+      <Field label="Task" name="task" required autofocus/>
+      <SaveOrCancel on.cancel={on.close()}/>
+    </form>
+  </dialog.Dialog>
+}
+
 view PlanFields(edit plan: Draft<Plan>, on.cancel) {
   <Field label="Task" value={edit @plan.task} required autofocus/>
   <TimingFields timing={edit @plan.timing}/>
+  <SaveOrCancel on.cancel={on.cancel()}/>
+}
+
+view SaveOrCancel(on.cancel) {
   <footer>
     <button class="primary">"Save"</button>
     <button type="button" on.click={on.cancel()}>"Cancel"</button>

@@ -3,7 +3,7 @@ import calls
 import icons { Icon }
 import widgets/dialog
 import ../../share/deadlines { Task }
-import ../../src/todo_list { About, Listed }
+import ../../src/todo_list { About, Listed, Offer }
 import ../../src/todos
 import ./wording
 
@@ -20,15 +20,38 @@ pub view TodoRow(todo: Listed, children: view()) {
           checked={@is_done}
           on.change={Server.todos.set_done(todo.id, checked)}
         />
-        <span class="task">{name_of(todo.about)}</span>
+        <span class="task" class.unavailable={todo.about is :unavailable}>
+          {name_of(todo.about)}
+        </span>
       </label>
       <p>
         <span class="due" class.danger={todo.group is :overdue}>{wording.due(todo.due)}</span>
         " · {wording.timing(todo.timing)}"
       </p>
+      if todo.about is :advice(advice) {
+        <EntryLink id={advice.entry_id} title={advice.title} writer={advice.writer}/>
+        if advice.offer is some(offer) { <NewDate id={todo.id} offer={offer}/> }
+      }
     </div>
     <div class="task-buttons">children()</div>
   </li>
+}
+
+pub view EntryLink(id: Text, title: Str, writer: Str) {
+  <p class="source"><a href="/entries/{id}">{title}</a>" · {writer}"</p>
+}
+
+view NewDate(id: Text, offer: Offer) {
+  live decision = calls.deciding_on(offer.timing)
+
+  <div class="alert warning note offer">
+    <p>
+      "The writer has changed this deadline. It's now {wording.timing(offer.timing).lower_ascii()}."
+    </p>
+    <button class="small" on.click={await Server.todos.take_new_date(id, @decision.seen)}>
+      "Move to {wording.due_date(offer.due)}"
+    </button>
+  </div>
 }
 
 fn name_of(about: About) -> Text {

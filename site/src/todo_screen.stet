@@ -4,11 +4,11 @@ import ../../src/todo_list { Group, Listed }
 import ../../src/todos { Plan }
 import ./layout { Shell }
 import ./start_diary { StartDiary }
-import ./todo_dialogs { EditDialog, WriteDialog }
+import ./todo_dialogs { EditDialog, MakeOwnDialog, WriteDialog }
 import ./todo_row { own_task, RemoveButton, TodoRow }
 
 // An edit can outlast its row, which may move to another group, so the screen draws the dialog.
-type Open = closed | writing | editing(Listed)
+type Open = closed | writing | editing(Listed) | making_own(id: Text)
 
 view TodoScreen() at "/todo" in Shell {
   live agenda = await Server.todo_list.mine()
@@ -27,12 +27,13 @@ view TodoScreen() at "/todo" in Shell {
         <p class="empty">"Nothing to do yet. Write a to-do, or add the deadline from an entry."</p>
       }
       for group in Group.all {
-        <TodoGroup group={group} all={agenda.todos} on.edit={@open = :editing(value)}/>
+        <TodoGroup group={group} all={agenda.todos} on.open={@open = value}/>
       }
     </div>
     match @open {
       :closed => {}
       :writing => <WriteDialog on.close={@open = :closed}/>
+      :making_own(id) => <MakeOwnDialog id={id} on.close={@open = :closed}/>
       :editing(was) => {
         todo = agenda.todos.first_where(it => it.id == was.id) else was
         if own_task(todo.about) is some(task) {
@@ -56,7 +57,7 @@ table heading(group: Group) -> Str {
   :done     => "Done"
 }
 
-view TodoGroup(group: Group, all: List<Listed>, on.edit: Listed) {
+view TodoGroup(group: Group, all: List<Listed>, on.open: Open) {
   live here = all.filter(todo => todo.group == group)
 
   if not @here.is_empty() {
@@ -66,7 +67,19 @@ view TodoGroup(group: Group, all: List<Listed>, on.edit: Listed) {
         for todo in @here {
           <TodoRow todo={todo}>
             if own_task(todo.about) is some(task) {
-              <button class="ghost icon small" aria-label="Edit {task}" on.click={on.edit(todo)}>
+              <button
+                class="ghost icon small"
+                aria-label="Edit {task}"
+                on.click={on.open(:editing(todo))}
+              >
+                <Icon name={icons.pencil}/>
+              </button>
+            } else if todo.about is :unavailable {
+              <button
+                class="ghost icon small"
+                aria-label="Give it a task"
+                on.click={on.open(:making_own(todo.id))}
+              >
                 <Icon name={icons.pencil}/>
               </button>
             }

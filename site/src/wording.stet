@@ -45,8 +45,10 @@ pub fn terms(deadline: Deadline) -> Text {
   "{timing(deadline.timing)} · {deadline.province?.title else "All of Canada"}"
 }
 
-pub fn due(on: Due) -> Text {
-  "Due {locale.date(on.date)}{if on.is_estimated { " (estimated)" } else { "" }}"
+pub fn due(on: Due) -> Text { "Due {due_date(on)}" }
+
+pub fn due_date(on: Due) -> Text {
+  "{locale.date(on.date)}{if on.is_estimated { " (estimated)" } else { "" }}"
 }
 
 expect timing(Timing { days: 1, side: :before, milestone: :arrival }) == "1 day before arrival"
