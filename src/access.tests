@@ -9,7 +9,7 @@ import ./diary
 import ./diary { Details, set_dates }
 import ./entries
 import ./entries { as_seen, write }
-import ./entry_deadlines { after_applying, deadline_of, fingerprints, set_deadline }
+import ./entry_deadlines { advise, after_applying, deadline_of, fingerprints, set_deadline }
 import ./main { play }
 import ./movers
 import ./people { id_of, invited }
@@ -19,6 +19,7 @@ import ./roles { Role }
 import ./samples { day, days, every_month, journey_of, sample_profile, writing_of }
 import ./todo_list { add }
 import ./todos { jot, Plan, todos_of }
+import ./suggestions
 
 // This fails if a user can see or change what's another's, or use what's only for coordinators. It
 // finds each export by itself.
@@ -31,12 +32,17 @@ test "each route keeps users apart" with scenarios {
     // These are about shared entries and their writers. The tests below check what they keep back.
     :shared("/_calls/movers/*"),
     :shared_input("/_calls/single_entry/open", "id"),
+    :shared_input("/_calls/suggestions/dismiss", "entry_id"),
+    :shared_reply("/_calls/suggestions/first"),
     :shared_reply("/_calls/timeline/*"),
     :shared_reply("/_calls/today/*"),
     :shared_input("/_calls/responses/*", "id"),
     :shared_input("/_calls/todos/add", "entry_id"),
   ])
 }
+
+// For someone who is `active`, a deadline this long after applying is due today.
+const days_since_applying = 181
 
 // ## Secrets
 // Each of these plays a scene twice, changing only a secret, and fails if any route then sends an
@@ -213,9 +219,11 @@ fn set_up_users(name: Str) -> Customer {
 
   shared_id = write(leaver, "2026-09-11", "Photos")
   user.send(Server.responses.set_helped(shared_id, true))
+  user.send(Server.suggestions.dismiss(shared_id))
   user.send(Server.responses.report(shared_id, "Wrong, says {name}"))
   _ = user.send(Server.movers.story(leaver_id))
   follow_advice(user, leaver)
+  _ = advise(leaver, "Fees", deadline_of("Pay, says {name}", days_since_applying))
 
   Customer {
     people: [user],

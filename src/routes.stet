@@ -14,6 +14,7 @@ import ./review
 import ./review_list
 import ./single_entry
 import ./state { database }
+import ./suggestions
 import ./timeline
 import ./today
 import ./todo_list
@@ -39,6 +40,7 @@ pub fn add(edit router: backend.Router) {
   review.add_routes(edit router)
   review_list.add_routes(edit router)
   single_entry.add_routes(edit router)
+  suggestions.add_routes(edit router)
   timeline.add_routes(edit router)
   today.add_routes(edit router)
   todo_list.add_routes(edit router)

@@ -65,6 +65,10 @@ fn State.only_own_list(self, before: State, tx: saved_state.Tx) -> Bool {
   @todo_lists.all_changes(before.todo_lists, (id, _, _) => id == tx.user_id)
 }
 
+fn State.only_own_considered(self, before: State, tx: saved_state.Tx) -> Bool {
+  @considered.all_changes(before.considered, ((reader_id, _), _, _) => reader_id == tx.user_id)
+}
+
 // ## Dates
 
 // The mutations go by the mover's own clock, and the rules by the furthest ahead that one can be.

@@ -75,6 +75,10 @@ pub type State {
   pub reports: store.Table<(Text, Text), Note> = store.Table(),          // by entry id and reader
   pub thanks: store.Table<(Text, Text), Moment> = store.Table(),         // by entry id and reader
   pub todo_lists: store.Table<Text, Private<TodoList>> = store.Table(),  // by user id
+
+  // The entries whose deadlines a reader has ever added or dismissed, by reader and entry id. These
+  // outlast their entries, since only that reader may change them.
+  pub considered: store.Table<(Text, Text), Moment> = store.Table(),
 }
 
 pub State is store.Tables
@@ -111,6 +115,7 @@ pub State is saved_state.Stored {
       reports: _,
       thanks: _,
       todo_lists: _,
+      considered: _,
     } = after
 
     kept_diary = tx.keeps_rule(
@@ -172,6 +177,12 @@ pub State is saved_state.Stored {
     kept_lists =
       tx.keeps_rule("only its owner can change a to-do list", after.only_own_list(before, tx))
     proved require kept_lists
+
+    kept_considered = tx.keeps_rule(
+      "nobody adds or dismisses a deadline for someone else",
+      after.only_own_considered(before, tx),
+    )
+    proved require kept_considered
 
     kept_milestones = tx.keeps_rule(
       "no milestone is reached in the future",

@@ -20,7 +20,7 @@ const sample_mark = Mark {
 
 // Returns whether the rules let `user_id` make this edit, starting from a State in which Ann and Bo
 // have diaries, and Ann has written two entries, of which one is marked outdated. Cy has thanked
-// for and reported that one, and has a to-do list.
+// for and reported that one, has dismissed the other, and has a to-do list.
 fn is_allowed(
   user_id: Str,
   role: Int = 0,
@@ -37,6 +37,7 @@ fn is_allowed(
   before.reports.insert(("marked", "cy"), "Old.")
   before.thanks.insert(("marked", "cy"), Moment.epoch())
   before.todo_lists.insert("cy", Private("cy", TodoList { todos: [] }))
+  before.considered.insert(("cy", "1"), Moment.epoch())
   var after = copy before, tx = saved_state.fake_tx(user_id, day("2027-03-01").start_of_day(), role)
   make_edit(edit after)
   saved_state.run_rules(before, after, edit tx)
@@ -173,4 +174,11 @@ test "only its owner can change a to-do list, which is saved under their id" {
   expect not is_allowed("bo", role, current => current.todo_lists.put("ann", anns))
   expect not is_allowed("bo", role, current => current.todo_lists.remove("cy"))
   expect not is_allowed("ann", role, current => current.todo_lists.put("ann", bos))
+}
+
+test "nobody adds or dismisses a deadline for someone else" {
+  role = each(Role.all).rank()
+  expect is_allowed("bo", role, current => current.considered.put(("bo", "1"), Moment.epoch()))
+  expect not is_allowed("bo", role, current => current.considered.put(("ann", "1"), Moment.epoch()))
+  expect not is_allowed("ann", role, current => current.considered.remove(("cy", "1")))
 }

@@ -44,6 +44,7 @@ export mutation add(user: User, edit db: State, edit tx: Tx, entry_id: Text, see
   seen.check_unchanged(deadline)
   if access.own_todos(db, user).any(todo => todo.entry_id() == entry_id) { return }
   append(edit db, user, Todo { id: tx.new_id(), source: :entry(entry_id), timing: deadline.timing })
+  db.considered.put((user.id, entry_id), tx.now)
 }
 
 export mutation take_new_date(user: User, edit db: State, id: Text, offered: Seen<Timing>) {

@@ -1,34 +1,50 @@
-// The reader's to-do list.
+// The reader's to-do list, and the deadlines that are suggested for it.
 import icons { Icon }
+import ../../src/suggestions
 import ../../src/todo_list { Group, Listed }
 import ../../src/todos { Plan }
 import ./layout { Shell }
 import ./start_diary { StartDiary }
+import ./suggestion_list { SuggestionList }
 import ./todo_dialogs { EditDialog, MakeOwnDialog, WriteDialog }
 import ./todo_row { own_task, RemoveButton, TodoRow }
 
 // An edit can outlast its row, which may move to another group, so the screen draws the dialog.
 type Open = closed | writing | editing(Listed) | making_own(id: Text)
 
-view TodoScreen() at "/todo" in Shell {
+const suggestions_at_a_time = 50
+
+view TodoScreen(edit suggest: Size = suggestions_at_a_time) at "/todo" in Shell {
   live agenda = await Server.todo_list.mine()
+  live suggested = await Server.suggestions.first(@suggest)
   var open = Open.closed
 
   <title>"To do"</title>
-  if @agenda is some(agenda) {
-    <div class="reading">
-      <header>
-        <hgroup><h1>"To do"</h1><p>"On your own dates. Only you can see this list."</p></hgroup>
-        <button class="primary" on.click={@open = :writing}>
-          <Icon name={icons.plus}/>"Write a to-do"
-        </button>
-      </header>
-      if agenda.todos.is_empty() {
-        <p class="empty">"Nothing to do yet. Write a to-do, or add the deadline from an entry."</p>
-      }
-      for group in Group.all {
-        <TodoGroup group={group} all={agenda.todos} on.open={@open = value}/>
-      }
+  if @agenda is some(agenda) and @suggested is some(suggested) {
+    <header>
+      <hgroup><h1>"To do"</h1><p>"On your own dates. Only you can see this list."</p></hgroup>
+      <button class="primary" on.click={@open = :writing}>
+        <Icon name={icons.plus}/>"Write a to-do"
+      </button>
+    </header>
+    <div class="columns">
+      <div class="stack wide">
+        if agenda.todos.is_empty() {
+          <p class="empty">
+            "Nothing to do yet. Write a to-do, or add the deadline from an entry."
+          </p>
+        }
+        for group in Group.all {
+          <TodoGroup group={group} all={agenda.todos} on.open={@open = value}/>
+        }
+      </div>
+      <SuggestionList list={suggested.first}>
+        if suggested.more > 0 {
+          <button on.click={@suggest += suggestions_at_a_time}>
+            "Show more ({suggested.more.with_commas()} left)"
+          </button>
+        }
+      </SuggestionList>
     </div>
     match @open {
       :closed => {}

@@ -1,0 +1,1 @@
+.choices { --gap: .25rem; margin-top: .35rem }

@@ -1,0 +1,110 @@
+import calls { Seen }
+import test_tabs { css }
+import server/scenarios { TestClient, kill, start }
+import ../share/writing { Writing }
+import ./account { joined, signed_in }
+import ./entries { as_seen }
+import ./entry_deadlines { advise, ann_cy_and_bo, deadline_of, fingerprints, set_deadline }
+import ./main { play }
+import ./responses
+import ./review { mark }
+import ./samples { writing_of }
+import ./todo_list { add }
+import ./todos { agenda, todos_of }
+
+pub fn suggested_to(who: TestClient) -> List<Text> {
+  all = who.send(Server.suggestions.first(1_000)) else panic("no diary")
+  all.first.map(it => copy it.deadline.task)
+}
+
+// The ticket's ten entries, of which Bo has thanked for H. This returns their ids by name.
+pub fn advise_a_to_j(ann: TestClient, bo: TestClient) -> Map<Text, Text> {
+  var ids = Map<Text, Text>()
+  for deadline in [
+    deadline_of("A", 11), deadline_of("B", 12), deadline_of("C", 20, province: :ontario),
+    deadline_of("D", 21, province: :alberta), deadline_of("E", 22), deadline_of("F", 30),
+    deadline_of("G", 30), deadline_of("H", 30), deadline_of("I", 49), deadline_of("J", 50),
+  ] {
+    ids[deadline.task] =
+      advise(ann, "Entry {deadline.task}", deadline, is_shared: deadline.task != "E")
+  }
+
+  bo.send(Server.responses.set_helped(ids["H"], true))
+  ids
+}
+
+test "near deadlines for the reader's province are suggested, until they're added or dismissed"
+    with scenarios {
+  play(() => {
+    (ann, cy, bo) = ann_cy_and_bo()
+    ids = advise_a_to_j(ann, bo)
+    expect suggested_to(cy) == ["B", "D", "H", "F", "G", "I"]
+    expect suggested_to(bo).is_empty() and joined("di").send(Server.suggestions.first(5)) is none
+
+    cy.send(Server.suggestions.dismiss(ids["B"]))
+    add(cy, ids["D"])
+    cy.send(Server.todos.remove(todos_of(cy)[0].id, Seen.of(none)))
+    set_deadline(ann, ids["B"], deadline_of("B", 13))
+    kill()
+    start([])
+    expect suggested_to(cy) == ["H", "F", "G", "I"]
+
+    for name in ["B", "C"] { add(cy, ids[name]) }
+    expect agenda(cy) == ["overdue 2027-02-23 B", "due_soon 2027-03-02 C"]
+  })
+}
+
+test "suggestions come from any stage, but not from the reader's own entries or hidden ones"
+    with scenarios {
+  play(() => {
+    (ann, cy, _) = ann_cy_and_bo()
+    for (date, task) in [("2026-09-01", "Settled"), ("2026-01-01", "Deciding")] {
+      _ = ann.send(
+        Server.entries.add(
+          Writing { ..writing_of(date, "Notes"), deadline: deadline_of(task, 30) },
+          true,
+        )
+      )
+    }
+
+    _ = advise(cy, "Mine", deadline_of("Own", 30))
+    (withdrawn, marked) = (fingerprints(ann), fingerprints(ann))
+    ann.send(Server.entries.withdraw(withdrawn))
+    mark(signed_in("admin"), marked)
+    expect suggested_to(cy) == ["Settled", "Deciding"]
+    for id in [withdrawn, marked, "missing"] {
+      expect cy.send(Server.suggestions.dismiss(id)) fails e
+        and e.message == "That entry is no longer shared."
+    }
+  })
+}
+
+test "To do lists the suggestions, to read, add or dismiss" with scenarios, test_tabs {
+  play(() => {
+    (ann, cy, bo) = ann_cy_and_bo()
+    _ = advise_a_to_j(ann, bo)
+    tab = cy.open_tab("/todo")
+    expect tab.texts(css(".suggestions .task")) == ["B", "D", "H", "F", "G", "I"]
+    dates = tab.texts(css(".suggestions .due"))
+    expect (dates[0], dates[5]) == ("Due Feb 22, 2027", "Due Mar 31, 2027")
+
+    tab.click("Not for me: B")
+    tab.click("Add to my list: H")
+    expect tab.texts(css(".suggestions .task")) == ["D", "F", "G", "I"]
+    expect tab.texts(css(".group-due_soon .task")) == ["H"]
+    tab.click("Entry F")
+    expect tab.is_visible("About Entry F.")
+    expect bo.open_tab("/todo").count(css(".suggestions")) == 0
+  })
+}
+
+test "To do shows fifty suggestions, and then more" with scenarios, test_tabs {
+  play(() => {
+    (ann, cy, _) = ann_cy_and_bo()
+    for _ in 0..52 { _ = fingerprints(ann) }
+    tab = cy.open_tab("/todo")
+    expect tab.count(css(".suggestions li")) == 50
+    tab.click("Show more (2 left)")
+    expect tab.count(css(".suggestions li")) == 52 and tab.count(css(".suggestions > button")) == 0
+  })
+}
