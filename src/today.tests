@@ -1,9 +1,12 @@
 import test_tabs { css }
 import server/scenarios { wait }
-import ./diary { mover }
+import ./diary { mover, set_dates }
 import ./entries { write }
+import ./entry_deadlines { ann_cy_and_bo, cy_plans, fingerprints }
 import ./main { play }
+import ./suggestions { advise_a_to_j }
 import ./timeline { anns_dates, bos_dates, cys_dates }
+import ./todos { agenda, jot, jot_a_to_e }
 
 test "today has the nearest entries on each side, by other people" with scenarios, test_tabs {
   play(() => {
@@ -65,5 +68,56 @@ test "the first and last stages have summaries of their own" with scenarios, tes
     dates = "2027-03-02 2027-04-01 2027-05-01 2027-06-01 2027-07-01 2027-08-01"
     undecided = mover("di", dates, :deciding).open_tab("/")
     expect undecided.texts(css(".summary")) == ["Your next milestone should come tomorrow."]
+  })
+}
+
+// ## To-dos and suggestions
+
+test "a suggestion that's added from two screens is one to-do, and its entry stays put"
+    with scenarios, test_tabs {
+  play(() => {
+    (ann, cy, bo) = ann_cy_and_bo()
+    _ = fingerprints(ann)
+    expect bo.open_tab("/").count(css(".today-tasks")) == 0
+
+    (phone, laptop) = (cy.open_tab("/"), cy.open_tab("/timeline"))
+    expect phone.texts(css(".tasks h2, .task")) == ["Suggested for you", "Give biometrics"]
+    laptop.set_network(:late_request(5s))
+    laptop.click("Add to my list: Give biometrics")
+    phone.click(css(".suggestions button", text: "Add to my list"))
+    test_tabs.wait(20s)
+    expect agenda(cy) == ["due_soon 2027-03-12 Give biometrics"]
+    expect phone.texts(css(".tasks h2, .task")) == ["On your list", "Give biometrics"]
+    expect phone.texts(css(".coming h3")) == ["Fingerprints"]
+      and phone.count(css(".tasks .more")) == 0
+  })
+}
+
+test "today has the first five overdue or due-soon to-dos, to tick" with scenarios, test_tabs {
+  play(() => {
+    cy = mover("cy", cy_plans, :waiting)
+    _ = jot_a_to_e(cy)
+    tab = cy.open_tab("/")
+    expect tab.texts(css(".pressing .task")) == ["A", "B", "C", "E"]
+    tab.click("A")
+    set_dates(cy, cy_plans.replace("07-01", "07-11"), :waiting)
+    tab.reload()
+    expect tab.texts(css(".pressing .task")) == ["B", "C"]
+
+    for days in [25, 24, 23, 22, 1] { _ = jot(cy, "{days}", days) }
+    tab.reload()
+    expect tab.texts(css(".pressing .task, .pressing .more"))
+      == ["1", "B", "22", "23", "24", "2 more in To do"]
+  })
+}
+
+test "today has the first five suggestions, to dismiss" with scenarios, test_tabs {
+  play(() => {
+    (ann, cy, bo) = ann_cy_and_bo()
+    _ = advise_a_to_j(ann, bo)
+    tab = cy.open_tab("/")
+    expect tab.texts(css(".task, .tasks .more")) == ["B", "D", "H", "F", "G", "1 more in To do"]
+    tab.click("Not for me: B")
+    expect tab.texts(css(".task, .tasks .more")) == ["D", "H", "F", "G", "I"]
   })
 }

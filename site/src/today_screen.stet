@@ -4,19 +4,27 @@ import locale
 import time
 import ../../share/progress { Progress }
 import ../../src/cards { Card }
+import ../../src/suggestions
 import ../../src/today
+import ../../src/todo_list
 import ./entry_card { DatedCard }
 import ./layout { Shell }
 import ./reach_milestone { ReachMilestone }
 import ./start_diary { StartDiary }
+import ./today_tasks { rows_on_today, TodayTasks }
 import ./track { Track }
 import ./wording
 
 view TodayScreen() at "/" in Shell {
   live reading = await Server.today.reading()
+  live agenda = await Server.todo_list.mine()
+  live suggested = await Server.suggestions.first(rows_on_today)
 
   if @reading is some(reading) {
     <WhereYouAre progress={reading.progress}/>
+    if @agenda is some(agenda) and @suggested is some(suggested) {
+      <TodayTasks todos={agenda.todos} suggested={suggested}/>
+    }
     <div class="columns">
       <div class="stack present">
         <hgroup>
