@@ -22,7 +22,11 @@ h2 { font-family: var(--font-heading); font-size: 1.4rem }
 .shell > main { max-width: 70rem }
 .brand { font-family: var(--font-heading); font-size: 1.2rem }
 .account-name { max-width: 10rem; overflow: hidden; text-overflow: ellipsis }
-@media (width < 62rem) { .account-name { display: none } }
+
+/* Staff have six tabs. Between a phone's bar at the bottom and a wide one on top, only words fit. */
+@media (width < 68rem) { .account-name { display: none } }
+@media (48rem < width < 58rem) { .shell > header nav svg { display: none } }
+
 .short-form { max-width: 30rem }
 
 /* Each stage has the same color wherever it's drawn. */
@@ -57,7 +61,7 @@ h2 { font-family: var(--font-heading); font-size: 1.4rem }
 .helped[aria-pressed=true] > svg { fill: currentColor }
 
 /* A card of to-dos or suggestions. Each row has its words and then its buttons. */
-.tasks { display: flex; flex-direction: column; gap: .6rem; min-width: 0 }
+.tasks { display: flex; flex-direction: column; gap: .6rem }
 .tasks > *, .tasks p { max-width: none; margin-block: 0 }
 .tasks > ul { padding: 0; list-style: none }
 .tasks li { display: flex; align-items: start; gap: .5rem; margin: 0; padding-block: .7rem; border-top: 1px solid var(--border) }

@@ -6,11 +6,14 @@ import ../share/writing { Writing }
 import ./account { signed_in }
 import ./diary { mover, set_dates }
 import ./entries { write }
+import ./entry_deadlines { deadline_of, fingerprints, set_deadline }
 import ./main { play }
 import ./people { invited }
 import ./review { mark }
 import ./samples { sample_profile, writing_of }
 import ./timeline { anns_dates, cys_dates }
+import ./todo_list { add }
+import ./todos { jot }
 import ./responses
 
 fn word(length: Size) -> Text { "W".repeat(length) }
@@ -47,6 +50,12 @@ test "the longest word in every field fits every screen, dialog and tip" with sc
     set_dates(kim, cys_dates, :waiting, profile: profile)
     (id, own_id) = (write_longest(ann, "2026-02-06"), write_longest(kim, "2027-02-06"))
     marked_id = write_longest(ann, "2026-02-07")
+    bo = invited("bo", full_name: word(100)).0
+    set_dates(bo, anns_dates, :living)
+    added_id = write_longest(bo, "2026-02-08")
+    for source in [copy added_id, copy marked_id] { add(kim, source) }
+    set_deadline(bo, added_id, deadline_of(word(120), 365))
+    _ = jot(kim, word(120), 30)
     mark(kim, marked_id, word(500))
     mark(signed_in("admin"), own_id, word(500))
     invited("cy", full_name: word(100)).0.send(Server.responses.report(id, word(500)))
@@ -55,7 +64,7 @@ test "the longest word in every field fits every screen, dialog and tip" with sc
     tab.resize(width, 800)
     for path in [
       "/timeline", "/movers", "/diary/{own_id}", "/dates", "/account", "/people", "/review",
-      "/review/{id}", "/review/{marked_id}", "/", "/movers/{ann_id}",
+      "/review/{id}", "/review/{marked_id}", "/todo", "/entries/{id}", "/", "/movers/{ann_id}",
     ] {
       tab.visit(path)
       expect_to_fit(tab, width)
@@ -69,6 +78,13 @@ test "the longest word in every field fits every screen, dialog and tip" with sc
     expect_to_fit(tab, width)
     tab.click("Cancel")
 
+    tab.visit("/todo")
+    for button in [css("[aria-label^=Edit]"), css(".todo:last-child [aria-label^='Remove W']")] {
+      tab.click(button)
+      expect_to_fit(tab, width)
+      tab.click("Cancel")
+    }
+
     tab.visit("/diary")
     expect_to_fit(tab, width)
     tab.click("Delete {word(120)}")
@@ -76,13 +92,48 @@ test "the longest word in every field fits every screen, dialog and tip" with sc
   })
 }
 
+test "staff's six tabs fit the header at every width" with scenarios, test_tabs {
+  set_time_limit(2m)
+  play(() => {
+    tab = invited("kim", :admin, full_name: word(100)).0.open_tab("/todo")
+    for width in [320, 390, 768, 769, 820, 927, 928, 1_087, 1_088] {
+      tab.resize(width, 800)
+      parts = tab.bounding_boxes(css(".brand, .shell nav a, .shell > header > .row"))
+      expect parts.size == 8
+        and not tab.overflows_horizontally(css("html, .shell nav, .shell nav a"))
+      expect parts[0].height < 40.0  // The brand is on one line.
+
+      // style.css counts on the look's bar moving here.
+      expect (parts[1].y > 400.0) == (width <= 768)
+      for i in 1..parts.size {
+        (left, right) = (parts[i - 1], parts[i])
+        expect left.x + left.width <= right.x + 0.5 or (left.y - right.y).abs() > 100.0
+      }
+    }
+  })
+}
+
+test "on a phone, Today's to-dos and suggestions each have the whole width"
+    with scenarios, test_tabs {
+  play(() => {
+    cy = mover("cy", cys_dates, :waiting)
+    _ = jot(cy, "Pack", 30)
+    _ = fingerprints(mover("ann", anns_dates, :living))
+    phone = cy.open_tab("/")
+    phone.resize(390, 800)
+    cards = phone.bounding_boxes(css(".where, .tasks"))
+    expect cards.size == 3 and cards.all(card => card.width == cards[0].width)
+  })
+}
+
 fn write_longest(who: TestClient, date: Str) -> Text {
-  who.send(Server.entries.add(Writing { ..writing_of(date, word(120)), body: word(5_000) }, true))
+  (body, deadline) = (word(5_000), deadline_of(word(120), 30, province: :alberta))
+  who.send(Server.entries.add(Writing { ..writing_of(date, word(120)), body, deadline }, true))
 }
 
 // A page that doesn't scroll could still be hiding text, so this measures the text's boxes too.
 fn expect_to_fit(tab: BrowserTab, width: Int) {
-  boxes = css("h1, h2, h3, p, td, .list > li, dialog, [role=tooltip]")
+  boxes = css("h1, h2, h3, p, td, .list > li, .tasks li, .task, dialog, [role=tooltip]")
   expect not tab.overflows_horizontally(css("html")) and not tab.overflows_horizontally(boxes)
   expect tab.bounding_boxes(boxes).all(box => box.x >= 0.0 and box.x + box.width <= F64(width))
 }

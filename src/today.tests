@@ -99,6 +99,7 @@ test "today has the first five overdue or due-soon to-dos, to tick" with scenari
     _ = jot_a_to_e(cy)
     tab = cy.open_tab("/")
     expect tab.texts(css(".pressing .task")) == ["A", "B", "C", "E"]
+    expect tab.texts(css(".pressing .badge")) == ["Overdue"]
     tab.click("A")
     set_dates(cy, cy_plans.replace("07-01", "07-11"), :waiting)
     tab.reload()

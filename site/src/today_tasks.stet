@@ -16,7 +16,11 @@ pub view TodayTasks(todos: List<Listed>, suggested: Suggested) {
         <div class="card tasks pressing">
           <h2>"On your list"</h2>
           <ul>
-            for todo in @pressing[..@shown] { <TodoRow todo={todo}/> }
+            for todo in @pressing[..@shown] {
+              <TodoRow todo={todo}>
+                if todo.group is :overdue { <span class="badge danger">"Overdue"</span> }
+              </TodoRow>
+            }
           </ul>
           <More count={@pressing.size - @shown}/>
         </div>
