@@ -147,6 +147,47 @@ test "no other reader can tell that an entry has been reported" with scenarios {
   })
 }
 
+test "nobody can tell what's on a mover's list, or what they've added or dismissed" with scenarios {
+  set_time_limit(5m)
+  two_worlds.run(play, worlds => {
+    (ann, cy, admin) = (active(joined("ann")), active(invited("cy").0), active(signed_in("admin")))
+    bo = active(invited("bo").0)
+    deadline = deadline_of("Give biometrics", days_since_applying)
+    (added, dismissed) = (advise(ann, "Fingerprints", deadline), advise(ann, "Photos", deadline))
+    _ = worlds.secretly(owner: cy, outsiders: [ann, bo, admin, anonymous()], () => {
+      add(cy, added)
+      for todo in todos_of(cy) { cy.send(Server.todos.set_done(todo.id, true)) }
+      _ = jot(cy, "Sell the car", 30)
+      cy.post_call(Server.suggestions.dismiss(dismissed))
+    })
+  })
+}
+
+test "a to-do gives away nothing of an entry that has left the timeline" with scenarios {
+  set_time_limit(5m)
+  is_marked = each(false, true)
+  two_worlds.run(play, worlds => {
+    (ann, cy) = (active(invited("ann").0), active(invited("cy").0))
+    id = advise(ann, "Fingerprints", deadline_of("Give biometrics", days_since_applying))
+    add(cy, id)
+    if is_marked { mark(signed_in("admin"), id) } else { ann.send(Server.entries.withdraw(id)) }
+    seen = as_seen(ann, id)
+    was = seen.value.writing
+    now = Writing {
+      ..was,
+      title: "Photos",
+      deadline: deadline_of("Smile", days_since_applying + 1),
+    }
+
+    _ = worlds.secretly_either(
+      owner: ann,
+      outsiders: [cy],
+      () => ann.post_call(Server.entries.update(id, Seen.of(true), Edit.of(was, now))),
+      () => ann.post_call(Server.entries.delete(seen)),
+    )
+  })
+}
+
 test "only coordinators can tell what a mover's email address is" with scenarios {
   set_time_limit(5m)
   two_worlds.run(play, worlds => {
@@ -174,6 +215,13 @@ fn active(who: TestClient, origin: Str = "Lagos") -> TestClient {
       Edit.of(plan, Plan { ..plan, timing: after_applying(20) }),
     )
   )
+  gone = fingerprints(who)
+  add(who, gone)
+  who.send(Server.entries.delete(as_seen(who, gone)))
+  for todo in todos_of(who).filter(it => it.about is :unavailable) {
+    who.send(Server.todos.make_own(todo.id, "Call the visa office"))
+  }
+
   copy who
 }
 

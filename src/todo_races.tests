@@ -1,0 +1,83 @@
+// A mover's devices, and a writer, all act on one list at once.
+import calls { Edit, Seen }
+import tasks
+import server/scenarios { Call }
+import ../share/writing { Writing }
+import ./entries { as_seen }
+import ./entry_deadlines { after_applying, ann_cy_and_bo, deadline_of, fingerprints, set_deadline }
+import ./main { play }
+import ./suggestions { suggested_to }
+import ./todo_list { add }
+import ./todos { agenda, jot, Plan, todos_of }
+
+// Sends the calls together, and returns their statuses.
+fn race(racing: [Call]) -> List<Int> {
+  simulate(only: [], () => tasks.map(racing, call => Int(call.send().status())))
+}
+
+test "three screens that add one deadline at once add it once" with scenarios {
+  play(() => {
+    (ann, cy, _) = ann_cy_and_bo()
+    (id, seen) = (fingerprints(ann), Seen.of(deadline_of("Give biometrics", 30)))
+    expect race(List.filled_by(3, _ => cy.new_call(Server.todos.add(id, seen)))) == [200, 200, 200]
+    expect agenda(cy) == ["due_soon 2027-03-12 Give biometrics"]
+  })
+}
+
+test "of three that race for a list's last place, one gets it, and a refused one is still suggested"
+    with scenarios {
+  set_time_limit(2m)
+  play(() => {
+    (ann, cy, _) = ann_cy_and_bo()
+    id = fingerprints(ann)
+    for i in 0..199 { _ = jot(cy, "Task {i}", 30) }
+    plan = Plan { task: "Last", timing: after_applying(30) }
+    statuses = race([
+      cy.new_call(Server.todos.add(id, Seen.of(deadline_of("Give biometrics", 30)))),
+      cy.new_call(Server.todos.write(plan)),
+      cy.new_call(Server.todos.write(plan)),
+    ])
+
+    expect statuses.sorted() == [200, 400, 400] and todos_of(cy).size == 200
+    expect suggested_to(cy).is_empty() == (statuses[0] == 200)
+  })
+}
+
+test "an add that races with the writer's edit gets the days that were seen, or nothing"
+    with scenarios {
+  play(() => {
+    (ann, cy, _) = ann_cy_and_bo()
+    id = fingerprints(ann)
+    was = as_seen(ann, id).value.writing
+    change = Edit.of(was, Writing { ..was, deadline: deadline_of("Book biometrics", 25) })
+    statuses = race([
+      cy.new_call(Server.todos.add(id, Seen.of(deadline_of("Give biometrics", 30)))),
+      ann.new_call(Server.entries.update(id, Seen.of(true), change)),
+    ])
+
+    if statuses == [200, 200] {
+      expect agenda(cy) == ["due_soon 2027-03-12 Book biometrics, or 2027-03-07"]
+    } else {
+      expect statuses == [400, 200] and agenda(cy).is_empty()
+    }
+  })
+}
+
+test "changes to one list from several screens are all kept" with scenarios {
+  play(() => {
+    (ann, cy, _) = ann_cy_and_bo()
+    id = fingerprints(ann)
+    add(cy, id)
+    (followed, own) = (copy todos_of(cy)[0].id, jot(cy, "Pack", 31))
+    set_deadline(ann, id, deadline_of("Book biometrics", 25))
+    statuses = race([
+      cy.new_call(Server.todos.set_done(followed, true)),
+      cy.new_call(Server.todos.take_new_date(followed, Seen.of(after_applying(25)))),
+      cy.new_call(Server.todos.remove(own, Seen.of(some("Pack")))),
+      cy.new_call(Server.todos.write(Plan { task: "Fly", timing: after_applying(32) })),
+    ])
+
+    expect statuses == [200, 200, 200, 200]
+    expect agenda(cy) == ["done 2027-03-07 Book biometrics", "due_soon 2027-03-14 Fly"]
+  })
+}
