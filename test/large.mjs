@@ -13,6 +13,8 @@ const entriesEach = 2_000;
 const entryCount = writerCount * entriesEach;
 const password = "a-long-password";
 const env = { ...process.env, ADMIN_EMAIL: "admin@example.com", ADMIN_PASSWORD: password, SMTP: "log" };
+const longestTask = "🍁".repeat(120);
+const timing = { days: 10, side: "after", milestone: "settled" };
 let server;
 let log = ""; // The server prints its mail here.
 
@@ -55,7 +57,7 @@ async function start() {
 }
 
 // Someone who has joined and started a diary.
-async function mover(name) {
+async function mover(name, stage = "living") {
   const who = new Client();
   const account = { name, email: `${name}@example.com`, password };
   log = "";
@@ -65,15 +67,35 @@ async function mover(name) {
 
   const profile = { origin: "Lagos", city: "Calgary", province: "alberta", household: "alone" };
   const dates = ["01", "02", "04", "05", "06", "07"].map((month) => `2025-${month}-01`);
-  await who.call("diary/save", { change: { was: null, now: { profile, dates, stage: "living" } } });
+  await who.call("diary/save", { change: { was: null, now: { profile, dates, stage } } });
   return who;
 }
 
 function addEntry(writer, number) {
   const date = `2025-03-${String(1 + (number % 28)).padStart(2, "0")}`;
   const body = "🍁".repeat(4_999) + (number === 0 ? "🦫" : "🍁");
-  const writing = { date, topic: "permits", title: `Entry ${number}`, body };
+  const deadline = { task: longestTask, timing, province: null };
+  const writing = { date, topic: "permits", title: `Entry ${number}`, body, deadline };
   return writer.call("entries/add", { writing, is_shared: true });
+}
+
+// The planner is late in settling, so that counts as tomorrow, and every deadline is suggested.
+async function fillList(planner) {
+  const { first, more } = await planner.timed("suggestions/first", { count: entryCount });
+  assert.deepEqual([first.length, more], [entryCount, 0]);
+  for (const { entry_id, deadline } of first.slice(0, 199)) await planner.call("todos/add", { entry_id, seen: deadline });
+  const id = await planner.timed("todos/write", { plan: { task: longestTask, timing } });
+  await planner.timed("todos/set_done", { id, is_done: true });
+  await planner.timed("suggestions/dismiss", { entry_id: first[199].entry_id });
+}
+
+async function checkList(planner) {
+  const { todos } = await planner.timed("todo_list/mine");
+  assert.deepEqual(todos.map((todo) => todo.group), [...Array(199).fill("due_soon"), "done"]);
+  assert.equal((await planner.timed("todo_list/added_entries")).length, 199);
+  const { first, more } = await planner.timed("suggestions/first", { count: 5 });
+  assert.equal(more, entryCount - 205);
+  assert.equal((await planner.timed("single_entry/open", { id: first[0].entry_id })).card.id, first[0].entry_id);
 }
 
 async function checkEveryScreen(reader, writer, admin) {
@@ -121,6 +143,7 @@ try {
   const admin = new Client();
   await admin.call("account/sign_in", { email: env.ADMIN_EMAIL, password });
   const reader = await mover("reader");
+  const planner = await mover("planner", "settling");
   const writers = [];
   for (let i = 0; i < writerCount; i++) writers.push(await mover(`writer${i}`));
   for (let first = 0; first < entryCount; first += 10) {
@@ -128,6 +151,8 @@ try {
   }
 
   await checkEveryScreen(reader, writers[0], admin);
+  await fillList(planner);
+  await checkList(planner);
   await checkLongTexts(reader, admin);
   await writers[0].timed("account/rename", { change: { was: "writer0", now: "🍁".repeat(100) } });
   await admin.timed("people/set_joining", { joining: "invitation_only" });
@@ -137,6 +162,7 @@ try {
   await start();
   assert.equal(await new Client().timed("account/joining"), "invitation_only");
   await checkEveryScreen(reader, writers[0], admin);
+  await checkList(planner);
 } finally {
   server.kill();
 }
