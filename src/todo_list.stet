@@ -20,13 +20,11 @@ pub type About = own(task: Task) | advice(Advice) | unavailable
 
 pub data Listed { key id: Text, about: About, timing: Timing, due: Due, group: Group }
 
-pub data Agenda { today: time.Date, todos: List<Listed> }
-
 // Gives none if they have no dates. The to-dos go by due date, and then in the order of adding.
-export query mine(user: User, db: State, now: Now) -> Agenda? {
+export query mine(user: User, db: State, now: Now) -> List<Listed>? {
   progress = try diary.progress(user, db, now)
   todos = access.own_todos(db, user).map(todo => listed(db, user, progress, todo))
-  Agenda { today: progress.today, todos: todos.sorted_by(it => it.due.date.day_number()) }
+  todos.sorted_by(it => it.due.date.day_number())
 }
 
 // The ids of the entries whose cards should say that they're on the list.

@@ -16,7 +16,7 @@ pub fn jot(who: TestClient, task: Str, days: Int) -> Text {
 }
 
 pub fn todos_of(who: TestClient) -> List<Listed> {
-  (who.send(Server.todo_list.mine()) else panic("no diary")).todos
+  who.send(Server.todo_list.mine()) else panic("no diary")
 }
 
 // A line for each to-do, with "~" before a date that's estimated.

@@ -90,7 +90,7 @@ async function fillList(planner) {
 }
 
 async function checkList(planner) {
-  const { todos } = await planner.timed("todo_list/mine");
+  const todos = await planner.timed("todo_list/mine");
   assert.deepEqual(todos.map((todo) => todo.group), [...Array(199).fill("due_soon"), "done"]);
   assert.equal((await planner.timed("todo_list/added_entries")).length, 199);
   const { first, more } = await planner.timed("suggestions/first", { count: 5 });

@@ -23,7 +23,7 @@ view TodayScreen() at "/" in Shell {
   if @reading is some(reading) {
     <WhereYouAre progress={reading.progress}/>
     if @agenda is some(agenda) and @suggested is some(suggested) {
-      <TodayTasks todos={agenda.todos} suggested={suggested}/>
+      <TodayTasks todos={agenda} suggested={suggested}/>
     }
     <div class="columns">
       <div class="stack present">

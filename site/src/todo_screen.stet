@@ -29,13 +29,13 @@ view TodoScreen(edit suggest: Size = suggestions_at_a_time) at "/todo" in Shell 
     </header>
     <div class="columns">
       <div class="stack wide">
-        if agenda.todos.is_empty() {
+        if agenda.is_empty() {
           <p class="empty">
             "Nothing to do yet. Write a to-do, or add the deadline from an entry."
           </p>
         }
         for group in Group.all {
-          <TodoGroup group={group} all={agenda.todos} on.open={@open = value}/>
+          <TodoGroup group={group} all={agenda} on.open={@open = value}/>
         }
       </div>
       <SuggestionList list={suggested.first}>
@@ -51,7 +51,7 @@ view TodoScreen(edit suggest: Size = suggestions_at_a_time) at "/todo" in Shell 
       :writing => <WriteDialog on.close={@open = :closed}/>
       :making_own(id) => <MakeOwnDialog id={id} on.close={@open = :closed}/>
       :editing(was) => {
-        todo = agenda.todos.first_where(it => it.id == was.id) else was
+        todo = agenda.first_where(it => it.id == was.id) else was
         if own_task(todo.about) is some(task) {
           <EditDialog
             id={todo.id}
