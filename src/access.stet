@@ -78,12 +78,18 @@ fn own_date(db: State, user: User, id: Str) -> Day? {
 
 // In the order that they were added.
 pub fn own_todos(db: State, user: User) -> List<Todo> {
+  claim identical(result, list_of(db, user.id))
+
   stored = db.todo_lists.get(user.id) else return []
   own(user, stored)?.todos else []
 }
 
 // This only looks in the user's own list, so someone else's is the same as one that doesn't exist.
 pub fn own_todo(db: State, user: User, id: Str) -> Todo {
+  claim succeeds == list_of(db, user.id).any(todo => todo.id == id)
+  claim if fails refusal { identical(refusal, not_on_list()) }
+  claim if succeeds { result.id == id and list_of(db, user.id).has(result) }
+
   own_todos(db, user).first_where(todo => todo.id == id) else fail not_on_list()
 }
 

@@ -25,6 +25,14 @@ pub spec fn diary_of(db: State, user_id: Str) -> Diary? {
   if db.diaries.row(user_id)?.owner == user_id { inside(db.diaries.row(user_id)) } else { none }
 }
 
+pub spec fn list_of(db: State, user_id: Str) -> List<Todo> {
+  if db.todo_lists.row(user_id)?.owner == user_id {
+    inside(db.todo_lists.row(user_id))?.todos else []
+  } else {
+    []
+  }
+}
+
 spec fn inside<T>(stored: Private<T>?) -> T? {
   row = try stored
   row.read(private_rows.read_as(row.owner))

@@ -1,4 +1,5 @@
 // Other people's deadlines that are near for the reader, from any stage of their timeline.
+import calls
 import time
 import server/backend { Now, User }
 import ../share/deadlines { Deadline, Due }
@@ -9,6 +10,7 @@ import ./access { Readable }
 import ./account
 import ./diary
 import ./state { State }
+import ./todo_promises { are_first_suggestions, is_suggestible, may_precede }
 
 pub data Suggestion { key entry_id: Text, deadline: Deadline, due: Due, title: Text, writer: Text }
 
@@ -18,17 +20,29 @@ pub data Suggested { first: List<Suggestion>, more: Int }
 // There may be thousands, so this only copies an entry's words for the `count` that it sends. It
 // gives none if the reader has no dates.
 export query first(user: User, db: State, now: Now, count: Size) -> Suggested? {
+  claim succeeds and (result is none) == (access.diary_of(db, user.id) is none)
+
+  claim if succeeds
+      and result is some(sent)
+      and diary.progress(user, db, now) returns some(reader) {
+    are_first_suggestions(db, user, reader, count, sent)
+  }
+
   progress = try diary.progress(user, db, now)
   province = (try access.own_diary(db, user)).profile.province
-  var near = access.readable_entries(db, user)
-    .filter_map(found => candidate(db, user, progress, province, found))
-  near.sort_by(it => (it.due.date.day_number(), -it.thanks, it.source.id[..]))
-  sent = min(count, near.size)
-  Suggested { first: near[..sent].map(it => suggestion(db, it)), more: near.size - sent }
+  first_of(db, user, progress, ranked(db, user, progress, province), count)
 }
 
 // "Not for me". This isn't called `id`, since the server's log would show that.
 export mutation dismiss(user: User, edit db: State, now: Now, entry_id: Text) {
+  claim if succeeds {
+    every reader: Progress { not is_suggestible(db, user, reader, entry_id) }
+  }
+
+  claim if not access.may_read(old db, user, entry_id) {
+    fails calls.CallError(refusal) and identical(refusal, access.no_longer_shared())
+  }
+
   access.check_may_respond(db, user, entry_id)
   db.considered.put((user.id, entry_id), now)
 }
@@ -38,6 +52,38 @@ data Candidate { source: Readable, due: Due, thanks: Int }
 const days_behind = 7
 const days_ahead = 30
 
+fn ranked(db: State, user: User, progress: Progress, province: Province) -> List<Candidate> {
+  proved require access.diary_of(db, user.id)?.profile.province == province
+  claim are_all_candidates(db, user, progress, result)
+
+  var near = access.readable_entries(db, user)
+    .filter_map(found => candidate(db, user, progress, province, found))
+  prove near.all_distinct(it => it.source.id)
+  near.sort_by(it => (it.due.date.day_number(), -it.thanks, it.source.id[..]))
+  prove near.all_distinct(it => it.source.id)
+  prove every it in near { is_candidate(db, user, progress, it) }
+  prove every j in 0..near.size {
+    every i in 0..j {
+      may_precede(db, user, progress, near[i].source.id, near[j].source.id)
+    }
+  } by {
+    sorted_pair_is_in_order(db, user, progress, near[i], near[j])
+  }
+
+  near
+}
+
+fn first_of(db: State, user: User, reader: Progress, near: [Candidate], count: Size) -> Suggested {
+  proved require are_all_candidates(db, user, reader, near)
+  claim are_first_suggestions(db, user, reader, count, result)
+
+  sent = min(count, near.size)
+  Suggested {
+    first: near[..sent].map(it => suggestion(db, user, reader, it)),
+    more: near.size - sent,
+  }
+}
+
 fn candidate(
   db: State,
   user: User,
@@ -45,6 +91,13 @@ fn candidate(
   province: Province,
   found: Readable,
 ) -> Candidate? {
+  claim if result is some(it) { it.source.id == found.id }
+  claim if access.is_on_timeline(db, user, found)
+      and access.diary_of(db, user.id)?.profile.province == province {
+    (result is not none) == is_suggestible(db, user, progress, found.id)
+      and if result is some(it) { is_candidate(db, user, progress, it) }
+  }
+
   deadline = try found.entry.writing.deadline
   if found.writer_id == user.id or (deadline.province else province) != province { return none }
   due = deadline.timing.due_for(progress)
@@ -53,7 +106,12 @@ fn candidate(
   Candidate { source: found, due, thanks: db.thanks.count_under(found.id) }
 }
 
-fn suggestion(db: State, chosen: Candidate) -> Suggestion {
+fn suggestion(db: State, _user: User, _reader: Progress, chosen: Candidate) -> Suggestion {
+  claim result.entry_id == chosen.source.id
+  claim if is_candidate(db, _user, _reader, chosen) {
+    todo_promises.is_true_suggestion(db, _user, _reader, result)
+  }
+
   source = chosen.source
   Suggestion {
     entry_id: source.id,
@@ -62,4 +120,47 @@ fn suggestion(db: State, chosen: Candidate) -> Suggestion {
     title: source.entry.writing.title,
     writer: account.name_of(db, source.writer_id),
   }
+}
+
+// ## Steps in the proof
+
+spec fn are_all_candidates(db: State, user: User, reader: Progress, near: [Candidate]) -> Bool {
+  opaque
+  (every it in near { is_candidate(db, user, reader, it) })
+    and near.all_distinct(it => it.source.id)
+    and near.size
+      == access.all_readable(db, user).count(found => is_suggestible(db, user, reader, found.id))
+    and (every id: Text {
+      if is_suggestible(db, user, reader, id) {
+        any it in near { it.source.id == id }
+      }
+    })
+    and every j in 0..near.size {
+      every i in 0..j {
+        may_precede(db, user, reader, near[i].source.id, near[j].source.id)
+      }
+    }
+}
+
+spec fn is_candidate(db: State, user: User, reader: Progress, it: Candidate) -> Bool {
+  opaque
+  access.is_on_timeline(db, user, it.source)
+    and is_suggestible(db, user, reader, it.source.id)
+    and it.source.entry.writing.deadline is some(deadline)
+    and todo_promises.is_due(reader, deadline.timing, it.due)
+    and it.thanks == db.thanks.count_under(it.source.id)
+}
+
+proof fn sorted_pair_is_in_order(
+  db: State,
+  user: User,
+  reader: Progress,
+  a: Candidate,
+  b: Candidate,
+) {
+  require is_candidate(db, user, reader, a), is_candidate(db, user, reader, b)
+  require a.source.id != b.source.id
+  require (a.due.date.day_number(), -a.thanks, a.source.id[..])
+    <= (b.due.date.day_number(), -b.thanks, b.source.id[..])
+  claim may_precede(db, user, reader, a.source.id, b.source.id)
 }
