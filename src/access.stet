@@ -154,6 +154,25 @@ pub fn advice_for(db: State, user: User, todo: Todo) -> (Readable, Deadline)? {
   (found, deadline)
 }
 
+pub data Followed { todo: Todo, advice: (Readable, Deadline)? }
+
+pub fn todos_with_advice(db: State, user: User) -> List<Followed> {
+  own_todos(db, user).map(todo => Followed { todo, advice: advice_for(db, user, todo) })
+}
+
+// Those on the user's timeline whose deadlines they've never added or dismissed.
+pub spec fn all_unconsidered(db: State, user: User) -> List<Readable> {
+  all_readable(db, user).filter(found => db.considered.row((user.id, found.id)) is none)
+}
+
+pub fn unconsidered_entries(db: State, user: User) -> List<Readable> {
+  claim identical(result, all_unconsidered(db, user)) and result.all_distinct(found => found.id)
+
+  var entries = readable_entries(db, user)
+  entries.retain(found => not db.considered.has((user.id, found.id)))
+  entries
+}
+
 pub fn check_may_respond(db: State, user: User, id: Str) {
   claim succeeds == (may_read(db, user, id) and db.entries.row(id)?.owner != user.id)
   claim if fails refusal and not may_read(db, user, id) { identical(refusal, no_longer_shared()) }

@@ -30,7 +30,8 @@ export query first(user: User, db: State, now: Now, count: Size) -> Suggested? {
 
   progress = try diary.progress(user, db, now)
   province = (try access.own_diary(db, user)).profile.province
-  first_of(db, user, progress, ranked(db, user, progress, province), count)
+  near = ranked(db, user, progress, province, access.unconsidered_entries(db, user))
+  first_of(db, user, progress, near, count)
 }
 
 // "Not for me". This isn't called `id`, since the server's log would show that.
@@ -52,12 +53,49 @@ data Candidate { source: Readable, due: Due, thanks: Int }
 const days_behind = 7
 const days_ahead = 30
 
-fn ranked(db: State, user: User, progress: Progress, province: Province) -> List<Candidate> {
+// This never reads db.entries or db.considered, so privacy.stet needn't look inside it.
+fn ranked(
+  db: State,
+  user: User,
+  progress: Progress,
+  province: Province,
+  entries: [Readable],
+) -> List<Candidate> {
+  proved require identical(entries, access.all_unconsidered(db, user))
+    and entries.all_distinct(found => found.id)
   proved require access.diary_of(db, user.id)?.profile.province == province
   claim are_all_candidates(db, user, progress, result)
 
-  var near = access.readable_entries(db, user)
-    .filter_map(found => candidate(db, user, progress, province, found))
+  prove every found in entries {
+    access.is_on_timeline(db, user, found) and db.considered.row((user.id, found.id)) is none
+  }
+
+  prove every id: Text {
+    if is_suggestible(db, user, progress, id) {
+      any found in entries { found.id == id }
+    }
+  }
+
+  prove entries.count(found => is_suggestible(db, user, progress, found.id))
+    == access.all_readable(db, user).count(found => is_suggestible(db, user, progress, found.id))
+  suited = entries.filter(found => suits(user, progress, province, found))
+  prove suited.all_distinct(found => found.id)
+  prove every found in suited { is_suggestible(db, user, progress, found.id) }
+  prove every id: Text {
+    if is_suggestible(db, user, progress, id) {
+      any found in suited { found.id == id }
+    }
+  }
+
+  prove suited.size == entries.count(found => is_suggestible(db, user, progress, found.id))
+  var near = suited.map(found => candidate(db, progress, found))
+  prove every it in near { is_candidate(db, user, progress, it) }
+  prove every id: Text {
+    if is_suggestible(db, user, progress, id) {
+      any it in near { it.source.id == id }
+    }
+  }
+
   prove near.all_distinct(it => it.source.id)
   near.sort_by(it => (it.due.date.day_number(), -it.thanks, it.source.id[..]))
   prove near.all_distinct(it => it.source.id)
@@ -84,26 +122,21 @@ fn first_of(db: State, user: User, reader: Progress, near: [Candidate], count: S
   }
 }
 
-fn candidate(
-  db: State,
-  user: User,
-  progress: Progress,
-  province: Province,
-  found: Readable,
-) -> Candidate? {
-  claim if result is some(it) { it.source.id == found.id }
-  claim if access.is_on_timeline(db, user, found)
-      and access.diary_of(db, user.id)?.profile.province == province {
-    (result is not none) == is_suggestible(db, user, progress, found.id)
-      and if result is some(it) { is_candidate(db, user, progress, it) }
-  }
+fn suits(user: User, progress: Progress, province: Province, found: Readable) -> Bool {
+  deadline = found.entry.writing.deadline else return false
+  days_left = time.days_between(progress.today, deadline.timing.due_for(progress).date)
+  found.writer_id != user.id
+    and (deadline.province else province) == province
+    and -days_behind <= days_left <= days_ahead
+}
 
-  deadline = try found.entry.writing.deadline
-  if found.writer_id == user.id or (deadline.province else province) != province { return none }
-  due = deadline.timing.due_for(progress)
-  if not -days_behind <= time.days_between(progress.today, due.date) <= days_ahead { return none }
-  if db.considered.has((user.id, found.id)) { return none }
-  Candidate { source: found, due, thanks: db.thanks.count_under(found.id) }
+fn candidate(db: State, progress: Progress, source: Readable) -> Candidate {
+  deadline = source.entry.writing.deadline else panic("only an entry with a deadline suits")
+  Candidate {
+    source,
+    due: deadline.timing.due_for(progress),
+    thanks: db.thanks.count_under(source.id),
+  }
 }
 
 fn suggestion(db: State, _user: User, _reader: Progress, chosen: Candidate) -> Suggestion {

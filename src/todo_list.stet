@@ -4,6 +4,7 @@ import server/backend { Now, User }
 import ../share/deadlines { Due, Task, Timing }
 import ../share/progress { Progress }
 import ./access
+import ./access { Followed }
 import ./account
 import ./diary
 import ./promises
@@ -26,30 +27,14 @@ pub data Listed { key id: Text, about: About, timing: Timing, due: Due, group: G
 export query mine(user: User, db: State, now: Now) -> List<Listed>? {
   claim succeeds and (result is none) == (access.diary_of(db, user.id) is none)
 
-  // It has just the user's own to-dos, each dated from their own milestones.
   claim if succeeds
       and result is some(sent)
       and diary.progress(user, db, now) returns some(reader) {
-    todos = access.list_of(db, user.id)
-    sent.size == todos.size
-      and (every listed in sent {
-        any todo in todos { todo_promises.shows(db, user, reader, listed, todo) }
-      })
-      and every todo in todos {
-        any listed in sent { todo_promises.shows(db, user, reader, listed, todo) }
-      }
+    todo_promises.is_whole_list(db, user, reader, sent)
   }
 
-  claim succeeds
-    and if result is some(sent) {
-      every i in 1..sent.size {
-        sent[i - 1].due.date.day_number() <= sent[i].due.date.day_number()
-      }
-    }
-
   progress = try diary.progress(user, db, now)
-  todos = access.own_todos(db, user).map(todo => listed(db, user, progress, todo))
-  todos.sorted_by(it => it.due.date.day_number())
+  by_due_date(db, user, progress, access.todos_with_advice(db, user))
 }
 
 // The ids of the entries whose cards should say that they're on the list.
@@ -60,34 +45,42 @@ export query added_entries(user: User, db: State) -> List<Text> {
         and any todo in access.list_of(db, user.id) { todo.source == :entry(id) })
   }
 
-  access.own_todos(db, user).filter_map(todo => access.advice_for(db, user, todo)?.0.id)
+  access.todos_with_advice(db, user).filter_map(followed => followed.advice?.0.id)
 }
 
-fn listed(db: State, user: User, progress: Progress, todo: Todo) -> Listed {
-  claim todo_promises.shows(db, user, progress, result, todo)
+// This never reads db.entries or anyone's list, so privacy.stet needn't look inside it.
+fn by_due_date(db: State, user: User, progress: Progress, all: [Followed]) -> List<Listed> {
+  all
+    .map(followed => listed(db, user, progress, followed))
+    .sorted_by(it => it.due.date.day_number())
+}
 
+fn listed(db: State, _user: User, progress: Progress, followed: Followed) -> Listed {
+  claim if identical(followed.advice, access.advice_for(db, _user, followed.todo)) {
+    todo_promises.shows(db, _user, progress, result, followed.todo)
+  }
+
+  todo = followed.todo
   due = todo.timing.due_for(progress)
   Listed {
     id: todo.id,
-    about: about(db, user, progress, todo),
+    about: about(db, progress, followed),
     timing: todo.timing,
     due,
     group: group_of(todo.is_done, time.days_between(progress.today, due.date)),
   }
 }
 
-fn about(db: State, user: User, progress: Progress, todo: Todo) -> About {
-  claim todo_promises.describes(db, user, progress, result, todo)
-
-  if todo.own_task() is some(task) { return :own(task) }
-  (found, deadline) = access.advice_for(db, user, todo) else return :unavailable
+fn about(db: State, progress: Progress, followed: Followed) -> About {
+  if followed.todo.own_task() is some(task) { return :own(task) }
+  (found, deadline) = followed.advice else return :unavailable
   timing = deadline.timing
   :advice(Advice {
     entry_id: found.id,
     task: deadline.task,
     title: found.entry.writing.title,
     writer: account.name_of(db, found.writer_id),
-    offer: if timing.is_same_as(todo.timing) {
+    offer: if timing.is_same_as(followed.todo.timing) {
       none
     } else {
       Offer { timing, due: timing.due_for(progress) }
@@ -121,4 +114,37 @@ pub proof fn no_deadline_is_stretched(
         and (if todo.timing.side is :after { due - reached } else { reached - due })
           == todo.timing.days
     }
+}
+
+// Nothing that anyone else does moves a date. Only the user can change these rows, and whatever
+// else differs between the two, each of their to-dos is due on the same day.
+pub proof fn only_own_rows_set_a_date(
+  db: State,
+  other: State,
+  user: User,
+  now: Moment,
+  readers: (Progress, Progress),
+  shown: (Listed, Listed),
+  todo: Todo,
+) {
+  require identical(access.diary_of(db, user.id), access.diary_of(other, user.id))
+  require db.utc_offsets.row(user.id) == other.utc_offsets.row(user.id)
+  require every id: Text {
+    if db.entries.row(id)?.owner == user.id or other.entries.row(id)?.owner == user.id {
+      identical(db.entries.row(id), other.entries.row(id))
+    }
+  }
+
+  require promises.is_own_progress(db, user, now, readers.0),
+    promises.is_own_progress(other, user, now, readers.1)
+  require todo_promises.shows(db, user, readers.0, shown.0, todo),
+    todo_promises.shows(other, user, readers.1, shown.1, todo)
+  claim shown.0.due.date.day_number() == shown.1.due.date.day_number()
+    and shown.0.group == shown.1.group
+
+  prove every id: Text {
+    promises.date_if_by(db, user, user.id, id) == promises.date_if_by(other, user, user.id, id)
+  }
+
+  prove promises.last_written(db, user, user.id) == promises.last_written(other, user, user.id)
 }

@@ -33,6 +33,22 @@ pub spec fn deadline_of(db: State, user: User, entry_id: Str) -> Deadline? {
 
 // ## A list
 
+// It has just the user's own to-dos, by due date.
+pub spec fn is_whole_list(db: State, user: User, reader: Progress, sent: [Listed]) -> Bool {
+  opaque
+  todos = access.list_of(db, user.id)
+  sent.size == todos.size
+    and (every listed in sent {
+      any todo in todos { shows(db, user, reader, listed, todo) }
+    })
+    and (every todo in todos {
+      any listed in sent { shows(db, user, reader, listed, todo) }
+    })
+    and every i in 1..sent.size {
+      sent[i - 1].due.date.day_number() <= sent[i].due.date.day_number()
+    }
+}
+
 pub spec fn shows(db: State, user: User, reader: Progress, listed: Listed, todo: Todo) -> Bool {
   opaque
   days_left = due_day(reader, todo.timing) - reader.today.day_number()
