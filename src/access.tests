@@ -229,10 +229,10 @@ fn active(who: TestClient, origin: Str = "Lagos") -> TestClient {
 fn follow_advice(reader: TestClient, writer: TestClient) {
   (changed, gone) = (fingerprints(writer), fingerprints(writer))
   for id in [copy changed, copy gone] { add(reader, id) }
-  set_deadline(writer, changed, deadline_of("Book biometrics", 25))
+  set_deadline(writer, changed, deadline_of("Book biometrics", 5))
   for todo in todos_of(reader)
       .filter(it => it.about is :advice(advice) and advice.entry_id == changed) {
-    reader.send(Server.todos.take_new_date(todo.id, Seen.of(after_applying(25))))
+    reader.send(Server.todos.take_new_date(todo.id, Seen.of(after_applying(5))))
   }
 
   set_deadline(writer, gone, none)

@@ -114,7 +114,7 @@ test "a report outlasts its card being pushed off Today" with scenarios, test_ta
 
 // If it's her only entry, Ann's whole page goes with it.
 test "on every screen, a report stays open whatever becomes of its card" with scenarios, test_tabs {
-  screen = each("Today", "Timeline", "Ann's page")
+  screen = each("Today", "Timeline", "Ann's page", "its own")
   fate = each("withdrawn", "marked", "deleted", "shared again", "moved to another stage")
   is_only_entry = each(true, false)
   play(() => {
@@ -122,6 +122,7 @@ test "on every screen, a report stays open whatever becomes of its card" with sc
     if not is_only_entry { _ = write(ann, "2026-02-07", "Photos") }
     tab = cy.open_tab(if screen == "Timeline" { "/timeline" } else { "/" })
     if screen == "Ann's page" { tab.click(in_row("Fees", "ann")) }
+    if screen == "its own" { tab.visit("/entries/{id}") }
     tab.click("Report Fees as out of date")
     tab.type("What's changed?", "I paid more.")
 
