@@ -1,8 +1,9 @@
 # Diaries From a Step Ahead
 
-A shared diary for employees who are moving to Canada. Each records six milestones, actual or planned, and writes dated entries. The app stretches everyone's entries to fit the reader's own dates, so that what someone wrote halfway through a 40-day wait for a permit turns up halfway through your 120.
+A shared diary for employees who are moving to Canada. Each records six milestones, actual or planned, and writes dated entries. The app stretches everyone's entries to fit the reader's own dates, so that what someone wrote halfway through a 40-day wait for a permit turns up halfway through your 120. An entry can also have a deadline, such as "30 days after applying". That isn't stretched, but counted from your own milestone.
 
-- **Today** shows what others wrote at your stage, and what's coming next.
+- **Today** shows what others wrote at your stage, and what's coming next, under your most pressing to-dos and suggestions.
+- **To do** is your private list, of deadlines from entries and to-dos of your own. It also suggests other people's deadlines that are near.
 - **Timeline** has every entry on your dates, to search and filter.
 - **Movers** compares how long each stage took, and draws how one move is stretched onto yours.
 - **My diary** is where you write. An entry can be shared, kept private or withdrawn.
@@ -20,7 +21,7 @@ It starts with no settings and no data, and anyone can join. To have an admin, s
 ## What's proved, and what's only tested
 The proofs go from what's saved to what the server's queries return. They take Stet's store and sign-in on trust, and say nothing of a call that panics. **All of the page is only tested,** including how it reports a device's clock. Given that report, each person's "today" is proved to turn at their own midnight.
 
-**What Today, Timeline and a mover's page are sent.** It's proved that:
+**The cards that Today, Timeline, a mover's page and an entry's own page are sent.** It's proved that:
 - Each entry is the reader's own, or is shared and not marked outdated, and has its saved words.
 - A card says "Reported" just if this reader has a report waiting on it, whoever else has.
 - One writer's entries are in the order of their dates, and none comes twice. That holds from page to page of a stage, and across Today's two lists. Those with the same date go by id. That ids follow the order of adding is the store's promise, and is only tested here.
@@ -31,12 +32,21 @@ A reader is proved to be in the stage that they last said they'd reached, whatev
 
 **Movers.** It's proved to list just the other people who have an entry that the reader may read, with their saved dates and the number of those entries. The shortest and longest times for a stage come from those of them who have finished it. The median, the names, the order, and that every such stage gets its figures are only tested.
 
-**Secrets.** It's proved that the replies for those four screens don't depend on what a hidden entry says, on whether it exists, or on the diary of someone who shares nothing. That covers counts, order, searches and refusals. It doesn't cover how long a reply takes, or the marks, thanks and reports on a hidden entry. That nothing else in a reply gives away someone's report is only tested.
+**To-dos and suggestions.** It's proved that:
+- A list has just its owner's to-dos, by due date and in the right groups. Each is due exactly its saved number of days from the owner's own milestone, and is estimated until that's reached.
+- A due date depends only on the time, and on its owner's list, diary, entries and clock, which nobody else can change.
+- A to-do from an entry has that entry's present task and title, and offers a new date just if its milestone or days differ. If the entry is off the timeline or has no deadline, the to-do says nothing of it.
+- Each suggestion is someone else's deadline from the timeline, within the 7 and 30 days, for the right province, and not recorded as added or dismissed. They go by due date, thanks and id. Any that's left out comes after them, and is counted.
 
-For Review, it's proved that a coordinator can open every entry that someone else shares, that a private one or their own gets the same refusal as a missing one, and that neither is in the table's rows, or counted in the shown and hidden totals when they're added up. The table's search, filters and order, its count of matches and each total by itself are only tested. Tests also check that no route at all gives away a hidden entry, a report (even to a writer who is staff), an email address or the dates of someone who shares nothing.
+The writer's name, the order of to-dos that are due on one day, Today's choice of five, and the due date on a card, which the page works out, are only tested.
+
+**Secrets.** It's proved that the replies for Today, To do, Timeline, Movers, a mover's page and an entry's own page don't depend on what a hidden entry says, on whether it exists, on the diary of someone who shares nothing, or on what anyone else has on their list or has dismissed. That covers counts, order, searches and refusals. It doesn't cover how long a reply takes, or the marks, thanks and reports on a hidden entry. That nothing else in a reply gives away someone's report is only tested.
+
+For Review, it's proved that a coordinator can open every entry that someone else shares, that a private one or their own gets the same refusal as a missing one, and that neither is in the table's rows, or counted in the shown and hidden totals when they're added up. The table's search, filters and order, its count of matches and each total by itself are only tested. Tests also check that no route at all gives away a hidden entry, a report (even to a writer who is staff), a to-do list (even to an admin), an email address or the dates of someone who shares nothing.
 
 **Changes.** These are proved of every route, and also checked on every change:
 - Nobody but its owner changes a diary, its dates or its entries.
+- Nobody but its owner changes a to-do list, or the record of what they've added or dismissed.
 - Only a coordinator or an admin marks an entry as outdated. The mark stays until one of them lifts it, or the entry is deleted.
 - Nobody marks their own entry, lifts its mark or dismisses its reports, whatever their role. For Review's two mutations, the proof rests on a check, on every call, that the store has the same caller as they do.
 - Only an admin changes who may join. While it's by invitation only, nobody but staff adds to the list of names, which joining does. That every new account gets a name, that no code is mailed, and that the choice survives a restart are only tested.
@@ -51,21 +61,25 @@ Of today's mutations, it's also proved that:
 - Changing your name saves it, and changes nobody else's.
 - Editing never shares an entry, and neither editing nor sharing lifts a mark.
 - An edit from a screen that calls the entry private is never saved into one that's shared.
+- Adding a deadline saves the milestone and days that were seen, and changes nothing if it's on the list already. Adding or dismissing an entry that's off the timeline is refused as if it didn't exist.
+- Ticking, editing, removing, taking a new date and giving a to-do one's own task each change just that, in just that to-do. One that isn't on the caller's list gets the same refusal, whether or not it's someone else's.
+- Anyone with dates and fewer than 200 to-dos can write one, and anyone can tick their own. That the other changes are accepted, and that a to-do only takes one's own words while its advice is gone, is only tested.
 
-That a diary's milestones are in order is checked at run time, by their type. Races on one entry are tested against a model, in about 700 simulated runs, and in all 840 orders of any four of the seven things that people can do to it.
+That a diary's milestones are in order, the limits on a task and its days, and a list's 200 are checked at run time, by their types. Races on one entry are tested against a model, in about 700 simulated runs, and in all 840 orders of any four of the seven things that people can do to it. Four races on one list are each tested in a few orders.
 
 ## How much it holds
-Each timeline is worked out from all the entries, and again every few seconds while it's on a screen. With 10,000 of the largest entries, that took 15 to 30 ms, and a search took 500 ms (test/large.mjs). With 120,000 short ones it took 325 ms. At 160,000, Today and Review failed for everyone, at the server's limit on one request's memory. About 70 full diaries could do that, so choose "Invitation only" for a server that strangers can reach.
+Each timeline is worked out from all the entries, and again every few seconds while it's on a screen. With 10,000 of the largest entries, that took 15 to 30 ms, and a search took 500 ms (test/large.mjs). With 120,000 short ones it took 325 ms. Suggestions are worked out in the same way, and take a little less. A full to-do list takes under 10 ms. Each deadline that someone adds or dismisses leaves a small row, which stays even if its entry is deleted. At 160,000, Today and Review failed for everyone, at the server's limit on one request's memory. About 70 full diaries could do that, so choose "Invitation only" for a server that strangers can reach.
 
 ## Reading the code
-NOTES.md has the rules. share/stretch.stet does the stretching, src/line_up.stet the ordering, and src/cards.stet builds a reader's timeline. src/state.stet has the saved data and its rules, and src/access.stet says who may see what. The screens are in site/src/. Each query has its claims at its top, src/promises.stet defines the words that they use, and src/privacy.stet has those about secrets.
+NOTES.md has the rules. share/stretch.stet does the stretching, src/line_up.stet the ordering, and src/cards.stet builds a reader's timeline. src/state.stet has the saved data and its rules, and src/access.stet says who may see what. share/deadlines.stet works out a due date, src/todos.stet changes a list, and src/todo_list.stet and src/suggestions.stet show it. The screens are in site/src/. Each query has its claims at its top, src/promises.stet and src/todo_promises.stet define the words that they use, and src/privacy.stet has those about secrets.
 
 The page uses Stet's look, data table, pagination, tabs, menus, dialogs, toasts, tooltips and drafts. It leaves out these parts:
 - combobox, since its longest list has 13 provinces, and a select does for that.
 - diff_view, since a revised entry's earlier words aren't kept.
 - zoomable, since the one drawing fits a phone.
 - shortcuts, since there are only a few screens, and people visit them now and then.
-- data_table for Movers, which is a chart, and for People, which is the starter's list.
+- data_table for Movers, which is a chart, for People, which is the starter's list, and for To do, which is a checklist with one fixed order and no columns.
+- pagination for suggestions, since they leave as they're added or dismissed, and would slide between pages.
 
 ## Putting it online
 For a hosting service, run `stet release --verify --target x86_64-linux-gnu` and then `stet deploy docker`, which adds a Dockerfile and out/backup. Ship everything in out/, and give it these settings. `stet doc DEPLOY BACKUPS` has the rest.
