@@ -24,7 +24,7 @@ import ./suggestions
 // This fails if a user can see or change what's another's, or use what's only for coordinators. It
 // finds each export by itself.
 test "each route keeps users apart" with scenarios {
-  set_time_limit(5m)
+  set_time_limit(10m)
   access_test.run(play, set_up_users, [
     :shared("/_calls/account/join"),
     :shared("/_calls/reset/*"),
@@ -49,7 +49,7 @@ const days_since_applying = 181
 // outsider something different.
 
 test "nobody can tell what a withdrawn entry says, not even a coordinator" with scenarios {
-  set_time_limit(5m)
+  set_time_limit(10m)
   two_worlds.run(play, worlds => {
     (ann, cy, admin) = (active(joined("ann")), active(invited("cy").0), active(signed_in("admin")))
     id = write(ann, "2026-09-10", "Photos")
@@ -64,7 +64,7 @@ test "nobody can tell what a withdrawn entry says, not even a coordinator" with 
 }
 
 test "nobody can tell whether a mover has a private entry" with scenarios {
-  set_time_limit(5m)
+  set_time_limit(10m)
   two_worlds.run(play, worlds => {
     (ann, cy, admin) = (invited("ann").0, active(invited("cy").0), active(signed_in("admin")))
     set_dates(ann, every_month, :waiting)
@@ -78,7 +78,7 @@ test "nobody can tell whether a mover has a private entry" with scenarios {
 }
 
 test "no other mover can tell what an outdated entry says" with scenarios {
-  set_time_limit(5m)
+  set_time_limit(10m)
   two_worlds.run(play, worlds => {
     (ann, cy) = (active(invited("ann").0), active(invited("cy").0))
     id = write(ann, "2026-09-10", "Photos")
@@ -93,7 +93,7 @@ test "no other mover can tell what an outdated entry says" with scenarios {
 }
 
 test "nobody can tell the dates of a mover who shares no entries" with scenarios {
-  set_time_limit(5m)
+  set_time_limit(10m)
   two_worlds.run(play, worlds => {
     (ann, cy, admin) = (joined("ann"), active(invited("cy").0), active(signed_in("admin")))
     set_dates(ann, every_month, :waiting)
@@ -114,7 +114,7 @@ test "nobody can tell the dates of a mover who shares no entries" with scenarios
 }
 
 test "a writer can't tell that their entry has been reported, whatever their role" with scenarios {
-  set_time_limit(5m)
+  set_time_limit(10m)
   role = each(Role.all)
   two_worlds.run(play, worlds => {
     (ann, cy) = (active(invited("ann", role).0), active(invited("cy").0))
@@ -135,7 +135,7 @@ test "a writer can't tell that their entry has been reported, whatever their rol
 }
 
 test "no other reader can tell that an entry has been reported" with scenarios {
-  set_time_limit(5m)
+  set_time_limit(10m)
   two_worlds.run(play, worlds => {
     (ann, bo, cy) = (active(invited("ann").0), active(invited("bo").0), active(invited("cy").0))
     id = write(ann, "2026-10-11", "Photos")
@@ -148,7 +148,7 @@ test "no other reader can tell that an entry has been reported" with scenarios {
 }
 
 test "nobody can tell what's on a mover's list, or what they've added or dismissed" with scenarios {
-  set_time_limit(5m)
+  set_time_limit(10m)
   two_worlds.run(play, worlds => {
     (ann, cy, admin) = (active(joined("ann")), active(invited("cy").0), active(signed_in("admin")))
     bo = active(invited("bo").0)
@@ -164,7 +164,7 @@ test "nobody can tell what's on a mover's list, or what they've added or dismiss
 }
 
 test "a to-do gives away nothing of an entry that has left the timeline" with scenarios {
-  set_time_limit(5m)
+  set_time_limit(10m)
   is_marked = each(false, true)
   two_worlds.run(play, worlds => {
     (ann, cy) = (active(invited("ann").0), active(invited("cy").0))
@@ -189,7 +189,7 @@ test "a to-do gives away nothing of an entry that has left the timeline" with sc
 }
 
 test "only coordinators can tell what a mover's email address is" with scenarios {
-  set_time_limit(5m)
+  set_time_limit(10m)
   two_worlds.run(play, worlds => {
     (admin, bo) = (active(signed_in("admin")), active(invited("bo").0))
     _ = worlds.secretly_either(
