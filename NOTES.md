@@ -1,7 +1,7 @@
 # Notes
 
 ## Open questions
-- A deadline can be added "once". That's taken to mean that a list has it once at a time, so a to-do that was removed, or made one's own, can be added again from its card. Should it be once for good?
+- An entry that was added or dismissed holds back the same deadline by what it "says now". If it has been withdrawn, marked outdated or deleted, that would give away its hidden words, against rules 5 and 15. So it holds back nothing while it's off the timeline, and someone else's copy can be suggested, even beside its "no longer available" to-do. Should the words that the reader last saw be kept for this?
 
 ## Rules that always hold
 Who may do what:
@@ -25,6 +25,8 @@ The rules:
 13. A due date is exactly its number of days from the reader's own milestone, whatever the writer's dates.
 14. Only its owner can see or change a to-do list, or tell what they've added or dismissed. Staff can't, and nothing that anyone else does moves a to-do's date.
 15. A list and its suggestions give away nothing of an entry that's off their owner's timeline, beyond the milestone and days that they'd added.
+16. No two of a mover's suggestions are the same, and none is the same as a to-do on their list.
+17. A deadline that could be suggested is only left out because the same one comes before it, is in an entry that they've added or dismissed, or is on their list.
 
 ## Other rules
 - There are six milestones, in a fixed order, and two may fall on one day.
@@ -53,10 +55,13 @@ The rules:
 Deadlines and to-dos:
 - An entry can have one deadline: a task of up to 120 characters that isn't blank, a milestone, 0 to 365 days before or after it, and one province or all of Canada. It's part of the entry's words, so changing it revises the entry.
 - A due date is counted from the day that the reader's timeline uses for the milestone, so a late plan counts as tomorrow. It's "estimated" until they've reached the milestone.
-- Anyone who has dates can add the deadline from any card, unless that deadline has changed since they saw it. Adding one that's already on the list changes nothing.
+- Anyone who has dates can add the deadline from any card, unless that deadline has changed since they saw it. Adding an entry that's already on the list changes nothing, but another entry's deadline can be added even if it's the same. Once a to-do has been removed, or made one's own, its entry can be added again.
 - A list holds 200 to-dos, done or not. They're Overdue (before today), Due soon (today to 14 days ahead), Later or Done, and go by due date and then in the order that they were added.
 - A to-do from an entry shows its present task, and keeps the milestone and days that were added. If the writer changes those, it offers the new date, and taking that keeps the tick. An offer that has changed since it was seen is refused. 0 days before is the same as 0 days after.
 - If the entry is off the timeline or has no deadline, its to-do only says "This advice is no longer available". Only then can it be given a task, which makes it one's own for good. One's own entry never leaves one's timeline until it's deleted.
 - Suggestions are other people's deadlines that are due from 7 days ago to 30 days ahead, for the reader's province or all of Canada. They go by due date, then by most thanks, and then in the order that the entries were added. To do shows 50 at first, and more on request.
-- An entry whose deadline was ever added or dismissed isn't suggested again, even if that deadline changes.
-- Today shows the first five overdue or due-soon to-dos and the first five suggestions, and how many more there are.
+- Two deadlines are the same if they have the same milestone, days and task, whatever their provinces and writers. In a task, case, accents and extra spaces are ignored. As in a search, so are different ways to type one character, such as curly and straight apostrophes.
+- Of several that are the same and could be suggested, only the first is, in its own place. "More" doesn't count the rest.
+- An entry whose deadline was ever added or dismissed isn't suggested again, even if that deadline changes. Nor is any that's the same as its present deadline, while it's on the reader's timeline.
+- Nothing is suggested that's the same as a to-do, done or not, by the task, milestone and days that it shows. One whose advice is no longer available shows no task, and so holds back nothing.
+- Today shows the first five overdue or due-soon to-dos and the first five suggestions, and how many more there are. Its six milestone labels stay apart on a phone 360 pixels wide.
