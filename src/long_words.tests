@@ -6,7 +6,7 @@ import ../share/writing { Writing }
 import ./account { signed_in }
 import ./diary { mover, set_dates }
 import ./entries { write }
-import ./entry_deadlines { deadline_of, fingerprints, set_deadline }
+import ./entry_deadlines { cy_plans, deadline_of, fingerprints, set_deadline }
 import ./main { play }
 import ./people { invited }
 import ./review { mark }
@@ -123,6 +123,25 @@ test "on a phone, Today's to-dos and suggestions each have the whole width"
     phone.resize(390, 800)
     cards = phone.bounding_boxes(css(".where, .tasks"))
     expect cards.size == 3 and cards.all(card => card.width == cards[0].width)
+  })
+}
+
+test "on a phone, Today's six milestone labels and their dates stay apart"
+    with scenarios, test_tabs {
+  set_time_limit(2m)
+  play(() => {
+    phone = mover("cy", cy_plans, :waiting).open_tab("/")
+    for width in [320, 360, 390, 479, 480, 560] {
+      phone.resize(width, 800)
+      expect not phone.overflows_horizontally(css("html, .where"))
+      for words in [css(".track strong"), css(".track small")] {
+        boxes = phone.bounding_boxes(words)
+        expect boxes.size == 6
+        for i in 1..6 {
+          expect boxes[i].x - (boxes[i - 1].x + boxes[i - 1].width) >= 4.0
+        }
+      }
+    }
   })
 }
 

@@ -11,4 +11,9 @@ small { color: var(--muted-foreground); font-size: .9em }
 .done { display: block; height: 100%; border-radius: inherit; background: var(--stage) }
 .pin { position: absolute; z-index: 1; top: 50%; width: .95rem; height: .95rem; border-radius: 50%; background: var(--here); outline: 3px solid var(--card); translate: -50% -50% }
 
-@media (width < 30rem) { .track { --stop: 1.15rem; font-size: .75rem } }
+/* "Accepted" has to fit a sixth of a phone, so the track takes some of its card's padding, and its
+   words shrink with the screen. */
+@media (width < 30rem) {
+  .track { --stop: 1.15rem; margin-inline: -.75rem; font-size: min(.75rem, 3.1vw) }
+  small { font-size: 1em }
+}
