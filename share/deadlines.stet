@@ -33,6 +33,6 @@ pub fn Timing.is_same_as(self, other: Timing) -> Bool {
   @milestone == other.milestone and @days_after() == other.days_after()
 }
 
-fn Timing.days_after(self) -> Int {
+pub fn Timing.days_after(self) -> Int {
   if @side is :after { @days } else { -@days }
 }

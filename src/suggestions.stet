@@ -9,6 +9,7 @@ import ./access
 import ./access { Readable }
 import ./account
 import ./diary
+import ./gist { Gist }
 import ./state { State }
 import ./todo_promises { are_first_suggestions, is_suggestible, may_precede }
 
@@ -31,7 +32,7 @@ export query first(user: User, db: State, now: Now, count: Size) -> Suggested? {
   progress = try diary.progress(user, db, now)
   province = (try access.own_diary(db, user)).profile.province
   near = ranked(db, user, progress, province, access.unconsidered_entries(db, user))
-  first_of(db, user, progress, near, count)
+  first_of(db, user, progress, without_repeats(near), count)
 }
 
 // "Not for me". This isn't called `id`, since the server's log would show that.
@@ -49,6 +50,11 @@ export mutation dismiss(user: User, edit db: State, now: Now, entry_id: Text) {
 }
 
 data Candidate { source: Readable, due: Due, thanks: Int }
+
+fn Candidate.gist(self) -> Gist {
+  deadline = @source.entry.writing.deadline else panic("every candidate has a deadline")
+  Gist(deadline.task, deadline.timing)
+}
 
 const days_behind = 7
 const days_ahead = 30
@@ -109,6 +115,16 @@ fn ranked(
   }
 
   near
+}
+
+// Keeps the first of each that's the same.
+fn without_repeats(near: [Candidate]) -> List<Candidate> {
+  var seen = Set<Gist>(), kept = List<Candidate>()
+  for it in near {
+    if seen.put(it.gist()) { kept.push(it) }
+  }
+
+  kept
 }
 
 fn first_of(db: State, user: User, reader: Progress, near: [Candidate], count: Size) -> Suggested {

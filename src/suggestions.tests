@@ -101,7 +101,10 @@ test "To do lists the suggestions, to read, add or dismiss" with scenarios, test
 test "To do shows fifty suggestions, and then more" with scenarios, test_tabs {
   play(() => {
     (ann, cy, _) = ann_cy_and_bo()
-    for _ in 0..52 { _ = fingerprints(ann) }
+    for i in 0..104 {
+      _ = advise(ann, "Entry {i}", deadline_of("Task {i / 2}", 30))
+    }
+
     tab = cy.open_tab("/todo")
     expect tab.count(css(".suggestions li")) == 50
     tab.click("Show more (2 left)")

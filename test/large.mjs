@@ -13,7 +13,8 @@ const entriesEach = 2_000;
 const entryCount = writerCount * entriesEach;
 const password = "a-long-password";
 const env = { ...process.env, ADMIN_EMAIL: "admin@example.com", ADMIN_PASSWORD: password, SMTP: "log" };
-const longestTask = "🍁".repeat(120);
+const taskCount = entryCount / 2; // Each is written twice.
+const longestTask = (number) => String(number).padStart(4, "0") + "🍁".repeat(116);
 const timing = { days: 10, side: "after", milestone: "settled" };
 let server;
 let log = ""; // The server prints its mail here.
@@ -74,17 +75,20 @@ async function mover(name, stage = "living") {
 function addEntry(writer, number) {
   const date = `2025-03-${String(1 + (number % 28)).padStart(2, "0")}`;
   const body = "🍁".repeat(4_999) + (number === 0 ? "🦫" : "🍁");
-  const deadline = { task: longestTask, timing, province: null };
+  const deadline = { task: longestTask(number % taskCount), timing, province: null };
   const writing = { date, topic: "permits", title: `Entry ${number}`, body, deadline };
   return writer.call("entries/add", { writing, is_shared: true });
 }
 
-// The planner is late in settling, so that counts as tomorrow, and every deadline is suggested.
+// The planner is late in settling, so that counts as tomorrow, and each task is suggested once.
 async function fillList(planner) {
+  const onToday = await planner.timed("suggestions/first", { count: 5 });
+  assert.deepEqual([onToday.first.length, onToday.more], [5, 4_995]);
   const { first, more } = await planner.timed("suggestions/first", { count: entryCount });
-  assert.deepEqual([first.length, more], [entryCount, 0]);
+  assert.deepEqual([first.length, more], [taskCount, 0]);
+  assert.equal(new Set(first.map((it) => it.deadline.task)).size, taskCount);
   for (const { entry_id, deadline } of first.slice(0, 199)) await planner.call("todos/add", { entry_id, seen: deadline });
-  const id = await planner.timed("todos/write", { plan: { task: longestTask, timing } });
+  const id = await planner.timed("todos/write", { plan: { task: longestTask(taskCount), timing } });
   await planner.timed("todos/set_done", { id, is_done: true });
   await planner.timed("suggestions/dismiss", { entry_id: first[199].entry_id });
 }
@@ -94,7 +98,7 @@ async function checkList(planner) {
   assert.deepEqual(todos.map((todo) => todo.group), [...Array(199).fill("due_soon"), "done"]);
   assert.equal((await planner.timed("todo_list/added_entries")).length, 199);
   const { first, more } = await planner.timed("suggestions/first", { count: 5 });
-  assert.equal(more, entryCount - 205);
+  assert.equal(more, taskCount - 5);
   assert.equal((await planner.timed("single_entry/open", { id: first[0].entry_id })).card.id, first[0].entry_id);
 }
 
