@@ -173,6 +173,11 @@ pub fn unconsidered_entries(db: State, user: User) -> List<Readable> {
   entries
 }
 
+// The rest of their timeline. An entry that has left it isn't here, whatever they did with it.
+pub fn considered_entries(db: State, user: User) -> List<Readable> {
+  db.considered.all().under(user.id).keys().filter_map(key => readable(db, user, key.1))
+}
+
 pub fn check_may_respond(db: State, user: User, id: Str) {
   claim succeeds == (may_read(db, user, id) and db.entries.row(id)?.owner != user.id)
   claim if fails refusal and not may_read(db, user, id) { identical(refusal, no_longer_shared()) }

@@ -56,6 +56,7 @@ test "the longest word in every field fits every screen, dialog and tip" with sc
     for source in [copy added_id, copy marked_id] { add(kim, source) }
     set_deadline(bo, added_id, deadline_of(word(120), 365))
     _ = jot(kim, word(120), 30)
+    set_deadline(ann, id, deadline_of(word(120), 31, province: :alberta))  // so it's suggested
     mark(kim, marked_id, word(500))
     mark(signed_in("admin"), own_id, word(500))
     invited("cy", full_name: word(100)).0.send(Server.responses.report(id, word(500)))
@@ -68,6 +69,7 @@ test "the longest word in every field fits every screen, dialog and tip" with sc
     ] {
       tab.visit(path)
       expect_to_fit(tab, width)
+      if path is "/" | "/todo" { expect tab.texts(css(".suggestions .task")) == [word(120)] }
     }
 
     tab.hover(css("figure circle:last-child"))

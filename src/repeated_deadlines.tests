@@ -1,12 +1,21 @@
 // Deadlines that several people have written are suggested once.
-import server/scenarios { TestClient }
+import calls { Seen }
+import test_tabs { css }
+import server/scenarios { TestClient, kill, start }
 import ../share/deadlines { Deadline, Side, Timing }
+import ./account { signed_in }
 import ./diary { mover, set_dates }
-import ./entry_deadlines { advise, ann_reached, cy_plans, deadline_of }
+import ./entries { as_seen }
+import ./entry_deadlines {
+  advise, after_applying, ann_reached, cy_plans, deadline_of, set_deadline,
+}
 import ./main { play }
 import ./responses
+import ./review { case_seen_by, mark }
 import ./suggestions
 import ./timeline { Filter }
+import ./todo_list { add }
+import ./todos { agenda, jot, todos_of }
 
 // Ann, Di and Ed have finished their moves, and Cy is waiting for a permit.
 fn ann_di_ed_and_cy() -> (TestClient, TestClient, TestClient, TestClient) {
@@ -85,5 +94,124 @@ test "other words, days or milestones make a different deadline, even on the sam
     }
 
     expect titles(cy) == ["P", "R", "Q", "Di's"] and due_dates(cy)[3] == "~2027-03-20"
+  })
+}
+
+// ## What's been added, dismissed or listed
+
+test "once a deadline is added or dismissed, none that's the same is suggested" with scenarios {
+  play(() => {
+    (ann, di, ed, cy) = ann_di_ed_and_cy()
+    (a, _, _, d) = the_four(ann, di, ed)
+    add(cy, a)
+    expect titles(cy) == ["D"]
+    _ = advise(di, "E", deadline_of("Give biometrics", 30))
+    expect titles(cy) == ["D"]
+    cy.send(Server.todos.remove(todos_of(cy)[0].id, Seen.of(none)))
+    expect titles(cy) == ["D"]
+
+    cy.send(Server.suggestions.dismiss(d))
+    _ = advise(ann, "F", deadline_of("Book the medical", 30))
+    expect titles(cy).is_empty()
+    kill()
+    start([])
+    expect titles(cy).is_empty() and titles(mover("flo", cy_plans, :waiting)) == ["A", "D"]
+  })
+}
+
+test "a dismissed entry holds back what it says now, and not what it said then" with scenarios {
+  play(() => {
+    (ann, di, ed, cy) = ann_di_ed_and_cy()
+    (a, _, _, _) = the_four(ann, di, ed)
+    cy.send(Server.suggestions.dismiss(a))
+    expect titles(cy) == ["D"]
+    set_deadline(ann, a, deadline_of("Book the medical", 30))
+    expect titles(cy) == ["B"]
+    set_deadline(ann, a, none)
+    expect titles(cy) == ["B", "D"]
+  })
+}
+
+test "a to-do holds back the task, milestone and days that it shows" with scenarios {
+  play(() => {
+    (ann, di, ed, cy) = ann_di_ed_and_cy()
+    (a, _, _, _) = the_four(ann, di, ed)
+    own = jot(cy, "book the medical", 30)
+    expect titles(cy) == ["A"]
+    cy.send(Server.todos.set_done(own, true))
+    expect titles(cy) == ["A"]
+    cy.send(Server.todos.remove(own, Seen.of(some("book the medical"))))
+    expect titles(cy) == ["A", "D"]
+
+    add(cy, a)
+    set_deadline(ann, a, deadline_of("Give biometrics", 25))
+    expect agenda(cy) == ["due_soon 2027-03-12 Give biometrics, or 2027-03-07"]
+    expect titles(cy) == ["D"]
+    cy.send(Server.todos.take_new_date(todos_of(cy)[0].id, Seen.of(after_applying(25))))
+    expect titles(cy) == ["B", "D"]
+  })
+}
+
+test "an entry holds back nothing while it's off the timeline, whyever it left" with scenarios {
+  is_added = each(false, true)
+  play(() => {
+    ((ann, di, ed, cy), admin) = (ann_di_ed_and_cy(), signed_in("admin"))
+    (a, _, _, _) = the_four(ann, di, ed)
+    if is_added { add(cy, a) } else { cy.send(Server.suggestions.dismiss(a)) }
+    ann.send(Server.entries.withdraw(a))
+    expect titles(cy) == ["B", "D"]
+    set_deadline(ann, a, deadline_of("Book the medical", 30))
+    expect titles(cy) == ["B", "D"]
+
+    ann.send(Server.entries.share(as_seen(ann, a)))
+    expect titles(cy) == ["B"]
+    mark(admin, a)
+    expect titles(cy) == ["B", "D"]
+    admin.send(Server.review.mark_current(case_seen_by(admin, a)))
+    expect titles(cy) == ["B"]
+    ann.send(Server.entries.delete(as_seen(ann, a)))
+    expect titles(cy) == ["B", "D"]
+  })
+}
+
+test "one's own entry, or one for another province, only holds back its like once it's added"
+    with scenarios {
+  is_own = each(false, true)
+  play(() => {
+    (ann, di, ed, cy) = ann_di_ed_and_cy()
+    deadline = deadline_of("Give biometrics", 30, province: if is_own { none } else { :yukon })
+    id = advise(if is_own { cy } else { ed }, "First", deadline, is_shared: not is_own)
+    _ = the_four(ann, di, ed)
+    expect titles(cy) == ["A", "D"]
+    add(cy, id)
+    cy.send(Server.todos.remove(todos_of(cy)[0].id, Seen.of(none)))
+    expect titles(cy) == ["D"]
+  })
+}
+
+test "Today counts only what would be shown, and any card can still be added"
+    with scenarios, test_tabs {
+  play(() => {
+    (ann, di, ed, cy) = ann_di_ed_and_cy()
+    ids = [copy ann, di].flat_map(writer => {
+      List.filled_by(7, i => advise(writer, "{i + 1}", deadline_of("Task {i + 1}", 21 + i)))
+    })
+
+    for_ontario = advise(ed, "1", deadline_of("Task 1", 21, province: :ontario))
+    ann.send(Server.responses.set_helped(for_ontario, true))
+    tab = cy.open_tab("/")
+    sources = css(".suggestions .source, .suggestions .more")
+    expect tab.texts(sources)
+      == ["1 · ann", "2 · ann", "3 · ann", "4 · ann", "5 · ann", "2 more in To do"]
+    tab.click(css(".suggestions [aria-label='Add to my list: Task 1']"))
+    expect tab.texts(sources)
+      == ["2 · ann", "3 · ann", "4 · ann", "5 · ann", "6 · ann", "1 more in To do"]
+
+    tab.visit("/entries/{ids[7]}")
+    tab.click("Add to my list: Task 1")
+    tab.visit("/todo")
+    expect tab.texts(css(".todo .source")) == ["1 · ann", "1 · di"]
+    expect tab.texts(css(".todo .due")) == ["Due Mar 3, 2027", "Due Mar 3, 2027"]
+    expect tab.texts(sources) == List.filled_by(6, i => Text("{i + 2} · ann"))
   })
 }

@@ -6,7 +6,7 @@ import ../share/deadlines { Deadline, Due }
 import ../share/profile { Province }
 import ../share/progress { Progress }
 import ./access
-import ./access { Readable }
+import ./access { Followed, Readable }
 import ./account
 import ./diary
 import ./gist { Gist }
@@ -32,7 +32,8 @@ export query first(user: User, db: State, now: Now, count: Size) -> Suggested? {
   progress = try diary.progress(user, db, now)
   province = (try access.own_diary(db, user)).profile.province
   near = ranked(db, user, progress, province, access.unconsidered_entries(db, user))
-  first_of(db, user, progress, without_repeats(near), count)
+  known = known_gists(access.considered_entries(db, user), access.todos_with_advice(db, user))
+  first_of(db, user, progress, without_repeats(near, known), count)
 }
 
 // "Not for me". This isn't called `id`, since the server's log would show that.
@@ -50,11 +51,6 @@ export mutation dismiss(user: User, edit db: State, now: Now, entry_id: Text) {
 }
 
 data Candidate { source: Readable, due: Due, thanks: Int }
-
-fn Candidate.gist(self) -> Gist {
-  deadline = @source.entry.writing.deadline else panic("every candidate has a deadline")
-  Gist(deadline.task, deadline.timing)
-}
 
 const days_behind = 7
 const days_ahead = 30
@@ -117,11 +113,28 @@ fn ranked(
   near
 }
 
-// Keeps the first of each that's the same.
-fn without_repeats(near: [Candidate]) -> List<Candidate> {
-  var seen = Set<Gist>(), kept = List<Candidate>()
+// The deadlines that the reader has added or dismissed, or has on their list.
+fn known_gists(considered: [Readable], todos: [Followed]) -> List<Gist> {
+  considered.filter_map(entry_gist) + todos.filter_map(todo_gist)
+}
+
+fn entry_gist(found: Readable) -> Gist? {
+  deadline = try found.entry.writing.deadline
+  Gist(deadline.task, deadline.timing)
+}
+
+// A to-do shows its entry's present task, if any, but its own milestone and days.
+fn todo_gist(followed: Followed) -> Gist? {
+  task = followed.todo.own_task() else (try followed.advice).1.task
+  Gist(task, followed.todo.timing)
+}
+
+// Keeps the first of each that's the same, unless it's already known.
+fn without_repeats(near: [Candidate], known: [Gist]) -> List<Candidate> {
+  var seen = Set.of(known), kept = List<Candidate>()
   for it in near {
-    if seen.put(it.gist()) { kept.push(it) }
+    gist = entry_gist(it.source) else panic("every candidate has a deadline")
+    if seen.put(gist) { kept.push(it) }
   }
 
   kept

@@ -98,7 +98,7 @@ async function checkList(planner) {
   assert.deepEqual(todos.map((todo) => todo.group), [...Array(199).fill("due_soon"), "done"]);
   assert.equal((await planner.timed("todo_list/added_entries")).length, 199);
   const { first, more } = await planner.timed("suggestions/first", { count: 5 });
-  assert.equal(more, taskCount - 5);
+  assert.equal(more, taskCount - 205);
   assert.equal((await planner.timed("single_entry/open", { id: first[0].entry_id })).card.id, first[0].entry_id);
 }
 
