@@ -188,6 +188,29 @@ test "a to-do gives away nothing of an entry that has left the timeline" with sc
   })
 }
 
+test "suggestions don't give away what a dismissed entry says once it's hidden" with scenarios {
+  set_time_limit(10m)
+  two_worlds.run(play, worlds => {
+    (ann, cy) = (active(invited("ann").0), active(invited("cy").0))
+    (first, second) = (
+      deadline_of("Give biometrics", days_since_applying),
+      deadline_of("Smile", days_since_applying),
+    )
+    id = advise(ann, "Fingerprints", first)
+    for deadline in [copy first, copy second] { _ = advise(ann, "The same", deadline) }
+    cy.send(Server.suggestions.dismiss(id))
+    ann.send(Server.entries.withdraw(id))
+    seen = as_seen(ann, id)
+    change = Edit.of(seen.value.writing, Writing { ..seen.value.writing, deadline: second })
+    _ = worlds.secretly_either(
+      owner: ann,
+      outsiders: [cy],
+      () => ann.post_call(Server.entries.update(id, Seen.of(false), change)),
+      () => ann.post_call(Server.entries.delete(seen)),
+    )
+  })
+}
+
 test "only coordinators can tell what a mover's email address is" with scenarios {
   set_time_limit(10m)
   two_worlds.run(play, worlds => {

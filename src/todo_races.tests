@@ -6,6 +6,7 @@ import ../share/writing { Writing }
 import ./entries { as_seen }
 import ./entry_deadlines { after_applying, ann_cy_and_bo, deadline_of, fingerprints, set_deadline }
 import ./main { play }
+import ./samples { writing_of }
 import ./suggestions { suggested_to }
 import ./todo_list { add }
 import ./todos { agenda, jot, Plan, todos_of }
@@ -60,6 +61,23 @@ test "an add that races with the writer's edit gets the days that were seen, or 
     } else {
       expect statuses == [400, 200] and agenda(cy).is_empty()
     }
+  })
+}
+
+test "two copies of a deadline that are added at once are both kept, and hold back a third"
+    with scenarios {
+  play(() => {
+    (ann, cy, _) = ann_cy_and_bo()
+    (first, second) = (fingerprints(ann), fingerprints(ann))
+    deadline = deadline_of("Give biometrics", 30)
+    third = Writing { ..writing_of("2026-02-14", "Again"), deadline }
+    statuses = race([
+      cy.new_call(Server.todos.add(first, Seen.of(deadline))),
+      cy.new_call(Server.todos.add(second, Seen.of(deadline))),
+      ann.new_call(Server.entries.add(third, true)),
+    ])
+
+    expect statuses == [200, 200, 200] and todos_of(cy).size == 2 and suggested_to(cy).is_empty()
   })
 }
 
