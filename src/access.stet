@@ -174,8 +174,29 @@ pub fn unconsidered_entries(db: State, user: User) -> List<Readable> {
 }
 
 // The rest of their timeline. An entry that has left it isn't here, whatever they did with it.
+pub spec fn all_considered(db: State, user: User) -> List<Readable> {
+  all_readable(db, user).filter(found => db.considered.row((user.id, found.id)) is not none)
+}
+
 pub fn considered_entries(db: State, user: User) -> List<Readable> {
-  db.considered.all().under(user.id).keys().filter_map(key => readable(db, user, key.1))
+  claim identical(result, all_considered(db, user))
+
+  keys = db.considered.keys_in(:under(user.id))
+  ids = keys.map(key => copy key.1)
+  prove every id: Text {
+    ids.has(id) == (db.considered.row((user.id, id)) is not none)
+  }
+
+  prove every i in 1..ids.size { ids[i - 1] < ids[i] }
+  proof ids_stay_sorted(db, user, ids)
+  prove every id in ids {
+    identical(readable(db, user, id), if may_read(db, user, id) { saved(db, id) } else { none })
+  }
+
+  entries = ids.filter_map(id => readable(db, user, id))
+  prove identical(entries, readable_among(db, user, ids))
+  proof same_members_sorted(entries, all_considered(db, user), (x, y) => x.id < y.id)
+  entries
 }
 
 pub fn check_may_respond(db: State, user: User, id: Str) {

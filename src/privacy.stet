@@ -171,7 +171,8 @@ pub proof fn suggestions_keep_secrets(db: State, other: State, user: User, now: 
   }
 
   same_progress(db, other, user, now)
-  same_unconsidered(db, other, user)
+  same_considered(db, other, user)
+  same_todos(db, other, user)
 }
 
 type Outcome = replied(movers.Story?) | refused(calls.CallError) | broke(error.Error)
@@ -229,9 +230,10 @@ proof fn same_todos(db: State, other: State, user: User) {
   }
 }
 
-proof fn same_unconsidered(db: State, other: State, user: User) {
+proof fn same_considered(db: State, other: State, user: User) {
   require differ_in_secret(db, other, user)
   claim identical(access.unconsidered_entries(db, user), access.unconsidered_entries(other, user))
+  claim identical(access.considered_entries(db, user), access.considered_entries(other, user))
 
   same_entries(db, other, user)
 }

@@ -11,7 +11,11 @@ import ./account
 import ./diary
 import ./gist { Gist }
 import ./state { State }
-import ./todo_promises { are_first_suggestions, is_suggestible, may_precede }
+import ./todo_list { Listed }
+import ./todo_promises {
+  are_first_suggestions, gist_of, gist_of_listed, gist_of_entry, is_known, is_suggested,
+  is_suggestible, may_precede,
+}
 
 pub data Suggestion { key entry_id: Text, deadline: Deadline, due: Due, title: Text, writer: Text }
 
@@ -27,13 +31,18 @@ export query first(user: User, db: State, now: Now, count: Size) -> Suggested? {
       and result is some(sent)
       and diary.progress(user, db, now) returns some(reader) {
     are_first_suggestions(db, user, reader, count, sent)
+      and todo_promises.loses_no_deadline(db, user, reader)
   }
 
   progress = try diary.progress(user, db, now)
   province = (try access.own_diary(db, user)).profile.province
   near = ranked(db, user, progress, province, access.unconsidered_entries(db, user))
-  known = known_gists(access.considered_entries(db, user), access.todos_with_advice(db, user))
-  first_of(db, user, progress, without_repeats(near, known), count)
+  known =
+    known_gists(db, user, access.considered_entries(db, user), access.todos_with_advice(db, user))
+  kept = without_repeats(db, user, progress, near, known)
+  proof filter_keeps_the_suggested(db, user, progress, near, kept)
+  proof one_copy_is_suggested(db, user, progress, near)
+  first_of(db, user, progress, kept, count)
 }
 
 // "Not for me". This isn't called `id`, since the server's log would show that.
@@ -78,8 +87,6 @@ fn ranked(
     }
   }
 
-  prove entries.count(found => is_suggestible(db, user, progress, found.id))
-    == access.all_readable(db, user).count(found => is_suggestible(db, user, progress, found.id))
   suited = entries.filter(found => suits(user, progress, province, found))
   prove suited.all_distinct(found => found.id)
   prove every found in suited { is_suggestible(db, user, progress, found.id) }
@@ -89,7 +96,6 @@ fn ranked(
     }
   }
 
-  prove suited.size == entries.count(found => is_suggestible(db, user, progress, found.id))
   var near = suited.map(found => candidate(db, progress, found))
   prove every it in near { is_candidate(db, user, progress, it) }
   prove every id: Text {
@@ -114,8 +120,22 @@ fn ranked(
 }
 
 // The deadlines that the reader has added or dismissed, or has on their list.
-fn known_gists(considered: [Readable], todos: [Followed]) -> List<Gist> {
-  considered.filter_map(entry_gist) + todos.filter_map(todo_gist)
+fn known_gists(_db: State, _user: User, considered: [Readable], todos: [Followed]) -> List<Gist> {
+  proved require identical(considered, access.all_considered(_db, _user))
+  proved require identical(todos, access.todos_with_advice(_db, _user))
+  claim every gist: Gist { result.has(gist) == is_known(_db, _user, gist) }
+
+  from_entries = considered.filter_map(entry_gist)
+  from_todos = todos.filter_map(todo_gist)
+  prove every found in considered {
+    if entry_gist(found) returns gist { gist == gist_of_entry(_db, _user, found.id) }
+  }
+
+  prove every it in todos {
+    if todo_gist(it) returns gist { gist == todo_promises.gist_of_todo(_db, _user, it.todo) }
+  }
+
+  from_entries + from_todos
 }
 
 fn entry_gist(found: Readable) -> Gist? {
@@ -130,24 +150,45 @@ fn todo_gist(followed: Followed) -> Gist? {
 }
 
 // Keeps the first of each that's the same, unless it's already known.
-fn without_repeats(near: [Candidate], known: [Gist]) -> List<Candidate> {
+fn without_repeats(
+  _db: State,
+  _user: User,
+  _reader: Progress,
+  near: [Candidate],
+  known: [Gist],
+) -> List<Candidate> {
+  proved require are_all_candidates(_db, _user, _reader, near)
+  proved require every gist: Gist { known.has(gist) == is_known(_db, _user, gist) }
+  claim identical(result, near.filter(it => is_suggested(_db, _user, _reader, it.source.id)))
+  claim every it in near { gist_of_entry(_db, _user, it.source.id) is not none }
+
   var seen = Set.of(known), kept = List<Candidate>()
-  for it in near {
+  for at, it in near {
+    invariant identical(
+      kept,
+      near[..at].filter(it => is_suggested(_db, _user, _reader, it.source.id)),
+    )
+    invariant every gist: Gist {
+      seen.has(gist) == (known.has(gist) or is_among(_db, _user, near[..at], gist))
+    }
+
     gist = entry_gist(it.source) else panic("every candidate has a deadline")
+    prove gist_of_entry(_db, _user, it.source.id) == gist
+    proof first_is_suggested(_db, _user, _reader, near, at, gist)
     if seen.put(gist) { kept.push(it) }
   }
 
   kept
 }
 
-fn first_of(db: State, user: User, reader: Progress, near: [Candidate], count: Size) -> Suggested {
-  proved require are_all_candidates(db, user, reader, near)
+fn first_of(db: State, user: User, reader: Progress, kept: [Candidate], count: Size) -> Suggested {
+  proved require are_all_suggested(db, user, reader, kept)
   claim are_first_suggestions(db, user, reader, count, result)
 
-  sent = min(count, near.size)
+  sent = min(count, kept.size)
   Suggested {
-    first: near[..sent].map(it => suggestion(db, user, reader, it)),
-    more: near.size - sent,
+    first: kept[..sent].map(it => suggestion(db, user, reader, it)),
+    more: kept.size - sent,
   }
 }
 
@@ -170,7 +211,8 @@ fn candidate(db: State, progress: Progress, source: Readable) -> Candidate {
 
 fn suggestion(db: State, _user: User, _reader: Progress, chosen: Candidate) -> Suggestion {
   claim result.entry_id == chosen.source.id
-  claim if is_candidate(db, _user, _reader, chosen) {
+  claim if is_candidate(db, _user, _reader, chosen)
+      and is_suggested(db, _user, _reader, chosen.source.id) {
     todo_promises.is_true_suggestion(db, _user, _reader, result)
   }
 
@@ -184,24 +226,87 @@ fn suggestion(db: State, _user: User, _reader: Progress, chosen: Candidate) -> S
   }
 }
 
+// The harm that mustn't happen: a screen that says one thing twice. This compares just the words
+// and days that the two queries send.
+pub proof fn nothing_is_shown_twice(
+  db: State,
+  user: User,
+  reader: Progress,
+  count: Int,
+  sent: Suggested,
+  list: [Listed],
+) {
+  require are_first_suggestions(db, user, reader, count, sent),
+    todo_promises.is_whole_list(db, user, reader, list)
+  claim sent.first.all_distinct(it => gist_of(it.deadline.task, it.deadline.timing))
+  claim every it in sent.first {
+    every listed in list {
+      gist_of_listed(listed) != gist_of(it.deadline.task, it.deadline.timing)
+    }
+  }
+
+  prove every it in sent.first {
+    is_suggested(db, user, reader, it.entry_id)
+      and gist_of_entry(db, user, it.entry_id) == gist_of(it.deadline.task, it.deadline.timing)
+  }
+
+  prove every j in 0..sent.first.size {
+    every i in 0..j {
+      gist_of_entry(db, user, sent.first[i].entry_id)
+        != gist_of_entry(db, user, sent.first[j].entry_id)
+    }
+  }
+
+  prove every listed in list {
+    any todo in access.list_of(db, user.id) {
+      todo_promises.gist_of_todo(db, user, todo) == gist_of_listed(listed)
+    }
+  }
+
+  prove every it in sent.first {
+    gist_of(it.deadline.task, it.deadline.timing) is some(gist) and not is_known(db, user, gist)
+  }
+}
+
 // ## Steps in the proof
 
 spec fn are_all_candidates(db: State, user: User, reader: Progress, near: [Candidate]) -> Bool {
   opaque
   (every it in near { is_candidate(db, user, reader, it) })
     and near.all_distinct(it => it.source.id)
-    and near.size
-      == access.all_readable(db, user).count(found => is_suggestible(db, user, reader, found.id))
     and (every id: Text {
       if is_suggestible(db, user, reader, id) {
         any it in near { it.source.id == id }
       }
     })
-    and every j in 0..near.size {
-      every i in 0..j {
-        may_precede(db, user, reader, near[i].source.id, near[j].source.id)
+    and are_in_order(db, user, reader, near)
+}
+
+spec fn are_all_suggested(db: State, user: User, reader: Progress, kept: [Candidate]) -> Bool {
+  opaque
+  (every it in kept {
+    is_candidate(db, user, reader, it) and is_suggested(db, user, reader, it.source.id)
+  })
+    and kept.size
+      == access.all_readable(db, user).count(found => is_suggested(db, user, reader, found.id))
+    and (every id: Text {
+      if is_suggested(db, user, reader, id) {
+        any it in kept { it.source.id == id }
       }
+    })
+    and are_in_order(db, user, reader, kept)
+}
+
+spec fn are_in_order(db: State, user: User, reader: Progress, near: [Candidate]) -> Bool {
+  every j in 0..near.size {
+    every i in 0..j {
+      may_precede(db, user, reader, near[i].source.id, near[j].source.id)
     }
+  }
+}
+
+spec fn is_among(db: State, user: User, near: [Candidate], gist: Gist) -> Bool {
+  any it in near { gist_of_entry(db, user, it.source.id) == gist }
 }
 
 spec fn is_candidate(db: State, user: User, reader: Progress, it: Candidate) -> Bool {
@@ -225,4 +330,63 @@ proof fn sorted_pair_is_in_order(
   require (a.due.date.day_number(), -a.thanks, a.source.id[..])
     <= (b.due.date.day_number(), -b.thanks, b.source.id[..])
   claim may_precede(db, user, reader, a.source.id, b.source.id)
+}
+
+proof fn first_is_suggested(
+  db: State,
+  user: User,
+  reader: Progress,
+  near: [Candidate],
+  at: Int,
+  gist: Gist,
+) {
+  require are_all_candidates(db, user, reader, near), 0 <= at < near.size
+  require gist_of_entry(db, user, near[at].source.id) == gist
+  claim is_suggested(db, user, reader, near[at].source.id)
+    == not (is_known(db, user, gist) or is_among(db, user, near[..at], gist))
+
+  prove every i in 0..near.size {
+    may_precede(db, user, reader, near[i].source.id, near[at].source.id) == (i < at)
+  }
+}
+
+proof fn filter_keeps_the_suggested(
+  db: State,
+  user: User,
+  reader: Progress,
+  near: [Candidate],
+  kept: [Candidate],
+) {
+  require are_all_candidates(db, user, reader, near)
+  require identical(kept, near.filter(it => is_suggested(db, user, reader, it.source.id)))
+  claim are_all_suggested(db, user, reader, kept)
+
+  all = access.all_readable(db, user).filter(found => is_suggested(db, user, reader, found.id))
+  prove are_in_order(db, user, reader, kept)
+  prove every id: Text {
+    if is_suggested(db, user, reader, id) {
+      (any it in kept { it.source.id == id }) and any found in all { found.id == id }
+    }
+  }
+
+  pigeonhole(kept, it => it.source.id, all.map(found => found.id))
+  pigeonhole(all, found => found.id, kept.map(it => it.source.id))
+}
+
+proof fn one_copy_is_suggested(db: State, user: User, reader: Progress, near: [Candidate]) {
+  require are_all_candidates(db, user, reader, near)
+  require every it in near { gist_of_entry(db, user, it.source.id) is not none }
+  claim todo_promises.loses_no_deadline(db, user, reader)
+
+  prove every it in near {
+    gist_of_entry(db, user, it.source.id) is some(gist)
+      and (is_known(db, user, gist) or any shown: Text {
+        is_suggested(db, user, reader, shown) and gist_of_entry(db, user, shown) == gist
+      })
+  } by {
+    if gist_of_entry(db, user, it.source.id) is some(gist)
+        and near.find_where(other => gist_of_entry(db, user, other.source.id) == gist) is some(at) {
+      first_is_suggested(db, user, reader, near, at, gist)
+    }
+  }
 }

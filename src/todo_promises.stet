@@ -1,9 +1,12 @@
 // The words that the claims about to-dos and suggestions use. They're written from NOTES.md, in
 // terms of what's saved. None of this runs, so keep it apart from the code that it judges.
+import text_search
+import unicode
 import server/backend { User }
 import ../share/deadlines { Deadline, Due, Timing }
 import ../share/progress { Progress }
 import ./access { may_read, saved }
+import ./gist { Gist }
 import ./state { State, Todo }
 import ./suggestions { Suggested, Suggestion }
 import ./todo_list { About, Listed }
@@ -86,8 +89,53 @@ pub spec fn describes(db: State, user: User, reader: Progress, about: About, tod
   }
 }
 
+// ## Deadlines that are the same
+
+// That this ignores just case, accents and extra spaces is only tested. It's optional because a
+// proof doesn't know that these calls return.
+fn plain_wording(task: Str) -> Text? { unicode.words(text_search.fold(task)).join(" ") }
+
+pub spec fn gist_of(task: Str, timing: Timing) -> Gist? {
+  opaque
+  wording = try plain_wording(task)
+  Gist { wording, milestone: timing.milestone, days_after: signed_days(timing) }
+}
+
+// What the entry says now, if it's on the user's timeline.
+pub spec fn gist_of_entry(db: State, user: User, entry_id: Str) -> Gist? {
+  opaque
+  deadline = try deadline_of(db, user, entry_id)
+  gist_of(deadline.task, deadline.timing)
+}
+
+pub spec fn gist_of_todo(db: State, user: User, todo: Todo) -> Gist? {
+  opaque
+  match todo.source {
+    :own(task) => gist_of(task, todo.timing)
+    :entry(id) => gist_of((try deadline_of(db, user, id)).task, todo.timing)
+  }
+}
+
+// The same, from what the user is sent.
+pub spec fn gist_of_listed(listed: Listed) -> Gist? {
+  match listed.about {
+    :own(task) => gist_of(task, listed.timing)
+    :advice(advice) => gist_of(advice.task, listed.timing)
+    :unavailable => none
+  }
+}
+
+// The user has added or dismissed an entry that says this, or has it on their list.
+pub spec fn is_known(db: State, user: User, gist: Gist) -> Bool {
+  opaque
+  (any id: Text {
+    db.considered.row((user.id, id)) is not none and gist_of_entry(db, user, id) == gist
+  }) or any todo in access.list_of(db, user.id) { gist_of_todo(db, user, todo) == gist }
+}
+
 // ## Suggestions
 
+// It would be suggested if nothing else were the same.
 pub spec fn is_suggestible(db: State, user: User, reader: Progress, entry_id: Str) -> Bool {
   opaque
   deadline = deadline_of(db, user, entry_id) else return false
@@ -99,9 +147,20 @@ pub spec fn is_suggestible(db: State, user: User, reader: Progress, entry_id: St
     and db.considered.row((user.id, entry_id)) is none
 }
 
+// It isn't known, and is the first of those that are the same.
+pub spec fn is_suggested(db: State, user: User, reader: Progress, entry_id: Str) -> Bool {
+  opaque
+  gist = gist_of_entry(db, user, entry_id) else return false
+  is_suggestible(db, user, reader, entry_id) and not is_known(db, user, gist) and every id: Text {
+    if is_suggestible(db, user, reader, id) and gist_of_entry(db, user, id) == gist {
+      not may_precede(db, user, reader, id, entry_id)
+    }
+  }
+}
+
 pub spec fn is_true_suggestion(db: State, user: User, reader: Progress, sent: Suggestion) -> Bool {
   opaque
-  is_suggestible(db, user, reader, sent.entry_id)
+  is_suggested(db, user, reader, sent.entry_id)
     and deadline_of(db, user, sent.entry_id) == sent.deadline
     and saved(db, sent.entry_id)?.entry.writing.title == sent.title
     and is_due(reader, sent.deadline.timing, sent.due)
@@ -129,7 +188,7 @@ pub spec fn are_first_suggestions(
 ) -> Bool {
   opaque
   first = sent.first
-  total = access.all_readable(db, user).count(found => is_suggestible(db, user, reader, found.id))
+  total = access.all_readable(db, user).count(found => is_suggested(db, user, reader, found.id))
   first.size == min(count, total)
     and sent.more == total - first.size
     and (every j in 0..first.size {
@@ -138,8 +197,21 @@ pub spec fn are_first_suggestions(
       }
     })
     and every id: Text {
-      if is_suggestible(db, user, reader, id) and first.all(it => it.entry_id != id) {
+      if is_suggested(db, user, reader, id) and first.all(it => it.entry_id != id) {
         every it in first { may_precede(db, user, reader, it.entry_id, id) }
       }
     }
+}
+
+// No deadline is lost among its copies. Unless the user knows of it, one of them is suggested.
+pub spec fn loses_no_deadline(db: State, user: User, reader: Progress) -> Bool {
+  opaque
+  every id: Text {
+    if is_suggestible(db, user, reader, id) {
+      gist_of_entry(db, user, id) is some(gist)
+        and (is_known(db, user, gist) or any shown: Text {
+          is_suggested(db, user, reader, shown) and gist_of_entry(db, user, shown) == gist
+        })
+    }
+  }
 }
