@@ -3,11 +3,13 @@
 A shared diary for employees who are moving to Canada. Each records six milestones, actual or planned, and writes dated entries. The app stretches everyone's entries to fit the reader's own dates, so that what someone wrote halfway through a 40-day wait for a permit turns up halfway through your 120. An entry can also have a deadline, such as "30 days after applying". That isn't stretched, but counted from your own milestone.
 
 - **Today** shows what others wrote at your stage, and what's coming next, under your most pressing to-dos and suggestions.
-- **To do** is your private list, of deadlines from entries and to-dos of your own. It also suggests other people's deadlines that are near.
+- **To do** is your private list, of deadlines from entries and to-dos of your own. It also suggests other people's deadlines that are near, each only once.
 - **Timeline** has every entry on your dates, to search and filter.
 - **Movers** compares how long each stage took, and draws how one move is stretched onto yours.
 - **My diary** is where you write. An entry can be shared, kept private or withdrawn.
 - **Review** is where coordinators go through readers' reports and mark advice as outdated. Their own entries are left to other staff.
+
+Two deadlines are the same if they have the same milestone, days and task, ignoring case, accents and extra spaces. As in a search, different ways to type one character match too, such as ’ and ', or ß and ss. **Any other wording is a different deadline,** so "Give biometrics", "Give biometrics." and "Give your biometrics" are all suggested.
 
 ## Starting it
 It's written in Stet, and needs Node 22.15 or later.
@@ -36,9 +38,11 @@ A reader is proved to be in the stage that they last said they'd reached, whatev
 - A list has just its owner's to-dos, by due date and in the right groups. Each is due exactly its saved number of days from the owner's own milestone, and is estimated until that's reached.
 - A due date depends only on the time, and on its owner's list, diary, entries and clock, which nobody else can change.
 - A to-do from an entry has that entry's present task and title, and offers a new date just if its milestone or days differ. If the entry is off the timeline or has no deadline, the to-do says nothing of it.
-- Each suggestion is someone else's deadline from the timeline, within the 7 and 30 days, for the right province, and not recorded as added or dismissed. They go by due date, thanks and id. Any that's left out comes after them, and is counted.
+- Each suggestion is someone else's deadline from the timeline, within the 7 and 30 days, for the right province, and not recorded as added or dismissed. They go by due date, thanks and id.
+- No two suggestions are the same, and none is the same as a to-do as the list shows it, or as the present deadline of an entry on the timeline that was added or dismissed.
+- Any other deadline that meets those rules is left out only if the same one comes before it. Otherwise it's sent, or comes after those that are and is counted as "more", which counts nothing else.
 
-The writer's name, the order of to-dos that are due on one day, Today's choice of five, and the due date on a card, which the page works out, are only tested.
+Those proofs compare tasks once Stet's libraries have taken out case, accents and extra spaces. That they take out the right things is only tested. The writer's name, the order of to-dos that are due on one day, Today's choice of five, and the due date on a card, which the page works out, are only tested too.
 
 **Secrets.** It's proved that the replies for Today, To do, Timeline, Movers, a mover's page and an entry's own page don't depend on what a hidden entry says, on whether it exists, on the diary of someone who shares nothing, or on what anyone else has on their list or has dismissed. That covers counts, order, searches and refusals. It doesn't cover how long a reply takes, or the marks, thanks and reports on a hidden entry. That nothing else in a reply gives away someone's report is only tested.
 
@@ -65,13 +69,13 @@ Of today's mutations, it's also proved that:
 - Ticking, editing, removing, taking a new date and giving a to-do one's own task each change just that, in just that to-do. One that isn't on the caller's list gets the same refusal, whether or not it's someone else's.
 - Anyone with dates and fewer than 200 to-dos can write one, and anyone can tick their own. That the other changes are accepted, and that a to-do only takes one's own words while its advice is gone, is only tested.
 
-That a diary's milestones are in order, the limits on a task and its days, and a list's 200 are checked at run time, by their types. Races on one entry are tested against a model, in about 700 simulated runs, and in all 840 orders of any four of the seven things that people can do to it. Four races on one list are each tested in a few orders.
+That a diary's milestones are in order, the limits on a task and its days, and a list's 200 are checked at run time, by their types. Races on one entry are tested against a model, in about 700 simulated runs, and in all 840 orders of any four of the seven things that people can do to it. Five races on one list are each tested in a few orders.
 
 ## How much it holds
-Each timeline is worked out from all the entries, and again every few seconds while it's on a screen. With 10,000 of the largest entries, that took 15 to 30 ms, and a search took 500 ms (test/large.mjs). With 120,000 short ones it took 325 ms. Suggestions are worked out in the same way, and take a little less. A full to-do list takes under 10 ms. Each deadline that someone adds or dismisses leaves a small row, which stays even if its entry is deleted. At 160,000, Today and Review failed for everyone, at the server's limit on one request's memory. About 70 full diaries could do that, so choose "Invitation only" for a server that strangers can reach.
+Each timeline is worked out from all the entries, and again every few seconds while it's on a screen. With 10,000 of the largest entries, that took 15 to 30 ms, and a search took 500 ms (test/large.mjs). With 120,000 short ones it took 325 ms. Suggestions are worked out in the same way, and then compared. They took 25 ms for 10,000 short tasks, 60 ms for 10,000 of the longest, and under 300 ms for 140,000 short ones. A full to-do list takes under 10 ms. Each deadline that someone adds or dismisses leaves a small row, which stays even if its entry is deleted. At 160,000, Today and Review failed for everyone, at the server's limit on one request's memory. About 70 full diaries could do that, so choose "Invitation only" for a server that strangers can reach.
 
 ## Reading the code
-NOTES.md has the rules. share/stretch.stet does the stretching, src/line_up.stet the ordering, and src/cards.stet builds a reader's timeline. src/state.stet has the saved data and its rules, and src/access.stet says who may see what. share/deadlines.stet works out a due date, src/todos.stet changes a list, and src/todo_list.stet and src/suggestions.stet show it. The screens are in site/src/. Each query has its claims at its top, src/promises.stet and src/todo_promises.stet define the words that they use, and src/privacy.stet has those about secrets.
+NOTES.md has the rules. share/stretch.stet does the stretching, src/line_up.stet the ordering, and src/cards.stet builds a reader's timeline. src/state.stet has the saved data and its rules, and src/access.stet says who may see what. share/deadlines.stet works out a due date, src/todos.stet changes a list, and src/todo_list.stet and src/suggestions.stet show it. src/gist.stet says when two deadlines are the same. The screens are in site/src/. Each query has its claims at its top, src/promises.stet and src/todo_promises.stet define the words that they use, and src/privacy.stet has those about secrets.
 
 The page uses Stet's look, data table, pagination, tabs, menus, dialogs, toasts, tooltips and drafts. It leaves out these parts:
 - combobox, since its longest list has 13 provinces, and a select does for that.

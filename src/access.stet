@@ -173,7 +173,8 @@ pub fn unconsidered_entries(db: State, user: User) -> List<Readable> {
   entries
 }
 
-// The rest of their timeline. An entry that has left it isn't here, whatever they did with it.
+// Those on the user's timeline that they have added or dismissed. One that has left it isn't here,
+// since the suggestions that it held back would give away its words.
 pub spec fn all_considered(db: State, user: User) -> List<Readable> {
   all_readable(db, user).filter(found => db.considered.row((user.id, found.id)) is not none)
 }

@@ -13,7 +13,7 @@ import ./gist { Gist }
 import ./state { State }
 import ./todo_list { Listed }
 import ./todo_promises {
-  are_first_suggestions, gist_of, gist_of_listed, gist_of_entry, is_known, is_suggested,
+  are_first_suggestions, gist_of, gist_of_entry, gist_of_listed, is_known, is_suggested,
   is_suggestible, may_precede,
 }
 
