@@ -72,10 +72,17 @@ test "the longest word in every field fits every screen, dialog and tip" with sc
       if path is "/" | "/todo" { expect tab.texts(css(".suggestions .task")) == [word(120)] }
     }
 
-    tab.hover(css("figure circle:last-child"))
+    // A scroll hides a tip, and if `hover` has to scroll, that event can come after the pointer's.
+    // So the window is made tall enough to show the dot.
+    dot = css("figure circle:last-child")
+    tab.resize(width, 1_600)
+    expect tab.bounding_boxes(dot).all(box => box.y >= 0.0 and box.y + box.height <= 1_600.0)
+    tab.hover(dot)
     wait(1s)
     expect tab.texts(css("[role=tooltip]")) == [word(120)]
     expect_to_fit(tab, width)
+
+    tab.resize(width, 800)
     tab.click("Report {word(120)} as out of date")
     expect_to_fit(tab, width)
     tab.click("Cancel")
