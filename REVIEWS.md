@@ -26,3 +26,31 @@ Each of these was seen, and each follows README.md or NOTES.md.
 
 ### What's called proved
 In a copy, four slips left the claims in their files proved: a rename that keeps the old name, an edit that leaves a to-do as it was, a removal that forgets that the deadline was ever added, and a My diary that calls every entry private. The program has none of them, and README.md now says that those parts are only tested.
+
+## 2027-01-09, a second review, of commit 7019b7f
+One small bug, in how right-to-left text is shown. This review looked where the first didn't: the built page in a real Chromium, mail, invitations and the data folder. The first review's bug wasn't tried again, and the code hasn't changed since. Dates here are by the real clock, on 2027-01-09.
+
+### Bug: in Arabic or Hebrew, a move is shown backward, and an entry's words are out of order
+- **Input:** Ann is moving from "دبي" (Dubai) to "تورونتو" (Toronto). She shares an entry whose text is the line below, which means "First book a VFS appointment, then send the passport". Cy opens Timeline and Movers in Chromium.
+
+      أولا احجز موعد VFS ثم أرسل جواز السفر
+
+- **Right answer:** the arrow points from Dubai to Toronto, and the sentence starts at its right end, with "First". The app takes places and entries in any script, for people who are moving from anywhere, and advice about Canada will often have a Latin name in it.
+- **What it did:** on her card and on Movers, the arrow points from Toronto to Dubai. Tel Aviv and Toronto in Hebrew are reversed too. Her sentence's halves change places around "VFS", so from the right it reads "then send the passport VFS first book an appointment". On Movers, "1 entry" is split, with the whole route between "1" and "entry".
+
+### For the owner to decide
+Each of these was seen.
+1. **A private entry's words can stay in the browser after signing out.** Ann opens a private entry, adds to its text, and signs out without saving. The browser's local storage still has the whole saved text and the new one, in plain words. An unsent new entry was still there after someone else had signed in. No screen shows them to that person, but the browser's developer tools would. That keeps Ann's draft for her, but it's an exception to rule 5 that neither README.md nor NOTES.md gives. Should signing out erase drafts, for shared computers?
+2. **A disabled admin can come back by an invitation that they sent.** An admin invites their own second address as an admin, and is then disabled. The link still works, and that account is an admin. A coordinator can come back as a mover in the same way, even with "Invitation only". People doesn't say who invited whom. Also, a coordinator can enable a mover whom an admin disabled. Should disabling someone end the invitations that they sent?
+3. **A late permit hides the advice for before arrival.** Cy planned the permit for November 1, arrival for December 1 and a home for January 1, and is still waiting. Arrival counts as tomorrow, so a to-do for 14 days before it is already overdue, and Ann's "Book the shippers", 21 days before it, is too old to be suggested. When Cy presses "I've got my permit", arrival and the home are both saved as planned for today. Today then says that the next milestone "should come today", and drops its advice to update the dates. This follows NOTES.md. Should later plans keep their distance from a late milestone?
+4. **Discard doesn't stop a Share that's waiting.** With no network, Ann presses "Share with other movers", and six seconds later "Discard". The form stays as it was, and still says "Waiting for the server". When the network returns, the entry is published. "Keep it private" doesn't stop it either, but the page then says that the press didn't count. After 35 seconds offline, Discard works and nothing is published. Should Discard say that it's too late?
+
+### What was tried, and was right
+- **Presses in Chromium:** double clicks and double taps on a tick, "Not for me" and Withdraw, and Enter held down on the last two. Each acted once.
+- **Forms:** a draft of the dates after a milestone was reached, two tabs writing at once, an edit to a private entry that's shared while it's invalid or offline, clearing a deadline or its province, an entry revised under a coordinator's form, and someone else signing in over an ended session. In scenes, a new entry's date was right past midnight, and in the next day's draft.
+- **Screens:** 320 pixels wide, six browser languages, opening the app in a new time zone, overdue and empty stages, malformed addresses, a search with `+ & % #`, and deciding the only entry on Review's last page.
+- **Mail and accounts:** a relay that refuses or defers some addresses among good ones, three forms of SITE_URL, the link of a disabled or deleted invitee, a coordinator changing an admin's invitation, and ADMIN_EMAIL naming a mover or an invitee.
+- **The data folder:** the server refused to start with its log cut short, changed by a bit or missing, or with another server on it. A deleted entry's words were still in the log when the server stopped, and gone after a restart.
+- **Size:** with 2,000 entries of 1,500 characters, My diary opened in 2 seconds and a mover's page in 3. With 10,000, and 200 callers asking for Today every two seconds, none failed or took over 0.1 seconds.
+
+Backups weren't tried, since this machine lacks the tool that `stet deploy docker` needs.
