@@ -27,6 +27,7 @@ The rules:
 15. A list and its suggestions give away nothing of an entry that's off their owner's timeline, beyond the milestone and days that they'd added.
 16. No two of a mover's suggestions are the same, and none is the same as a to-do on their list.
 17. A deadline that could be suggested is only left out because the same one comes before it, is in an entry that they've added or dismissed, or is on their list.
+18. Nobody gets in by an invitation whose last sender was disabled or demoted before it was accepted, unless it was sent before senders were saved.
 
 ## Other rules
 - There are six milestones, in a fixed order, and two may fall on one day.
@@ -50,6 +51,7 @@ The rules:
 - A report that's being typed stays open if its card, or its mover's page, goes. Leaving the screen closes it.
 - Staff can't remove an entry. Words that are posted again are a new entry, with no mark.
 - A server starts by letting anyone with an email address join. While it's by invitation only, no code to join is mailed or accepted, even one that was asked for earlier. A code that hasn't expired works again if joining is reopened.
+- Disabling or demoting someone deletes every unaccepted invitation that they were the last to send, and enabling them brings none back. Changing an invitee's role, or their asking for another link, doesn't change who sent it.
 - A name isn't blank, and has up to 100 characters. A new one shows wherever the old one did, even on earlier marks and reports.
 
 Deadlines and to-dos:

@@ -18,7 +18,7 @@ It's written in Stet, and needs Node 22.15 or later.
     stet test --scripts    # runs the tests, and then the built server
     stet prove             # proves the claims
 
-It starts with no settings and no data, and anyone can join. To have an admin, set ADMIN_EMAIL and ADMIN_PASSWORD. Under People, in the account menu, the admin can make joining by invitation only, make coordinators, and demote or disable other admins. Anyone can change their own name under Your account.
+It starts with no settings and no data, and anyone can join. To have an admin, set ADMIN_EMAIL and ADMIN_PASSWORD. Under People, in the account menu, the admin can make joining by invitation only, make coordinators, and demote or disable other admins. Demoting or disabling someone deletes the invitations of theirs that are still waiting. Anyone can change their own name under Your account.
 
 ## What's proved, and what's only tested
 The proofs are about the server: what it saves, and what it sends. They take Stet's store and sign-in on trust, and say nothing of a call that panics or runs out of memory. **All of the page is only tested,** including how it reports a device's clock. Given that report, each person's "today" is proved to turn at their own midnight.
@@ -64,6 +64,7 @@ That doesn't cover how long a reply takes, or the marks, thanks and reports on a
 - Only a coordinator or an admin marks an entry as outdated. The mark stays until one of them lifts it, or the entry is deleted.
 - Nobody marks their own entry, lifts its mark or dismisses its reports, whatever their role. In Review, this rests on a check of who is calling, which is made on every call.
 - Only an admin changes who may join. While it's by invitation only, only staff can add a new person's name. That nobody gets an account without a name, that no code is mailed, and that the choice survives a restart are only tested.
+- Only staff are saved as an invitation's sender, each in their own name, and that's only forgotten along with the invitee's name. That every invitation saves its sender, and ends when they're disabled or demoted, is only tested, against a model and in races.
 - Nobody thanks or reports in another's name, and a deleted entry leaves no mark, thanks or report behind.
 - No diary grows past 2,000 entries.
 - No entry or reached milestone is given a date that's still to come in every time zone.

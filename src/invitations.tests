@@ -75,6 +75,18 @@ test "demoting someone ends their invitations, but not one that another has sent
   })
 }
 
+test "an invitation ends with its sender even if the invitee has been disabled or promoted"
+    with scenarios {
+  play(() => {
+    (admin, (kim, kim_id)) = (signed_in("admin"), invited("kim", :coordinator))
+    for name in ["flo", "gus"] { _ = invite(kim, name) }
+    admin.send(Server.people.set_disabled(id_of(admin, "flo"), true))
+    admin.send(Server.people.set_role(id_of(admin, "gus"), :admin))
+    admin.send(Server.people.set_disabled(kim_id, true))
+    expect names(admin) == ["Admin", "kim"]
+  })
+}
+
 // ## Any history
 
 type Sender = max | kim

@@ -21,6 +21,12 @@ fn State.newcomers_are_invited(self, before: State, tx: saved_state.Tx) -> Bool 
     or @names.all_changes(before.names, (_, old_name, _) => old_name is not none)
 }
 
+fn State.inviters_are_true(self, before: State, tx: saved_state.Tx) -> Bool {
+  @inviters.all_changes(before.inviters, (id, _, inviter_id) => {
+    is_coordinator(tx) and (inviter_id == tx.user_id or (inviter_id is none and not @names.has(id)))
+  })
+}
+
 fn State.only_own_clock(self, before: State, tx: saved_state.Tx) -> Bool {
   @utc_offsets.all_changes(before.utc_offsets, (id, _, _) => id == tx.user_id)
 }

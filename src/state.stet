@@ -63,6 +63,12 @@ pub data TodoList { todos: List<Todo> } where todos.size <= most_todos
 // Whether people can create their own accounts, or staff have to invite each of them.
 pub type Joining = anyone | invitation_only
 
+pub data InviterIndexes { inviter: store.Index<Text> }
+
+pub InviterIndexes is store.Indexes<Text, Text> {
+  fn add_keys(edit self, _invitee_id: Text, inviter_id: Text) { @inviter.add(inviter_id) }
+}
+
 pub type State {
   pub joining: Joining = :anyone,
 
@@ -79,6 +85,9 @@ pub type State {
   // The entries whose deadlines a reader has ever added or dismissed, by reader and entry id. These
   // outlast their entries, since only that reader may change them.
   pub considered: store.Table<(Text, Text), Moment> = store.Table(),
+
+  // The id of whoever last invited each person, by that person's id. It stays once they accept.
+  pub inviters: store.Table<Text, Text, store.InMemory, InviterIndexes> = store.Table(),
 }
 
 pub State is store.Tables
@@ -116,6 +125,7 @@ pub State is saved_state.Stored {
       thanks: _,
       todo_lists: _,
       considered: _,
+      inviters: _,
     } = after
 
     kept_diary = tx.keeps_rule(
@@ -161,6 +171,12 @@ pub State is saved_state.Stored {
       after.newcomers_are_invited(before, tx),
     )
     proved require kept_invitations
+
+    kept_inviters = tx.keeps_rule(
+      "staff invite in their own name, which stays until the invitee is removed",
+      after.inviters_are_true(before, tx),
+    )
+    proved require kept_inviters
 
     kept_clocks =
       tx.keeps_rule("nobody sets someone else's clock", after.only_own_clock(before, tx))

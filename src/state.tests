@@ -20,7 +20,7 @@ const sample_mark = Mark {
 
 // Returns whether the rules let `user_id` make this edit, starting from a State in which Ann and Bo
 // have diaries, and Ann has written two entries, of which one is marked outdated. Cy has thanked
-// for and reported that one, has dismissed the other, and has a to-do list.
+// for and reported that one, has dismissed the other, and has a to-do list. Max invited Bo.
 fn is_allowed(
   user_id: Str,
   role: Int = 0,
@@ -29,6 +29,7 @@ fn is_allowed(
 ) -> Bool {
   var before = State { joining }
   before.names.insert("bo", "Bo")
+  before.inviters.insert("bo", "max")
   before.diaries.insert("ann", Private("ann", sample_diary()))
   before.diaries.insert("bo", Private("bo", sample_diary()))
   before.entries.insert("1", entry_by("ann"))
@@ -67,6 +68,20 @@ test "while joining is by invitation only, only staff add people" {
     current => current.names.put("eve", "Eve"),
   )
   expect is_allowed("bo", joining: joining, current => current.names.put("bo", "Bob"))
+}
+
+test "staff invite in their own name, which stays until the invitee is removed" {
+  role = each(Role.all)
+  may = role is not :mover
+  expect is_allowed("kim", role.rank(), current => current.inviters.put("bo", "kim")) == may
+  expect not is_allowed("kim", role.rank(), current => current.inviters.put("bo", "ann"))
+  expect not is_allowed("max", role.rank(), current => current.inviters.remove("bo"))
+  is_removed = is_allowed("kim", role.rank(), current => {
+    current.names.remove("bo")
+    current.inviters.remove("bo")
+  })
+
+  expect is_removed == may
 }
 
 test "only its owner can change a diary or its dates" {
