@@ -52,3 +52,104 @@ test "private typing that comes back after the entry was shared takes a second S
     expect read_by(cy, id) == "Third words"
   })
 }
+
+// ## Any history
+
+// Sharing and withdrawing are done on another device.
+type Step = write | undo | share | withdraw | come_back(Way) | save | cancel
+type Way = reload | link | back | new_tab
+type Steps = List<Step> where it.size <= 10
+
+data Model {
+  saved: Text = "Old words",
+  typed: Text = "Old words",
+  is_shared: Bool = false,
+  is_typed_in_private: Bool = false,
+
+  // These two are about the screen that's open. Its last Save was refused while the entry was
+  // shared, and the entry has been shared or withdrawn under it since any Save.
+  is_warned: Bool = false,
+  has_changed: Bool = false,
+}
+
+fn Model.reopen(edit self) { (@is_warned, @has_changed) = (false, false) }
+
+fn Model.start_afresh(edit self) { (@typed, @is_typed_in_private) = (copy @saved, false) }
+
+fn come_back(tab: BrowserTab, way: Way, ann: TestClient, id: Text) -> BrowserTab {
+  match way {
+    :reload => tab.reload()
+    :link | :back => {
+      tab.click("My diary")
+      if way is :link { tab.click("Edit P") } else { tab.back() }
+    }
+    :new_tab => {
+      tab.close()
+      return ann.open_tab("/diary/{id}")
+    }
+  }
+
+  tab
+}
+
+test "Save publishes private typing only after refusing it, and other typing at once" (steps: Steps)
+    with scenarios, test_tabs {
+  set_time_limit(3m)
+  last_way = each(Way.all)
+  play(() => {
+    (ann, _, _) = ann_cy_and_bo()
+    id = write_p(ann)
+    var tab = ann.open_tab("/diary/{id}"), model = Model {}
+    first: List<Step> = [:write]
+    last: List<Step> = [:share, :come_back(last_way), :save, :save]
+    for i, step in first + steps + last {
+      match step {
+        :write => {
+          model.typed = "Words {i}"
+          tab.type("Your entry", model.typed)
+          if not model.is_shared { (model.is_typed_in_private, model.is_warned) = (true, false) }
+        }
+        :undo => {
+          model.start_afresh()
+          tab.type("Your entry", model.typed)
+        }
+        :share | :withdraw => if model.is_shared != (step is :share) {
+          if model.is_shared {
+            ann.send(Server.entries.withdraw(id))
+          } else {
+            ann.send(Server.entries.share(as_seen(ann, id)))
+          }
+
+          wait(2s)
+          (model.is_shared, model.has_changed) = (step is :share, true)
+        }
+        :come_back(way) => {
+          tab = come_back(tab, way, ann, id)
+          model.reopen()
+        }
+        :save => {
+          is_unwarned = model.is_shared and model.is_typed_in_private and not model.is_warned
+          tab.click("Save")
+          expect is_refused(tab) == (is_unwarned or model.has_changed)
+          if is_refused(tab) {
+            (model.is_warned, model.has_changed) = (model.is_shared, false)
+          } else {
+            model.saved = copy model.typed
+            model.start_afresh()
+            model.reopen()
+            tab.click("Edit P")
+          }
+        }
+        :cancel => {
+          tab.click("Cancel")
+          tab.click("Edit P")
+          model.start_afresh()
+          model.reopen()
+        }
+      }
+
+      expect ann.send(Server.entries.one(id)).writing.body == model.saved
+      expect tab.value("Your entry") == model.typed
+    }
+  })
+}
