@@ -75,7 +75,7 @@ That doesn't cover how long a reply takes, or the marks, thanks and reports on a
 - Withdrawing or marking an entry hides it from every other mover, and lifting a mark shows it again.
 - Changing your name changes nobody else's.
 - Editing never shares an entry, and neither editing nor sharing lifts a mark.
-- An edit from a screen that calls the entry private is never saved into one that's shared. **That doesn't protect an unsaved edit that comes back after the entry has been shared,** as after a reload (REVIEWS.md).
+- An edit from a screen that calls the entry private is never saved into one that's shared. Nor is one that the page has stamped as typed in private, unless the page says that its writer has been warned. That the page stamps the right drafts, keeps the stamp however they come back, and says so only after a refusal, is only tested, against a model.
 - Adding a deadline saves the milestone and days that were seen, and leaves the list as it was if that entry is on it already. Adding or dismissing an entry that's off the timeline is refused as if it didn't exist.
 - Ticking, editing or removing a to-do, taking its new date or giving it one's own task changes nothing else on the list. One that isn't on the caller's list gets the same refusal, whether or not it's someone else's.
 - Anyone with dates and fewer than 200 to-dos can write one, and anyone can tick their own.

@@ -8,7 +8,7 @@ import ./account { joined, signed_in }
 import ./diary
 import ./diary { Details, set_dates }
 import ./entries
-import ./entries { as_seen, write }
+import ./entries { as_seen, editing, Rewrite, write }
 import ./entry_deadlines { advise, after_applying, deadline_of, fingerprints, set_deadline }
 import ./main { play }
 import ./movers
@@ -182,7 +182,7 @@ test "a to-do gives away nothing of an entry that has left the timeline" with sc
     _ = worlds.secretly_either(
       owner: ann,
       outsiders: [cy],
-      () => ann.post_call(Server.entries.update(id, Seen.of(true), Edit.of(was, now))),
+      () => ann.post_call(editing(id, true, was, now)),
       () => ann.post_call(Server.entries.delete(seen)),
     )
   })
@@ -201,11 +201,12 @@ test "suggestions don't give away what a dismissed entry says once it's hidden" 
     cy.send(Server.suggestions.dismiss(id))
     ann.send(Server.entries.withdraw(id))
     seen = as_seen(ann, id)
-    change = Edit.of(seen.value.writing, Writing { ..seen.value.writing, deadline: second })
+    change =
+      editing(id, false, seen.value.writing, Writing { ..seen.value.writing, deadline: second })
     _ = worlds.secretly_either(
       owner: ann,
       outsiders: [cy],
-      () => ann.post_call(Server.entries.update(id, Seen.of(false), change)),
+      () => ann.post_call(change),
       () => ann.post_call(Server.entries.delete(seen)),
     )
   })
@@ -261,12 +262,8 @@ fn follow_advice(reader: TestClient, writer: TestClient) {
   set_deadline(writer, gone, none)
 }
 
-fn rewriting(id: Text, date: Str, title: Str) -> calls.ExportCall<Writing> {
-  Server.entries.update(
-    id,
-    Seen.of(true),
-    Edit.of(writing_of("2026-09-10", "Photos"), writing_of(date, title)),
-  )
+fn rewriting(id: Text, date: Str, title: Str) -> calls.ExportCall<Rewrite> {
+  editing(id, true, writing_of("2026-09-10", "Photos"), writing_of(date, title))
 }
 
 // ## The access test's users
@@ -287,6 +284,12 @@ fn set_up_users(name: Str) -> Customer {
   for who in [copy user, copy leaver] {
     _ = write(active(who, origin: name), "2026-09-10", "A secret of {name}", is_shared: false)
   }
+
+  stamped = Edit.of(
+    Rewrite { writing: writing_of("2026-09-12", "Fees") },
+    Rewrite { writing: writing_of("2026-09-12", "New fees"), private_stamp: 7 },
+  )
+  _ = user.send(Server.entries.update(write(user, "2026-09-12", "Fees"), Seen.of(true), 7, stamped))
 
   shared_id = write(leaver, "2026-09-11", "Photos")
   user.send(Server.responses.set_helped(shared_id, true))

@@ -15,6 +15,10 @@ pub data Outdated { reason: Text, is_revised: Bool }
 // An entry, with what others have said about it.
 pub data Listed { entry: OwnEntry, outdated: Outdated?, thanks: Int }
 
+// An entry's words, as its Edit form has them. That form's draft can outlast its screen, so the
+// page gives it a new `private_stamp` whenever it's typed in while the entry is private.
+pub data Rewrite { writing: Writing, private_stamp: Int? = none }
+
 // Gives the newest first.
 export query mine(user: User, db: State) -> List<Listed> {
   claim succeeds and every id: Text {
@@ -67,22 +71,33 @@ export mutation add(
     fail calls.invalid("A diary holds up to {limit} entries. Delete one to make room.")
   }
 
-  check_date(writing, clock.today_for(db, user.id, tx.now))
+  check_date(writing, clock.today_for(db, user.id, tx.now), field: "date")
   id = tx.new_id()
   db.entries.insert(id, Private(user.id, Entry { writing: Frozen.of(writing), is_shared }))
   id
 }
 
-// `is_shared` is what the writer was told as they typed. It may have been shared on another device.
+// `is_shared` is what the writer's screen said. It may have been shared on another device.
+// `warned_of` is the stamp of a draft that the screen has already refused to publish.
 export mutation update(
   user: User,
   edit db: State,
   now: Now,
   id: Text,
   is_shared: Seen<Bool>,
-  change: Edit<Writing>,
-) -> Writing {
-  // Words that were typed as private are saved as private, so not even a coordinator can read them.
+  warned_of: Int?,
+  change: Edit<Rewrite>,
+) -> Rewrite {
+  // Words that were typed as private are saved as private, so not even a coordinator can read them,
+  // unless their writer has been warned.
+  claim if succeeds
+      and access.entry_of(old db, id) is some(was)
+      and change.over(Rewrite { writing: was.writing }) returns typed
+      and typed.private_stamp is some(stamp)
+      and warned_of != stamp {
+    access.is_hidden(db, id) and every staff: Staff { not access.may_review(db, staff, id) }
+  }
+
   claim if succeeds and not is_shared.value {
     access.is_hidden(db, id) and every staff: Staff { not access.may_review(db, staff, id) }
   }
@@ -90,19 +105,23 @@ export mutation update(
   // Editing never shares an entry or lifts its mark, even if its writer is a coordinator.
   claim access.entry_of(db, id)?.is_shared == access.entry_of(old db, id)?.is_shared
   claim identical(db.marks, old db.marks) and db.entries.differs_only_at(old db.entries, id)
-  claim if succeeds { access.entry_of(db, id)?.writing == result }
-  claim if succeeds and access.entry_of(old db, id)?.writing.date != result.date {
-    result.date <= clock.today_for(db, user.id, now)
+  claim if succeeds { access.entry_of(db, id)?.writing == result.writing }
+  claim if succeeds and access.entry_of(old db, id)?.writing.date != result.writing.date {
+    result.writing.date <= clock.today_for(db, user.id, now)
   }
 
   saved = access.own_entry(db, user, id)
-  if saved.is_shared { is_shared.check_unchanged(true) }
-  writing = change.over(saved.writing)
-  if writing == saved.writing.value { return writing }
-  if writing.date != saved.writing.date { check_date(writing, clock.today_for(db, user.id, now)) }
+  Rewrite { writing, private_stamp } = change.over(Rewrite { writing: saved.writing })
+  is_meant_for_others = is_shared.value and (private_stamp is none or private_stamp == warned_of)
+  if saved.is_shared { Seen.of(is_meant_for_others).check_unchanged(true) }
+  if writing == saved.writing.value { return Rewrite { writing } }
+  if writing.date != saved.writing.date {
+    check_date(writing, clock.today_for(db, user.id, now), field: "writing.date")
+  }
+
   revised = Entry { ..saved, writing: Frozen.of(writing), revision: saved.revision + 1 }
   db.entries.put(id, Private(user.id, revised))
-  writing
+  Rewrite { writing }
 }
 
 // This takes only an id, so that nothing can stand in the way of taking an entry back.
@@ -153,8 +172,8 @@ fn shown(id: Text, entry: Entry) -> OwnEntry {
   OwnEntry { id, writing: entry.writing, is_shared: entry.is_shared }
 }
 
-fn check_date(writing: Writing, today: time.Date) {
+fn check_date(writing: Writing, today: time.Date, field: Str) {
   if writing.date > today {
-    fail calls.invalid("An entry can't be dated in the future.", field: "date")
+    fail calls.invalid("An entry can't be dated in the future.", field: field)
   }
 }

@@ -23,10 +23,15 @@ pub fn as_seen(writer: TestClient, id: Text) -> Seen<OwnEntry> {
   Seen.of(writer.send(Server.entries.one(id)))
 }
 
+// The call that saves an edit, from a screen that says `is_shared`.
+pub fn editing(id: Text, is_shared: Bool, was: Writing, now: Writing) -> calls.ExportCall<Rewrite> {
+  change = Edit.of(Rewrite { writing: was }, Rewrite { writing: now })
+  Server.entries.update(id, Seen.of(is_shared), none, change)
+}
+
 pub fn retitle(writer: TestClient, id: Text, title: Str) {
   saved = writer.send(Server.entries.one(id))
-  change = Edit.of(saved.writing, Writing { ..saved.writing, title })
-  _ = writer.send(Server.entries.update(id, Seen.of(saved.is_shared), change))
+  _ = writer.send(editing(id, saved.is_shared, saved.writing, Writing { ..saved.writing, title }))
 }
 
 test "an entry is added once, even if it's sent again after the server is killed" with scenarios {
@@ -68,9 +73,8 @@ test "an entry needs a diary, and a date that has come" with scenarios {
     ann = mover("ann", every_month, :living)
     expect write(ann, "2027-03-02", "Tomorrow") fails e and e.message.contains("in the future")
     id = write(ann, "2027-03-01", "Today")
-    change = Edit.of(writing_of("2027-03-01", "Today"), writing_of("2027-03-02", "Today"))
-    expect ann.send(Server.entries.update(id, Seen.of(true), change)) fails e
-      and e.message.contains("the future")
+    change = editing(id, true, writing_of("2027-03-01", "Today"), writing_of("2027-03-02", "Today"))
+    expect ann.send(change) fails e and e.message.contains("the future")
 
     ann.send(Server.clock.set_utc_offset(-10 * 60))  // It's still February in Honolulu.
     expect write(ann, "2027-03-01", "Too soon") fails e and e.kind is :invalid
@@ -103,11 +107,10 @@ test "nobody else can change an entry, not even an admin" with scenarios {
     ann = mover("ann", every_month, :living)
     id = write(ann, "2026-09-10", "Photos")
     seen = as_seen(ann, id)
-    change = Edit.of(seen.value.writing, writing_of("2026-09-10", "Mine now"))
+    change = editing(id, true, seen.value.writing, writing_of("2026-09-10", "Mine now"))
     for other in [mover("bo", every_month, :living), signed_in("admin")] {
       expect other.send(Server.entries.one(id)) fails e and e.kind is :not_found
-      expect other.send(Server.entries.update(id, Seen.of(true), change)) fails e
-        and e.kind is :not_found
+      expect other.send(change) fails e and e.kind is :not_found
       expect other.send(Server.entries.withdraw(id)) fails e and e.kind is :not_found
       expect other.send(Server.entries.share(seen)) fails e and e.kind is :not_found
       expect other.send(Server.entries.delete(seen)) fails e and e.kind is :not_found
@@ -159,6 +162,20 @@ test "a mover writes, edits, withdraws, shares and deletes an entry" with scenar
     tab.click("Delete Ice")
     tab.click(css("dialog button", text: "Delete"))
     expect tab.is_visible("0 entries, 0 shared")
+  })
+}
+
+test "a date in the future is refused at its field" with scenarios, test_tabs {
+  is_new = each(true, false)
+  play(() => {
+    ann = mover("ann", every_month, :living)
+    id = write(ann, "2026-09-10", "Photos")
+    tab = if is_new { ann.open_tab("/write") } else { ann.open_tab("/diary/{id}") }
+    tab.type("Date", "2027-03-02")
+    tab.type("Title", "Tomorrow")
+    tab.type("Your entry", "It will snow.")
+    tab.click(css("form .primary"))
+    expect tab.texts(css(".columns .field-error")) == ["An entry can't be dated in the future."]
   })
 }
 

@@ -7,7 +7,7 @@ import ../share/profile { Province }
 import ../share/writing { Writing }
 import ./account { signed_in }
 import ./diary { mover, set_dates }
-import ./entries
+import ./entries { editing }
 import ./main { play }
 import ./people { id_of }
 import ./review { mark }
@@ -48,8 +48,10 @@ pub fn fingerprints(ann: TestClient) -> Text {
 
 pub fn set_deadline(writer: TestClient, id: Text, deadline: Deadline?) {
   saved = writer.send(Server.entries.one(id))
-  change = Edit.of(saved.writing, Writing { ..saved.writing, deadline })
-  _ = writer.send(Server.entries.update(id, Seen.of(saved.is_shared), change))
+  _ = writer.send(editing(id, saved.is_shared, saved.writing, Writing {
+    ..saved.writing,
+    deadline,
+  }))
 }
 
 // Fills in the form for a deadline or a to-do.

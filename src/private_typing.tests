@@ -2,8 +2,9 @@
 import test_tabs { BrowserTab, css, wait }
 import server/scenarios { TestClient }
 import ../share/writing { Writing }
+import ./diary { mover }
 import ./entries { as_seen }
-import ./entry_deadlines { ann_cy_and_bo }
+import ./entry_deadlines { advise, ann_cy_and_bo, ann_reached, deadline_of, fill_in }
 import ./main { play }
 import ./samples { writing_of }
 import ./single_entry
@@ -53,6 +54,69 @@ test "private typing that comes back after the entry was shared takes a second S
   })
 }
 
+test "a warning is only for the draft that was refused" with scenarios, test_tabs {
+  play(() => {
+    (ann, cy, _) = ann_cy_and_bo()
+    id = write_p(ann)
+    (first, second) = (ann.open_tab("/diary/{id}"), ann.open_tab("/diary/{id}"))
+    first.type("Your entry", "Mild words")
+    second.type("Your entry", secret)
+    second.close()
+    ann.send(Server.entries.share(as_seen(ann, id)))
+    first.reload()
+    first.click("Save")
+    expect is_refused(first) and first.value("Your entry") == "Mild words"
+
+    first.click("Continue here")
+    first.click("Save")
+    expect is_refused(first) and read_by(cy, id) == "Old words"
+    first.click("Save")
+    expect read_by(cy, id) == secret
+  })
+}
+
+test "a change to any field of a private entry counts as private typing" with scenarios, test_tabs {
+  (field, text) = each(
+    ("Date", "2026-02-15"),
+    ("Topic", "health"),
+    ("Title", "Q"),
+    ("It has a deadline", ""),
+    ("Task", "Resign"),
+    ("Days", "3"),
+    ("Where it applies", "yukon"),
+  )
+  play(() => {
+    ann = mover("ann", ann_reached, :living)
+    id = advise(ann, "P", deadline_of("Pay", 1), is_shared: false)
+    tab = ann.open_tab("/diary/{id}")
+    if text.is_empty() { tab.click(field) } else { tab.type(field, text) }
+    ann.send(Server.entries.share(as_seen(ann, id)))
+    saved = ann.send(Server.entries.one(id))
+    tab.reload()
+    tab.click("Save")
+    expect is_refused(tab) and ann.send(Server.entries.one(id)) == saved
+  })
+}
+
+test "a private task that was folded away is still private when it's brought back"
+    with scenarios, test_tabs {
+  play(() => {
+    ann = mover("ann", ann_reached, :living)
+    id = write_p(ann)
+    tab = ann.open_tab("/diary/{id}")
+    tab.click("It has a deadline")
+    fill_in(tab, "Resign", "3")
+    tab.click("It has a deadline")
+    ann.send(Server.entries.share(as_seen(ann, id)))
+    wait(2s)
+    tab.click("It has a deadline")
+    tab.reload()
+    expect tab.value("Task") == "Resign"
+    tab.click("Save")
+    expect is_refused(tab) and ann.send(Server.entries.one(id)).writing.deadline is none
+  })
+}
+
 // ## Any history
 
 // Sharing and withdrawing are done on another device.
@@ -92,12 +156,13 @@ fn come_back(tab: BrowserTab, way: Way, ann: TestClient, id: Text) -> BrowserTab
   tab
 }
 
-test "Save publishes private typing only after refusing it, and other typing at once" (steps: Steps)
-    with scenarios, test_tabs {
+test "Save publishes private typing only after refusing it, and other typing at once" (
+  steps: Steps,
+  last_way: Way,
+) with scenarios, test_tabs {
   set_time_limit(3m)
-  last_way = each(Way.all)
   play(() => {
-    (ann, _, _) = ann_cy_and_bo()
+    ann = mover("ann", ann_reached, :living)
     id = write_p(ann)
     var tab = ann.open_tab("/diary/{id}"), model = Model {}
     first: List<Step> = [:write]

@@ -5,7 +5,7 @@ import tasks
 import server/scenarios { Call, TestClient, stored_rows }
 import ./account { signed_in }
 import ./entries
-import ./entries { as_seen, write }
+import ./entries { as_seen, editing, write }
 import ./main { play }
 import ./responses
 import ./review
@@ -28,8 +28,8 @@ fn People.prepare(self, act: Act, id: Text) -> Call {
     :delete => @writer.new_call(Server.entries.delete(as_seen(@writer, id)))
     :withdraw => @writer.new_call(Server.entries.withdraw(id))
     :rewrite => {
-      change = Edit.of(writing_of("2026-02-06", "Fees"), writing_of("2026-02-06", "New fees"))
-      @writer.new_call(Server.entries.update(id, Seen.of(true), change))
+      (was, now) = (writing_of("2026-02-06", "Fees"), writing_of("2026-02-06", "New fees"))
+      @writer.new_call(editing(id, true, was, now))
     }
     :mark =>
       @coordinator.new_call(Server.review.mark_outdated(case_seen_by(@coordinator, id), "Old."))

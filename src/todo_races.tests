@@ -3,7 +3,7 @@ import calls { Edit, Seen }
 import tasks
 import server/scenarios { Call }
 import ../share/writing { Writing }
-import ./entries { as_seen }
+import ./entries { as_seen, editing }
 import ./entry_deadlines { after_applying, ann_cy_and_bo, deadline_of, fingerprints, set_deadline }
 import ./main { play }
 import ./samples { writing_of }
@@ -50,10 +50,10 @@ test "an add that races with the writer's edit gets the days that were seen, or 
     (ann, cy, _) = ann_cy_and_bo()
     id = fingerprints(ann)
     was = as_seen(ann, id).value.writing
-    change = Edit.of(was, Writing { ..was, deadline: deadline_of("Book biometrics", 25) })
+    change = editing(id, true, was, Writing { ..was, deadline: deadline_of("Book biometrics", 25) })
     statuses = race([
       cy.new_call(Server.todos.add(id, Seen.of(deadline_of("Give biometrics", 30)))),
-      ann.new_call(Server.entries.update(id, Seen.of(true), change)),
+      ann.new_call(change),
     ])
 
     if statuses == [200, 200] {

@@ -8,7 +8,7 @@ import ../../share/profile { Province }
 import ../../share/progress { Progress }
 import ../../share/writing { Topic, Writing }
 import ../../src/diary
-import ../../src/entries
+import ../../src/entries { Rewrite }
 import ./deadline_fields { TimingFields }
 import ./layout { Field, Shell }
 import ./start_diary { StartDiary }
@@ -61,7 +61,19 @@ view NewEntryForm(progress: Progress) {
 view EditScreen(id: Text) at "/diary/{id}" in Shell {
   live entry = await Server.entries.one(id)
   live sharing = calls.deciding_on(@entry.is_shared)
-  var draft = Draft.of(@entry.writing)
+  var draft = Draft.of(Rewrite { writing: @entry.writing })
+
+  // Unlike the draft, this goes with the screen, so words that come back are refused again.
+  var warned_of: Int? = none
+
+  // Comparing drafts, and not their values, also counts a deadline that has been folded away.
+  fn stamp_draft() {
+    if @draft.writing == Draft.of(@entry.writing) {
+      @draft.private_stamp.set(none)
+    } else if not @entry.is_shared {
+      @draft.private_stamp.set(Random.below(1 << 50))
+    }
+  }
 
   <title>"Edit an entry"</title>
   <div class="reading">
@@ -75,12 +87,20 @@ view EditScreen(id: Text) at "/diary/{id}" in Shell {
       class="card"
       edits={edit @draft}
       key={id}
+      on.input={stamp_draft()}
       on.submit={
-        await Server.entries.update(id, @sharing.seen, form)
+        await Server.entries.update(id, @sharing.seen, @warned_of, form) catch error {
+          if error.code == "changed_elsewhere" and @entry.is_shared {
+            @warned_of = @draft.private_stamp.value()
+          }
+
+          fail error
+        }
+
         router.push("/diary")
       }
     >
-      <WritingFields writing={edit @draft}/>
+      <WritingFields writing={edit @draft.writing}/>
       <drafts.Autosave name="entry"/>
       <footer>
         <button class="primary">"Save"</button>
