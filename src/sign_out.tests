@@ -1,11 +1,12 @@
 // A browser may be shared, so nothing that someone typed stays in it once they've gone.
-import test_tabs { BrowserTab, css, TabStorageArea }
-import server/scenarios
-import ./account { sign_in_by_form }
-import ./diary { mover }
+import test_tabs { BrowserTab, css, TabStorageArea, wait }
+import server/scenarios { checkpoint }
+import ./account { joined, mailed_code, sign_in_by_form, signed_in }
+import ./diary { mover, set_dates }
 import ./entries { write }
 import ./entry_deadlines { ann_reached }
 import ./main { play }
+import ./people { invited }
 
 fn stored_text(tab: BrowserTab) -> Text {
   TabStorageArea.all
@@ -63,5 +64,74 @@ test "Sign out warns of unsaved drafts, and then erases them" with scenarios, te
 
     sign_out(tab)
     expect tab.is_visible("Sign in")
+  })
+}
+
+// ## Every form, and every way to leave
+
+// In the last two her session has ended, and someone else signs in.
+type Leaving = by_menu | by_account_screen | for_an_invitee | over_her_screen | after_a_reload
+
+test "whichever way someone leaves, the browser keeps nothing from any of their forms"
+    with scenarios, test_tabs {
+  set_time_limit(2m)
+  leaving = each(Leaving.all)
+  play(() => {
+    ((ann, ann_id), admin) = (invited("ann", :coordinator), signed_in("admin"))
+    set_dates(ann, ann_reached, :living)
+    own = write(ann, "2026-02-14", "secret", is_shared: false)
+    bos = write(mover("bo", ann_reached, :living), "2026-02-14", "Fees")
+    forms: List<(Href, Text?, Text)> = [
+      ("/diary/{own}", none, "Your entry"),
+      ("/write", none, "Your entry"),
+      ("/dates", none, "Moving from"),
+      ("/account", none, "Name"),
+      ("/people", none, "Their name"),
+      ("/review/{bos}", none, css("textarea")),
+      ("/entries/{bos}", "Report Fees as out of date", "What's changed?"),
+      ("/todo", "Write a to-do", "Task"),
+    ]
+
+    // Each form has a tab, which stays open if it's the first and is closed otherwise.
+    tab = ann.open_tab("/")
+    for i, (path, button, field) in forms {
+      other = ann.open_tab(path)
+      if button is some(label) { other.click(label) }
+      other.type(field, "A secret")
+      if i > 0 { other.close() }
+    }
+
+    expect stored_text(tab).contains("A secret")
+    match leaving {
+      :by_menu => sign_out(tab)
+      :by_account_screen => {
+        tab.visit("/account")
+        tab.click(css("main button", text: "Sign out"))
+      }
+      :for_an_invitee => {
+        since = checkpoint()
+        admin.send(Server.people.invite("Di", "di@example.com", :mover))
+        tab.visit("/reset#{mailed_code("di", since)}")
+        tab.type("Password", "a-password")
+        tab.click("Set password")
+        tab.click("Sign in with it")
+      }
+      :over_her_screen | :after_a_reload => {
+        for is_disabled in [true, false] {
+          admin.send(Server.people.set_disabled(ann_id, is_disabled))
+        }
+
+        wait(1m)
+        if leaving is :after_a_reload { tab.reload() }
+        sign_in_by_form(tab, "bo", "a-password")
+        sign_out(tab)
+      }
+    }
+
+    is_asked = tab.is_visible(warning)
+    if is_asked { tab.click(css("dialog button", text: "Sign out")) }
+    sign_in_by_form(tab, "ann", "a-password")
+    expect tab.is_visible("Account menu") and not stored_text(tab).contains("secret")
+    expect is_asked == (leaving is :by_menu | :by_account_screen | :for_an_invitee)
   })
 }
