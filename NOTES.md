@@ -29,6 +29,7 @@ The rules:
 17. A deadline that could be suggested is only left out because the same one comes before it, is in an entry that they've added or dismissed, or is on their list.
 18. Nobody gets in by an invitation whose last sender was disabled or demoted before it was accepted, unless it was sent before senders were saved.
 19. What someone typed into a private entry reaches nobody else unless they choose to share those words.
+20. Signing out erases all of that account's drafts from the browser, and so does someone else's signing in.
 
 ## Other rules
 - There are six milestones, in a fixed order, and two may fall on one day.
@@ -43,6 +44,7 @@ The rules:
 - "Today" is each person's own, by the clock of the device on which they last opened the app, or whose time zone has since changed with it open.
 - When a milestone is reached late, any later plan that it overtook moves up to that date.
 - An edit to a private entry is refused if the entry has been shared meanwhile, however its draft has come back. Saving again from that screen shares the new words, but a draft that comes back once more is refused once more. An edit that was all typed while the entry was shared isn't refused for this, unless the entry has been shared or withdrawn under its open screen.
+- An unsaved entry, edit or dates form is a draft, which outlasts a reload but may go once its session has ended. If there are any, in any tab, signing out first says that they'll be lost, and offers to stay. So does "Sign in with it" after choosing a password, since that signs out whoever is there. Typing in any other form is erased with no warning.
 - A report hides nothing by itself. Marking the entry or finding it accurate clears its reports.
 - Other people see a mover's name, places and dates only while one of their entries is shared. How long a stage usually takes is worked out from those movers who have finished it.
 - On Movers, a bar stops at 730 days. A longer one is shown as cut, with its total.

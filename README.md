@@ -11,6 +11,8 @@ A shared diary for employees who are moving to Canada. Each records six mileston
 
 Two deadlines are the same if they have the same milestone, days and task, ignoring case, accents and extra spaces. As in a search, different ways to type one character match too, such as ’ and ', or ß and ss. **Any other wording is a different deadline,** so "Give biometrics", "Give biometrics." and "Give your biometrics" are all suggested.
 
+Unsaved drafts stay in the browser through a reload. Signing out erases them, after a warning, and so does someone else's signing in.
+
 ## Starting it
 It's written in Stet, and needs Node 22.15 or later.
 

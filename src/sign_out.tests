@@ -67,6 +67,19 @@ test "Sign out warns of unsaved drafts, and then erases them" with scenarios, te
   })
 }
 
+test "Sign out asks nothing once typing has been saved, canceled or undone"
+    with scenarios, test_tabs {
+  ending = each("Save", "Cancel", "undo")
+  play(() => {
+    ann = mover("ann", ann_reached, :living)
+    tab = ann.open_tab("/diary/{write(ann, "2026-02-14", "Homesick", is_shared: false)}")
+    tab.type("Title", "Lonely")
+    if ending == "undo" { tab.type("Title", "Homesick") } else { tab.click(ending) }
+    sign_out(tab)
+    expect tab.is_visible("Sign in")
+  })
+}
+
 // ## Every form, and every way to leave
 
 // In the last two her session has ended, and someone else signs in.

@@ -3,6 +3,7 @@ import editing { Draft }
 import widgets/toasts
 import ../../src/account { UserName }
 import ./layout { Field, Shell }
+import ./sign_out { sign_out }
 
 view AccountScreen() at "/account" in Shell {
   live name = await Server.account.my_name()
@@ -11,7 +12,7 @@ view AccountScreen() at "/account" in Shell {
   <title>"Your account"</title>
   <header>
     <h1>"Your account"</h1>
-    <button on.click={Server.sign_out("/")}>"Sign out"</button>
+    <button on.click={await sign_out()}>"Sign out"</button>
   </header>
   <NameForm name={@name}/>
   <form

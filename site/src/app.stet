@@ -13,13 +13,18 @@ import ./movers_screen
 import ./people_screen
 import ./reset_screens
 import ./review_screen
+import ./sign_out
 import ./timeline_screen
 import ./today_screen
 import ./todo_screen
 import ./welcome { Welcome }
 import ./write_screens
 
-const config = site.Config {}
+// A browser may be shared, and a draft can hold a private entry.
+const config = site.Config { erase_unsent_at_sign_out: true }
+
+// So every way to sign out has to warn of that.
+claim never uses Server.sign_out except [sign_out.sign_out]
 
 // This takes a screen's place if there's no such address, or if a query that the screen awaits is
 // refused.

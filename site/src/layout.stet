@@ -12,6 +12,7 @@ import ../../src/account
 import ../../src/clock { UtcOffset }
 import ./responses { OpenReport }
 import ./sign_in { SignInAgain }
+import ./sign_out { sign_out }
 
 // Goes around every screen, including the sign-in form.
 pub view Layout(children: view()) {
@@ -19,7 +20,10 @@ pub view Layout(children: view()) {
   if Server.session_ended { <SignInAgain/> }
 
   // An invisible screen keeps its typing and its scroll position.
-  <div class.signed-out={Server.session_ended}>children()</div>
+  <div class.signed-out={Server.session_ended}>
+    children()
+    <dialog.ConfirmDialog/>
+  </div>
 
   // The last title wins, and the screen's may be private.
   if Server.session_ended { <title>"Sign in again"</title> }
@@ -84,7 +88,6 @@ pub view Shell(children: view()) in Layout {
     </main>
   </div>
   <OpenReport/>
-  <dialog.ConfirmDialog/>
   <toasts.ToastList/>
   <tooltips.Tooltips/>
 }
@@ -111,7 +114,7 @@ view AccountMenu(name: Str, is_coordinator: Bool) {
       <menus.MenuLink href="/dates">"Your move and dates"</menus.MenuLink>
       <menus.MenuLink href="/account">"Your account"</menus.MenuLink>
       if is_coordinator { <menus.MenuLink href="/people">"People"</menus.MenuLink> }
-      <menus.MenuItem on.click={Server.sign_out("/")}>"Sign out"</menus.MenuItem>
+      <menus.MenuItem on.click={await sign_out()}>"Sign out"</menus.MenuItem>
     </menus.Menu>
   </div>
 }
