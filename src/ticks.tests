@@ -4,8 +4,8 @@ import server/scenarios { TestClient, kill, start }
 import ./entries { as_seen }
 import ./entry_deadlines { ann_cy_and_bo, deadline_of, fingerprints, set_deadline }
 import ./main { play }
-import ./todo_list { add }
-import ./todos { agenda }
+import ./todo_list { add, Listed }
+import ./todos { agenda, todos_of }
 
 const notice = "Its task has changed since you ticked it."
 
@@ -71,5 +71,72 @@ test "a tick counts while its advice is gone, and a stale screen's is for the ta
     expect agenda(cy) == ["due_soon 2027-03-12 Order police checks"]
     expect list_on(tab) == ["Due soon", "Order police checks", notice]
     expect not tab.is_checked("Order police checks")
+  })
+}
+
+// ## Any history
+
+// Those with one meaning differ only in what suggestions ignore.
+table Wording | task: Str           | meaning: Int {
+  plain       | "Give biometrics"   | 1
+  shouted     | " give  BIOMÉTRICS" | 1
+  stopped     | "Give biometrics."  | 2
+  medical     | "Book the medical"  | 3
+}
+
+// The reader ticks and unticks on a screen that only changes when they `look`.
+type Step = reword(Wording?) | withdraw | share | look | tick | untick | make_own
+type Steps = List<Step> where it.size <= 14
+
+type Tick = unticked | for_any | only_for(Wording)
+
+fn set_done(who: TestClient, shown: Listed, is_done: Bool) {
+  who.send(Server.todos.set_done(shown.id, is_done))
+}
+
+test "a to-do is done just if it was ticked, and hasn't another task than was seen then" (
+  steps: Steps,
+  last: Wording,
+) with scenarios {
+  play(() => {
+    (ann, cy, _) = ann_cy_and_bo()
+    id = fingerprints(ann)
+    add(cy, id)
+    var wording: Wording? = :plain, is_shared = true, is_own = false, tick = Tick.unticked
+    var screen = copy todos_of(cy)[0], seen = wording
+    for step in [Step.tick] + steps + [Step.share, :reword(last)] {
+      match step {
+        :reword(new) => {
+          wording = new
+          set_deadline(ann, id, new.map(it => deadline_of(it.task, 30)))
+        }
+        :withdraw => {
+          is_shared = false
+          ann.send(Server.entries.withdraw(id))
+        }
+        :share => {
+          is_shared = true
+          ann.send(Server.entries.share(as_seen(ann, id)))
+        }
+        :look => (screen, seen) = (copy todos_of(cy)[0], if is_shared { wording } else { none })
+        :tick | :untick => {
+          set_done(cy, screen, step is :tick)
+          tick = if step is :untick {
+            :unticked
+          } else {
+            seen.map(it => Tick.only_for(it)) else :for_any
+          }
+        }
+        :make_own => if not is_own and (not is_shared or wording is none) {
+          is_own = true
+          cy.send(Server.todos.make_own(screen.id, "Call"))
+        }
+      }
+
+      showing = if is_shared and not is_own { wording } else { none }
+      has_changed = tick is :only_for(was) and showing is some(now) and was.meaning != now.meaning
+      todo = copy todos_of(cy)[0]
+      expect todo.group == if tick is :unticked or has_changed { :due_soon } else { :done }
+    }
   })
 }
