@@ -30,6 +30,7 @@ The rules:
 18. Nobody gets in by an invitation whose last sender was disabled or demoted before it was accepted, unless it was sent before senders were saved.
 19. What someone typed into a private entry reaches nobody else unless they choose to share those words.
 20. Signing out erases all of that account's drafts from the browser, and so does someone else's signing in.
+21. A writer's edit never makes a tick count for a different task than the one that was showing when it was made, if one was.
 
 ## Other rules
 - There are six milestones, in a fixed order, and two may fall on one day.
@@ -63,6 +64,8 @@ Deadlines and to-dos:
 - Anyone who has dates can add the deadline from any card, unless that deadline has changed since they saw it. Adding an entry that's already on the list changes nothing, but another entry's deadline can be added even if it's the same. Once a to-do has been removed, or made one's own, its entry can be added again.
 - A list holds 200 to-dos, done or not. They're Overdue (before today), Due soon (today to 14 days ahead), Later or Done, and go by due date and then in the order that they were added.
 - A to-do from an entry shows its present task, and keeps the milestone and days that were added. If the writer changes those, it offers the new date, and taking that keeps the tick. An offer that has changed since it was seen is refused. 0 days before is the same as 0 days after.
+- A tick on a to-do from an entry is for the task that the screen showed, even if that was out of date. While the task differs from that, ignoring what suggestions ignore, the to-do is unticked, goes by its due date, and says that its task has changed, but never from what. Ticking it again replaces the earlier tick.
+- A tick counts while the advice is no longer available, and once the to-do has been made one's own. One that was made with no task showing, or before tasks were saved with ticks, counts for any task.
 - If the entry is off the timeline or has no deadline, its to-do only says "This advice is no longer available". Only then can it be given a task, which makes it one's own for good. One's own entry never leaves one's timeline until it's deleted.
 - Suggestions are other people's deadlines that are due from 7 days ago to 30 days ahead, for the reader's province or all of Canada. They go by due date, then by most thanks, and then in the order that the entries were added. To do shows 50 at first, and more on request.
 - Two deadlines are the same if they have the same milestone, days and task, whatever their provinces and writers. In a task, case, accents and extra spaces are ignored. As in a search, so are different ways to type one character, such as curly and straight apostrophes.

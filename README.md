@@ -45,6 +45,7 @@ Which entries a filter or a search keeps is only tested. So are today's marker, 
 - A list has just its owner's to-dos, by due date and in the right groups. Each is due exactly its saved number of days from the owner's own milestone, and is estimated until that's reached.
 - Nothing that anyone else does moves a to-do's date.
 - A to-do from an entry has that entry's present task and title, and offers a new date just if its milestone or days differ. If the entry is off the timeline or has no deadline, the to-do says nothing of it.
+- A ticked to-do is done, unless it shows an entry's task that differs from the one that its tick was sent with. Just then, it says that its task has changed. Tasks are compared by a SHA-256 digest, so that a list keeps none of an entry's words. That the page sends the task that it showed is only tested.
 - Each suggestion is someone else's deadline from the timeline, for the reader's province or all of Canada, and is due from 7 days ago to 30 days ahead. They go by due date, and then by most thanks.
 - No two suggestions are the same, and none is the same as a to-do on the list. Nor is any the same as what an added or dismissed entry says now, while that's on the timeline.
 - Any other deadline that meets those rules is left out only if the same one comes before it. The rest are all sent or counted as "more", which counts nothing else.
@@ -80,11 +81,12 @@ That doesn't cover how long a reply takes, or the marks, thanks and reports on a
 - An edit from a screen that calls the entry private is never saved into one that's shared. Nor is one that the page has stamped as typed in private, unless the page says that its writer has been warned. That the page stamps the right drafts, keeps the stamp however they come back, and says so only after a refusal, is only tested, against a model.
 - Adding a deadline saves the milestone and days that were seen, and leaves the list as it was if that entry is on it already. Adding or dismissing an entry that's off the timeline is refused as if it didn't exist.
 - Ticking, editing or removing a to-do, taking its new date or giving it one's own task changes nothing else on the list. One that isn't on the caller's list gets the same refusal, whether or not it's someone else's.
+- A tick saves the digest of the task that it's sent with, and unticking forgets that.
 - Anyone with dates and fewer than 200 to-dos can write one, and anyone can tick their own.
 
 That an edit to an entry, a to-do, a name or the dates form saves what was typed is only tested. So is accepting the other valid changes, refusing those from a screen that's out of date, and letting an entry's to-do take one's own words only while its advice is gone.
 
-That a diary's milestones are in order, the limits on a task and its days, and a list's 200 are checked at run time, by their types. Races on one entry are tested against a model, in about 700 simulated runs, and in all 840 orders of any four of the seven things that people can do to it. Five races on one list are each tested in a few orders.
+That a diary's milestones are in order, the limits on a task and its days, and a list's 200 are checked at run time, by their types. Races on one entry are tested against a model, in about 700 simulated runs, and in all 840 orders of any four of the seven things that people can do to it. Six races on one list are each tested in a few orders.
 
 ## How much it holds
 Each timeline is worked out from all the entries, and again every few seconds while it's on a screen. With 10,000 of the largest entries, that took 15 to 30 ms, and a search took 500 ms (test/large.mjs). With 120,000 short ones it took 325 ms. Suggestions are worked out in the same way, and then compared. They took 25 ms for 10,000 short tasks, 60 ms for 10,000 of the longest, and under 300 ms for 140,000 short ones. A full to-do list takes under 10 ms. Each deadline that someone adds or dismisses leaves a small row, which stays even if its entry is deleted. At 160,000 entries, Today and Review failed for everyone, at the server's limit on one request's memory. With the longest names, places, titles and tasks, 46 full diaries were enough to stop suggestions, which Today and To do wait for, and 26 to stop sorting Review by title. So choose "Invitation only" for a server that strangers can reach.

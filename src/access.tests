@@ -18,7 +18,7 @@ import ./review { mark }
 import ./roles { Role }
 import ./samples { day, days, every_month, journey_of, sample_profile, writing_of }
 import ./todo_list { add }
-import ./todos { jot, Plan, todos_of }
+import ./todos { jot, Plan, ticking, todos_of }
 import ./suggestions
 
 // This fails if a user can see or change what's another's, or use what's only for coordinators. It
@@ -156,7 +156,7 @@ test "nobody can tell what's on a mover's list, or what they've added or dismiss
     (added, dismissed) = (advise(ann, "Fingerprints", deadline), advise(ann, "Photos", deadline))
     _ = worlds.secretly(owner: cy, outsiders: [ann, bo, admin, anonymous()], () => {
       add(cy, added)
-      for todo in todos_of(cy) { cy.send(Server.todos.set_done(todo.id, true)) }
+      for todo in todos_of(cy) { cy.send(ticking(todo)) }
       _ = jot(cy, "Sell the car", 30)
       cy.post_call(Server.suggestions.dismiss(dismissed))
     })
@@ -170,6 +170,7 @@ test "a to-do gives away nothing of an entry that has left the timeline" with sc
     (ann, cy) = (active(invited("ann").0), active(invited("cy").0))
     id = advise(ann, "Fingerprints", deadline_of("Give biometrics", days_since_applying))
     add(cy, id)
+    for todo in todos_of(cy) { cy.send(ticking(todo)) }
     if is_marked { mark(signed_in("admin"), id) } else { ann.send(Server.entries.withdraw(id)) }
     seen = as_seen(ann, id)
     was = seen.value.writing

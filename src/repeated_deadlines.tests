@@ -138,7 +138,7 @@ test "a to-do holds back the task, milestone and days that it shows" with scenar
     (a, _, _, _) = the_four(ann, di, ed)
     own = jot(cy, "book the medical", 30)
     expect titles(cy) == ["A"]
-    cy.send(Server.todos.set_done(own, true))
+    cy.send(Server.todos.set_done(own, true, none))
     expect titles(cy) == ["A"]
     cy.send(Server.todos.remove(own, Seen.of(some("book the medical"))))
     expect titles(cy) == ["A", "D"]

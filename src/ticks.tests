@@ -1,11 +1,11 @@
 // A tick only counts for the task that was showing when it was made.
 import test_tabs { BrowserTab, css, wait }
-import server/scenarios { TestClient, kill, start }
+import server/scenarios { TestClient, kill, start, stored_rows }
 import ./entries { as_seen }
 import ./entry_deadlines { ann_cy_and_bo, deadline_of, fingerprints, set_deadline }
 import ./main { play }
-import ./todo_list { add, Listed }
-import ./todos { agenda, todos_of }
+import ./todo_list { add }
+import ./todos { agenda, jot, ticking, todos_of }
 
 const notice = "Its task has changed since you ticked it."
 
@@ -65,12 +65,25 @@ test "a tick counts while its advice is gone, and a stale screen's is for the ta
     ann.send(Server.entries.share(as_seen(ann, id)))
     wait(3s)
     expect list_on(tab) == ["Due soon", "Book the medical", notice]
-    tab.set_network(:hold_streams)
+    tab.set_network(:offline)
     set_deadline(ann, id, deadline_of("Order police checks", 30))
     tab.click("Book the medical")
+    tab.set_network(:ok)
+    wait(10s)
     expect agenda(cy) == ["due_soon 2027-03-12 Order police checks"]
     expect list_on(tab) == ["Due soon", "Order police checks", notice]
     expect not tab.is_checked("Order police checks")
+  })
+}
+
+test "a ticked task's words aren't saved with the list" with scenarios, test_tabs {
+  play(() => {
+    (ann, cy, _) = ann_cy_and_bo()
+    add(cy, fingerprints(ann))
+    _ = jot(cy, "Sell the car", 30)
+    cy.open_tab("/todo").click("Give biometrics")
+    saved = stored_rows("todo_lists").map(row => row.value).join("")
+    expect saved.contains("Sell the car") and not saved.contains("biometrics")
   })
 }
 
@@ -89,10 +102,6 @@ type Step = reword(Wording?) | withdraw | share | look | tick | untick | make_ow
 type Steps = List<Step> where it.size <= 14
 
 type Tick = unticked | for_any | only_for(Wording)
-
-fn set_done(who: TestClient, shown: Listed, is_done: Bool) {
-  who.send(Server.todos.set_done(shown.id, is_done))
-}
 
 test "a to-do is done just if it was ticked, and hasn't another task than was seen then" (
   steps: Steps,
@@ -120,7 +129,7 @@ test "a to-do is done just if it was ticked, and hasn't another task than was se
         }
         :look => (screen, seen) = (copy todos_of(cy)[0], if is_shared { wording } else { none })
         :tick | :untick => {
-          set_done(cy, screen, step is :tick)
+          cy.send(ticking(screen, step is :tick))
           tick = if step is :untick {
             :unticked
           } else {
@@ -137,6 +146,7 @@ test "a to-do is done just if it was ticked, and hasn't another task than was se
       has_changed = tick is :only_for(was) and showing is some(now) and was.meaning != now.meaning
       todo = copy todos_of(cy)[0]
       expect todo.group == if tick is :unticked or has_changed { :due_soon } else { :done }
+      expect (todo.about is :advice(advice) and advice.has_changed_since_tick) == has_changed
     }
   })
 }

@@ -7,6 +7,7 @@ import ./access
 import ./access { Followed }
 import ./account
 import ./diary
+import ./gist
 import ./promises
 import ./state { State, Todo }
 import ./todo_promises
@@ -16,7 +17,14 @@ pub type Group = overdue | due_soon | later | done
 // The writer's present milestone and days, where those aren't the ones that were added.
 pub data Offer { timing: Timing, due: Due }
 
-pub data Advice { entry_id: Text, task: Task, title: Text, writer: Text, offer: Offer? }
+pub data Advice {
+  entry_id: Text,
+  task: Task,
+  title: Text,
+  writer: Text,
+  offer: Offer?,
+  has_changed_since_tick: Bool,
+}
 
 // `unavailable` holds nothing, so it can't say why.
 pub type About = own(task: Task) | advice(Advice) | unavailable
@@ -62,12 +70,14 @@ fn listed(db: State, _user: User, progress: Progress, followed: Followed) -> Lis
 
   todo = followed.todo
   due = todo.timing.due_for(progress)
+  shown = about(db, progress, followed)
+  is_done = todo.is_done and not (shown is :advice(advice) and advice.has_changed_since_tick)
   Listed {
     id: todo.id,
-    about: about(db, progress, followed),
+    about: shown,
     timing: todo.timing,
     due,
-    group: group_of(todo.is_done, time.days_between(progress.today, due.date)),
+    group: group_of(is_done, time.days_between(progress.today, due.date)),
   }
 }
 
@@ -85,6 +95,8 @@ fn about(db: State, progress: Progress, followed: Followed) -> About {
     } else {
       Offer { timing, due: timing.due_for(progress) }
     },
+    has_changed_since_tick: followed.todo.ticked_task is some(ticked)
+      and ticked != gist.task_digest(deadline.task),
   })
 }
 
@@ -116,6 +128,24 @@ pub proof fn no_deadline_is_stretched(
     }
 }
 
+// Nor may a list say that its owner did what they didn't. Whatever the writer has done since, a
+// task that's under Done is the same as the one that was ticked, if one was showing.
+pub proof fn no_other_task_is_done(
+  db: State,
+  user: User,
+  reader: Progress,
+  shown: Listed,
+  todo: Todo,
+) {
+  require todo_promises.shows(db, user, reader, shown, todo)
+  claim if shown.group is :done {
+    todo.is_done
+      and if shown.about is :advice(advice) and todo.ticked_task is some(ticked) {
+        todo_promises.digest_of(advice.task) == ticked
+      }
+  }
+}
+
 // Nothing that anyone else does moves a date. Only the user can change these rows, and whatever
 // else differs between the two, each of their to-dos is due on the same day.
 pub proof fn only_own_rows_set_a_date(
@@ -140,7 +170,12 @@ pub proof fn only_own_rows_set_a_date(
   require todo_promises.shows(db, user, readers.0, shown.0, todo),
     todo_promises.shows(other, user, readers.1, shown.1, todo)
   claim shown.0.due.date.day_number() == shown.1.due.date.day_number()
-    and shown.0.group == shown.1.group
+
+  // Only a writer's change to a ticked task can move it to another group, into or out of Done.
+  claim shown.0.group == shown.1.group
+    or ((shown.0.group is :done or shown.1.group is :done)
+      and todo_promises.has_other_task(db, user, todo)
+        != todo_promises.has_other_task(other, user, todo))
 
   prove every id: Text {
     promises.date_if_by(db, user, user.id, id) == promises.date_if_by(other, user, user.id, id)

@@ -13,7 +13,7 @@ import ./main { play }
 import ./people { id_of }
 import ./review { case_seen_by, mark }
 import ./single_entry
-import ./todos { agenda, jot, Plan, todos_of }
+import ./todos { agenda, jot, Plan, ticking, todos_of }
 
 fn deadline_seen_by(reader: TestClient, entry_id: Text) -> Seen<Deadline> {
   opened = reader.send(Server.single_entry.open(entry_id)) else panic("no diary")
@@ -37,7 +37,7 @@ test "a deadline is on a list once, and its writer's dates don't move it" with s
     expect agenda(cy) == ["due_soon 2027-03-12 Give biometrics"]
 
     // Adding it again neither unticks it nor takes a new date, until it has been removed.
-    cy.send(Server.todos.set_done(first_id(cy), true))
+    cy.send(ticking(todos_of(cy)[0]))
     set_deadline(ann, id, deadline_of("Give biometrics", 25))
     add(cy, id)
     expect agenda(cy) == ["done 2027-03-12 Give biometrics, or 2027-03-07"]
@@ -57,7 +57,7 @@ test "a to-do has its entry's present task, and only offers its new date" with s
     expect agenda(cy) == ["due_soon 2027-03-12 Book biometrics, or 2027-03-07"]
 
     todo = first_id(cy)
-    cy.send(Server.todos.set_done(todo, true))
+    cy.send(ticking(todos_of(cy)[0]))
     expect cy.send(Server.todos.take_new_date(todo, Seen.of(after_applying(26)))) fails e
       and e.message.contains("changed")
     cy.send(Server.todos.take_new_date(todo, Seen.of(after_applying(25))))
@@ -135,7 +135,7 @@ test "a to-do only takes one's own words while its advice is gone, and then keep
     expect cy.send(Server.todos.make_own(todo, "Mine")) fails e
       and e.message.contains("available again")
 
-    cy.send(Server.todos.set_done(todo, true))
+    cy.send(ticking(todos_of(cy)[0]))
     ann.send(Server.entries.withdraw(id))
     cy.send(Server.todos.make_own(todo, "Call"))
     expect cy.send(Server.todos.make_own(todo, "Stale")) fails e and e.message.contains("already")

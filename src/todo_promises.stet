@@ -1,5 +1,6 @@
 // The words that the claims about to-dos and suggestions use. They're written from NOTES.md, in
 // terms of what's saved. None of this runs, so keep it apart from the code that it judges.
+import sha256
 import text_search
 import unicode
 import server/backend { User }
@@ -55,16 +56,25 @@ pub spec fn is_whole_list(db: State, user: User, reader: Progress, sent: [Listed
 pub spec fn shows(db: State, user: User, reader: Progress, listed: Listed, todo: Todo) -> Bool {
   opaque
   days_left = due_day(reader, todo.timing) - reader.today.day_number()
+  is_done = todo.is_done and not has_other_task(db, user, todo)
   listed.id == todo.id
     and listed.timing == todo.timing
     and is_due(reader, todo.timing, listed.due)
     and describes(db, user, reader, listed.about, todo)
     and match listed.group {
-      :overdue => not todo.is_done and days_left < 0
-      :due_soon => not todo.is_done and 0 <= days_left <= 14
-      :later => not todo.is_done and days_left > 14
-      :done => todo.is_done
+      :overdue => not is_done and days_left < 0
+      :due_soon => not is_done and 0 <= days_left <= 14
+      :later => not is_done and days_left > 14
+      :done => is_done
     }
+}
+
+// It was ticked with one task showing, and now shows a different one.
+pub spec fn has_other_task(db: State, user: User, todo: Todo) -> Bool {
+  todo.ticked_task is some(ticked)
+    and todo.source is :entry(id)
+    and deadline_of(db, user, id) is some(deadline)
+    and digest_of(deadline.task) != ticked
 }
 
 // It has the entry's present words, or else nothing at all.
@@ -79,6 +89,7 @@ pub spec fn describes(db: State, user: User, reader: Progress, about: About, tod
       about is :advice(advice)
         and advice.entry_id == id
         and advice.task == deadline.task
+        and advice.has_changed_since_tick == has_other_task(db, user, todo)
         and saved(db, id)?.entry.writing.title == advice.title
         and if advice.offer is some(offer) {
           is_moved and offer.timing == deadline.timing and is_due(reader, offer.timing, offer.due)
@@ -94,6 +105,8 @@ pub spec fn describes(db: State, user: User, reader: Progress, about: About, tod
 // That this ignores just case, accents and extra spaces is only tested. It's optional because a
 // proof doesn't know that these calls return.
 fn plain_wording(task: Str) -> Text? { unicode.words(text_search.fold(task)).join(" ") }
+
+pub fn digest_of(task: Str) -> [u8; 32]? { sha256.sha256(try plain_wording(task)) }
 
 pub spec fn gist_of(task: Str, timing: Timing) -> Gist? {
   opaque

@@ -9,7 +9,7 @@ import ./main { play }
 import ./samples { writing_of }
 import ./suggestions { suggested_to }
 import ./todo_list { add }
-import ./todos { agenda, jot, Plan, todos_of }
+import ./todos { agenda, jot, Plan, ticking, todos_of }
 
 // Sends the calls together, and returns their statuses.
 fn race(racing: [Call]) -> List<Int> {
@@ -64,6 +64,19 @@ test "an add that races with the writer's edit gets the days that were seen, or 
   })
 }
 
+test "a tick that races with the writer's edit never counts for the new task" with scenarios {
+  play(() => {
+    (ann, cy, _) = ann_cy_and_bo()
+    id = fingerprints(ann)
+    add(cy, id)
+    was = as_seen(ann, id).value.writing
+    change =
+      editing(id, true, was, Writing { ..was, deadline: deadline_of("Book the medical", 30) })
+    expect race([cy.new_call(ticking(todos_of(cy)[0])), ann.new_call(change)]) == [200, 200]
+    expect agenda(cy) == ["due_soon 2027-03-12 Book the medical"]
+  })
+}
+
 test "two copies of a deadline that are added at once are both kept, and hold back a third"
     with scenarios {
   play(() => {
@@ -89,7 +102,7 @@ test "changes to one list from several screens are all kept" with scenarios {
     (followed, own) = (copy todos_of(cy)[0].id, jot(cy, "Pack", 31))
     set_deadline(ann, id, deadline_of("Book biometrics", 25))
     statuses = race([
-      cy.new_call(Server.todos.set_done(followed, true)),
+      cy.new_call(Server.todos.set_done(followed, true, "Book biometrics")),
       cy.new_call(Server.todos.take_new_date(followed, Seen.of(after_applying(25)))),
       cy.new_call(Server.todos.remove(own, Seen.of(some("Pack")))),
       cy.new_call(Server.todos.write(Plan { task: "Fly", timing: after_applying(32) })),

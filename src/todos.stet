@@ -5,8 +5,9 @@ import server/private_rows { Private }
 import ../share/deadlines { Deadline, Task, Timing }
 import ./access
 import ./access { list_of }
+import ./gist
 import ./state { most_todos, State, Todo, TodoList }
-import ./todo_promises { deadline_of }
+import ./todo_promises { deadline_of, digest_of }
 
 // A to-do in the mover's own words, as its form has it.
 pub data Plan { task: Task, timing: Timing }
@@ -46,7 +47,9 @@ export mutation update(user: User, edit db: State, id: Text, change: Edit<Plan>)
   plan
 }
 
-export mutation set_done(user: User, edit db: State, id: Text, is_done: Bool) {
+// `seen_task` is the entry's task that the screen showed, if any. It isn't compared with the entry
+// here, which may be hidden by now.
+export mutation set_done(user: User, edit db: State, id: Text, is_done: Bool, seen_task: Task?) {
   claim if is_missing(old db, user, id) {
     fails calls.CallError(refusal) and identical(refusal, access.not_on_list())
   } else {
@@ -54,11 +57,19 @@ export mutation set_done(user: User, edit db: State, id: Text, is_done: Bool) {
   }
 
   claim if succeeds {
-    changes_only(old db, db, user, id, (was, now) => now == Todo { ..was, is_done })
+    changes_only(old db, db, user, id, (was, now) => {
+      now == Todo { ..was, is_done, ticked_task: now.ticked_task }
+        and if is_done and seen_task is some(task) {
+          now.ticked_task is some(digest) and digest_of(task) == digest
+        } else {
+          now.ticked_task is none
+        }
+    })
   }
 
   _ = access.own_todo(db, user, id)
-  revise(edit db, user, id, todo => Todo { ..todo, is_done })
+  ticked_task = if is_done { seen_task.map(task => gist.task_digest(task)) } else { none }
+  revise(edit db, user, id, todo => Todo { ..todo, is_done, ticked_task })
 }
 
 // `own_task` is what the mover saw of their own words, which they may have changed on another

@@ -19,6 +19,12 @@ pub fn todos_of(who: TestClient) -> List<Listed> {
   who.send(Server.todo_list.mine()) else panic("no diary")
 }
 
+// The call that a screen makes while it shows this to-do.
+pub fn ticking(shown: Listed, is_done: Bool = true) -> calls.ExportCall<()> {
+  seen_task: Task? = if shown.about is :advice(advice) { advice.task } else { none }
+  Server.todos.set_done(shown.id, is_done, seen_task)
+}
+
 // A line for each to-do, with "~" before a date that's estimated.
 pub fn agenda(who: TestClient) -> List<Text> {
   todos_of(who).map(todo => {
@@ -55,7 +61,7 @@ test "to-dos are grouped by due date, follow their milestones, and outlast a res
       "due_soon ~2027-03-15 E", "later 2027-03-16 D",
     ]
 
-    cy.send(Server.todos.set_done(ids[0], true))
+    cy.send(Server.todos.set_done(ids[0], true, none))
     set_dates(cy, cy_plans.replace("07-01", "07-11"), :waiting)
     afterward: List<Text> = [
       "done 2027-02-28 A", "due_soon 2027-03-01 B", "due_soon 2027-03-15 C",
@@ -95,7 +101,7 @@ test "an edit keeps a to-do's tick and its turn, and a stale screen can't undo i
   play(() => {
     cy = mover("cy", cy_plans, :waiting)
     (first, second) = (jot(cy, "A", 40), jot(cy, "B", 30))
-    cy.send(Server.todos.set_done(first, true))
+    cy.send(Server.todos.set_done(first, true, none))
     change = Edit.of(
       Plan { task: "A", timing: after_applying(40) },
       Plan { task: "Z", timing: after_applying(30) },
@@ -110,7 +116,7 @@ test "an edit keeps a to-do's tick and its turn, and a stale screen can't undo i
     expect cy.send(Server.todos.update(first, stale)) fails e and e.message.contains("changed")
     expect cy.send(Server.todos.remove(first, Seen.of(some("A")))) fails e
       and e.message.contains("changed")
-    cy.send(Server.todos.set_done(first, false))
+    cy.send(Server.todos.set_done(first, false, none))
     cy.send(Server.todos.remove(second, Seen.of(some("B"))))
     expect agenda(cy) == ["due_soon 2027-03-12 Z"]
   })
@@ -124,7 +130,7 @@ test "a list needs dates, and holds 200 to-dos, done or not" with scenarios {
 
     (_, cy, bo) = ann_cy_and_bo()
     ids = List.filled_by(200, i => jot(cy, "Task {i}", 30))
-    for id in ids { cy.send(Server.todos.set_done(id, true)) }
+    for id in ids { cy.send(Server.todos.set_done(id, true, none)) }
     expect jot(cy, "Too many", 30) fails e
       and e.message == "A list holds up to 200 to-dos, done or not. Remove one to make room."
     expect todos_of(cy).map(todo => todo.id) == ids
@@ -145,7 +151,7 @@ test "someone else's to-do is answered for as one that doesn't exist, even to an
     for other in [ann, bo, signed_in("admin")] {
       answers = [copy id, copy gone].map(
         target => [
-          other.post_call(Server.todos.set_done(target, true)),
+          other.post_call(Server.todos.set_done(target, true, none)),
           other.post_call(Server.todos.update(target, Edit.of(plan, Plan {
             ..plan,
             task: "Mine",
@@ -222,7 +228,7 @@ test "a half-typed edit stays open if its to-do moves or goes" with scenarios, t
     tab = cy.open_tab("/todo")
     tab.click("Edit Pack")
     tab.type("Task", "Pack the b")
-    cy.send(Server.todos.set_done(id, true))
+    cy.send(Server.todos.set_done(id, true, none))
     test_tabs.wait(2s)
     expect tab.count(css(".group-done")) == 1 and tab.value("Task") == "Pack the b"
     cy.send(Server.todos.remove(id, Seen.of(some("Pack"))))

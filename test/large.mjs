@@ -90,6 +90,10 @@ async function fillList(planner) {
   for (const { entry_id, deadline } of first.slice(0, 199)) await planner.call("todos/add", { entry_id, seen: deadline });
   const id = await planner.timed("todos/write", { plan: { task: longestTask(taskCount), timing } });
   await planner.timed("todos/set_done", { id, is_done: true });
+  // The rest are ticked from a screen that shows another task, so they aren't done.
+  for (const todo of (await planner.call("todo_list/mine")).slice(0, 199)) {
+    await planner.call("todos/set_done", { id: todo.id, is_done: true, seen_task: longestTask(taskCount) });
+  }
   await planner.timed("suggestions/dismiss", { entry_id: first[199].entry_id });
 }
 

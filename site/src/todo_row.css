@@ -4,6 +4,6 @@ label > input { margin-top: .2rem }
 .is-done .task { color: var(--muted-foreground); text-decoration: line-through }
 .unavailable { color: var(--muted-foreground); font-style: italic; font-weight: 400 }
 
-.todo .offer { margin: .35rem 0 0; margin-inline-start: 1.55rem; justify-items: start }
-.todo .offer > p { padding: 0; color: inherit }
+.todo .note { margin: .35rem 0 0; margin-inline-start: 1.55rem; justify-items: start }
+.todo .note > p { padding: 0; color: inherit }
 .offer > button { height: auto; min-height: 2rem; white-space: normal }

@@ -18,7 +18,7 @@ pub view TodoRow(todo: Listed, children: view()) {
         <input
           type="checkbox"
           checked={@is_done}
-          on.change={Server.todos.set_done(todo.id, checked)}
+          on.change={Server.todos.set_done(todo.id, checked, advised_task(todo.about))}
         />
         <span class="task" class.unavailable={todo.about is :unavailable}>
           {name_of(todo.about)}
@@ -30,6 +30,9 @@ pub view TodoRow(todo: Listed, children: view()) {
       </p>
       if todo.about is :advice(advice) {
         <EntryLink id={advice.entry_id} title={advice.title} writer={advice.writer}/>
+        if advice.has_changed_since_tick {
+          <div class="alert warning note"><p>"Its task has changed since you ticked it."</p></div>
+        }
         if advice.offer is some(offer) { <NewDate id={todo.id} offer={offer}/> }
       }
     </div>
@@ -60,6 +63,10 @@ fn name_of(about: About) -> Text {
     :advice(advice) => advice.task
     :unavailable => "This advice is no longer available"
   }
+}
+
+fn advised_task(about: About) -> Task? {
+  if about is :advice(advice) { advice.task } else { none }
 }
 
 pub fn own_task(about: About) -> Task? {
