@@ -1,7 +1,7 @@
 # Notes
 
 ## Open questions
-- An entry that was added or dismissed holds back the same deadline by what it "says now". If it has been withdrawn, marked outdated or deleted, that would give away its hidden words, against rules 5 and 15. So it holds back nothing while it's off the timeline, and someone else's copy can be suggested, even beside its "no longer available" to-do. Should the words that the reader last saw be kept for this?
+None.
 
 ## Rules that always hold
 Who may do what:
@@ -70,6 +70,6 @@ Deadlines and to-dos:
 - Suggestions are other people's deadlines that are due from 7 days ago to 30 days ahead, for the reader's province or all of Canada. They go by due date, then by most thanks, and then in the order that the entries were added. To do shows 50 at first, and more on request.
 - Two deadlines are the same if they have the same milestone, days and task, whatever their provinces and writers. In a task, case, accents and extra spaces are ignored. As in a search, so are different ways to type one character, such as curly and straight apostrophes.
 - Of several that are the same and could be suggested, only the first is, in its own place. "More" doesn't count the rest.
-- An entry whose deadline was ever added or dismissed isn't suggested again, even if that deadline changes. Nor is any that's the same as its present deadline, while it's on the reader's timeline.
+- An entry whose deadline was ever added or dismissed isn't suggested again, even if that deadline changes. Nor is any that's the same as its present deadline, while it's on the reader's timeline. Once it's off, it holds back nothing, so someone else's copy can be suggested.
 - Nothing is suggested that's the same as a to-do, done or not, by the task, milestone and days that it shows. One whose advice is no longer available shows no task, and so holds back nothing.
 - Today shows the first five overdue or due-soon to-dos and the first five suggestions, and how many more there are. Its six milestone labels stay apart on a phone 360 pixels wide.
