@@ -2,75 +2,14 @@
 // Fills the built server with 10,000 of the largest entries that are allowed, and checks that each
 // screen's query still gives the right answer, also after a restart. It prints how long they take.
 import assert from "node:assert/strict";
-import { spawn } from "node:child_process";
-import { randomUUID } from "node:crypto";
-import { once } from "node:events";
-import { setTimeout as sleep } from "node:timers/promises";
+import { Client, mover, signedIn, start, stop } from "./support/server.mjs";
 
-const { PROGRAM, URL } = process.env;
 const writerCount = 5;
 const entriesEach = 2_000;
 const entryCount = writerCount * entriesEach;
-const password = "a-long-password";
-const env = { ...process.env, ADMIN_EMAIL: "admin@example.com", ADMIN_PASSWORD: password, SMTP: "log" };
 const taskCount = entryCount / 2; // Each is written twice.
 const longestTask = (number) => String(number).padStart(4, "0") + "🍁".repeat(116);
 const timing = { days: 10, side: "after", milestone: "settled" };
-let server;
-let log = ""; // The server prints its mail here.
-
-class Client {
-  cookie = "";
-
-  async call(name, args = {}) {
-    const reply = await fetch(`${URL}/_calls/${name}`, {
-      method: "POST",
-      headers: { "content-type": "application/json", "idempotency-key": randomUUID(), origin: URL, cookie: this.cookie },
-      body: JSON.stringify(args),
-    });
-    const text = await reply.text();
-    assert.ok(reply.ok, `${name}: ${reply.status} ${text}`);
-    this.cookie = reply.headers.getSetCookie().map((line) => line.split(";")[0]).join("; ") || this.cookie;
-    return text ? JSON.parse(text) : null;
-  }
-
-  async timed(name, args) {
-    const began = performance.now();
-    const result = await this.call(name, args);
-    console.log(`${name}: ${Math.round(performance.now() - began)} ms`);
-    return result;
-  }
-}
-
-async function waitFor(what, find) {
-  for (let tries = 0; tries < 300; tries++) {
-    const found = await find();
-    if (found) return found;
-    await sleep(100);
-  }
-  assert.fail(`${what} didn't come`);
-}
-
-async function start() {
-  server = spawn(PROGRAM, { env, stdio: ["ignore", "ignore", "pipe"], timeout: 300_000 });
-  server.stderr.on("data", (text) => (log += text));
-  await waitFor("the server", () => fetch(`${URL}/healthz`).then((reply) => reply.ok, () => false));
-}
-
-// Someone who has joined and started a diary.
-async function mover(name, stage = "living") {
-  const who = new Client();
-  const account = { name, email: `${name}@example.com`, password };
-  log = "";
-  await who.call("account/join", account);
-  const [code] = await waitFor("the code", () => log.match(/(?<=mail: +)\w{4}-\w{4}-\w{4}/));
-  await who.call("account/join", { ...account, code });
-
-  const profile = { origin: "Lagos", city: "Calgary", province: "alberta", household: "alone" };
-  const dates = ["01", "02", "04", "05", "06", "07"].map((month) => `2025-${month}-01`);
-  await who.call("diary/save", { change: { was: null, now: { profile, dates, stage } } });
-  return who;
-}
 
 function addEntry(writer, number) {
   const date = `2025-03-${String(1 + (number % 28)).padStart(2, "0")}`;
@@ -148,8 +87,7 @@ async function checkLongTexts(reader, admin) {
 
 try {
   await start();
-  const admin = new Client();
-  await admin.call("account/sign_in", { email: env.ADMIN_EMAIL, password });
+  const admin = await signedIn("admin");
   const reader = await mover("reader");
   const planner = await mover("planner", "settling");
   const writers = [];
@@ -165,12 +103,11 @@ try {
   await writers[0].timed("account/rename", { change: { was: "writer0", now: "🍁".repeat(100) } });
   await admin.timed("people/set_joining", { joining: "invitation_only" });
 
-  server.kill();
-  await once(server, "exit");
+  await stop();
   await start();
   assert.equal(await new Client().timed("account/joining"), "invitation_only");
   await checkEveryScreen(reader, writers[0], admin);
   await checkList(planner);
 } finally {
-  server.kill();
+  await stop();
 }
