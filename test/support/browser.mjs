@@ -69,7 +69,8 @@ class Tab {
   find(selector) {
     const middle = (selector) => {
       const element = [...document.querySelectorAll(selector)].find((it) => it.checkVisibility({ visibilityProperty: true }));
-      if (!element || document.getAnimations().some((it) => it.playState === "running")) return null;
+      const isMoving = (it) => it.playState === "running" && it.effect.getTiming().iterations < Infinity;
+      if (!element || document.getAnimations().some(isMoving)) return null;
       element.scrollIntoView({ block: "nearest", behavior: "instant" });
       const box = element.getBoundingClientRect();
       return { x: box.x + box.width / 2, y: box.y + box.height / 2 };
@@ -77,9 +78,31 @@ class Tab {
     return waitFor(selector, () => this.run(middle, selector).catch(() => null));
   }
 
+  // The page's script has taken over once it's following changes.
   async visit(path) {
     await this.send("Page.navigate", { url: URL + path });
+    const isLive = () => performance.getEntriesByType("resource").some((it) => it.name.includes("/_calls/live"));
+    await waitFor(path, () => this.run(isLive).catch(() => false));
     await this.find("main h1, main h2");
+  }
+
+  async hover(selector) {
+    const point = await this.find(selector);
+    await this.send("Input.dispatchMouseEvent", { type: "mouseMoved", ...point });
+    return point;
+  }
+
+  async click(selector) {
+    const point = await this.hover(selector);
+    for (const type of ["mousePressed", "mouseReleased"]) {
+      await this.send("Input.dispatchMouseEvent", { type, ...point, button: "left", clickCount: 1 });
+    }
+  }
+
+  async type(selector, text) {
+    await this.click(selector);
+    await this.run(() => document.activeElement.select());
+    await this.send("Input.insertText", { text });
   }
 
   // The lines of text that show, including those in fields. Each is a list of letters, in the order

@@ -43,8 +43,8 @@ export async function waitFor(what, find) {
   assert.fail(`${what} didn't come`);
 }
 
-export async function start() {
-  server = spawn(PROGRAM, { env, stdio: ["ignore", "ignore", "pipe"], timeout: 300_000 });
+export async function start(DATA = "data") {
+  server = spawn(PROGRAM, { env: { ...env, DATA }, stdio: ["ignore", "ignore", "pipe"], timeout: 300_000 });
   server.stderr.on("data", (text) => (log += text));
   await waitFor("the server", () => fetch(`${URL}/healthz`).then((reply) => reply.ok, () => false));
 }
