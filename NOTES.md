@@ -53,6 +53,7 @@ The rules:
 - Disabling an account leaves its shared entries in place.
 - Review treats a coordinator's or an admin's own entries as missing. Reports on them wait for other staff, even if there are none yet.
 - A report that's being typed stays open if its card, or its mover's page, goes. Leaving the screen closes it.
+- A report's note and a mark's reason keep their line breaks, since each paragraph has its own direction. A route's arrow always points from left to right.
 - Staff can't remove an entry. Words that are posted again are a new entry, with no mark.
 - A server starts by letting anyone with an email address join. While it's by invitation only, no code to join is mailed or accepted, even one that was asked for earlier. A code that hasn't expired works again if joining is reopened.
 - Disabling or demoting someone deletes every unaccepted invitation that they were the last to send, and enabling them brings none back. Changing an invitee's role, or their asking for another link, doesn't change who sent it.

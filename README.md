@@ -11,6 +11,8 @@ A shared diary for employees who are moving to Canada. Each records six mileston
 
 Two deadlines are the same if they have the same milestone, days and task, ignoring case, accents and extra spaces. As in a search, different ways to type one character match too, such as ’ and ', or ß and ss. **Any other wording is a different deadline,** so "Give biometrics", "Give biometrics." and "Give your biometrics" are all suggested.
 
+What people type reads in its own direction, so Arabic and Hebrew go from right to left, while the app's own words stay left to right. **It goes by the first letter** of each paragraph, name, place, title or task. So an Arabic sentence that begins with "VFS" is laid out as an English one would be.
+
 Unsaved drafts stay in the browser through a reload. Signing out erases them, after a warning, and so does someone else's signing in.
 
 ## Starting it
@@ -92,7 +94,7 @@ That a diary's milestones are in order, the limits on a task and its days, and a
 Each timeline is worked out from all the entries, and again every few seconds while it's on a screen. With 10,000 of the largest entries, that took 15 to 30 ms, and a search took 500 ms (test/large.mjs). With 120,000 short ones it took 325 ms. Suggestions are worked out in the same way, and then compared. They took 25 ms for 10,000 short tasks, 60 ms for 10,000 of the longest, and under 300 ms for 140,000 short ones. A full to-do list takes under 10 ms. Each deadline that someone adds or dismisses leaves a small row, which stays even if its entry is deleted. At 160,000 entries, Today and Review failed for everyone, at the server's limit on one request's memory. With the longest names, places, titles and tasks, 46 full diaries were enough to stop suggestions, which Today and To do wait for, and 26 to stop sorting Review by title. So choose "Invitation only" for a server that strangers can reach.
 
 ## Reading the code
-NOTES.md has the rules. share/stretch.stet does the stretching, src/line_up.stet the ordering, and src/cards.stet builds a reader's timeline. src/state.stet has the saved data and its rules, and src/access.stet says who may see what. share/deadlines.stet works out a due date, src/todos.stet changes a list, and src/todo_list.stet and src/suggestions.stet show it. src/gist.stet says when two deadlines are the same. The screens are in site/src/. Each query has its claims at its top, src/promises.stet and src/todo_promises.stet define the words that they use, and src/privacy.stet has those about secrets.
+NOTES.md has the rules. share/stretch.stet does the stretching, src/line_up.stet the ordering, and src/cards.stet builds a reader's timeline. src/state.stet has the saved data and its rules, and src/access.stet says who may see what. share/deadlines.stet works out a due date, src/todos.stet changes a list, and src/todo_list.stet and src/suggestions.stet show it. src/gist.stet says when two deadlines are the same. The screens are in site/src/, where typed_text.stet shows typed text in its own direction. test/right_to_left.mjs measures that in Chromium. Each query has its claims at its top, src/promises.stet and src/todo_promises.stet define the words that they use, and src/privacy.stet has those about secrets.
 
 The page uses Stet's look, data table, pagination, tabs, menus, dialogs, toasts, tooltips and drafts. It leaves out these parts:
 - combobox, since its longest list has 13 provinces, and a select does for that.

@@ -17,6 +17,11 @@ main, dialog, [role=tooltip] { overflow-wrap: anywhere }
 td.wrap { min-width: 8rem }
 .list > li > div { min-width: min(14rem, 100%) }
 
+/* Typed text goes by the first letter of each paragraph, in Stet's own parts too. */
+.paragraphs, .avatar, .draft dd, [type=search], [role=tooltip] { unicode-bidi: plaintext }
+.paragraphs { max-width: none; white-space: pre-wrap }
+.note.floating { position: sticky; bottom: 5rem }
+
 h1 { font-size: 2rem }
 h2 { font-family: var(--font-heading); font-size: 1.4rem }
 .shell > main { max-width: 70rem }

@@ -12,11 +12,7 @@ pub data Gist { wording: Text, milestone: Milestone, days_after: Int }
 pub fn Gist.new(task: Str, timing: Timing) -> Gist {
   claim todo_promises.gist_of(task, timing) == result
 
-  Gist {
-    wording: wording_of(task),
-    milestone: timing.milestone,
-    days_after: timing.days_after(),
-  }
+  Gist { wording: wording_of(task), milestone: timing.milestone, days_after: timing.days_after() }
 }
 
 // Tells whether a task is still the same, without keeping its words.

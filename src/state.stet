@@ -44,8 +44,9 @@ pub fn Entry.is_revised_since(self, mark: Mark) -> Bool { @revision != mark.revi
 // A to-do from an entry keeps none of its words, so they can't outlast it. The entry may be gone.
 pub type Source = own(task: Task) | entry(id: Text)
 
-// Its due date isn't saved, since that follows its owner's milestones. `is_done` is its owner's tick.
-// If an entry's task was showing then, the tick only counts for that, and `ticked_task` is its digest.
+// Its due date isn't saved, since that follows its owner's milestones. `is_done` is its owner's
+// tick. If an entry's task was showing then, the tick only counts for that, and `ticked_task` is
+// its digest.
 pub data Todo {
   id: Text,
   source: Source,

@@ -4,6 +4,7 @@ import widgets/toasts
 import ../../src/account { UserName }
 import ./layout { Field, Shell }
 import ./sign_out { sign_out }
+import ./typed_text { RightToLeftNotices }
 
 view AccountScreen() at "/account" in Shell {
   live name = await Server.account.my_name()
@@ -58,6 +59,7 @@ view NameForm(name: UserName) {
     }
   >
     <Field label="Name" value={edit @draft} required autocomplete="name"/>
+    <RightToLeftNotices/>
     <button class="primary">"Change name"</button>
   </form>
 }

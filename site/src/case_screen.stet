@@ -9,6 +9,7 @@ import ./deadline_box { DeadlineBox }
 import ./entry_text { EntryText }
 import ./layout { Shell }
 import ./review_screen { StatusBadge }
+import ./typed_text { Paragraphs, Route, Typed }
 
 view CaseScreen(id: Text) at "/review/{id}" in Shell {
   live case = await Server.review.one(id)
@@ -22,7 +23,10 @@ view CaseScreen(id: Text) at "/review/{id}" in Shell {
     <article class="card entry">
       <p class="entry-facts">
         <StatusBadge status={@case.status}/>
-        "{@case.writer} · {@case.profile.route()}, {@case.profile.province.title} · {locale.date(@case.writing.date)}"
+        <span>
+          <Typed text={@case.writer}/>" · "<Route profile={@case.profile}/>
+          ", {@case.profile.province.title} · {locale.date(@case.writing.date)}"
+        </span>
       </p>
       <EntryText writing={@case.writing}/>
       if @case.writing.deadline is some(deadline) { <DeadlineBox deadline={deadline}/> }
@@ -31,16 +35,17 @@ view CaseScreen(id: Text) at "/review/{id}" in Shell {
       <div class="alert warning note">
         <p>
           <strong>
-            "{mark.coordinator} marked this on {locale.moment_date(mark.marked_at)}. "
+            <Typed text={mark.coordinator}/>" marked this on {locale.moment_date(mark.marked_at)}."
           </strong>
-          {mark.reason}
         </p>
+        <Paragraphs text={mark.reason}/>
         if @case.status is :revised { <p>"Its writer has revised it since."</p> }
       </div>
     }
     for i, report in @case.reports key i {
       <div class="alert warning note">
-        <p><strong>"{report.reader} reported this. "</strong>{report.note}</p>
+        <p><strong><Typed text={report.reader}/>" reported this."</strong></p>
+        <Paragraphs text={report.note}/>
       </div>
     }
     <DecisionForm case={@case}/>
@@ -66,7 +71,7 @@ view DecisionForm(case: Case) {
     <div>
       <label>
         "What's out of date?"
-        <textarea name="reason" rows="3" required></textarea>
+        <textarea name="reason" rows="3" dir="auto" required></textarea>
         <small>"The writer sees this, and can revise the entry for you to look at again."</small>
       </label>
     </div>

@@ -10,6 +10,7 @@ import ../../share/profile { Household, Profile, Province }
 import ../../src/clock
 import ../../src/diary { Details }
 import ./layout { Field, Shell }
+import ./typed_text { RightToLeftNotices }
 
 // A new diary's dates are guessed from `arrival`.
 view DatesScreen(arrival: Day? = none) at "/dates" in Shell {
@@ -51,6 +52,7 @@ view DatesScreen(arrival: Day? = none) at "/dates" in Shell {
       </div>
       <ProfileFields profile={edit @draft.profile}/>
     </div>
+    <RightToLeftNotices/>
     <drafts.Autosave name="dates"/>
     <footer>
       <button class="primary">

@@ -5,6 +5,7 @@ import ../../share/deadlines { Deadline }
 import ../../share/progress { Progress }
 import ../../src/todo_list
 import ../../src/todos
+import ./typed_text { Typed }
 import ./wording
 
 pub view DeadlineBox(deadline: Deadline, children: view()) {
@@ -12,7 +13,9 @@ pub view DeadlineBox(deadline: Deadline, children: view()) {
     <Icon name={icons.calendar_clock}/>
     <div class="lines">
       <div>
-        <p><span class="sr-only">"Deadline: "</span><strong>{deadline.task}</strong></p>
+        <p>
+          <span class="sr-only">"Deadline: "</span><strong><Typed text={deadline.task}/></strong>
+        </p>
         <p class="terms">{wording.terms(deadline)}</p>
       </div>
       children()

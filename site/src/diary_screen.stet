@@ -12,6 +12,7 @@ import ./deadline_box { YourDeadline }
 import ./entry_text { EntryText, StageHeading }
 import ./layout { Shell }
 import ./start_diary { StartDiary }
+import ./typed_text { isolated, Paragraphs }
 
 view DiaryScreen() at "/diary" in Shell {
   live progress = await Server.diary.progress()
@@ -63,7 +64,7 @@ view OwnEntryCard(listed: Listed, progress: Progress) {
   }
 
   fn delete() {
-    question = "Delete “{@title}”?"
+    question = "Delete “{isolated(@title)}”?"
     if await dialog.confirm(
       question,
       "This can't be undone.",
@@ -127,7 +128,8 @@ view OwnEntryCard(listed: Listed, progress: Progress) {
 
 view OutdatedNotice(outdated: Outdated, is_shared: Bool) {
   <div class="alert warning note">
-    <p><strong>"A coordinator marked this as outdated. "</strong>{outdated.reason}</p>
+    <p><strong>"A coordinator marked this as outdated."</strong></p>
+    <Paragraphs text={outdated.reason}/>
     <p>
       if not is_shared {
         "Coordinators can't see it while it's private. Once you've revised it, share it for them to look again."

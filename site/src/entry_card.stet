@@ -8,6 +8,7 @@ import ../../src/cards { Card }
 import ./deadline_box { YourDeadline }
 import ./entry_text { EntryText }
 import ./responses { HelpedButton, ReportButton }
+import ./typed_text { Route, Typed }
 import ./wording
 
 pub view EntryCard(card: Card, reader: Progress) {
@@ -21,9 +22,13 @@ pub view EntryCard(card: Card, reader: Progress) {
       <Avatar name={card.writer}/>
       <div>
         <strong>
-          if card.is_own { "You" } else { <a href="/movers/{card.writer_id}">{card.writer}</a> }
+          if card.is_own {
+            "You"
+          } else {
+            <a href="/movers/{card.writer_id}"><Typed text={card.writer}/></a>
+          }
         </strong>
-        <small>"{@profile.route()} · {@profile.household.title}"</small>
+        <small><Route profile={@profile}/>" · {@profile.household.title}"</small>
       </div>
       <span class="badge">{card.writing.topic.title}</span>
     </div>

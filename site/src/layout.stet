@@ -13,6 +13,7 @@ import ../../src/clock { UtcOffset }
 import ./responses { OpenReport }
 import ./sign_in { SignInAgain }
 import ./sign_out { sign_out }
+import ./typed_text { RightToLeftNotices }
 
 // Goes around every screen, including the sign-in form.
 pub view Layout(children: view()) {
@@ -85,6 +86,7 @@ pub view Shell(children: view()) in Layout {
     <main class="flow">
       children()
       <drafts.UnsavedDrafts/>
+      <RightToLeftNotices status/>
     </main>
   </div>
   <OpenReport/>
@@ -109,7 +111,7 @@ view AccountMenu(name: Str, is_coordinator: Bool) {
     <menus.Menu class="ghost" aria-label="Account menu">
       view label() {
         <Avatar name={name}/>
-        <span class="account-name">{name}</span>
+        <span class="account-name" dir="auto">{name}</span>
       }
       <menus.MenuLink href="/dates">"Your move and dates"</menus.MenuLink>
       <menus.MenuLink href="/account">"Your account"</menus.MenuLink>
@@ -121,4 +123,4 @@ view AccountMenu(name: Str, is_coordinator: Bool) {
 
 // An input and its label. If what's typed is refused, Stet puts the reason after the label, inside
 // the div.
-pub view Field(label: Str, ...input) {<div><label>{label} <input .../></label></div>}
+pub view Field(label: Str, ...input) {<div><label>{label} <input dir="auto" .../></label></div>}

@@ -4,6 +4,7 @@ import ./entry_card { DatedCard }
 import ./layout { Shell }
 import ./start_diary { StartDiary }
 import ./stretch_diagram { StretchDiagram }
+import ./typed_text { Route, Typed }
 
 view MoverScreen(id: Text) at "/movers/{id}" in Shell {
   live story = await Server.movers.story(id)
@@ -12,9 +13,10 @@ view MoverScreen(id: Text) at "/movers/{id}" in Shell {
     (mover, profile) = (story.mover, story.mover.profile)
     <title>{mover.name}</title>
     <hgroup>
-      <h1>{mover.name}</h1>
+      <h1><Typed text={mover.name}/></h1>
       <p>
-        "{profile.route()}, {profile.province.title} · {profile.household.title} · Now: {mover.progress.journey.stage.title}"
+        <Route profile={profile}/>
+        ", {profile.province.title} · {profile.household.title} · Now: {mover.progress.journey.stage.title}"
       </p>
     </hgroup>
     <StretchDiagram

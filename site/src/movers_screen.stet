@@ -5,6 +5,7 @@ import ../../src/diary
 import ../../src/movers { Mover, Pace }
 import ./layout { Shell }
 import ./stage_bar { StageBar, StageLegend }
+import ./typed_text { Route, Typed }
 import ./wording
 
 // One very long move is cut off, so that it can't shrink all the others to slivers.
@@ -63,8 +64,10 @@ view MoverRow(mover: Mover, scale: Int) {
     <div class="who">
       <Avatar name={mover.name}/>
       <div>
-        <strong><a href="/movers/{mover.id}">{mover.name}</a></strong>
-        <small>"{mover.profile.route()} · {mover.entries.with_noun("entry", "entries")}"</small>
+        <strong><a href="/movers/{mover.id}"><Typed text={mover.name}/></a></strong>
+        <small>
+          <Route profile={mover.profile}/>" · {mover.entries.with_noun("entry", "entries")}"
+        </small>
       </div>
     </div>
     <StageBar progress={mover.progress} scale={scale}/>

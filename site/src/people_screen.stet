@@ -5,6 +5,7 @@ import ../../src/people { Person }
 import ../../src/roles { Role }
 import ../../src/state { Joining }
 import ./layout { Field, Shell }
+import ./typed_text { Typed }
 
 view PeopleScreen() at "/people" in Shell {
   live everyone = await Server.people.list()
@@ -64,7 +65,7 @@ table label(joining: Joining) -> Str {
 view PersonRow(person: Person, is_admin: Bool) {
   <li tabindex="-1">
     <div>
-      "{person.name} ({person.email})"
+      <Typed text={person.name}/>" ("<Typed text={person.email}/>")"
       <small>
         {person.role.name}
         if person.is_invited { ", invited" }

@@ -5,6 +5,7 @@ import widgets/dialog
 import widgets/toasts
 import ../../src/cards { Card }
 import ../../src/responses
+import ./typed_text { Typed }
 
 pub view HelpedButton(card: Card) {
   // A press shows at once, and goes back by itself if the server refuses it.
@@ -57,7 +58,9 @@ view ReportDialog(card: Card, on.close) {
   <dialog.Dialog aria-label="Report an entry" on.close={on.close()}>
     <h2>"Is this out of date?"</h2>
     <p class="muted">
-      "A coordinator will look at “{card.writing.title}”. Only coordinators see your name and note."
+      "A coordinator will look at “"
+      <Typed text={card.writing.title}/>
+      "”. Only coordinators see your name and note."
     </p>
     <form
       on.submit={
@@ -67,7 +70,9 @@ view ReportDialog(card: Card, on.close) {
       }
     >
       <div>
-        <label>"What's changed?" <textarea name="note" rows="3" required></textarea></label>
+        <label>
+          "What's changed?" <textarea name="note" rows="3" dir="auto" required></textarea>
+        </label>
       </div>
       <footer>
         <button class="primary">"Send to the coordinators"</button>

@@ -6,6 +6,7 @@ import ../../share/writing { Topic }
 import ../../src/review { Status }
 import ../../src/review_list
 import ./layout { Shell }
+import ./typed_text { Typed }
 
 view ReviewScreen(
   edit search: Text = "",
@@ -57,7 +58,8 @@ view ReviewScreen(
     <DataTable table={@table} label="Shared entries">
       view cell(row, field) {
         match field {
-          "title" => <a class="row-link" href="/review/{row.id}">{row.title}</a>
+          "title" => <a class="row-link" href="/review/{row.id}"><Typed text={row.title}/></a>
+          "writer" => <Typed text={row.writer}/>
           "stage" => "{row.stage.title}"
           "topic" => "{row.topic.title}"
           "date" => "{locale.date(row.date)}"

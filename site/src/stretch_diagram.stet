@@ -4,13 +4,14 @@ import ../../share/progress { Progress }
 import ../../share/stretch { Course }
 import ../../src/cards { Card }
 import ./stage_bar { percent, StageBar, StageLegend }
+import ./typed_text { Typed }
 import ./wording
 
 pub view StretchDiagram(writer: Str, theirs: Progress, yours: Progress, cards: List<Card>) {
   live today = yours.today.day_number()
 
   <figure class="card">
-    <p><strong>{writer}</strong>" · {wording.days(theirs.course.total_days())}"</p>
+    <p><strong><Typed text={writer}/></strong>" · {wording.days(theirs.course.total_days())}"</p>
     <StageBar progress={theirs} scale={theirs.course.total_days()}/>
     <svg role="img" aria-label="Each line joins an entry's day to the matching day of your move.">
       <svg viewBox="0 0 100 100" preserveAspectRatio="none">

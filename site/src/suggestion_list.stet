@@ -2,6 +2,7 @@
 import ../../src/suggestions { Suggestion }
 import ./deadline_box { AddButton }
 import ./todo_row { EntryLink }
+import ./typed_text { Typed }
 import ./wording
 
 // This takes no room if there are none. `children` go at its foot.
@@ -22,7 +23,7 @@ view SuggestionRow(suggestion: Suggestion) {
 
   <li>
     <div>
-      <span class="task">{@deadline.task}</span>
+      <span class="task"><Typed text={@deadline.task}/></span>
       <p><span class="due">{wording.due(suggestion.due)}</span>" · {wording.terms(@deadline)}"</p>
       <EntryLink id={suggestion.entry_id} title={suggestion.title} writer={suggestion.writer}/>
       <div class="row choices">

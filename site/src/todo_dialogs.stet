@@ -4,6 +4,7 @@ import widgets/dialog
 import ../../src/todos { Plan }
 import ./deadline_fields { TimingFields }
 import ./layout { Field }
+import ./typed_text { RightToLeftNotices }
 
 pub view WriteDialog(on.close) {
   var draft = Draft<Plan>.blank()
@@ -60,6 +61,7 @@ pub view MakeOwnDialog(id: Text, on.close) {
 view PlanFields(edit plan: Draft<Plan>, on.cancel) {
   <Field label="Task" value={edit @plan.task} required autofocus/>
   <TimingFields timing={edit @plan.timing}/>
+  <RightToLeftNotices/>
   <SaveOrCancel on.cancel={on.cancel()}/>
 }
 

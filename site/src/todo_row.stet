@@ -5,6 +5,7 @@ import widgets/dialog
 import ../../share/deadlines { Task }
 import ../../src/todo_list { About, Listed, Offer }
 import ../../src/todos
+import ./typed_text { isolated, Typed }
 import ./wording
 
 // `children` are its buttons.
@@ -21,7 +22,7 @@ pub view TodoRow(todo: Listed, children: view()) {
           on.change={Server.todos.set_done(todo.id, checked, advised_task(todo.about))}
         />
         <span class="task" class.unavailable={todo.about is :unavailable}>
-          {name_of(todo.about)}
+          <Typed text={name_of(todo.about)}/>
         </span>
       </label>
       <p>
@@ -41,7 +42,7 @@ pub view TodoRow(todo: Listed, children: view()) {
 }
 
 pub view EntryLink(id: Text, title: Str, writer: Str) {
-  <p class="source"><a href="/entries/{id}">{title}</a>" · {writer}"</p>
+  <p class="source"><a href="/entries/{id}"><Typed text={title}/></a>" · "<Typed text={writer}/></p>
 }
 
 view NewDate(id: Text, offer: Offer) {
@@ -81,7 +82,12 @@ pub view RemoveButton(todo: Listed) {
     class="ghost icon small"
     aria-label="Remove {@name}"
     on.click={
-      if await dialog.confirm("Remove this to-do?", @name, accept: "Remove", is_destructive: true) {
+      if await dialog.confirm(
+        "Remove this to-do?",
+        isolated(@name),
+        accept: "Remove",
+        is_destructive: true,
+      ) {
         await Server.todos.remove(todo.id, @decision.seen)
       }
     }

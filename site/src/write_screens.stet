@@ -12,6 +12,7 @@ import ../../src/entries { Rewrite }
 import ./deadline_fields { TimingFields }
 import ./layout { Field, Shell }
 import ./start_diary { StartDiary }
+import ./typed_text { RightToLeftNotices }
 
 view WriteScreen() at "/write" in Shell {
   live progress = await Server.diary.progress()
@@ -101,6 +102,7 @@ view EditScreen(id: Text) at "/diary/{id}" in Shell {
       }
     >
       <WritingFields writing={edit @draft.writing}/>
+      <RightToLeftNotices/>
       <drafts.Autosave name="entry"/>
       <footer>
         <button class="primary">"Save"</button>
@@ -139,6 +141,7 @@ view WritingFields(edit writing: Draft<Writing>) {
       <textarea
         class="entry-body"
         style.min-height="14rem"
+        dir="auto"
         value={edit @writing.body}
         required
       ></textarea>
