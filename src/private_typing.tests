@@ -3,7 +3,7 @@ import test_tabs { BrowserTab, css, wait }
 import server/scenarios { TestClient }
 import ../share/writing { Writing }
 import ./diary { mover }
-import ./entries { as_seen }
+import ./entries { as_seen, retitle }
 import ./entry_deadlines { advise, ann_cy_and_bo, ann_reached, deadline_of, fill_in }
 import ./main { play }
 import ./samples { writing_of }
@@ -72,6 +72,27 @@ test "a warning is only for the draft that was refused" with scenarios, test_tab
     expect is_refused(first) and read_by(cy, id) == "Old words"
     first.click("Save")
     expect read_by(cy, id) == secret
+  })
+}
+
+test "choosing between two devices' words isn't taken for choosing to share them"
+    with scenarios, test_tabs {
+  theirs = each("Fees", "رسوم VFS")  // A question that quotes Arabic is drawn by our own view.
+  play(() => {
+    (ann, cy, _) = ann_cy_and_bo()
+    id = write_p(ann)
+    tab = ann.open_tab("/diary/{id}")
+    tab.type("Title", secret)
+    retitle(ann, id, theirs)
+    ann.send(Server.entries.share(as_seen(ann, id)))
+    tab.reload()
+    tab.click("Save")
+    expect tab.has_text(css("form [role=alert]"), theirs)
+    tab.click("Keep mine")
+    for title in [theirs, secret] {
+      tab.click("Save")
+      expect cy.send(Server.single_entry.open(id))?.card.writing.title == title
+    }
   })
 }
 
