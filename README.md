@@ -47,7 +47,7 @@ Which entries a filter or a search keeps is only tested. So are today's marker, 
 - A list has just its owner's to-dos, by due date and in the right groups. Each is due exactly its saved number of days from the owner's own milestone, and is estimated until that's reached.
 - Nothing that anyone else does moves a to-do's date.
 - A to-do from an entry has that entry's present task and title, and offers a new date just if its milestone or days differ. If the entry is off the timeline or has no deadline, the to-do says nothing of it.
-- A ticked to-do is done, unless it shows an entry's task that differs from the one that its tick was sent with. Just then, it says that its task has changed. Tasks are compared by a SHA-256 digest, so that a list keeps none of an entry's words. That the page sends the task that it showed is only tested.
+- A ticked to-do is done, unless it shows an entry's task that differs from the one that its tick was sent with. Just then, it says that its task has changed. Tasks are compared by their SHA-256 digests. That the page sends the task that it showed is only tested.
 - Each suggestion is someone else's deadline from the timeline, for the reader's province or all of Canada, and is due from 7 days ago to 30 days ahead. They go by due date, and then by most thanks.
 - No two suggestions are the same, and none is the same as a to-do on the list. Nor is any the same as what an added or dismissed entry says now, while that's on the timeline.
 - Any other deadline that meets those rules is left out only if the same one comes before it. The rest are all sent or counted as "more", which counts nothing else.
