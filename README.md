@@ -9,7 +9,7 @@ A shared diary for employees who are moving to Canada. Each records six mileston
 - **My diary** is where you write. An entry can be shared, kept private or withdrawn.
 - **Review** is where coordinators go through readers' reports and mark advice as outdated. Their own entries are left to other staff.
 
-Two deadlines are the same if they have the same milestone, days and task, ignoring case, accents and extra spaces. As in a search, different ways to type one character match too, such as ’ and ', or ß and ss. **Any other wording is a different deadline,** so "Give biometrics", "Give biometrics." and "Give your biometrics" are all suggested.
+Two deadlines are the same if they have the same milestone, days and task, whatever their provinces and writers, and ignoring case, accents and extra spaces. As in a search, different ways to type one character match too, such as ’ and ', or ß and ss. **Any other wording is a different deadline,** so "Give biometrics", "Give biometrics." and "Give your biometrics" are all suggested.
 
 What people type reads in its own direction, so Arabic and Hebrew go from right to left, while the app's own words stay left to right. **It goes by the first letter** of each paragraph, name, place, title or task. So an Arabic sentence that begins with "VFS" is laid out as an English one would be.
 
