@@ -1,25 +1,26 @@
 import calls { Edit, Seen }
 import server/access_test { Customer }
-import server/scenarios { TestClient, anonymous }
+import server/scenarios { anonymous, TestClient }
 import server/two_worlds
 import ../share/profile { Profile }
 import ../share/writing { Writing }
-import ./account { joined, signed_in }
-import ./diary
-import ./diary { Details, set_dates }
-import ./entries
-import ./entries { as_seen, editing, Rewrite, write }
-import ./entry_deadlines { advise, after_applying, deadline_of, fingerprints, set_deadline }
+import ./account
+import ./diary { Details }
+import ./entries { Rewrite }
 import ./main { play }
 import ./movers
-import ./people { id_of, invited }
+import ./people
 import ./responses
-import ./review { mark }
 import ./roles { Role }
-import ./samples { day, days, every_month, journey_of, sample_profile, writing_of }
-import ./todo_list { add }
-import ./todos { jot, Plan, ticking, todos_of }
 import ./suggestions
+import ./todos { Plan }
+import ./support/accounts { id_of, invited, joined, signed_in }
+import ./support/diaries { advise, as_seen, editing, mark, set_dates, set_deadline, write }
+import ./support/fixtures { fingerprints }
+import ./support/lists { add, jot, ticking, todos_of }
+import ./support/samples {
+  after_applying, day, days, deadline_of, every_month, journey_of, sample_profile, writing_of,
+}
 
 // This fails if a user can see or change what's another's, or use what's only for coordinators. It
 // finds each export by itself.

@@ -1,10 +1,10 @@
 import test_tabs { BrowserTab, open_blank_tab }
 import server/scenarios { wait }
-import ./account { joined, sign_in_by_form, signed_in }
-import ./diary { mover }
-import ./entries { write }
 import ./main { play }
-import ./samples { day, every_month }
+import ./support/accounts { joined, signed_in }
+import ./support/diaries { mover, write }
+import ./support/forms { sign_in_by_form }
+import ./support/samples { day, every_month }
 
 fn open_in_zone(name: Str, zone: Str) -> BrowserTab {
   tab = open_blank_tab(browser: zone)

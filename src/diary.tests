@@ -1,26 +1,10 @@
 import test_tabs { css }
-import server/scenarios { TestClient, anonymous }
+import server/scenarios { anonymous }
 import ../share/stretch { Position }
-import ./account { joined }
 import ./main { play }
-import ./samples { day, days, every_month, journey_of, sample_profile }
-
-pub fn set_dates(who: TestClient, dates: Str, stage: Stage, profile: Profile = sample_profile()) {
-  details = Details { profile, dates: days(dates), stage }
-  _ = who.send(Server.diary.save(Edit.of(who.send(Server.diary.mine()), details)))
-}
-
-// Someone who has joined and started a diary.
-pub fn mover(
-  name: Str,
-  dates: Str,
-  stage: Stage,
-  profile: Profile = sample_profile(),
-) -> TestClient {
-  who = joined(name)
-  set_dates(who, dates, stage, profile: profile)
-  who
-}
+import ./support/accounts { joined }
+import ./support/diaries { mover, set_dates }
+import ./support/samples { day, days, every_month, journey_of, sample_profile }
 
 test "a newcomer starts a diary from one rough date" with scenarios, test_tabs {
   play(() => {

@@ -1,38 +1,10 @@
 import test_tabs { css }
-import server/scenarios { TestClient, kill, move_clock, start }
-import ../share/writing { Topic }
-import ./account { joined, signed_in }
-import ./entry_deadlines { fill_in }
-import ./diary { mover }
+import server/scenarios { kill, move_clock, start }
 import ./main { play }
-import ./samples { every_month, writing_of }
-import ./timeline { timeline }
-
-// Adds an entry, and returns its id.
-pub fn write(
-  who: TestClient,
-  date: Str,
-  title: Str,
-  topic: Topic = :everyday,
-  is_shared: Bool = true,
-) -> Text {
-  who.send(Server.entries.add(Writing { ..writing_of(date, title), topic }, is_shared))
-}
-
-pub fn as_seen(writer: TestClient, id: Text) -> Seen<OwnEntry> {
-  Seen.of(writer.send(Server.entries.one(id)))
-}
-
-// The call that saves an edit, from a screen that says `is_shared`.
-pub fn editing(id: Text, is_shared: Bool, was: Writing, now: Writing) -> calls.ExportCall<Rewrite> {
-  change = Edit.of(Rewrite { writing: was }, Rewrite { writing: now })
-  Server.entries.update(id, Seen.of(is_shared), none, change)
-}
-
-pub fn retitle(writer: TestClient, id: Text, title: Str) {
-  saved = writer.send(Server.entries.one(id))
-  _ = writer.send(editing(id, saved.is_shared, saved.writing, Writing { ..saved.writing, title }))
-}
+import ./support/accounts { joined, signed_in }
+import ./support/diaries { as_seen, editing, mover, retitle, timeline_for, write }
+import ./support/forms { fill_in }
+import ./support/samples { every_month, writing_of }
 
 test "an entry is added once, even if it's sent again after the server is killed" with scenarios {
   play(() => {
@@ -59,7 +31,7 @@ test "entries with one date stay in the order that they were added, even if the 
     retitle(ann, first, "Sunrise")
     ann.send(Server.entries.withdraw(first))
     ann.send(Server.entries.share(as_seen(ann, first)))
-    expect timeline(bo) == ["2026-09-10 Sunrise", "2026-09-10 Noon", "2026-09-10 Evening"]
+    expect timeline_for(bo) == ["2026-09-10 Sunrise", "2026-09-10 Noon", "2026-09-10 Evening"]
     expect ann.send(Server.entries.mine()).map(it => it.entry.writing.title)
       == ["Evening", "Noon", "Sunrise"]
   })
@@ -243,13 +215,13 @@ test "words typed into a private entry aren't published because it was shared me
     test_tabs.wait(1s)
     if not is_save_late { laptop.click("Save") }
     test_tabs.wait(20s)
-    expect timeline(bo) == ["2026-09-10 Photos"]
+    expect timeline_for(bo) == ["2026-09-10 Photos"]
 
     // Now that she has been told, she can go ahead.
     laptop.set_network(:ok)
     expect laptop.is_visible("This entry is shared.")
     laptop.click("Save")
-    expect timeline(bo) == ["2026-09-10 What I really think"]
+    expect timeline_for(bo) == ["2026-09-10 What I really think"]
   })
 }
 

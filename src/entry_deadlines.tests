@@ -1,72 +1,16 @@
-// An entry's deadline, and the people and helpers that the tests of to-dos share.
-import calls { Edit, Seen }
-import test_tabs { BrowserTab, css }
-import server/scenarios { TestClient }
+// An entry's deadline.
+import test_tabs { css }
+import server/scenarios
 import ../share/deadlines { Deadline, Timing }
-import ../share/profile { Province }
-import ../share/writing { Writing }
-import ./account { signed_in }
-import ./diary { mover, set_dates }
-import ./entries { editing }
+import ./entries
 import ./main { play }
-import ./people { id_of }
-import ./review { mark }
-import ./samples { writing_of }
-import ./timeline { Filter, timeline }
-
-// Ann waited 40 days for her permit. Cy is on day 19 of a planned 100, and Bo's is a month late.
-pub const ann_reached = "2026-01-05 2026-01-25 2026-03-06 2026-04-10 2026-05-02 2026-08-01"
-pub const cy_plans = "2027-01-10 2027-02-10 2027-05-21 2027-07-01 2027-08-01 2027-11-01"
-pub const bo_plans = "2026-10-01 2026-11-01 2027-02-01 2027-06-01 2027-07-01 2027-10-01"
-
-pub fn ann_cy_and_bo() -> (TestClient, TestClient, TestClient) {
-  (
-    mover("ann", ann_reached, :living),
-    mover("cy", cy_plans, :waiting),
-    mover("bo", bo_plans, :waiting),
-  )
-}
-
-pub fn after_applying(days: Int) -> Timing {
-  Timing { days, side: :after, milestone: :application }
-}
-
-pub fn deadline_of(task: Str, days: Int, province: Province? = none) -> Deadline {
-  Deadline { task, timing: after_applying(days), province }
-}
-
-// Adds an entry that has a deadline, and returns its id.
-pub fn advise(writer: TestClient, title: Str, deadline: Deadline, is_shared: Bool = true) -> Text {
-  writer.send(
-    Server.entries.add(Writing { ..writing_of("2026-02-14", title), deadline }, is_shared)
-  )
-}
-
-pub fn fingerprints(ann: TestClient) -> Text {
-  advise(ann, "Fingerprints", deadline_of("Give biometrics", 30))
-}
-
-pub fn set_deadline(writer: TestClient, id: Text, deadline: Deadline?) {
-  saved = writer.send(Server.entries.one(id))
-  _ = writer.send(editing(id, saved.is_shared, saved.writing, Writing {
-    ..saved.writing,
-    deadline,
-  }))
-}
-
-// Fills in the form for a deadline or a to-do.
-pub fn fill_in(
-  tab: BrowserTab,
-  task: Str,
-  days: Str,
-  side: Str = "after",
-  milestone: Str = "applying",
-) {
-  tab.type("Task", task)
-  tab.type("Days", days)
-  tab.type("Before or after", side)
-  tab.type("Milestone", milestone)
-}
+import ./review
+import ./timeline { Filter }
+import ./support/accounts { id_of, signed_in }
+import ./support/diaries { advise, mark, mover, set_dates, set_deadline, timeline_for }
+import ./support/fixtures { ann_cy_and_bo, ann_reached, bo_plans, fingerprints }
+import ./support/forms { fill_in }
+import ./support/samples { at_the_limits, deadline_of }
 
 test "a writer gives an entry a deadline, changes it and takes it off" with scenarios, test_tabs {
   play(() => {
@@ -97,19 +41,6 @@ test "a writer gives an entry a deadline, changes it and takes it off" with scen
   })
 }
 
-// Each is a task, its days, and what the form says if it refuses them.
-pub fn at_the_limits() -> List<(Text, Text, Text?)> {
-  (bad_task, bad_days) = ("Say what to do, in up to 120 characters.", "Enter from 0 to 365 days.")
-  [
-    (" ", "30", bad_task),
-    ("é".repeat(121), "30", bad_task),
-    ("Go", "366", bad_days),
-    ("Go", "-1", bad_days),
-    ("Go", "0", none),
-    ("é".repeat(120), "365", none),
-  ]
-}
-
 test "a deadline's task and days have limits" with scenarios, test_tabs {
   ((task, days, refusal), side) = (each(at_the_limits()), each("before", "after"))
   play(() => {
@@ -138,7 +69,7 @@ test "a deadline is searched, reviewed and revised with its entry's other words"
     (ann, cy, _) = ann_cy_and_bo()
     id = fingerprints(ann)
     _ = advise(ann, "Medical", deadline_of("See a doctor", 30))
-    expect timeline(cy, filter: Filter { search: "biometrics" }) == ["2027-04-01 Fingerprints"]
+    expect timeline_for(cy, filter: Filter { search: "biometrics" }) == ["2027-04-01 Fingerprints"]
 
     admin = signed_in("admin")
     office = admin.open_tab("/review/{id}")
@@ -159,7 +90,7 @@ test "every card has the reader's own due date, wherever the entry is stretched 
   play(() => {
     (ann, cy, bo) = ann_cy_and_bo()
     _ = fingerprints(ann)
-    expect timeline(cy) == ["2027-04-01 Fingerprints"]
+    expect timeline_for(cy) == ["2027-04-01 Fingerprints"]
     for path in ["/", "/timeline", "/movers/{id_of(signed_in("admin"), "ann")}"] {
       expect cy.open_tab(path).texts(css("article .due")) == ["Due Mar 12, 2027"]
     }
@@ -168,7 +99,7 @@ test "every card has the reader's own due date, wherever the entry is stretched 
     expect ann.open_tab("/diary").texts(css("article .due")) == ["Due Feb 24, 2026"]
 
     set_dates(ann, ann_reached.replace("03-06", "02-24"), :living)
-    expect timeline(cy) == ["2027-04-17 Fingerprints"]
+    expect timeline_for(cy) == ["2027-04-17 Fingerprints"]
     expect cy.open_tab("/timeline").texts(css("article .due")) == ["Due Mar 12, 2027"]
   })
 }

@@ -1,4 +1,4 @@
-import ./entry_deadlines { after_applying }
+import ./support/samples { after_applying }
 
 fn are_alike(first: Str, second: Str) -> Bool {
   Gist(first, after_applying(30)) == Gist(second, after_applying(30))

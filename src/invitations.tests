@@ -1,11 +1,12 @@
 // An invitation ends when whoever last sent it is disabled or demoted.
 import tasks
-import server/scenarios { TestClient, anonymous, checkpoint, kill, start, wait }
-import ./account { mailed_code, signed_in }
+import server/scenarios { anonymous, checkpoint, kill, start, TestClient, wait }
+import ./account
 import ./main { play }
-import ./people { id_of, invited }
+import ./people
 import ./reset
 import ./roles { Role }
+import ./support/accounts { id_of, invited, mailed_code, signed_in }
 
 // Returns the code in their link.
 fn invite(sender: TestClient, name: Str, role: Role = :mover) -> Text {

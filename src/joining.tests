@@ -2,11 +2,13 @@
 import tasks
 import test_tabs { css, open_tab }
 import server/scenarios { anonymous, checkpoint, kill, set_peer, start, TestClient, wait }
-import ./account { join_by_form, joined, mailed_code, post_join, signed_in }
+import ./account
 import ./main { play }
-import ./people { id_of, invited }
+import ./people
 import ./reset
 import ./state { Joining }
+import ./support/accounts { id_of, invited, joined, mailed_code, post_join, signed_in }
+import ./support/forms { join_by_form }
 
 const refusal = "You need an invitation to join."
 

@@ -1,5 +1,5 @@
-import ./samples { day, journey_of, every_month, sample_profile, writing_of }
 import ./state { Diary, Entry }
+import ./support/samples { day, every_month, journey_of, sample_profile, writing_of }
 
 // Day 0 is 2026-01-01 in these tests.
 fn day_number(days: Int) -> DayNumber { DayNumber(day("2026-01-01").day_number() + days) }

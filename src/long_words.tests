@@ -1,20 +1,17 @@
 // Whatever people type has to wrap, even if it's one word of the greatest length that's allowed.
+import calls { Edit }
 import test_tabs { BrowserTab, css, wait }
 import server/scenarios { TestClient }
 import ../share/profile { Profile }
 import ../share/writing { Writing }
-import ./account { signed_in }
-import ./diary { mover, set_dates }
-import ./entries { write }
-import ./entry_deadlines { cy_plans, deadline_of, fingerprints, set_deadline }
+import ./entries
 import ./main { play }
-import ./people { invited }
-import ./review { mark }
-import ./samples { sample_profile, writing_of }
-import ./timeline { anns_dates, cys_dates }
-import ./todo_list { add }
-import ./todos { jot }
 import ./responses
+import ./support/accounts { invited, signed_in }
+import ./support/diaries { mark, mover, set_dates, set_deadline, write }
+import ./support/fixtures { anns_dates, cy_plans, cys_dates, fingerprints }
+import ./support/lists { add, jot }
+import ./support/samples { deadline_of, sample_profile, writing_of }
 
 fn word(length: Size) -> Text { "W".repeat(length) }
 

@@ -1,12 +1,11 @@
 import test_tabs { css, wait }
 import time
 import server/scenarios
-import ./diary { mover }
-import ./entries { write }
 import ./entries
 import ./main { play }
-import ./samples { day }
-import ./timeline { anns_dates, bos_dates, cys_dates }
+import ./support/diaries { mover, write }
+import ./support/fixtures { anns_dates, bos_dates, cys_dates }
+import ./support/samples { day }
 
 test "movers who share are listed, and only finished stages set the pace"
     with scenarios, test_tabs {

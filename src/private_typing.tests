@@ -1,13 +1,15 @@
 // Words that were typed into a private entry aren't published unawares, however they come back.
+import calls { Edit }
 import test_tabs { BrowserTab, css, wait }
 import server/scenarios { TestClient }
 import ../share/writing { Writing }
-import ./diary { mover }
-import ./entries { as_seen, retitle }
-import ./entry_deadlines { advise, ann_cy_and_bo, ann_reached, deadline_of, fill_in }
+import ./entries
 import ./main { play }
-import ./samples { writing_of }
 import ./single_entry
+import ./support/diaries { advise, as_seen, mover, retitle }
+import ./support/fixtures { ann_cy_and_bo, ann_reached }
+import ./support/forms { fill_in }
+import ./support/samples { deadline_of, writing_of }
 
 const secret = "My manager is why I left"
 

@@ -1,17 +1,15 @@
 // Several people act on one entry at once, each from a screen that was drawn beforehand. A
 // simulation only gets through about ten orders for each case, so these tests have many cases.
-import calls { Edit, Seen }
 import tasks
-import server/scenarios { Call, TestClient, stored_rows }
-import ./account { signed_in }
+import server/scenarios { Call, stored_rows, TestClient }
 import ./entries
-import ./entries { as_seen, editing, write }
 import ./main { play }
 import ./responses
 import ./review
-import ./review { case_seen_by, cast }
-import ./samples { writing_of }
-import ./timeline { timeline }
+import ./support/accounts { signed_in }
+import ./support/diaries { as_seen, case_seen_by, editing, timeline_for, write }
+import ./support/fixtures { cast }
+import ./support/samples { writing_of }
 
 type Act = delete | withdraw | rewrite | mark | clear | thank | report
 type Acts = List<Act> where it.size <= 5
@@ -139,7 +137,7 @@ test "acts that race have the effect of taking turns" (acts: Acts) with scenario
       simulate(only: [], () => tasks.map(racing, ((act, call)) => (act, call.send().status())))
     ending = people.observe()
     expect orders_of(answers, answers.size).any(order => explains(order, ending))
-    expect timeline(people.reader).is_empty() == (not ending.is_shared or ending.is_marked)
+    expect timeline_for(people.reader).is_empty() == (not ending.is_shared or ending.is_marked)
   })
 }
 
@@ -157,7 +155,7 @@ test "of two coordinators who decide at once, one is told to look again" with sc
 
     expect statuses.sorted() == [200, 400]
     was_marked = (acts[0] is :mark) == (statuses[0] == 200)
-    expect timeline(people.reader).is_empty() == was_marked
+    expect timeline_for(people.reader).is_empty() == was_marked
   })
 }
 

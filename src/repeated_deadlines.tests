@@ -1,21 +1,20 @@
 // Deadlines that several people have written are suggested once.
 import calls { Seen }
 import test_tabs { css }
-import server/scenarios { TestClient, kill, start }
-import ../share/deadlines { Deadline, Side, Timing }
-import ./account { signed_in }
-import ./diary { mover, set_dates }
-import ./entries { as_seen }
-import ./entry_deadlines {
-  advise, after_applying, ann_reached, cy_plans, deadline_of, set_deadline,
-}
+import server/scenarios { kill, start, TestClient }
+import ../share/deadlines { Deadline, Side, Task, Timing }
+import ./entries
 import ./main { play }
 import ./responses
-import ./review { case_seen_by, mark }
+import ./review
 import ./suggestions
 import ./timeline { Filter }
-import ./todo_list { add }
-import ./todos { agenda, jot, todos_of }
+import ./todos
+import ./support/accounts { signed_in }
+import ./support/diaries { advise, as_seen, case_seen_by, mark, mover, set_dates, set_deadline }
+import ./support/fixtures { ann_reached, cy_plans }
+import ./support/lists { add, agenda, jot, todos_of }
+import ./support/samples { after_applying, deadline_of }
 
 // Ann, Di and Ed have finished their moves, and Cy is waiting for a permit.
 fn ann_di_ed_and_cy() -> (TestClient, TestClient, TestClient, TestClient) {

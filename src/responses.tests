@@ -1,10 +1,10 @@
 import test_tabs { css, in_row, wait }
 import server/scenarios { stored_rows }
-import ./diary { mover, set_dates }
-import ./entries { as_seen, write }
+import ./entries
 import ./main { play }
-import ./review { case_seen_by, cast, mark }
-import ./timeline { anns_dates, cys_dates }
+import ./review
+import ./support/diaries { as_seen, case_seen_by, mark, mover, set_dates, write }
+import ./support/fixtures { anns_dates, cast, cys_dates }
 
 test "a reader reports an entry, and a coordinator finds it still accurate"
     with scenarios, test_tabs {

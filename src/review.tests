@@ -1,30 +1,16 @@
 import test_tabs { css, wait }
 import extra/data_table { Query }
-import server/scenarios { TestClient, kill, start }
-import ./account { signed_in }
-import ./diary { mover, set_dates }
-import ./entries { as_seen, retitle, write }
+import server/scenarios { kill, start }
+import ./entries
 import ./main { play }
-import ./people { invited }
-import ./review_list { titles }
-import ./timeline { anns_dates, cys_dates, timeline }
-import ./today
 import ./responses
-
-pub fn case_seen_by(coordinator: TestClient, id: Text) -> Seen<Case> {
-  Seen.of(coordinator.send(Server.review.one(id)))
+import ./review_list
+import ./today
+import ./support/accounts { invited, signed_in }
+import ./support/diaries {
+  as_seen, case_seen_by, mark, mover, retitle, set_dates, timeline_for, titles, write,
 }
-
-pub fn mark(coordinator: TestClient, id: Text, reason: Str = "The fee has changed.") {
-  coordinator.send(Server.review.mark_outdated(case_seen_by(coordinator, id), reason))
-}
-
-// A writer, a reader, a coordinator, and the id of the writer's entry "Fees".
-pub fn cast() -> (TestClient, TestClient, TestClient, Text) {
-  ann = mover("ann", anns_dates, :living)
-  id = write(ann, "2026-02-06", "Fees")
-  (ann, mover("cy", cys_dates, :waiting), invited("kim", :coordinator).0, id)
-}
+import ./support/fixtures { anns_dates, cast, cys_dates }
 
 test "an outdated entry leaves everyone's timeline but its writer's" with scenarios {
   play(() => {
@@ -33,12 +19,12 @@ test "an outdated entry leaves everyone's timeline but its writer's" with scenar
     mark(kim, id)
     kill()
     start([])
-    expect timeline(cy).is_empty() and timeline(kim).is_empty()
+    expect timeline_for(cy).is_empty() and timeline_for(kim).is_empty()
     expect cy.send(Server.today.reading())?.present.size == 0
-    expect timeline(ann) == ["2026-02-06 Fees"]
+    expect timeline_for(ann) == ["2026-02-06 Fees"]
 
     kim.send(Server.review.mark_current(case_seen_by(kim, id)))
-    expect timeline(cy) == ["2027-02-16 Fees"]
+    expect timeline_for(cy) == ["2027-02-16 Fees"]
     expect cy.send(Server.today.reading())?.present.size == 1
   })
 }
@@ -52,7 +38,7 @@ test "a writer can't lift a mark by editing or sharing again" with scenarios {
     retitle(ann, id, "Fees")
     expect kim.send(Server.review.one(id)).status is :outdated
     retitle(ann, id, "Fees, corrected")
-    expect kim.send(Server.review.one(id)).status is :revised and timeline(cy).is_empty()
+    expect kim.send(Server.review.one(id)).status is :revised and timeline_for(cy).is_empty()
 
     mark(kim, id, "Still the old fee.")
     expect kim.send(Server.review.one(id)).status is :outdated
@@ -92,7 +78,7 @@ test "a coordinator can't decide on words that they haven't seen" with scenarios
     seen = case_seen_by(kim, id)
     retitle(ann, id, "Fees, wrong again")
     expect kim.send(Server.review.mark_current(seen)) fails e and e.message.contains("changed")
-    expect timeline(cy).is_empty()
+    expect timeline_for(cy).is_empty()
   })
 }
 
@@ -118,11 +104,11 @@ test "a coordinator's own entry is left to other staff" with scenarios, test_tab
     expect kims.texts(css(".stats dd")) == ["0", "1", "0"]
     lifting = Server.review.mark_current(case_seen_by(admin, id))
     expect kim.send(lifting) fails e and e.message == "That entry is no longer shared."
-    expect timeline(cy) == ["2027-01-05 Photos"]
+    expect timeline_for(cy) == ["2027-01-05 Photos"]
     expect kim.open_tab("/diary").has_text(css(".note"), "It's 155 now.")
 
     admin.send(lifting)
-    expect timeline(cy) == ["2027-01-05 Photos", "2027-02-16 Fees"]
+    expect timeline_for(cy) == ["2027-01-05 Photos", "2027-02-16 Fees"]
   })
 }
 

@@ -1,16 +1,11 @@
 import test_tabs { css, wait }
-import server/scenarios { TestClient }
+import server/scenarios
 import ../share/writing { Writing }
-import ./diary { mover }
-import ./entries { write }
+import ./entries
 import ./main { play }
-import ./review { cast, mark }
-import ./samples { writing_of }
-import ./timeline { bos_dates }
-
-pub fn titles(coordinator: TestClient, query: Query = Query {}) -> List<Text> {
-  coordinator.send(Server.review_list.overview(query)).page.rows.map(row => row.title)
-}
+import ./support/diaries { mark, mover, titles, write }
+import ./support/fixtures { bos_dates, cast }
+import ./support/samples { writing_of }
 
 test "the table is searched, filtered, sorted and paged" with scenarios, test_tabs {
   play(() => {

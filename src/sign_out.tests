@@ -1,12 +1,12 @@
 // A browser may be shared, so nothing that someone typed stays in it once they've gone.
 import test_tabs { BrowserTab, css, TabStorageArea, wait }
 import server/scenarios { checkpoint }
-import ./account { joined, mailed_code, sign_in_by_form, signed_in }
-import ./diary { mover, set_dates }
-import ./entries { write }
-import ./entry_deadlines { ann_reached }
 import ./main { play }
-import ./people { invited }
+import ./people
+import ./support/accounts { invited, mailed_code, signed_in }
+import ./support/diaries { mover, set_dates, write }
+import ./support/fixtures { ann_reached }
+import ./support/forms { sign_in_by_form }
 
 fn stored_text(tab: BrowserTab) -> Text {
   TabStorageArea.all

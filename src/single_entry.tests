@@ -1,10 +1,10 @@
 import test_tabs { css, wait }
 import server/scenarios
-import ./account { signed_in }
-import ./entries { as_seen, write }
-import ./entry_deadlines { ann_cy_and_bo, fingerprints }
+import ./entries
 import ./main { play }
-import ./review { mark }
+import ./support/accounts { signed_in }
+import ./support/diaries { as_seen, mark, write }
+import ./support/fixtures { ann_cy_and_bo, fingerprints }
 
 test "an entry can be read by itself, for as long as it's on the reader's timeline"
     with scenarios, test_tabs {

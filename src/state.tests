@@ -1,7 +1,7 @@
 // These tests break each rule in `State.rules` on purpose. The mutations never do, so nothing else
 // would notice if a rule were weakened or removed.
 import ../share/milestones { Stage }
-import ./samples { day, every_month, journey_of, sample_profile, writing_of }
+import ./support/samples { day, every_month, journey_of, sample_profile, writing_of }
 
 fn sample_diary() -> Diary {
   Diary { profile: sample_profile(), journey: journey_of(every_month, :waiting) }

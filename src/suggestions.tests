@@ -1,37 +1,15 @@
 import calls { Seen }
 import test_tabs { css }
-import server/scenarios { TestClient, kill, start }
+import server/scenarios { kill, start }
 import ../share/writing { Writing }
-import ./account { joined, signed_in }
-import ./entries { as_seen }
-import ./entry_deadlines { advise, ann_cy_and_bo, deadline_of, fingerprints, set_deadline }
+import ./entries
 import ./main { play }
-import ./responses
-import ./review { mark }
-import ./samples { writing_of }
-import ./todo_list { add }
-import ./todos { agenda, todos_of }
-
-pub fn suggested_to(who: TestClient) -> List<Text> {
-  all = who.send(Server.suggestions.first(1_000)) else panic("no diary")
-  all.first.map(it => copy it.deadline.task)
-}
-
-// The ticket's ten entries, of which Bo has thanked for H. This returns their ids by name.
-pub fn advise_a_to_j(ann: TestClient, bo: TestClient) -> Map<Text, Text> {
-  var ids = Map<Text, Text>()
-  for deadline in [
-    deadline_of("A", 11), deadline_of("B", 12), deadline_of("C", 20, province: :ontario),
-    deadline_of("D", 21, province: :alberta), deadline_of("E", 22), deadline_of("F", 30),
-    deadline_of("G", 30), deadline_of("H", 30), deadline_of("I", 49), deadline_of("J", 50),
-  ] {
-    ids[deadline.task] =
-      advise(ann, "Entry {deadline.task}", deadline, is_shared: deadline.task != "E")
-  }
-
-  bo.send(Server.responses.set_helped(ids["H"], true))
-  ids
-}
+import ./todos
+import ./support/accounts { joined, signed_in }
+import ./support/diaries { advise, mark, set_deadline }
+import ./support/fixtures { advise_a_to_j, ann_cy_and_bo, fingerprints }
+import ./support/lists { add, agenda, suggested_to, todos_of }
+import ./support/samples { deadline_of, writing_of }
 
 test "near deadlines for the reader's province are suggested, until they're added or dismissed"
     with scenarios {

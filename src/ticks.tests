@@ -1,11 +1,14 @@
 // A tick only counts for the task that was showing when it was made.
 import test_tabs { BrowserTab, css, wait }
-import server/scenarios { TestClient, kill, start, stored_rows }
-import ./entries { as_seen }
-import ./entry_deadlines { ann_cy_and_bo, deadline_of, fingerprints, set_deadline }
+import server/scenarios { kill, start, stored_rows, TestClient }
+import ./entries
 import ./main { play }
-import ./todo_list { add }
-import ./todos { agenda, jot, ticking, todos_of }
+import ./todo_list
+import ./todos
+import ./support/diaries { as_seen, set_deadline }
+import ./support/fixtures { ann_cy_and_bo, fingerprints }
+import ./support/lists { add, agenda, jot, ticking, todos_of }
+import ./support/samples { deadline_of }
 
 const notice = "Its task has changed since you ticked it."
 

@@ -1,24 +1,12 @@
 import test_tabs { css, wait }
-import server/scenarios { TestClient }
-import ./account { joined }
-import ./diary { mover, set_dates }
-import ./entries { as_seen, write }
-import ./main { play }
-import ./samples { sample_profile }
+import server/scenarios
 import ./clock
-
-// Ann waited 20 days for her permit, and Bo 100. Cy is on day 28 of a planned 60.
-pub const anns_dates = "2026-01-01 2026-02-01 2026-02-21 2026-04-02 2026-04-12 2026-08-01"
-pub const bos_dates = "2026-03-01 2026-05-01 2026-08-09 2026-08-19 2026-10-18 2027-01-01"
-pub const cys_dates = "2027-01-01 2027-02-01 2027-04-02 2027-05-02 2027-06-01 2027-09-01"
-
-// Each entry's title and the reader's date for it, for the whole move.
-pub fn timeline(reader: TestClient, filter: Filter = Filter {}) -> List<Text> {
-  Stage.all.flat_map(stage => {
-    page = reader.send(Server.timeline.stage_page(stage, filter, none)) else panic("no diary")
-    page.cards.map(card => Text("{card.your_date} {card.writing.title}"))
-  })
-}
+import ./entries
+import ./main { play }
+import ./support/accounts { joined }
+import ./support/diaries { as_seen, mover, set_dates, timeline_for, write }
+import ./support/fixtures { anns_dates, bos_dates, cys_dates }
+import ./support/samples { sample_profile }
 
 test "two journeys are lined up by their milestones, on the reader's dates" with scenarios {
   play(() => {
@@ -28,7 +16,7 @@ test "two journeys are lined up by their milestones, on the reader's dates" with
     _ = write(bo, "2026-06-20", "Bo at 50%")
     _ = write(bo, "2026-02-19", "Bo ten days before")
     _ = write(bo, "2026-08-19", "Bo lands")
-    expect timeline(mover("cy", cys_dates, :waiting)) == [
+    expect timeline_for(mover("cy", cys_dates, :waiting)) == [
       "2026-12-22 Bo ten days before",
       "2027-02-16 Ann at 25%",
       "2027-03-03 Bo at 50%",
@@ -44,9 +32,9 @@ test "an entry moves when its writer's or its reader's dates do" with scenarios 
     (ann, cy) = (mover("ann", anns_dates, :living), mover("cy", cys_dates, :waiting))
     _ = write(ann, "2026-02-06", "Medical")
     set_dates(ann, anns_dates.replace("02-21", "02-11"), :living)
-    expect timeline(cy) == ["2027-03-03 Medical"]
+    expect timeline_for(cy) == ["2027-03-03 Medical"]
     set_dates(cy, cys_dates.replace("04-02", "03-13"), :waiting)
-    expect timeline(cy) == ["2027-02-21 Medical"]
+    expect timeline_for(cy) == ["2027-02-21 Medical"]
   })
 }
 
@@ -58,7 +46,7 @@ test "entries keep their order for a reader who passed the stage in a day" with 
     }
 
     cy = mover("cy", cys_dates.replace("04-02", "02-01"), :packing)
-    expect timeline(cy) == ["2027-02-01 1", "2027-02-01 2", "2027-02-01 3", "2027-02-01 4"]
+    expect timeline_for(cy) == ["2027-02-01 1", "2027-02-01 2", "2027-02-01 3", "2027-02-01 4"]
   })
 }
 
@@ -67,7 +55,7 @@ test "what's written while a permit is overdue is still about the wait" with sce
     late = mover("bo", bos_dates, :waiting)
     _ = write(late, "2027-03-01", "Still nothing")
     _ = write(late, "2026-06-20", "Day 50 of what is now 305")
-    expect timeline(mover("cy", cys_dates, :waiting))
+    expect timeline_for(mover("cy", cys_dates, :waiting))
       == ["2027-02-10 Day 50 of what is now 305", "2027-04-01 Still nothing"]
   })
 }
@@ -77,8 +65,8 @@ test "a diary that was left with its plans unticked stays as it was planned" wit
     bo = mover("bo", bos_dates, :waiting)
     _ = write(bo, "2026-06-20", "Halfway")
     _ = write(bo, "2027-03-01", "Just for me", is_shared: false)
-    expect timeline(mover("cy", cys_dates, :waiting)) == ["2027-03-03 Halfway"]
-    expect timeline(bo) == ["2026-06-20 Halfway", "2027-03-01 Just for me"]
+    expect timeline_for(mover("cy", cys_dates, :waiting)) == ["2027-03-03 Halfway"]
+    expect timeline_for(bo) == ["2026-06-20 Halfway", "2027-03-01 Just for me"]
   })
 }
 
@@ -99,9 +87,9 @@ test "a withdrawn entry leaves everyone's timeline but its writer's" with scenar
     (ann, cy) = (mover("ann", anns_dates, :living), mover("cy", cys_dates, :waiting))
     id = write(ann, "2026-02-06", "Medical")
     ann.send(Server.entries.withdraw(id))
-    expect timeline(cy).is_empty() and timeline(ann) == ["2026-02-06 Medical"]
+    expect timeline_for(cy).is_empty() and timeline_for(ann) == ["2026-02-06 Medical"]
     ann.send(Server.entries.share(as_seen(ann, id)))
-    expect timeline(cy) == ["2027-02-16 Medical"]
+    expect timeline_for(cy) == ["2027-02-16 Medical"]
   })
 }
 
@@ -113,10 +101,10 @@ test "a reader filters by topic, province and words" with scenarios {
     _ = write(mover("bo", bos_dates, :living), "2026-08-21", "A bank account", topic: :money)
     cy = mover("cy", cys_dates, :waiting)
     (lease, bank) = ("2027-05-02 Signing a lease", "2027-05-03 A bank account")
-    expect timeline(cy, filter: Filter { topic: :housing }) == [lease]
-    expect timeline(cy, filter: Filter { only_my_province: true }) == [bank]
-    expect timeline(cy, filter: Filter { search: " LEASE montreal" }) == [lease]
-    expect timeline(cy, filter: Filter { search: "lease calgary" }).is_empty()
+    expect timeline_for(cy, filter: Filter { topic: :housing }) == [lease]
+    expect timeline_for(cy, filter: Filter { only_my_province: true }) == [bank]
+    expect timeline_for(cy, filter: Filter { search: " LEASE montreal" }) == [lease]
+    expect timeline_for(cy, filter: Filter { search: "lease calgary" }).is_empty()
   })
 }
 
@@ -125,11 +113,11 @@ test "a search finds a writer's name, and only looks at its first 200 bytes" wit
     _ = write(mover("ann", anns_dates, :living), "2026-02-06", "Medical")
     _ = write(mover("yusuf", bos_dates, :living), "2026-06-20", "Medical")
     cy = mover("cy", cys_dates, :waiting)
-    expect timeline(cy, filter: Filter { search: "yusuf" }) == ["2027-03-03 Medical"]
+    expect timeline_for(cy, filter: Filter { search: "yusuf" }) == ["2027-03-03 Medical"]
 
     // Neither entry has a Z.
-    expect timeline(cy, filter: Filter { search: "medical".pad_end(199) + "z" }).is_empty()
-    expect timeline(cy, filter: Filter { search: "medical".pad_end(200) + "z" }).size == 2
+    expect timeline_for(cy, filter: Filter { search: "medical".pad_end(199) + "z" }).is_empty()
+    expect timeline_for(cy, filter: Filter { search: "medical".pad_end(200) + "z" }).size == 2
   })
 }
 

@@ -1,12 +1,12 @@
 import test_tabs { css }
 import server/scenarios { wait }
-import ./diary { mover, set_dates }
-import ./entries { write }
-import ./entry_deadlines { ann_cy_and_bo, cy_plans, fingerprints }
 import ./main { play }
-import ./suggestions { advise_a_to_j }
-import ./timeline { anns_dates, bos_dates, cys_dates }
-import ./todos { agenda, jot, jot_a_to_e }
+import ./support/diaries { mover, set_dates, write }
+import ./support/fixtures {
+  advise_a_to_j, ann_cy_and_bo, anns_dates, bos_dates, cy_plans, cys_dates, fingerprints,
+  jot_a_to_e,
+}
+import ./support/lists { agenda, jot }
 
 test "today has the nearest entries on each side, by other people" with scenarios, test_tabs {
   play(() => {

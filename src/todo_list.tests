@@ -3,27 +3,15 @@ import calls { Edit, Seen }
 import test_tabs { css, wait }
 import server/scenarios { TestClient }
 import ../share/deadlines { Deadline }
-import ./account { signed_in }
-import ./diary { set_dates }
-import ./entries { as_seen }
-import ./entry_deadlines {
-  advise, after_applying, ann_cy_and_bo, ann_reached, deadline_of, fingerprints, set_deadline,
-}
+import ./entries
 import ./main { play }
-import ./people { id_of }
-import ./review { case_seen_by, mark }
-import ./single_entry
-import ./todos { agenda, jot, Plan, ticking, todos_of }
-
-fn deadline_seen_by(reader: TestClient, entry_id: Text) -> Seen<Deadline> {
-  opened = reader.send(Server.single_entry.open(entry_id)) else panic("no diary")
-  Seen.of(opened.card.writing.deadline else panic("no deadline"))
-}
-
-// Adds an entry's deadline, as its card has it now.
-pub fn add(reader: TestClient, entry_id: Text) {
-  reader.send(Server.todos.add(entry_id, deadline_seen_by(reader, entry_id)))
-}
+import ./review
+import ./todos { Plan }
+import ./support/accounts { id_of, signed_in }
+import ./support/diaries { advise, as_seen, case_seen_by, mark, set_dates, set_deadline }
+import ./support/fixtures { ann_cy_and_bo, ann_reached, fingerprints }
+import ./support/lists { add, agenda, deadline_seen_by, jot, ticking, todos_of }
+import ./support/samples { after_applying, deadline_of }
 
 fn first_id(who: TestClient) -> Text { copy todos_of(who)[0].id }
 

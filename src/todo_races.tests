@@ -1,15 +1,15 @@
 // A mover's devices, and a writer, all act on one list at once.
-import calls { Edit, Seen }
+import calls { Seen }
 import tasks
 import server/scenarios { Call }
 import ../share/writing { Writing }
-import ./entries { as_seen, editing }
-import ./entry_deadlines { after_applying, ann_cy_and_bo, deadline_of, fingerprints, set_deadline }
+import ./entries
 import ./main { play }
-import ./samples { writing_of }
-import ./suggestions { suggested_to }
-import ./todo_list { add }
-import ./todos { agenda, jot, Plan, ticking, todos_of }
+import ./todos { Plan }
+import ./support/diaries { as_seen, editing, set_deadline }
+import ./support/fixtures { ann_cy_and_bo, fingerprints }
+import ./support/lists { add, agenda, jot, suggested_to, ticking, todos_of }
+import ./support/samples { after_applying, deadline_of, writing_of }
 
 // Sends the calls together, and returns their statuses.
 fn race(racing: [Call]) -> List<Int> {

@@ -1,55 +1,15 @@
 import test_tabs { css }
-import server/scenarios { TestClient, kill, start, wait }
-import ./account { joined, signed_in }
-import ./entry_deadlines {
-  after_applying, ann_cy_and_bo, at_the_limits, bo_plans, cy_plans, fill_in,
-}
-import ./diary { mover, set_dates }
-import ./main { play }
-import ./samples { day, journey_of }
-import ./todo_list { Listed }
+import server/scenarios { kill, start, wait }
 import ./clock
-
-// Adds a to-do that's due so many days after applying, and returns its id.
-pub fn jot(who: TestClient, task: Str, days: Int) -> Text {
-  who.send(Server.todos.write(Plan { task, timing: after_applying(days) }))
-}
-
-pub fn todos_of(who: TestClient) -> List<Listed> {
-  who.send(Server.todo_list.mine()) else panic("no diary")
-}
-
-// The call that a screen makes while it shows this to-do.
-pub fn ticking(shown: Listed, is_done: Bool = true) -> calls.ExportCall<()> {
-  seen_task: Task? = if shown.about is :advice(advice) { advice.task } else { none }
-  Server.todos.set_done(shown.id, is_done, seen_task)
-}
-
-// A line for each to-do, with "~" before a date that's estimated.
-pub fn agenda(who: TestClient) -> List<Text> {
-  todos_of(who).map(todo => {
-    task = match todo.about {
-      :own(task) => Text(task)
-      :advice(advice) =>
-        "{advice.task}{advice.offer.map(offer => Text(", or {offer.due.date}")) else ""}"
-      :unavailable => "(unavailable)"
-    }
-
-    Text("{todo.group.name} {if todo.due.is_estimated { "~" } else { "" }}{todo.due.date} {task}")
-  })
-}
-
-// The ticket's five to-dos for Cy. This returns their ids.
-pub fn jot_a_to_e(cy: TestClient) -> List<Text> {
-  before_arrival = Timing { days: 108, side: :before, milestone: :arrival }
-  [
-    jot(cy, "A", 18),
-    jot(cy, "B", 19),
-    jot(cy, "C", 33),
-    jot(cy, "D", 34),
-    cy.send(Server.todos.write(Plan { task: "E", timing: before_arrival })),
-  ]
-}
+import ./diary
+import ./main { play }
+import ./todo_list
+import ./support/accounts { joined, signed_in }
+import ./support/diaries { mover, set_dates }
+import ./support/fixtures { ann_cy_and_bo, bo_plans, cy_plans, jot_a_to_e }
+import ./support/forms { fill_in }
+import ./support/lists { agenda, jot, todos_of }
+import ./support/samples { after_applying, at_the_limits, day, journey_of }
 
 test "to-dos are grouped by due date, follow their milestones, and outlast a restart"
     with scenarios {
