@@ -15,7 +15,7 @@ import ./roles { Role }
 import ./suggestions
 import ./todos { Plan }
 import ./support/accounts { id_of, invited, joined, signed_in }
-import ./support/diaries { advise, as_seen, editing, mark, set_dates, set_deadline, write }
+import ./support/diaries { as_seen, editing, mark, revise, set_dates, write }
 import ./support/fixtures { fingerprints }
 import ./support/lists { add, jot, ticking, todos_of }
 import ./support/samples {
@@ -53,7 +53,7 @@ test "nobody can tell what a withdrawn entry says, not even a coordinator" with 
   set_time_limit(10m)
   two_worlds.run(play, worlds => {
     (ann, cy, admin) = (active(joined("ann")), active(invited("cy").0), active(signed_in("admin")))
-    id = write(ann, "2026-09-10", "Photos")
+    id = write(ann, "Photos", "2026-09-10")
     ann.send(Server.entries.withdraw(id))
     _ = worlds.secretly_either(
       owner: ann,
@@ -69,7 +69,7 @@ test "nobody can tell whether a mover has a private entry" with scenarios {
   two_worlds.run(play, worlds => {
     (ann, cy, admin) = (invited("ann").0, active(invited("cy").0), active(signed_in("admin")))
     set_dates(ann, every_month, :waiting)
-    seen = as_seen(ann, write(ann, "2026-09-10", "Photos", is_shared: false))
+    seen = as_seen(ann, write(ann, "Photos", "2026-09-10", is_shared: false))
     _ = worlds.secretly(
       owner: ann,
       outsiders: [cy, admin, anonymous()],
@@ -82,7 +82,7 @@ test "no other mover can tell what an outdated entry says" with scenarios {
   set_time_limit(10m)
   two_worlds.run(play, worlds => {
     (ann, cy) = (active(invited("ann").0), active(invited("cy").0))
-    id = write(ann, "2026-09-10", "Photos")
+    id = write(ann, "Photos", "2026-09-10")
     mark(signed_in("admin"), id)
     _ = worlds.secretly_either(
       owner: ann,
@@ -98,7 +98,7 @@ test "nobody can tell the dates of a mover who shares no entries" with scenarios
   two_worlds.run(play, worlds => {
     (ann, cy, admin) = (joined("ann"), active(invited("cy").0), active(signed_in("admin")))
     set_dates(ann, every_month, :waiting)
-    _ = write(ann, "2026-09-10", "Photos", is_shared: false)
+    _ = write(ann, "Photos", "2026-09-10", is_shared: false)
     was = ann.send(Server.diary.mine())
     now = Details {
       profile: sample_profile(),
@@ -119,7 +119,7 @@ test "a writer can't tell that their entry has been reported, whatever their rol
   role = each(Role.all)
   two_worlds.run(play, worlds => {
     (ann, cy) = (active(invited("ann", role).0), active(invited("cy").0))
-    id = write(ann, "2026-09-10", "Photos")
+    id = write(ann, "Photos", "2026-09-10")
 
     // This teaches the test how staff make these calls.
     if role is not :mover {
@@ -139,7 +139,7 @@ test "no other reader can tell that an entry has been reported" with scenarios {
   set_time_limit(10m)
   two_worlds.run(play, worlds => {
     (ann, bo, cy) = (active(invited("ann").0), active(invited("bo").0), active(invited("cy").0))
-    id = write(ann, "2026-10-11", "Photos")
+    id = write(ann, "Photos", "2026-10-11")
     _ = worlds.secretly(
       owner: cy,
       outsiders: [bo],
@@ -154,7 +154,8 @@ test "nobody can tell what's on a mover's list, or what they've added or dismiss
     (ann, cy, admin) = (active(joined("ann")), active(invited("cy").0), active(signed_in("admin")))
     bo = active(invited("bo").0)
     deadline = deadline_of("Give biometrics", days_since_applying)
-    (added, dismissed) = (advise(ann, "Fingerprints", deadline), advise(ann, "Photos", deadline))
+    (added, dismissed) =
+      (write(ann, "Fingerprints", deadline: deadline), write(ann, "Photos", deadline: deadline))
     _ = worlds.secretly(owner: cy, outsiders: [ann, bo, admin, anonymous()], () => {
       add(cy, added)
       for todo in todos_of(cy) { cy.send(ticking(todo)) }
@@ -169,7 +170,7 @@ test "a to-do gives away nothing of an entry that has left the timeline" with sc
   is_marked = each(false, true)
   two_worlds.run(play, worlds => {
     (ann, cy) = (active(invited("ann").0), active(invited("cy").0))
-    id = advise(ann, "Fingerprints", deadline_of("Give biometrics", days_since_applying))
+    id = write(ann, "Fingerprints", deadline: deadline_of("Give biometrics", days_since_applying))
     add(cy, id)
     for todo in todos_of(cy) { cy.send(ticking(todo)) }
     if is_marked { mark(signed_in("admin"), id) } else { ann.send(Server.entries.withdraw(id)) }
@@ -198,8 +199,8 @@ test "suggestions don't give away what a dismissed entry says once it's hidden" 
       deadline_of("Give biometrics", days_since_applying),
       deadline_of("Smile", days_since_applying),
     )
-    id = advise(ann, "Fingerprints", first)
-    for deadline in [copy first, copy second] { _ = advise(ann, "The same", deadline) }
+    id = write(ann, "Fingerprints", deadline: first)
+    for deadline in [copy first, copy second] { _ = write(ann, "The same", deadline: deadline) }
     cy.send(Server.suggestions.dismiss(id))
     ann.send(Server.entries.withdraw(id))
     seen = as_seen(ann, id)
@@ -231,7 +232,7 @@ test "only coordinators can tell what a mover's email address is" with scenarios
 fn active(who: TestClient, origin: Str = "Lagos") -> TestClient {
   set_dates(who, every_month, :waiting, profile: Profile { ..sample_profile(), origin })
   who.send(Server.diary.reach(Seen.of(journey_of(every_month, :waiting)), day("2026-10-01")))
-  _ = write(who, "2026-10-10", "Packing")
+  _ = write(who, "Packing", "2026-10-10")
   name = who.send(Server.account.my_name())
   _ = who.send(Server.account.rename(Edit.of(name, "{name} Roy")))
   plan = Plan { task: "Pack, says {name}", timing: after_applying(30) }
@@ -255,13 +256,13 @@ fn active(who: TestClient, origin: Str = "Lagos") -> TestClient {
 fn follow_advice(reader: TestClient, writer: TestClient) {
   (changed, gone) = (fingerprints(writer), fingerprints(writer))
   for id in [copy changed, copy gone] { add(reader, id) }
-  set_deadline(writer, changed, deadline_of("Book biometrics", 5))
+  revise(writer, changed, it => { it.deadline = deadline_of("Book biometrics", 5) })
   for todo in todos_of(reader)
       .filter(it => it.about is :advice(advice) and advice.entry_id == changed) {
     reader.send(Server.todos.take_new_date(todo.id, Seen.of(after_applying(5))))
   }
 
-  set_deadline(writer, gone, none)
+  revise(writer, gone, it => { it.deadline = none })
 }
 
 fn rewriting(id: Text, date: Str, title: Str) -> calls.ExportCall<Rewrite> {
@@ -284,22 +285,22 @@ fn set_up_users(name: Str) -> Customer {
   ((clerk, _), (leaver, leaver_id)) =
     (invited("clerk-{name}", :coordinator), invited("left-{name}", :coordinator))
   for who in [copy user, copy leaver] {
-    _ = write(active(who, origin: name), "2026-09-10", "A secret of {name}", is_shared: false)
+    _ = write(active(who, origin: name), "A secret of {name}", "2026-09-10", is_shared: false)
   }
 
   stamped = Edit.of(
     Rewrite { writing: writing_of("2026-09-12", "Fees") },
     Rewrite { writing: writing_of("2026-09-12", "New fees"), private_stamp: 7 },
   )
-  _ = user.send(Server.entries.update(write(user, "2026-09-12", "Fees"), Seen.of(true), 7, stamped))
+  _ = user.send(Server.entries.update(write(user, "Fees", "2026-09-12"), Seen.of(true), 7, stamped))
 
-  shared_id = write(leaver, "2026-09-11", "Photos")
+  shared_id = write(leaver, "Photos", "2026-09-11")
   user.send(Server.responses.set_helped(shared_id, true))
   user.send(Server.suggestions.dismiss(shared_id))
   user.send(Server.responses.report(shared_id, "Wrong, says {name}"))
   _ = user.send(Server.movers.story(leaver_id))
   follow_advice(user, leaver)
-  _ = advise(leaver, "Fees", deadline_of("Pay, says {name}", days_since_applying))
+  _ = write(leaver, "Fees", deadline: deadline_of("Pay, says {name}", days_since_applying))
 
   Customer {
     people: [user],

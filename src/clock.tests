@@ -71,10 +71,10 @@ test "the date turns at midnight in India and Newfoundland, which are half an ho
 
     wait(9h + 15m)  // 18:15 UTC
     expect ann.send(Server.clock.today()) == day("2027-03-01")
-    expect write(ann, "2027-03-02", "Early") fails e and e.message.contains("in the future")
+    expect write(ann, "Early", "2027-03-02") fails e and e.message.contains("in the future")
     wait(30m)
     expect ann.send(Server.clock.today()) == day("2027-03-02")
-    _ = write(ann, "2027-03-02", "Early")
+    _ = write(ann, "Early", "2027-03-02")
 
     wait(8h + 30m)  // 03:15 UTC
     expect bo.send(Server.clock.today()) == day("2027-03-01")

@@ -2,7 +2,7 @@ import test_tabs { css }
 import server/scenarios { kill, move_clock, start }
 import ./main { play }
 import ./support/accounts { joined, signed_in }
-import ./support/diaries { as_seen, editing, mover, retitle, timeline_for, write }
+import ./support/diaries { as_seen, editing, mover, revise, timeline_for, write }
 import ./support/forms { fill_in }
 import ./support/samples { every_month, writing_of }
 
@@ -10,10 +10,10 @@ test "an entry is added once, even if it's sent again after the server is killed
   play(() => {
     ann = mover("ann", every_month, :living)
     same_call = ann.with_header("idempotency-key", "k1")
-    id = write(same_call, "2026-09-10", "Photos")
+    id = write(same_call, "Photos", "2026-09-10")
     kill()
     start([])
-    expect write(same_call, "2026-09-10", "Photos") == id
+    expect write(same_call, "Photos", "2026-09-10") == id
     expect ann.send(Server.entries.mine()).map(it => it.entry.id) == [id]
   })
 }
@@ -23,12 +23,12 @@ test "entries with one date stay in the order that they were added, even if the 
     with scenarios {
   play(() => {
     (ann, bo) = (mover("ann", every_month, :living), mover("bo", every_month, :living))
-    first = write(ann, "2026-09-10", "Morning")
+    first = write(ann, "Morning", "2026-09-10")
     kill()
     move_clock(-1h)
     start([])
-    for title in ["Noon", "Evening"] { _ = write(ann, "2026-09-10", title) }
-    retitle(ann, first, "Sunrise")
+    for title in ["Noon", "Evening"] { _ = write(ann, title, "2026-09-10") }
+    revise(ann, first, it => { it.title = "Sunrise" })
     ann.send(Server.entries.withdraw(first))
     ann.send(Server.entries.share(as_seen(ann, first)))
     expect timeline_for(bo) == ["2026-09-10 Sunrise", "2026-09-10 Noon", "2026-09-10 Evening"]
@@ -39,18 +39,18 @@ test "entries with one date stay in the order that they were added, even if the 
 
 test "an entry needs a diary, and a date that has come" with scenarios {
   play(() => {
-    expect write(joined("bo"), "2027-03-01", "Hello") fails e
+    expect write(joined("bo"), "Hello", "2027-03-01") fails e
       and e.message == "Add your dates before you write."
 
     ann = mover("ann", every_month, :living)
-    expect write(ann, "2027-03-02", "Tomorrow") fails e and e.message.contains("in the future")
-    id = write(ann, "2027-03-01", "Today")
+    expect write(ann, "Tomorrow", "2027-03-02") fails e and e.message.contains("in the future")
+    id = write(ann, "Today", "2027-03-01")
     change = editing(id, true, writing_of("2027-03-01", "Today"), writing_of("2027-03-02", "Today"))
     expect ann.send(change) fails e and e.message.contains("the future")
 
     ann.send(Server.clock.set_utc_offset(-10 * 60))  // It's still February in Honolulu.
-    expect write(ann, "2027-03-01", "Too soon") fails e and e.kind is :invalid
-    retitle(ann, id, "Written before the flight")
+    expect write(ann, "Too soon", "2027-03-01") fails e and e.kind is :invalid
+    revise(ann, id, it => { it.title = "Written before the flight" })
   })
 }
 
@@ -58,26 +58,26 @@ test "a diary takes an entry a day for five years, and is full at 2,000" with sc
   set_time_limit(2m)
   play(() => {
     (ann, bo) = (mover("ann", every_month, :living), mover("bo", every_month, :living))
-    ids = List.filled_by(2_000, i => write(ann, "2026-09-10", "Day {i}", is_shared: i % 2 == 0))
+    ids = List.filled_by(2_000, i => write(ann, "Day {i}", "2026-09-10", is_shared: i % 2 == 0))
     for is_shared in [true, false] {
-      expect write(ann, "2026-09-10", "Too many", is_shared: is_shared) fails e
+      expect write(ann, "Too many", "2026-09-10", is_shared: is_shared) fails e
         and e.message == "A diary holds up to 2,000 entries. Delete one to make room."
     }
 
     // Nothing else is held up, and deleting one makes room.
-    _ = write(bo, "2026-09-10", "Photos")
-    retitle(ann, ids[0], "The first day")
+    _ = write(bo, "Photos", "2026-09-10")
+    revise(ann, ids[0], it => { it.title = "The first day" })
     ann.send(Server.entries.withdraw(ids[0]))
     ann.send(Server.entries.share(as_seen(ann, ids[1])))
     ann.send(Server.entries.delete(as_seen(ann, ids[2])))
-    _ = write(ann, "2026-09-10", "One more")
+    _ = write(ann, "One more", "2026-09-10")
   })
 }
 
 test "nobody else can change an entry, not even an admin" with scenarios {
   play(() => {
     ann = mover("ann", every_month, :living)
-    id = write(ann, "2026-09-10", "Photos")
+    id = write(ann, "Photos", "2026-09-10")
     seen = as_seen(ann, id)
     change = editing(id, true, seen.value.writing, writing_of("2026-09-10", "Mine now"))
     for other in [mover("bo", every_month, :living), signed_in("admin")] {
@@ -96,9 +96,9 @@ test "nobody else can change an entry, not even an admin" with scenarios {
 test "a screen that's out of date can't share or delete newer words" with scenarios {
   play(() => {
     ann = mover("ann", every_month, :living)
-    id = write(ann, "2026-09-10", "Photos", is_shared: false)
+    id = write(ann, "Photos", "2026-09-10", is_shared: false)
     seen = as_seen(ann, id)
-    retitle(ann, id, "What I really think")
+    revise(ann, id, it => { it.title = "What I really think" })
     expect ann.send(Server.entries.share(seen)) fails e and e.message.contains("changed")
     expect ann.send(Server.entries.delete(seen)) fails e and e.message.contains("changed")
     expect not ann.send(Server.entries.one(id)).is_shared
@@ -141,7 +141,7 @@ test "a date in the future is refused at its field" with scenarios, test_tabs {
   is_new = each(true, false)
   play(() => {
     ann = mover("ann", every_month, :living)
-    id = write(ann, "2026-09-10", "Photos")
+    id = write(ann, "Photos", "2026-09-10")
     tab = if is_new { ann.open_tab("/write") } else { ann.open_tab("/diary/{id}") }
     tab.type("Date", "2027-03-02")
     tab.type("Title", "Tomorrow")
@@ -169,7 +169,7 @@ test "no key in a field sends an entry, whether it's new or edited" with scenari
     each("Date", "Topic", "Title", "Your entry", "It has a deadline", "Task", "Days", "Milestone")
   play(() => {
     ann = mover("ann", every_month, :living)
-    id = write(ann, "2026-09-10", "Photos")
+    id = write(ann, "Photos", "2026-09-10")
     saved = ann.send(Server.entries.mine())
     tab = if is_new { ann.open_tab("/write") } else { ann.open_tab("/diary/{id}") }
     tab.type("Title", "Unfinished")
@@ -203,7 +203,7 @@ test "words typed into a private entry aren't published because it was shared me
   is_save_late = each(false, true)
   play(() => {
     (ann, bo) = (mover("ann", every_month, :living), mover("bo", every_month, :living))
-    id = write(ann, "2026-09-10", "Photos", is_shared: false)
+    id = write(ann, "Photos", "2026-09-10", is_shared: false)
     laptop = ann.open_tab("/diary/{id}")
     laptop.type("Title", "What I really think")
     if is_save_late {
@@ -228,10 +228,10 @@ test "words typed into a private entry aren't published because it was shared me
 test "a diary lists its entries by stage, newest first" with scenarios, test_tabs {
   play(() => {
     ann = mover("ann", every_month, :living)
-    _ = write(ann, "2026-09-30", "Medical")
-    _ = write(ann, "2026-07-04", "Should we?")
-    _ = write(ann, "2026-10-01", "Approved")
-    _ = write(ann, "2026-09-02", "Biometrics")
+    _ = write(ann, "Medical", "2026-09-30")
+    _ = write(ann, "Should we?", "2026-07-04")
+    _ = write(ann, "Approved", "2026-10-01")
+    _ = write(ann, "Biometrics", "2026-09-02")
     expect ann.open_tab("/diary").texts(css("main h2, main h3")) == [
       "Packing up",
       "Approved",

@@ -7,7 +7,7 @@ import ./main { play }
 import ./review
 import ./timeline { Filter }
 import ./support/accounts { id_of, signed_in }
-import ./support/diaries { advise, mark, mover, set_dates, set_deadline, timeline_for }
+import ./support/diaries { mark, mover, revise, set_dates, timeline_for, write }
 import ./support/fixtures { ann_cy_and_bo, ann_reached, bo_plans, fingerprints }
 import ./support/forms { fill_in }
 import ./support/samples { at_the_limits, deadline_of }
@@ -68,7 +68,7 @@ test "a deadline is searched, reviewed and revised with its entry's other words"
   play(() => {
     (ann, cy, _) = ann_cy_and_bo()
     id = fingerprints(ann)
-    _ = advise(ann, "Medical", deadline_of("See a doctor", 30))
+    _ = write(ann, "Medical", deadline: deadline_of("See a doctor", 30))
     expect timeline_for(cy, filter: Filter { search: "biometrics" }) == ["2027-04-01 Fingerprints"]
 
     admin = signed_in("admin")
@@ -78,7 +78,7 @@ test "a deadline is searched, reviewed and revised with its entry's other words"
     mark(admin, id)
     expect admin.send(Server.review.one(id)).status is :outdated
 
-    set_deadline(ann, id, deadline_of("Give biometrics", 25))
+    revise(ann, id, it => { it.deadline = deadline_of("Give biometrics", 25) })
     office.reload()
     expect office.is_visible("Its writer has revised it since.")
     expect office.texts(css(".terms")) == ["25 days after applying · All of Canada"]
@@ -108,7 +108,7 @@ test "a due date is estimated until its milestone is reached" with scenarios, te
   play(() => {
     (ann, cy, bo) = ann_cy_and_bo()
     timing = Timing { days: 3, side: :before, milestone: :permit }
-    _ = advise(ann, "Medical", Deadline { task: "See a doctor", timing, province: none })
+    _ = write(ann, "Medical", deadline: Deadline { task: "See a doctor", timing, province: none })
     expect cy.open_tab("/timeline").texts(css(".due")) == ["Due May 18, 2027 (estimated)"]
 
     // Bo's permit is late, so it counts as tomorrow.

@@ -1,26 +1,15 @@
 // An invitation ends when whoever last sent it is disabled or demoted.
 import tasks
-import server/scenarios { anonymous, checkpoint, kill, start, TestClient, wait }
+import server/scenarios { anonymous, checkpoint, kill, start, wait }
 import ./account
 import ./main { play }
 import ./people
 import ./reset
 import ./roles { Role }
-import ./support/accounts { id_of, invited, mailed_code, signed_in }
-
-// Returns the code in their link.
-fn invite(sender: TestClient, name: Str, role: Role = :mover) -> Text {
-  since = checkpoint()
-  sender.send(Server.people.invite(name, "{name}@example.com", role))
-  mailed_code(name, since)
-}
+import ./support/accounts { id_of, invited, names, send_invitation, signed_in }
 
 fn can_accept(code: Text) -> Bool {
   anonymous().post_call(Server.reset.set_password(code, "a-password")).status() == 200
-}
-
-fn names(staff: TestClient) -> List<Text> {
-  staff.send(Server.people.list()).map(person => person.name).sorted()
 }
 
 test "disabling someone ends the invitations that are waiting, for good" with scenarios {
@@ -28,8 +17,12 @@ test "disabling someone ends the invitations that are waiting, for good" with sc
     admin = signed_in("admin")
     ((max, max_id), (kim, kim_id)) = (invited("max", :admin), invited("kim", :coordinator))
     admin.send(Server.people.set_joining(:invitation_only))
-    (lus, flos, hals) = (invite(max, "lu", :admin), invite(kim, "flo"), invite(admin, "hal"))
-    expect can_accept(invite(kim, "gus"))
+    (lus, flos, hals) = (
+      send_invitation(max, "lu", :admin),
+      send_invitation(kim, "flo"),
+      send_invitation(admin, "hal"),
+    )
+    expect can_accept(send_invitation(kim, "gus"))
     kill()
     start([])
 
@@ -51,7 +44,7 @@ test "disabling someone ends the invitations that are waiting, for good" with sc
     }
 
     expect signed_in("gus").send(Server.account.my_name()) == "gus" and can_accept(hals)
-    new_link = invite(admin, "flo")
+    new_link = send_invitation(admin, "flo")
     expect not can_accept(flos) and can_accept(new_link)
   })
 }
@@ -61,16 +54,16 @@ test "demoting someone ends their invitations, but not one that another has sent
   play(() => {
     admin = signed_in("admin")
     ((max, max_id), (kim, kim_id)) = (invited("max", :admin), invited("kim", :coordinator))
-    lus = invite(max, "lu", :admin)
+    lus = send_invitation(max, "lu", :admin)
     admin.send(Server.people.set_role(max_id, :coordinator))
     expect not can_accept(lus)
 
-    guss = invite(kim, "gus")
+    guss = send_invitation(kim, "gus")
     admin.send(Server.people.set_role(kim_id, :admin))
     expect can_accept(guss)
 
-    _ = invite(kim, "flo")
-    newest = invite(admin, "flo")
+    _ = send_invitation(kim, "flo")
+    newest = send_invitation(admin, "flo")
     admin.send(Server.people.set_disabled(kim_id, true))
     expect can_accept(newest)
   })
@@ -80,7 +73,7 @@ test "an invitation ends with its sender even if the invitee has been disabled o
     with scenarios {
   play(() => {
     (admin, (kim, kim_id)) = (signed_in("admin"), invited("kim", :coordinator))
-    for name in ["flo", "gus"] { _ = invite(kim, name) }
+    for name in ["flo", "gus"] { _ = send_invitation(kim, name) }
     admin.send(Server.people.set_disabled(id_of(admin, "flo"), true))
     admin.send(Server.people.set_role(id_of(admin, "gus"), :admin))
     admin.send(Server.people.set_disabled(kim_id, true))
@@ -135,7 +128,7 @@ test "a link works just while its sender has kept their standing since they sent
       match step {
         :invite(sender, who) => {
           if not model.may_invite(sender) or model.standings[Int(who)] is :member { continue }
-          links[Int(who)] = invite(signed_in(sender.name), who.name)
+          links[Int(who)] = send_invitation(signed_in(sender.name), who.name)
           model.standings[Int(who)] = :waiting(sender)
         }
         :accept(who) => {
@@ -172,7 +165,7 @@ test "no invitation is left by inviting or accepting while its sender is being r
   (is_demoted, head_start) = (each(false, true), each(0ms, 1ms, 2ms, 5ms))
   play(() => {
     (admin, (max, max_id)) = (signed_in("admin"), invited("max", :admin))
-    flos = invite(max, "flo", :admin)
+    flos = send_invitation(max, "flo", :admin)
     removal = if is_demoted {
       Server.people.set_role(max_id, :coordinator)
     } else {

@@ -1,20 +1,16 @@
 // An admin chooses whether people can join by themselves.
 import tasks
 import test_tabs { css, open_tab }
-import server/scenarios { anonymous, checkpoint, kill, set_peer, start, TestClient, wait }
+import server/scenarios { anonymous, checkpoint, kill, set_peer, start, wait }
 import ./account
 import ./main { play }
 import ./people
 import ./reset
 import ./state { Joining }
-import ./support/accounts { id_of, invited, joined, mailed_code, post_join, signed_in }
+import ./support/accounts { id_of, invited, joined, mailed_code, names, post_join, signed_in }
 import ./support/forms { join_by_form }
 
 const refusal = "You need an invitation to join."
-
-fn names(staff: TestClient) -> List<Text> {
-  staff.send(Server.people.list()).map(person => person.name).sorted()
-}
 
 test "an admin closes joining, and opens it again" with scenarios, test_tabs {
   play(() => {

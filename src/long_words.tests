@@ -1,17 +1,15 @@
 // Whatever people type has to wrap, even if it's one word of the greatest length that's allowed.
 import calls { Edit }
 import test_tabs { BrowserTab, css, wait }
-import server/scenarios { TestClient }
+import server/scenarios
 import ../share/profile { Profile }
-import ../share/writing { Writing }
-import ./entries
 import ./main { play }
 import ./responses
 import ./support/accounts { invited, signed_in }
-import ./support/diaries { mark, mover, set_dates, set_deadline, write }
+import ./support/diaries { mark, mover, revise, set_dates, write }
 import ./support/fixtures { anns_dates, cy_plans, cys_dates, fingerprints }
 import ./support/lists { add, jot }
-import ./support/samples { deadline_of, sample_profile, writing_of }
+import ./support/samples { deadline_of, sample_profile }
 
 fn word(length: Size) -> Text { "W".repeat(length) }
 
@@ -20,7 +18,7 @@ test "a long name and title leave Review's columns in view, and fit a phone"
   play(() => {
     (ann, ann_id) = invited("ann", full_name: word(100))
     set_dates(ann, anns_dates, :living)
-    _ = write(ann, "2026-02-06", word(120))
+    _ = write(ann, word(120), "2026-02-06")
 
     office = signed_in("admin").open_tab("/review")
     headers = office.bounding_boxes(css("th"))
@@ -45,15 +43,19 @@ test "the longest word in every field fits every screen, dialog and tip" with sc
     (kim, _) = invited("kim", :admin, full_name: word(100))
     set_dates(ann, anns_dates, :living, profile: profile)
     set_dates(kim, cys_dates, :waiting, profile: profile)
-    (id, own_id) = (write_longest(ann, "2026-02-06"), write_longest(kim, "2027-02-06"))
-    marked_id = write_longest(ann, "2026-02-07")
+    (body, deadline) = (word(5_000), deadline_of(word(120), 30, province: :alberta))
+    id = write(ann, word(120), "2026-02-06", body: body, deadline: deadline)
+    own_id = write(kim, word(120), "2027-02-06", body: body, deadline: deadline)
+    marked_id = write(ann, word(120), "2026-02-07", body: body, deadline: deadline)
     bo = invited("bo", full_name: word(100)).0
     set_dates(bo, anns_dates, :living)
-    added_id = write_longest(bo, "2026-02-08")
+    added_id = write(bo, word(120), "2026-02-08", body: body, deadline: deadline)
     for source in [copy added_id, copy marked_id] { add(kim, source) }
-    set_deadline(bo, added_id, deadline_of(word(120), 365))
+    revise(bo, added_id, it => { it.deadline = deadline_of(word(120), 365) })
     _ = jot(kim, word(120), 30)
-    set_deadline(ann, id, deadline_of(word(120), 31, province: :alberta))  // so it's suggested
+
+    // so it's suggested
+    revise(ann, id, it => { it.deadline = deadline_of(word(120), 31, province: :alberta) })
     mark(kim, marked_id, word(500))
     mark(signed_in("admin"), own_id, word(500))
     invited("cy", full_name: word(100)).0.send(Server.responses.report(id, word(500)))
@@ -149,11 +151,6 @@ test "on a phone, Today's six milestone labels and their dates stay apart"
       }
     }
   })
-}
-
-fn write_longest(who: TestClient, date: Str) -> Text {
-  (body, deadline) = (word(5_000), deadline_of(word(120), 30, province: :alberta))
-  who.send(Server.entries.add(Writing { ..writing_of(date, word(120)), body, deadline }, true))
 }
 
 // A page that doesn't scroll could still be hiding text, so this measures the text's boxes too.

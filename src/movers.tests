@@ -14,11 +14,11 @@ test "movers who share are listed, and only finished stages set the pace"
     expect tab.is_visible("Other movers appear here once they've shared an entry.")
 
     ann = mover("ann", anns_dates, :living)
-    for is_shared in [true, true, false] { _ = write(ann, "2026-02-06", "A", is_shared: is_shared) }
-    _ = write(mover("bo", bos_dates, :settling), "2026-05-06", "B")
+    for is_shared in [true, true, false] { _ = write(ann, "A", "2026-02-06", is_shared: is_shared) }
+    _ = write(mover("bo", bos_dates, :settling), "B", "2026-05-06")
     dis_dates = "2026-12-01 2026-12-11 2027-04-01 2027-05-01 2027-06-01 2027-07-01"
-    _ = write(mover("di", dis_dates, :waiting), "2027-01-01", "D")
-    _ = write(mover("shy", anns_dates, :living), "2026-02-06", "S", is_shared: false)
+    _ = write(mover("di", dis_dates, :waiting), "D", "2027-01-01")
+    _ = write(mover("shy", anns_dates, :living), "S", "2026-02-06", is_shared: false)
 
     tab.reload()
     expect tab.texts(css(".who strong")) == ["You", "di", "bo", "ann"]
@@ -42,8 +42,8 @@ test "movers who share are listed, and only finished stages set the pace"
 test "a mover's page draws each entry from their day to the reader's" with scenarios, test_tabs {
   play(() => {
     ann = mover("ann", anns_dates, :living)
-    ids = [write(ann, "2026-02-06", "Medical"), write(ann, "2026-08-11", "Looking back")]
-    _ = write(mover("bo", bos_dates, :living), "2026-05-06", "Not Ann's")
+    ids = [write(ann, "Medical", "2026-02-06"), write(ann, "Looking back", "2026-08-11")]
+    _ = write(mover("bo", bos_dates, :living), "Not Ann's", "2026-05-06")
     tab = mover("cy", cys_dates, :waiting).open_tab("/movers")
     tab.click("ann")
     expect tab.texts(css("h3")) == ["Medical", "Looking back"]
@@ -67,7 +67,7 @@ test "a mover's page draws each entry from their day to the reader's" with scena
 test "the keyboard can find the length of a stage that's too narrow for its number"
     with scenarios, test_tabs {
   play(() => {
-    _ = write(mover("bo", bos_dates, :settling), "2026-05-06", "B")
+    _ = write(mover("bo", bos_dates, :settling), "B", "2026-05-06")
     tab = mover("cy", cys_dates, :waiting).open_tab("/movers")
     tab.press_in("bo", "tab")
     wait(1s)
@@ -85,7 +85,7 @@ test "a move of over 730 days is shown as cut, with its total" with scenarios, t
     first_three = "2023-01-01 2023-03-01 2024-09-01"
     bo = mover("bo", "{first_three} 2025-01-10 2025-03-01 2026-03-01", :living)
     di = mover("di", "{first_three} 2024-12-31 2024-12-31 2024-12-31", :living)
-    for who in [bo, di] { _ = write(who, "2023-02-01", "Forms") }
+    for who in [bo, di] { _ = write(who, "Forms", "2023-02-01") }
 
     tab = mover("cy", cys_dates, :waiting).open_tab("/movers")
     expect tab.texts(css(".moves li:has(.stage-bar.cut) strong")) == ["bo"]
@@ -106,7 +106,7 @@ test "any bar, even the reader's own, either has the whole move or gives its tot
   is_own = each(true, false)
   play(() => {
     dates = milestones_after("2000-01-01", lengths)
-    _ = write(mover("bo", if is_own { bos_dates } else { dates }, :living), "2026-05-06", "B")
+    _ = write(mover("bo", if is_own { bos_dates } else { dates }, :living), "B", "2026-05-06")
     tab = mover("cy", if is_own { dates } else { bos_dates }, :living).open_tab("/movers")
     row = ".moves li:nth-child({if is_own { 1 } else { 2 }})"
     total = lengths.sum()

@@ -2,22 +2,15 @@
 import calls { Edit }
 import test_tabs { BrowserTab, css, wait }
 import server/scenarios { TestClient }
-import ../share/writing { Writing }
 import ./entries
 import ./main { play }
 import ./single_entry
-import ./support/diaries { advise, as_seen, mover, retitle }
+import ./support/diaries { as_seen, mover, revise, write }
 import ./support/fixtures { ann_cy_and_bo, ann_reached }
 import ./support/forms { fill_in }
-import ./support/samples { deadline_of, writing_of }
+import ./support/samples { deadline_of }
 
 const secret = "My manager is why I left"
-
-fn write_p(ann: TestClient) -> Text {
-  ann.send(
-    Server.entries.add(Writing { ..writing_of("2026-02-14", "P"), body: "Old words" }, false)
-  )
-}
 
 fn read_by(reader: TestClient, id: Text) -> Text? {
   reader.send(Server.single_entry.open(id))?.card.writing.body
@@ -32,7 +25,7 @@ test "private typing that comes back after the entry was shared takes a second S
   is_one_device = each(true, false)
   play(() => {
     (ann, cy, _) = ann_cy_and_bo()
-    id = write_p(ann)
+    id = write(ann, "P", body: "Old words", is_shared: false)
     tab = ann.open_tab("/diary/{id}")
     tab.type("Your entry", secret)
     if is_one_device {
@@ -59,7 +52,7 @@ test "private typing that comes back after the entry was shared takes a second S
 test "a warning is only for the draft that was refused" with scenarios, test_tabs {
   play(() => {
     (ann, cy, _) = ann_cy_and_bo()
-    id = write_p(ann)
+    id = write(ann, "P", body: "Old words", is_shared: false)
     (first, second) = (ann.open_tab("/diary/{id}"), ann.open_tab("/diary/{id}"))
     first.type("Your entry", "Mild words")
     second.type("Your entry", secret)
@@ -82,10 +75,10 @@ test "choosing between two devices' words isn't taken for choosing to share them
   theirs = each("Fees", "رسوم VFS")  // A question that quotes Arabic is drawn by our own view.
   play(() => {
     (ann, cy, _) = ann_cy_and_bo()
-    id = write_p(ann)
+    id = write(ann, "P", body: "Old words", is_shared: false)
     tab = ann.open_tab("/diary/{id}")
     tab.type("Title", secret)
-    retitle(ann, id, theirs)
+    revise(ann, id, it => { it.title = theirs })
     ann.send(Server.entries.share(as_seen(ann, id)))
     tab.reload()
     tab.click("Save")
@@ -110,7 +103,7 @@ test "a change to any field of a private entry counts as private typing" with sc
   )
   play(() => {
     ann = mover("ann", ann_reached, :living)
-    id = advise(ann, "P", deadline_of("Pay", 1), is_shared: false)
+    id = write(ann, "P", deadline: deadline_of("Pay", 1), is_shared: false)
     tab = ann.open_tab("/diary/{id}")
     if text.is_empty() { tab.click(field) } else { tab.type(field, text) }
     ann.send(Server.entries.share(as_seen(ann, id)))
@@ -125,7 +118,7 @@ test "a private task that was folded away is still private when it's brought bac
     with scenarios, test_tabs {
   play(() => {
     ann = mover("ann", ann_reached, :living)
-    id = write_p(ann)
+    id = write(ann, "P", body: "Old words", is_shared: false)
     tab = ann.open_tab("/diary/{id}")
     tab.click("It has a deadline")
     fill_in(tab, "Resign", "3")
@@ -186,7 +179,7 @@ test "Save publishes private typing only after refusing it, and other typing at 
   set_time_limit(3m)
   play(() => {
     ann = mover("ann", ann_reached, :living)
-    id = write_p(ann)
+    id = write(ann, "P", body: "Old words", is_shared: false)
     var tab = ann.open_tab("/diary/{id}"), model = Model {}
     first: List<Step> = [:write]
     last: List<Step> = [:share, :come_back(last_way), :save, :save]

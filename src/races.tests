@@ -115,7 +115,7 @@ test "any four acts give the model's answers, in each of their 840 orders" with 
     (people, first_id) = People.gather()
     people.writer.send(Server.entries.delete(as_seen(people.writer, first_id)))
     for acts in orders_of(Act.all, 4).filter(order => order[0] == first) {
-      id = write(people.writer, "2026-02-06", "Fees")
+      id = write(people.writer, "Fees", "2026-02-06")
       var model = Model {}
       for i, call in acts.map(act => people.prepare(act, id)) {
         expect call.send().status() == model.apply(acts[i])

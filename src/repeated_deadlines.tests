@@ -11,9 +11,9 @@ import ./suggestions
 import ./timeline { Filter }
 import ./todos
 import ./support/accounts { signed_in }
-import ./support/diaries { advise, as_seen, case_seen_by, mark, mover, set_dates, set_deadline }
+import ./support/diaries { as_seen, case_seen_by, mark, mover, revise, set_dates, write }
 import ./support/fixtures { ann_reached, cy_plans }
-import ./support/lists { add, agenda, jot, todos_of }
+import ./support/lists { add, agenda, due_text, jot, suggested_to, todos_of }
 import ./support/samples { after_applying, deadline_of }
 
 // Ann, Di and Ed have finished their moves, and Cy is waiting for a permit.
@@ -29,24 +29,11 @@ fn ann_di_ed_and_cy() -> (TestClient, TestClient, TestClient, TestClient) {
 // A, B and C are the same. This returns their ids and D's.
 fn the_four(ann: TestClient, di: TestClient, ed: TestClient) -> (Text, Text, Text, Text) {
   (
-    advise(ann, "A", deadline_of("Give biometrics", 30)),
-    advise(di, "B", deadline_of(" give  BIOMÉTRICS", 30, province: :alberta)),
-    advise(ed, "C", deadline_of("Give biometrics", 30)),
-    advise(ed, "D", deadline_of("Book the medical", 30)),
+    write(ann, "A", deadline: deadline_of("Give biometrics", 30)),
+    write(di, "B", deadline: deadline_of(" give  BIOMÉTRICS", 30, province: :alberta)),
+    write(ed, "C", deadline: deadline_of("Give biometrics", 30)),
+    write(ed, "D", deadline: deadline_of("Book the medical", 30)),
   )
-}
-
-// The title of each suggestion's entry.
-fn titles(who: TestClient) -> List<Text> {
-  all = who.send(Server.suggestions.first(1_000)) else panic("no diary")
-  expect all.more == 0
-  all.first.map(it => Text(it.title))
-}
-
-// With "~" before one that's estimated.
-fn due_dates(who: TestClient) -> List<Text> {
-  all = who.send(Server.suggestions.first(1_000)) else panic("no diary")
-  all.first.map(it => Text("{if it.due.is_estimated { "~" } else { "" }}{it.due.date}"))
 }
 
 fn timeline_titles(who: TestClient) -> List<Text> {
@@ -58,14 +45,15 @@ test "of several that are the same, only the first is suggested, in its own plac
   play(() => {
     (ann, di, ed, cy) = ann_di_ed_and_cy()
     (_, _, c, d) = the_four(ann, di, ed)
-    expect titles(cy) == ["A", "D"] and due_dates(cy) == ["2027-03-12", "2027-03-12"]
+    expect suggested_to(cy) == ["A", "D"]
+      and suggested_to(cy, it => due_text(it.due)) == ["2027-03-12", "2027-03-12"]
     expect timeline_titles(cy) == ["A", "B", "C", "D"]
 
     ann.send(Server.responses.set_helped(c, true))
-    expect titles(cy) == ["C", "D"] and timeline_titles(cy) == ["A", "B", "C", "D"]
+    expect suggested_to(cy) == ["C", "D"] and timeline_titles(cy) == ["A", "B", "C", "D"]
 
     for who in [ann, di] { who.send(Server.responses.set_helped(d, true)) }
-    expect titles(cy) == ["D", "C"] and timeline_titles(cy) == ["A", "B", "C", "D"]
+    expect suggested_to(cy) == ["D", "C"] and timeline_titles(cy) == ["A", "B", "C", "D"]
   })
 }
 
@@ -74,25 +62,31 @@ test "other words, days or milestones make a different deadline, even on the sam
   play(() => {
     (ann, di, ed, cy) = ann_di_ed_and_cy()
     before_permit = Timing { days: 70, side: :before, milestone: :permit }
-    _ = advise(ann, "P", deadline_of("Give biometrics", 30))
-    _ = advise(ann, "Q", deadline_of("Give biometrics", 31))
-    _ = advise(ann, "R", deadline_of("Give your biometrics", 30))
-    _ = advise(ann, "S", Deadline {
+    _ = write(ann, "P", deadline: deadline_of("Give biometrics", 30))
+    _ = write(ann, "Q", deadline: deadline_of("Give biometrics", 31))
+    _ = write(ann, "R", deadline: deadline_of("Give your biometrics", 30))
+    _ = write(ann, "S", deadline: Deadline {
       task: "Give biometrics",
       timing: before_permit,
       province: none,
     })
 
-    expect titles(cy) == ["P", "R", "S", "Q"]
-    expect due_dates(cy) == ["2027-03-12", "2027-03-12", "~2027-03-12", "2027-03-13"]
+    expect suggested_to(cy) == ["P", "R", "S", "Q"]
+    expect suggested_to(cy, it => due_text(it.due))
+      == ["2027-03-12", "2027-03-12", "~2027-03-12", "2027-03-13"]
 
     set_dates(cy, cy_plans.replace("05-21", "03-20"), :waiting)
     for (writer, title, side) in [(di, "Di's", Side.before), (ed, "Ed's", Side.after)] {
       timing = Timing { days: 0, side, milestone: :permit }
-      _ = advise(writer, title, Deadline { task: "Print the letter", timing, province: none })
+      _ = write(writer, title, deadline: Deadline {
+        task: "Print the letter",
+        timing,
+        province: none,
+      })
     }
 
-    expect titles(cy) == ["P", "R", "Q", "Di's"] and due_dates(cy)[3] == "~2027-03-20"
+    expect suggested_to(cy) == ["P", "R", "Q", "Di's"]
+      and suggested_to(cy, it => due_text(it.due))[3] == "~2027-03-20"
   })
 }
 
@@ -103,18 +97,19 @@ test "once a deadline is added or dismissed, none that's the same is suggested" 
     (ann, di, ed, cy) = ann_di_ed_and_cy()
     (a, _, _, d) = the_four(ann, di, ed)
     add(cy, a)
-    expect titles(cy) == ["D"]
-    _ = advise(di, "E", deadline_of("Give biometrics", 30))
-    expect titles(cy) == ["D"]
+    expect suggested_to(cy) == ["D"]
+    _ = write(di, "E", deadline: deadline_of("Give biometrics", 30))
+    expect suggested_to(cy) == ["D"]
     cy.send(Server.todos.remove(todos_of(cy)[0].id, Seen.of(none)))
-    expect titles(cy) == ["D"]
+    expect suggested_to(cy) == ["D"]
 
     cy.send(Server.suggestions.dismiss(d))
-    _ = advise(ann, "F", deadline_of("Book the medical", 30))
-    expect titles(cy).is_empty()
+    _ = write(ann, "F", deadline: deadline_of("Book the medical", 30))
+    expect suggested_to(cy).is_empty()
     kill()
     start([])
-    expect titles(cy).is_empty() and titles(mover("flo", cy_plans, :waiting)) == ["A", "D"]
+    expect suggested_to(cy).is_empty()
+      and suggested_to(mover("flo", cy_plans, :waiting)) == ["A", "D"]
   })
 }
 
@@ -123,11 +118,11 @@ test "a dismissed entry holds back what it says now, and not what it said then" 
     (ann, di, ed, cy) = ann_di_ed_and_cy()
     (a, _, _, _) = the_four(ann, di, ed)
     cy.send(Server.suggestions.dismiss(a))
-    expect titles(cy) == ["D"]
-    set_deadline(ann, a, deadline_of("Book the medical", 30))
-    expect titles(cy) == ["B"]
-    set_deadline(ann, a, none)
-    expect titles(cy) == ["B", "D"]
+    expect suggested_to(cy) == ["D"]
+    revise(ann, a, it => { it.deadline = deadline_of("Book the medical", 30) })
+    expect suggested_to(cy) == ["B"]
+    revise(ann, a, it => { it.deadline = none })
+    expect suggested_to(cy) == ["B", "D"]
   })
 }
 
@@ -136,18 +131,18 @@ test "a to-do holds back the task, milestone and days that it shows" with scenar
     (ann, di, ed, cy) = ann_di_ed_and_cy()
     (a, _, _, _) = the_four(ann, di, ed)
     own = jot(cy, "book the medical", 30)
-    expect titles(cy) == ["A"]
+    expect suggested_to(cy) == ["A"]
     cy.send(Server.todos.set_done(own, true, none))
-    expect titles(cy) == ["A"]
+    expect suggested_to(cy) == ["A"]
     cy.send(Server.todos.remove(own, Seen.of(some("book the medical"))))
-    expect titles(cy) == ["A", "D"]
+    expect suggested_to(cy) == ["A", "D"]
 
     add(cy, a)
-    set_deadline(ann, a, deadline_of("Give biometrics", 25))
+    revise(ann, a, it => { it.deadline = deadline_of("Give biometrics", 25) })
     expect agenda(cy) == ["due_soon 2027-03-12 Give biometrics, or 2027-03-07"]
-    expect titles(cy) == ["D"]
+    expect suggested_to(cy) == ["D"]
     cy.send(Server.todos.take_new_date(todos_of(cy)[0].id, Seen.of(after_applying(25))))
-    expect titles(cy) == ["B", "D"]
+    expect suggested_to(cy) == ["B", "D"]
   })
 }
 
@@ -158,18 +153,18 @@ test "an entry holds back nothing while it's off the timeline, whyever it left" 
     (a, _, _, _) = the_four(ann, di, ed)
     if is_added { add(cy, a) } else { cy.send(Server.suggestions.dismiss(a)) }
     ann.send(Server.entries.withdraw(a))
-    expect titles(cy) == ["B", "D"]
-    set_deadline(ann, a, deadline_of("Book the medical", 30))
-    expect titles(cy) == ["B", "D"]
+    expect suggested_to(cy) == ["B", "D"]
+    revise(ann, a, it => { it.deadline = deadline_of("Book the medical", 30) })
+    expect suggested_to(cy) == ["B", "D"]
 
     ann.send(Server.entries.share(as_seen(ann, a)))
-    expect titles(cy) == ["B"]
+    expect suggested_to(cy) == ["B"]
     mark(admin, a)
-    expect titles(cy) == ["B", "D"]
+    expect suggested_to(cy) == ["B", "D"]
     admin.send(Server.review.mark_current(case_seen_by(admin, a)))
-    expect titles(cy) == ["B"]
+    expect suggested_to(cy) == ["B"]
     ann.send(Server.entries.delete(as_seen(ann, a)))
-    expect titles(cy) == ["B", "D"]
+    expect suggested_to(cy) == ["B", "D"]
   })
 }
 
@@ -179,12 +174,12 @@ test "one's own entry, or one for another province, only holds back its like onc
   play(() => {
     (ann, di, ed, cy) = ann_di_ed_and_cy()
     deadline = deadline_of("Give biometrics", 30, province: if is_own { none } else { :yukon })
-    id = advise(if is_own { cy } else { ed }, "First", deadline, is_shared: not is_own)
+    id = write(if is_own { cy } else { ed }, "First", deadline: deadline, is_shared: not is_own)
     _ = the_four(ann, di, ed)
-    expect titles(cy) == ["A", "D"]
+    expect suggested_to(cy) == ["A", "D"]
     add(cy, id)
     cy.send(Server.todos.remove(todos_of(cy)[0].id, Seen.of(none)))
-    expect titles(cy) == ["D"]
+    expect suggested_to(cy) == ["D"]
   })
 }
 
@@ -193,10 +188,13 @@ test "Today counts only what would be shown, and any card can still be added"
   play(() => {
     (ann, di, ed, cy) = ann_di_ed_and_cy()
     ids = [copy ann, di].flat_map(writer => {
-      List.filled_by(7, i => advise(writer, "{i + 1}", deadline_of("Task {i + 1}", 21 + i)))
+      List.filled_by(
+        7,
+        i => write(writer, "{i + 1}", deadline: deadline_of("Task {i + 1}", 21 + i)),
+      )
     })
 
-    for_ontario = advise(ed, "1", deadline_of("Task 1", 21, province: :ontario))
+    for_ontario = write(ed, "1", deadline: deadline_of("Task 1", 21, province: :ontario))
     ann.send(Server.responses.set_helped(for_ontario, true))
     tab = cy.open_tab("/")
     sources = css(".suggestions .source, .suggestions .more")

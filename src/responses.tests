@@ -75,7 +75,7 @@ test "only someone else's entry that's on the reader's timeline takes a response
 test "each reader's thanks count once, and find the entry again" with scenarios, test_tabs {
   play(() => {
     (ann, cy, kim, id) = cast()
-    _ = write(ann, "2026-02-07", "Photos")
+    _ = write(ann, "Photos", "2026-02-07")
     for _ in 0..2 { kim.send(Server.responses.set_helped(id, true)) }
 
     reader = cy.open_tab("/timeline")
@@ -95,13 +95,13 @@ test "each reader's thanks count once, and find the entry again" with scenarios,
 test "a report outlasts its card being pushed off Today" with scenarios, test_tabs {
   play(() => {
     (ann, cy, kim, id) = cast()
-    for day in ["07", "08", "09"] { _ = write(ann, "2026-02-{day}", day) }
+    for day in ["07", "08", "09"] { _ = write(ann, day, "2026-02-{day}") }
     tab = cy.open_tab("/")
     expect tab.texts(css(".present h3")) == ["Fees", "07", "08", "09"]
     tab.click("Report Fees as out of date")
     tab.type("What's changed?", "The fee is now 155")
 
-    _ = write(ann, "2026-02-10", "10")
+    _ = write(ann, "10", "2026-02-10")
     wait(10s)
     expect tab.texts(css(".present h3")) == ["07", "08", "09", "10"]
     expect tab.value("What's changed?") == "The fee is now 155"
@@ -119,7 +119,7 @@ test "on every screen, a report stays open whatever becomes of its card" with sc
   is_only_entry = each(true, false)
   play(() => {
     (ann, cy, kim, id) = cast()
-    if not is_only_entry { _ = write(ann, "2026-02-07", "Photos") }
+    if not is_only_entry { _ = write(ann, "Photos", "2026-02-07") }
     tab = cy.open_tab(if screen == "Timeline" { "/timeline" } else { "/" })
     if screen == "Ann's page" { tab.click(in_row("Fees", "ann")) }
     if screen == "its own" { tab.visit("/entries/{id}") }
@@ -154,7 +154,7 @@ test "a report that's canceled, or left by going back, isn't carried to another 
   goes_back = each(false, true)
   play(() => {
     (ann, cy, _, _) = cast()
-    _ = write(ann, "2026-02-07", "Photos")
+    _ = write(ann, "Photos", "2026-02-07")
     tab = cy.open_tab("/")
     tab.click("Timeline")
     tab.click("Report Fees as out of date")

@@ -8,7 +8,7 @@ import ./review_list
 import ./today
 import ./support/accounts { invited, signed_in }
 import ./support/diaries {
-  as_seen, case_seen_by, mark, mover, retitle, set_dates, timeline_for, titles, write,
+  as_seen, case_seen_by, mark, mover, revise, set_dates, timeline_for, titles, write,
 }
 import ./support/fixtures { anns_dates, cast, cys_dates }
 
@@ -35,9 +35,9 @@ test "a writer can't lift a mark by editing or sharing again" with scenarios {
     mark(kim, id)
     ann.send(Server.entries.withdraw(id))
     ann.send(Server.entries.share(as_seen(ann, id)))
-    retitle(ann, id, "Fees")
+    revise(ann, id, it => { it.title = "Fees" })
     expect kim.send(Server.review.one(id)).status is :outdated
-    retitle(ann, id, "Fees, corrected")
+    revise(ann, id, it => { it.title = "Fees, corrected" })
     expect kim.send(Server.review.one(id)).status is :revised and timeline_for(cy).is_empty()
 
     mark(kim, id, "Still the old fee.")
@@ -74,9 +74,9 @@ test "a coordinator can't decide on words that they haven't seen" with scenarios
   play(() => {
     (ann, cy, kim, id) = cast()
     mark(kim, id)
-    retitle(ann, id, "Fees, corrected")
+    revise(ann, id, it => { it.title = "Fees, corrected" })
     seen = case_seen_by(kim, id)
-    retitle(ann, id, "Fees, wrong again")
+    revise(ann, id, it => { it.title = "Fees, wrong again" })
     expect kim.send(Server.review.mark_current(seen)) fails e and e.message.contains("changed")
     expect timeline_for(cy).is_empty()
   })
@@ -86,8 +86,8 @@ test "a coordinator's own entry is left to other staff" with scenarios, test_tab
   play(() => {
     (kim, admin) = (invited("kim", :coordinator).0, signed_in("admin"))
     set_dates(kim, anns_dates, :living)
-    id = write(kim, "2026-02-06", "Fees")
-    _ = write(mover("ann", anns_dates, :living), "2026-01-05", "Photos")
+    id = write(kim, "Fees", "2026-02-06")
+    _ = write(mover("ann", anns_dates, :living), "Photos", "2026-01-05")
     cy = mover("cy", cys_dates, :waiting)
     cy.send(Server.responses.report(id, "I paid more."))
 
@@ -117,7 +117,7 @@ test "to its writer, an entry is missing from Review, even if there's no other s
   play(() => {
     (admin, cy) = (signed_in("admin"), mover("cy", cys_dates, :waiting))
     set_dates(admin, anns_dates, :living)
-    (id, other_id) = (write(admin, "2026-02-06", "Fees"), write(cy, "2027-02-06", "Gone"))
+    (id, other_id) = (write(admin, "Fees", "2026-02-06"), write(cy, "Gone", "2027-02-06"))
     other = admin.send(Server.review.one(other_id))
     cy.send(Server.entries.delete(as_seen(cy, other_id)))
     cy.send(Server.responses.report(id, "I paid more."))
@@ -145,7 +145,7 @@ test "a coordinator marks an entry, its writer revises it, and it comes back"
     with scenarios, test_tabs {
   play(() => {
     (ann, cy, kim, _) = cast()
-    _ = write(ann, "2026-01-05", "Forms")
+    _ = write(ann, "Forms", "2026-01-05")
     (writer, reader, office) = (ann.open_tab("/diary"), cy.open_tab("/"), kim.open_tab("/"))
     expect not reader.is_visible("Review")
     office.click("Review")
@@ -185,7 +185,7 @@ test "a writer is only told to wait for a coordinator who can see the entry"
     tab = ann.open_tab("/diary")
     expect tab.has_text(css(".note"), "a coordinator will look again") == is_shared
 
-    retitle(ann, id, "Fees, corrected")
+    revise(ann, id, it => { it.title = "Fees, corrected" })
     wait(3s)
     expect titles(kim).has("Fees, corrected") == is_shared
     expect tab.has_text(css(".note"), "until a coordinator lifts the mark") == is_shared

@@ -1,20 +1,15 @@
 import test_tabs { css, wait }
 import server/scenarios
-import ../share/writing { Writing }
-import ./entries
 import ./main { play }
 import ./support/diaries { mark, mover, titles, write }
 import ./support/fixtures { bos_dates, cast }
-import ./support/samples { writing_of }
 
 test "the table is searched, filtered, sorted and paged" with scenarios, test_tabs {
   play(() => {
     (ann, _, kim, _) = cast()
     bo = mover("bo", bos_dates, :living)
-    mark(kim, write(bo, "2026-08-20", "rent", topic: :housing))
-    _ = ann.send(
-      Server.entries.add(Writing { ..writing_of("2026-01-05", "Scans"), body: "It's $85." }, true)
-    )
+    mark(kim, write(bo, "rent", "2026-08-20", topic: :housing))
+    _ = write(ann, "Scans", "2026-01-05", body: "It's $85.")
 
     expect titles(kim) == ["rent", "Scans", "Fees"]
     expect titles(kim, Query { sort: "title" }) == ["Fees", "rent", "Scans"]

@@ -24,7 +24,7 @@ const warning = "Your unsaved drafts will be lost."
 test "Sign out warns of unsaved drafts, and then erases them" with scenarios, test_tabs {
   play(() => {
     ann = mover("ann", ann_reached, :living)
-    id = write(ann, "2026-02-14", "Homesick", is_shared: false)
+    id = write(ann, "Homesick", is_shared: false)
     typing: List<(Href, Text, Text)> = [
       ("/diary/{id}", "Your entry", "About Homesick. And lonely."),
       ("/write", "Title", "Snowed in"),
@@ -72,7 +72,7 @@ test "Sign out asks nothing once typing has been saved, canceled or undone"
   ending = each("Save", "Cancel", "undo")
   play(() => {
     ann = mover("ann", ann_reached, :living)
-    tab = ann.open_tab("/diary/{write(ann, "2026-02-14", "Homesick", is_shared: false)}")
+    tab = ann.open_tab("/diary/{write(ann, "Homesick", is_shared: false)}")
     tab.type("Title", "Lonely")
     if ending == "undo" { tab.type("Title", "Homesick") } else { tab.click(ending) }
     sign_out(tab)
@@ -92,8 +92,8 @@ test "whichever way someone leaves, the browser keeps nothing from any of their 
   play(() => {
     ((ann, ann_id), admin) = (invited("ann", :coordinator), signed_in("admin"))
     set_dates(ann, ann_reached, :living)
-    own = write(ann, "2026-02-14", "secret", is_shared: false)
-    bos = write(mover("bo", ann_reached, :living), "2026-02-14", "Fees")
+    own = write(ann, "secret", is_shared: false)
+    bos = write(mover("bo", ann_reached, :living), "Fees")
     forms: List<(Href, Text?, Text)> = [
       ("/diary/{own}", none, "Your entry"),
       ("/write", none, "Your entry"),

@@ -11,7 +11,7 @@ test "an entry can be read by itself, for as long as it's on the reader's timeli
   cause = each("withdrawn", "marked", "deleted")
   play(() => {
     (ann, cy, _) = ann_cy_and_bo()
-    _ = write(ann, "2026-01-30", "Photos")
+    _ = write(ann, "Photos", "2026-01-30")
     id = fingerprints(ann)
     tab = cy.open_tab("/entries/{id}")
     expect tab.texts(css(".when, h3, .entry-body, .due")) == [

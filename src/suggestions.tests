@@ -1,31 +1,30 @@
 import calls { Seen }
 import test_tabs { css }
 import server/scenarios { kill, start }
-import ../share/writing { Writing }
 import ./entries
 import ./main { play }
 import ./todos
 import ./support/accounts { joined, signed_in }
-import ./support/diaries { advise, mark, set_deadline }
+import ./support/diaries { mark, revise, write }
 import ./support/fixtures { advise_a_to_j, ann_cy_and_bo, fingerprints }
 import ./support/lists { add, agenda, suggested_to, todos_of }
-import ./support/samples { deadline_of, writing_of }
+import ./support/samples { deadline_of }
 
 test "near deadlines for the reader's province are suggested, until they're added or dismissed"
     with scenarios {
   play(() => {
     (ann, cy, bo) = ann_cy_and_bo()
     ids = advise_a_to_j(ann, bo)
-    expect suggested_to(cy) == ["B", "D", "H", "F", "G", "I"]
+    expect suggested_to(cy, it => it.deadline.task) == ["B", "D", "H", "F", "G", "I"]
     expect suggested_to(bo).is_empty() and joined("di").send(Server.suggestions.first(5)) is none
 
     cy.send(Server.suggestions.dismiss(ids["B"]))
     add(cy, ids["D"])
     cy.send(Server.todos.remove(todos_of(cy)[0].id, Seen.of(none)))
-    set_deadline(ann, ids["B"], deadline_of("B", 13))
+    revise(ann, ids["B"], it => { it.deadline = deadline_of("B", 13) })
     kill()
     start([])
-    expect suggested_to(cy) == ["H", "F", "G", "I"]
+    expect suggested_to(cy, it => it.deadline.task) == ["H", "F", "G", "I"]
 
     for name in ["B", "C"] { add(cy, ids[name]) }
     expect agenda(cy) == ["overdue 2027-02-23 B", "due_soon 2027-03-02 C"]
@@ -37,19 +36,14 @@ test "suggestions come from any stage, but not from the reader's own entries or 
   play(() => {
     (ann, cy, _) = ann_cy_and_bo()
     for (date, task) in [("2026-09-01", "Settled"), ("2026-01-01", "Deciding")] {
-      _ = ann.send(
-        Server.entries.add(
-          Writing { ..writing_of(date, "Notes"), deadline: deadline_of(task, 30) },
-          true,
-        )
-      )
+      _ = write(ann, "Notes", date, deadline: deadline_of(task, 30))
     }
 
-    _ = advise(cy, "Mine", deadline_of("Own", 30))
+    _ = write(cy, "Mine", deadline: deadline_of("Own", 30))
     (withdrawn, marked) = (fingerprints(ann), fingerprints(ann))
     ann.send(Server.entries.withdraw(withdrawn))
     mark(signed_in("admin"), marked)
-    expect suggested_to(cy) == ["Settled", "Deciding"]
+    expect suggested_to(cy, it => it.deadline.task) == ["Settled", "Deciding"]
     for id in [withdrawn, marked, "missing"] {
       expect cy.send(Server.suggestions.dismiss(id)) fails e
         and e.message == "That entry is no longer shared."
@@ -80,7 +74,7 @@ test "To do shows fifty suggestions, and then more" with scenarios, test_tabs {
   play(() => {
     (ann, cy, _) = ann_cy_and_bo()
     for i in 0..104 {
-      _ = advise(ann, "Entry {i}", deadline_of("Task {i / 2}", 30))
+      _ = write(ann, "Entry {i}", deadline: deadline_of("Task {i / 2}", 30))
     }
 
     tab = cy.open_tab("/todo")

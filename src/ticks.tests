@@ -5,7 +5,7 @@ import ./entries
 import ./main { play }
 import ./todo_list
 import ./todos
-import ./support/diaries { as_seen, set_deadline }
+import ./support/diaries { as_seen, revise }
 import ./support/fixtures { ann_cy_and_bo, fingerprints }
 import ./support/lists { add, agenda, jot, ticking, todos_of }
 import ./support/samples { deadline_of }
@@ -14,7 +14,7 @@ const notice = "Its task has changed since you ticked it."
 
 // This waits for any open screen to follow.
 fn set_task(writer: TestClient, id: Text, task: Str) {
-  set_deadline(writer, id, deadline_of(task, 30))
+  revise(writer, id, it => { it.deadline = deadline_of(task, 30) })
   wait(3s)
 }
 
@@ -69,7 +69,7 @@ test "a tick counts while its advice is gone, and a stale screen's is for the ta
     wait(3s)
     expect list_on(tab) == ["Due soon", "Book the medical", notice]
     tab.set_network(:offline)
-    set_deadline(ann, id, deadline_of("Order police checks", 30))
+    revise(ann, id, it => { it.deadline = deadline_of("Order police checks", 30) })
     tab.click("Book the medical")
     tab.set_network(:ok)
     wait(10s)
@@ -120,7 +120,7 @@ test "a to-do is done just if it was ticked, and hasn't another task than was se
       match step {
         :reword(new) => {
           wording = new
-          set_deadline(ann, id, new.map(it => deadline_of(it.task, 30)))
+          revise(ann, id, it => { it.deadline = new.map(words => deadline_of(words.task, 30)) })
         }
         :withdraw => {
           is_shared = false

@@ -11,11 +11,11 @@ import ./support/samples { sample_profile }
 test "two journeys are lined up by their milestones, on the reader's dates" with scenarios {
   play(() => {
     (ann, bo) = (mover("ann", anns_dates, :living), mover("bo", bos_dates, :living))
-    _ = write(ann, "2026-02-16", "Ann at 75%")
-    _ = write(ann, "2026-02-06", "Ann at 25%")
-    _ = write(bo, "2026-06-20", "Bo at 50%")
-    _ = write(bo, "2026-02-19", "Bo ten days before")
-    _ = write(bo, "2026-08-19", "Bo lands")
+    _ = write(ann, "Ann at 75%", "2026-02-16")
+    _ = write(ann, "Ann at 25%", "2026-02-06")
+    _ = write(bo, "Bo at 50%", "2026-06-20")
+    _ = write(bo, "Bo ten days before", "2026-02-19")
+    _ = write(bo, "Bo lands", "2026-08-19")
     expect timeline_for(mover("cy", cys_dates, :waiting)) == [
       "2026-12-22 Bo ten days before",
       "2027-02-16 Ann at 25%",
@@ -30,7 +30,7 @@ test "two journeys are lined up by their milestones, on the reader's dates" with
 test "an entry moves when its writer's or its reader's dates do" with scenarios {
   play(() => {
     (ann, cy) = (mover("ann", anns_dates, :living), mover("cy", cys_dates, :waiting))
-    _ = write(ann, "2026-02-06", "Medical")
+    _ = write(ann, "Medical", "2026-02-06")
     set_dates(ann, anns_dates.replace("02-21", "02-11"), :living)
     expect timeline_for(cy) == ["2027-03-03 Medical"]
     set_dates(cy, cys_dates.replace("04-02", "03-13"), :waiting)
@@ -42,7 +42,7 @@ test "entries keep their order for a reader who passed the stage in a day" with 
   play(() => {
     bo = mover("bo", bos_dates, :living)
     for (date, title) in [("08-01", "4"), ("05-02", "1"), ("06-01", "2"), ("06-01", "3")] {
-      _ = write(bo, "2026-{date}", title)
+      _ = write(bo, title, "2026-{date}")
     }
 
     cy = mover("cy", cys_dates.replace("04-02", "02-01"), :packing)
@@ -53,8 +53,8 @@ test "entries keep their order for a reader who passed the stage in a day" with 
 test "what's written while a permit is overdue is still about the wait" with scenarios {
   play(() => {
     late = mover("bo", bos_dates, :waiting)
-    _ = write(late, "2027-03-01", "Still nothing")
-    _ = write(late, "2026-06-20", "Day 50 of what is now 305")
+    _ = write(late, "Still nothing", "2027-03-01")
+    _ = write(late, "Day 50 of what is now 305", "2026-06-20")
     expect timeline_for(mover("cy", cys_dates, :waiting))
       == ["2027-02-10 Day 50 of what is now 305", "2027-04-01 Still nothing"]
   })
@@ -63,8 +63,8 @@ test "what's written while a permit is overdue is still about the wait" with sce
 test "a diary that was left with its plans unticked stays as it was planned" with scenarios {
   play(() => {
     bo = mover("bo", bos_dates, :waiting)
-    _ = write(bo, "2026-06-20", "Halfway")
-    _ = write(bo, "2027-03-01", "Just for me", is_shared: false)
+    _ = write(bo, "Halfway", "2026-06-20")
+    _ = write(bo, "Just for me", "2027-03-01", is_shared: false)
     expect timeline_for(mover("cy", cys_dates, :waiting)) == ["2027-03-03 Halfway"]
     expect timeline_for(bo) == ["2026-06-20 Halfway", "2027-03-01 Just for me"]
   })
@@ -73,7 +73,7 @@ test "a diary that was left with its plans unticked stays as it was planned" wit
 test "an entry stays in its stage for a writer who then flies back into yesterday" with scenarios {
   play(() => {
     (ann, cy) = (mover("ann", anns_dates, :packing), mover("cy", cys_dates, :waiting))
-    _ = write(ann, "2027-03-01", "At the gate")
+    _ = write(ann, "At the gate", "2027-03-01")
     ann.send(Server.clock.set_utc_offset(-10 * 60))
     for reader in [ann, cy] {
       page = reader.send(Server.timeline.stage_page(Stage.packing, Filter {}, none))
@@ -85,7 +85,7 @@ test "an entry stays in its stage for a writer who then flies back into yesterda
 test "a withdrawn entry leaves everyone's timeline but its writer's" with scenarios {
   play(() => {
     (ann, cy) = (mover("ann", anns_dates, :living), mover("cy", cys_dates, :waiting))
-    id = write(ann, "2026-02-06", "Medical")
+    id = write(ann, "Medical", "2026-02-06")
     ann.send(Server.entries.withdraw(id))
     expect timeline_for(cy).is_empty() and timeline_for(ann) == ["2026-02-06 Medical"]
     ann.send(Server.entries.share(as_seen(ann, id)))
@@ -97,8 +97,8 @@ test "a reader filters by topic, province and words" with scenarios {
   play(() => {
     montreal = Profile { ..sample_profile(), city: "Montréal", province: :quebec }
     ann = mover("ann", anns_dates, :living, profile: montreal)
-    _ = write(ann, "2026-04-02", "Signing a lease", topic: :housing)
-    _ = write(mover("bo", bos_dates, :living), "2026-08-21", "A bank account", topic: :money)
+    _ = write(ann, "Signing a lease", "2026-04-02", topic: :housing)
+    _ = write(mover("bo", bos_dates, :living), "A bank account", "2026-08-21", topic: :money)
     cy = mover("cy", cys_dates, :waiting)
     (lease, bank) = ("2027-05-02 Signing a lease", "2027-05-03 A bank account")
     expect timeline_for(cy, filter: Filter { topic: :housing }) == [lease]
@@ -110,8 +110,8 @@ test "a reader filters by topic, province and words" with scenarios {
 
 test "a search finds a writer's name, and only looks at its first 200 bytes" with scenarios {
   play(() => {
-    _ = write(mover("ann", anns_dates, :living), "2026-02-06", "Medical")
-    _ = write(mover("yusuf", bos_dates, :living), "2026-06-20", "Medical")
+    _ = write(mover("ann", anns_dates, :living), "Medical", "2026-02-06")
+    _ = write(mover("yusuf", bos_dates, :living), "Medical", "2026-06-20")
     cy = mover("cy", cys_dates, :waiting)
     expect timeline_for(cy, filter: Filter { search: "yusuf" }) == ["2027-03-03 Medical"]
 
@@ -124,8 +124,8 @@ test "a search finds a writer's name, and only looks at its first 200 bytes" wit
 test "today's marker ends a page that today's entries fill" with scenarios {
   play(() => {
     (bo, cy) = (mover("bo", bos_dates, :living), mover("cy", cys_dates, :waiting))
-    for i in 1..=25 { _ = write(bo, "2026-05-02", "Early {i}") }
-    _ = write(bo, "2026-08-01", "Late")
+    for i in 1..=25 { _ = write(bo, "Early {i}", "2026-05-02") }
+    _ = write(bo, "Late", "2026-08-01")
     opened = cy.send(Server.timeline.stage_page(none, Filter {}, none)) else panic("no diary")
     expect (opened.page, opened.page_count) == (1, 2) and opened.cards_before_today == 25
   })
@@ -134,8 +134,8 @@ test "today's marker ends a page that today's entries fill" with scenarios {
 test "a long stage opens at the page that has today" with scenarios {
   play(() => {
     (bo, cy) = (mover("bo", bos_dates, :living), mover("cy", cys_dates, :waiting))
-    for i in 1..=27 { _ = write(bo, "2026-05-02", "Early {i}") }
-    _ = write(bo, "2026-08-01", "Late")
+    for i in 1..=27 { _ = write(bo, "Early {i}", "2026-05-02") }
+    _ = write(bo, "Late", "2026-08-01")
 
     opened = cy.send(Server.timeline.stage_page(none, Filter {}, none)) else panic("no diary")
     expect opened.cards.map(card => card.writing.title) == ["Early 26", "Early 27", "Late"]
@@ -151,9 +151,9 @@ test "a long stage opens at the page that has today" with scenarios {
 test "the timeline shows a stage's entries on the reader's dates" with scenarios, test_tabs {
   play(() => {
     (ann, bo) = (mover("ann", anns_dates, :living), mover("bo", bos_dates, :living))
-    _ = write(ann, "2026-02-06", "Medical", topic: :health)
-    _ = write(bo, "2026-06-20", "Halfway")
-    _ = write(bo, "2026-08-19", "Landed")
+    _ = write(ann, "Medical", "2026-02-06", topic: :health)
+    _ = write(bo, "Halfway", "2026-06-20")
+    _ = write(bo, "Landed", "2026-08-19")
     tab = mover("cy", cys_dates, :waiting).open_tab("/timeline")
     expect tab.texts(css(".rail .date")) == ["Feb 1", "Feb 16", "Mar 1", "Mar 3", "Apr 2"]
     expect tab.texts(css(".rail h3, .rail .today strong")) == ["Medical", "You are here", "Halfway"]
@@ -180,7 +180,7 @@ test "the timeline shows a stage's entries on the reader's dates" with scenarios
 test "a withdrawn entry leaves a timeline that's already open" with scenarios, test_tabs {
   play(() => {
     ann = mover("ann", anns_dates, :living)
-    _ = write(ann, "2026-02-06", "Medical")
+    _ = write(ann, "Medical", "2026-02-06")
     tab = mover("cy", cys_dates, :waiting).open_tab("/timeline")
     expect tab.is_visible("Medical")
     ann.open_tab("/diary").click("Withdraw Medical")
@@ -192,7 +192,7 @@ test "a withdrawn entry leaves a timeline that's already open" with scenarios, t
 test "today comes after today's entries, and a passed plan is overdue" with scenarios, test_tabs {
   play(() => {
     late = mover("bo", bos_dates, :waiting)
-    _ = write(late, "2027-03-01", "Still nothing")
+    _ = write(late, "Still nothing", "2027-03-01")
     tab = late.open_tab("/timeline")
     expect tab.texts(css(".rail h3, .rail .today strong")) == ["Still nothing", "You are here"]
     expect tab.texts(css(".milestone .badge")) == ["Overdue"]
@@ -202,7 +202,7 @@ test "today comes after today's entries, and a passed plan is overdue" with scen
 test "a long stage has pages, and a new filter starts at today's" with scenarios, test_tabs {
   play(() => {
     bo = mover("bo", bos_dates, :living)
-    for i in 1..=27 { _ = write(bo, "2026-08-01", "Late {i}") }
+    for i in 1..=27 { _ = write(bo, "Late {i}", "2026-08-01") }
     tab = mover("cy", cys_dates, :waiting).open_tab("/timeline")
     expect tab.texts(css(".milestone .date")) == ["Feb 1"]
     tab.click(css("main nav button", text: "2"))

@@ -11,14 +11,14 @@ import ./support/lists { agenda, jot }
 test "today has the nearest entries on each side, by other people" with scenarios, test_tabs {
   play(() => {
     (bo, cy) = (mover("bo", bos_dates, :living), mover("cy", cys_dates, :waiting))
-    _ = write(cy, "2027-03-01", "My own")
+    _ = write(cy, "My own", "2027-03-01")
 
     // Each of Bo's ten days is six of Cy's, and Cy is on day 28.
     for (date, title) in [
       ("05-01", "0"), ("05-11", "10"), ("05-21", "20"), ("05-31", "30"), ("06-17", "47"),
       ("06-20", "50"), ("07-30", "90"), ("08-09", "Permit"), ("08-19", "Landed"), ("10-18", "Home"),
     ] {
-      _ = write(bo, "2026-{date}", title)
+      _ = write(bo, title, "2026-{date}")
     }
 
     tab = cy.open_tab("/")
@@ -40,7 +40,7 @@ test "today has the nearest entries on each side, by other people" with scenario
 
 test "an earlier stage isn't shown as the present one" with scenarios, test_tabs {
   play(() => {
-    _ = write(mover("ann", anns_dates, :living), "2026-01-31", "Forms")
+    _ = write(mover("ann", anns_dates, :living), "Forms", "2026-01-31")
     tab = mover("cy", cys_dates, :waiting).open_tab("/")
     expect tab.count(css("article")) == 0 and tab.count(css(".empty")) == 2
   })
@@ -49,8 +49,8 @@ test "an earlier stage isn't shown as the present one" with scenarios, test_tabs
 test "a reader whose planned date passes stays at their stage" with scenarios, test_tabs {
   play(() => {
     bo = mover("bo", bos_dates, :living)
-    _ = write(bo, "2026-08-08", "Any day now")
-    _ = write(bo, "2026-08-09", "It came")
+    _ = write(bo, "Any day now", "2026-08-08")
+    _ = write(bo, "It came", "2026-08-09")
     cy = mover("cy", cys_dates.replace("04-02", "03-02"), :waiting)
     wait(72h)
     tab = cy.open_tab("/")

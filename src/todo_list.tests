@@ -8,7 +8,7 @@ import ./main { play }
 import ./review
 import ./todos { Plan }
 import ./support/accounts { id_of, signed_in }
-import ./support/diaries { advise, as_seen, case_seen_by, mark, set_dates, set_deadline }
+import ./support/diaries { as_seen, case_seen_by, mark, revise, set_dates, write }
 import ./support/fixtures { ann_cy_and_bo, ann_reached, fingerprints }
 import ./support/lists { add, agenda, deadline_seen_by, jot, ticking, todos_of }
 import ./support/samples { after_applying, deadline_of }
@@ -26,7 +26,7 @@ test "a deadline is on a list once, and its writer's dates don't move it" with s
 
     // Adding it again neither unticks it nor takes a new date, until it has been removed.
     cy.send(ticking(todos_of(cy)[0]))
-    set_deadline(ann, id, deadline_of("Give biometrics", 25))
+    revise(ann, id, it => { it.deadline = deadline_of("Give biometrics", 25) })
     add(cy, id)
     expect agenda(cy) == ["done 2027-03-12 Give biometrics, or 2027-03-07"]
     cy.send(Server.todos.remove(first_id(cy), Seen.of(none)))
@@ -41,7 +41,7 @@ test "a to-do has its entry's present task, and only offers its new date" with s
     id = fingerprints(ann)
     seen_by_bo = deadline_seen_by(bo, id)
     add(cy, id)
-    set_deadline(ann, id, deadline_of("Book biometrics", 25))
+    revise(ann, id, it => { it.deadline = deadline_of("Book biometrics", 25) })
     expect agenda(cy) == ["due_soon 2027-03-12 Book biometrics, or 2027-03-07"]
 
     todo = first_id(cy)
@@ -60,13 +60,16 @@ test "a new milestone is offered even on the same date, but a new side of no day
     with scenarios {
   play(() => {
     (ann, cy, _) = ann_cy_and_bo()
-    id = advise(ann, "Fees", deadline_of("Pay", 0))
+    id = write(ann, "Fees", deadline: deadline_of("Pay", 0))
     add(cy, id)
     for (timing, offer) in [
       (Timing { days: 0, side: :before, milestone: :application }, Text("")),
       (Timing { days: 31, side: :after, milestone: :offer }, ", or 2027-02-10"),
     ] {
-      set_deadline(ann, id, Deadline { task: "Pay", timing, province: :yukon })
+      revise(ann, id, it => {
+        it.deadline = Deadline { task: "Pay", timing, province: :yukon }
+      })
+
       expect agenda(cy) == ["overdue 2027-02-10 Pay{offer}"]
     }
   })
@@ -79,7 +82,7 @@ test "a to-do is the same whyever its advice has gone, and has it back if it ret
     id = fingerprints(ann)
     add(cy, id)
     ann.send(Server.entries.withdraw(id))
-    set_deadline(ann, id, deadline_of("Give biometrics", 5))
+    revise(ann, id, it => { it.deadline = deadline_of("Give biometrics", 5) })
     expect agenda(cy) == ["due_soon 2027-03-12 (unavailable)"]
     while_withdrawn = all_that_shows(cy, id)
 
@@ -89,7 +92,7 @@ test "a to-do is the same whyever its advice has gone, and has it back if it ret
     expect all_that_shows(cy, id) == while_withdrawn
 
     admin.send(Server.review.mark_current(case_seen_by(admin, id)))
-    set_deadline(ann, id, none)
+    revise(ann, id, it => { it.deadline = none })
     expect all_that_shows(cy, id)[..3] == while_withdrawn[..3]
 
     ann.send(Server.entries.delete(as_seen(ann, id)))
@@ -127,7 +130,7 @@ test "a to-do only takes one's own words while its advice is gone, and then keep
     ann.send(Server.entries.withdraw(id))
     cy.send(Server.todos.make_own(todo, "Call"))
     expect cy.send(Server.todos.make_own(todo, "Stale")) fails e and e.message.contains("already")
-    set_deadline(ann, id, deadline_of("Book biometrics", 25))
+    revise(ann, id, it => { it.deadline = deadline_of("Book biometrics", 25) })
     ann.send(Server.entries.share(as_seen(ann, id)))
     expect agenda(cy) == ["done 2027-03-12 Call"]
   })
@@ -137,7 +140,7 @@ test "one's own private or outdated entry can be added, and stays available" wit
   play(() => {
     (ann, cy, _) = ann_cy_and_bo()
     (private, marked) =
-      (advise(ann, "Fees", deadline_of("Pay", 1), is_shared: false), fingerprints(ann))
+      (write(ann, "Fees", deadline: deadline_of("Pay", 1), is_shared: false), fingerprints(ann))
     mark(signed_in("admin"), marked)
     for id in [copy private, copy marked] { add(ann, id) }
     expect agenda(ann) == ["overdue 2026-01-26 Pay", "overdue 2026-02-24 Give biometrics"]
@@ -163,7 +166,11 @@ test "a deadline can be added from any card, which then says so" with scenarios,
   screen = each("/", "/timeline", "/movers", "/entries", "/diary")
   play(() => {
     (ann, cy, _) = ann_cy_and_bo()
-    id = advise(ann, "Fingerprints", deadline_of("Give biometrics", 30, province: :ontario))
+    id = write(
+      ann,
+      "Fingerprints",
+      deadline: deadline_of("Give biometrics", 30, province: :ontario),
+    )
     tab = match screen {
       "/" => cy.open_tab("/")
       "/timeline" => cy.open_tab("/timeline")
@@ -187,7 +194,7 @@ test "a deadline that changes under the reader's eyes takes a second press"
     (ann, cy, _) = ann_cy_and_bo()
     id = fingerprints(ann)
     tab = cy.open_tab("/timeline")
-    set_deadline(ann, id, deadline_of("Give biometrics", 25))
+    revise(ann, id, it => { it.deadline = deadline_of("Give biometrics", 25) })
     wait(2s)
     tab.click("Add to my list: Give biometrics")
     expect agenda(cy).is_empty()
@@ -203,7 +210,7 @@ test "an open list offers the new date, and then says that the advice has gone"
     id = fingerprints(ann)
     add(cy, id)
     tab = cy.open_tab("/todo")
-    set_deadline(ann, id, deadline_of("Book biometrics", 25))
+    revise(ann, id, it => { it.deadline = deadline_of("Book biometrics", 25) })
     wait(2s)
     expect tab.texts(css(".todo .task, .todo .due, .offer p")) == [
       "Book biometrics",

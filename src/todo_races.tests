@@ -6,7 +6,7 @@ import ../share/writing { Writing }
 import ./entries
 import ./main { play }
 import ./todos { Plan }
-import ./support/diaries { as_seen, editing, set_deadline }
+import ./support/diaries { as_seen, editing, revise }
 import ./support/fixtures { ann_cy_and_bo, fingerprints }
 import ./support/lists { add, agenda, jot, suggested_to, ticking, todos_of }
 import ./support/samples { after_applying, deadline_of, writing_of }
@@ -100,7 +100,7 @@ test "changes to one list from several screens are all kept" with scenarios {
     id = fingerprints(ann)
     add(cy, id)
     (followed, own) = (copy todos_of(cy)[0].id, jot(cy, "Pack", 31))
-    set_deadline(ann, id, deadline_of("Book biometrics", 25))
+    revise(ann, id, it => { it.deadline = deadline_of("Book biometrics", 25) })
     statuses = race([
       cy.new_call(Server.todos.set_done(followed, true, "Book biometrics")),
       cy.new_call(Server.todos.take_new_date(followed, Seen.of(after_applying(25)))),

@@ -34,13 +34,30 @@ pub fn signed_in(name: Str) -> TestClient {
   as_user(name).with_login(anonymous().post_call(signing_in))
 }
 
-// Returns someone whom the admin has invited, and their account's id. Their address is made from
-// `name`, which is also what they're called unless there's a `full_name`.
+// Returns the code in their link. Their address is made from `name`, which is also what they're
+// called unless there's a `full_name`.
+pub fn send_invitation(
+  sender: TestClient,
+  name: Str,
+  role: Role = :mover,
+  full_name: Str? = none,
+) -> Text {
+  since = checkpoint()
+  sender.send(Server.people.invite(full_name else name, "{name}@example.com", role))
+  mailed_code(name, since)
+}
+
+// Returns someone who has accepted the admin's invitation, and their account's id.
 pub fn invited(name: Str, role: Role = :mover, full_name: Str? = none) -> (TestClient, Text) {
-  (admin, since) = (signed_in("admin"), checkpoint())
-  admin.send(Server.people.invite(full_name else name, "{name}@example.com", role))
-  anonymous().send(Server.reset.set_password(mailed_code(name, since), "a-password"))
+  admin = signed_in("admin")
+  code = send_invitation(admin, name, role, full_name: full_name)
+  anonymous().send(Server.reset.set_password(code, "a-password"))
   (signed_in(name), id_of(admin, name))
+}
+
+// Everyone who has an account or an invitation, sorted.
+pub fn names(staff: TestClient) -> List<Text> {
+  staff.send(Server.people.list()).map(person => person.name).sorted()
 }
 
 pub fn id_of(staff: TestClient, name: Str) -> Text {

@@ -34,19 +34,16 @@ pub fn mover(
 // Adds an entry, and returns its id.
 pub fn write(
   who: TestClient,
-  date: Str,
   title: Str,
+  date: Str = "2026-02-14",
   topic: Topic = :everyday,
+  body: Str? = none,
+  deadline: Deadline? = none,
   is_shared: Bool = true,
 ) -> Text {
-  who.send(Server.entries.add(Writing { ..writing_of(date, title), topic }, is_shared))
-}
-
-// Adds an entry that has a deadline, and returns its id.
-pub fn advise(writer: TestClient, title: Str, deadline: Deadline, is_shared: Bool = true) -> Text {
-  writer.send(
-    Server.entries.add(Writing { ..writing_of("2026-02-14", title), deadline }, is_shared)
-  )
+  var writing = Writing { ..writing_of(date, title), topic, deadline }
+  if body is some(words) { writing.body = words }
+  who.send(Server.entries.add(writing, is_shared))
 }
 
 pub fn as_seen(writer: TestClient, id: Text) -> Seen<OwnEntry> {
@@ -59,17 +56,12 @@ pub fn editing(id: Text, is_shared: Bool, was: Writing, now: Writing) -> calls.E
   Server.entries.update(id, Seen.of(is_shared), none, change)
 }
 
-pub fn retitle(writer: TestClient, id: Text, title: Str) {
+// Edits an entry, from a screen that's up to date.
+pub fn revise(writer: TestClient, id: Text, change: fn(edit Writing)) {
   saved = writer.send(Server.entries.one(id))
-  _ = writer.send(editing(id, saved.is_shared, saved.writing, Writing { ..saved.writing, title }))
-}
-
-pub fn set_deadline(writer: TestClient, id: Text, deadline: Deadline?) {
-  saved = writer.send(Server.entries.one(id))
-  _ = writer.send(editing(id, saved.is_shared, saved.writing, Writing {
-    ..saved.writing,
-    deadline,
-  }))
+  var revised = copy saved.writing
+  change(edit revised)
+  _ = writer.send(editing(id, saved.is_shared, saved.writing, revised))
 }
 
 // Each entry's title and the reader's date for it, for the whole move.

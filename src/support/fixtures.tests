@@ -4,7 +4,7 @@ import ../../share/deadlines { Timing }
 import ../responses
 import ../todos { Plan }
 import ./accounts { invited }
-import ./diaries { advise, mover, write }
+import ./diaries { mover, write }
 import ./lists { jot }
 import ./samples { deadline_of }
 
@@ -29,12 +29,12 @@ pub fn ann_cy_and_bo() -> (TestClient, TestClient, TestClient) {
 // A writer, a reader, a coordinator, and the id of the writer's entry "Fees".
 pub fn cast() -> (TestClient, TestClient, TestClient, Text) {
   ann = mover("ann", anns_dates, :living)
-  id = write(ann, "2026-02-06", "Fees")
+  id = write(ann, "Fees", "2026-02-06")
   (ann, mover("cy", cys_dates, :waiting), invited("kim", :coordinator).0, id)
 }
 
 pub fn fingerprints(ann: TestClient) -> Text {
-  advise(ann, "Fingerprints", deadline_of("Give biometrics", 30))
+  write(ann, "Fingerprints", deadline: deadline_of("Give biometrics", 30))
 }
 
 // The ticket's ten entries, of which Bo has thanked for H. This returns their ids by name.
@@ -46,7 +46,7 @@ pub fn advise_a_to_j(ann: TestClient, bo: TestClient) -> Map<Text, Text> {
     deadline_of("G", 30), deadline_of("H", 30), deadline_of("I", 49), deadline_of("J", 50),
   ] {
     ids[deadline.task] =
-      advise(ann, "Entry {deadline.task}", deadline, is_shared: deadline.task != "E")
+      write(ann, "Entry {deadline.task}", deadline: deadline, is_shared: deadline.task != "E")
   }
 
   bo.send(Server.responses.set_helped(ids["H"], true))

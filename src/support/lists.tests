@@ -1,9 +1,9 @@
 // Keeping a to-do list, and reading its suggestions.
 import calls { Seen }
 import server/scenarios { TestClient }
-import ../../share/deadlines { Deadline, Task }
+import ../../share/deadlines { Deadline, Due, Task }
 import ../single_entry
-import ../suggestions
+import ../suggestions { Suggestion }
 import ../todo_list { Listed }
 import ../todos { Plan }
 import ./samples { after_applying }
@@ -33,7 +33,7 @@ pub fn ticking(shown: Listed, is_done: Bool = true) -> calls.ExportCall<()> {
   Server.todos.set_done(shown.id, is_done, seen_task)
 }
 
-// A line for each to-do, with "~" before a date that's estimated.
+// A line for each to-do, with its group, its due date, its task and any date that it offers.
 pub fn agenda(who: TestClient) -> List<Text> {
   todos_of(who).map(todo => {
     task = match todo.about {
@@ -43,11 +43,18 @@ pub fn agenda(who: TestClient) -> List<Text> {
       :unavailable => "(unavailable)"
     }
 
-    Text("{todo.group.name} {if todo.due.is_estimated { "~" } else { "" }}{todo.due.date} {task}")
+    Text("{todo.group.name} {due_text(todo.due)} {task}")
   })
 }
 
-pub fn suggested_to(who: TestClient) -> List<Text> {
+// Every suggestion's title, or whichever `part` of it is asked for.
+pub fn suggested_to(who: TestClient, part: fn(Suggestion) -> Text = title_of) -> List<Text> {
   all = who.send(Server.suggestions.first(1_000)) else panic("no diary")
-  all.first.map(it => copy it.deadline.task)
+  expect all.more == 0
+  all.first.map(suggestion => part(suggestion))
 }
+
+pub fn title_of(suggestion: Suggestion) -> Text { copy suggestion.title }
+
+// A date that's estimated has "~" before it.
+pub fn due_text(due: Due) -> Text { "{if due.is_estimated { "~" } else { "" }}{due.date}" }
