@@ -8,13 +8,13 @@ import ./review
 import ./timeline { Filter }
 import ./support/accounts { id_of, signed_in }
 import ./support/diaries { mark, mover, revise, set_dates, timeline_for, write }
-import ./support/fixtures { ann_cy_and_bo, ann_reached, bo_plans, fingerprints }
+import ./support/fixtures { ann_cy_and_bo, ann_dates, bo_dates, fingerprints }
 import ./support/forms { fill_in }
 import ./support/samples { at_the_limits, deadline_of }
 
 test "a writer gives an entry a deadline, changes it and takes it off" with scenarios, test_tabs {
   play(() => {
-    tab = mover("ann", ann_reached, :living).open_tab("/write")
+    tab = mover("ann", ann_dates, :living).open_tab("/write")
     tab.type("Title", "Fingerprints")
     tab.type("Your entry", "The queue was long.")
     tab.click("It has a deadline")
@@ -44,7 +44,7 @@ test "a writer gives an entry a deadline, changes it and takes it off" with scen
 test "a deadline's task and days have limits" with scenarios, test_tabs {
   ((task, days, refusal), side) = (each(at_the_limits()), each("before", "after"))
   play(() => {
-    ann = mover("ann", ann_reached, :living)
+    ann = mover("ann", ann_dates, :living)
     tab = ann.open_tab("/write")
     tab.type("Title", "Fingerprints")
     tab.type("Your entry", "The queue was long.")
@@ -98,7 +98,7 @@ test "every card has the reader's own due date, wherever the entry is stretched 
     expect bo.open_tab("/timeline").texts(css("article .due")) == ["Due Dec 1, 2026"]
     expect ann.open_tab("/diary").texts(css("article .due")) == ["Due Feb 24, 2026"]
 
-    set_dates(ann, ann_reached.replace("03-06", "02-24"), :living)
+    set_dates(ann, ann_dates.replace("03-06", "02-24"), :living)
     expect timeline_for(cy) == ["2027-04-17 Fingerprints"]
     expect cy.open_tab("/timeline").texts(css("article .due")) == ["Due Mar 12, 2027"]
   })
@@ -113,7 +113,7 @@ test "a due date is estimated until its milestone is reached" with scenarios, te
 
     // Bo's permit is late, so it counts as tomorrow.
     expect bo.open_tab("/timeline").texts(css(".due")) == ["Due Feb 27, 2027 (estimated)"]
-    set_dates(bo, bo_plans, :packing)
+    set_dates(bo, bo_dates, :packing)
     expect bo.open_tab("/timeline?stage=waiting").texts(css(".due")) == ["Due Jan 29, 2027"]
   })
 }

@@ -7,7 +7,7 @@ import ./main { play }
 import ./responses
 import ./support/accounts { invited, signed_in }
 import ./support/diaries { mark, mover, revise, set_dates, write }
-import ./support/fixtures { anns_dates, cy_plans, cys_dates, fingerprints }
+import ./support/fixtures { ann_dates, cy_dates, fingerprints }
 import ./support/lists { add, jot }
 import ./support/samples { deadline_of, sample_profile }
 
@@ -17,14 +17,14 @@ test "a long name and title leave Review's columns in view, and fit a phone"
     with scenarios, test_tabs {
   play(() => {
     (ann, ann_id) = invited("ann", full_name: word(100))
-    set_dates(ann, anns_dates, :living)
-    _ = write(ann, word(120), "2026-02-06")
+    set_dates(ann, ann_dates, :living)
+    _ = write(ann, word(120), "2026-01-27")
 
     office = signed_in("admin").open_tab("/review")
     headers = office.bounding_boxes(css("th"))
     expect headers.size == 6 and headers.all(box => box.x >= 0.0 and box.x + box.width <= 1_280.0)
 
-    phone = mover("cy", cys_dates, :waiting).open_tab("/")
+    phone = mover("cy", cy_dates, :waiting).open_tab("/")
     phone.resize(390, 800)
     for path in ["/movers/{ann_id}", "/movers", "/", "/timeline"] {
       phone.visit(path)
@@ -41,15 +41,15 @@ test "the longest word in every field fits every screen, dialog and tip" with sc
     profile = Profile { ..sample_profile(), origin: word(60), city: word(60) }
     (ann, ann_id) = invited(word(60).lower_ascii(), full_name: word(100))
     (kim, _) = invited("kim", :admin, full_name: word(100))
-    set_dates(ann, anns_dates, :living, profile: profile)
-    set_dates(kim, cys_dates, :waiting, profile: profile)
+    set_dates(ann, ann_dates, :living, profile: profile)
+    set_dates(kim, cy_dates, :waiting, profile: profile)
     (body, deadline) = (word(5_000), deadline_of(word(120), 30, province: :alberta))
-    id = write(ann, word(120), "2026-02-06", body: body, deadline: deadline)
-    own_id = write(kim, word(120), "2027-02-06", body: body, deadline: deadline)
-    marked_id = write(ann, word(120), "2026-02-07", body: body, deadline: deadline)
+    id = write(ann, word(120), "2026-01-27", body: body, deadline: deadline)
+    own_id = write(kim, word(120), "2027-02-16", body: body, deadline: deadline)
+    marked_id = write(ann, word(120), "2026-01-28", body: body, deadline: deadline)
     bo = invited("bo", full_name: word(100)).0
-    set_dates(bo, anns_dates, :living)
-    added_id = write(bo, word(120), "2026-02-08", body: body, deadline: deadline)
+    set_dates(bo, ann_dates, :living)
+    added_id = write(bo, word(120), "2026-01-29", body: body, deadline: deadline)
     for source in [copy added_id, copy marked_id] { add(kim, source) }
     revise(bo, added_id, it => { it.deadline = deadline_of(word(120), 365) })
     _ = jot(kim, word(120), 30)
@@ -124,9 +124,9 @@ test "staff's six tabs fit the header at every width" with scenarios, test_tabs 
 test "on a phone, Today's to-dos and suggestions each have the whole width"
     with scenarios, test_tabs {
   play(() => {
-    cy = mover("cy", cys_dates, :waiting)
+    cy = mover("cy", cy_dates, :waiting)
     _ = jot(cy, "Pack", 30)
-    _ = fingerprints(mover("ann", anns_dates, :living))
+    _ = fingerprints(mover("ann", ann_dates, :living))
     phone = cy.open_tab("/")
     phone.resize(390, 800)
     cards = phone.bounding_boxes(css(".where, .tasks"))
@@ -138,7 +138,7 @@ test "on a phone, Today's six milestone labels and their dates stay apart"
     with scenarios, test_tabs {
   set_time_limit(2m)
   play(() => {
-    phone = mover("cy", cy_plans, :waiting).open_tab("/")
+    phone = mover("cy", cy_dates, :waiting).open_tab("/")
     for width in [320, 360, 390, 479, 480, 560] {
       phone.resize(width, 800)
       expect not phone.overflows_horizontally(css("html, .where"))

@@ -6,7 +6,7 @@ import ./entries
 import ./main { play }
 import ./single_entry
 import ./support/diaries { as_seen, mover, revise, write }
-import ./support/fixtures { ann_cy_and_bo, ann_reached }
+import ./support/fixtures { ann_cy_and_bo, ann_dates }
 import ./support/forms { fill_in }
 import ./support/samples { deadline_of }
 
@@ -102,7 +102,7 @@ test "a change to any field of a private entry counts as private typing" with sc
     ("Where it applies", "yukon"),
   )
   play(() => {
-    ann = mover("ann", ann_reached, :living)
+    ann = mover("ann", ann_dates, :living)
     id = write(ann, "P", deadline: deadline_of("Pay", 1), is_shared: false)
     tab = ann.open_tab("/diary/{id}")
     if text.is_empty() { tab.click(field) } else { tab.type(field, text) }
@@ -117,7 +117,7 @@ test "a change to any field of a private entry counts as private typing" with sc
 test "a private task that was folded away is still private when it's brought back"
     with scenarios, test_tabs {
   play(() => {
-    ann = mover("ann", ann_reached, :living)
+    ann = mover("ann", ann_dates, :living)
     id = write(ann, "P", body: "Old words", is_shared: false)
     tab = ann.open_tab("/diary/{id}")
     tab.click("It has a deadline")
@@ -178,7 +178,7 @@ test "Save publishes private typing only after refusing it, and other typing at 
 ) with scenarios, test_tabs {
   set_time_limit(3m)
   play(() => {
-    ann = mover("ann", ann_reached, :living)
+    ann = mover("ann", ann_dates, :living)
     id = write(ann, "P", body: "Old words", is_shared: false)
     var tab = ann.open_tab("/diary/{id}"), model = Model {}
     first: List<Step> = [:write]

@@ -26,7 +26,7 @@ fn People.prepare(self, act: Act, id: Text) -> Call {
     :delete => @writer.new_call(Server.entries.delete(as_seen(@writer, id)))
     :withdraw => @writer.new_call(Server.entries.withdraw(id))
     :rewrite => {
-      (was, now) = (writing_of("2026-02-06", "Fees"), writing_of("2026-02-06", "New fees"))
+      (was, now) = (writing_of("2026-01-27", "Fees"), writing_of("2026-01-27", "New fees"))
       @writer.new_call(editing(id, true, was, now))
     }
     :mark =>
@@ -115,7 +115,7 @@ test "any four acts give the model's answers, in each of their 840 orders" with 
     (people, first_id) = People.gather()
     people.writer.send(Server.entries.delete(as_seen(people.writer, first_id)))
     for acts in orders_of(Act.all, 4).filter(order => order[0] == first) {
-      id = write(people.writer, "Fees", "2026-02-06")
+      id = write(people.writer, "Fees", "2026-01-27")
       var model = Model {}
       for i, call in acts.map(act => people.prepare(act, id)) {
         expect call.send().status() == model.apply(acts[i])

@@ -12,17 +12,17 @@ import ./timeline { Filter }
 import ./todos
 import ./support/accounts { signed_in }
 import ./support/diaries { as_seen, case_seen_by, mark, mover, revise, set_dates, write }
-import ./support/fixtures { ann_reached, cy_plans }
+import ./support/fixtures { ann_dates, cy_dates }
 import ./support/lists { add, agenda, due_text, jot, suggested_to, todos_of }
 import ./support/samples { after_applying, deadline_of }
 
 // Ann, Di and Ed have finished their moves, and Cy is waiting for a permit.
 fn ann_di_ed_and_cy() -> (TestClient, TestClient, TestClient, TestClient) {
   (
-    mover("ann", ann_reached, :living),
-    mover("di", ann_reached, :living),
-    mover("ed", ann_reached, :living),
-    mover("cy", cy_plans, :waiting),
+    mover("ann", ann_dates, :living),
+    mover("di", ann_dates, :living),
+    mover("ed", ann_dates, :living),
+    mover("cy", cy_dates, :waiting),
   )
 }
 
@@ -75,7 +75,7 @@ test "other words, days or milestones make a different deadline, even on the sam
     expect suggested_to(cy, it => due_text(it.due))
       == ["2027-03-12", "2027-03-12", "~2027-03-12", "2027-03-13"]
 
-    set_dates(cy, cy_plans.replace("05-21", "03-20"), :waiting)
+    set_dates(cy, cy_dates.replace("05-21", "03-20"), :waiting)
     for (writer, title, side) in [(di, "Di's", Side.before), (ed, "Ed's", Side.after)] {
       timing = Timing { days: 0, side, milestone: :permit }
       _ = write(writer, title, deadline: Deadline {
@@ -109,7 +109,7 @@ test "once a deadline is added or dismissed, none that's the same is suggested" 
     kill()
     start([])
     expect suggested_to(cy).is_empty()
-      and suggested_to(mover("flo", cy_plans, :waiting)) == ["A", "D"]
+      and suggested_to(mover("flo", cy_dates, :waiting)) == ["A", "D"]
   })
 }
 

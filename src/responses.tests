@@ -4,7 +4,7 @@ import ./entries
 import ./main { play }
 import ./review
 import ./support/diaries { as_seen, case_seen_by, mark, mover, set_dates, write }
-import ./support/fixtures { anns_dates, cast, cys_dates }
+import ./support/fixtures { ann_dates, cast, cy_dates }
 
 test "a reader reports an entry, and a coordinator finds it still accurate"
     with scenarios, test_tabs {
@@ -31,7 +31,7 @@ test "one reader's report doesn't show to another, who can send their own"
     with scenarios, test_tabs {
   play(() => {
     (_, cy, kim, id) = cast()
-    other = mover("bo", cys_dates, :waiting).open_tab("/")
+    other = mover("bo", cy_dates, :waiting).open_tab("/")
     card_before = other.texts(css("article"))
     cy.send(Server.responses.report(id, "I paid more."))
     wait(3s)
@@ -75,7 +75,7 @@ test "only someone else's entry that's on the reader's timeline takes a response
 test "each reader's thanks count once, and find the entry again" with scenarios, test_tabs {
   play(() => {
     (ann, cy, kim, id) = cast()
-    _ = write(ann, "Photos", "2026-02-07")
+    _ = write(ann, "Photos", "2026-01-28")
     for _ in 0..2 { kim.send(Server.responses.set_helped(id, true)) }
 
     reader = cy.open_tab("/timeline")
@@ -95,15 +95,15 @@ test "each reader's thanks count once, and find the entry again" with scenarios,
 test "a report outlasts its card being pushed off Today" with scenarios, test_tabs {
   play(() => {
     (ann, cy, kim, id) = cast()
-    for day in ["07", "08", "09"] { _ = write(ann, day, "2026-02-{day}") }
+    for day in ["28", "29", "30"] { _ = write(ann, day, "2026-01-{day}") }
     tab = cy.open_tab("/")
-    expect tab.texts(css(".present h3")) == ["Fees", "07", "08", "09"]
+    expect tab.texts(css(".present h3")) == ["Fees", "28", "29", "30"]
     tab.click("Report Fees as out of date")
     tab.type("What's changed?", "The fee is now 155")
 
-    _ = write(ann, "10", "2026-02-10")
+    _ = write(ann, "31", "2026-01-31")
     wait(10s)
-    expect tab.texts(css(".present h3")) == ["07", "08", "09", "10"]
+    expect tab.texts(css(".present h3")) == ["28", "29", "30", "31"]
     expect tab.value("What's changed?") == "The fee is now 155"
     tab.click("Send to the coordinators")
     expect not tab.is_visible("What's changed?")
@@ -119,7 +119,7 @@ test "on every screen, a report stays open whatever becomes of its card" with sc
   is_only_entry = each(true, false)
   play(() => {
     (ann, cy, kim, id) = cast()
-    if not is_only_entry { _ = write(ann, "Photos", "2026-02-07") }
+    if not is_only_entry { _ = write(ann, "Photos", "2026-01-28") }
     tab = cy.open_tab(if screen == "Timeline" { "/timeline" } else { "/" })
     if screen == "Ann's page" { tab.click(in_row("Fees", "ann")) }
     if screen == "its own" { tab.visit("/entries/{id}") }
@@ -130,7 +130,7 @@ test "on every screen, a report stays open whatever becomes of its card" with sc
       "withdrawn" | "shared again" => ann.send(Server.entries.withdraw(id))
       "marked" => mark(kim, id)
       "deleted" => ann.send(Server.entries.delete(as_seen(ann, id)))
-      else => set_dates(ann, anns_dates.replace("02-01", "02-20"), :living)
+      else => set_dates(ann, ann_dates.replace("01-25", "02-20"), :living)
     }
 
     wait(10s)
@@ -154,7 +154,7 @@ test "a report that's canceled, or left by going back, isn't carried to another 
   goes_back = each(false, true)
   play(() => {
     (ann, cy, _, _) = cast()
-    _ = write(ann, "Photos", "2026-02-07")
+    _ = write(ann, "Photos", "2026-01-28")
     tab = cy.open_tab("/")
     tab.click("Timeline")
     tab.click("Report Fees as out of date")

@@ -10,21 +10,21 @@ import ./support/accounts { invited, signed_in }
 import ./support/diaries {
   as_seen, case_seen_by, mark, mover, revise, set_dates, timeline_for, titles, write,
 }
-import ./support/fixtures { anns_dates, cast, cys_dates }
+import ./support/fixtures { ann_dates, cast, cy_dates }
 
 test "an outdated entry leaves everyone's timeline but its writer's" with scenarios {
   play(() => {
     (ann, cy, kim, id) = cast()
-    set_dates(kim, cys_dates, :waiting)
+    set_dates(kim, cy_dates, :waiting)
     mark(kim, id)
     kill()
     start([])
     expect timeline_for(cy).is_empty() and timeline_for(kim).is_empty()
     expect cy.send(Server.today.reading())?.present.size == 0
-    expect timeline_for(ann) == ["2026-02-06 Fees"]
+    expect timeline_for(ann) == ["2026-01-27 Fees"]
 
     kim.send(Server.review.mark_current(case_seen_by(kim, id)))
-    expect timeline_for(cy) == ["2027-02-16 Fees"]
+    expect timeline_for(cy) == ["2027-02-15 Fees"]
     expect cy.send(Server.today.reading())?.present.size == 1
   })
 }
@@ -85,10 +85,10 @@ test "a coordinator can't decide on words that they haven't seen" with scenarios
 test "a coordinator's own entry is left to other staff" with scenarios, test_tabs {
   play(() => {
     (kim, admin) = (invited("kim", :coordinator).0, signed_in("admin"))
-    set_dates(kim, anns_dates, :living)
-    id = write(kim, "Fees", "2026-02-06")
-    _ = write(mover("ann", anns_dates, :living), "Photos", "2026-01-05")
-    cy = mover("cy", cys_dates, :waiting)
+    set_dates(kim, ann_dates, :living)
+    id = write(kim, "Fees", "2026-01-27")
+    _ = write(mover("ann", ann_dates, :living), "Photos", "2026-01-05")
+    cy = mover("cy", cy_dates, :waiting)
     cy.send(Server.responses.report(id, "I paid more."))
 
     (kims, admins) = (kim.open_tab("/review"), admin.open_tab("/review"))
@@ -104,20 +104,20 @@ test "a coordinator's own entry is left to other staff" with scenarios, test_tab
     expect kims.texts(css(".stats dd")) == ["0", "1", "0"]
     lifting = Server.review.mark_current(case_seen_by(admin, id))
     expect kim.send(lifting) fails e and e.message == "That entry is no longer shared."
-    expect timeline_for(cy) == ["2027-01-05 Photos"]
+    expect timeline_for(cy) == ["2027-01-10 Photos"]
     expect kim.open_tab("/diary").has_text(css(".note"), "It's 155 now.")
 
     admin.send(lifting)
-    expect timeline_for(cy) == ["2027-01-05 Photos", "2027-02-16 Fees"]
+    expect timeline_for(cy) == ["2027-01-10 Photos", "2027-02-15 Fees"]
   })
 }
 
 test "to its writer, an entry is missing from Review, even if there's no other staff"
     with scenarios, test_tabs {
   play(() => {
-    (admin, cy) = (signed_in("admin"), mover("cy", cys_dates, :waiting))
-    set_dates(admin, anns_dates, :living)
-    (id, other_id) = (write(admin, "Fees", "2026-02-06"), write(cy, "Gone", "2027-02-06"))
+    (admin, cy) = (signed_in("admin"), mover("cy", cy_dates, :waiting))
+    set_dates(admin, ann_dates, :living)
+    (id, other_id) = (write(admin, "Fees", "2026-01-27"), write(cy, "Gone", "2027-02-16"))
     other = admin.send(Server.review.one(other_id))
     cy.send(Server.entries.delete(as_seen(cy, other_id)))
     cy.send(Server.responses.report(id, "I paid more."))

@@ -2,13 +2,13 @@ import test_tabs { css, wait }
 import server/scenarios
 import ./main { play }
 import ./support/diaries { mark, mover, titles, write }
-import ./support/fixtures { bos_dates, cast }
+import ./support/fixtures { cast, sam_dates }
 
 test "the table is searched, filtered, sorted and paged" with scenarios, test_tabs {
   play(() => {
     (ann, _, kim, _) = cast()
-    bo = mover("bo", bos_dates, :living)
-    mark(kim, write(bo, "rent", "2026-08-20", topic: :housing))
+    sam = mover("sam", sam_dates, :living)
+    mark(kim, write(sam, "rent", "2026-08-20", topic: :housing))
     _ = write(ann, "Scans", "2026-01-05", body: "It's $85.")
 
     expect titles(kim) == ["rent", "Scans", "Fees"]

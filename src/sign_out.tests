@@ -5,7 +5,7 @@ import ./main { play }
 import ./people
 import ./support/accounts { invited, mailed_code, signed_in }
 import ./support/diaries { mover, set_dates, write }
-import ./support/fixtures { ann_reached }
+import ./support/fixtures { ann_dates }
 import ./support/forms { sign_in_by_form }
 
 fn stored_text(tab: BrowserTab) -> Text {
@@ -23,7 +23,7 @@ const warning = "Your unsaved drafts will be lost."
 
 test "Sign out warns of unsaved drafts, and then erases them" with scenarios, test_tabs {
   play(() => {
-    ann = mover("ann", ann_reached, :living)
+    ann = mover("ann", ann_dates, :living)
     id = write(ann, "Homesick", is_shared: false)
     typing: List<(Href, Text, Text)> = [
       ("/diary/{id}", "Your entry", "About Homesick. And lonely."),
@@ -71,7 +71,7 @@ test "Sign out asks nothing once typing has been saved, canceled or undone"
     with scenarios, test_tabs {
   ending = each("Save", "Cancel", "undo")
   play(() => {
-    ann = mover("ann", ann_reached, :living)
+    ann = mover("ann", ann_dates, :living)
     tab = ann.open_tab("/diary/{write(ann, "Homesick", is_shared: false)}")
     tab.type("Title", "Lonely")
     if ending == "undo" { tab.type("Title", "Homesick") } else { tab.click(ending) }
@@ -91,9 +91,9 @@ test "whichever way someone leaves, the browser keeps nothing from any of their 
   leaving = each(Leaving.all)
   play(() => {
     ((ann, ann_id), admin) = (invited("ann", :coordinator), signed_in("admin"))
-    set_dates(ann, ann_reached, :living)
+    set_dates(ann, ann_dates, :living)
     own = write(ann, "secret", is_shared: false)
-    bos = write(mover("bo", ann_reached, :living), "Fees")
+    bos = write(mover("bo", ann_dates, :living), "Fees")
     forms: List<(Href, Text?, Text)> = [
       ("/diary/{own}", none, "Your entry"),
       ("/write", none, "Your entry"),

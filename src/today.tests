@@ -3,59 +3,60 @@ import server/scenarios { wait }
 import ./main { play }
 import ./support/diaries { mover, set_dates, write }
 import ./support/fixtures {
-  advise_a_to_j, ann_cy_and_bo, anns_dates, bos_dates, cy_plans, cys_dates, fingerprints,
-  jot_a_to_e,
+  advise_a_to_j, ann_cy_and_bo, ann_dates, cy_dates, fingerprints, jot_a_to_e, sam_dates,
 }
 import ./support/lists { agenda, jot }
 
 test "today has the nearest entries on each side, by other people" with scenarios, test_tabs {
   play(() => {
-    (bo, cy) = (mover("bo", bos_dates, :living), mover("cy", cys_dates, :waiting))
+    // With a wait of 60 days, Cy's 19 aren't 19%. Ten of Sam's days are then three of his.
+    cy = mover("cy", cy_dates.replace("05-21", "04-11"), :waiting)
+    sam = mover("sam", sam_dates, :living)
     _ = write(cy, "My own", "2027-03-01")
-
-    // Each of Bo's ten days is six of Cy's, and Cy is on day 28.
     for (date, title) in [
-      ("05-01", "0"), ("05-11", "10"), ("05-21", "20"), ("05-31", "30"), ("06-17", "47"),
-      ("06-20", "50"), ("07-30", "90"), ("08-09", "Permit"), ("08-19", "Landed"), ("10-18", "Home"),
+      ("01-21", "0"), ("01-31", "10"), ("02-10", "20"), ("02-20", "30"), ("03-28", "66"),
+      ("03-29", "67"), ("07-20", "180"), ("08-09", "Permit"), ("08-19", "Landed"),
+      ("10-18", "Home"),
     ] {
-      _ = write(bo, title, "2026-{date}")
+      _ = write(sam, title, "2026-{date}")
     }
 
     tab = cy.open_tab("/")
-    expect tab.texts(css(".summary")) == ["Day 29. Your next milestone should come in 32 days."]
-    expect tab.attribute(css(".pin"), "aria-label") == "You are here, 46% of the way"
-    expect tab.texts(css(".track small")) == ["Jan 1", "Feb 1", "Apr 2", "May 2", "Jun 1", "Sep 1"]
+    expect tab.texts(css(".summary")) == ["Day 20. Your next milestone should come in 41 days."]
+    expect tab.attribute(css(".pin"), "aria-label") == "You are here, 31% of the way"
+    expect tab.texts(css(".track small"))
+      == ["Jan 10", "Feb 10", "Apr 11", "Jul 1", "Aug 1", "Nov 1"]
     expect tab.texts(css(".track .reached strong")) == ["Accepted", "Applied"]
-    for (stage, width) in [("paperwork", ": 100%"), ("waiting", ": 46%"), ("packing", ": 0%")] {
+    for (stage, width) in [("paperwork", ": 100%"), ("waiting", ": 31%"), ("packing", ": 0%")] {
       expect tab.attribute(css(".track .stage-{stage} .done"), "style")?.contains(width) == true
     }
 
-    expect tab.texts(css(".present h3")) == ["10", "20", "30", "47"]
-    expect tab.texts(css(".coming h3")) == ["50", "90", "Permit", "Landed"]
+    expect tab.texts(css(".present h3")) == ["10", "20", "30", "66"]
+    expect tab.texts(css(".coming h3")) == ["67", "180", "Permit", "Landed"]
     expect tab.texts(css(".present .when")).map(text => Text(text.cut_text(" for").0))
-      == ["22 days ago", "16 days ago", "10 days ago", "Today"]
-    expect tab.texts(css(".coming .when"))[2] == "In 32 days for you · Packing up"
+      == ["16 days ago", "13 days ago", "10 days ago", "Today"]
+    expect tab.texts(css(".coming .when"))[2] == "In 41 days for you · Packing up"
   })
 }
 
 test "an earlier stage isn't shown as the present one" with scenarios, test_tabs {
   play(() => {
-    _ = write(mover("ann", anns_dates, :living), "Forms", "2026-01-31")
-    tab = mover("cy", cys_dates, :waiting).open_tab("/")
+    _ = write(mover("ann", ann_dates, :living), "Forms", "2026-01-24")
+    tab = mover("cy", cy_dates, :waiting).open_tab("/")
     expect tab.count(css("article")) == 0 and tab.count(css(".empty")) == 2
   })
 }
 
 test "a reader whose planned date passes stays at their stage" with scenarios, test_tabs {
   play(() => {
-    bo = mover("bo", bos_dates, :living)
-    _ = write(bo, "Any day now", "2026-08-08")
-    _ = write(bo, "It came", "2026-08-09")
-    cy = mover("cy", cys_dates.replace("04-02", "03-02"), :waiting)
+    sam = mover("sam", sam_dates, :living)
+    _ = write(sam, "Any day now", "2026-08-08")
+    _ = write(sam, "It came", "2026-08-09")
+    cy = mover("cy", cy_dates.replace("05-21", "03-02"), :waiting)
     wait(72h)
     tab = cy.open_tab("/")
     expect tab.texts(css(".summary"))
-      == ["Day 32. Your next milestone was planned for Mar 2, 2027."]
+      == ["Day 23. Your next milestone was planned for Mar 2, 2027."]
     expect tab.texts(css(".present h3")) == ["Any day now"]
     expect tab.texts(css(".coming .when")) == ["Tomorrow for you · Packing up"]
   })
@@ -63,7 +64,7 @@ test "a reader whose planned date passes stays at their stage" with scenarios, t
 
 test "the first and last stages have summaries of their own" with scenarios, test_tabs {
   play(() => {
-    settled = mover("bo", bos_dates, :living).open_tab("/")
+    settled = mover("sam", sam_dates, :living).open_tab("/")
     expect settled.texts(css(".summary")) == ["59 days after feeling settled."]
     dates = "2027-03-02 2027-04-01 2027-05-01 2027-06-01 2027-07-01 2027-08-01"
     undecided = mover("di", dates, :deciding).open_tab("/")
@@ -95,13 +96,13 @@ test "a suggestion that's added from two screens is one to-do, and its entry sta
 
 test "today has the first five overdue or due-soon to-dos, to tick" with scenarios, test_tabs {
   play(() => {
-    cy = mover("cy", cy_plans, :waiting)
+    cy = mover("cy", cy_dates, :waiting)
     _ = jot_a_to_e(cy)
     tab = cy.open_tab("/")
     expect tab.texts(css(".pressing .task")) == ["A", "B", "C", "E"]
     expect tab.texts(css(".pressing .badge")) == ["Overdue"]
     tab.click("A")
-    set_dates(cy, cy_plans.replace("07-01", "07-11"), :waiting)
+    set_dates(cy, cy_dates.replace("07-01", "07-11"), :waiting)
     tab.reload()
     expect tab.texts(css(".pressing .task")) == ["B", "C"]
 

@@ -9,7 +9,7 @@ import ./review
 import ./todos { Plan }
 import ./support/accounts { id_of, signed_in }
 import ./support/diaries { as_seen, case_seen_by, mark, revise, set_dates, write }
-import ./support/fixtures { ann_cy_and_bo, ann_reached, fingerprints }
+import ./support/fixtures { ann_cy_and_bo, ann_dates, fingerprints }
 import ./support/lists { add, agenda, deadline_seen_by, jot, ticking, todos_of }
 import ./support/samples { after_applying, deadline_of }
 
@@ -21,7 +21,7 @@ test "a deadline is on a list once, and its writer's dates don't move it" with s
     id = fingerprints(ann)
     add(cy, id)
     add(cy, id)
-    set_dates(ann, ann_reached.replace("03-06", "02-24"), :living)
+    set_dates(ann, ann_dates.replace("03-06", "02-24"), :living)
     expect agenda(cy) == ["due_soon 2027-03-12 Give biometrics"]
 
     // Adding it again neither unticks it nor takes a new date, until it has been removed.

@@ -6,7 +6,7 @@ import ./main { play }
 import ./todo_list
 import ./support/accounts { joined, signed_in }
 import ./support/diaries { mover, set_dates }
-import ./support/fixtures { ann_cy_and_bo, bo_plans, cy_plans, jot_a_to_e }
+import ./support/fixtures { ann_cy_and_bo, bo_dates, cy_dates, jot_a_to_e }
 import ./support/forms { fill_in }
 import ./support/lists { agenda, jot, todos_of }
 import ./support/samples { after_applying, at_the_limits, day, journey_of }
@@ -14,7 +14,7 @@ import ./support/samples { after_applying, at_the_limits, day, journey_of }
 test "to-dos are grouped by due date, follow their milestones, and outlast a restart"
     with scenarios {
   play(() => {
-    cy = mover("cy", cy_plans, :waiting)
+    cy = mover("cy", cy_dates, :waiting)
     ids = jot_a_to_e(cy)
     expect agenda(cy) == [
       "overdue 2027-02-28 A", "due_soon 2027-03-01 B", "due_soon 2027-03-15 C",
@@ -22,7 +22,7 @@ test "to-dos are grouped by due date, follow their milestones, and outlast a res
     ]
 
     cy.send(Server.todos.set_done(ids[0], true, none))
-    set_dates(cy, cy_plans.replace("07-01", "07-11"), :waiting)
+    set_dates(cy, cy_dates.replace("07-01", "07-11"), :waiting)
     afterward: List<Text> = [
       "done 2027-02-28 A", "due_soon 2027-03-01 B", "due_soon 2027-03-15 C",
       "later 2027-03-16 D", "later ~2027-03-25 E",
@@ -37,20 +37,20 @@ test "to-dos are grouped by due date, follow their milestones, and outlast a res
 
 test "a to-do slips with a late milestone, until that's reached" with scenarios {
   play(() => {
-    bo = mover("bo", bo_plans, :waiting)
+    bo = mover("bo", bo_dates, :waiting)
     timing = Timing { days: 10, side: :after, milestone: :permit }
     _ = bo.send(Server.todos.write(Plan { task: "Book a flight", timing }))
     expect agenda(bo) == ["due_soon ~2027-03-12 Book a flight"]
     wait(24h)
     expect agenda(bo) == ["due_soon ~2027-03-13 Book a flight"]
-    bo.send(Server.diary.reach(Seen.of(journey_of(bo_plans, :waiting)), day("2027-02-15")))
+    bo.send(Server.diary.reach(Seen.of(journey_of(bo_dates, :waiting)), day("2027-02-15")))
     expect agenda(bo) == ["overdue 2027-02-25 Book a flight"]
   })
 }
 
 test "a to-do is overdue by its owner's own today" with scenarios {
   play(() => {
-    cy = mover("cy", cy_plans, :waiting)
+    cy = mover("cy", cy_dates, :waiting)
     _ = jot(cy, "A", 18)
     cy.send(Server.clock.set_utc_offset(-10 * 60))  // It's still February in Honolulu.
     expect agenda(cy) == ["due_soon 2027-02-28 A"]
@@ -59,7 +59,7 @@ test "a to-do is overdue by its owner's own today" with scenarios {
 
 test "an edit keeps a to-do's tick and its turn, and a stale screen can't undo it" with scenarios {
   play(() => {
-    cy = mover("cy", cy_plans, :waiting)
+    cy = mover("cy", cy_dates, :waiting)
     (first, second) = (jot(cy, "A", 40), jot(cy, "B", 30))
     cy.send(Server.todos.set_done(first, true, none))
     change = Edit.of(
@@ -134,7 +134,7 @@ test "To do has each group's to-dos with their dates, and a tick moves one"
   play(() => {
     expect joined("di").open_tab("/todo").texts(css("h1")) == ["Start with your own move"]
 
-    cy = mover("cy", cy_plans, :waiting)
+    cy = mover("cy", cy_dates, :waiting)
     _ = jot_a_to_e(cy)
     tab = cy.open_tab("/")
     tab.click("To do")
@@ -159,7 +159,7 @@ test "To do has each group's to-dos with their dates, and a tick moves one"
 
 test "a mover writes, edits and removes a to-do" with scenarios, test_tabs {
   play(() => {
-    tab = mover("cy", cy_plans, :waiting).open_tab("/todo")
+    tab = mover("cy", cy_dates, :waiting).open_tab("/todo")
     expect tab.count(css(".empty")) == 1 and tab.count(css(".tasks")) == 0
     tab.click("Write a to-do")
     fill_in(tab, "Sell the car", "14", side: "before", milestone: "arrival")
@@ -183,7 +183,7 @@ test "a mover writes, edits and removes a to-do" with scenarios, test_tabs {
 
 test "a half-typed edit stays open if its to-do moves or goes" with scenarios, test_tabs {
   play(() => {
-    cy = mover("cy", cy_plans, :waiting)
+    cy = mover("cy", cy_dates, :waiting)
     id = jot(cy, "Pack", 30)
     tab = cy.open_tab("/todo")
     tab.click("Edit Pack")
@@ -201,7 +201,7 @@ test "a half-typed edit stays open if its to-do moves or goes" with scenarios, t
 test "a to-do's task and days have limits" with scenarios, test_tabs {
   ((task, days, refusal), side) = (each(at_the_limits()), each("before", "after"))
   play(() => {
-    cy = mover("cy", cy_plans, :waiting)
+    cy = mover("cy", cy_dates, :waiting)
     tab = cy.open_tab("/todo")
     tab.click("Write a to-do")
     fill_in(tab, task, days, side: side)

@@ -8,29 +8,31 @@ import ./diaries { mover, write }
 import ./lists { jot }
 import ./samples { deadline_of }
 
-// Ann waited 20 days for her permit, and Bo 100. Cy is on day 28 of a planned 60.
-pub const anns_dates = "2026-01-01 2026-02-01 2026-02-21 2026-04-02 2026-04-12 2026-08-01"
-pub const bos_dates = "2026-03-01 2026-05-01 2026-08-09 2026-08-19 2026-10-18 2027-01-01"
-pub const cys_dates = "2027-01-01 2027-02-01 2027-04-02 2027-05-02 2027-06-01 2027-09-01"
+// Ann has finished her move, and waited 40 days for her permit.
+pub const ann_dates = "2026-01-05 2026-01-25 2026-03-06 2026-04-10 2026-05-02 2026-08-01"
 
-// Ann waited 40 days for her permit. Cy is on day 19 of a planned 100, and Bo's is a month late.
-pub const ann_reached = "2026-01-05 2026-01-25 2026-03-06 2026-04-10 2026-05-02 2026-08-01"
-pub const cy_plans = "2027-01-10 2027-02-10 2027-05-21 2027-07-01 2027-08-01 2027-11-01"
-pub const bo_plans = "2026-10-01 2026-11-01 2027-02-01 2027-06-01 2027-07-01 2027-10-01"
+// Sam has finished his too, and waited 200.
+pub const sam_dates = "2025-11-21 2026-01-21 2026-08-09 2026-08-19 2026-10-18 2027-01-01"
+
+// Cy has applied, and has waited 19 days of a planned 100.
+pub const cy_dates = "2027-01-10 2027-02-10 2027-05-21 2027-07-01 2027-08-01 2027-11-01"
+
+// Bo has applied, and planned to wait 92 days. His permit is a month late.
+pub const bo_dates = "2026-10-01 2026-11-01 2027-02-01 2027-06-01 2027-07-01 2027-10-01"
 
 pub fn ann_cy_and_bo() -> (TestClient, TestClient, TestClient) {
   (
-    mover("ann", ann_reached, :living),
-    mover("cy", cy_plans, :waiting),
-    mover("bo", bo_plans, :waiting),
+    mover("ann", ann_dates, :living),
+    mover("cy", cy_dates, :waiting),
+    mover("bo", bo_dates, :waiting),
   )
 }
 
 // A writer, a reader, a coordinator, and the id of the writer's entry "Fees".
 pub fn cast() -> (TestClient, TestClient, TestClient, Text) {
-  ann = mover("ann", anns_dates, :living)
-  id = write(ann, "Fees", "2026-02-06")
-  (ann, mover("cy", cys_dates, :waiting), invited("kim", :coordinator).0, id)
+  ann = mover("ann", ann_dates, :living)
+  id = write(ann, "Fees", "2026-01-27")
+  (ann, mover("cy", cy_dates, :waiting), invited("kim", :coordinator).0, id)
 }
 
 pub fn fingerprints(ann: TestClient) -> Text {
