@@ -16,10 +16,10 @@ import ./suggestions
 import ./todos { Plan }
 import ./support/accounts { id_of, invited, joined, signed_in }
 import ./support/diaries { as_seen, editing, mark, revise, set_dates, write }
-import ./support/fixtures { fingerprints }
-import ./support/lists { add, jot, ticking, todos_of }
+import ./support/fixtures { write_fingerprints }
+import ./support/lists { add_to_list, ticking, todos_of, write_todo }
 import ./support/samples {
-  after_applying, day, days, deadline_of, every_month, journey_of, sample_profile, writing_of,
+  after_applying, day, days, every_month, journey_of, sample_deadline, sample_profile, writing_of,
 }
 
 // This fails if a user can see or change what's another's, or use what's only for coordinators. It
@@ -153,13 +153,13 @@ test "nobody can tell what's on a mover's list, or what they've added or dismiss
   two_worlds.run(play, worlds => {
     (ann, cy, admin) = (active(joined("ann")), active(invited("cy").0), active(signed_in("admin")))
     bo = active(invited("bo").0)
-    deadline = deadline_of("Give biometrics", days_since_applying)
+    deadline = sample_deadline("Give biometrics", days_since_applying)
     (added, dismissed) =
       (write(ann, "Fingerprints", deadline: deadline), write(ann, "Photos", deadline: deadline))
     _ = worlds.secretly(owner: cy, outsiders: [ann, bo, admin, anonymous()], () => {
-      add(cy, added)
+      add_to_list(cy, added)
       for todo in todos_of(cy) { cy.send(ticking(todo)) }
-      _ = jot(cy, "Sell the car", 30)
+      _ = write_todo(cy, "Sell the car", 30)
       cy.post_call(Server.suggestions.dismiss(dismissed))
     })
   })
@@ -170,8 +170,12 @@ test "a to-do gives away nothing of an entry that has left the timeline" with sc
   is_marked = each(false, true)
   two_worlds.run(play, worlds => {
     (ann, cy) = (active(invited("ann").0), active(invited("cy").0))
-    id = write(ann, "Fingerprints", deadline: deadline_of("Give biometrics", days_since_applying))
-    add(cy, id)
+    id = write(
+      ann,
+      "Fingerprints",
+      deadline: sample_deadline("Give biometrics", days_since_applying),
+    )
+    add_to_list(cy, id)
     for todo in todos_of(cy) { cy.send(ticking(todo)) }
     if is_marked { mark(signed_in("admin"), id) } else { ann.send(Server.entries.withdraw(id)) }
     seen = as_seen(ann, id)
@@ -179,7 +183,7 @@ test "a to-do gives away nothing of an entry that has left the timeline" with sc
     now = Writing {
       ..was,
       title: "Photos",
-      deadline: deadline_of("Smile", days_since_applying + 1),
+      deadline: sample_deadline("Smile", days_since_applying + 1),
     }
 
     _ = worlds.secretly_either(
@@ -196,8 +200,8 @@ test "suggestions don't give away what a dismissed entry says once it's hidden" 
   two_worlds.run(play, worlds => {
     (ann, cy) = (active(invited("ann").0), active(invited("cy").0))
     (first, second) = (
-      deadline_of("Give biometrics", days_since_applying),
-      deadline_of("Smile", days_since_applying),
+      sample_deadline("Give biometrics", days_since_applying),
+      sample_deadline("Smile", days_since_applying),
     )
     id = write(ann, "Fingerprints", deadline: first)
     for deadline in [copy first, copy second] { _ = write(ann, "The same", deadline: deadline) }
@@ -238,12 +242,12 @@ fn active(who: TestClient, origin: Str = "Lagos") -> TestClient {
   plan = Plan { task: "Pack, says {name}", timing: after_applying(30) }
   _ = who.send(
     Server.todos.update(
-      jot(who, plan.task, 30),
+      write_todo(who, plan.task, 30),
       Edit.of(plan, Plan { ..plan, timing: after_applying(20) }),
     )
   )
-  gone = fingerprints(who)
-  add(who, gone)
+  gone = write_fingerprints(who)
+  add_to_list(who, gone)
   who.send(Server.entries.delete(as_seen(who, gone)))
   for todo in todos_of(who).filter(it => it.about is :unavailable) {
     who.send(Server.todos.make_own(todo.id, "Call the visa office"))
@@ -254,9 +258,9 @@ fn active(who: TestClient, origin: Str = "Lagos") -> TestClient {
 
 // Leaves the reader with a to-do that has taken a new date, and one whose advice has gone.
 fn follow_advice(reader: TestClient, writer: TestClient) {
-  (changed, gone) = (fingerprints(writer), fingerprints(writer))
-  for id in [copy changed, copy gone] { add(reader, id) }
-  revise(writer, changed, it => { it.deadline = deadline_of("Book biometrics", 5) })
+  (changed, gone) = (write_fingerprints(writer), write_fingerprints(writer))
+  for id in [copy changed, copy gone] { add_to_list(reader, id) }
+  revise(writer, changed, it => { it.deadline = sample_deadline("Book biometrics", 5) })
   for todo in todos_of(reader)
       .filter(it => it.about is :advice(advice) and advice.entry_id == changed) {
     reader.send(Server.todos.take_new_date(todo.id, Seen.of(after_applying(5))))
@@ -300,7 +304,7 @@ fn set_up_users(name: Str) -> Customer {
   user.send(Server.responses.report(shared_id, "Wrong, says {name}"))
   _ = user.send(Server.movers.story(leaver_id))
   follow_advice(user, leaver)
-  _ = write(leaver, "Fees", deadline: deadline_of("Pay, says {name}", days_since_applying))
+  _ = write(leaver, "Fees", deadline: sample_deadline("Pay, says {name}", days_since_applying))
 
   Customer {
     people: [user],

@@ -8,7 +8,7 @@ import ./review
 import ./today
 import ./support/accounts { joined, mailed_code, post_join, signed_in }
 import ./support/diaries { mark }
-import ./support/fixtures { cast }
+import ./support/fixtures { ann_cy_kim_and_fees }
 import ./support/forms { join_by_form, sign_in_by_form }
 
 test "signing in takes the right password, which its owner can change" with scenarios, test_tabs {
@@ -52,7 +52,7 @@ test "someone joins by the form, and signing out clears every tab" with scenario
 
 test "the admin changes their name, within the limits" with scenarios, test_tabs {
   play(() => {
-    ((_, _, kim, id), admin) = (cast(), signed_in("admin"))
+    ((_, _, kim, id), admin) = (ann_cy_kim_and_fees(), signed_in("admin"))
     mark(admin, id)
     tab = admin.open_tab("/account")
     expect tab.value("Name") == "Admin"
@@ -85,7 +85,7 @@ fn rename_json(was: Str, now: Str) -> Text {
 test "a new name shows on earlier entries and reports, and an invitation can't undo it"
     with scenarios {
   play(() => {
-    (ann, cy, kim, id) = cast()
+    (ann, cy, kim, id) = ann_cy_kim_and_fees()
     cy.send(Server.responses.report(id, "Old."))
     _ = ann.send(Server.account.rename(Edit.of("ann", "Anne")))
     _ = cy.send(Server.account.rename(Edit.of("cy", "Cyrus")))

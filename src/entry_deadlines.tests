@@ -8,9 +8,9 @@ import ./review
 import ./timeline { Filter }
 import ./support/accounts { id_of, signed_in }
 import ./support/diaries { mark, mover, revise, set_dates, timeline_for, write }
-import ./support/fixtures { ann_cy_and_bo, ann_dates, bo_dates, fingerprints }
+import ./support/fixtures { ann_cy_and_bo, ann_dates, bo_dates, write_fingerprints }
 import ./support/forms { fill_in }
-import ./support/samples { at_the_limits, deadline_of }
+import ./support/samples { at_the_limits, sample_deadline }
 
 test "a writer gives an entry a deadline, changes it and takes it off" with scenarios, test_tabs {
   play(() => {
@@ -67,8 +67,8 @@ test "a deadline is searched, reviewed and revised with its entry's other words"
     with scenarios, test_tabs {
   play(() => {
     (ann, cy, _) = ann_cy_and_bo()
-    id = fingerprints(ann)
-    _ = write(ann, "Medical", deadline: deadline_of("See a doctor", 30))
+    id = write_fingerprints(ann)
+    _ = write(ann, "Medical", deadline: sample_deadline("See a doctor", 30))
     expect timeline_for(cy, filter: Filter { search: "biometrics" }) == ["2027-04-01 Fingerprints"]
 
     admin = signed_in("admin")
@@ -78,7 +78,7 @@ test "a deadline is searched, reviewed and revised with its entry's other words"
     mark(admin, id)
     expect admin.send(Server.review.one(id)).status is :outdated
 
-    revise(ann, id, it => { it.deadline = deadline_of("Give biometrics", 25) })
+    revise(ann, id, it => { it.deadline = sample_deadline("Give biometrics", 25) })
     office.reload()
     expect office.is_visible("Its writer has revised it since.")
     expect office.texts(css(".terms")) == ["25 days after applying · All of Canada"]
@@ -89,7 +89,7 @@ test "every card has the reader's own due date, wherever the entry is stretched 
     with scenarios, test_tabs {
   play(() => {
     (ann, cy, bo) = ann_cy_and_bo()
-    _ = fingerprints(ann)
+    _ = write_fingerprints(ann)
     expect timeline_for(cy) == ["2027-04-01 Fingerprints"]
     for path in ["/", "/timeline", "/movers/{id_of(signed_in("admin"), "ann")}"] {
       expect cy.open_tab(path).texts(css("article .due")) == ["Due Mar 12, 2027"]

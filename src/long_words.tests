@@ -7,9 +7,9 @@ import ./main { play }
 import ./responses
 import ./support/accounts { invited, signed_in }
 import ./support/diaries { mark, mover, revise, set_dates, write }
-import ./support/fixtures { ann_dates, cy_dates, fingerprints }
-import ./support/lists { add, jot }
-import ./support/samples { deadline_of, sample_profile }
+import ./support/fixtures { ann_dates, cy_dates, write_fingerprints }
+import ./support/lists { add_to_list, write_todo }
+import ./support/samples { sample_deadline, sample_profile }
 
 fn word(length: Size) -> Text { "W".repeat(length) }
 
@@ -43,19 +43,22 @@ test "the longest word in every field fits every screen, dialog and tip" with sc
     (kim, _) = invited("kim", :admin, full_name: word(100))
     set_dates(ann, ann_dates, :living, profile: profile)
     set_dates(kim, cy_dates, :waiting, profile: profile)
-    (body, deadline) = (word(5_000), deadline_of(word(120), 30, province: :alberta))
+    (body, deadline) = (word(5_000), sample_deadline(word(120), 30, province: :alberta))
     id = write(ann, word(120), "2026-01-27", body: body, deadline: deadline)
     own_id = write(kim, word(120), "2027-02-16", body: body, deadline: deadline)
     marked_id = write(ann, word(120), "2026-01-28", body: body, deadline: deadline)
     bo = invited("bo", full_name: word(100)).0
     set_dates(bo, ann_dates, :living)
     added_id = write(bo, word(120), "2026-01-29", body: body, deadline: deadline)
-    for source in [copy added_id, copy marked_id] { add(kim, source) }
-    revise(bo, added_id, it => { it.deadline = deadline_of(word(120), 365) })
-    _ = jot(kim, word(120), 30)
+    for source in [copy added_id, copy marked_id] { add_to_list(kim, source) }
+    revise(bo, added_id, it => { it.deadline = sample_deadline(word(120), 365) })
+    _ = write_todo(kim, word(120), 30)
 
     // so it's suggested
-    revise(ann, id, it => { it.deadline = deadline_of(word(120), 31, province: :alberta) })
+    revise(ann, id, it => {
+      it.deadline = sample_deadline(word(120), 31, province: :alberta)
+    })
+
     mark(kim, marked_id, word(500))
     mark(signed_in("admin"), own_id, word(500))
     invited("cy", full_name: word(100)).0.send(Server.responses.report(id, word(500)))
@@ -125,8 +128,8 @@ test "on a phone, Today's to-dos and suggestions each have the whole width"
     with scenarios, test_tabs {
   play(() => {
     cy = mover("cy", cy_dates, :waiting)
-    _ = jot(cy, "Pack", 30)
-    _ = fingerprints(mover("ann", ann_dates, :living))
+    _ = write_todo(cy, "Pack", 30)
+    _ = write_fingerprints(mover("ann", ann_dates, :living))
     phone = cy.open_tab("/")
     phone.resize(390, 800)
     cards = phone.bounding_boxes(css(".where, .tasks"))

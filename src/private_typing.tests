@@ -8,7 +8,7 @@ import ./single_entry
 import ./support/diaries { as_seen, mover, revise, write }
 import ./support/fixtures { ann_cy_and_bo, ann_dates }
 import ./support/forms { fill_in }
-import ./support/samples { deadline_of }
+import ./support/samples { sample_deadline }
 
 const secret = "My manager is why I left"
 
@@ -103,7 +103,7 @@ test "a change to any field of a private entry counts as private typing" with sc
   )
   play(() => {
     ann = mover("ann", ann_dates, :living)
-    id = write(ann, "P", deadline: deadline_of("Pay", 1), is_shared: false)
+    id = write(ann, "P", deadline: sample_deadline("Pay", 1), is_shared: false)
     tab = ann.open_tab("/diary/{id}")
     if text.is_empty() { tab.click(field) } else { tab.type(field, text) }
     ann.send(Server.entries.share(as_seen(ann, id)))

@@ -8,7 +8,7 @@ import ./responses
 import ./review
 import ./support/accounts { signed_in }
 import ./support/diaries { as_seen, case_seen_by, editing, timeline_for, write }
-import ./support/fixtures { cast }
+import ./support/fixtures { ann_cy_kim_and_fees }
 import ./support/samples { writing_of }
 
 type Act = delete | withdraw | rewrite | mark | clear | thank | report
@@ -17,7 +17,7 @@ type Acts = List<Act> where it.size <= 5
 data People { writer: TestClient, reader: TestClient, coordinator: TestClient, admin: TestClient }
 
 fn People.gather() -> (People, Text) {
-  (writer, reader, coordinator, id) = cast()
+  (writer, reader, coordinator, id) = ann_cy_kim_and_fees()
   (People { writer, reader, coordinator, admin: signed_in("admin") }, id)
 }
 

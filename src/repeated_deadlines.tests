@@ -13,8 +13,8 @@ import ./todos
 import ./support/accounts { signed_in }
 import ./support/diaries { as_seen, case_seen_by, mark, mover, revise, set_dates, write }
 import ./support/fixtures { ann_dates, cy_dates }
-import ./support/lists { add, agenda, due_text, jot, suggested_to, todos_of }
-import ./support/samples { after_applying, deadline_of }
+import ./support/lists { add_to_list, agenda, due_text, suggested_to, todos_of, write_todo }
+import ./support/samples { after_applying, sample_deadline }
 
 // Ann, Di and Ed have finished their moves, and Cy is waiting for a permit.
 fn ann_di_ed_and_cy() -> (TestClient, TestClient, TestClient, TestClient) {
@@ -27,12 +27,16 @@ fn ann_di_ed_and_cy() -> (TestClient, TestClient, TestClient, TestClient) {
 }
 
 // A, B and C are the same. This returns their ids and D's.
-fn the_four(ann: TestClient, di: TestClient, ed: TestClient) -> (Text, Text, Text, Text) {
+fn write_three_alike_and_one_other(
+  ann: TestClient,
+  di: TestClient,
+  ed: TestClient,
+) -> (Text, Text, Text, Text) {
   (
-    write(ann, "A", deadline: deadline_of("Give biometrics", 30)),
-    write(di, "B", deadline: deadline_of(" give  BIOMÉTRICS", 30, province: :alberta)),
-    write(ed, "C", deadline: deadline_of("Give biometrics", 30)),
-    write(ed, "D", deadline: deadline_of("Book the medical", 30)),
+    write(ann, "A", deadline: sample_deadline("Give biometrics", 30)),
+    write(di, "B", deadline: sample_deadline(" give  BIOMÉTRICS", 30, province: :alberta)),
+    write(ed, "C", deadline: sample_deadline("Give biometrics", 30)),
+    write(ed, "D", deadline: sample_deadline("Book the medical", 30)),
   )
 }
 
@@ -44,7 +48,7 @@ fn timeline_titles(who: TestClient) -> List<Text> {
 test "of several that are the same, only the first is suggested, in its own place" with scenarios {
   play(() => {
     (ann, di, ed, cy) = ann_di_ed_and_cy()
-    (_, _, c, d) = the_four(ann, di, ed)
+    (_, _, c, d) = write_three_alike_and_one_other(ann, di, ed)
     expect suggested_to(cy) == ["A", "D"]
       and suggested_to(cy, it => due_text(it.due)) == ["2027-03-12", "2027-03-12"]
     expect timeline_titles(cy) == ["A", "B", "C", "D"]
@@ -62,9 +66,9 @@ test "other words, days or milestones make a different deadline, even on the sam
   play(() => {
     (ann, di, ed, cy) = ann_di_ed_and_cy()
     before_permit = Timing { days: 70, side: :before, milestone: :permit }
-    _ = write(ann, "P", deadline: deadline_of("Give biometrics", 30))
-    _ = write(ann, "Q", deadline: deadline_of("Give biometrics", 31))
-    _ = write(ann, "R", deadline: deadline_of("Give your biometrics", 30))
+    _ = write(ann, "P", deadline: sample_deadline("Give biometrics", 30))
+    _ = write(ann, "Q", deadline: sample_deadline("Give biometrics", 31))
+    _ = write(ann, "R", deadline: sample_deadline("Give your biometrics", 30))
     _ = write(ann, "S", deadline: Deadline {
       task: "Give biometrics",
       timing: before_permit,
@@ -95,16 +99,16 @@ test "other words, days or milestones make a different deadline, even on the sam
 test "once a deadline is added or dismissed, none that's the same is suggested" with scenarios {
   play(() => {
     (ann, di, ed, cy) = ann_di_ed_and_cy()
-    (a, _, _, d) = the_four(ann, di, ed)
-    add(cy, a)
+    (a, _, _, d) = write_three_alike_and_one_other(ann, di, ed)
+    add_to_list(cy, a)
     expect suggested_to(cy) == ["D"]
-    _ = write(di, "E", deadline: deadline_of("Give biometrics", 30))
+    _ = write(di, "E", deadline: sample_deadline("Give biometrics", 30))
     expect suggested_to(cy) == ["D"]
     cy.send(Server.todos.remove(todos_of(cy)[0].id, Seen.of(none)))
     expect suggested_to(cy) == ["D"]
 
     cy.send(Server.suggestions.dismiss(d))
-    _ = write(ann, "F", deadline: deadline_of("Book the medical", 30))
+    _ = write(ann, "F", deadline: sample_deadline("Book the medical", 30))
     expect suggested_to(cy).is_empty()
     kill()
     start([])
@@ -116,10 +120,10 @@ test "once a deadline is added or dismissed, none that's the same is suggested" 
 test "a dismissed entry holds back what it says now, and not what it said then" with scenarios {
   play(() => {
     (ann, di, ed, cy) = ann_di_ed_and_cy()
-    (a, _, _, _) = the_four(ann, di, ed)
+    (a, _, _, _) = write_three_alike_and_one_other(ann, di, ed)
     cy.send(Server.suggestions.dismiss(a))
     expect suggested_to(cy) == ["D"]
-    revise(ann, a, it => { it.deadline = deadline_of("Book the medical", 30) })
+    revise(ann, a, it => { it.deadline = sample_deadline("Book the medical", 30) })
     expect suggested_to(cy) == ["B"]
     revise(ann, a, it => { it.deadline = none })
     expect suggested_to(cy) == ["B", "D"]
@@ -129,16 +133,16 @@ test "a dismissed entry holds back what it says now, and not what it said then" 
 test "a to-do holds back the task, milestone and days that it shows" with scenarios {
   play(() => {
     (ann, di, ed, cy) = ann_di_ed_and_cy()
-    (a, _, _, _) = the_four(ann, di, ed)
-    own = jot(cy, "book the medical", 30)
+    (a, _, _, _) = write_three_alike_and_one_other(ann, di, ed)
+    own = write_todo(cy, "book the medical", 30)
     expect suggested_to(cy) == ["A"]
     cy.send(Server.todos.set_done(own, true, none))
     expect suggested_to(cy) == ["A"]
     cy.send(Server.todos.remove(own, Seen.of(some("book the medical"))))
     expect suggested_to(cy) == ["A", "D"]
 
-    add(cy, a)
-    revise(ann, a, it => { it.deadline = deadline_of("Give biometrics", 25) })
+    add_to_list(cy, a)
+    revise(ann, a, it => { it.deadline = sample_deadline("Give biometrics", 25) })
     expect agenda(cy) == ["due_soon 2027-03-12 Give biometrics, or 2027-03-07"]
     expect suggested_to(cy) == ["D"]
     cy.send(Server.todos.take_new_date(todos_of(cy)[0].id, Seen.of(after_applying(25))))
@@ -150,11 +154,11 @@ test "an entry holds back nothing while it's off the timeline, whyever it left" 
   is_added = each(false, true)
   play(() => {
     ((ann, di, ed, cy), admin) = (ann_di_ed_and_cy(), signed_in("admin"))
-    (a, _, _, _) = the_four(ann, di, ed)
-    if is_added { add(cy, a) } else { cy.send(Server.suggestions.dismiss(a)) }
+    (a, _, _, _) = write_three_alike_and_one_other(ann, di, ed)
+    if is_added { add_to_list(cy, a) } else { cy.send(Server.suggestions.dismiss(a)) }
     ann.send(Server.entries.withdraw(a))
     expect suggested_to(cy) == ["B", "D"]
-    revise(ann, a, it => { it.deadline = deadline_of("Book the medical", 30) })
+    revise(ann, a, it => { it.deadline = sample_deadline("Book the medical", 30) })
     expect suggested_to(cy) == ["B", "D"]
 
     ann.send(Server.entries.share(as_seen(ann, a)))
@@ -173,11 +177,11 @@ test "one's own entry, or one for another province, only holds back its like onc
   is_own = each(false, true)
   play(() => {
     (ann, di, ed, cy) = ann_di_ed_and_cy()
-    deadline = deadline_of("Give biometrics", 30, province: if is_own { none } else { :yukon })
+    deadline = sample_deadline("Give biometrics", 30, province: if is_own { none } else { :yukon })
     id = write(if is_own { cy } else { ed }, "First", deadline: deadline, is_shared: not is_own)
-    _ = the_four(ann, di, ed)
+    _ = write_three_alike_and_one_other(ann, di, ed)
     expect suggested_to(cy) == ["A", "D"]
-    add(cy, id)
+    add_to_list(cy, id)
     cy.send(Server.todos.remove(todos_of(cy)[0].id, Seen.of(none)))
     expect suggested_to(cy) == ["D"]
   })
@@ -190,11 +194,11 @@ test "Today counts only what would be shown, and any card can still be added"
     ids = [copy ann, di].flat_map(writer => {
       List.filled_by(
         7,
-        i => write(writer, "{i + 1}", deadline: deadline_of("Task {i + 1}", 21 + i)),
+        i => write(writer, "{i + 1}", deadline: sample_deadline("Task {i + 1}", 21 + i)),
       )
     })
 
-    for_ontario = write(ed, "1", deadline: deadline_of("Task 1", 21, province: :ontario))
+    for_ontario = write(ed, "1", deadline: sample_deadline("Task 1", 21, province: :ontario))
     ann.send(Server.responses.set_helped(for_ontario, true))
     tab = cy.open_tab("/")
     sources = css(".suggestions .source, .suggestions .more")

@@ -4,12 +4,12 @@ import ./entries
 import ./main { play }
 import ./review
 import ./support/diaries { as_seen, case_seen_by, mark, mover, set_dates, write }
-import ./support/fixtures { ann_dates, cast, cy_dates }
+import ./support/fixtures { ann_cy_kim_and_fees, ann_dates, cy_dates }
 
 test "a reader reports an entry, and a coordinator finds it still accurate"
     with scenarios, test_tabs {
   play(() => {
-    (_, cy, kim, _) = cast()
+    (_, cy, kim, _) = ann_cy_kim_and_fees()
     reader = cy.open_tab("/")
     reader.click("Report Fees as out of date")
     reader.type("What's changed?", "I paid more.")
@@ -30,7 +30,7 @@ test "a reader reports an entry, and a coordinator finds it still accurate"
 test "one reader's report doesn't show to another, who can send their own"
     with scenarios, test_tabs {
   play(() => {
-    (_, cy, kim, id) = cast()
+    (_, cy, kim, id) = ann_cy_kim_and_fees()
     other = mover("bo", cy_dates, :waiting).open_tab("/")
     card_before = other.texts(css("article"))
     cy.send(Server.responses.report(id, "I paid more."))
@@ -49,7 +49,7 @@ test "one reader's report doesn't show to another, who can send their own"
 
 test "a report isn't dismissed unread, and a mark settles it" with scenarios {
   play(() => {
-    (_, cy, kim, id) = cast()
+    (_, cy, kim, id) = ann_cy_kim_and_fees()
     seen = case_seen_by(kim, id)
     cy.send(Server.responses.report(id, "I paid more."))
     expect kim.send(Server.review.mark_current(seen)) fails e and e.message.contains("changed")
@@ -60,7 +60,7 @@ test "a report isn't dismissed unread, and a mark settles it" with scenarios {
 
 test "only someone else's entry that's on the reader's timeline takes a response" with scenarios {
   play(() => {
-    (ann, cy, kim, id) = cast()
+    (ann, cy, kim, id) = ann_cy_kim_and_fees()
     response = each(Server.responses.report(id, "Old."), Server.responses.set_helped(id, true))
     expect ann.send(response) fails e and e.kind is :forbidden
     cy.send(response)
@@ -74,7 +74,7 @@ test "only someone else's entry that's on the reader's timeline takes a response
 
 test "each reader's thanks count once, and find the entry again" with scenarios, test_tabs {
   play(() => {
-    (ann, cy, kim, id) = cast()
+    (ann, cy, kim, id) = ann_cy_kim_and_fees()
     _ = write(ann, "Photos", "2026-01-28")
     for _ in 0..2 { kim.send(Server.responses.set_helped(id, true)) }
 
@@ -94,7 +94,7 @@ test "each reader's thanks count once, and find the entry again" with scenarios,
 
 test "a report outlasts its card being pushed off Today" with scenarios, test_tabs {
   play(() => {
-    (ann, cy, kim, id) = cast()
+    (ann, cy, kim, id) = ann_cy_kim_and_fees()
     for day in ["28", "29", "30"] { _ = write(ann, day, "2026-01-{day}") }
     tab = cy.open_tab("/")
     expect tab.texts(css(".present h3")) == ["Fees", "28", "29", "30"]
@@ -118,7 +118,7 @@ test "on every screen, a report stays open whatever becomes of its card" with sc
   fate = each("withdrawn", "marked", "deleted", "shared again", "moved to another stage")
   is_only_entry = each(true, false)
   play(() => {
-    (ann, cy, kim, id) = cast()
+    (ann, cy, kim, id) = ann_cy_kim_and_fees()
     if not is_only_entry { _ = write(ann, "Photos", "2026-01-28") }
     tab = cy.open_tab(if screen == "Timeline" { "/timeline" } else { "/" })
     if screen == "Ann's page" { tab.click(in_row("Fees", "ann")) }
@@ -153,7 +153,7 @@ test "a report that's canceled, or left by going back, isn't carried to another 
     with scenarios, test_tabs {
   goes_back = each(false, true)
   play(() => {
-    (ann, cy, _, _) = cast()
+    (ann, cy, _, _) = ann_cy_kim_and_fees()
     _ = write(ann, "Photos", "2026-01-28")
     tab = cy.open_tab("/")
     tab.click("Timeline")

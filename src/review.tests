@@ -8,13 +8,13 @@ import ./review_list
 import ./today
 import ./support/accounts { invited, signed_in }
 import ./support/diaries {
-  as_seen, case_seen_by, mark, mover, revise, set_dates, timeline_for, titles, write,
+  as_seen, case_seen_by, mark, mover, revise, set_dates, timeline_for, titles_in_review, write,
 }
-import ./support/fixtures { ann_dates, cast, cy_dates }
+import ./support/fixtures { ann_cy_kim_and_fees, ann_dates, cy_dates }
 
 test "an outdated entry leaves everyone's timeline but its writer's" with scenarios {
   play(() => {
-    (ann, cy, kim, id) = cast()
+    (ann, cy, kim, id) = ann_cy_kim_and_fees()
     set_dates(kim, cy_dates, :waiting)
     mark(kim, id)
     kill()
@@ -31,7 +31,7 @@ test "an outdated entry leaves everyone's timeline but its writer's" with scenar
 
 test "a writer can't lift a mark by editing or sharing again" with scenarios {
   play(() => {
-    (ann, cy, kim, id) = cast()
+    (ann, cy, kim, id) = ann_cy_kim_and_fees()
     mark(kim, id)
     ann.send(Server.entries.withdraw(id))
     ann.send(Server.entries.share(as_seen(ann, id)))
@@ -43,16 +43,16 @@ test "a writer can't lift a mark by editing or sharing again" with scenarios {
     mark(kim, id, "Still the old fee.")
     expect kim.send(Server.review.one(id)).status is :outdated
     ann.send(Server.entries.delete(as_seen(ann, id)))
-    expect titles(kim).is_empty()
+    expect titles_in_review(kim).is_empty()
   })
 }
 
 test "a mover can't review, even their own entry" with scenarios {
   play(() => {
-    (ann, cy, kim, id) = cast()
+    (ann, cy, kim, id) = ann_cy_kim_and_fees()
     seen = case_seen_by(kim, id)
     for who in [ann, cy] {
-      expect titles(who) fails e and e.kind is :forbidden
+      expect titles_in_review(who) fails e and e.kind is :forbidden
       expect who.send(Server.review.mark_outdated(seen, "No.")) fails e and e.kind is :forbidden
       expect who.send(Server.review.mark_current(seen)) fails e and e.kind is :forbidden
     }
@@ -61,10 +61,10 @@ test "a mover can't review, even their own entry" with scenarios {
 
 test "a coordinator can't read or mark an entry once it's withdrawn" with scenarios {
   play(() => {
-    (ann, _, kim, id) = cast()
+    (ann, _, kim, id) = ann_cy_kim_and_fees()
     seen = case_seen_by(kim, id)
     ann.send(Server.entries.withdraw(id))
-    expect titles(kim).is_empty()
+    expect titles_in_review(kim).is_empty()
     expect kim.send(Server.review.one(id)) fails e and e.kind is :not_found
     expect kim.send(Server.review.mark_outdated(seen, "Old.")) fails e and e.kind is :not_found
   })
@@ -72,7 +72,7 @@ test "a coordinator can't read or mark an entry once it's withdrawn" with scenar
 
 test "a coordinator can't decide on words that they haven't seen" with scenarios {
   play(() => {
-    (ann, cy, kim, id) = cast()
+    (ann, cy, kim, id) = ann_cy_kim_and_fees()
     mark(kim, id)
     revise(ann, id, it => { it.title = "Fees, corrected" })
     seen = case_seen_by(kim, id)
@@ -144,7 +144,7 @@ fn is_missing(refusal: calls.CallError) -> Bool {
 test "a coordinator marks an entry, its writer revises it, and it comes back"
     with scenarios, test_tabs {
   play(() => {
-    (ann, cy, kim, _) = cast()
+    (ann, cy, kim, _) = ann_cy_kim_and_fees()
     _ = write(ann, "Forms", "2026-01-05")
     (writer, reader, office) = (ann.open_tab("/diary"), cy.open_tab("/"), kim.open_tab("/"))
     expect not reader.is_visible("Review")
@@ -179,7 +179,7 @@ test "a writer is only told to wait for a coordinator who can see the entry"
     with scenarios, test_tabs {
   is_shared = each(true, false)
   play(() => {
-    (ann, _, kim, id) = cast()
+    (ann, _, kim, id) = ann_cy_kim_and_fees()
     mark(kim, id)
     if not is_shared { ann.send(Server.entries.withdraw(id)) }
     tab = ann.open_tab("/diary")
@@ -187,7 +187,7 @@ test "a writer is only told to wait for a coordinator who can see the entry"
 
     revise(ann, id, it => { it.title = "Fees, corrected" })
     wait(3s)
-    expect titles(kim).has("Fees, corrected") == is_shared
+    expect titles_in_review(kim).has("Fees, corrected") == is_shared
     expect tab.has_text(css(".note"), "until a coordinator lifts the mark") == is_shared
     expect tab.has_text(css(".note"), "share it") == not is_shared
   })

@@ -1,23 +1,24 @@
 import test_tabs { css, wait }
 import server/scenarios
 import ./main { play }
-import ./support/diaries { mark, mover, titles, write }
-import ./support/fixtures { cast, sam_dates }
+import ./support/diaries { mark, mover, titles_in_review, write }
+import ./support/fixtures { ann_cy_kim_and_fees, sam_dates }
 
 test "the table is searched, filtered, sorted and paged" with scenarios, test_tabs {
   play(() => {
-    (ann, _, kim, _) = cast()
+    (ann, _, kim, _) = ann_cy_kim_and_fees()
     sam = mover("sam", sam_dates, :living)
     mark(kim, write(sam, "rent", "2026-08-20", topic: :housing))
     _ = write(ann, "Scans", "2026-01-05", body: "It's $85.")
 
-    expect titles(kim) == ["rent", "Scans", "Fees"]
-    expect titles(kim, Query { sort: "title" }) == ["Fees", "rent", "Scans"]
-    expect titles(kim, Query { sort: "-date" }) == ["rent", "Fees", "Scans"]
-    expect titles(kim, Query { sort: "stage" }) == ["Scans", "Fees", "rent"]
-    expect titles(kim, Query { filter: "stage:waiting,stage:landing" }) == ["rent", "Fees"]
-    expect titles(kim, Query { filter: "topic:everyday,status:outdated" }).is_empty()
-    expect titles(kim, Query { page: 2, page_size: 2 }) == ["Fees"]
+    expect titles_in_review(kim) == ["rent", "Scans", "Fees"]
+    expect titles_in_review(kim, Query { sort: "title" }) == ["Fees", "rent", "Scans"]
+    expect titles_in_review(kim, Query { sort: "-date" }) == ["rent", "Fees", "Scans"]
+    expect titles_in_review(kim, Query { sort: "stage" }) == ["Scans", "Fees", "rent"]
+    expect titles_in_review(kim, Query { filter: "stage:waiting,stage:landing" })
+      == ["rent", "Fees"]
+    expect titles_in_review(kim, Query { filter: "topic:everyday,status:outdated" }).is_empty()
+    expect titles_in_review(kim, Query { page: 2, page_size: 2 }) == ["Fees"]
 
     tab = kim.open_tab("/review")
     tab.type(css("input[type=search]"), "$85")

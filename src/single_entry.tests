@@ -4,7 +4,7 @@ import ./entries
 import ./main { play }
 import ./support/accounts { signed_in }
 import ./support/diaries { as_seen, mark, write }
-import ./support/fixtures { ann_cy_and_bo, fingerprints }
+import ./support/fixtures { ann_cy_and_bo, write_fingerprints }
 
 test "an entry can be read by itself, for as long as it's on the reader's timeline"
     with scenarios, test_tabs {
@@ -12,7 +12,7 @@ test "an entry can be read by itself, for as long as it's on the reader's timeli
   play(() => {
     (ann, cy, _) = ann_cy_and_bo()
     _ = write(ann, "Photos", "2026-01-30")
-    id = fingerprints(ann)
+    id = write_fingerprints(ann)
     tab = cy.open_tab("/entries/{id}")
     expect tab.texts(css(".when, h3, .entry-body, .due")) == [
       "In 31 days for you · Waiting for the permit",

@@ -6,27 +6,27 @@ import ./main { play }
 import ./todos
 import ./support/accounts { joined, signed_in }
 import ./support/diaries { mark, revise, write }
-import ./support/fixtures { advise_a_to_j, ann_cy_and_bo, fingerprints }
-import ./support/lists { add, agenda, suggested_to, todos_of }
-import ./support/samples { deadline_of }
+import ./support/fixtures { ann_cy_and_bo, write_deadlines_a_to_j, write_fingerprints }
+import ./support/lists { add_to_list, agenda, suggested_to, todos_of }
+import ./support/samples { sample_deadline }
 
 test "near deadlines for the reader's province are suggested, until they're added or dismissed"
     with scenarios {
   play(() => {
     (ann, cy, bo) = ann_cy_and_bo()
-    ids = advise_a_to_j(ann, bo)
+    ids = write_deadlines_a_to_j(ann, bo)
     expect suggested_to(cy, it => it.deadline.task) == ["B", "D", "H", "F", "G", "I"]
     expect suggested_to(bo).is_empty() and joined("di").send(Server.suggestions.first(5)) is none
 
     cy.send(Server.suggestions.dismiss(ids["B"]))
-    add(cy, ids["D"])
+    add_to_list(cy, ids["D"])
     cy.send(Server.todos.remove(todos_of(cy)[0].id, Seen.of(none)))
-    revise(ann, ids["B"], it => { it.deadline = deadline_of("B", 13) })
+    revise(ann, ids["B"], it => { it.deadline = sample_deadline("B", 13) })
     kill()
     start([])
     expect suggested_to(cy, it => it.deadline.task) == ["H", "F", "G", "I"]
 
-    for name in ["B", "C"] { add(cy, ids[name]) }
+    for name in ["B", "C"] { add_to_list(cy, ids[name]) }
     expect agenda(cy) == ["overdue 2027-02-23 B", "due_soon 2027-03-02 C"]
   })
 }
@@ -36,11 +36,11 @@ test "suggestions come from any stage, but not from the reader's own entries or 
   play(() => {
     (ann, cy, _) = ann_cy_and_bo()
     for (date, task) in [("2026-09-01", "Settled"), ("2026-01-01", "Deciding")] {
-      _ = write(ann, "Notes", date, deadline: deadline_of(task, 30))
+      _ = write(ann, "Notes", date, deadline: sample_deadline(task, 30))
     }
 
-    _ = write(cy, "Mine", deadline: deadline_of("Own", 30))
-    (withdrawn, marked) = (fingerprints(ann), fingerprints(ann))
+    _ = write(cy, "Mine", deadline: sample_deadline("Own", 30))
+    (withdrawn, marked) = (write_fingerprints(ann), write_fingerprints(ann))
     ann.send(Server.entries.withdraw(withdrawn))
     mark(signed_in("admin"), marked)
     expect suggested_to(cy, it => it.deadline.task) == ["Settled", "Deciding"]
@@ -54,7 +54,7 @@ test "suggestions come from any stage, but not from the reader's own entries or 
 test "To do lists the suggestions, to read, add or dismiss" with scenarios, test_tabs {
   play(() => {
     (ann, cy, bo) = ann_cy_and_bo()
-    _ = advise_a_to_j(ann, bo)
+    _ = write_deadlines_a_to_j(ann, bo)
     tab = cy.open_tab("/todo")
     expect tab.texts(css(".suggestions .task")) == ["B", "D", "H", "F", "G", "I"]
     dates = tab.texts(css(".suggestions .due"))
@@ -74,7 +74,7 @@ test "To do shows fifty suggestions, and then more" with scenarios, test_tabs {
   play(() => {
     (ann, cy, _) = ann_cy_and_bo()
     for i in 0..104 {
-      _ = write(ann, "Entry {i}", deadline: deadline_of("Task {i / 2}", 30))
+      _ = write(ann, "Entry {i}", deadline: sample_deadline("Task {i / 2}", 30))
     }
 
     tab = cy.open_tab("/todo")

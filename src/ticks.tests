@@ -6,15 +6,15 @@ import ./main { play }
 import ./todo_list
 import ./todos
 import ./support/diaries { as_seen, revise }
-import ./support/fixtures { ann_cy_and_bo, fingerprints }
-import ./support/lists { add, agenda, jot, ticking, todos_of }
-import ./support/samples { deadline_of }
+import ./support/fixtures { ann_cy_and_bo, write_fingerprints }
+import ./support/lists { add_to_list, agenda, ticking, todos_of, write_todo }
+import ./support/samples { sample_deadline }
 
 const notice = "Its task has changed since you ticked it."
 
 // This waits for any open screen to follow.
 fn set_task(writer: TestClient, id: Text, task: Str) {
-  revise(writer, id, it => { it.deadline = deadline_of(task, 30) })
+  revise(writer, id, it => { it.deadline = sample_deadline(task, 30) })
   wait(3s)
 }
 
@@ -24,8 +24,8 @@ test "a to-do isn't done while its task differs from the one that was ticked"
     with scenarios, test_tabs {
   play(() => {
     (ann, cy, _) = ann_cy_and_bo()
-    id = fingerprints(ann)
-    add(cy, id)
+    id = write_fingerprints(ann)
+    add_to_list(cy, id)
     tab = cy.open_tab("/todo")
     tab.click("Give biometrics")
     set_task(ann, id, "give  BIOMÉTRICS")
@@ -54,8 +54,8 @@ test "a tick counts while its advice is gone, and a stale screen's is for the ta
     with scenarios, test_tabs {
   play(() => {
     (ann, cy, _) = ann_cy_and_bo()
-    id = fingerprints(ann)
-    add(cy, id)
+    id = write_fingerprints(ann)
+    add_to_list(cy, id)
     tab = cy.open_tab("/todo")
     tab.click("Give biometrics")
     ann.send(Server.entries.withdraw(id))
@@ -69,7 +69,7 @@ test "a tick counts while its advice is gone, and a stale screen's is for the ta
     wait(3s)
     expect list_on(tab) == ["Due soon", "Book the medical", notice]
     tab.set_network(:offline)
-    revise(ann, id, it => { it.deadline = deadline_of("Order police checks", 30) })
+    revise(ann, id, it => { it.deadline = sample_deadline("Order police checks", 30) })
     tab.click("Book the medical")
     tab.set_network(:ok)
     wait(10s)
@@ -82,8 +82,8 @@ test "a tick counts while its advice is gone, and a stale screen's is for the ta
 test "a ticked task's words aren't saved with the list" with scenarios, test_tabs {
   play(() => {
     (ann, cy, _) = ann_cy_and_bo()
-    add(cy, fingerprints(ann))
-    _ = jot(cy, "Sell the car", 30)
+    add_to_list(cy, write_fingerprints(ann))
+    _ = write_todo(cy, "Sell the car", 30)
     cy.open_tab("/todo").click("Give biometrics")
     saved = stored_rows("todo_lists").map(row => row.value).join("")
     expect saved.contains("Sell the car") and not saved.contains("biometrics")
@@ -112,15 +112,17 @@ test "a to-do is done just if it was ticked, and hasn't another task than was se
 ) with scenarios {
   play(() => {
     (ann, cy, _) = ann_cy_and_bo()
-    id = fingerprints(ann)
-    add(cy, id)
+    id = write_fingerprints(ann)
+    add_to_list(cy, id)
     var wording: Wording? = :plain, is_shared = true, is_own = false, tick = Tick.unticked
     var screen = copy todos_of(cy)[0], seen = wording
     for step in [Step.tick] + steps + [Step.share, :reword(last)] {
       match step {
         :reword(new) => {
           wording = new
-          revise(ann, id, it => { it.deadline = new.map(words => deadline_of(words.task, 30)) })
+          revise(ann, id, it => {
+            it.deadline = new.map(words => sample_deadline(words.task, 30))
+          })
         }
         :withdraw => {
           is_shared = false

@@ -3,9 +3,10 @@ import server/scenarios { wait }
 import ./main { play }
 import ./support/diaries { mover, set_dates, write }
 import ./support/fixtures {
-  advise_a_to_j, ann_cy_and_bo, ann_dates, cy_dates, fingerprints, jot_a_to_e, sam_dates,
+  ann_cy_and_bo, ann_dates, cy_dates, sam_dates, write_deadlines_a_to_j, write_fingerprints,
+  write_todos_a_to_e,
 }
-import ./support/lists { agenda, jot }
+import ./support/lists { agenda, write_todo }
 
 test "today has the nearest entries on each side, by other people" with scenarios, test_tabs {
   play(() => {
@@ -78,7 +79,7 @@ test "a suggestion that's added from two screens is one to-do, and its entry sta
     with scenarios, test_tabs {
   play(() => {
     (ann, cy, bo) = ann_cy_and_bo()
-    _ = fingerprints(ann)
+    _ = write_fingerprints(ann)
     expect bo.open_tab("/").count(css(".today-tasks")) == 0
 
     (phone, laptop) = (cy.open_tab("/"), cy.open_tab("/timeline"))
@@ -97,7 +98,7 @@ test "a suggestion that's added from two screens is one to-do, and its entry sta
 test "today has the first five overdue or due-soon to-dos, to tick" with scenarios, test_tabs {
   play(() => {
     cy = mover("cy", cy_dates, :waiting)
-    _ = jot_a_to_e(cy)
+    _ = write_todos_a_to_e(cy)
     tab = cy.open_tab("/")
     expect tab.texts(css(".pressing .task")) == ["A", "B", "C", "E"]
     expect tab.texts(css(".pressing .badge")) == ["Overdue"]
@@ -106,7 +107,7 @@ test "today has the first five overdue or due-soon to-dos, to tick" with scenari
     tab.reload()
     expect tab.texts(css(".pressing .task")) == ["B", "C"]
 
-    for days in [25, 24, 23, 22, 1] { _ = jot(cy, "{days}", days) }
+    for days in [25, 24, 23, 22, 1] { _ = write_todo(cy, "{days}", days) }
     tab.reload()
     expect tab.texts(css(".pressing .task, .pressing .more"))
       == ["1", "B", "22", "23", "24", "2 more in To do"]
@@ -116,7 +117,7 @@ test "today has the first five overdue or due-soon to-dos, to tick" with scenari
 test "today has the first five suggestions, to dismiss" with scenarios, test_tabs {
   play(() => {
     (ann, cy, bo) = ann_cy_and_bo()
-    _ = advise_a_to_j(ann, bo)
+    _ = write_deadlines_a_to_j(ann, bo)
     tab = cy.open_tab("/")
     expect tab.texts(css(".task, .tasks .more")) == ["B", "D", "H", "F", "G", "1 more in To do"]
     tab.click("Not for me: B")

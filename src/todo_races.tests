@@ -7,9 +7,9 @@ import ./entries
 import ./main { play }
 import ./todos { Plan }
 import ./support/diaries { as_seen, editing, revise }
-import ./support/fixtures { ann_cy_and_bo, fingerprints }
-import ./support/lists { add, agenda, jot, suggested_to, ticking, todos_of }
-import ./support/samples { after_applying, deadline_of, writing_of }
+import ./support/fixtures { ann_cy_and_bo, write_fingerprints }
+import ./support/lists { add_to_list, agenda, suggested_to, ticking, todos_of, write_todo }
+import ./support/samples { after_applying, sample_deadline, writing_of }
 
 // Sends the calls together, and returns their statuses.
 fn race(racing: [Call]) -> List<Int> {
@@ -19,7 +19,7 @@ fn race(racing: [Call]) -> List<Int> {
 test "three screens that add one deadline at once add it once" with scenarios {
   play(() => {
     (ann, cy, _) = ann_cy_and_bo()
-    (id, seen) = (fingerprints(ann), Seen.of(deadline_of("Give biometrics", 30)))
+    (id, seen) = (write_fingerprints(ann), Seen.of(sample_deadline("Give biometrics", 30)))
     expect race(List.filled_by(3, _ => cy.new_call(Server.todos.add(id, seen)))) == [200, 200, 200]
     expect agenda(cy) == ["due_soon 2027-03-12 Give biometrics"]
   })
@@ -30,11 +30,11 @@ test "of three that race for a list's last place, one gets it, and a refused one
   set_time_limit(2m)
   play(() => {
     (ann, cy, _) = ann_cy_and_bo()
-    id = fingerprints(ann)
-    for i in 0..199 { _ = jot(cy, "Task {i}", 30) }
+    id = write_fingerprints(ann)
+    for i in 0..199 { _ = write_todo(cy, "Task {i}", 30) }
     plan = Plan { task: "Last", timing: after_applying(30) }
     statuses = race([
-      cy.new_call(Server.todos.add(id, Seen.of(deadline_of("Give biometrics", 30)))),
+      cy.new_call(Server.todos.add(id, Seen.of(sample_deadline("Give biometrics", 30)))),
       cy.new_call(Server.todos.write(plan)),
       cy.new_call(Server.todos.write(plan)),
     ])
@@ -48,11 +48,12 @@ test "an add that races with the writer's edit gets the days that were seen, or 
     with scenarios {
   play(() => {
     (ann, cy, _) = ann_cy_and_bo()
-    id = fingerprints(ann)
+    id = write_fingerprints(ann)
     was = as_seen(ann, id).value.writing
-    change = editing(id, true, was, Writing { ..was, deadline: deadline_of("Book biometrics", 25) })
+    change =
+      editing(id, true, was, Writing { ..was, deadline: sample_deadline("Book biometrics", 25) })
     statuses = race([
-      cy.new_call(Server.todos.add(id, Seen.of(deadline_of("Give biometrics", 30)))),
+      cy.new_call(Server.todos.add(id, Seen.of(sample_deadline("Give biometrics", 30)))),
       ann.new_call(change),
     ])
 
@@ -67,11 +68,11 @@ test "an add that races with the writer's edit gets the days that were seen, or 
 test "a tick that races with the writer's edit never counts for the new task" with scenarios {
   play(() => {
     (ann, cy, _) = ann_cy_and_bo()
-    id = fingerprints(ann)
-    add(cy, id)
+    id = write_fingerprints(ann)
+    add_to_list(cy, id)
     was = as_seen(ann, id).value.writing
     change =
-      editing(id, true, was, Writing { ..was, deadline: deadline_of("Book the medical", 30) })
+      editing(id, true, was, Writing { ..was, deadline: sample_deadline("Book the medical", 30) })
     expect race([cy.new_call(ticking(todos_of(cy)[0])), ann.new_call(change)]) == [200, 200]
     expect agenda(cy) == ["due_soon 2027-03-12 Book the medical"]
   })
@@ -81,8 +82,8 @@ test "two copies of a deadline that are added at once are both kept, and hold ba
     with scenarios {
   play(() => {
     (ann, cy, _) = ann_cy_and_bo()
-    (first, second) = (fingerprints(ann), fingerprints(ann))
-    deadline = deadline_of("Give biometrics", 30)
+    (first, second) = (write_fingerprints(ann), write_fingerprints(ann))
+    deadline = sample_deadline("Give biometrics", 30)
     third = Writing { ..writing_of("2026-02-14", "Again"), deadline }
     statuses = race([
       cy.new_call(Server.todos.add(first, Seen.of(deadline))),
@@ -97,10 +98,10 @@ test "two copies of a deadline that are added at once are both kept, and hold ba
 test "changes to one list from several screens are all kept" with scenarios {
   play(() => {
     (ann, cy, _) = ann_cy_and_bo()
-    id = fingerprints(ann)
-    add(cy, id)
-    (followed, own) = (copy todos_of(cy)[0].id, jot(cy, "Pack", 31))
-    revise(ann, id, it => { it.deadline = deadline_of("Book biometrics", 25) })
+    id = write_fingerprints(ann)
+    add_to_list(cy, id)
+    (followed, own) = (copy todos_of(cy)[0].id, write_todo(cy, "Pack", 31))
+    revise(ann, id, it => { it.deadline = sample_deadline("Book biometrics", 25) })
     statuses = race([
       cy.new_call(Server.todos.set_done(followed, true, "Book biometrics")),
       cy.new_call(Server.todos.take_new_date(followed, Seen.of(after_applying(25)))),

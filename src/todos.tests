@@ -6,16 +6,16 @@ import ./main { play }
 import ./todo_list
 import ./support/accounts { joined, signed_in }
 import ./support/diaries { mover, set_dates }
-import ./support/fixtures { ann_cy_and_bo, bo_dates, cy_dates, jot_a_to_e }
+import ./support/fixtures { ann_cy_and_bo, bo_dates, cy_dates, write_todos_a_to_e }
 import ./support/forms { fill_in }
-import ./support/lists { agenda, jot, todos_of }
+import ./support/lists { agenda, todos_of, write_todo }
 import ./support/samples { after_applying, at_the_limits, day, journey_of }
 
 test "to-dos are grouped by due date, follow their milestones, and outlast a restart"
     with scenarios {
   play(() => {
     cy = mover("cy", cy_dates, :waiting)
-    ids = jot_a_to_e(cy)
+    ids = write_todos_a_to_e(cy)
     expect agenda(cy) == [
       "overdue 2027-02-28 A", "due_soon 2027-03-01 B", "due_soon 2027-03-15 C",
       "due_soon ~2027-03-15 E", "later 2027-03-16 D",
@@ -51,7 +51,7 @@ test "a to-do slips with a late milestone, until that's reached" with scenarios 
 test "a to-do is overdue by its owner's own today" with scenarios {
   play(() => {
     cy = mover("cy", cy_dates, :waiting)
-    _ = jot(cy, "A", 18)
+    _ = write_todo(cy, "A", 18)
     cy.send(Server.clock.set_utc_offset(-10 * 60))  // It's still February in Honolulu.
     expect agenda(cy) == ["due_soon 2027-02-28 A"]
   })
@@ -60,7 +60,7 @@ test "a to-do is overdue by its owner's own today" with scenarios {
 test "an edit keeps a to-do's tick and its turn, and a stale screen can't undo it" with scenarios {
   play(() => {
     cy = mover("cy", cy_dates, :waiting)
-    (first, second) = (jot(cy, "A", 40), jot(cy, "B", 30))
+    (first, second) = (write_todo(cy, "A", 40), write_todo(cy, "B", 30))
     cy.send(Server.todos.set_done(first, true, none))
     change = Edit.of(
       Plan { task: "A", timing: after_applying(40) },
@@ -85,19 +85,19 @@ test "an edit keeps a to-do's tick and its turn, and a stale screen can't undo i
 test "a list needs dates, and holds 200 to-dos, done or not" with scenarios {
   play(() => {
     di = joined("di")
-    expect jot(di, "A", 1) fails e and e.message == "Add your dates first."
+    expect write_todo(di, "A", 1) fails e and e.message == "Add your dates first."
     expect di.send(Server.todo_list.mine()) is none
 
     (_, cy, bo) = ann_cy_and_bo()
-    ids = List.filled_by(200, i => jot(cy, "Task {i}", 30))
+    ids = List.filled_by(200, i => write_todo(cy, "Task {i}", 30))
     for id in ids { cy.send(Server.todos.set_done(id, true, none)) }
-    expect jot(cy, "Too many", 30) fails e
+    expect write_todo(cy, "Too many", 30) fails e
       and e.message == "A list holds up to 200 to-dos, done or not. Remove one to make room."
     expect todos_of(cy).map(todo => todo.id) == ids
 
-    _ = jot(bo, "Pack", 30)
+    _ = write_todo(bo, "Pack", 30)
     cy.send(Server.todos.remove(ids[0], Seen.of(some("Task 0"))))
-    _ = jot(cy, "One more", 30)
+    _ = write_todo(cy, "One more", 30)
   })
 }
 
@@ -105,7 +105,7 @@ test "someone else's to-do is answered for as one that doesn't exist, even to an
     with scenarios {
   play(() => {
     (ann, cy, bo) = ann_cy_and_bo()
-    (id, gone) = (jot(cy, "Pack", 30), jot(bo, "Pack", 30))
+    (id, gone) = (write_todo(cy, "Pack", 30), write_todo(bo, "Pack", 30))
     bo.send(Server.todos.remove(gone, Seen.of(some("Pack"))))
     plan = Plan { task: "Pack", timing: after_applying(30) }
     for other in [ann, bo, signed_in("admin")] {
@@ -135,7 +135,7 @@ test "To do has each group's to-dos with their dates, and a tick moves one"
     expect joined("di").open_tab("/todo").texts(css("h1")) == ["Start with your own move"]
 
     cy = mover("cy", cy_dates, :waiting)
-    _ = jot_a_to_e(cy)
+    _ = write_todos_a_to_e(cy)
     tab = cy.open_tab("/")
     tab.click("To do")
     expect tab.texts(css(".tasks h2, .task"))
@@ -184,7 +184,7 @@ test "a mover writes, edits and removes a to-do" with scenarios, test_tabs {
 test "a half-typed edit stays open if its to-do moves or goes" with scenarios, test_tabs {
   play(() => {
     cy = mover("cy", cy_dates, :waiting)
-    id = jot(cy, "Pack", 30)
+    id = write_todo(cy, "Pack", 30)
     tab = cy.open_tab("/todo")
     tab.click("Edit Pack")
     tab.type("Task", "Pack the b")

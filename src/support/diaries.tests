@@ -31,7 +31,7 @@ pub fn mover(
   who
 }
 
-// Adds an entry, and returns its id.
+// Adds an entry, and returns its id. The usual date is halfway through Ann's wait for her permit.
 pub fn write(
   who: TestClient,
   title: Str,
@@ -80,6 +80,6 @@ pub fn mark(coordinator: TestClient, id: Text, reason: Str = "The fee has change
   coordinator.send(Server.review.mark_outdated(case_seen_by(coordinator, id), reason))
 }
 
-pub fn titles(coordinator: TestClient, query: Query = Query {}) -> List<Text> {
+pub fn titles_in_review(coordinator: TestClient, query: Query = Query {}) -> List<Text> {
   coordinator.send(Server.review_list.overview(query)).page.rows.map(row => row.title)
 }

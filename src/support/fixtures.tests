@@ -5,8 +5,8 @@ import ../responses
 import ../todos { Plan }
 import ./accounts { invited }
 import ./diaries { mover, write }
-import ./lists { jot }
-import ./samples { deadline_of }
+import ./lists { write_todo }
+import ./samples { sample_deadline }
 
 // Ann has finished her move, and waited 40 days for her permit.
 pub const ann_dates = "2026-01-05 2026-01-25 2026-03-06 2026-04-10 2026-05-02 2026-08-01"
@@ -28,24 +28,33 @@ pub fn ann_cy_and_bo() -> (TestClient, TestClient, TestClient) {
   )
 }
 
-// A writer, a reader, a coordinator, and the id of the writer's entry "Fees".
-pub fn cast() -> (TestClient, TestClient, TestClient, Text) {
+// Kim is a coordinator, and the id is that of Ann's entry "Fees", which is at Cy's present stage.
+pub fn ann_cy_kim_and_fees() -> (TestClient, TestClient, TestClient, Text) {
   ann = mover("ann", ann_dates, :living)
   id = write(ann, "Fees", "2026-01-27")
   (ann, mover("cy", cy_dates, :waiting), invited("kim", :coordinator).0, id)
 }
 
-pub fn fingerprints(ann: TestClient) -> Text {
-  write(ann, "Fingerprints", deadline: deadline_of("Give biometrics", 30))
+// Its deadline is 2027-03-12 for Cy.
+pub fn write_fingerprints(ann: TestClient) -> Text {
+  write(ann, "Fingerprints", deadline: sample_deadline("Give biometrics", 30))
 }
 
-// The ticket's ten entries, of which Bo has thanked for H. This returns their ids by name.
-pub fn advise_a_to_j(ann: TestClient, bo: TestClient) -> Map<Text, Text> {
+// Ann writes ten deadlines, in and just outside the days that are suggested to Cy. E is private,
+// and Bo thanks her for H. This returns their entries' ids, by task.
+pub fn write_deadlines_a_to_j(ann: TestClient, bo: TestClient) -> Map<Text, Text> {
   var ids = Map<Text, Text>()
   for deadline in [
-    deadline_of("A", 11), deadline_of("B", 12), deadline_of("C", 20, province: :ontario),
-    deadline_of("D", 21, province: :alberta), deadline_of("E", 22), deadline_of("F", 30),
-    deadline_of("G", 30), deadline_of("H", 30), deadline_of("I", 49), deadline_of("J", 50),
+    sample_deadline("A", 11),
+    sample_deadline("B", 12),
+    sample_deadline("C", 20, province: :ontario),
+    sample_deadline("D", 21, province: :alberta),
+    sample_deadline("E", 22),
+    sample_deadline("F", 30),
+    sample_deadline("G", 30),
+    sample_deadline("H", 30),
+    sample_deadline("I", 49),
+    sample_deadline("J", 50),
   ] {
     ids[deadline.task] =
       write(ann, "Entry {deadline.task}", deadline: deadline, is_shared: deadline.task != "E")
@@ -55,14 +64,14 @@ pub fn advise_a_to_j(ann: TestClient, bo: TestClient) -> Map<Text, Text> {
   ids
 }
 
-// The ticket's five to-dos for Cy. This returns their ids.
-pub fn jot_a_to_e(cy: TestClient) -> List<Text> {
+// Cy writes five to-dos, on each side of where Due soon begins and ends. This returns their ids.
+pub fn write_todos_a_to_e(cy: TestClient) -> List<Text> {
   before_arrival = Timing { days: 108, side: :before, milestone: :arrival }
   [
-    jot(cy, "A", 18),
-    jot(cy, "B", 19),
-    jot(cy, "C", 33),
-    jot(cy, "D", 34),
+    write_todo(cy, "A", 18),
+    write_todo(cy, "B", 19),
+    write_todo(cy, "C", 33),
+    write_todo(cy, "D", 34),
     cy.send(Server.todos.write(Plan { task: "E", timing: before_arrival })),
   ]
 }

@@ -9,7 +9,7 @@ import ../todos { Plan }
 import ./samples { after_applying }
 
 // Adds a to-do that's due so many days after applying, and returns its id.
-pub fn jot(who: TestClient, task: Str, days: Int) -> Text {
+pub fn write_todo(who: TestClient, task: Str, days: Int) -> Text {
   who.send(Server.todos.write(Plan { task, timing: after_applying(days) }))
 }
 
@@ -19,7 +19,7 @@ pub fn deadline_seen_by(reader: TestClient, entry_id: Text) -> Seen<Deadline> {
 }
 
 // Adds an entry's deadline, as its card has it now.
-pub fn add(reader: TestClient, entry_id: Text) {
+pub fn add_to_list(reader: TestClient, entry_id: Text) {
   reader.send(Server.todos.add(entry_id, deadline_seen_by(reader, entry_id)))
 }
 

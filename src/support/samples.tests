@@ -6,6 +6,7 @@ import ../../share/milestones { Stage }
 import ../../share/profile { Profile, Province }
 import ../../share/writing { Writing }
 
+// For a test in which it doesn't matter whose move it is.
 pub const every_month = "2026-08-01 2026-09-01 2026-10-01 2026-11-01 2026-12-01 2027-01-01"
 
 pub fn day(text: Str) -> Day {
@@ -28,7 +29,8 @@ pub fn after_applying(days: Int) -> Timing {
   Timing { days, side: :after, milestone: :application }
 }
 
-pub fn deadline_of(task: Str, days: Int, province: Province? = none) -> Deadline {
+// It's due so many days after applying.
+pub fn sample_deadline(task: Str, days: Int, province: Province? = none) -> Deadline {
   Deadline { task, timing: after_applying(days), province }
 }
 
