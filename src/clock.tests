@@ -60,6 +60,20 @@ test "a device reports each change of its clock once, even if it was offline the
   })
 }
 
+test "a device reports a change of its clock back to what was saved when it opened"
+    with scenarios, test_tabs {
+  play(() => {
+    _ = joined("ann")
+    wait(309h + 55m)
+    ann = signed_in("ann")
+    ann.send(Server.clock.set_utc_offset(-4 * 60))
+    _ = open_in_zone("ann", "America/Toronto")
+    expect ann.send(Server.clock.utc_offset()) == -5 * 60
+    wait(7m)
+    expect ann.send(Server.clock.utc_offset()) == -4 * 60
+  })
+}
+
 test "the date turns at midnight in India and Newfoundland, which are half an hour off"
     with scenarios, test_tabs {
   play(() => {

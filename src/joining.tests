@@ -49,6 +49,19 @@ test "an admin closes joining, and opens it again" with scenarios, test_tabs {
   })
 }
 
+test "a code that was refused while joining was closed works once it's reopened" with scenarios {
+  play(() => {
+    (admin, since) = (signed_in("admin"), checkpoint())
+    _ = post_join("eve", none)
+    code = mailed_code("eve", since)
+    admin.send(Server.people.set_joining(:invitation_only))
+    expect post_join("eve", code).contains(refusal)
+    wait(50m)
+    admin.send(Server.people.set_joining(:anyone))
+    expect post_join("eve", code).status() == 200 and names(admin) == ["Admin", "eve"]
+  })
+}
+
 test "members, resets and ADMIN_EMAIL still work, and a reset makes no account" with scenarios {
   play(() => {
     (ann, admin) = (joined("ann"), signed_in("admin"))
@@ -67,6 +80,15 @@ test "members, resets and ADMIN_EMAIL still work, and a reset makes no account" 
     admin.send(Server.people.set_disabled(id_of(admin, "ann"), true))
     start(["ADMIN_EMAIL=dana@example.com"])
     expect names(signed_in("dana")) == ["Admin", "Admin", "ann"]
+  })
+}
+
+// slow/no_mail.sh tries a real build with no mail settings at all. A test's would print the mail.
+test "nobody can ask to join while a mail setting is missing" with scenarios {
+  missing = each("SMTP", "MAIL_FROM", "SITE_URL")
+  play(() => {
+    start(["{missing}="])
+    expect post_join("eve", none).contains("This site can't send email yet.")
   })
 }
 

@@ -39,6 +39,16 @@ test "movers who share are listed, and only finished stages set the pace"
   })
 }
 
+test "the median of two movers is rounded down" with scenarios, test_tabs {
+  play(() => {
+    _ = write(mover("ann", ann_dates, :living), "A")
+    _ = write(mover("di", ann_dates.replace("03-06", "03-09"), :living), "D")
+    tab = mover("cy", cy_dates, :waiting).open_tab("/movers")
+    expect tab.texts(css(".paces .stage-waiting dd"))
+      == ["41 days", "Median of 2 movers", "Between 40 and 43"]
+  })
+}
+
 test "a mover's page draws each entry from their day to the reader's" with scenarios, test_tabs {
   play(() => {
     ann = mover("ann", ann_dates, :living)

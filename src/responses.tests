@@ -47,6 +47,20 @@ test "one reader's report doesn't show to another, who can send their own"
   })
 }
 
+test "a reader's second report replaces their first" with scenarios, test_tabs {
+  play(() => {
+    (_, cy, kim, id) = ann_cy_kim_and_fees()
+    tabs = [cy.open_tab("/"), cy.open_tab("/")]
+    for tab in tabs { tab.click("Report Fees as out of date") }
+    for i, note in ["First", "Second"] {
+      tabs[i].type("What's changed?", note)
+      tabs[i].click("Send to the coordinators")
+    }
+
+    expect kim.open_tab("/review/{id}").texts(css(".note")) == ["cy reported this. Second"]
+  })
+}
+
 test "a report isn't dismissed unread, and a mark settles it" with scenarios {
   play(() => {
     (_, cy, kim, id) = ann_cy_kim_and_fees()

@@ -1,8 +1,9 @@
 import test_tabs { css, wait }
 import server/scenarios
 import ./main { play }
+import ./support/accounts { signed_in }
 import ./support/diaries { mark, mover, titles_in_review, write }
-import ./support/fixtures { ann_cy_kim_and_fees, sam_dates }
+import ./support/fixtures { ann_cy_kim_and_fees, ann_dates, sam_dates }
 
 test "the table is searched, filtered, sorted and paged" with scenarios, test_tabs {
   play(() => {
@@ -24,5 +25,17 @@ test "the table is searched, filtered, sorted and paged" with scenarios, test_ta
     tab.type(css("input[type=search]"), "$85")
     wait(2s)
     expect tab.texts(css("tbody a")) == ["Scans"] and tab.texts(css(".stats dd")) == ["0", "2", "1"]
+  })
+}
+
+test "writers are sorted ignoring case, topics by their titles, and ties by date" with scenarios {
+  play(() => {
+    (ann, admin) = (mover("ann", ann_dates, :living), signed_in("admin"))
+    _ = write(ann, "A", topic: :work)
+    _ = write(ann, "B", "2026-02-12", topic: :health)
+    _ = write(mover("Di", ann_dates, :living), "C", "2026-02-10", topic: :feelings)
+    expect titles_in_review(admin, Query { sort: "writer" }) == ["B", "A", "C"]
+    expect titles_in_review(admin, Query { sort: "-writer" }) == ["C", "A", "B"]
+    expect titles_in_review(admin, Query { sort: "topic" }) == ["B", "C", "A"]
   })
 }

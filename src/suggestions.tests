@@ -1,14 +1,15 @@
 import calls { Seen }
 import test_tabs { css }
 import server/scenarios { kill, start }
+import ../share/deadlines { Task, Timing }
 import ./entries
 import ./main { play }
-import ./todos
+import ./todos { Plan }
 import ./support/accounts { joined, signed_in }
-import ./support/diaries { mark, revise, write }
-import ./support/fixtures { ann_cy_and_bo, write_deadlines_a_to_j, write_fingerprints }
-import ./support/lists { add_to_list, agenda, suggested_to, todos_of }
-import ./support/samples { sample_deadline }
+import ./support/diaries { mark, mover, revise, set_dates, write }
+import ./support/fixtures { ann_cy_and_bo, ann_dates, write_deadlines_a_to_j, write_fingerprints }
+import ./support/lists { add_to_list, agenda, due_text, suggested_to, todos_of }
+import ./support/samples { day, days, journey_of, sample_deadline }
 
 test "near deadlines for the reader's province are suggested, until they're added or dismissed"
     with scenarios {
@@ -48,6 +49,28 @@ test "suggestions come from any stage, but not from the reader's own entries or 
       expect cy.send(Server.suggestions.dismiss(id)) fails e
         and e.message == "That entry is no longer shared."
     }
+  })
+}
+
+test "advice for before an overtaken plan is overdue or isn't suggested, until the plan is moved"
+    with scenarios {
+  play(() => {
+    dates = "2026-08-01 2026-09-01 2026-11-01 2026-12-01 2027-01-01 2027-06-01"
+    (ann, bo) = (mover("ann", ann_dates, :living), mover("bo", dates, :waiting))
+    timing = Timing { days: 21, side: :before, milestone: :arrival }
+    deadline = Deadline { task: "Book the shippers", timing, province: none }
+    _ = write(ann, "Shipping", deadline: deadline)
+    _ = bo.send(Server.todos.write(Plan { task: "Pack", timing: Timing { ..timing, days: 14 } }))
+    expect suggested_to(bo).is_empty() and agenda(bo) == ["overdue ~2027-02-16 Pack"]
+
+    bo.send(Server.diary.reach(Seen.of(journey_of(dates, :waiting)), day("2027-03-01")))
+    reached = "2026-08-01 2026-09-01 2027-03-01"
+    expect bo.send(Server.diary.mine())?.dates == days("{reached} 2027-03-01 2027-03-01 2027-06-01")
+
+    set_dates(bo, "{reached} 2027-04-01 2027-05-01 2027-06-01", :packing)
+    expect agenda(bo) == ["later ~2027-03-18 Pack"]
+    expect suggested_to(bo, it => "{due_text(it.due)} {it.deadline.task}")
+      == ["~2027-03-11 Book the shippers"]
   })
 }
 

@@ -48,6 +48,21 @@ test "a to-do slips with a late milestone, until that's reached" with scenarios 
   })
 }
 
+test "on a milestone's planned day, its to-dos are a day late until it's reached" with scenarios {
+  play(() => {
+    dates = "2026-10-01 2026-11-01 2027-02-01 2027-03-01 2027-04-01 2027-07-01"
+    flo = mover("flo", dates, :packing)
+    for (task, days) in [("Pack", 1), ("Fly", 0)] {
+      timing = Timing { days, side: :before, milestone: :arrival }
+      _ = flo.send(Server.todos.write(Plan { task, timing }))
+    }
+
+    expect agenda(flo) == ["due_soon ~2027-03-01 Pack", "due_soon ~2027-03-02 Fly"]
+    flo.send(Server.diary.reach(Seen.of(journey_of(dates, :packing)), day("2027-03-01")))
+    expect agenda(flo) == ["overdue 2027-02-28 Pack", "due_soon 2027-03-01 Fly"]
+  })
+}
+
 test "a to-do is overdue by its owner's own today" with scenarios {
   play(() => {
     cy = mover("cy", cy_dates, :waiting)
