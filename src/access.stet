@@ -114,6 +114,11 @@ pub spec fn is_hidden(db: State, id: Str) -> Bool {
   }
 }
 
+// Nor can anyone open it in Review, as they can one that's only marked outdated.
+pub spec fn is_hidden_even_from_staff(db: State, id: Str) -> Bool {
+  is_hidden(db, id) and every staff: Staff { not may_review(db, staff, id) }
+}
+
 pub spec fn is_on_timeline(db: State, user: User, found: Readable) -> Bool {
   is_saved(db, found) and may_read(db, user, found.id)
 }

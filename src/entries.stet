@@ -1,11 +1,12 @@
 // A mover's own entries.
 import calls { Edit, Seen }
 import time
-import server/backend { Now, Staff, Tx, User }
+import server/backend { Now, Tx, User }
 import server/private_rows { Private }
 import ../share/writing { Writing }
 import ./access
 import ./clock
+import ./private_typing
 import ./state { Entry, most_entries_in_a_diary, State }
 
 pub data OwnEntry { key id: Text, writing: Writing, is_shared: Bool }
@@ -15,8 +16,7 @@ pub data Outdated { reason: Text, is_revised: Bool }
 // An entry, with what others have said about it.
 pub data Listed { entry: OwnEntry, outdated: Outdated?, thanks: Int }
 
-// An entry's words, as its Edit form has them. That form's draft can outlast its screen, so the
-// page gives it a new `private_stamp` whenever it's typed in while the entry is private.
+// An entry's words, as its Edit form has them. Browsers keep drafts in this shape.
 pub data Rewrite { writing: Writing, private_stamp: Int? = none }
 
 // Gives the newest first.
@@ -77,8 +77,7 @@ export mutation add(
   id
 }
 
-// `is_shared` is what the writer's screen said. It may have been shared on another device.
-// `warned_of` is the stamp of a draft that the screen has already refused to publish.
+// private_typing.stet explains `is_shared`, `warned_of` and the change's `private_stamp`.
 export mutation update(
   user: User,
   edit db: State,
@@ -95,12 +94,10 @@ export mutation update(
       and change.over(Rewrite { writing: was.writing }) returns typed
       and typed.private_stamp is some(stamp)
       and warned_of != stamp {
-    access.is_hidden(db, id) and every staff: Staff { not access.may_review(db, staff, id) }
+    access.is_hidden_even_from_staff(db, id)
   }
 
-  claim if succeeds and not is_shared.value {
-    access.is_hidden(db, id) and every staff: Staff { not access.may_review(db, staff, id) }
-  }
+  claim if succeeds and not is_shared.value { access.is_hidden_even_from_staff(db, id) }
 
   // Editing never shares an entry or lifts its mark, even if its writer is a coordinator.
   claim access.entry_of(db, id)?.is_shared == access.entry_of(old db, id)?.is_shared
@@ -112,8 +109,10 @@ export mutation update(
 
   saved = access.own_entry(db, user, id)
   Rewrite { writing, private_stamp } = change.over(Rewrite { writing: saved.writing })
-  is_meant_for_others = is_shared.value and (private_stamp is none or private_stamp == warned_of)
-  if saved.is_shared { Seen.of(is_meant_for_others).check_unchanged(true) }
+  if saved.is_shared {
+    private_typing.check_meant_for_others(is_shared, private_stamp, warned_of)
+  }
+
   if writing == saved.writing.value { return Rewrite { writing } }
   if writing.date != saved.writing.date {
     check_date(writing, clock.today_for(db, user.id, now), field: "writing.date")
@@ -127,9 +126,7 @@ export mutation update(
 // This takes only an id, so that nothing can stand in the way of taking an entry back.
 export mutation withdraw(user: User, edit db: State, id: Text) {
   claim succeeds == ((old db).entries.row(id)?.owner == user.id)
-  claim if succeeds {
-    access.is_hidden(db, id) and every staff: Staff { not access.may_review(db, staff, id) }
-  }
+  claim if succeeds { access.is_hidden_even_from_staff(db, id) }
 
   claim access.entry_of(db, id)?.writing == access.entry_of(old db, id)?.writing
   claim identical(db.marks, old db.marks) and db.entries.differs_only_at(old db.entries, id)

@@ -59,12 +59,11 @@ view NewEntryForm(progress: Progress) {
   </div>
 }
 
+// src/private_typing.stet says how this screen and the server keep private typing unpublished.
 view EditScreen(id: Text) at "/diary/{id}" in Shell {
   live entry = await Server.entries.one(id)
   live sharing = calls.deciding_on(@entry.is_shared)
   var draft = Draft.of(Rewrite { writing: @entry.writing })
-
-  // Unlike the draft, this goes with the screen, so words that come back are refused again.
   var warned_of: Int? = none
 
   // Comparing drafts, and not their values, also counts a deadline that has been folded away.
@@ -72,8 +71,21 @@ view EditScreen(id: Text) at "/diary/{id}" in Shell {
     if @draft.writing == Draft.of(@entry.writing) {
       @draft.private_stamp.set(none)
     } else if not @entry.is_shared {
-      @draft.private_stamp.set(Random.below(1 << 50))
+      @draft.private_stamp.set(new_stamp())
     }
+  }
+
+  // A refusal is only a warning about this draft if the screen now says that the entry is shared.
+  fn save(change: calls.Edit<Rewrite>) {
+    await Server.entries.update(id, @sharing.seen, @warned_of, change) catch error {
+      if error.code == "changed_elsewhere" and @entry.is_shared {
+        @warned_of = @draft.private_stamp.value()
+      }
+
+      fail error
+    }
+
+    router.push("/diary")
   }
 
   <title>"Edit an entry"</title>
@@ -89,17 +101,7 @@ view EditScreen(id: Text) at "/diary/{id}" in Shell {
       edits={edit @draft}
       key={id}
       on.input={stamp_draft()}
-      on.submit={
-        await Server.entries.update(id, @sharing.seen, @warned_of, form) catch error {
-          if error.code == "changed_elsewhere" and @entry.is_shared {
-            @warned_of = @draft.private_stamp.value()
-          }
-
-          fail error
-        }
-
-        router.push("/diary")
-      }
+      on.submit={await save(form)}
     >
       <WritingFields writing={edit @draft.writing}/>
       <RightToLeftNotices/>
@@ -119,6 +121,10 @@ view EditScreen(id: Text) at "/diary/{id}" in Shell {
     </form>
   </div>
 }
+
+// It's random, since a count would repeat in another tab, and a warning about one tab's draft would
+// then let another's through. JavaScript's numbers hold any of these exactly.
+fn new_stamp() -> Int { Random.below(1 << 50) }
 
 view WritingFields(edit writing: Draft<Writing>) {
   <WithoutEnter>
