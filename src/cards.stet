@@ -137,6 +137,7 @@ pub fn cards_for(db: State, user: User, reader: Course, part: [Placed]) -> List<
   cards
 }
 
+// Only the claim reads `_reader`, to say whose timeline the card is true of.
 fn card(db: State, user: User, _reader: Course, placed: Placed) -> Card {
   claim promises.shows(result, placed)
   claim if promises.is_well_placed(db, user, _reader, placed) {

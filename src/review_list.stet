@@ -81,6 +81,7 @@ spec fn lists_reviewable(db: State, staff: Staff, row: Listed) -> Bool {
     and row.date == found.entry.writing.date
 }
 
+// Only the claim reads `_staff`, to say who may review the row.
 fn listed(db: State, _staff: Staff, found: Readable) -> Listed {
   claim if access.is_saved(db, found) and access.may_review(db, _staff, found.id) {
     lists_reviewable(db, _staff, result)

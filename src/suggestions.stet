@@ -1,4 +1,9 @@
 // Other people's deadlines that are near for the reader, from any stage of their timeline.
+//
+// A parameter whose name begins with an underscore is only there for the function's claims. The
+// compiler doesn't let its code read one.
+part suggestion_lemmas
+
 import calls
 import time
 import server/backend { Now, User }
@@ -59,7 +64,8 @@ export mutation dismiss(user: User, edit db: State, now: Now, entry_id: Text) {
   db.considered.put((user.id, entry_id), now)
 }
 
-data Candidate { source: Readable, due: Due, thanks: Int }
+// There may be thousands of these, so they borrow their entries.
+data Candidate { source: read Readable, deadline: read Deadline, due: Due, thanks: Int }
 
 const days_behind = 7
 const days_ahead = 30
@@ -77,46 +83,34 @@ fn ranked(
   proved require access.diary_of(db, user.id)?.profile.province == province
   claim are_all_candidates(db, user, progress, result)
 
-  prove every found in entries {
-    access.is_on_timeline(db, user, found) and db.considered.row((user.id, found.id)) is none
-  }
-
-  prove every id: Text {
-    if is_suggestible(db, user, progress, id) {
-      any found in entries { found.id == id }
-    }
-  }
-
-  suited = entries.filter(found => suits(user, progress, province, found))
-  prove suited.all_distinct(found => found.id)
-  prove every found in suited { is_suggestible(db, user, progress, found.id) }
-  prove every id: Text {
-    if is_suggestible(db, user, progress, id) {
-      any found in suited { found.id == id }
-    }
-  }
-
-  var near = suited.map(found => candidate(db, progress, found))
-  prove every it in near { is_candidate(db, user, progress, it) }
-  prove every id: Text {
-    if is_suggestible(db, user, progress, id) {
-      any it in near { it.source.id == id }
-    }
-  }
-
-  prove near.all_distinct(it => it.source.id)
+  proof suggestible_entries_are_unconsidered(db, user, progress)
+  var near = entries.filter_map(found => candidate(db, user, progress, province, found))
+  spec unsorted = near
   near.sort_by(it => (it.due.date.day_number(), -it.thanks, it.source.id[..]))
-  prove near.all_distinct(it => it.source.id)
-  prove every it in near { is_candidate(db, user, progress, it) }
-  prove every j in 0..near.size {
-    every i in 0..j {
-      may_precede(db, user, progress, near[i].source.id, near[j].source.id)
-    }
-  } by {
-    sorted_pair_is_in_order(db, user, progress, near[i], near[j])
+  proof sorting_ranks_them(db, user, progress, unsorted, near)
+  near
+}
+
+// Gives none unless the entry has a deadline that suits the reader.
+fn candidate(
+  db: State,
+  user: User,
+  progress: Progress,
+  province: Province,
+  source: Readable,
+) -> Candidate? {
+  claim if result is some(it) { it.source.id == source.id }
+  claim if is_unconsidered(db, user, source)
+      and access.diary_of(db, user.id)?.profile.province == province {
+    (result is not none) == is_suggestible(db, user, progress, source.id)
+      and if result is some(it) { is_candidate(db, user, progress, it) }
   }
 
-  near
+  deadline = try source.entry.writing.deadline
+  due = deadline.timing.due_for(progress)
+  if source.writer_id == user.id or (deadline.province else province) != province { return none }
+  if not (-days_behind <= time.days_between(progress.today, due.date) <= days_ahead) { return none }
+  Candidate { source, deadline, due, thanks: db.thanks.count_under(source.id) }
 }
 
 // The deadlines that the reader has added or dismissed, or has on their list.
@@ -125,17 +119,8 @@ fn known_gists(_db: State, _user: User, considered: [Readable], todos: [Followed
   proved require identical(todos, access.todos_with_advice(_db, _user))
   claim every gist: Gist { result.has(gist) == is_known(_db, _user, gist) }
 
-  from_entries = considered.filter_map(entry_gist)
-  from_todos = todos.filter_map(todo_gist)
-  prove every found in considered {
-    if entry_gist(found) returns gist { gist == gist_of_entry(_db, _user, found.id) }
-  }
-
-  prove every it in todos {
-    if todo_gist(it) returns gist { gist == todo_promises.gist_of_todo(_db, _user, it.todo) }
-  }
-
-  from_entries + from_todos
+  proof known_gists_are_true(_db, _user)
+  considered.filter_map(entry_gist) + todos.filter_map(todo_gist)
 }
 
 fn entry_gist(found: Readable) -> Gist? {
@@ -172,8 +157,7 @@ fn without_repeats(
       seen.has(gist) == (known.has(gist) or is_among(_db, _user, near[..at], gist))
     }
 
-    gist = entry_gist(it.source) else panic("every candidate has a deadline")
-    prove gist_of_entry(_db, _user, it.source.id) == gist
+    gist = Gist(it.deadline.task, it.deadline.timing)
     proof first_is_suggested(_db, _user, _reader, near, at, gist)
     if seen.put(gist) { kept.push(it) }
   }
@@ -192,23 +176,6 @@ fn first_of(db: State, user: User, reader: Progress, kept: [Candidate], count: S
   }
 }
 
-fn suits(user: User, progress: Progress, province: Province, found: Readable) -> Bool {
-  deadline = found.entry.writing.deadline else return false
-  days_left = time.days_between(progress.today, deadline.timing.due_for(progress).date)
-  found.writer_id != user.id
-    and (deadline.province else province) == province
-    and -days_behind <= days_left <= days_ahead
-}
-
-fn candidate(db: State, progress: Progress, source: Readable) -> Candidate {
-  deadline = source.entry.writing.deadline else panic("only an entry with a deadline suits")
-  Candidate {
-    source,
-    due: deadline.timing.due_for(progress),
-    thanks: db.thanks.count_under(source.id),
-  }
-}
-
 fn suggestion(db: State, _user: User, _reader: Progress, chosen: Candidate) -> Suggestion {
   claim result.entry_id == chosen.source.id
   claim if is_candidate(db, _user, _reader, chosen)
@@ -219,7 +186,7 @@ fn suggestion(db: State, _user: User, _reader: Progress, chosen: Candidate) -> S
   source = chosen.source
   Suggestion {
     entry_id: source.id,
-    deadline: source.entry.writing.deadline else panic("every candidate has a deadline"),
+    deadline: chosen.deadline,
     due: chosen.due,
     title: source.entry.writing.title,
     writer: account.name_of(db, source.writer_id),
@@ -245,148 +212,6 @@ pub proof fn nothing_is_shown_twice(
     }
   }
 
-  prove every it in sent.first {
-    is_suggested(db, user, reader, it.entry_id)
-      and gist_of_entry(db, user, it.entry_id) == gist_of(it.deadline.task, it.deadline.timing)
-  }
-
-  prove every j in 0..sent.first.size {
-    every i in 0..j {
-      gist_of_entry(db, user, sent.first[i].entry_id)
-        != gist_of_entry(db, user, sent.first[j].entry_id)
-    }
-  }
-
-  prove every listed in list {
-    any todo in access.list_of(db, user.id) {
-      todo_promises.gist_of_todo(db, user, todo) == gist_of_listed(listed)
-    }
-  }
-
-  prove every it in sent.first {
-    gist_of(it.deadline.task, it.deadline.timing) is some(gist) and not is_known(db, user, gist)
-  }
-}
-
-// ## Steps in the proof
-
-spec fn are_all_candidates(db: State, user: User, reader: Progress, near: [Candidate]) -> Bool {
-  opaque
-  (every it in near { is_candidate(db, user, reader, it) })
-    and near.all_distinct(it => it.source.id)
-    and (every id: Text {
-      if is_suggestible(db, user, reader, id) {
-        any it in near { it.source.id == id }
-      }
-    })
-    and are_in_order(db, user, reader, near)
-}
-
-spec fn are_all_suggested(db: State, user: User, reader: Progress, kept: [Candidate]) -> Bool {
-  opaque
-  (every it in kept {
-    is_candidate(db, user, reader, it) and is_suggested(db, user, reader, it.source.id)
-  })
-    and kept.size
-      == access.all_readable(db, user).count(found => is_suggested(db, user, reader, found.id))
-    and (every id: Text {
-      if is_suggested(db, user, reader, id) {
-        any it in kept { it.source.id == id }
-      }
-    })
-    and are_in_order(db, user, reader, kept)
-}
-
-spec fn are_in_order(db: State, user: User, reader: Progress, near: [Candidate]) -> Bool {
-  every j in 0..near.size {
-    every i in 0..j {
-      may_precede(db, user, reader, near[i].source.id, near[j].source.id)
-    }
-  }
-}
-
-spec fn is_among(db: State, user: User, near: [Candidate], gist: Gist) -> Bool {
-  any it in near { gist_of_entry(db, user, it.source.id) == gist }
-}
-
-spec fn is_candidate(db: State, user: User, reader: Progress, it: Candidate) -> Bool {
-  opaque
-  access.is_on_timeline(db, user, it.source)
-    and is_suggestible(db, user, reader, it.source.id)
-    and it.source.entry.writing.deadline is some(deadline)
-    and todo_promises.is_due(reader, deadline.timing, it.due)
-    and it.thanks == db.thanks.count_under(it.source.id)
-}
-
-proof fn sorted_pair_is_in_order(
-  db: State,
-  user: User,
-  reader: Progress,
-  a: Candidate,
-  b: Candidate,
-) {
-  require is_candidate(db, user, reader, a), is_candidate(db, user, reader, b)
-  require a.source.id != b.source.id
-  require (a.due.date.day_number(), -a.thanks, a.source.id[..])
-    <= (b.due.date.day_number(), -b.thanks, b.source.id[..])
-  claim may_precede(db, user, reader, a.source.id, b.source.id)
-}
-
-proof fn first_is_suggested(
-  db: State,
-  user: User,
-  reader: Progress,
-  near: [Candidate],
-  at: Int,
-  gist: Gist,
-) {
-  require are_all_candidates(db, user, reader, near), 0 <= at < near.size
-  require gist_of_entry(db, user, near[at].source.id) == gist
-  claim is_suggested(db, user, reader, near[at].source.id)
-    == not (is_known(db, user, gist) or is_among(db, user, near[..at], gist))
-
-  prove every i in 0..near.size {
-    may_precede(db, user, reader, near[i].source.id, near[at].source.id) == (i < at)
-  }
-}
-
-proof fn filter_keeps_the_suggested(
-  db: State,
-  user: User,
-  reader: Progress,
-  near: [Candidate],
-  kept: [Candidate],
-) {
-  require are_all_candidates(db, user, reader, near)
-  require identical(kept, near.filter(it => is_suggested(db, user, reader, it.source.id)))
-  claim are_all_suggested(db, user, reader, kept)
-
-  all = access.all_readable(db, user).filter(found => is_suggested(db, user, reader, found.id))
-  prove are_in_order(db, user, reader, kept)
-  prove every id: Text {
-    if is_suggested(db, user, reader, id) {
-      (any it in kept { it.source.id == id }) and any found in all { found.id == id }
-    }
-  }
-
-  pigeonhole(kept, it => it.source.id, all.map(found => found.id))
-  pigeonhole(all, found => found.id, kept.map(it => it.source.id))
-}
-
-proof fn one_copy_is_suggested(db: State, user: User, reader: Progress, near: [Candidate]) {
-  require are_all_candidates(db, user, reader, near)
-  require every it in near { gist_of_entry(db, user, it.source.id) is not none }
-  claim todo_promises.loses_no_deadline(db, user, reader)
-
-  prove every it in near {
-    gist_of_entry(db, user, it.source.id) is some(gist)
-      and (is_known(db, user, gist) or any shown: Text {
-        is_suggested(db, user, reader, shown) and gist_of_entry(db, user, shown) == gist
-      })
-  } by {
-    if gist_of_entry(db, user, it.source.id) is some(gist)
-        and near.find_where(other => gist_of_entry(db, user, other.source.id) == gist) is some(at) {
-      first_is_suggested(db, user, reader, near, at, gist)
-    }
-  }
+  sent_gists_are_true(db, user, reader, count, sent)
+  listed_gists_are_true(db, user, reader, list)
 }

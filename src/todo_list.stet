@@ -63,6 +63,7 @@ fn by_due_date(db: State, user: User, progress: Progress, all: [Followed]) -> Li
     .sorted_by(it => it.due.date.day_number())
 }
 
+// Only the claim reads `_user`, to say whose timeline the advice is from.
 fn listed(db: State, _user: User, progress: Progress, followed: Followed) -> Listed {
   claim if identical(followed.advice, access.advice_for(db, _user, followed.todo)) {
     todo_promises.shows(db, _user, progress, result, followed.todo)
