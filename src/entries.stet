@@ -14,13 +14,13 @@ pub data OwnEntry { key id: Text, writing: Writing, is_shared: Bool }
 pub data Outdated { reason: Text, is_revised: Bool }
 
 // An entry, with what others have said about it.
-pub data Listed { entry: OwnEntry, outdated: Outdated?, thanks: Int }
+pub data EntryWithRemarks { entry: OwnEntry, outdated: Outdated?, thanks: Int }
 
 // An entry's words, as its Edit form has them. Browsers keep drafts in this shape.
 pub data Rewrite { writing: Writing, private_stamp: Int? = none }
 
 // Gives the newest first.
-export query mine(user: User, db: State) -> List<Listed> {
+export query mine(user: User, db: State) -> List<EntryWithRemarks> {
   claim succeeds and every id: Text {
     (db.entries.row(id)?.owner == user.id) == any listed in result { listed.entry.id == id }
   }
@@ -31,7 +31,7 @@ export query mine(user: User, db: State) -> List<Listed> {
     (above.writing.date, above.id) >= (below.writing.date, below.id)
   }
 
-  listed = access.own_entries(db, user).map((id, entry) => Listed {
+  listed = access.own_entries(db, user).map((id, entry) => EntryWithRemarks {
     entry: shown(id, entry),
     thanks: db.thanks.count_under(id),
     outdated: db.marks.get(id)

@@ -40,7 +40,7 @@ pub fn line_up(entries: [Written], reader: Course) -> List<Placed> {
   placed.sort_by(
     it => (
       it.day,
-      progress(it.written.day(), it.written.course),
+      how_far_through(it.written.day(), it.written.course),
       it.written.day(),
       it.written.source.id[..],
     )
@@ -55,7 +55,7 @@ pub fn line_up(entries: [Written], reader: Course) -> List<Placed> {
       placed[i].written.course,
       reader,
     )
-    progress_keeps_order(placed[j].written.day(), placed[i].written.day(), placed[i].written.course)
+    how_far_keeps_order(placed[j].written.day(), placed[i].written.day(), placed[i].written.course)
   }
 
   placed
@@ -75,12 +75,14 @@ fn place(written: Written, reader: Course) -> Placed {
 const steps_in_a_stage = 1_000_000
 
 // How far through the move a day is. This orders the entries that land on the same day.
-fn progress(day: DayNumber, course: Course) -> (Int, Int) {
+fn how_far_through(day: DayNumber, course: Course) -> (Int, Int) {
   position = course.position_of(day)
   length = position.length else return (Int(position.stage), position.elapsed)
   (Int(position.stage), position.elapsed * steps_in_a_stage / length)
 }
 
-proof fn progress_keeps_order(earlier: DayNumber, later: DayNumber, course: Course) {
-  claim if earlier <= later { progress(earlier, course) <= progress(later, course) }
+proof fn how_far_keeps_order(earlier: DayNumber, later: DayNumber, course: Course) {
+  claim if earlier <= later {
+    how_far_through(earlier, course) <= how_far_through(later, course)
+  }
 }

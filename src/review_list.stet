@@ -14,7 +14,7 @@ import ./review { Status, status_of }
 import ./search
 import ./state { State }
 
-pub data Listed {
+pub data ReviewRow {
   key id: Text,
   title: Text,
   writer: Text,
@@ -24,10 +24,10 @@ pub data Listed {
   status: Status,
 }
 
-pub Listed is fields.Fields
+pub ReviewRow is fields.Fields
 
 // The totals are of every entry that someone else shares, whatever the query.
-pub data Overview { page: ServerPage<Listed>, waiting: Int, shown: Int, hidden: Int }
+pub data Overview { page: ServerPage<ReviewRow>, waiting: Int, shown: Int, hidden: Int }
 
 export query overview(staff: Staff, db: State, query: Query) -> Overview {
   // Each row is of an entry that someone else shares, whatever was searched for.
@@ -44,7 +44,7 @@ export query overview(staff: Staff, db: State, query: Query) -> Overview {
 
   var rows = entries
     .filter(found => search.matches(db, found, asked.search))
-    .map(found => listed(db, staff, found))
+    .map(found => row_of(db, staff, found))
   prove every row in rows { lists_reviewable(db, staff, row) }
   keep_chosen(edit rows, asked.filter_values("stage"), row => row.stage.name)
   keep_chosen(edit rows, asked.filter_values("topic"), row => row.topic.name)
@@ -72,7 +72,7 @@ fn shortened(query: Query) -> Query {
   }
 }
 
-spec fn lists_reviewable(db: State, staff: Staff, row: Listed) -> Bool {
+spec fn lists_reviewable(db: State, staff: Staff, row: ReviewRow) -> Bool {
   opaque
   access.saved(db, row.id) is some(found)
     and access.may_review(db, staff, row.id)
@@ -82,13 +82,13 @@ spec fn lists_reviewable(db: State, staff: Staff, row: Listed) -> Bool {
 }
 
 // Only the claim reads `_staff`, to say who may review the row.
-fn listed(db: State, _staff: Staff, found: Readable) -> Listed {
+fn row_of(db: State, _staff: Staff, found: Readable) -> ReviewRow {
   claim if access.is_saved(db, found) and access.may_review(db, _staff, found.id) {
     lists_reviewable(db, _staff, result)
   }
 
   writing = found.entry.writing
-  Listed {
+  ReviewRow {
     id: found.id,
     title: writing.title,
     writer: account.name_of(db, found.writer_id),
@@ -99,12 +99,12 @@ fn listed(db: State, _staff: Staff, found: Readable) -> Listed {
   }
 }
 
-fn keep_chosen(edit rows: List<Listed>, chosen: [Text], name_of: fn(Listed) -> Text) {
+fn keep_chosen(edit rows: List<ReviewRow>, chosen: [Text], name_of: fn(ReviewRow) -> Text) {
   if not chosen.is_empty() { rows.retain(row => chosen.has(name_of(row))) }
 }
 
 // Among equals the oldest comes first, since it's the likeliest to be out of date.
-fn sort(edit rows: List<Listed>, order: data_table.Sort) {
+fn sort(edit rows: List<ReviewRow>, order: data_table.Sort) {
   claim is_permutation(rows, old rows)
 
   rows.sort_by(row => row.date)
@@ -121,7 +121,7 @@ fn sort(edit rows: List<Listed>, order: data_table.Sort) {
 }
 
 // The library's sort doesn't say that it keeps the same rows, so this does.
-fn sort_by_text(edit rows: List<Listed>, text_of: fn(Listed) -> Text) {
+fn sort_by_text(edit rows: List<ReviewRow>, text_of: fn(ReviewRow) -> Text) {
   claim is_permutation(rows, old rows)
 
   text_order.sort_by(edit rows, text_of)

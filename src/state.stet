@@ -44,16 +44,19 @@ pub fn Entry.is_revised_since(self, mark: Mark) -> Bool { @revision != mark.revi
 // A to-do from an entry keeps none of its words, so they can't outlast it. The entry may be gone.
 pub type Source = own(task: Task) | entry(id: Text)
 
-// Its due date isn't saved, since that follows its owner's milestones. `is_done` is its owner's
-// tick. If an entry's task was showing then, the tick only counts for that, and `ticked_task` is
-// its digest.
+// Its due date isn't saved, since that follows its owner's milestones. If an entry's task was
+// showing when it was ticked, `ticked_task` is its digest, and the to-do is only done while it has
+// that task.
 pub data Todo {
   id: Text,
   source: Source,
   timing: Timing,
-  is_done: Bool = false,
+  is_ticked: Bool = false,
   ticked_task: [u8; 32]? = none,
 }
+
+// Lists have always been saved with this name for the tick.
+pub Todo is store.Row { is_ticked as "is_done" }
 
 pub fn Todo.own_task(self) -> Task? {
   if @source is :own(task) { task } else { none }

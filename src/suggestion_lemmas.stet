@@ -198,7 +198,7 @@ proof fn sent_gists_are_true(db: State, user: User, reader: Progress, count: Int
   }
 }
 
-proof fn listed_gists_are_true(db: State, user: User, reader: Progress, list: [Listed]) {
+proof fn listed_gists_are_true(db: State, user: User, reader: Progress, list: [ShownTodo]) {
   require todo_promises.is_whole_list(db, user, reader, list)
   claim every listed in list {
     any todo in access.list_of(db, user.id) {

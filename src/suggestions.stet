@@ -16,7 +16,7 @@ import ./account
 import ./diary
 import ./gist { Gist }
 import ./state { State }
-import ./todo_list { Listed }
+import ./todo_list { ShownTodo }
 import ./todo_promises {
   are_first_suggestions, gist_of, gist_of_entry, gist_of_listed, is_known, is_suggested,
   is_suggestible, may_precede,
@@ -201,7 +201,7 @@ pub proof fn nothing_is_shown_twice(
   reader: Progress,
   count: Int,
   sent: Suggested,
-  list: [Listed],
+  list: [ShownTodo],
 ) {
   require are_first_suggestions(db, user, reader, count, sent),
     todo_promises.is_whole_list(db, user, reader, list)

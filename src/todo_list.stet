@@ -29,10 +29,10 @@ pub data Advice {
 // `unavailable` holds nothing, so it can't say why.
 pub type About = own(task: Task) | advice(Advice) | unavailable
 
-pub data Listed { key id: Text, about: About, timing: Timing, due: Due, group: Group }
+pub data ShownTodo { key id: Text, about: About, timing: Timing, due: Due, group: Group }
 
 // Gives none if they have no dates. The to-dos go by due date, and then in the order of adding.
-export query mine(user: User, db: State, now: Now) -> List<Listed>? {
+export query mine(user: User, db: State, now: Now) -> List<ShownTodo>? {
   claim succeeds and (result is none) == (access.diary_of(db, user.id) is none)
 
   claim if succeeds
@@ -57,14 +57,14 @@ export query added_entries(user: User, db: State) -> List<Text> {
 }
 
 // This never reads db.entries or anyone's list, so privacy.stet needn't look inside it.
-fn by_due_date(db: State, user: User, progress: Progress, all: [Followed]) -> List<Listed> {
+fn by_due_date(db: State, user: User, progress: Progress, all: [Followed]) -> List<ShownTodo> {
   all
-    .map(followed => listed(db, user, progress, followed))
+    .map(followed => shown_todo(db, user, progress, followed))
     .sorted_by(it => it.due.date.day_number())
 }
 
 // Only the claim reads `_user`, to say whose timeline the advice is from.
-fn listed(db: State, _user: User, progress: Progress, followed: Followed) -> Listed {
+fn shown_todo(db: State, _user: User, progress: Progress, followed: Followed) -> ShownTodo {
   claim if identical(followed.advice, access.advice_for(db, _user, followed.todo)) {
     todo_promises.shows(db, _user, progress, result, followed.todo)
   }
@@ -72,8 +72,8 @@ fn listed(db: State, _user: User, progress: Progress, followed: Followed) -> Lis
   todo = followed.todo
   due = todo.timing.due_for(progress)
   shown = about(db, progress, followed)
-  is_done = todo.is_done and not (shown is :advice(advice) and advice.has_changed_since_tick)
-  Listed {
+  is_done = todo.is_ticked and not (shown is :advice(advice) and advice.has_changed_since_tick)
+  ShownTodo {
     id: todo.id,
     about: shown,
     timing: todo.timing,
@@ -114,7 +114,7 @@ pub proof fn no_deadline_is_stretched(
   user: User,
   now: Moment,
   reader: Progress,
-  shown: Listed,
+  shown: ShownTodo,
   todo: Todo,
 ) {
   require promises.is_own_progress(db, user, now, reader),
@@ -135,12 +135,12 @@ pub proof fn no_other_task_is_done(
   db: State,
   user: User,
   reader: Progress,
-  shown: Listed,
+  shown: ShownTodo,
   todo: Todo,
 ) {
   require todo_promises.shows(db, user, reader, shown, todo)
   claim if shown.group is :done {
-    todo.is_done
+    todo.is_ticked
       and if shown.about is :advice(advice) and todo.ticked_task is some(ticked) {
         todo_promises.digest_of(advice.task) == ticked
       }
@@ -155,7 +155,7 @@ pub proof fn only_own_rows_set_a_date(
   user: User,
   now: Moment,
   readers: (Progress, Progress),
-  shown: (Listed, Listed),
+  shown: (ShownTodo, ShownTodo),
   todo: Todo,
 ) {
   require identical(access.diary_of(db, user.id), access.diary_of(other, user.id))

@@ -10,7 +10,7 @@ import ./access { may_read, saved }
 import ./gist { Gist }
 import ./state { State, Todo }
 import ./suggestions { Suggested, Suggestion }
-import ./todo_list { About, Listed }
+import ./todo_list { About, ShownTodo }
 
 // ## Due dates
 
@@ -38,7 +38,7 @@ pub spec fn deadline_of(db: State, user: User, entry_id: Str) -> Deadline? {
 // ## A list
 
 // It has just the user's own to-dos, by due date.
-pub spec fn is_whole_list(db: State, user: User, reader: Progress, sent: [Listed]) -> Bool {
+pub spec fn is_whole_list(db: State, user: User, reader: Progress, sent: [ShownTodo]) -> Bool {
   opaque
   todos = access.list_of(db, user.id)
   sent.size == todos.size
@@ -53,10 +53,10 @@ pub spec fn is_whole_list(db: State, user: User, reader: Progress, sent: [Listed
     }
 }
 
-pub spec fn shows(db: State, user: User, reader: Progress, listed: Listed, todo: Todo) -> Bool {
+pub spec fn shows(db: State, user: User, reader: Progress, listed: ShownTodo, todo: Todo) -> Bool {
   opaque
   days_left = due_day(reader, todo.timing) - reader.today.day_number()
-  is_done = todo.is_done and not has_other_task(db, user, todo)
+  is_done = todo.is_ticked and not has_other_task(db, user, todo)
   listed.id == todo.id
     and listed.timing == todo.timing
     and is_due(reader, todo.timing, listed.due)
@@ -130,7 +130,7 @@ pub spec fn gist_of_todo(db: State, user: User, todo: Todo) -> Gist? {
 }
 
 // The same, from what the user is sent.
-pub spec fn gist_of_listed(listed: Listed) -> Gist? {
+pub spec fn gist_of_listed(listed: ShownTodo) -> Gist? {
   match listed.about {
     :own(task) => gist_of(task, listed.timing)
     :advice(advice) => gist_of(advice.task, listed.timing)

@@ -47,8 +47,8 @@ export mutation update(user: User, edit db: State, id: Text, change: Edit<Plan>)
   plan
 }
 
-// `seen_task` is the entry's task that the screen showed, if any. It isn't compared with the entry
-// here, which may be hidden by now.
+// Ticks or unticks a to-do. `seen_task` is the entry's task that the screen showed, if any. It
+// isn't compared with the entry here, which may be hidden by now.
 export mutation set_done(user: User, edit db: State, id: Text, is_done: Bool, seen_task: Task?) {
   claim if is_missing(old db, user, id) {
     fails calls.CallError(refusal) and identical(refusal, access.not_on_list())
@@ -58,7 +58,7 @@ export mutation set_done(user: User, edit db: State, id: Text, is_done: Bool, se
 
   claim if succeeds {
     changes_only(old db, db, user, id, (was, now) => {
-      now == Todo { ..was, is_done, ticked_task: now.ticked_task }
+      now == Todo { ..was, is_ticked: is_done, ticked_task: now.ticked_task }
         and if is_done and seen_task is some(task) {
           now.ticked_task is some(digest) and digest_of(task) == digest
         } else {
@@ -69,7 +69,7 @@ export mutation set_done(user: User, edit db: State, id: Text, is_done: Bool, se
 
   _ = access.own_todo(db, user, id)
   ticked_task = if is_done { seen_task.map(task => gist.task_digest(task)) } else { none }
-  revise(edit db, user, id, todo => Todo { ..todo, is_done, ticked_task })
+  revise(edit db, user, id, todo => Todo { ..todo, is_ticked: is_done, ticked_task })
 }
 
 // `own_task` is what the mover saw of their own words, which they may have changed on another

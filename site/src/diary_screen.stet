@@ -7,7 +7,7 @@ import widgets/toasts
 import ../../share/milestones { Stage }
 import ../../share/progress { Progress }
 import ../../src/diary
-import ../../src/entries { Listed, Outdated }
+import ../../src/entries { EntryWithRemarks, Outdated }
 import ./deadline_box { YourDeadline }
 import ./entry_text { EntryText, StageHeading }
 import ./layout { Shell }
@@ -43,7 +43,7 @@ view DiaryScreen() at "/diary" in Shell {
   }
 }
 
-view StageEntries(stage: Stage, progress: Progress, all: List<Listed>) {
+view StageEntries(stage: Stage, progress: Progress, all: List<EntryWithRemarks>) {
   live here =
     all.filter(it => progress.course.stage_at(it.entry.writing.date.day_number()) == stage)
 
@@ -53,7 +53,7 @@ view StageEntries(stage: Stage, progress: Progress, all: List<Listed>) {
   }
 }
 
-view OwnEntryCard(listed: Listed, progress: Progress) {
+view OwnEntryCard(listed: EntryWithRemarks, progress: Progress) {
   live entry = listed.entry
   live title = @entry.writing.title
   live decision = calls.deciding_on(@entry)

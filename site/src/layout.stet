@@ -36,7 +36,7 @@ pub view Narrow(children: view()) in Layout { <main class="flow narrow">children
 // Goes around the screens that need an account.
 pub view Shell(children: view()) in Layout {
   live name = await Server.account.my_name()
-  live is_coordinator = await Server.account.is_staff()
+  live is_staff = await Server.account.is_staff()
   live saved_offset = await Server.clock.utc_offset()
 
   // This is how a withdrawn entry leaves a timeline that's already open.
@@ -75,13 +75,13 @@ pub view Shell(children: view()) in Layout {
         <NavLink section="timeline" href="/timeline"><Icon name={icons.route}/>"Timeline"</NavLink>
         <NavLink section="movers" href="/movers"><Icon name={icons.users}/>"Movers"</NavLink>
         <NavLink section="diary" href="/diary"><Icon name={icons.notebook_pen}/>"My diary"</NavLink>
-        if @is_coordinator {
+        if @is_staff {
           <NavLink section="review" href="/review">
             <Icon name={icons.clipboard_check}/>"Review"
           </NavLink>
         }
       </nav>
-      <AccountMenu name={@name} is_coordinator={@is_coordinator}/>
+      <AccountMenu name={@name} is_staff={@is_staff}/>
     </header>
     <main class="flow">
       children()
@@ -106,7 +106,7 @@ view NavLink(section: Str, children: view(), ...a) {
   </a>
 }
 
-view AccountMenu(name: Str, is_coordinator: Bool) {
+view AccountMenu(name: Str, is_staff: Bool) {
   <div class="row">
     <menus.Menu class="ghost" aria-label="Account menu">
       view label() {
@@ -115,7 +115,7 @@ view AccountMenu(name: Str, is_coordinator: Bool) {
       }
       <menus.MenuLink href="/dates">"Your move and dates"</menus.MenuLink>
       <menus.MenuLink href="/account">"Your account"</menus.MenuLink>
-      if is_coordinator { <menus.MenuLink href="/people">"People"</menus.MenuLink> }
+      if is_staff { <menus.MenuLink href="/people">"People"</menus.MenuLink> }
       <menus.MenuItem on.click={await sign_out()}>"Sign out"</menus.MenuItem>
     </menus.Menu>
   </div>

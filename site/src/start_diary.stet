@@ -6,7 +6,7 @@ import ../../src/account
 import ./layout { Field }
 
 pub view StartDiary() {
-  live is_coordinator = Server.account.is_staff()
+  live is_staff = Server.account.is_staff()
 
   <div class="card stack start-diary">
     <Icon name={icons.plane_landing}/>
@@ -23,7 +23,7 @@ pub view StartDiary() {
       />
       <button class="primary">"Continue"</button>
     </form>
-    if @is_coordinator == true {
+    if @is_staff == true {
       <p class="muted">"Not moving yourself? " <a href="/review">"Go and review entries"</a> "."</p>
     }
   </div>

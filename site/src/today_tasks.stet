@@ -1,12 +1,12 @@
 // What's pressing, above Today's entries. Either card takes no room if it's empty.
 import ../../src/suggestions { Suggested }
-import ../../src/todo_list { Listed }
+import ../../src/todo_list { ShownTodo }
 import ./suggestion_list { SuggestionList }
 import ./todo_row { TodoRow }
 
 pub const rows_on_today = 5
 
-pub view TodayTasks(todos: List<Listed>, suggested: Suggested) {
+pub view TodayTasks(todos: List<ShownTodo>, suggested: Suggested) {
   live pressing = todos.filter(todo => todo.group is :overdue | :due_soon)
   live shown = min(@pressing.size, rows_on_today)
 

@@ -3,13 +3,13 @@ import calls
 import icons { Icon }
 import widgets/dialog
 import ../../share/deadlines { Task }
-import ../../src/todo_list { About, Listed, Offer }
+import ../../src/todo_list { About, ShownTodo, Offer }
 import ../../src/todos
 import ./typed_text { isolated, Typed }
 import ./wording
 
 // `children` are its buttons.
-pub view TodoRow(todo: Listed, children: view()) {
+pub view TodoRow(todo: ShownTodo, children: view()) {
   // A tick shows at once, and goes back by itself if the server refuses it.
   live is_done = Server.todos.set_done.pending_for(todo.id)?.is_done else (todo.group is :done)
 
@@ -74,7 +74,7 @@ pub fn own_task(about: About) -> Task? {
   if about is :own(task) { task } else { none }
 }
 
-pub view RemoveButton(todo: Listed) {
+pub view RemoveButton(todo: ShownTodo) {
   live name = name_of(todo.about)
   live decision = calls.deciding_on(own_task(todo.about))
 

@@ -1,7 +1,7 @@
 // The reader's to-do list, and the deadlines that are suggested for it.
 import icons { Icon }
 import ../../src/suggestions
-import ../../src/todo_list { Group, Listed }
+import ../../src/todo_list { Group, ShownTodo }
 import ../../src/todos { Plan }
 import ./layout { Shell }
 import ./start_diary { StartDiary }
@@ -10,7 +10,7 @@ import ./todo_dialogs { EditDialog, MakeOwnDialog, WriteDialog }
 import ./todo_row { own_task, RemoveButton, TodoRow }
 
 // An edit can outlast its row, which may move to another group, so the screen draws the dialog.
-type Open = closed | writing | editing(Listed) | making_own(id: Text)
+type Open = closed | writing | editing(ShownTodo) | making_own(id: Text)
 
 const suggestions_at_a_time = 50
 
@@ -73,7 +73,7 @@ table heading(group: Group) -> Str {
   :done     => "Done"
 }
 
-view TodoGroup(group: Group, all: List<Listed>, on.open: Open) {
+view TodoGroup(group: Group, all: List<ShownTodo>, on.open: Open) {
   live here = all.filter(todo => todo.group == group)
 
   if not @here.is_empty() {

@@ -4,7 +4,7 @@ import server/scenarios { TestClient }
 import ../../share/deadlines { Deadline, Due, Task }
 import ../single_entry
 import ../suggestions { Suggestion }
-import ../todo_list { Listed }
+import ../todo_list { ShownTodo }
 import ../todos { Plan }
 import ./samples { after_applying }
 
@@ -23,12 +23,12 @@ pub fn add_to_list(reader: TestClient, entry_id: Text) {
   reader.send(Server.todos.add(entry_id, deadline_seen_by(reader, entry_id)))
 }
 
-pub fn todos_of(who: TestClient) -> List<Listed> {
+pub fn todos_of(who: TestClient) -> List<ShownTodo> {
   who.send(Server.todo_list.mine()) else panic("no diary")
 }
 
 // The call that a screen makes while it shows this to-do.
-pub fn ticking(shown: Listed, is_done: Bool = true) -> calls.ExportCall<()> {
+pub fn ticking(shown: ShownTodo, is_done: Bool = true) -> calls.ExportCall<()> {
   seen_task: Task? = if shown.about is :advice(advice) { advice.task } else { none }
   Server.todos.set_done(shown.id, is_done, seen_task)
 }
