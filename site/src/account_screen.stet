@@ -2,7 +2,8 @@
 import editing { Draft }
 import widgets/toasts
 import ../../src/account { UserName }
-import ./layout { Field, Shell }
+import ./fields { Field }
+import ./layout { Shell }
 import ./sign_out { sign_out }
 import ./typed_text { RightToLeftNotices }
 

@@ -7,6 +7,7 @@ import widgets/toasts
 import ../../src/review { Case }
 import ./deadline_box { DeadlineBox }
 import ./entry_text { EntryText }
+import ./fields { TextArea }
 import ./layout { Shell }
 import ./review_screen { StatusBadge }
 import ./typed_text { Paragraphs, Route, Typed }
@@ -68,13 +69,9 @@ view DecisionForm(case: Case) {
       finish("It's hidden from everyone else's timeline.")
     }
   >
-    <div>
-      <label>
-        "What's out of date?"
-        <textarea name="reason" rows="3" dir="auto" required></textarea>
-        <small>"The writer sees this, and can revise the entry for you to look at again."</small>
-      </label>
-    </div>
+    <TextArea label="What's out of date?" name="reason" rows="3" required>
+      <small>"The writer sees this, and can revise the entry for you to look at again."</small>
+    </TextArea>
     <footer>
       <button class="primary">
         if case.mark is none { "Mark as outdated" } else { "Keep it marked" }

@@ -9,7 +9,8 @@ import ../../share/milestones { Milestone, Stage }
 import ../../share/profile { Household, Profile, Province }
 import ../../src/clock
 import ../../src/diary { Details }
-import ./layout { Field, Shell }
+import ./fields { Field }
+import ./layout { Shell }
 import ./typed_text { RightToLeftNotices }
 
 // A new diary's dates are guessed from `arrival`.

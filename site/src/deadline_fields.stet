@@ -2,7 +2,7 @@
 import editing { Draft }
 import ../../share/deadlines { Timing }
 import ../../share/milestones { Milestone }
-import ./layout { Field }
+import ./fields { Field }
 import ./wording
 
 pub view TimingFields(edit timing: Draft<Timing>) {

@@ -2,14 +2,14 @@
 import avatar { Avatar }
 import drafts
 import icons { Icon }
-import locale
 import router
 import widgets/dialog
 import widgets/menus
 import widgets/toasts
 import widgets/tooltips
 import ../../src/account
-import ../../src/clock { UtcOffset }
+import ../../src/clock
+import ./device_clock { FollowDeviceClock }
 import ./responses { OpenReport }
 import ./sign_in { SignInAgain }
 import ./sign_out { sign_out }
@@ -42,30 +42,6 @@ pub view Shell(children: view()) in Layout {
   // This is how a withdrawn entry leaves a timeline that's already open.
   task live { await Server.follow_changes() }
 
-  // A device only reports when it's opened or its own clock changes, so two in different zones
-  // don't keep undoing each other. One that's offline, as after a flight, tries again.
-  task report_clock {
-    var reported: UtcOffset? = none
-    loop {
-      if device_offset() is some(minutes) and minutes != reported {
-        reported = minutes
-        if minutes != @saved_offset {
-          await Server.clock.set_utc_offset(minutes) catch _ { reported = none }
-        }
-      }
-
-      await sleep(1m)
-    }
-  }
-
-  task refresh_at_midnight {
-    loop {
-      day = locale.local_date(Clock.now())
-      await sleep(1m)
-      if locale.local_date(Clock.now()) != day { Server.refresh() }
-    }
-  }
-
   <div class="shell">
     <header>
       <a class="brand" href="/"><Icon name={icons.footprints}/>"A Step Ahead"</a>
@@ -89,13 +65,10 @@ pub view Shell(children: view()) in Layout {
       <RightToLeftNotices status/>
     </main>
   </div>
+  <FollowDeviceClock saved_offset={@saved_offset}/>
   <OpenReport/>
   <toasts.ToastList/>
   <tooltips.Tooltips/>
-}
-
-fn device_offset() -> UtcOffset? {
-  UtcOffset.of((try locale.utc_offset(Clock.now())).ms() / 60_000)
 }
 
 view NavLink(section: Str, children: view(), ...a) {
@@ -120,7 +93,3 @@ view AccountMenu(name: Str, is_staff: Bool) {
     </menus.Menu>
   </div>
 }
-
-// An input and its label. If what's typed is refused, Stet puts the reason after the label, inside
-// the div.
-pub view Field(label: Str, ...input) {<div><label>{label} <input dir="auto" .../></label></div>}

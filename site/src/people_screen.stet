@@ -4,7 +4,8 @@ import ../../src/account
 import ../../src/people { Person }
 import ../../src/roles { Role }
 import ../../src/state { Joining }
-import ./layout { Field, Shell }
+import ./fields { Field }
+import ./layout { Shell }
 import ./typed_text { Typed }
 
 view PeopleScreen() at "/people" in Shell {

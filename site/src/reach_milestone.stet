@@ -6,7 +6,7 @@ import widgets/toasts
 import ../../share/milestones { Milestone }
 import ../../share/progress { Progress }
 import ../../src/diary
-import ./layout { Field }
+import ./fields { Field }
 
 pub view ReachMilestone(milestone: Milestone, progress: Progress) {
   live decision = calls.deciding_on(progress.journey)

@@ -1,7 +1,8 @@
 // A form that asks for a link by email, and the form that a reset link or an invitation opens.
 import router
 import ../../src/reset
-import ./layout { Field, Narrow }
+import ./fields { Field }
+import ./layout { Narrow }
 import ./sign_out { sign_out }
 
 view ForgotPassword() at "/forgot-password" in Narrow {

@@ -5,6 +5,7 @@ import widgets/dialog
 import widgets/toasts
 import ../../src/cards { Card }
 import ../../src/responses
+import ./fields { TextArea }
 import ./typed_text { Typed }
 
 pub view HelpedButton(card: Card) {
@@ -69,11 +70,7 @@ view ReportDialog(card: Card, on.close) {
         on.close()
       }
     >
-      <div>
-        <label>
-          "What's changed?" <textarea name="note" rows="3" dir="auto" required></textarea>
-        </label>
-      </div>
+      <TextArea label="What's changed?" name="note" rows="3" required/>
       <footer>
         <button class="primary">"Send to the coordinators"</button>
         <button type="button" on.click={on.close()}>"Cancel"</button>

@@ -1,7 +1,7 @@
 // Signing in and joining. Either one loads the page afresh, at the same address.
 import calls
 import ../../src/account
-import ./layout { Field }
+import ./fields { Field }
 
 pub view SignInForm() {
   live joining = Server.account.joining()

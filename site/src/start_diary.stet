@@ -3,7 +3,7 @@ import icons { Icon }
 import router
 import ../../share/journey { Day }
 import ../../src/account
-import ./layout { Field }
+import ./fields { Field }
 
 pub view StartDiary() {
   live is_staff = Server.account.is_staff()

@@ -3,7 +3,7 @@ import editing { Draft }
 import widgets/dialog
 import ../../src/todos { Plan }
 import ./deadline_fields { TimingFields }
-import ./layout { Field }
+import ./fields { Field }
 import ./typed_text { RightToLeftNotices }
 
 pub view WriteDialog(on.close) {

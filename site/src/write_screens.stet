@@ -10,7 +10,8 @@ import ../../share/writing { Topic, Writing }
 import ../../src/diary
 import ../../src/entries { Rewrite }
 import ./deadline_fields { TimingFields }
-import ./layout { Field, Shell }
+import ./fields { Field, TextArea }
+import ./layout { Shell }
 import ./start_diary { StartDiary }
 import ./typed_text { RightToLeftNotices }
 
@@ -141,18 +142,13 @@ view WritingFields(edit writing: Draft<Writing>) {
     </div>
     <Field label="Title" value={edit @writing.title} required autofocus/>
   </WithoutEnter>
-  <div>
-    <label>
-      "Your entry"
-      <textarea
-        class="entry-body"
-        style.min-height="14rem"
-        dir="auto"
-        value={edit @writing.body}
-        required
-      ></textarea>
-    </label>
-  </div>
+  <TextArea
+    label="Your entry"
+    class="entry-body"
+    style.min-height="14rem"
+    value={edit @writing.body}
+    required
+  />
   <WithoutEnter>
     <label><input type="checkbox" checked={edit @writing.deadline}/>"It has a deadline"</label>
     if @writing.deadline.is_on() {
