@@ -1,10 +1,10 @@
 // The parts of an entry that look the same wherever it's shown.
 import ../../share/milestones { Stage }
 import ../../share/writing { Writing }
-import ./typed_text { Paragraphs }
+import ./typed_text { Paragraphs, TypedHeading }
 
 pub view EntryText(writing: Writing) {
-  <h3 class="entry-title" dir="auto">{writing.title}</h3>
+  <TypedHeading class="entry-title" text={writing.title}/>
   <Paragraphs class="entry-body" text={writing.body}/>
 }
 

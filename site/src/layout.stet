@@ -13,7 +13,7 @@ import ./device_clock { FollowDeviceClock }
 import ./responses { OpenReport }
 import ./sign_in { SignInAgain }
 import ./sign_out { sign_out }
-import ./typed_text { RightToLeftNotices }
+import ./typed_text { RightToLeftNotices, TypedLabel }
 
 // Goes around every screen, including the sign-in form.
 pub view Layout(children: view()) {
@@ -84,7 +84,7 @@ view AccountMenu(name: Str, is_staff: Bool) {
     <menus.Menu class="ghost" aria-label="Account menu">
       view label() {
         <Avatar name={name}/>
-        <span class="account-name" dir="auto">{name}</span>
+        <TypedLabel class="account-name" text={name}/>
       }
       <menus.MenuLink href="/dates">"Your move and dates"</menus.MenuLink>
       <menus.MenuLink href="/account">"Your account"</menus.MenuLink>

@@ -15,22 +15,10 @@ view ReviewScreen(
   edit page: Int = 1,
   edit page_size: Int = 25,
 ) at "/review" in Shell {
-  live query = Query {
-    search: @search,
-    filter: @filter,
-    sort: @sort,
-    page: @page,
-    page_size: @page_size,
-  }
-
-  live found = await Server.review_list.overview(Query {
-    search: @search,
-    filter: @filter,
-    sort: @sort,
-    page: @page,
-    page_size: @page_size,
-  })
-
+  // An awaited call can only read the screen's parameters, so this one can't be given `query`.
+  live found =
+    await Server.review_list.overview(query_of(@search, @filter, @sort, @page, @page_size))
+  live query = query_of(@search, @filter, @sort, @page, @page_size)
   live table = data_table.table(
     @found.page.rows,
     row => row.id,
@@ -69,6 +57,10 @@ view ReviewScreen(
       }
     </DataTable>
   }
+}
+
+fn query_of(search: Str, filter: Str, sort: Str, page: Int, page_size: Int) -> Query {
+  Query { search, filter, sort, page, page_size }
 }
 
 fn columns() -> List<data_table.Column> {

@@ -8,6 +8,11 @@ pub view Typed(text: Str) { <bdi>{with_marks_paired(text)}</bdi> }
 // The same, where only text will do.
 pub fn isolated(text: Str) -> Text { "\u{2068}{with_marks_paired(text)}\u{2069}" }
 
+// These two have a box to themselves, which takes their direction as well. So a heading starts at
+// its own side, and a name that's too long is cut at its own end.
+pub view TypedHeading(text: Str, ...h3) {<h3 dir="auto" ...>{text}</h3>}
+pub view TypedLabel(text: Str, ...span) {<span dir="auto" ...>{text}</span>}
+
 // For longer text, in which each paragraph has its own direction.
 pub view Paragraphs(text: Str, ...p) {<p class="paragraphs" ...>{text.trim()}</p>}
 
@@ -42,6 +47,9 @@ test with_marks_paired {
 
 // Some of Stet's own messages quote typed text in the middle of a sentence. This draws those whose
 // quote has right-to-left letters, and leaves all the rest to Stet.
+// - A form needs this if it edits saved text, since Save quotes what another device has changed
+//   that to. A form that only adds something has nothing to clash with.
+// - The layout has it once with `status`, for typing whose form has gone.
 pub view RightToLeftNotices(status: Bool = false) {
   <Notices status={status} class="alert warning note" class.floating={status}>
     view show(notice) {
