@@ -1,5 +1,6 @@
-// Who may see and do what. Queries and mutations get their rows from these functions, and don't
-// test the user themselves.
+// Who may see and change a diary, an entry or a to-do list. Queries and mutations get those rows
+// from these functions. Roles aren't tested here, but by an export's taking `Staff`, and in
+// account.stet, people.stet and rules.stet.
 part saved_rows
 
 import calls
