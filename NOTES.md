@@ -26,7 +26,7 @@ Marks and reports:
 
 Joining:
 
-11. While joining is by invitation only, nobody but ADMIN_EMAIL's admin is added without an invitation. No code to join is mailed or accepted then, though one that hasn't expired works again if joining is reopened. Only an admin can change that choice.
+11. While joining is by invitation only, nobody but ADMIN_EMAIL's admin is added without an invitation. No code to join is mailed or accepted then, though one that hasn't expired works again if joining is reopened. Only an admin can change that choice, and a new server lets anyone join.
 12. Disabling or demoting someone deletes, for good, every unaccepted invitation that they were the last to send. Changing an invitee's role, or their asking for another link, doesn't change who sent it. One from before senders were saved has no sender, and stays.
 
 Drafts, which are an unsaved entry, edit or dates form:
@@ -47,18 +47,16 @@ To-dos and suggestions:
 
 ## Other rules
 Timelines:
-- There are six milestones, in a fixed order, and two may fall on one day. An entry that's written on a milestone's day belongs to the stage that begins on it.
+- Two milestones may fall on one day. An entry that's written on a milestone's day belongs to the stage that begins on it.
 - An "earlier mover" is anyone else who has written at that stage, even if they began their move after the reader did.
-- A stretched date is rounded down to a whole day. Before the first milestone and after the last there's nothing to stretch between, so an entry keeps its distance in days.
+- Before the first milestone and after the last there's nothing to stretch between, so an entry keeps its distance in days.
 - Entries that a writer gave the same date stay in the order that they were added.
 - Nobody moves on to a stage until they say that they've reached it. A planned milestone counts, at the earliest, as the day after that mover's latest entry that the reader can see. The reader's own is also after today, and after their last milestone.
-- When a milestone is reached late, any later plan that it overtook moves up to that date.
 - "Today" is each person's own, by the clock of the device on which they last opened the app, or whose time zone has since changed with it open.
-- A search looks for every word among its first 200 bytes, ignoring case and accents. It looks in a deadline's task too.
-- A diary holds up to 2,000 entries, shared or not, and dates are in the years 2000 to 2099.
+- A search looks for every word, ignoring case and accents. It looks in a deadline's task too.
 
 People:
-- Other people see a mover's name, places and dates only while one of their entries is shared. Disabling an account leaves its shared entries in place.
+- Other people see a mover's name, places and dates only while one of their entries is shared.
 - On Movers, how long a stage usually takes is worked out from those who have finished it. A bar stops at 730 days, and a longer one is shown as cut, with its total. A route's arrow points from left to right in any script.
 - A name isn't blank, and has up to 100 characters. A new one shows wherever the old one did, even on earlier marks and reports.
 
@@ -72,7 +70,7 @@ Deadlines and to-dos:
 - An entry can have one deadline: a task of up to 120 characters that isn't blank, a milestone, 0 to 365 days before or after it, and one province or all of Canada. It's part of the entry's words, so changing it revises the entry. 0 days before is the same as 0 days after.
 - A due date is counted from the day that the reader's timeline uses for the milestone. It's "estimated" until they've reached that.
 - Anyone who has dates can add the deadline from any card, even if it's the same as another on their list, unless it has changed since they saw it. Adding an entry that's on the list changes nothing, until its to-do has been removed or made one's own.
-- A list holds 200 to-dos, done or not. They're Overdue (before today), Due soon (today to 14 days ahead), Later or Done, and go by due date and then in the order that they were added.
+- To-dos are Overdue (before today), Due soon (today to 14 days ahead), Later or Done, and go by due date and then in the order that they were added.
 - A to-do from an entry shows its present task, and keeps the milestone and days that were added. If the writer changes those, it offers the new date, and taking that keeps the tick. An offer that has changed since it was seen is refused.
 - If the entry is off the timeline or has no deadline, its to-do only says "This advice is no longer available". Only then can it be given a task, which makes it one's own for good. One's own entry never leaves one's timeline until it's deleted.
 - Suggestions are other people's deadlines that are due from 7 days ago to 30 days ahead, for the reader's province or all of Canada. They go by due date, then by most thanks, and then in the order that the entries were added. To do shows 50 at first, and more on request.
