@@ -57,7 +57,7 @@ These are proved too:
 - Only staff mark an entry or lift its mark, and Review never gives them a private entry or their own. Nobody marks their own entry, which rests on a check of who is calling that's made on every call.
 - Only its owner can change a to-do list. Each to-do is due exactly its number of days from their own milestone, with a plan counted as under Limits, and nobody else can move that.
 - No deadline is suggested twice, or while it's on the reader's list. One that's near is only left out for the reasons in NOTES.md, going by the saved record of what they've added or dismissed.
-- A to-do isn't done while it shows a task other than the one that its tick was sent with, going by their SHA-256 digests.
+- If a tick was sent with a task, its to-do isn't done while it shows an entry's task that differs, going by their SHA-256 digests.
 - An edit that the page says was typed in private isn't saved into a shared entry, unless the page also says that its writer has been warned.
 - Only an admin chooses who may join, and nobody thanks or reports in another's name.
 
@@ -76,7 +76,7 @@ Take anything that isn't listed as only tested, unless a claim in the code says 
 
 ## Limits
 - **On a milestone's planned day, its to-dos are shown a day late.** A plan counts as tomorrow at the earliest, so something to do at the airport is due tomorrow until you say that you've arrived.
-- **A late milestone pulls the plans that it overtakes onto one day.** Advice for before them is then overdue, or isn't suggested, until the mover updates their dates.
+- **A late milestone pulls the plans that it overtakes onto one day,** which is its own. Advice for before them is then overdue, or isn't suggested, until the mover updates their dates.
 - **A deadline in other words is a different deadline.** Two are the same if they have the same milestone, days and task, whatever their provinces and writers. Case, accents and extra spaces are ignored, and ’ matches ' and ß matches ss, as in a search. But "Give biometrics", "Give biometrics." and "Give your biometrics" are all suggested.
 - **Typed text goes in the direction of its first letter,** in each paragraph, name, place, title or task. So an Arabic sentence that begins with "VFS" is laid out as an English one would be. The app's own words always go from left to right.
 - **Disabling an account leaves its shared entries in place.** Its owner can't sign in to withdraw them, so staff can only mark them as outdated.
